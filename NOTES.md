@@ -1,0 +1,20 @@
+# Notes
+
+## Open questions
+- **Which binary format?** SPEC.md names none, so the package defines its own. It doesn't read
+  FlatBuffers or Cap'n Proto.
+- **How are items marked as belonging together?** The schema names a key field of a list's items,
+  and items of one list with the same key form a group.
+- **May a group's members be far apart?** They may, and then the items between them travel with
+  them, so that reading the parts in order always shows the items in order. Such a run can be too
+  large where the members alone would fit, and it's then named in an error.
+
+## Rules that must always hold
+1. No part is larger than the limit.
+2. Every part is a valid message, which I can read alone and in place, with the context of each of
+   its items.
+3. Items that I marked as belonging together arrive whole, in one part.
+4. Joining all the parts, in any order, gives back exactly the message that I split.
+5. A split is refused only if something indivisible can't fit, and the error names it.
+6. Sizes are exact: a part is never cut while the next item would still fit.
+7. Bad bytes, or a missing or foreign part, give me an error, and never a crash or a wrong message.
