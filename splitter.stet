@@ -2,9 +2,20 @@
 
 pub module
 
-import ./core/schema
+import ./core/encoder
+import ./core/schema as schemas
+import ./core/writer
 
-pub type Type = schema.Type
-pub type Field = schema.Field
-pub type Schema = schema.Schema
-pub type BadSchema = schema.BadSchema
+pub type Type = schemas.Type
+pub type Field = schemas.Field
+pub type Schema = schemas.Schema
+pub type BadSchema = schemas.BadSchema
+pub type Value = encoder.Value
+pub type WrongValue = encoder.WrongValue
+pub type Oversized = writer.Oversized
+
+// Builds a message from a record that has a value for each of the schema's fields. Equal strings
+// are stored once.
+pub fn encode(schema: Schema, value: Value) -> List<u8> fails WrongValue | Oversized {
+  encoder.encode(schema, value)
+}

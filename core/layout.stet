@@ -30,3 +30,9 @@ internal inline fn padded(size: Size) -> Int {
 
   (size + alignment - 1) & ~(alignment - 1)
 }
+
+// The string table has an offset for each string, and one more for the end of the last.
+internal const empty_string_table_size = 4
+
+// Returns the room that a string of `size` bytes takes in the string table.
+internal inline fn string_entry_size(size: Size) -> Int { 4 + size }

@@ -35,10 +35,10 @@ BadSchema is Shown {
 }
 
 // Describes a message, which is a record. The sender and the receiver need the same schema.
-pub type Schema { internal readonly root: Shape, internal readonly fingerprint: u32 }
+pub type Schema { internal readonly root: RecordShape, internal readonly fingerprint: u32 }
 
 pub fn Schema.new(fields: [Field]) -> Schema fails BadSchema {
-  root = Shape.record(compile_record(fields))
+  root = compile_record(fields)
   Schema { root, fingerprint: xxh.xxh32(root.signature()) }
 }
 
@@ -79,6 +79,29 @@ internal fn Shape.width(self) -> Width {
     :text | :bytes | :record(_) | :list(_) => reference_width
   }
 }
+
+// Says what a value of this shape is, for an error message.
+internal fn Shape.description(self) -> Text {
+  match self {
+    :bool => "a bool"
+    :integer(integer) => "an integer from {integer.min()} to {integer.max()}"
+    :float => "a float"
+    :text => "text"
+    :bytes => "bytes"
+    :record(record) => record.description()
+    :list(_) => "a list"
+  }
+}
+
+internal fn RecordShape.description(self) -> Text {
+  "a record of {@members.size.with_noun("field", "fields")}"
+}
+
+internal fn Integer.min(self) -> Int {
+  if @is_signed { -@max() - 1 } else { 0 }
+}
+
+internal fn Integer.max(self) -> Int { Int.max_value() >> (63 - 8 * @width + Int(@is_signed)) }
 
 // Whether this is a divisible list, or has one somewhere inside it.
 internal inline fn Shape.can_be_cut(self) -> Bool {
@@ -157,10 +180,12 @@ fn Shape.signature(self) -> Text {
     :float => "f64"
     :text => "text"
     :bytes => "bytes"
-    :record(record) => {
-      fields = record.members.map(each => "{each.name.size}:{each.name}={each.shape.signature()}")
-      "({fields.join(",")})"
-    }
+    :record(record) => record.signature()
     :list(list) => "{if list.is_divisible { "divisible" } else { "list" }}[{list.item.signature()}]"
   }
+}
+
+fn RecordShape.signature(self) -> Text {
+  fields = @members.map(member => "{member.name.size}:{member.name}={member.shape.signature()}")
+  "({fields.join(",")})"
 }

@@ -1,0 +1,94 @@
+// Builds a message from values.
+
+import ./layout { Count }
+import ./schema { ListShape, RecordShape, Schema, Shape }
+import ./strings { Strings }
+import ./writer { Oversized, Span, Writer }
+
+pub type Value =
+  | bool(Bool)
+  | int(Int)
+  | float(F64)
+  | text(Text)
+  | bytes(List<u8>)
+  // A value for each field, in the schema's order.
+  | record(List<Value>)
+  | list(List<Value>)
+
+// A value isn't of the type that the schema gives it. A path looks like `sections[2].title`, and
+// is empty for the message itself.
+pub data WrongValue { path: Text, expected: Text }
+
+WrongValue is Shown {
+  fn text(self) -> Text {
+    "{if @path == "" { "the message" } else { @path }} has to be {@expected}"
+  }
+}
+
+pub fn encode(schema: Schema, value: Value) -> List<u8> fails WrongValue | Oversized {
+  var out = Writer(), strings = Strings()
+  _ = add_record(edit out, edit strings, schema.root, value) catch WrongValue(wrong) {
+    fail WrongValue { ..wrong, path: wrong.path.trim_prefix(".") }
+  }
+
+  out.finish(schema, strings.in_order())
+}
+
+fn add_record(edit out: Writer, edit strings: Strings, record: RecordShape, value: Value) -> u32 {
+  from value
+
+  :record(fields) = value else fail wrong_record(record)
+  if fields.size != record.members.size { fail wrong_record(record) }
+
+  at = out.add_zeros(record.size)
+  for index, member in record.members {
+    slot = at + member.offset
+    store(edit out, edit strings, slot, member.shape, fields[index]) catch WrongValue(wrong) {
+      fail WrongValue { ..wrong, path: ".{member.name}{wrong.path}" }
+    }
+  }
+
+  at
+}
+
+fn wrong_record(record: RecordShape) -> WrongValue {
+  WrongValue { path: "", expected: record.description() }
+}
+
+fn add_list(edit out: Writer, edit strings: Strings, list: ListShape, items: [Value]) -> u32 {
+  from items
+
+  count = Count.of(items.size) else fail Oversized {}
+  at = out.add_list(list, Span.whole(count))
+  for index, item in items {
+    store(edit out, edit strings, list.slot(at, index), list.item, item) catch WrongValue(wrong) {
+      fail WrongValue { ..wrong, path: "[{index}]{wrong.path}" }
+    }
+  }
+
+  at
+}
+
+// Fills in a slot, after adding whatever it refers to.
+fn store(edit out: Writer, edit strings: Strings, slot: Size, shape: Shape, value: Value) {
+  from value
+
+  match (shape, value) {
+    (:bool, :bool(flag)) => out.bytes[slot] = u8(Int(flag))
+    (:integer(integer), :int(number)) if integer.min() <= number <= integer.max() => {
+      for byte in 0..integer.width { out.bytes[slot + byte] = u8.wrap(number >> (8 * byte)) }
+    }
+    (:float, :float(number)) => out.bytes.store_le64(slot, number.bits())
+    (:text, :text(text)) => out.bytes.store_le32(slot, strings.add(text.bytes))
+    (:bytes, :bytes(bytes)) => out.bytes.store_le32(slot, strings.add(bytes))
+    (:record(record), _) => {
+      at = add_record(edit out, edit strings, record, value)
+      out.bytes.store_le32(slot, at)
+    }
+    (:list(list), :list(items)) => {
+      at = add_list(edit out, edit strings, list, items)
+      out.bytes.store_le32(slot, at)
+    }
+    else => fail WrongValue { path: "", expected: shape.description() }
+  }
+}

@@ -1,0 +1,39 @@
+// The 32 bytes that start every message.
+
+must not panic
+
+import xxh
+
+internal const header_size = 32
+
+const magic = "SPL1"
+
+internal data Header {
+  size: u32,
+  // Identifies the whole message, and is the same in each of its parts.
+  id: u64,
+  schema_fingerprint: u32,
+  // A whole message is part 0 of 1.
+  part_index: u32,
+  part_count: u32,
+  string_table_at: u32,
+}
+
+internal fn Header.store(self, edit message: [u8]) {
+  require message.size >= header_size
+
+  message[..4].copy_from(magic)
+  message.store_le32(4, @size)
+  message.store_le64(8, @id)
+  message.store_le32(16, @schema_fingerprint)
+  message.store_le32(20, @part_index)
+  message.store_le32(24, @part_count)
+  message.store_le32(28, @string_table_at)
+}
+
+// Returns the id of a whole message, which is a hash of all that follows its header.
+internal fn id_of(message: [u8]) -> u64 {
+  require message.size >= header_size
+
+  xxh.xxh64(message[header_size..])
+}

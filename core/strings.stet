@@ -1,0 +1,14 @@
+// Gives each distinct string one number.
+
+// Numbers are given out in order, from 0.
+internal type Strings { numbers: Map<[u8], u32> }
+
+internal fn Strings.new() -> Strings { Strings { numbers: Map() } }
+
+// Returns the string's number, which is a new one unless an equal string was added before.
+internal fn Strings.add(edit self, take string: [u8]) -> u32 {
+  next = u32(@numbers.size)
+  @numbers.get_or_insert(string, next)
+}
+
+internal fn Strings.in_order(self) -> List<[u8]> { @numbers.keys() }
