@@ -3,6 +3,7 @@
 pub module
 
 import ./core/encoder
+import ./core/message as messages
 import ./core/schema as schemas
 import ./core/writer
 
@@ -13,9 +14,14 @@ pub type BadSchema = schemas.BadSchema
 pub type Value = encoder.Value
 pub type WrongValue = encoder.WrongValue
 pub type Oversized = writer.Oversized
+pub type Message = messages.Message
+pub type Malformed = messages.Malformed
 
 // Builds a message from a record that has a value for each of the schema's fields. Equal strings
 // are stored once.
 pub fn encode(schema: Schema, value: Value) -> List<u8> fails WrongValue | Oversized {
   encoder.encode(schema, value)
 }
+
+// Checks a whole message or a part, in time proportional to its size. The result borrows the bytes.
+pub fn open(schema: Schema, bytes: [u8]) -> Message fails Malformed { Message.open(schema, bytes) }

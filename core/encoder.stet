@@ -1,9 +1,9 @@
 // Builds a message from values.
 
-import ./layout { Count }
+import ./layout { Count, Span }
 import ./schema { ListShape, RecordShape, Schema, Shape }
 import ./strings { Strings }
-import ./writer { Oversized, Span, Writer }
+import ./writer { Oversized, Writer }
 
 pub type Value =
   | bool(Bool)

@@ -19,6 +19,21 @@ internal data Header {
   string_table_at: u32,
 }
 
+// Returns none if the bytes don't start with a header.
+internal fn Header.load(message: [u8]) -> Header? {
+  claim if result is not none { message.size >= header_size }
+
+  if message.size < header_size or not message.starts_with(magic) { return none }
+  Header {
+    size: message.load_le32(4),
+    id: message.load_le64(8),
+    schema_fingerprint: message.load_le32(16),
+    part_index: message.load_le32(20),
+    part_count: message.load_le32(24),
+    string_table_at: message.load_le32(28),
+  }
+}
+
 internal fn Header.store(self, edit message: [u8]) {
   require message.size >= header_size
 

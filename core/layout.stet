@@ -16,6 +16,11 @@ internal type Width = Int where it == 1 or it == 2 or it == 4 or it == 8
 
 internal type Count = Int where 0 <= it <= max_message_size
 
+// Which items of the original list a list holds: `count` of its `total`, starting at `first`.
+internal data Span { first: Count, count: Count, total: Count }
+
+internal fn Span.whole(count: Count) -> Span { Span { first: 0, count, total: count } }
+
 // A list starts with its count. A divisible one adds its first item's position and its full count.
 internal fn list_header_size(width: Width, is_divisible: Bool) -> Int {
   // The slots are aligned, and don't overlap the counts.

@@ -1,7 +1,7 @@
 // Schemas: the types that a caller writes, and the shapes that they're compiled to.
 
 import xxh
-import ./layout { Count, Width, list_header_size, padded, reference_width }
+import ./layout { Count, Span, Width, list_header_size, padded, reference_width }
 
 pub type Type =
   | bool
@@ -115,6 +115,13 @@ internal inline fn Shape.can_be_cut(self) -> Bool {
 // Returns the room that a list takes for its counts, its slots and its padding.
 internal inline fn ListShape.size(self, count: Count) -> Int {
   padded(@header_size + count * @width)
+}
+
+// Reads the counts of the list that starts at `at`.
+internal inline fn ListShape.span(self, bytes: [u8], at: Size) -> Span {
+  count = bytes.load_le32(at)
+  if not @is_divisible { return Span.whole(count) }
+  Span { first: bytes.load_le32(at + 4), count, total: bytes.load_le32(at + 8) }
 }
 
 // Returns the offset of an item's slot, in the list that starts at `at`.

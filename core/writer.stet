@@ -1,7 +1,7 @@
 // Lays out a message from front to back.
 
 import ./header { Header, header_size, id_of }
-import ./layout { Count, max_message_size }
+import ./layout { Span, max_message_size }
 import ./schema { ListShape, Schema }
 
 // The message would be larger than its 32-bit offsets can reach.
@@ -10,11 +10,6 @@ pub data Oversized {}
 Oversized is Shown {
   fn text(self) -> Text { "a message can't be larger than {max_message_size} bytes" }
 }
-
-// Which items of the original list a list holds: `count` of its `total`, starting at `first`.
-internal data Span { first: Count, count: Count, total: Count }
-
-internal fn Span.whole(count: Count) -> Span { Span { first: 0, count, total: count } }
 
 // The caller adds records and lists in the order of the format, and fills in their slots.
 internal type Writer { internal bytes: List<u8> }

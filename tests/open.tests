@@ -1,0 +1,89 @@
+import splitter { Malformed, Schema, Type, Value, encode, open }
+import xxh
+
+fn card_schema() -> Schema {
+  card: Type = :record([("is_new", :bool), ("tag", :text), ("rank", :i16)])
+  Schema([("title", :text), ("cards", :divisible(card)), ("scores", :list(:u8))])
+}
+
+// encode.tests lists these bytes.
+fn card_message() -> List<u8> {
+  cards: Value = :list([
+    :record([:bool(true), :text("b"), :int(-2)]),
+    :record([:bool(false), :text("Hi"), :int(3)]),
+  ])
+
+  encode(card_schema(), :record([:text("Hi"), cards, :list([:int(7)])]))
+}
+
+// Changes some bytes and mends the hash, as an attacker could.
+fn forged(changes: [(Int, u8)]) -> List<u8> {
+  var bytes = card_message()
+  for (at, byte) in changes { bytes[at] = byte }
+  bytes.store_le64(8, xxh.xxh64(bytes[32..]))
+  bytes
+}
+
+test "a whole message opens as part 0 of 1" {
+  schema = card_schema()
+  bytes = card_message()
+  message = open(schema, bytes)
+  expect message.part_index() == 0 and message.part_count() == 1
+  expect message.id() == xxh.xxh64(bytes[32..])
+}
+
+test "a message that's cut short or extended is refused" {
+  schema = card_schema()
+  bytes = card_message()
+  for size in 0..32 { expect open(schema, bytes[..size]) fails :not_a_message }
+  for size in 32..bytes.size { expect open(schema, bytes[..size]) fails :wrong_size(111) }
+  expect open(schema, bytes + [0]) fails :wrong_size(111)
+}
+
+test "a message needs its own schema" {
+  expect open(Schema([("title", :text)]), card_message()) fails :wrong_schema
+}
+
+test "damage to a value is caught by the hash" {
+  var bytes = card_message()
+  bytes[76] = 9
+  expect open(card_schema(), bytes) fails :wrong_hash
+  expect open(card_schema(), forged([(76, 9)])) succeeds
+}
+
+test "each rule of the format is enforced" {
+  cases: List<(Str, List<(Int, u8)>, Int)> = [
+    ("a part past the last", [(20, 1)], 20),
+    ("a string table outside the message", [(28, 200)], 28),
+    ("an offset that loops back", [(60, 32)], 60),
+    ("two offsets to one record", [(64, 72)], 64),
+    ("a list that runs past the end", [(91, 255)], 88),
+    ("more items than the total", [(56, 1)], 48),
+    ("a whole message with items missing", [(56, 3)], 48),
+    ("padding in a record", [(79, 1)], 79),
+    ("padding in a list", [(68, 1)], 68),
+    ("a bool that's 2", [(78, 2)], 78),
+    ("a string that doesn't exist", [(80, 2)], 80),
+    ("strings that are out of order", [(32, 1)], 32),
+    ("a string that isn't used", [(72, 0)], 96),
+    ("a string that ends before it starts", [(100, 107)], 100),
+    ("bytes after the last string", [(104, 110)], 110),
+    ("text that isn't UTF-8", [(110, 255)], 72),
+  ]
+
+  for (name, changes, offset) in cases {
+    expect (name, refusal(forged(changes))) == (name, some(Malformed.damaged(offset)))
+  }
+}
+
+test "a string can't be stored twice" {
+  schema = Schema([("a", :text), ("b", :text)])
+  var bytes = encode(schema, :record([:text("x"), :text("y")]))
+  bytes[bytes.size - 1] = 'x'
+  expect open(schema, bytes) fails :damaged(53)
+}
+
+fn refusal(bytes: [u8]) -> Malformed? {
+  _ = open(card_schema(), bytes) catch Malformed(problem) { return problem }
+  none
+}
