@@ -5,6 +5,7 @@ pub module
 import ./core/encoder
 import ./core/message as messages
 import ./core/schema as schemas
+import ./core/view
 import ./core/writer
 
 pub type Type = schemas.Type
@@ -16,6 +17,9 @@ pub type WrongValue = encoder.WrongValue
 pub type Oversized = writer.Oversized
 pub type Message = messages.Message
 pub type Malformed = messages.Malformed
+pub type View = view.View
+pub type Items = view.Items
+pub type Misread = view.Misread
 
 // Builds a message from a record that has a value for each of the schema's fields. Equal strings
 // are stored once.

@@ -3,9 +3,11 @@
 // A value has only one valid encoding. So no offset can lead to a loop or an overlap, no part can
 // be larger than its message, and joining restores the very same bytes.
 
+import ./encoder { Value }
 import ./header { Header, header_size, id_of }
 import ./schema { ListShape, RecordShape, Schema, Shape }
 import ./strings { Strings }
+import ./view { Misread, View, field_of, record_value }
 
 pub type Malformed =
   | not_a_message
@@ -61,6 +63,31 @@ pub fn Message.id(self) -> u64 { @header.id }
 // This counts from 0. A whole message is part 0 of 1.
 pub fn Message.part_index(self) -> Int { @header.part_index }
 pub fn Message.part_count(self) -> Int { @header.part_count }
+
+// Returns a field of the message's outermost record.
+pub fn Message.field(self, name: Str) -> View fails Misread {
+  from self
+
+  field_of(@contents(), @schema.root, header_size, name)
+}
+
+// Copies everything out, with a copy of a shared string for each of its uses.
+pub fn Message.value(self) -> Value { record_value(@contents(), @schema.root, header_size) }
+
+internal inline fn Message.contents(self) -> Contents {
+  Contents { bytes: @bytes, string_table_at: @header.string_table_at }
+}
+
+// The bytes of a valid message.
+internal data Contents { bytes: [u8], string_table_at: u32 }
+
+// Returns the string number or the offset that's in a slot.
+internal inline fn Contents.reference(self, slot: Size) -> u32 { @bytes.load_le32(slot) }
+
+internal inline fn Contents.string(self, number: u32) -> [u8] {
+  entry = Int(@string_table_at) + 4 * Int(number)
+  @bytes[@bytes.load_le32(entry)..@bytes.load_le32(entry + 4)]
+}
 
 // Returns whether each string is valid UTF-8, so that one that's used often is only tested once.
 fn check_string_table(bytes: [u8], table_at: Size) -> List<Bool> fails Malformed {

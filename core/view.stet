@@ -1,0 +1,149 @@
+// Reads a message in place.
+
+import ./encoder { Value }
+import ./layout { Count, Span }
+import ./message { Contents }
+import ./schema { Integer, ListShape, RecordShape, Shape }
+
+// A view was asked for something that its value doesn't have.
+pub type Misread =
+  | no_such_field(Text)
+  | no_such_item(Int)
+  // This says what the value really is.
+  | wrong_type(Text)
+
+Misread is Shown {
+  fn text(self) -> Text {
+    match self {
+      :no_such_field(name) => "the record has no field named {name}"
+      :no_such_item(index) => "the list has no item {index}"
+      :wrong_type(actual) => "the value is {actual}, and was read as something else"
+    }
+  }
+}
+
+// One value in a message. It borrows the message's bytes, and copies nothing.
+pub type View { contents: Contents, shape: read Shape, slot: Size }
+
+pub fn View.bool(self) -> Bool fails Misread {
+  :bool = @shape else fail @wrong_type()
+  @contents.bytes[@slot] == 1
+}
+
+pub fn View.int(self) -> Int fails Misread {
+  :integer(integer) = @shape else fail @wrong_type()
+  load_integer(@contents.bytes, @slot, integer)
+}
+
+pub fn View.float(self) -> F64 fails Misread {
+  :float = @shape else fail @wrong_type()
+  F64.from_bits(@contents.bytes.load_le64(@slot))
+}
+
+pub fn View.text(self) -> Str fails Misread {
+  :text = @shape else fail @wrong_type()
+  @checked_text()
+}
+
+pub fn View.bytes(self) -> [u8] fails Misread {
+  :bytes = @shape else fail @wrong_type()
+  @string()
+}
+
+pub fn View.field(self, name: Str) -> View fails Misread {
+  from self
+
+  :record(record) = @shape else fail @wrong_type()
+  field_of(@contents, record, @target(), name)
+}
+
+pub fn View.list(self) -> Items fails Misread {
+  :list(list) = @shape else fail @wrong_type()
+  @items(list)
+}
+
+// Copies the value out, with a copy of a shared string for each of its uses.
+pub fn View.value(self) -> Value {
+  match @shape {
+    :bool => :bool(@contents.bytes[@slot] == 1)
+    :integer(integer) => :int(load_integer(@contents.bytes, @slot, integer))
+    :float => :float(F64.from_bits(@contents.bytes.load_le64(@slot)))
+    :text => :text(@checked_text())
+    :bytes => :bytes(@string())
+    :record(record) => record_value(@contents, record, @target())
+    :list(list) => :list(@items(list).map(item => item.value()))
+  }
+}
+
+// The items of a list that are in this message. Loop over them with `for`, or pick one with `at`.
+pub type Items {
+  contents: Contents,
+  list: read ListShape,
+  list_at: Size,
+  span: Span,
+  next_index: Count = 0,
+}
+
+pub fn Items.size(self) -> Int { @span.count }
+
+// The position that the first item has in the original list, or 0 if there are no items here.
+pub fn Items.first_position(self) -> Int { @span.first }
+
+// The size of the original list. If it's more than `size`, the other items are in other parts.
+pub fn Items.original_size(self) -> Int { @span.total }
+
+// The index counts from the first item that's in this message.
+pub fn Items.at(self, index: Int) -> View fails Misread {
+  if not 0 <= index < @span.count { fail :no_such_item(index) }
+  View { contents: @contents, shape: @list.item, slot: @list.slot(@list_at, index) }
+}
+
+pub Items is Iterator {
+  fn next(edit self) -> View? {
+    if @next_index >= @span.count { return none }
+    slot = @list.slot(@list_at, @next_index)
+    @next_index += 1
+    View { contents: @contents, shape: @list.item, slot }
+  }
+}
+
+internal fn field_of(contents: Contents, record: RecordShape, at: Size, name: Str) -> View {
+  from contents, record
+
+  member =
+    record.members.first_where(each => each.name == name) else fail Misread.no_such_field(name)
+
+  View { contents, shape: member.shape, slot: at + member.offset }
+}
+
+internal fn record_value(contents: Contents, record: RecordShape, at: Size) -> Value {
+  :record(record.members.map(member => {
+    View { contents, shape: member.shape, slot: at + member.offset }.value()
+  }))
+}
+
+fn View.target(self) -> u32 { @contents.reference(@slot) }
+fn View.string(self) -> [u8] { @contents.string(@contents.reference(@slot)) }
+
+fn View.checked_text(self) -> Str {
+  @string().utf8() else panic("open checks that text is UTF-8")
+}
+
+fn View.wrong_type(self) -> Misread { :wrong_type(@shape.description()) }
+
+fn View.items(self, list: ListShape) -> Items {
+  list_at = @target()
+  Items { contents: @contents, list, list_at, span: list.span(@contents.bytes, list_at) }
+}
+
+fn load_integer(bytes: [u8], at: Size, integer: Integer) -> Int {
+  match (integer.width, integer.is_signed) {
+    (1, false) => Int(bytes[at])
+    (1, true) => Int(i8.wrap(bytes[at]))
+    (2, false) => Int(bytes.load_le16(at))
+    (2, true) => Int(i16.wrap(bytes.load_le16(at)))
+    (4, false) => Int(bytes.load_le32(at))
+    (4, true) => Int(i32.wrap(bytes.load_le32(at)))
+    else => Int.wrap(bytes.load_le64(at))
+  }
+}
