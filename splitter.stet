@@ -4,6 +4,7 @@ pub module
 
 import ./core/encoder
 import ./core/message as messages
+import ./core/planner
 import ./core/schema as schemas
 import ./core/view
 import ./core/writer
@@ -20,6 +21,8 @@ pub type Malformed = messages.Malformed
 pub type View = view.View
 pub type Items = view.Items
 pub type Misread = view.Misread
+pub type TooLarge = planner.TooLarge
+pub type AlreadySplit = planner.AlreadySplit
 
 // Builds a message from a record that has a value for each of the schema's fields. Equal strings
 // are stored once.
@@ -29,3 +32,8 @@ pub fn encode(schema: Schema, value: Value) -> List<u8> fails WrongValue | Overs
 
 // Checks a whole message or a part, in time proportional to its size. The result borrows the bytes.
 pub fn open(schema: Schema, bytes: [u8]) -> Message fails Malformed { Message.open(schema, bytes) }
+
+// Returns the exact size of each part that `split` would make, without writing any.
+pub fn part_sizes(message: Message, limit: Int) -> List<Int> fails TooLarge | AlreadySplit {
+  planner.part_sizes(message, limit)
+}

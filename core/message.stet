@@ -84,6 +84,10 @@ internal data Contents { bytes: [u8], string_table_at: u32 }
 // Returns the string number or the offset that's in a slot.
 internal inline fn Contents.reference(self, slot: Size) -> u32 { @bytes.load_le32(slot) }
 
+internal fn Contents.string_count(self) -> Size {
+  (Int(@bytes.load_le32(@string_table_at)) - @string_table_at) / 4 - 1
+}
+
 internal inline fn Contents.string(self, number: u32) -> [u8] {
   entry = Int(@string_table_at) + 4 * Int(number)
   @bytes[@bytes.load_le32(entry)..@bytes.load_le32(entry + 4)]

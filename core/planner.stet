@@ -1,0 +1,147 @@
+// Chooses the cuts, in one pass over the message.
+//
+// Each part takes items in reading order until the next one doesn't fit. Taking items away never
+// makes a part larger, so no other choice of cuts gives fewer parts.
+
+import ./cut { Cut, Position }
+import ./header { header_size }
+import ./message { Contents, Message }
+import ./meter { Meter }
+import ./paths { path_to_list }
+import ./schema { ListShape, RecordShape, Shape }
+
+// Something that can't be divided doesn't fit, even in a part with nothing else but its context.
+pub data TooLarge {
+  // Such as `sections[2].products[17]`. It's empty for the fields of the message itself.
+  path: Text,
+  // The size of the item with its context, but without the items of its divisible lists.
+  needed: Int,
+  limit: Int,
+}
+
+TooLarge is Shown {
+  fn text(self) -> Text {
+    subject = if @path == "" { "the message without its divisible lists" } else { @path }
+    "{subject} needs a part of {@needed} bytes, and the limit is {@limit}"
+  }
+}
+
+// A part can't be split again, since the pieces would no longer say which part they belong to.
+pub data AlreadySplit {}
+
+AlreadySplit is Shown {
+  fn text(self) -> Text {
+    "only a whole message can be split, and this is a part of one"
+  }
+}
+
+pub fn part_sizes(message: Message, limit: Int) -> List<Int> fails TooLarge | AlreadySplit {
+  plan(message, limit).map(part => part.size)
+}
+
+// A part begins where the one before it ends.
+internal data PlannedPart { size: Int, end: Cut }
+
+internal fn plan(message: Message, limit: Int) -> List<PlannedPart> fails TooLarge | AlreadySplit {
+  if message.part_count() > 1 { fail AlreadySplit {} }
+
+  contents = message.contents()
+  var planner = Planner { contents, root: message.schema.root, limit, meter: Meter(contents) }
+  planner.meter.start_part(planner.root)
+  if planner.meter.size > limit { fail planner.too_large() }
+  planner.walk_record(message.schema.root, header_size)
+  planner.parts.push(PlannedPart { size: planner.meter.size, end: Cut.at_end() })
+  planner.parts
+}
+
+type Planner {
+  contents: Contents,
+  root: read RecordShape,
+  limit: Int,
+  meter: Meter,
+  parts: List<PlannedPart> = [],
+  // The item that's being placed, after the items that enclose it.
+  trail: List<Step> = [],
+  // Whether an item has ended since one last began. Only then is there a place to cut, because a
+  // cut before an item's first child would end a part with context that nothing in it needs.
+  is_between_items: Bool = false,
+  last_opening: Opening? = none,
+}
+
+// An item of a divisible list, and the first of that list's items that's in the current part.
+data Step { list: read ListShape, list_at: Size, index: Size = 0, first_in_part: Size = 0 }
+
+// The part could end before the item at this depth of the trail, and would then have this size.
+data Opening { depth: Size, part_size: Int }
+
+fn Planner.walk_record(edit self, record: RecordShape, at: Size) {
+  from record
+
+  for member in record.members {
+    if member.shape.can_be_cut() { @walk_slot(member.shape, at + member.offset) }
+  }
+}
+
+// Places the items of every divisible list that a slot leads to.
+fn Planner.walk_slot(edit self, shape: Shape, slot: Size) {
+  from shape
+
+  at = @contents.reference(slot)
+  match shape {
+    :record(record) => @walk_record(record, at)
+    :list(list) if list.is_divisible => @divide(list, at)
+    :list(list) => for index in 0..list.span(@contents.bytes, at).count {
+      @walk_slot(list.item, list.slot(at, index))
+    }
+    :bool | :integer(_) | :float | :text | :bytes => panic("only records and lists can be cut")
+  }
+}
+
+fn Planner.divide(edit self, list: ListShape, at: Size) {
+  from list
+
+  depth = @trail.size
+  @trail.push(Step { list, list_at: at })
+  for index in 0..list.span(@contents.bytes, at).count {
+    if @is_between_items { @last_opening = Opening { depth, part_size: @meter.size } }
+    @is_between_items = false
+    @trail[depth].index = index
+    @meter.add_item(list, at, index, index - @trail[depth].first_in_part)
+    if @meter.size > @limit { @move_to_new_part() }
+    if list.item.can_be_cut() { @walk_slot(list.item, list.slot(at, index)) }
+    @is_between_items = true
+  }
+
+  @trail.pop()
+}
+
+// Ends the part at its last opening, and starts another with the current item and its context.
+fn Planner.move_to_new_part(edit self) {
+  opening = @last_opening.take() else fail @too_large()
+  @parts.push(PlannedPart { size: opening.part_size, end: @cut_before(opening.depth) })
+  @meter.start_part(@root)
+  for edit step in @trail {
+    step.first_in_part = step.index
+    @meter.add_item(step.list, step.list_at, step.index, 0)
+  }
+
+  if @meter.size > @limit { fail @too_large() }
+}
+
+fn Planner.cut_before(self, depth: Size) -> Cut {
+  path = @trail[..=depth].map(step => Position { list_at: step.list_at, index: step.index })
+  step = @trail[depth]
+  slot = step.list.slot(step.list_at, step.index)
+  is_elsewhere = step.list.item is :record(_) | :list(_)
+  Cut { path, offset: if is_elsewhere { Int(@contents.reference(slot)) } else { slot } }
+}
+
+// Blames the current item, which is alone in its part.
+fn Planner.too_large(self) -> TooLarge {
+  path = match @trail.last() {
+    some(step) => "{path_to_list(@contents, @root, step.list_at)}[{step.index}]"
+    none => ""
+  }
+
+  TooLarge { path, needed: @meter.size, limit: @limit }
+}

@@ -1,0 +1,66 @@
+import splitter { Schema, TooLarge, Type, Value, encode, open, part_sizes }
+import ./catalogs { catalog, catalog_schema, section }
+
+fn sizes(schema: Schema, value: Value, limit: Int) -> List<Int> {
+  bytes = encode(schema, value)
+  part_sizes(open(schema, bytes), limit)
+}
+
+fn catalog_size(sections: List<Value>) -> Int { encode(catalog_schema(), catalog(sections)).size }
+
+test "a message that just fits is one part" {
+  sections = [section("Tea", ["green", "black"]), section("Cake", ["lemon"])]
+  size = catalog_size(sections)
+  expect sizes(catalog_schema(), catalog(sections), size) == [size]
+  expect sizes(catalog_schema(), catalog(sections), size - 1) == [
+    catalog_size([section("Tea", ["green", "black"])]),
+    catalog_size([section("Cake", ["lemon"])]),
+  ]
+}
+
+test "padding leaves room for more items" {
+  // The header, the root, the list's counts and an empty string table take 56 bytes.
+  schema = Schema([("bytes", :divisible(:u8))])
+  value: Value = :record([:list(List.filled(26, Value.int(1)))])
+  expect sizes(schema, value, 67) == List.filled(7, 60)
+  expect sizes(schema, value, 68) == [68, 68, 60]
+}
+
+test "a shared string is paid for once in each part that uses it" {
+  schema = Schema([("words", :divisible(:text))])
+  long: Value = :text("x".repeat(100))
+  other: Value = :text("y".repeat(100))
+  expect sizes(schema, :record([:list([long, long, long, other, long])]), 200) == [172, 164, 164]
+}
+
+test "an item that can't fit is named, with the room that it needs" {
+  long = "x".repeat(300)
+  value = catalog([section("Tea", ["green"]), section("Cake", ["lemon", "plum", long, "fig"])])
+  needed = catalog_size([section("Cake", [long])])
+  expect sizes(catalog_schema(), value, needed) succeeds
+  expect failure(catalog_schema(), value, needed - 1)
+    == TooLarge { path: "sections[1].products[2]", needed, limit: needed - 1 }
+}
+
+test "context that can't fit is blamed, and not the first item inside it" {
+  value = catalog([section("Tea", ["green"]), section("x".repeat(300), ["lemon"])])
+  expect sizes(catalog_schema(), value, 300) fails TooLarge { path: "sections[1]", .. }
+  for limit in [catalog_size([]) - 1, 0, Int.min_value()] {
+    expect failure(catalog_schema(), value, limit)
+      == TooLarge { path: "", needed: catalog_size([]), limit }
+  }
+}
+
+test "a path goes through plain lists and records" {
+  tab: Type = :record([("page", :record([("cards", :divisible(:text))]))])
+  tabs = ["a", "x".repeat(300), "c"].map(card => Value.record([:record([:list([:text(card)])])]))
+  expect sizes(Schema([("tabs", :list(tab))]), :record([:list(tabs)]), 300) fails TooLarge {
+    path: "tabs[1].page.cards[0]",
+    ..,
+  }
+}
+
+fn failure(schema: Schema, value: Value, limit: Int) -> TooLarge? {
+  _ = sizes(schema, value, limit) catch TooLarge(too_large) { return too_large }
+  none
+}
