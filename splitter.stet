@@ -6,6 +6,7 @@ import ./core/encoder
 import ./core/message as messages
 import ./core/planner
 import ./core/schema as schemas
+import ./core/slicer
 import ./core/view
 import ./core/writer
 
@@ -32,6 +33,21 @@ pub fn encode(schema: Schema, value: Value) -> List<u8> fails WrongValue | Overs
 
 // Checks a whole message or a part, in time proportional to its size. The result borrows the bytes.
 pub fn open(schema: Schema, bytes: [u8]) -> Message fails Malformed { Message.open(schema, bytes) }
+
+// Divides a message into as few parts as it can, each of at most `limit` bytes. A message that
+// fits is returned unchanged, as its only part.
+pub fn split(message: Message, limit: Int) -> List<List<u8>> fails TooLarge | AlreadySplit {
+  var parts = List<List<u8>>()
+  split_each(message, limit, (take part) => parts.push(part))
+  parts
+}
+
+// Gives `visit` each part that `split` would return, in order, without holding them all. If the
+// message can't be split, it fails before the first call.
+pub fn split_each<E>(message: Message, limit: Int, visit: fn(take List<u8>) fails E)
+    fails TooLarge | AlreadySplit | E {
+  slicer.split_each(message, limit, visit)
+}
 
 // Returns the exact size of each part that `split` would make, without writing any.
 pub fn part_sizes(message: Message, limit: Int) -> List<Int> fails TooLarge | AlreadySplit {

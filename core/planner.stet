@@ -132,8 +132,8 @@ fn Planner.cut_before(self, depth: Size) -> Cut {
   path = @trail[..=depth].map(step => Position { list_at: step.list_at, index: step.index })
   step = @trail[depth]
   slot = step.list.slot(step.list_at, step.index)
-  is_elsewhere = step.list.item is :record(_) | :list(_)
-  Cut { path, offset: if is_elsewhere { Int(@contents.reference(slot)) } else { slot } }
+  offset = if step.list.item.is_container() { Int(@contents.reference(slot)) } else { slot }
+  Cut { path, offset }
 }
 
 // Blames the current item, which is alone in its part.

@@ -106,6 +106,9 @@ internal fn Integer.max(self) -> Int { Int.max_value() >> (63 - 8 * @width + Int
 // Whether a slot holds the value itself, and doesn't refer to anything.
 internal inline fn Shape.is_inline(self) -> Bool { self is :bool | :integer(_) | :float }
 
+// Whether a slot holds an offset.
+internal inline fn Shape.is_container(self) -> Bool { self is :record(_) | :list(_) }
+
 // Whether this is a divisible list, or has one somewhere inside it.
 internal inline fn Shape.can_be_cut(self) -> Bool {
   match self {

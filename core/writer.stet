@@ -14,7 +14,19 @@ Oversized is Shown {
 // The caller adds records and lists in the order of the format, and fills in their slots.
 internal type Writer { internal bytes: List<u8> }
 
-internal fn Writer.new() -> Writer { Writer { bytes: List.filled(header_size, u8(0)) } }
+internal fn Writer.new(expected_size: Int = 0) -> Writer {
+  var bytes = List<u8>()
+  bytes.reserve_exact(expected_size)
+  bytes.grow_by(header_size, 0)
+  Writer { bytes }
+}
+
+// Adds some bytes, and returns their offset.
+internal inline fn Writer.add_bytes(edit self, bytes: [u8]) -> u32 {
+  at = @next_offset(bytes.size)
+  @bytes.extend(bytes)
+  at
+}
 
 // Adds `size` zeros, and returns their offset.
 internal inline fn Writer.add_zeros(edit self, size: Int) -> u32 {
@@ -52,12 +64,19 @@ internal fn Writer.finish(take self, schema: Schema, strings: [[u8]]) -> List<u8
   writer.bytes
 }
 
+// Ends a part. Its header is like the one given, but for the sizes.
+internal fn Writer.finish_part(take self, header: Header, strings: [[u8]]) -> List<u8> {
+  var writer = self
+  string_table_at = writer.add_string_table(strings)
+  Header { ..header, size: u32(writer.bytes.size), string_table_at }.store(edit writer.bytes)
+  writer.bytes
+}
+
 fn Writer.add_string_table(edit self, strings: [[u8]]) -> u32 {
   table_at = @add_zeros(4 * (strings.size + 1))
   for number, string in strings {
-    at = @next_offset(string.size)
+    at = @add_bytes(string)
     @bytes.store_le32(table_at + 4 * number, at)
-    @bytes.extend(string)
   }
 
   @bytes.store_le32(table_at + 4 * strings.size, u32(@bytes.size))

@@ -1,0 +1,96 @@
+// Writes the parts that the planner chose.
+
+import ./copier { Renumbering, copy_slots }
+import ./cut { Cut }
+import ./header { Header, header_size }
+import ./layout { Span }
+import ./message { Contents, Message }
+import ./planner { AlreadySplit, PlannedPart, TooLarge, plan }
+import ./schema { ListShape, RecordShape, Shape }
+import ./writer { Oversized, Writer }
+
+pub fn split_each<E>(message: Message, limit: Int, visit: fn(take List<u8>) fails E)
+    fails TooLarge | AlreadySplit | E {
+  parts = plan(message, limit)
+  source = message.contents()
+  var slicer = Slicer { source, renumbering: Renumbering(source) }
+  for index, part in parts {
+    header = Header { ..message.header, part_index: u32(index), part_count: u32(parts.size) }
+    bytes = slicer.write_part(message.schema.root, part, header) catch Oversized {
+      panic("a part is never larger than its message")
+    }
+
+    if bytes.size != part.size or bytes.size > limit {
+      panic("a part has the size that was planned")
+    }
+
+    visit(bytes)
+  }
+}
+
+// Copies what lies between two cuts, with its context.
+type Slicer {
+  source: Contents,
+  start: Cut = Cut.at_start(),
+  end: Cut = Cut.at_start(),
+  renumbering: Renumbering,
+  // The source's numbers for the strings of this part, in the order of their new numbers.
+  used_strings: List<u32> = [],
+}
+
+// Writes the next part, which starts where the last one ended.
+fn Slicer.write_part(edit self, root: RecordShape, part: PlannedPart, header: Header) -> List<u8> {
+  @start = replace(edit @end, part.end)
+  var out = Writer(part.size)
+  _ = @add_record(edit out, root, header_size)
+
+  strings = @used_strings.map(number => @source.string(number))
+  bytes = out.finish_part(header, strings)
+  for number in @used_strings { @renumbering.forget(number) }
+  @used_strings.clear()
+  bytes
+}
+
+fn Slicer.add_record(edit self, edit out: Writer, record: RecordShape, at: Size) -> u32 {
+  new_at = out.add_zeros(record.size)
+  for member in record.members {
+    @fill_slots(edit out, member.shape, at + member.offset, new_at + member.offset, 1)
+  }
+
+  new_at
+}
+
+fn Slicer.add_list(edit self, edit out: Writer, list: ListShape, at: Size) -> u32 {
+  total = list.span(@source.bytes, at).count
+  span = if list.is_divisible {
+    Cut.span_between(@start, @end, at, total)
+  } else {
+    Span.whole(total)
+  }
+
+  new_at = out.add_list(list, span)
+  @fill_slots(edit out, list.item, list.slot(at, span.first), list.slot(new_at, 0), span.count)
+  new_at
+}
+
+fn Slicer.fill_slots(edit self, edit out: Writer, shape: Shape, from: Size, to: Size, count: Size) {
+  if not shape.can_be_cut() {
+    return copy_slots(edit out, @source, shape, from, to, count, number => {
+      @renumbering.get_or_assign(number, () => {
+        @used_strings.push(number)
+        u32(@used_strings.size - 1)
+      })
+    })
+  }
+
+  for offset in 0..4 * count by 4 {
+    at = @source.reference(from + offset)
+    new_at = match shape {
+      :record(record) => @add_record(edit out, record, at)
+      :list(list) => @add_list(edit out, list, at)
+      :bool | :integer(_) | :float | :text | :bytes => panic("only records and lists can be cut")
+    }
+
+    out.bytes.store_le32(to + offset, new_at)
+  }
+}

@@ -1,0 +1,81 @@
+import splitter { AlreadySplit, Schema, TooLarge, Type, Value, encode, open, split, split_each }
+import ./catalogs { catalog, catalog_schema, section }
+
+fn split_values(schema: Schema, value: Value, limit: Int) -> List<Value> {
+  bytes = encode(schema, value)
+  split(open(schema, bytes), limit).map(part => open(schema, part).value())
+}
+
+fn menu() -> Value {
+  catalog([
+    section("Tea", ["green", "black", "white"]),
+    section("Ice", []),
+    section("Pie", ["fig"]),
+  ])
+}
+
+fn texts(words: [Str]) -> Value { :list(words.map(word => Value.text(word))) }
+
+test "a message that fits is returned unchanged" {
+  schema = catalog_schema()
+  bytes = encode(schema, menu())
+  expect split(open(schema, bytes), bytes.size) == [bytes]
+}
+
+test "each part repeats the context of its items" {
+  expect split_values(catalog_schema(), menu(), 170) == [
+    catalog([section("Tea", ["green", "black"])]),
+    catalog([section("Tea", ["white"]), section("Ice", [])]),
+    catalog([section("Pie", ["fig"])]),
+  ]
+}
+
+test "a part says where it belongs" {
+  schema = catalog_schema()
+  bytes = encode(schema, menu())
+  whole = open(schema, bytes)
+  parts = split(whole, 170)
+  second = open(schema, parts[1])
+  expect second.id() == whole.id()
+    and second.part_index() == 1
+    and second.part_count() == parts.size
+
+  products = second.field("sections").list().at(0).field("products").list()
+  expect products.size() == 1 and products.first_position() == 2 and products.original_size() == 3
+  expect products.at(0).field("name").text() == "white"
+}
+
+test "lists that are side by side are filled in turn, and a plain list is repeated" {
+  schema = Schema([("a", :divisible(:text)), ("tags", :list(:text)), ("b", :divisible(:text))])
+  tags = texts(["t", "u"])
+  value: Value = :record([texts(["1", "2", "3"]), tags, texts(["4", "5", "6"])])
+  expect split_values(schema, value, 128) == [
+    Value.record([texts(["1", "2"]), tags, texts([])]),
+    :record([texts(["3"]), tags, texts(["4"])]),
+    :record([texts([]), tags, texts(["5", "6"])]),
+  ]
+}
+
+test "a divisible list inside a plain one is divided, and every part has the plain list" {
+  schema = Schema([("tabs", :list(:divisible(:text)))])
+  value: Value = :record([:list([texts(["1", "2"]), texts(["3"])])])
+  expect split_values(schema, value, 110) == [
+    Value.record([:list([texts(["1", "2"]), texts([])])]),
+    :record([:list([texts([]), texts(["3"])])]),
+  ]
+}
+
+test "nothing is sent if a later item can't fit" {
+  schema = catalog_schema()
+  bytes = encode(schema, catalog([section("Tea", ["a", "b", "c", "d", "x".repeat(200)])]))
+  var sent = 0
+  expect split_each(open(schema, bytes), 170, (take _) => sent += 1) fails TooLarge { .. }
+  expect sent == 0
+}
+
+test "a part can't be split again" {
+  schema = catalog_schema()
+  bytes = encode(schema, menu())
+  parts = split(open(schema, bytes), 170)
+  expect split(open(schema, parts[0]), 160) fails AlreadySplit {}
+}
