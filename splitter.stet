@@ -3,6 +3,7 @@
 pub module
 
 import ./core/encoder
+import ./core/joiner
 import ./core/message as messages
 import ./core/planner
 import ./core/schema as schemas
@@ -24,6 +25,7 @@ pub type Items = view.Items
 pub type Misread = view.Misread
 pub type TooLarge = planner.TooLarge
 pub type AlreadySplit = planner.AlreadySplit
+pub type CantJoin = joiner.CantJoin
 
 // Builds a message from a record that has a value for each of the schema's fields. Equal strings
 // are stored once.
@@ -53,3 +55,6 @@ pub fn split_each<E>(message: Message, limit: Int, visit: fn(take List<u8>) fail
 pub fn part_sizes(message: Message, limit: Int) -> List<Int> fails TooLarge | AlreadySplit {
   planner.part_sizes(message, limit)
 }
+
+// Restores the very bytes that were split. The parts may be in any order, and may be repeated.
+pub fn join(parts: [Message]) -> List<u8> fails CantJoin { joiner.join(parts) }

@@ -1,0 +1,76 @@
+import splitter { Schema, Value, encode, join, open, split }
+import ./catalogs { catalog, catalog_schema, section }
+
+fn menu(last_name: Str = "fig") -> List<u8> {
+  tea = section("Tea", ["green", "black", "white", "green", "mint"])
+  encode(catalog_schema(), catalog([tea, section("Ice", []), section("Pie", ["mint", last_name])]))
+}
+
+fn parts_of(bytes: [u8], limit: Int) -> List<List<u8>> {
+  split(open(catalog_schema(), bytes), limit)
+}
+
+fn join_bytes(parts: [List<u8>]) -> List<u8> {
+  schema = catalog_schema()
+  join(parts.map(part => open(schema, part)))
+}
+
+test "the parts join in every order" {
+  parts = parts_of(menu(), 170)
+  expect parts.size == 4
+  order = [each(0..4), each(0..4), each(0..4), each(0..4)]
+  chosen = order.map(index => parts[index])
+  if Set.of(order).size == 4 {
+    expect join_bytes(chosen) == menu()
+  } else {
+    missing = try [0, 1, 2, 3].first_where(index => not order.has(index))
+    expect join_bytes(chosen) fails :missing_part(missing)
+  }
+}
+
+test "a whole message joins to itself, and no parts are an error" {
+  expect join_bytes([menu()]) == menu()
+  expect join_bytes([]) fails :no_parts
+}
+
+test "a part may arrive twice, but not in two versions" {
+  parts = parts_of(menu(), 170)
+  expect join_bytes(parts + parts) == menu()
+
+  var changed = copy parts[1]
+  changed[changed.size - 1] = '!'
+  expect join_bytes(parts + [changed]) fails :conflicting_parts(1)
+}
+
+test "a part of another message is refused" {
+  var parts = parts_of(menu(), 170)
+  parts[3] = parts_of(menu("nut"), 170)[3]
+  expect join_bytes(parts) fails :different_messages
+}
+
+test "a part with a changed value is refused" {
+  var parts = parts_of(menu(), 170)
+  at = try parts[1].find_bytes("white")
+  parts[1][at] = 'W'
+  expect join_bytes(parts) fails :mismatch
+}
+
+test "parts from splits with different limits are refused" {
+  expect join_bytes(parts_of(menu(), 170) + parts_of(menu(), 250)) fails :different_messages
+
+  // These two splits have the same number of parts, and different cuts.
+  (small, large) = (parts_of(menu(), 250), parts_of(menu(), menu().size - 1))
+  expect small.size == 2 and large.size == 2 and small != large
+  expect join_bytes([small[0], large[1]]) fails :mismatch
+  expect join_bytes([large[0], small[1]]) fails :mismatch
+}
+
+test "a huge count in a part doesn't make join allocate for it" {
+  schema = Schema([("numbers", :divisible(:i64))])
+  bytes = encode(schema, :record([:list([:int(1), :int(2)])]))
+  var parts = split(open(schema, bytes), bytes.size - 1)
+  for edit part in parts { part.store_le32(48, 500_000_000) }
+  expect join(parts.map(part => open(schema, part))) fails :mismatch
+  for edit part in parts { part.store_le32(24, 0xffff_ffff) }
+  expect join(parts.map(part => open(schema, part))) fails :missing_part(2)
+}
