@@ -41,3 +41,15 @@ internal const empty_string_table_size = 4
 
 // Returns the room that a string of `size` bytes takes in the string table.
 internal inline fn string_entry_size(size: Size) -> Int { 4 + size }
+
+// Reads the bits of a slot.
+internal inline fn load_unsigned(bytes: [u8], slot: Size, width: Width) -> u64 {
+  require slot + width <= bytes.size
+
+  match width {
+    1 => u64(bytes[slot])
+    2 => u64(bytes.load_le16(slot))
+    4 => u64(bytes.load_le32(slot))
+    else => bytes.load_le64(slot)
+  }
+}

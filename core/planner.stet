@@ -4,6 +4,7 @@
 // makes a part larger, so no other choice of cuts gives fewer parts.
 
 import ./cut { Cut, Position }
+import ./groups { Groups }
 import ./header { header_size }
 import ./message { Contents, Message }
 import ./meter { Meter }
@@ -14,7 +15,9 @@ import ./schema { ListShape, RecordShape, Shape }
 pub data TooLarge {
   // Such as `sections[2].products[17]`. It's empty for the fields of the message itself.
   path: Text,
-  // The size of the item with its context, but without the items of its divisible lists.
+  // It's more than 1 if a group holds this item together with those after it.
+  item_count: Int,
+  // The size with the context. For a lone item, it leaves out the items of its divisible lists.
   needed: Int,
   limit: Int,
 }
@@ -22,7 +25,8 @@ pub data TooLarge {
 TooLarge is Shown {
   fn text(self) -> Text {
     subject = if @path == "" { "the message without its divisible lists" } else { @path }
-    "{subject} needs a part of {@needed} bytes, and the limit is {@limit}"
+    company = if @item_count > 1 { ", in a group of {@item_count} items," } else { "" }
+    "{subject}{company} needs a part of {@needed} bytes, and the limit is {@limit}"
   }
 }
 
@@ -68,8 +72,15 @@ type Planner {
   last_opening: Opening? = none,
 }
 
-// An item of a divisible list, and the first of that list's items that's in the current part.
-data Step { list: read ListShape, list_at: Size, index: Size = 0, first_in_part: Size = 0 }
+// One item of a divisible list, or a run of them that a group holds together.
+data Step {
+  list: read ListShape,
+  list_at: Size,
+  start: Size = 0,
+  end: Size = 0,
+  // The first of the list's items that's in the current part.
+  first_in_part: Size = 0,
+}
 
 // The part could end before the item at this depth of the trail, and would then have this size.
 data Opening { depth: Size, part_size: Int }
@@ -102,13 +113,19 @@ fn Planner.divide(edit self, list: ListShape, at: Size) {
 
   depth = @trail.size
   @trail.push(Step { list, list_at: at })
-  for index in 0..list.span(@contents.bytes, at).count {
+  count = list.span(@contents.bytes, at).count
+  groups = Groups(@contents, list, at)
+  while @trail[depth].end < count {
     if @is_between_items { @last_opening = Opening { depth, part_size: @meter.size } }
     @is_between_items = false
-    @trail[depth].index = index
-    @meter.add_item(list, at, index, index - @trail[depth].first_in_part)
+
+    edit step = @trail[depth]
+    start = step.end
+    end = groups.run_end(start)
+    (step.start, step.end) = (start, end)
+    @meter.add_items(list, at, start, end, start - step.first_in_part)
     if @meter.size > @limit { @move_to_new_part() }
-    if list.item.can_be_cut() { @walk_slot(list.item, list.slot(at, index)) }
+    if end - start == 1 and list.item.can_be_cut() { @walk_slot(list.item, list.slot(at, start)) }
     @is_between_items = true
   }
 
@@ -121,27 +138,26 @@ fn Planner.move_to_new_part(edit self) {
   @parts.push(PlannedPart { size: opening.part_size, end: @cut_before(opening.depth) })
   @meter.start_part(@root)
   for edit step in @trail {
-    step.first_in_part = step.index
-    @meter.add_item(step.list, step.list_at, step.index, 0)
+    step.first_in_part = step.start
+    @meter.add_items(step.list, step.list_at, step.start, step.end, present: 0)
   }
 
   if @meter.size > @limit { fail @too_large() }
 }
 
 fn Planner.cut_before(self, depth: Size) -> Cut {
-  path = @trail[..=depth].map(step => Position { list_at: step.list_at, index: step.index })
+  path = @trail[..=depth].map(step => Position { list_at: step.list_at, index: step.start })
   step = @trail[depth]
-  slot = step.list.slot(step.list_at, step.index)
+  slot = step.list.slot(step.list_at, step.start)
   offset = if step.list.item.is_container() { Int(@contents.reference(slot)) } else { slot }
   Cut { path, offset }
 }
 
 // Blames the current item, which is alone in its part.
 fn Planner.too_large(self) -> TooLarge {
-  path = match @trail.last() {
-    some(step) => "{path_to_list(@contents, @root, step.list_at)}[{step.index}]"
-    none => ""
-  }
+  step = @trail.last()
+    else return TooLarge { path: "", item_count: 1, needed: @meter.size, limit: @limit }
 
-  TooLarge { path, needed: @meter.size, limit: @limit }
+  path = "{path_to_list(@contents, @root, step.list_at)}[{step.start}]"
+  TooLarge { path, item_count: step.end - step.start, needed: @meter.size, limit: @limit }
 }

@@ -20,16 +20,22 @@ pub type Type =
   | list(Type)
   // A list whose items may be spread over several parts.
   | divisible(Type)
+  // The same, for records that have a key field with this name, which is an integer, text or
+  // bytes. Items with the same key stay whole and in one part, along with any items between them.
+  // An item whose key is 0 or empty isn't in a group.
+  | divisible_in_groups(Type, Text)
 
 pub type Field = (Text, Type)
 
 // Each case holds the field's name.
-pub type BadSchema = repeated_field(Text)
+pub type BadSchema = repeated_field(Text) | bad_group_key(Text)
 
 BadSchema is Shown {
   fn text(self) -> Text {
     match self {
       :repeated_field(name) => "a record has two fields named {name}"
+      :bad_group_key(name) =>
+        "the group key {name} isn't an integer, text or bytes field of the items"
     }
   }
 }
@@ -69,7 +75,11 @@ internal data ListShape {
   header_size: Size,
   is_divisible: Bool,
   can_be_cut: Bool,
+  group_key: GroupKey? = none,
 }
+
+// The slot in each item that says which group it's in.
+internal data GroupKey { offset: Size, width: Width, is_string: Bool }
 
 internal fn Shape.width(self) -> Width {
   match self {
@@ -151,7 +161,20 @@ fn compile(type_: Type) -> Shape {
     :record(fields) => :record(compile_record(fields))
     :list(item) => :list(list_of(compile(item), false))
     :divisible(item) => :list(list_of(compile(item), true))
+    :divisible_in_groups(item, key_name) => {
+      var list = list_of(compile(item), true)
+      list.group_key = group_key(list.item, key_name) else fail BadSchema.bad_group_key(key_name)
+      :list(list)
+    }
   }
+}
+
+fn group_key(item: Shape, name: Str) -> GroupKey? {
+  :record(record) = item else return none
+  member = try record.members.first_where(each => each.name == name)
+  is_string = member.shape is :text | :bytes
+  if not is_string and member.shape is not :integer(_) { return none }
+  GroupKey { offset: member.offset, width: member.shape.width(), is_string }
 }
 
 fn compile_record(fields: [Field]) -> RecordShape {
@@ -194,11 +217,16 @@ fn Shape.signature(self) -> Text {
     :text => "text"
     :bytes => "bytes"
     :record(record) => record.signature()
-    :list(list) => "{if list.is_divisible { "divisible" } else { "list" }}[{list.item.signature()}]"
+    :list(list) => list.signature()
   }
 }
 
 fn RecordShape.signature(self) -> Text {
   fields = @members.map(member => "{member.name.size}:{member.name}={member.shape.signature()}")
   "({fields.join(",")})"
+}
+
+fn ListShape.signature(self) -> Text {
+  key = if @group_key is some(group_key) { " by {group_key.offset}" } else { "" }
+  "{if @is_divisible { "divisible" } else { "list" }}[{@item.signature()}{key}]"
 }

@@ -1,7 +1,7 @@
 // Reads a message in place.
 
 import ./encoder { Value }
-import ./layout { Count, Span }
+import ./layout { Count, Span, load_unsigned }
 import ./message { Contents }
 import ./schema { Integer, ListShape, RecordShape, Shape }
 
@@ -137,13 +137,10 @@ fn View.items(self, list: ListShape) -> Items {
 }
 
 fn load_integer(bytes: [u8], at: Size, integer: Integer) -> Int {
-  match (integer.width, integer.is_signed) {
-    (1, false) => Int(bytes[at])
-    (1, true) => Int(i8.wrap(bytes[at]))
-    (2, false) => Int(bytes.load_le16(at))
-    (2, true) => Int(i16.wrap(bytes.load_le16(at)))
-    (4, false) => Int(bytes.load_le32(at))
-    (4, true) => Int(i32.wrap(bytes.load_le32(at)))
-    else => Int.wrap(bytes.load_le64(at))
-  }
+  bits = load_unsigned(bytes, at, integer.width)
+  if not integer.is_signed { return Int(bits) }
+
+  // Shifting up and back down copies the sign into the upper bits.
+  spare_bits = 64 - 8 * integer.width
+  Int.wrap(bits << spare_bits) >> spare_bits
 }

@@ -39,7 +39,7 @@ test "an item that can't fit is named, with the room that it needs" {
   needed = catalog_size([section("Cake", [long])])
   expect sizes(catalog_schema(), value, needed) succeeds
   expect failure(catalog_schema(), value, needed - 1)
-    == TooLarge { path: "sections[1].products[2]", needed, limit: needed - 1 }
+    == TooLarge { path: "sections[1].products[2]", item_count: 1, needed, limit: needed - 1 }
 }
 
 test "context that can't fit is blamed, and not the first item inside it" {
@@ -47,7 +47,7 @@ test "context that can't fit is blamed, and not the first item inside it" {
   expect sizes(catalog_schema(), value, 300) fails TooLarge { path: "sections[1]", .. }
   for limit in [catalog_size([]) - 1, 0, Int.min_value()] {
     expect failure(catalog_schema(), value, limit)
-      == TooLarge { path: "", needed: catalog_size([]), limit }
+      == TooLarge { path: "", item_count: 1, needed: catalog_size([]), limit }
   }
 }
 
