@@ -1,0 +1,139 @@
+// A slow, plain splitter, written from SPEC.md and the format in README.md. It works on values, and
+// calls nothing in the package.
+//
+// An atom is a piece of a divisible list that can't be cut. Atoms are numbered in reading order,
+// and a part is a range of them, with the items that enclose them.
+
+import splitter { Field, Type, Value }
+
+pub data Atom { path: Text, item_count: Int }
+pub type Outcome = parts(List<Value>) | too_large(Atom, Int)
+
+pub fn model_split(fields: List<Field>, value: Value, limit: Int) -> Outcome {
+  root = Type.record(fields)
+  atoms = select(root, value, 0, 0).atoms
+  context_size = model_size(root, select(root, value, 0, 0).value)
+  if context_size > limit {
+    return :too_large(Atom { path: "", item_count: 1 }, context_size)
+  }
+
+  if atoms.is_empty() { return :parts([value]) }
+
+  var parts = List<Value>(), start = 0
+  while start < atoms.size {
+    alone = model_size(root, select(root, value, start, start + 1).value)
+    if alone > limit { return :too_large(atoms[start], alone) }
+
+    var end = start + 1
+    while end < atoms.size
+        and model_size(root, select(root, value, start, end + 1).value) <= limit {
+      end += 1
+    }
+
+    parts.push(select(root, value, start, end).value)
+    start = end
+  }
+
+  :parts(parts)
+}
+
+data Selection { value: Value, atoms: List<Atom> }
+
+// Returns the value with only the atoms from `start` to `end`, and lists all of its atoms.
+fn select(root: Type, value: Value, start: Int, end: Int) -> Selection {
+  var selector = Selector { start, end }
+  selected = selector.visit(root, value, "")
+  Selection { value: selected, atoms: selector.atoms }
+}
+
+type Selector { start: Int, end: Int, atoms: List<Atom> = [] }
+
+fn Selector.visit(edit self, type_: Type, value: Value, path: Str) -> Value {
+  match (type_, value) {
+    (:record(fields), :record(values)) => :record(List.filled_by(fields.size, i => {
+      @visit(fields[i].1, values[i], "{path}.{fields[i].0}")
+    }))
+    (:list(item), :list(values)) => {
+      :list(List.filled_by(values.size, i => @visit(item, values[i], "{path}[{i}]")))
+    }
+    (:divisible(item) | :divisible_in_groups(item, _), :list(values)) => {
+      :list(@visit_items(item, values, group_keys(type_, values), path))
+    }
+    else => value
+  }
+}
+
+fn Selector.visit_items(
+  edit self,
+  item: Type,
+  values: [Value],
+  keys: [Value?],
+  path: Str,
+) -> List<Value> {
+  var kept = List<Value>(), start = 0
+  for end in 1..=values.size {
+    if keys[..end].any(key => key is not none and keys[end..].has(key)) { continue }
+
+    first_atom = @atoms.size
+    run = if end - start == 1 {
+      [@visit(item, values[start], "{path}[{start}]")].list()
+    } else {
+      values[start..end].list()
+    }
+
+    if @atoms.size == first_atom {
+      @atoms.push(Atom { path: "{path}[{start}]".trim_prefix("."), item_count: end - start })
+    }
+
+    if max(first_atom, @start) < min(@atoms.size, @end) { kept.append(run) }
+    start = end
+  }
+
+  kept
+}
+
+// Returns the group of each of a list's items.
+pub fn group_keys(list: Type, items: [Value]) -> List<Value?> {
+  :divisible_in_groups(:record(fields), name) = list else return items.map(_ => none)
+  at = fields.find_where(field => field.0 == name) else panic("the key is a field")
+  items.map(item => {
+    :record(values) = item else panic("the items are records")
+    key = values[at]
+    if key == :int(0) or key == :text("") or key == :bytes([]) { none } else { some(key) }
+  })
+}
+
+pub fn model_size(root: Type, value: Value) -> Int {
+  var strings = Set<List<u8>>()
+  body = body_size(root, value, edit strings)
+  32 + body + 4 * (strings.size + 1) + strings.keys().sum(string => string.size)
+}
+
+fn body_size(type_: Type, value: Value, edit strings: Set<List<u8>>) -> Int {
+  match (type_, value) {
+    (_, :text(text)) => strings.add(text.bytes.list())
+    (_, :bytes(bytes)) => strings.add(bytes)
+    (:record(fields), :record(values)) => {
+      var size = max(8, fields.sum(field => width(field.1)).round_up(8))
+      for i, field in fields { size += body_size(field.1, values[i], edit strings) }
+      return size
+    }
+    (:list(item) | :divisible(item) | :divisible_in_groups(item, _), :list(values)) => {
+      counts = if type_ is :list(_) { 4 } else { 12 }
+      slots_end = counts.round_up(width(item)) + values.size * width(item)
+      return slots_end.round_up(8) + values.sum(each => body_size(item, each, edit strings))
+    }
+    else => {}
+  }
+
+  0
+}
+
+fn width(type_: Type) -> Int {
+  match type_ {
+    :bool | :u8 | :i8 => 1
+    :u16 | :i16 => 2
+    :i64 | :f64 => 8
+    else => 4
+  }
+}

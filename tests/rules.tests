@@ -1,0 +1,105 @@
+// The rules in NOTES.md, on random schemas and messages.
+
+import random { Rng }
+import splitter { Schema, TooLarge, Type, Value, View, encode, join, open, part_sizes, split }
+import ./model { group_keys, model_size, model_split }
+import ./samples { sample }
+
+// Most limits are too small or too large to be interesting, so this finds the smallest that works,
+// and picks one on it, just under it or somewhere above.
+fn some_limit(edit rng: Rng, schema: Schema, bytes: [u8]) -> Int {
+  message = open(schema, bytes)
+  var smallest = 0
+  loop {
+    _ = part_sizes(message, smallest) catch TooLarge(too_large) {
+      smallest = too_large.needed
+      continue
+    }
+
+    break
+  }
+
+  match rng.below(6) {
+    0 => rng.below(smallest)
+    1 => smallest - 1
+    2 => smallest
+    else => rng.between(smallest, (smallest + bytes.size) / 2)
+  }
+}
+
+test "split agrees with the plain model" (seed: u64) {
+  var rng = random.new(seed)
+  for _ in 0..5 {
+    example = sample(edit rng)
+    schema = Schema(example.fields)
+    bytes = encode(schema, example.value)
+    message = open(schema, bytes)
+    expect message.value() == example.value
+    expect bytes.size == model_size(:record(example.fields), example.value)
+
+    limit = some_limit(edit rng, schema, bytes)
+    expected = model_split(example.fields, example.value, limit)
+    parts = split(message, limit) catch TooLarge(error) {
+      :too_large(atom, needed) = expected else panic("the model can split it, but {error}")
+
+      // The package blames an enclosing item if that's too large by itself.
+      expect atom.path.starts_with(error.path) and limit < error.needed <= needed
+      if atom.path == error.path {
+        expect error.item_count == atom.item_count and error.needed == needed
+      }
+
+      continue
+    }
+
+    expect expected == :parts(parts.map(part => open(schema, part).value()))
+    expect part_sizes(message, limit) == parts.map(part => part.size)
+  }
+}
+
+// This doesn't depend on how the cuts are chosen.
+test "parts fit, read alone, keep groups whole, and join in any order" (seed: u64) {
+  var rng = random.new(seed)
+  for _ in 0..10 {
+    example = sample(edit rng)
+    schema = Schema(example.fields)
+    bytes = encode(schema, example.value)
+    limit = some_limit(edit rng, schema, bytes)
+    parts = split(open(schema, bytes), limit) catch TooLarge { continue }
+    expect parts.all(part => part.size <= limit)
+
+    var opened = parts.map(part => open(schema, part))
+    :record(values) = example.value else panic("a message is a record")
+    for part in opened {
+      for i, (name, type_) in example.fields { expect_excerpt(type_, values[i], part.field(name)) }
+    }
+
+    rng.shuffle(edit opened)
+    expect join(opened) == bytes
+  }
+}
+
+// Expects that a part has the original's values, at the positions that it gives, and that it lacks
+// only items of divisible lists, none of which shares a group with an item that it has.
+fn expect_excerpt(type_: Type, original: Value, view: View) {
+  match (type_, original) {
+    (:record(fields), :record(values)) => {
+      for i, (name, field) in fields { expect_excerpt(field, values[i], view.field(name)) }
+    }
+    (:list(item) | :divisible(item) | :divisible_in_groups(item, _), :list(values)) => {
+      items = view.list()
+      first = items.first_position()
+      expect items.original_size() == values.size
+      if type_ is :list(_) { expect items.size() == values.size }
+
+      keys = group_keys(type_, values)
+      for i in 0..items.size() {
+        expect_excerpt(item, values[first + i], items.at(i))
+        for other, key in keys {
+          if key is none or key != keys[first + i] or other == first + i { continue }
+          expect items.at(other - first).value() == values[other]
+        }
+      }
+    }
+    else => expect view.value() == original
+  }
+}
