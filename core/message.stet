@@ -1,7 +1,8 @@
 // Checks bytes from outside, once, so that the rest of the package can trust them.
 //
-// A value has only one valid encoding. So no offset can lead to a loop or an overlap, no part can
-// be larger than its message, and joining restores the very same bytes.
+// A value has only one valid encoding, if each NaN counts as its own value. So no offset can lead
+// to a loop or an overlap, no part can be larger than its message, and joining restores the very
+// same bytes.
 
 import ./encoder { Value }
 import ./header { Header, header_size, id_of }

@@ -1,0 +1,78 @@
+// Bytes from an attacker, who can change anything and mend the hashes.
+
+import random { Rng }
+import splitter { CantJoin, Malformed, Schema, TooLarge, encode, join, open, split }
+import xxh
+import ./samples { sample }
+
+// Small changes to whole words are the likeliest to get past a check on a count or an offset.
+fn damaged(edit rng: Rng, original: [u8]) -> List<u8> {
+  var bytes = copy original
+  for _ in 0..rng.between(1, 2) {
+    word_at = 4 * rng.between(5, bytes.size / 4 - 1)
+    word = Int(bytes.load_le32(word_at))
+    match rng.below(4) {
+      0 => bytes[rng.below(bytes.size)] ^= u8(1) << rng.below(8)
+      1 => bytes.store_le32(word_at, u32.wrap(word + [-8, -4, -1, 1, 4, 8][rng.below(6)]))
+      2 => bytes.store_le32(word_at, [0, 1, 32, u32(bytes.size), 0xffff_ffff][rng.below(5)])
+      else => bytes.store_le32(word_at, bytes.load_le32(4 * rng.below(bytes.size / 4)))
+    }
+  }
+
+  bytes
+}
+
+// A message may have any of the NaNs, but encode only writes one of them, and that changes the id.
+fn expect_same_but_for_nans(a: [u8], b: [u8]) {
+  body_size = a.load_le32(28)
+  expect a[..8] == b[..8] and a[16..32] == b[16..32] and a[body_size..] == b[body_size..]
+  for at in 32..body_size by 8 {
+    (left, right) = (a.load_le64(at), b.load_le64(at))
+    expect left == right or (F64.from_bits(left).is_nan() and F64.from_bits(right).is_nan())
+  }
+}
+
+test "an unusual NaN keeps its bits through a split and a join" {
+  schema = Schema([("ratios", :divisible(:f64))])
+  var bytes = encode(schema, :record([:list([:float(1.0), :float(2.0)])]))
+  bytes.store_le64(56, 0xffff_ffff_8f81_5c99)
+  bytes.store_le64(8, xxh.xxh64(bytes[32..]))
+  parts = split(open(schema, bytes), bytes.size - 1)
+  expect parts.size == 2 and join(parts.map(part => open(schema, part))) == bytes
+}
+
+test "a damaged message is refused, or else it's the one encoding of its value" (seed: u64) {
+  var rng = random.new(seed)
+  example = sample(edit rng)
+  schema = Schema(example.fields)
+  original = encode(schema, example.value)
+  for _ in 0..200 {
+    var bytes = damaged(edit rng, original)
+    bytes.store_le64(8, xxh.xxh64(bytes[32..]))
+    message = open(schema, bytes) catch Malformed(_) { continue }
+    if message.part_count() > 1 { continue }
+    expect_same_but_for_nans(encode(schema, message.value()), bytes)
+
+    parts = split(message, bytes.size * 3 / 4) catch TooLarge { continue }
+    expect join(parts.map(part => open(schema, part))) == bytes
+  }
+}
+
+test "with a damaged part, join fails or restores the original" (seed: u64) {
+  var rng = random.new(seed)
+  for _ in 0..4 {
+    example = sample(edit rng)
+    schema = Schema(example.fields)
+    original = encode(schema, example.value)
+    parts = split(open(schema, original), original.size * 3 / 4) catch TooLarge { continue }
+    for _ in 0..50 {
+      var changed = copy parts
+      victim = rng.below(parts.size)
+      changed[victim] = damaged(edit rng, parts[victim])
+      opened = changed.map(part => open(schema, part)) catch Malformed(_) { continue }
+      _ = opened[victim].value()
+      joined = join(opened) catch CantJoin(_) { continue }
+      expect joined == original
+    }
+  }
+}
