@@ -36,9 +36,13 @@ pub fn join(parts: [Message]) -> List<u8> fails CantJoin {
   ordered = put_in_order(parts)
   first = parts[ordered[0]]
   sources = ordered.map(at => parts[at].contents())
-  var joiner = Joiner { sources, renumberings: sources.map(source => Renumbering(source)) }
-  var out = Writer(sources.sum(source => source.bytes.size))
   roots = List.filled_by(sources.size, part => Piece { part, at: header_size })
+  var out = Writer(sources.sum(source => source.bytes.size))
+  var joiner = Joiner {
+    renumberings: sources.map(source => Renumbering(source)),
+    strings: Strings(sources.sum(source => source.string_count())),
+    sources,
+  }
 
   // The message that was split wasn't oversized, so these can't be its parts.
   bytes = {
@@ -82,11 +86,7 @@ fn is_from_same_split(a: Header, b: Header) -> Bool {
 // thing, in the order of their parts, and takes what can't be cut from the first.
 data Piece { part: Size, at: Size }
 
-type Joiner {
-  sources: List<Contents>,
-  renumberings: List<Renumbering>,
-  strings: Strings = Strings(),
-}
+type Joiner { sources: List<Contents>, renumberings: List<Renumbering>, strings: Strings }
 
 fn Joiner.add_record(edit self, edit out: Writer, record: RecordShape, pieces: [Piece]) -> u32 {
   new_at = out.add_zeros(record.size)

@@ -101,12 +101,13 @@ fn check_string_table(bytes: [u8], table_at: Size) -> List<Bool> fails Malformed
     fail :damaged(table_at)
   }
 
-  var start = table_end, seen = Strings(), is_text = List<Bool>()
+  is_all_ascii = bytes[table_end..].is_ascii()
+  var start = table_end, seen = Strings((table_end - table_at) / 4 - 1), is_text = List<Bool>()
   for entry in table_at + 4..table_end by 4 {
     end = Int(bytes.load_le32(entry))
     string = bytes.slice(start, end) else fail :damaged(entry)
     if seen.add(string) != is_text.size { fail :damaged(start) }
-    is_text.push(string.utf8() is not none)
+    is_text.push(is_all_ascii or string.utf8() is not none)
     start = end
   }
 

@@ -48,6 +48,9 @@ internal data PlannedPart { size: Int, end: Cut }
 
 internal fn plan(message: Message, limit: Int) -> List<PlannedPart> fails TooLarge | AlreadySplit {
   if message.part_count() > 1 { fail AlreadySplit {} }
+  if message.bytes.size <= limit {
+    return [PlannedPart { size: message.bytes.size, end: Cut.at_end() }]
+  }
 
   contents = message.contents()
   var planner = Planner { contents, root: message.schema.root, limit, meter: Meter(contents) }
