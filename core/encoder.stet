@@ -31,7 +31,7 @@ pub fn encode(schema: Schema, value: Value) -> List<u8> fails WrongValue | Overs
     fail WrongValue { ..wrong, path: wrong.path.trim_prefix(".") }
   }
 
-  out.finish(schema, strings.in_order())
+  out.finish(schema, strings.in_order)
 }
 
 fn add_record(edit out: Writer, edit strings: Strings, record: RecordShape, value: Value) -> u32 {

@@ -5,7 +5,7 @@ import ./header { Header, header_size }
 import ./layout { Span }
 import ./message { Contents, Message }
 import ./schema { ListShape, RecordShape, Shape }
-import ./strings { Strings }
+import ./strings { Strings, hash_of, possible_repeats }
 import ./writer { Oversized, Writer }
 
 // Each number is a part's index.
@@ -35,19 +35,14 @@ CantJoin is Shown {
 pub fn join(parts: [Message]) -> List<u8> fails CantJoin {
   ordered = put_in_order(parts)
   first = parts[ordered[0]]
-  sources = ordered.map(at => parts[at].contents())
-  roots = List.filled_by(sources.size, part => Piece { part, at: header_size })
-  var out = Writer(sources.sum(source => source.bytes.size))
-  var joiner = Joiner {
-    renumberings: sources.map(source => Renumbering(source)),
-    strings: Strings(sources.sum(source => source.string_count())),
-    sources,
-  }
+  var joiner = Joiner(ordered.map(at => parts[at].contents()))
+  var out = Writer(ordered.sum(at => parts[at].bytes.size))
+  roots = List.filled_by(ordered.size, part => Piece { part, at: header_size })
 
   // The message that was split wasn't oversized, so these can't be its parts.
   bytes = {
     _ = joiner.add_record(edit out, first.schema.root, roots)
-    out.finish(first.schema, joiner.strings.in_order())
+    out.finish(first.schema, joiner.strings.in_order)
   } catch Oversized {
     fail CantJoin.mismatch
   }
@@ -86,7 +81,25 @@ fn is_from_same_split(a: Header, b: Header) -> Bool {
 // thing, in the order of their parts, and takes what can't be cut from the first.
 data Piece { part: Size, at: Size }
 
-type Joiner { sources: List<Contents>, renumberings: List<Renumbering>, strings: Strings }
+type Joiner {
+  sources: List<Source>,
+  // For each string of each part in turn, whether another part may have it too.
+  may_repeat: List<Bool>,
+  strings: Strings = Strings(),
+}
+
+// `first_string` is where this part's strings begin in `may_repeat`.
+data Source { contents: Contents, renumbering: Renumbering, first_string: Size }
+
+fn Joiner.new(take parts: List<Contents>) -> Joiner {
+  var sources = List<Source>(), hashes = List<u64>()
+  for contents in take parts {
+    sources.push(Source { contents, renumbering: Renumbering(contents), first_string: hashes.size })
+    for number in 0..contents.string_count() { hashes.push(hash_of(contents.string(u32(number)))) }
+  }
+
+  Joiner { sources, may_repeat: possible_repeats(hashes) }
+}
 
 fn Joiner.add_record(edit self, edit out: Writer, record: RecordShape, pieces: [Piece]) -> u32 {
   new_at = out.add_zeros(record.size)
@@ -172,8 +185,11 @@ fn Joiner.merge_slot(
     return @copy_run(edit out, shape, Piece { ..pieces[0], at: pieces[0].at + offset }, to, 1)
   }
 
-  targets =
-    pieces.map(piece => Piece { ..piece, at: @sources[piece.part].reference(piece.at + offset) })
+  targets = pieces.map(piece => Piece {
+    ..piece,
+    at: @sources[piece.part].contents.reference(piece.at + offset),
+  })
+
   new_at = match shape {
     :record(record) => @add_record(edit out, record, targets)
     :list(list) if list.is_divisible => @add_divisible_list(edit out, list, targets)
@@ -185,13 +201,14 @@ fn Joiner.merge_slot(
 }
 
 fn Joiner.copy_run(edit self, edit out: Writer, shape: Shape, from: Piece, to: Size, count: Size) {
-  source = @sources[from.part]
-  edit renumbering = @renumberings[from.part]
-  copy_slots(edit out, source, shape, from.at, to, count, number => {
-    renumbering.get_or_assign(number, () => @strings.add(source.string(number)))
+  edit source = @sources[from.part]
+  copy_slots(edit out, source.contents, shape, from.at, to, count, number => {
+    source.renumbering.get_or_assign(number, () => {
+      @strings.add(source.contents.string(number), @may_repeat[source.first_string + number])
+    })
   })
 }
 
 fn Joiner.span(self, list: ListShape, piece: Piece) -> Span {
-  list.span(@sources[piece.part].bytes, piece.at)
+  list.span(@sources[piece.part].contents.bytes, piece.at)
 }

@@ -7,7 +7,7 @@
 import ./encoder { Value }
 import ./header { Header, header_size, id_of }
 import ./schema { ListShape, RecordShape, Schema, Shape }
-import ./strings { Strings }
+import ./strings { hash_of, possible_repeats }
 import ./view { Misread, View, field_of, record_value }
 
 pub type Malformed =
@@ -95,24 +95,33 @@ internal inline fn Contents.string(self, number: u32) -> [u8] {
 }
 
 // Returns whether each string is valid UTF-8, so that one that's used often is only tested once.
-fn check_string_table(bytes: [u8], table_at: Size) -> List<Bool> fails Malformed {
+fn check_string_table(bytes: [u8], string_table_at: u32) -> List<Bool> fails Malformed {
+  table_at = Int(string_table_at)
   table_end = Int(bytes.le32(table_at) else fail :damaged(table_at))
   if not table_at < table_end <= bytes.size or (table_end - table_at) % 4 != 0 {
     fail :damaged(table_at)
   }
 
-  is_all_ascii = bytes[table_end..].is_ascii()
-  var start = table_end, seen = Strings((table_end - table_at) / 4 - 1), is_text = List<Bool>()
+  var start = table_end, hashes = List<u64>()
   for entry in table_at + 4..table_end by 4 {
     end = Int(bytes.load_le32(entry))
-    string = bytes.slice(start, end) else fail :damaged(entry)
-    if seen.add(string) != is_text.size { fail :damaged(start) }
-    is_text.push(is_all_ascii or string.utf8() is not none)
+    hashes.push(hash_of(bytes.slice(start, end) else fail :damaged(entry)))
     start = end
   }
 
   if start != bytes.size { fail :damaged(start) }
-  is_text
+
+  contents = Contents { bytes, string_table_at }
+  var seen = Set<[u8]>()
+  for number, may_repeat in possible_repeats(hashes) {
+    if not may_repeat { continue }
+    string = contents.string(u32(number))
+    if seen.has(string) { fail :damaged(bytes.load_le32(table_at + 4 * number)) }
+    seen.add(string)
+  }
+
+  if bytes[table_end..].is_ascii() { return List.filled(hashes.size, true) }
+  List.filled_by(hashes.size, number => contents.string(u32(number)).utf8() is not none)
 }
 
 // Walks the records and lists in the order in which they have to be laid out.

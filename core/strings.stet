@@ -1,18 +1,39 @@
 // Gives each distinct string one number.
 
+import xxh
+
 // Numbers are given out in order, from 0.
-internal type Strings { numbers: Map<[u8], u32> }
-
-internal fn Strings.new(expected_count: Int = 0) -> Strings {
-  var numbers = Map<[u8], u32>()
-  numbers.reserve(expected_count)
-  Strings { numbers }
+internal type Strings {
+  internal readonly in_order: List<[u8]> = [],
+  numbers: Map<[u8], u32> = Map(),
 }
 
-// Returns the string's number, which is a new one unless an equal string was added before.
-internal inline fn Strings.add(edit self, take string: [u8]) -> u32 {
-  next = u32(@numbers.size)
-  @numbers.get_or_insert(string, next)
+internal fn Strings.new() -> Strings { Strings {} }
+
+// Returns the string's number, which is a new one unless an equal string was added before. The
+// lookup is most of the cost, and is skipped for a string that's known to be added only once.
+internal inline fn Strings.add(edit self, take string: [u8], may_repeat: Bool = true) -> u32 {
+  next = u32(@in_order.size)
+  number = if may_repeat { @numbers.get_or_insert(string, next) } else { next }
+  if number == next { @in_order.push(string) }
+  number
 }
 
-internal fn Strings.in_order(self) -> List<[u8]> { @numbers.keys() }
+internal inline fn hash_of(string: [u8]) -> u64 { xxh.xxh64(string) }
+
+// Returns true for every hash that occurs more than once, and for about 6% of the others. Its table
+// has two bits for a cell, so it stays in the cache long after a Map wouldn't. Someone who makes
+// hashes collide only gets their strings looked up in the Map.
+internal fn possible_repeats(hashes: [u64]) -> List<Bool> {
+  // Each word has 16 cells. A cell's bit in the low half is set by its first hash, and its bit in
+  // the high half by its second.
+  var words = List.filled(hashes.size, u32(0))
+  word_count = u64(words.size)
+  for hash in hashes {
+    edit word = words[Int(hash.mul_high(word_count))]
+    bit = u32(1) << (hash & 15)
+    word |= bit | ((word & bit) << 16)
+  }
+
+  hashes.map(hash => (words[Int(hash.mul_high(word_count))] >> (16 + (hash & 15))) & 1 == 1)
+}

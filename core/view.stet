@@ -64,6 +64,7 @@ pub fn View.list(self) -> Items fails Misread {
 
 // Copies the value out, with a copy of a shared string for each of its uses.
 pub fn View.value(self) -> Value {
+  // allow(may-not-terminate): each call goes one level down in the schema, which is finite
   match @shape {
     :bool => :bool(@contents.bytes[@slot] == 1)
     :integer(integer) => :int(load_integer(@contents.bytes, @slot, integer))
