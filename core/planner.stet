@@ -40,6 +40,10 @@ AlreadySplit is Shown {
 }
 
 pub fn part_sizes(message: Message, limit: Int) -> List<Int> fails TooLarge | AlreadySplit {
+  claim if succeeds {
+    result.size >= 1 and every size in result { size <= limit }
+  }
+
   plan(message, limit).map(part => part.size)
 }
 
@@ -47,6 +51,10 @@ pub fn part_sizes(message: Message, limit: Int) -> List<Int> fails TooLarge | Al
 internal data PlannedPart { size: Int, end: Cut }
 
 internal fn plan(message: Message, limit: Int) -> List<PlannedPart> fails TooLarge | AlreadySplit {
+  claim if succeeds {
+    result.size >= 1 and every part in result { part.size <= limit }
+  }
+
   if message.part_count() > 1 { fail AlreadySplit {} }
   if message.bytes.size <= limit {
     return [PlannedPart { size: message.bytes.size, end: Cut.at_end() }]
@@ -75,6 +83,14 @@ type Planner {
   last_opening: Opening? = none,
 }
 
+// Whether the parts so far fit, and so would the current one if it ended now or at its last
+// opening.
+spec fn Planner.is_within_limit(self) -> Bool {
+  @meter.size <= @limit
+    and (if @last_opening is some(opening) { opening.part_size <= @limit })
+    and every part in @parts { part.size <= @limit }
+}
+
 // One item of a divisible list, or a run of them that a group holds together.
 data Step {
   list: read ListShape,
@@ -90,6 +106,8 @@ data Opening { depth: Size, part_size: Int }
 
 fn Planner.walk_record(edit self, record: RecordShape, at: Size) {
   from record
+  claim @limit == old @limit
+  claim if succeeds and (old self).is_within_limit() { @is_within_limit() }
 
   for member in record.members {
     if member.shape.can_be_cut() { @walk_slot(member.shape, at + member.offset) }
@@ -99,6 +117,8 @@ fn Planner.walk_record(edit self, record: RecordShape, at: Size) {
 // Places the items of every divisible list that a slot leads to.
 fn Planner.walk_slot(edit self, shape: Shape, slot: Size) {
   from shape
+  claim @limit == old @limit
+  claim if succeeds and (old self).is_within_limit() { @is_within_limit() }
 
   at = @contents.reference(slot)
   match shape {
@@ -113,6 +133,8 @@ fn Planner.walk_slot(edit self, shape: Shape, slot: Size) {
 
 fn Planner.divide(edit self, list: ListShape, at: Size) {
   from list
+  claim @limit == old @limit
+  claim if succeeds and (old self).is_within_limit() { @is_within_limit() }
 
   depth = @trail.size
   @trail.push(Step { list, list_at: at })
