@@ -2,6 +2,7 @@
 
 pub module
 
+import ./core/checker
 import ./core/encoder
 import ./core/joiner
 import ./core/message as messages
@@ -19,7 +20,7 @@ pub type Value = encoder.Value
 pub type WrongValue = encoder.WrongValue
 pub type Oversized = writer.Oversized
 pub type Message = messages.Message
-pub type Malformed = messages.Malformed
+pub type Malformed = checker.Malformed
 pub type View = view.View
 pub type Items = view.Items
 pub type Misread = view.Misread

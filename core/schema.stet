@@ -67,7 +67,7 @@ internal data RecordShape {
   used: Size,
   size: Size,
   can_be_cut: Bool,
-}
+} where used <= size and every member in members { member.offset + member.shape.width() <= used }
 
 internal data ListShape {
   item: Shape,
@@ -76,7 +76,7 @@ internal data ListShape {
   is_divisible: Bool,
   can_be_cut: Bool,
   group_key: GroupKey? = none,
-}
+} where width == item.width() and header_size == list_header_size(width, is_divisible)
 
 // The slot in each item that says which group it's in.
 internal data GroupKey { offset: Size, width: Width, is_string: Bool }

@@ -80,7 +80,7 @@ test "a string can't be stored twice" {
   schema = Schema([("a", :text), ("b", :text)])
   var bytes = encode(schema, :record([:text("x"), :text("y")]))
   bytes[bytes.size - 1] = 'x'
-  expect open(schema, bytes) fails :damaged(53)
+  expect open(schema, bytes) fails :damaged(44)
 }
 
 fn refusal(bytes: [u8]) -> Malformed? {
