@@ -6,7 +6,7 @@ import splitter { Schema, Type, Value }
 
 const products_per_section = 500
 
-fn catalog_schema() -> Schema {
+pub fn catalog_schema() -> Schema {
   product: Type = :record([
     ("sku", :text),
     ("brand", :text),
@@ -33,7 +33,7 @@ fn product(number: Int) -> Value {
   ])
 }
 
-fn catalog(product_count: Int) -> Value {
+pub fn catalog(product_count: Int) -> Value {
   var sections = List<Value>()
   for first in 0..product_count by products_per_section {
     count = min(products_per_section, product_count - first)
@@ -60,10 +60,10 @@ fn number_argument(index: Int, default_value: Int) -> Int {
 }
 
 fn main() {
-  limit = number_argument(1, 65_536)
-  schema = catalog_schema()
-  value = catalog(number_argument(0, 1_000_000))
+  run(catalog_schema(), catalog(number_argument(0, 1_000_000)), number_argument(1, 65_536))
+}
 
+pub fn run(schema: Schema, value: Value, limit: Int) {
   var start = Clock.monotonic()
   bytes = splitter.encode(schema, value)
   lap(edit start, "encode", bytes.size)
