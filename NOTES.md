@@ -18,3 +18,13 @@
 5. A split is refused only if something indivisible can't fit, and the error names it.
 6. Sizes are exact: a part is never cut while the next item would still fit.
 7. Bad bytes, or a missing or foreign part, give me an error, and never a crash or a wrong message.
+
+## Other rules
+- An item whose key no other item of its list has isn't in a group, so it may be cut inside.
+- Keys are compared within one list. The same key in two sections makes two groups.
+- A part never ends with an enclosing item that has none of its items there, unless it has none at all.
+- If an enclosing item, or the message's own fields, can't fit, the error names that and not the
+  first item inside. Otherwise it names the first item in reading order that can't fit.
+- A part can't be split again. To do that, encode its value as a message of its own.
+- Parts of one message that were split with different limits can't be mixed.
+- `encode` writes every NaN the same way. `open` accepts any, and split and join keep its bits.
