@@ -12,7 +12,7 @@ import ./writer { Oversized, Writer }
 pub fn split_each<E>(message: Message, limit: Int, visit: fn(take List<u8>) fails E)
     fails TooLarge | AlreadySplit | E {
   parts = plan(message, limit)
-  if parts.size == 1 { return visit(message.bytes) }
+  if message.bytes.size <= limit { return visit(message.bytes) }
 
   source = message.contents()
   var slicer = Slicer { source, renumbering: Renumbering(source) }
