@@ -74,3 +74,46 @@ test "a huge count in a part doesn't make join allocate for it" {
   for edit part in parts { part.store_le32(24, 0xffff_ffff) }
   expect join(parts.map(part => open(schema, part))) fails :missing_part(2)
 }
+
+test "a part of another schema is refused, even if its message has the same id" {
+  (prices, weights) =
+    (Schema([("prices", :divisible(:i64))]), Schema([("grams", :divisible(:i64))]))
+  value: Value = :record([:list([:int(1), :int(2)])])
+  (price_parts, weight_parts) = (halves(prices, value), halves(weights, value))
+  mixed = [open(prices, price_parts[0]), open(weights, weight_parts[1])]
+  expect mixed[0].id() == mixed[1].id()
+  expect join(mixed) fails :different_messages
+  expect join(mixed.reversed()) fails :different_messages
+}
+
+test "the parts have to agree on the size of a plain list" {
+  schema = Schema([("tabs", :list(:divisible(:i64)))])
+  (empty, full) = (Value.list([]), Value.list([:int(1), :int(2)]))
+  var parts = halves(schema, :record([:list([full, empty])]))
+
+  // This one has a tab too few or too many, and is given the id of the real message.
+  tabs = List.filled_by(each(1, 3), index => if index == 0 { full } else { empty })
+  victim = each(0, 1)
+  var forged = halves(schema, :record([:list(tabs)]))[victim]
+  forged.store_le64(8, parts[0].load_le64(8))
+  parts[victim] = forged
+  expect join(parts.map(part => open(schema, part))) fails :mismatch
+}
+
+test "an item that can't be cut may not be in two parts" {
+  schema = Schema([("numbers", :divisible(:i64))])
+  bytes = encode(schema, :record([:list(List.filled_by(4, number => Value.int(number)))]))
+  three_and_one = split(open(schema, bytes), bytes.size - 8)
+  two_and_two = split(open(schema, bytes), bytes.size - 16)
+  overlapping = [open(schema, three_and_one[0]), open(schema, two_and_two[1])]
+  expect overlapping.map(part => part.field("numbers").list().size()) == [3, 2]
+  expect join(overlapping) fails :mismatch
+}
+
+// Splits a message in two, with a limit that's one byte short.
+fn halves(schema: Schema, value: Value) -> List<List<u8>> {
+  bytes = encode(schema, value)
+  parts = split(open(schema, bytes), bytes.size - 1)
+  expect parts.size == 2
+  parts
+}

@@ -76,6 +76,19 @@ test "each rule of the format is enforced" {
   }
 }
 
+test "in a part, an empty list's first position has to be 0" {
+  schema = Schema([("numbers", :divisible(:i64))])
+  var part = encode(schema, :record([:list([])]))
+
+  // It becomes part 0 of 2, with none of the list's 5 items.
+  part.store_le32(24, 2)
+  part.store_le32(48, 5)
+  expect open(schema, part).field("numbers").list().original_size() == 5
+
+  part.store_le32(44, each(1, 5))
+  expect open(schema, part) fails :damaged(40)
+}
+
 test "a string can't be stored twice" {
   schema = Schema([("a", :text), ("b", :text)])
   var bytes = encode(schema, :record([:text("x"), :text("y")]))
