@@ -4,25 +4,34 @@
 // An atom is a piece of a divisible list that can't be cut. Atoms are numbered in reading order,
 // and a part is a range of them, with the items that enclose them.
 
-import splitter { Field, Type, Value }
+import splitter { Field, TooLarge, Type, Value }
 
-pub data Atom { path: Text, item_count: Int }
-pub type Outcome = parts(List<Value>) | too_large(Atom, Int)
+pub type Outcome = parts(List<Value>) | too_large(TooLarge)
+
+// `paths` names the items that enclose the atom, from the outside in, and then the atom.
+data Atom { paths: List<Text>, item_count: Int }
 
 pub fn model_split(fields: List<Field>, value: Value, limit: Int) -> Outcome {
   root = Type.record(fields)
   atoms = select(root, value, 0, 0).atoms
   context_size = model_size(root, select(root, value, 0, 0).value)
   if context_size > limit {
-    return :too_large(Atom { path: "", item_count: 1 }, context_size)
+    return :too_large(TooLarge { path: "", item_count: 1, needed: context_size, limit })
   }
 
   if atoms.is_empty() { return :parts([value]) }
 
   var parts = List<Value>(), start = 0
   while start < atoms.size {
-    alone = model_size(root, select(root, value, start, start + 1).value)
-    if alone > limit { return :too_large(atoms[start], alone) }
+    // The blame goes to the outermost item that can't fit without the items inside it.
+    atom = atoms[start]
+    for level, path in atom.paths {
+      needed = model_size(root, select(root, value, start, start + 1, levels: level + 1).value)
+      item_count = if level == atom.paths.size - 1 { atom.item_count } else { 1 }
+      if needed > limit {
+        return :too_large(TooLarge { path, item_count, needed, limit })
+      }
+    }
 
     var end = start + 1
     while end < atoms.size
@@ -39,14 +48,21 @@ pub fn model_split(fields: List<Field>, value: Value, limit: Int) -> Outcome {
 
 data Selection { value: Value, atoms: List<Atom> }
 
-// Returns the value with only the atoms from `start` to `end`, and lists all of its atoms.
-fn select(root: Type, value: Value, start: Int, end: Int) -> Selection {
-  var selector = Selector { start, end }
+// Returns the value with only the atoms from `start` to `end`, and lists all of its atoms. Only the
+// outermost `levels` of divisible lists keep any items.
+fn select(
+  root: Type,
+  value: Value,
+  start: Int,
+  end: Int,
+  levels: Int = Int.max_value(),
+) -> Selection {
+  var selector = Selector { start, end, levels }
   selected = selector.visit(root, value, "")
   Selection { value: selected, atoms: selector.atoms }
 }
 
-type Selector { start: Int, end: Int, atoms: List<Atom> = [] }
+type Selector { start: Int, end: Int, levels: Int, paths: List<Text> = [], atoms: List<Atom> = [] }
 
 fn Selector.visit(edit self, type_: Type, value: Value, path: Str) -> Value {
   match (type_, value) {
@@ -75,17 +91,17 @@ fn Selector.visit_items(
     if keys[..end].any(key => key is not none and keys[end..].has(key)) { continue }
 
     first_atom = @atoms.size
+    @paths.push("{path}[{start}]".trim_prefix("."))
     run = if end - start == 1 {
       [@visit(item, values[start], "{path}[{start}]")].list()
     } else {
       values[start..end].list()
     }
 
-    if @atoms.size == first_atom {
-      @atoms.push(Atom { path: "{path}[{start}]".trim_prefix("."), item_count: end - start })
-    }
-
-    if max(first_atom, @start) < min(@atoms.size, @end) { kept.append(run) }
+    if @atoms.size == first_atom { @atoms.push(Atom { paths: @paths, item_count: end - start }) }
+    is_selected = max(first_atom, @start) < min(@atoms.size, @end)
+    if is_selected and @paths.size <= @levels { kept.append(run) }
+    @paths.pop()
     start = end
   }
 

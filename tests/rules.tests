@@ -1,7 +1,9 @@
 // The rules in NOTES.md, on random schemas and messages.
 
 import random { Rng }
-import splitter { Schema, TooLarge, Type, Value, View, encode, join, open, part_sizes, split }
+import splitter {
+  Message, Schema, TooLarge, Type, Value, View, encode, join, open, part_sizes, split,
+}
 import ./model { group_keys, model_size, model_split }
 import ./samples { sample }
 
@@ -40,20 +42,36 @@ test "split agrees with the plain model" (seed: u64) {
     limit = some_limit(edit rng, schema, bytes)
     expected = model_split(example.fields, example.value, limit)
     parts = split(message, limit) catch TooLarge(error) {
-      :too_large(atom, needed) = expected else panic("the model can split it, but {error}")
-
-      // The package blames an enclosing item if that's too large by itself.
-      expect atom.path.starts_with(error.path) and limit < error.needed <= needed
-      if atom.path == error.path {
-        expect error.item_count == atom.item_count and error.needed == needed
-      }
-
+      expect expected == :too_large(error)
       continue
     }
 
     expect expected == :parts(parts.map(part => open(schema, part).value()))
     expect part_sizes(message, limit) == parts.map(part => part.size)
   }
+}
+
+// Raising the limit to what each error asks for passes through all the errors that a message has.
+test "every refusal is the model's, from its lowest limit to its highest" (seed: u64) {
+  var rng = random.new(seed)
+  example = sample(edit rng)
+  schema = Schema(example.fields)
+  bytes = encode(schema, example.value)
+  message = open(schema, bytes)
+
+  var limit = 0
+  while model_split(example.fields, example.value, limit) is :too_large(error) {
+    expect refusal(message, limit) == error
+    expect refusal(message, error.needed - 1) == TooLarge { ..error, limit: error.needed - 1 }
+    limit = error.needed
+  }
+
+  expect split(message, limit) succeeds
+}
+
+fn refusal(message: Message, limit: Int) -> TooLarge? {
+  _ = split(message, limit) catch TooLarge(error) { return error }
+  none
 }
 
 // This doesn't depend on how the cuts are chosen.

@@ -44,7 +44,10 @@ test "an item that can't fit is named, with the room that it needs" {
 
 test "context that can't fit is blamed, and not the first item inside it" {
   value = catalog([section("Tea", ["green"]), section("x".repeat(300), ["lemon"])])
-  expect sizes(catalog_schema(), value, 300) fails TooLarge { path: "sections[1]", .. }
+  needed = catalog_size([section("x".repeat(300), [])])
+  expect failure(catalog_schema(), value, 300)
+    == TooLarge { path: "sections[1]", item_count: 1, needed, limit: 300 }
+
   for limit in [catalog_size([]) - 1, 0, Int.min_value()] {
     expect failure(catalog_schema(), value, limit)
       == TooLarge { path: "", item_count: 1, needed: catalog_size([]), limit }
