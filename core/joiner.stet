@@ -54,9 +54,7 @@ pub fn join(parts: [Message]) -> List<u8> fails CantJoin {
 // Returns where in `parts` each part of the message is. A part may have arrived more than once.
 fn put_in_order(parts: [Message]) -> List<Int> fails CantJoin {
   first = parts.first() else fail :no_parts
-  if not parts.all(part => is_from_same_split(part.header, first.header)) {
-    fail :different_messages
-  }
+  if not parts.all(part => is_from_same_split(part, first)) { fail :different_messages }
 
   var ordered = List<Int>()
   for at in parts.sorted_indexes((a, b) => a.part_index() < b.part_index()) {
@@ -73,8 +71,9 @@ fn put_in_order(parts: [Message]) -> List<Int> fails CantJoin {
   ordered
 }
 
-fn is_from_same_split(a: Header, b: Header) -> Bool {
-  a.id == b.id and a.schema_fingerprint == b.schema_fingerprint and a.part_count == b.part_count
+// Two schemas can have the same fingerprint, and a part is only safe to read with its own.
+fn is_from_same_split(a: Message, b: Message) -> Bool {
+  a.id() == b.id() and a.part_count() == b.part_count() and a.schema == b.schema
 }
 
 // One part's copy of a record, a list or a slot. Every function here is given all the copies of one

@@ -117,3 +117,21 @@ fn halves(schema: Schema, value: Value) -> List<List<u8>> {
   expect parts.size == 2
   parts
 }
+
+test "a part of another schema is refused, even if the two have the same fingerprint" {
+  names = Schema([("names_11585", :divisible(:text))])
+  counts = Schema([("counts_60026", :divisible(:u32))])
+  first = halves(names, :record([:list([:text("a"), :text("b")])]))[0]
+  var second = copy halves(counts, :record([:list([:int(7), :int(8)])]))[1]
+  expect first.load_le32(16) == second.load_le32(16)
+
+  // Read as a name, the count would be the number of a string that isn't there.
+  second.store_le64(8, first.load_le64(8))
+  expect join([open(names, first), open(counts, second)]) fails :different_messages
+}
+
+test "the parts may be opened with equal schemas that were built separately" {
+  parts = parts_of(menu(), 170)
+  schemas = parts.map(_ => catalog_schema())
+  expect join(List.filled_by(parts.size, at => open(schemas[at], parts[at]))) == menu()
+}
