@@ -5,8 +5,11 @@
 // same bytes.
 
 import ./header { Header, header_size, id_of }
+import ./layout { max_message_size }
+import ./message { Contents }
 import ./schema { ListShape, RecordShape, Schema, Shape }
 import ./strings { hash_of, possible_repeats }
+import ./valid
 
 pub type Malformed =
   | not_a_message
@@ -35,6 +38,10 @@ internal fn check(schema: Schema, bytes: [u8]) -> Header fails Malformed {
   // The recursion is only as deep as the schema, whatever the bytes are.
   claim never panics except ["deep recursion"]
   claim terminates
+  claim if succeeds {
+    valid.is_valid_message(Contents { bytes, string_table_at: result.string_table_at }, schema.root)
+      and result.part_index < result.part_count
+  }
 
   header = Header.load(bytes) else fail :not_a_message
   if header.schema_fingerprint != schema.fingerprint { fail :wrong_schema }
@@ -43,10 +50,10 @@ internal fn check(schema: Schema, bytes: [u8]) -> Header fails Malformed {
   if not header_size <= header.string_table_at <= bytes.size { fail :damaged(28) }
 
   is_whole = header.part_count == 1
-  is_text = check_string_table(bytes, header.string_table_at)
-  var checker = Checker { body: bytes[..header.string_table_at], is_whole, is_text }
+  message = Contents { bytes, string_table_at: header.string_table_at }
+  var checker = Checker { message, is_whole, is_text: check_string_table(message) }
   checker.check_record(schema.root)
-  if checker.next != checker.body.size or checker.strings_seen != checker.is_text.size {
+  if checker.next != header.string_table_at or checker.strings_seen != checker.is_text.size {
     fail :damaged(checker.next)
   }
 
@@ -55,7 +62,12 @@ internal fn check(schema: Schema, bytes: [u8]) -> Header fails Malformed {
 }
 
 // Returns whether each string is valid UTF-8, so that one that's used often is only tested once.
-fn check_string_table(bytes: [u8], table_at: Size) -> List<Bool> fails Malformed {
+fn check_string_table(message: Contents) -> List<Bool> fails Malformed {
+  proved require header_size <= message.string_table_at and message.bytes.size <= max_message_size
+  claim if succeeds { describes_strings(result, message) }
+
+  bytes = message.bytes
+  table_at = Int(message.string_table_at)
   table_end = Int(bytes.le32(table_at) else fail :damaged(table_at))
   if not table_at < table_end <= bytes.size or (table_end - table_at) % 4 != 0 {
     fail :damaged(table_at)
@@ -63,6 +75,15 @@ fn check_string_table(bytes: [u8], table_at: Size) -> List<Bool> fails Malformed
 
   var start = table_end, strings = List<[u8]>()
   for entry in table_at + 4..table_end by 4 {
+    invariant entry == table_at + 4 * (strings.size + 1)
+    invariant table_end <= start == valid.string_start(message, strings.size)
+    invariant every number, string in strings {
+      valid.has_string(message, number)
+        and table_end <= valid.string_start(message, number)
+        and string
+          == bytes[valid.string_start(message, number)..valid.string_start(message, number + 1)]
+    }
+
     end = Int(bytes.load_le32(entry))
     strings.push(bytes.slice(start, end) else fail :damaged(entry))
     start = end
@@ -71,7 +92,21 @@ fn check_string_table(bytes: [u8], table_at: Size) -> List<Bool> fails Malformed
   if start != bytes.size { fail :damaged(start) }
   if first_repeat(strings) is some(number) { fail :damaged(table_at + 4 * number) }
   is_all_ascii = bytes[table_end..].is_ascii()
+  prove every string in strings {
+    if is_all_ascii { is_utf8(string) }
+  } by {
+    utf8_ascii(string)
+  }
+
   strings.map(string => is_all_ascii or string.utf8() is not none)
+}
+
+spec fn describes_strings(is_text: [Bool], message: Contents) -> Bool {
+  valid.has_string_table(message)
+    and is_text.size == valid.string_count(message)
+    and every number in 0..is_text.size {
+      if is_text[number] { valid.is_text(message, number) }
+    }
 }
 
 fn first_repeat(strings: [[u8]]) -> Size? {
@@ -88,24 +123,41 @@ fn first_repeat(strings: [[u8]]) -> Size? {
 
 // Walks the records and lists in the order in which they have to be laid out.
 type Checker {
-  // The message up to its string table.
-  body: [u8],
+  message: Contents,
   is_whole: Bool,
   is_text: List<Bool>,
   // Where the next record or list has to start.
   next: Size = header_size,
   strings_seen: Size = 0,
 }
+  claim describes_strings(@is_text, @message) and @next <= @message.string_table_at
 
 fn Checker.check_record(edit self, record: RecordShape) fails Malformed {
+  claim @message == old @message
+  claim if succeeds {
+    valid.is_valid_record(@message, record, old @next)
+      and @next == valid.members_end(@message, record, old @next, record.members.size)
+  }
+
   at = @advance(record.size)
   @check_zeros(at + record.used, @next)
-  for member in record.members { @check_slot(member.shape, at + member.offset) }
+  for index, member in record.members {
+    invariant @message == old @message and @next == valid.members_end(@message, record, at, index)
+    invariant every done in 0..index { valid.is_valid_member(@message, record, at, done) }
+
+    @check_slot(member.shape, at + member.offset)
+  }
 }
 
 fn Checker.check_list(edit self, list: ListShape) fails Malformed {
-  if list.header_size > @body.size - @next { fail :damaged(@next) }
-  span = list.span(@body, @next)
+  claim @message == old @message
+  claim if succeeds {
+    valid.is_valid_list(@message, list, old @next)
+      and @next == valid.items_end(@message, list, old @next, valid.word(@message, old @next))
+  }
+
+  if list.header_size > @message.string_table_at - @next { fail :damaged(@next) }
+  span = list.span(@message.bytes, @next)
   at = @advance(list.size(span.count))
   if span.first + span.count > span.total or (span.count == 0 and span.first != 0) {
     fail :damaged(at)
@@ -117,26 +169,40 @@ fn Checker.check_list(edit self, list: ListShape) fails Malformed {
 
   // Every bit pattern is a valid number.
   if list.item is :integer(_) | :float { return }
-  for index in 0..span.count { @check_slot(list.item, list.slot(at, index)) }
+  for index in 0..span.count {
+    invariant @message == old @message and @next == valid.items_end(@message, list, at, index)
+    invariant every done in 0..index { valid.is_valid_item(@message, list, at, done) }
+
+    @check_slot(list.item, list.slot(at, index))
+  }
 }
 
 inline fn Checker.check_slot(edit self, shape: Shape, slot: Size) fails Malformed {
-  require slot + shape.width() <= @body.size
+  require slot + shape.width() <= @message.string_table_at
+  claim @message == old @message
+  claim if succeeds { valid.is_valid_slot(@message, shape, slot) }
+  claim if succeeds {
+    if shape.is_container() {
+      valid.word(@message, slot) == old @next and @next == valid.end_of(@message, shape, old @next)
+    } else {
+      @next == old @next
+    }
+  }
 
   match shape {
     :integer(_) | :float => {}
-    :bool => if @body[slot] > 1 { fail :damaged(slot) }
+    :bool => if @message.bytes[slot] > 1 { fail :damaged(slot) }
     :bytes => _ = @check_string_number(slot)
     :text => {
       number = @check_string_number(slot)
       if not @is_text[number] { fail :damaged(slot) }
     }
     :record(record) => {
-      if @body.load_le32(slot) != @next { fail :damaged(slot) }
+      if @message.bytes.load_le32(slot) != @next { fail :damaged(slot) }
       @check_record(record)
     }
     :list(list) => {
-      if @body.load_le32(slot) != @next { fail :damaged(slot) }
+      if @message.bytes.load_le32(slot) != @next { fail :damaged(slot) }
       @check_list(list)
     }
   }
@@ -144,9 +210,9 @@ inline fn Checker.check_slot(edit self, shape: Shape, slot: Size) fails Malforme
 
 // Strings are numbered in the order of their first use.
 inline fn Checker.check_string_number(edit self, slot: Size) -> Size fails Malformed {
-  require slot + 4 <= @body.size
+  require slot + 4 <= @message.string_table_at
 
-  number = Int(@body.load_le32(slot))
+  number = Int(@message.bytes.load_le32(slot))
   if number > @strings_seen or number >= @is_text.size { fail :damaged(slot) }
   @strings_seen = max(@strings_seen, number + 1)
   number
@@ -155,13 +221,13 @@ inline fn Checker.check_string_number(edit self, slot: Size) -> Size fails Malfo
 // Passes over the next `size` bytes, and returns their offset.
 inline fn Checker.advance(edit self, size: Size) -> Size fails Malformed {
   at = @next
-  if size > @body.size - at { fail :damaged(at) }
+  if size > @message.string_table_at - at { fail :damaged(at) }
   @next += size
   at
 }
 
 inline fn Checker.check_zeros(self, start: Size, end: Size) fails Malformed {
   for at in start..end {
-    if @body[at] != 0 { fail :damaged(at) }
+    if @message.bytes[at] != 0 { fail :damaged(at) }
   }
 }

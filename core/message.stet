@@ -4,6 +4,7 @@ import ./checker { Malformed, check }
 import ./encoder { Value }
 import ./header { Header, header_size }
 import ./schema { Schema }
+import ./valid
 import ./view { Misread, View, field_of, record_value }
 
 // A whole message or a part, which is known to be valid.
@@ -12,8 +13,16 @@ pub type Message {
   pub readonly bytes: [u8],
   internal readonly header: Header,
 }
+  claim valid.is_valid_message(
+    Contents { bytes: @bytes, string_table_at: @header.string_table_at },
+    @schema.root,
+  )
+  claim @header.part_index < @header.part_count
 
 pub fn Message.open(schema: Schema, bytes: [u8]) -> Message fails Malformed {
+  claim never panics except ["deep recursion"]
+  claim terminates
+
   Message { schema, bytes, header: check(schema, bytes) }
 }
 
@@ -27,12 +36,18 @@ pub fn Message.part_count(self) -> Int { @header.part_count }
 // Returns a field of the message's outermost record.
 pub fn Message.field(self, name: Str) -> View fails Misread {
   from self
+  claim never panics
 
   field_of(@contents(), @schema.root, header_size, name)
 }
 
 // Copies everything out, with a copy of a shared string for each of its uses.
-pub fn Message.value(self) -> Value { record_value(@contents(), @schema.root, header_size) }
+pub fn Message.value(self) -> Value {
+  claim never panics except ["deep recursion"]
+  claim terminates
+
+  record_value(@contents(), @schema.root, header_size)
+}
 
 internal inline fn Message.contents(self) -> Contents {
   Contents { bytes: @bytes, string_table_at: @header.string_table_at }

@@ -58,7 +58,7 @@ internal type Shape =
   | record(RecordShape)
   | list(ListShape)
 
-internal data Integer { width: Width, is_signed: Bool }
+internal data Integer { width: Width, is_signed: Bool } where is_signed or width < 8
 internal data Member { name: Text, offset: Size, shape: Shape }
 
 internal data RecordShape {

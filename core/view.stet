@@ -4,6 +4,7 @@ import ./encoder { Value }
 import ./layout { Count, Span, load_unsigned }
 import ./message { Contents }
 import ./schema { Integer, ListShape, RecordShape, Shape }
+import ./valid
 
 // A view was asked for something that its value doesn't have.
 pub type Misread =
@@ -24,56 +25,71 @@ Misread is Shown {
 
 // One value in a message. It borrows the message's bytes, and copies nothing.
 pub type View { contents: Contents, shape: read Shape, slot: Size }
+  claim valid.has_string_table(@contents) and valid.is_valid_slot(@contents, @shape, @slot)
 
 pub fn View.bool(self) -> Bool fails Misread {
+  claim never panics
+  claim succeeds == (@shape is :bool)
+
   :bool = @shape else fail @wrong_type()
   @contents.bytes[@slot] == 1
 }
 
 pub fn View.int(self) -> Int fails Misread {
+  claim never panics
+  claim succeeds == (@shape is :integer(_))
+
   :integer(integer) = @shape else fail @wrong_type()
   load_integer(@contents.bytes, @slot, integer)
 }
 
 pub fn View.float(self) -> F64 fails Misread {
+  claim never panics
+  claim succeeds == (@shape is :float)
+
   :float = @shape else fail @wrong_type()
   F64.from_bits(@contents.bytes.load_le64(@slot))
 }
 
 pub fn View.text(self) -> Str fails Misread {
+  claim never panics
+  claim succeeds == (@shape is :text)
+
   :text = @shape else fail @wrong_type()
-  @checked_text()
+  text_at(@contents, @slot)
 }
 
 pub fn View.bytes(self) -> [u8] fails Misread {
+  claim never panics
+  claim succeeds == (@shape is :bytes)
+
   :bytes = @shape else fail @wrong_type()
-  @string()
+  string_at(@contents, @slot)
 }
 
 pub fn View.field(self, name: Str) -> View fails Misread {
   from self
+  claim never panics
 
   :record(record) = @shape else fail @wrong_type()
-  field_of(@contents, record, @target(), name)
+  field_of(@contents, record, @contents.reference(@slot), name)
 }
 
 pub fn View.list(self) -> Items fails Misread {
+  claim never panics
+  claim succeeds == (@shape is :list(_))
+
   :list(list) = @shape else fail @wrong_type()
-  @items(list)
+  list_at = @contents.reference(@slot)
+  Items { contents: @contents, list, list_at, span: list.span(@contents.bytes, list_at) }
 }
 
 // Copies the value out, with a copy of a shared string for each of its uses.
 pub fn View.value(self) -> Value {
-  // allow(may-not-terminate): each call goes one level down in the schema, which is finite
-  match @shape {
-    :bool => :bool(@contents.bytes[@slot] == 1)
-    :integer(integer) => :int(load_integer(@contents.bytes, @slot, integer))
-    :float => :float(F64.from_bits(@contents.bytes.load_le64(@slot)))
-    :text => :text(@checked_text())
-    :bytes => :bytes(@string())
-    :record(record) => record_value(@contents, record, @target())
-    :list(list) => :list(@items(list).map(item => item.value()))
-  }
+  claim never panics except ["deep recursion"]
+  claim terminates
+
+  slot_value(@contents, @shape, @slot)
 }
 
 // The items of a list that are in this message. Loop over them with `for`, or pick one with `at`.
@@ -84,6 +100,8 @@ pub type Items {
   span: Span,
   next_index: Count = 0,
 }
+  claim valid.has_string_table(@contents) and valid.is_valid_list(@contents, @list, @list_at)
+  claim @span.count == valid.word(@contents, @list_at)
 
 pub fn Items.size(self) -> Int { @span.count }
 
@@ -95,13 +113,19 @@ pub fn Items.original_size(self) -> Int { @span.total }
 
 // The index counts from the first item that's in this message.
 pub fn Items.at(self, index: Int) -> View fails Misread {
+  claim never panics
+  claim succeeds == (0 <= index < @size())
+
   if not 0 <= index < @span.count { fail :no_such_item(index) }
   View { contents: @contents, shape: @list.item, slot: @list.slot(@list_at, index) }
 }
 
 pub Items is Iterator {
   fn next(edit self) -> View? {
+    claim never panics
+
     if @next_index >= @span.count { return none }
+    prove valid.is_valid_item(@contents, @list, @list_at, @next_index)
     slot = @list.slot(@list_at, @next_index)
     @next_index += 1
     View { contents: @contents, shape: @list.item, slot }
@@ -110,6 +134,7 @@ pub Items is Iterator {
 
 internal fn field_of(contents: Contents, record: RecordShape, at: Size, name: Str) -> View {
   from contents, record
+  proved require valid.has_string_table(contents) and valid.is_valid_record(contents, record, at)
 
   member =
     record.members.first_where(each => each.name == name) else fail Misread.no_such_field(name)
@@ -118,24 +143,36 @@ internal fn field_of(contents: Contents, record: RecordShape, at: Size, name: St
 }
 
 internal fn record_value(contents: Contents, record: RecordShape, at: Size) -> Value {
-  :record(record.members.map(member => {
-    View { contents, shape: member.shape, slot: at + member.offset }.value()
-  }))
+  proved require valid.has_string_table(contents) and valid.is_valid_record(contents, record, at)
+
+  :record(record.members.map(member => slot_value(contents, member.shape, at + member.offset)))
 }
 
-fn View.target(self) -> u32 { @contents.reference(@slot) }
-fn View.string(self) -> [u8] { @contents.string(@contents.reference(@slot)) }
+fn slot_value(contents: Contents, shape: Shape, slot: Size) -> Value {
+  proved require valid.has_string_table(contents) and valid.is_valid_slot(contents, shape, slot)
 
-fn View.checked_text(self) -> Str {
-  @string().utf8() else panic("open checks that text is UTF-8")
+  match shape {
+    :bool => :bool(contents.bytes[slot] == 1)
+    :integer(integer) => :int(load_integer(contents.bytes, slot, integer))
+    :float => :float(F64.from_bits(contents.bytes.load_le64(slot)))
+    :text => :text(text_at(contents, slot))
+    :bytes => :bytes(string_at(contents, slot))
+    :record(record) => record_value(contents, record, contents.reference(slot))
+    :list(list) => {
+      at = contents.reference(slot)
+      count = list.span(contents.bytes, at).count
+      :list(List.filled_by(count, index => slot_value(contents, list.item, list.slot(at, index))))
+    }
+  }
+}
+
+fn string_at(contents: Contents, slot: Size) -> [u8] { contents.string(contents.reference(slot)) }
+
+fn text_at(contents: Contents, slot: Size) -> Str {
+  string_at(contents, slot).utf8() else panic("open checks that text is UTF-8")
 }
 
 fn View.wrong_type(self) -> Misread { :wrong_type(@shape.description()) }
-
-fn View.items(self, list: ListShape) -> Items {
-  list_at = @target()
-  Items { contents: @contents, list, list_at, span: list.span(@contents.bytes, list_at) }
-}
 
 fn load_integer(bytes: [u8], at: Size, integer: Integer) -> Int {
   bits = load_unsigned(bytes, at, integer.width)
