@@ -7,93 +7,98 @@ import ./message { Contents }
 import ./schema { Shape }
 import ./writer { Writer }
 
-// Fills `count` slots that start at `to`, from those that start at `from`. `renumber` is given the
-// number that each string has in the source, and returns the one that it has in the output.
-internal inline fn copy_slots(
-  edit out: Writer,
-  source: Contents,
-  shape: Shape,
-  from: Size,
-  to: Size,
-  count: Size,
-  renumber: fn(u32) -> u32,
-) {
-  if count == 0 { return }
-  size = count * shape.width()
-  out.bytes[to..to + size].copy_from(source.bytes[from..from + size])
-  if shape.is_inline() { return }
-
-  var shift = 0
-  if shape.is_container() {
-    start = source.reference(from)
-    end = end_of(source, shape, source.reference(from + size - 4))
-    shift = Int(out.add_bytes(source.bytes[start..end])) - start
-  }
-
-  for slot in to..to + size by 4 { correct_slot(edit out.bytes, shape, slot, shift, renumber) }
+internal type Copier {
+  internal readonly source: Contents,
+  // For each of the source's strings, whether the output may also get it from another source.
+  may_repeat: [Bool],
+  // The number that each string has in the output, so that each is looked at only once.
+  new_numbers: List<u32>,
+  // The strings that have such a number.
+  internal readonly used: List<u32> = [],
 }
-
-// Returns the offset that follows a record or a list and everything inside it.
-fn end_of(source: Contents, shape: Shape, at: Size) -> Int {
-  match shape {
-    :record(record) => {
-      last = record.members.last_where(member => member.shape.is_container())
-        else return at + record.size
-
-      end_of(source, last.shape, source.reference(at + last.offset))
-    }
-    :list(list) => {
-      count = list.span(source.bytes, at).count
-      if count == 0 or not list.item.is_container() { return at + list.size(count) }
-      end_of(source, list.item, source.reference(list.slot(at, count - 1)))
-    }
-    :bool | :integer(_) | :float | :text | :bytes => panic("only records and lists have offsets")
-  }
-}
-
-inline fn correct_slot(
-  edit bytes: [u8],
-  shape: Shape,
-  slot: Size,
-  shift: Int,
-  renumber: fn(u32) -> u32,
-) {
-  match shape {
-    :bool | :integer(_) | :float => {}
-    :text | :bytes => bytes.store_le32(slot, renumber(bytes.load_le32(slot)))
-    :record(_) | :list(_) => {
-      at = u32(bytes.load_le32(slot) + shift)
-      bytes.store_le32(slot, at)
-      correct_inside(edit bytes, shape, at, shift, renumber)
-    }
-  }
-}
-
-fn correct_inside(edit bytes: [u8], shape: Shape, at: Size, shift: Int, renumber: fn(u32) -> u32) {
-  if shape is :record(record) {
-    for member in record.members {
-      correct_slot(edit bytes, member.shape, at + member.offset, shift, renumber)
-    }
-  } else if shape is :list(list) and not list.item.is_inline() {
-    for index in 0..list.span(bytes, at).count {
-      correct_slot(edit bytes, list.item, list.slot(at, index), shift, renumber)
-    }
-  }
-}
-
-// Remembers the new number of each of a source's strings, so that each is looked at only once.
-internal type Renumbering { new_numbers: List<u32> }
 
 // No string has this number, since each takes at least four bytes of a message.
 const unused: u32 = 0xffff_ffff
 
-internal fn Renumbering.new(source: Contents) -> Renumbering {
-  Renumbering { new_numbers: List.filled(source.string_count(), unused) }
+internal fn Copier.new(source: Contents, may_repeat: [Bool]) -> Copier {
+  Copier { source, may_repeat, new_numbers: List.filled(source.string_count(), unused) }
 }
 
-internal inline fn Renumbering.get_or_assign(edit self, number: u32, assign: fn() -> u32) -> u32 {
-  if @new_numbers[number] == unused { @new_numbers[number] = assign() }
-  @new_numbers[number]
+// Gets ready for another output, which has none of the strings yet.
+internal fn Copier.forget_strings(edit self) {
+  for number in @used { @new_numbers[number] = unused }
+  @used.clear()
 }
 
-internal fn Renumbering.forget(edit self, number: u32) { @new_numbers[number] = unused }
+// Fills `count` slots that start at `to`, from those that start at `from`.
+internal inline fn Copier.copy_slots(
+  edit self,
+  edit out: Writer,
+  shape: Shape,
+  from: Size,
+  to: Size,
+  count: Size,
+) {
+  if count == 0 { return }
+  size = count * shape.width()
+  out.bytes[to..to + size].copy_from(@source.bytes[from..from + size])
+  if shape.is_inline() { return }
+
+  var shift = 0
+  if shape.is_container() {
+    start = @source.reference(from)
+    end = @source.end_of(shape, @source.reference(from + size - 4))
+    shift = Int(out.add_bytes(@source.bytes[start..end])) - start
+  }
+
+  for index in 0..count {
+    @correct_slot(edit out, shape, from + 4 * index, to + 4 * index, shift)
+  }
+}
+
+inline fn Copier.correct_slot(
+  edit self,
+  edit out: Writer,
+  shape: Shape,
+  from: Size,
+  to: Size,
+  shift: Int,
+) {
+  match shape {
+    :bool | :integer(_) | :float => {}
+    :text | :bytes => {
+      number = @new_number(edit out, @source.reference(from))
+      out.bytes.store_le32(to, number)
+    }
+    :record(_) | :list(_) => {
+      at = @source.reference(from)
+      out.bytes.store_le32(to, u32(at + shift))
+      @correct_inside(edit out, shape, at, shift)
+    }
+  }
+}
+
+// Corrects the copy of the record or list that the source has at `at`.
+fn Copier.correct_inside(edit self, edit out: Writer, shape: Shape, at: Size, shift: Int) {
+  if shape is :record(record) {
+    for member in record.members {
+      if member.shape.is_inline() { continue }
+      slot = at + member.offset
+      @correct_slot(edit out, member.shape, slot, slot + shift, shift)
+    }
+  } else if shape is :list(list) and not list.item.is_inline() {
+    for index in 0..list.span(@source.bytes, at).count {
+      slot = list.slot(at, index)
+      @correct_slot(edit out, list.item, slot, slot + shift, shift)
+    }
+  }
+}
+
+inline fn Copier.new_number(edit self, edit out: Writer, number: u32) -> u32 {
+  known = @new_numbers[number]
+  if known != unused { return known }
+  assigned = out.add_string(@source.string(number), @may_repeat[number])
+  @new_numbers[number] = assigned
+  @used.push(number)
+  assigned
+}

@@ -2,7 +2,6 @@
 
 import ./layout { Count, Span }
 import ./schema { ListShape, RecordShape, Schema, Shape }
-import ./strings { Strings }
 import ./writer { Oversized, Writer }
 
 pub type Value =
@@ -26,15 +25,15 @@ WrongValue is Shown {
 }
 
 pub fn encode(schema: Schema, value: Value) -> List<u8> fails WrongValue | Oversized {
-  var out = Writer(), strings = Strings()
-  _ = add_record(edit out, edit strings, schema.root, value) catch WrongValue(wrong) {
+  var out = Writer()
+  _ = add_record(edit out, schema.root, value) catch WrongValue(wrong) {
     fail WrongValue { ..wrong, path: wrong.path.trim_prefix(".") }
   }
 
-  out.finish(schema, strings.in_order)
+  out.finish(schema)
 }
 
-fn add_record(edit out: Writer, edit strings: Strings, record: RecordShape, value: Value) -> u32 {
+fn add_record(edit out: Writer, record: RecordShape, value: Value) -> u32 {
   from value
 
   :record(fields) = value else fail wrong_record(record)
@@ -43,7 +42,7 @@ fn add_record(edit out: Writer, edit strings: Strings, record: RecordShape, valu
   at = out.add_zeros(record.size)
   for index, member in record.members {
     slot = at + member.offset
-    store(edit out, edit strings, slot, member.shape, fields[index]) catch WrongValue(wrong) {
+    store(edit out, slot, member.shape, fields[index]) catch WrongValue(wrong) {
       fail WrongValue { ..wrong, path: ".{member.name}{wrong.path}" }
     }
   }
@@ -55,13 +54,13 @@ fn wrong_record(record: RecordShape) -> WrongValue {
   WrongValue { path: "", expected: record.description() }
 }
 
-fn add_list(edit out: Writer, edit strings: Strings, list: ListShape, items: [Value]) -> u32 {
+fn add_list(edit out: Writer, list: ListShape, items: [Value]) -> u32 {
   from items
 
   count = Count.of(items.size) else fail Oversized {}
   at = out.add_list(list, Span.whole(count))
   for index, item in items {
-    store(edit out, edit strings, list.slot(at, index), list.item, item) catch WrongValue(wrong) {
+    store(edit out, list.slot(at, index), list.item, item) catch WrongValue(wrong) {
       fail WrongValue { ..wrong, path: "[{index}]{wrong.path}" }
     }
   }
@@ -70,7 +69,7 @@ fn add_list(edit out: Writer, edit strings: Strings, list: ListShape, items: [Va
 }
 
 // Fills in a slot, after adding whatever it refers to.
-fn store(edit out: Writer, edit strings: Strings, slot: Size, shape: Shape, value: Value) {
+fn store(edit out: Writer, slot: Size, shape: Shape, value: Value) {
   from value
 
   match (shape, value) {
@@ -79,16 +78,21 @@ fn store(edit out: Writer, edit strings: Strings, slot: Size, shape: Shape, valu
       for byte in 0..integer.width { out.bytes[slot + byte] = u8.wrap(number >> (8 * byte)) }
     }
     (:float, :float(number)) => out.bytes.store_le64(slot, number.bits())
-    (:text, :text(text)) => out.bytes.store_le32(slot, strings.add(text.bytes))
-    (:bytes, :bytes(bytes)) => out.bytes.store_le32(slot, strings.add(bytes))
+    (:text, :text(text)) => store_string(edit out, slot, text.bytes)
+    (:bytes, :bytes(bytes)) => store_string(edit out, slot, bytes)
     (:record(record), _) => {
-      at = add_record(edit out, edit strings, record, value)
+      at = add_record(edit out, record, value)
       out.bytes.store_le32(slot, at)
     }
     (:list(list), :list(items)) => {
-      at = add_list(edit out, edit strings, list, items)
+      at = add_list(edit out, list, items)
       out.bytes.store_le32(slot, at)
     }
     else => fail WrongValue { path: "", expected: shape.description() }
   }
+}
+
+inline fn store_string(edit out: Writer, slot: Size, take string: [u8]) {
+  number = out.add_string(string)
+  out.bytes.store_le32(slot, number)
 }

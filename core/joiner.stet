@@ -1,11 +1,11 @@
 // Puts the parts of a message back together.
 
-import ./copier { Renumbering, copy_slots }
+import ./copier { Copier }
 import ./header { Header, header_size }
 import ./layout { Span }
 import ./message { Contents, Message }
 import ./schema { ListShape, RecordShape, Shape }
-import ./strings { Strings, hash_of, possible_repeats }
+import ./strings { hash_of, possible_repeats }
 import ./writer { Oversized, Writer }
 
 // Each number is a part's index.
@@ -35,14 +35,16 @@ CantJoin is Shown {
 pub fn join(parts: [Message]) -> List<u8> fails CantJoin {
   ordered = put_in_order(parts)
   first = parts[ordered[0]]
-  var joiner = Joiner(ordered.map(at => parts[at].contents()))
+  sources = ordered.map(at => parts[at].contents())
+  may_repeat = possibly_shared_strings(sources)
+  var joiner = Joiner(sources, may_repeat)
   var out = Writer(ordered.sum(at => parts[at].bytes.size))
   roots = List.filled_by(ordered.size, part => Piece { part, at: header_size })
 
   // The message that was split wasn't oversized, so these can't be its parts.
   bytes = {
     _ = joiner.add_record(edit out, first.schema.root, roots)
-    out.finish(first.schema, joiner.strings.in_order)
+    out.finish(first.schema)
   } catch Oversized {
     fail CantJoin.mismatch
   }
@@ -80,24 +82,28 @@ fn is_from_same_split(a: Message, b: Message) -> Bool {
 // thing, in the order of their parts, and takes what can't be cut from the first.
 data Piece { part: Size, at: Size }
 
-type Joiner {
-  sources: List<Source>,
-  // For each string of each part in turn, whether another part may have it too.
-  may_repeat: List<Bool>,
-  strings: Strings = Strings(),
-}
+// It has a copier for each part.
+type Joiner { copiers: List<Copier> }
 
-// `first_string` is where this part's strings begin in `may_repeat`.
-data Source { contents: Contents, renumbering: Renumbering, first_string: Size }
-
-fn Joiner.new(take parts: List<Contents>) -> Joiner {
-  var sources = List<Source>(), hashes = List<u64>()
-  for contents in take parts {
-    sources.push(Source { contents, renumbering: Renumbering(contents), first_string: hashes.size })
-    for number in 0..contents.string_count() { hashes.push(hash_of(contents.string(u32(number)))) }
+fn Joiner.new(take parts: List<Contents>, may_repeat: [Bool]) -> Joiner {
+  var copiers = List<Copier>(), start = 0
+  for part in take parts {
+    end = start + part.string_count()
+    copiers.push(Copier(part, may_repeat[start..end]))
+    start = end
   }
 
-  Joiner { sources, may_repeat: possible_repeats(hashes) }
+  Joiner { copiers }
+}
+
+// Returns, for each string of each part in turn, whether another part may have it too.
+fn possibly_shared_strings(parts: [Contents]) -> List<Bool> {
+  var hashes = List<u64>()
+  for part in parts {
+    for number in 0..part.string_count() { hashes.push(hash_of(part.string(u32(number)))) }
+  }
+
+  possible_repeats(hashes)
 }
 
 fn Joiner.add_record(edit self, edit out: Writer, record: RecordShape, pieces: [Piece]) -> u32 {
@@ -130,8 +136,8 @@ fn Joiner.add_divisible_list(edit self, edit out: Writer, list: ListShape, piece
   for piece in pieces {
     span = @span(list, piece)
     if not list.item.can_be_cut() {
-      first_slot = Piece { part: piece.part, at: list.slot(piece.at, 0) }
-      @copy_run(edit out, list.item, first_slot, list.slot(new_at, span.first), span.count)
+      (from, to) = (list.slot(piece.at, 0), list.slot(new_at, span.first))
+      @copiers[piece.part].copy_slots(edit out, list.item, from, to, span.count)
       continue
     }
 
@@ -181,12 +187,12 @@ fn Joiner.merge_slot(
   to: Size,
 ) {
   if not shape.can_be_cut() {
-    return @copy_run(edit out, shape, Piece { ..pieces[0], at: pieces[0].at + offset }, to, 1)
+    return @copiers[pieces[0].part].copy_slots(edit out, shape, pieces[0].at + offset, to, 1)
   }
 
   targets = pieces.map(piece => Piece {
     ..piece,
-    at: @sources[piece.part].contents.reference(piece.at + offset),
+    at: @copiers[piece.part].source.reference(piece.at + offset),
   })
 
   new_at = match shape {
@@ -199,15 +205,6 @@ fn Joiner.merge_slot(
   out.bytes.store_le32(to, new_at)
 }
 
-fn Joiner.copy_run(edit self, edit out: Writer, shape: Shape, from: Piece, to: Size, count: Size) {
-  edit source = @sources[from.part]
-  copy_slots(edit out, source.contents, shape, from.at, to, count, number => {
-    source.renumbering.get_or_assign(number, () => {
-      @strings.add(source.contents.string(number), @may_repeat[source.first_string + number])
-    })
-  })
-}
-
 fn Joiner.span(self, list: ListShape, piece: Piece) -> Span {
-  list.span(@sources[piece.part].contents.bytes, piece.at)
+  list.span(@copiers[piece.part].source.bytes, piece.at)
 }

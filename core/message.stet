@@ -3,7 +3,7 @@
 import ./checker { Malformed, check }
 import ./encoder { Value }
 import ./header { Header, header_size }
-import ./schema { Schema }
+import ./schema { Schema, Shape }
 import ./valid
 import ./view { Misread, View, field_of, record_value }
 
@@ -54,7 +54,7 @@ internal inline fn Message.contents(self) -> Contents {
 }
 
 // The bytes of a valid message.
-internal data Contents { bytes: [u8], string_table_at: u32 }
+internal data Contents { bytes: [u8], string_table_at: u32 } where string_table_at <= bytes.size
 
 // Returns the string number or the offset that's in a slot.
 internal inline fn Contents.reference(self, slot: Size) -> u32 { @bytes.load_le32(slot) }
@@ -66,4 +66,22 @@ internal fn Contents.string_count(self) -> Size {
 internal inline fn Contents.string(self, number: u32) -> [u8] {
   entry = Int(@string_table_at) + 4 * Int(number)
   @bytes[@bytes.load_le32(entry)..@bytes.load_le32(entry + 4)]
+}
+
+// Returns the offset that follows a record or a list and everything inside it.
+internal fn Contents.end_of(self, shape: Shape, at: Size) -> Int {
+  match shape {
+    :record(record) => {
+      last = record.members.last_where(member => member.shape.is_container())
+        else return at + record.size
+
+      @end_of(last.shape, @reference(at + last.offset))
+    }
+    :list(list) => {
+      count = list.span(@bytes, at).count
+      if count == 0 or not list.item.is_container() { return at + list.size(count) }
+      @end_of(list.item, @reference(list.slot(at, count - 1)))
+    }
+    :bool | :integer(_) | :float | :text | :bytes => panic("only records and lists have offsets")
+  }
 }

@@ -1,10 +1,10 @@
 // Writes the parts that the planner chose.
 
-import ./copier { Renumbering, copy_slots }
+import ./copier { Copier }
 import ./cut { Cut }
 import ./header { Header, header_size }
 import ./layout { Span }
-import ./message { Contents, Message }
+import ./message { Message }
 import ./planner { AlreadySplit, PlannedPart, TooLarge, plan }
 import ./schema { ListShape, RecordShape, Shape }
 import ./writer { Oversized, Writer }
@@ -15,7 +15,8 @@ pub fn split_each<E>(message: Message, limit: Int, visit: fn(take List<u8>) fail
   if message.bytes.size <= limit { return visit(message.bytes) }
 
   source = message.contents()
-  var slicer = Slicer { source, renumbering: Renumbering(source) }
+  may_repeat = List.filled(source.string_count(), false)
+  var slicer = Slicer { copier: Copier(source, may_repeat) }
   for index, part in parts {
     header = Header { ..message.header, part_index: u32(index), part_count: u32(parts.size) }
     bytes = slicer.write_part(message.schema.root, part, header) catch Oversized {
@@ -31,26 +32,17 @@ pub fn split_each<E>(message: Message, limit: Int, visit: fn(take List<u8>) fail
 }
 
 // Copies what lies between two cuts, with its context.
-type Slicer {
-  source: Contents,
-  start: Cut = Cut.at_start(),
-  end: Cut = Cut.at_start(),
-  renumbering: Renumbering,
-  // The source's numbers for the strings of this part, in the order of their new numbers.
-  used_strings: List<u32> = [],
-}
+type Slicer { copier: Copier, start: Cut = Cut.at_start(), end: Cut = Cut.at_start() }
 
 // Writes the next part, which starts where the last one ended.
 fn Slicer.write_part(edit self, root: RecordShape, part: PlannedPart, header: Header) -> List<u8> {
   @start = replace(edit @end, part.end)
-  var out = Writer(part.size)
-  _ = @add_record(edit out, root, header_size)
 
-  strings = @used_strings.map(number => @source.string(number))
-  bytes = out.finish_part(header, strings)
-  for number in @used_strings { @renumbering.forget(number) }
-  @used_strings.clear()
-  bytes
+  // A part tends to have about as many strings as the one before it.
+  var out = Writer(part.size, expected_strings: @copier.used.size)
+  @copier.forget_strings()
+  _ = @add_record(edit out, root, header_size)
+  out.finish_part(header)
 }
 
 fn Slicer.add_record(edit self, edit out: Writer, record: RecordShape, at: Size) -> u32 {
@@ -63,7 +55,7 @@ fn Slicer.add_record(edit self, edit out: Writer, record: RecordShape, at: Size)
 }
 
 fn Slicer.add_list(edit self, edit out: Writer, list: ListShape, at: Size) -> u32 {
-  total = list.span(@source.bytes, at).count
+  total = list.span(@copier.source.bytes, at).count
   span = if list.is_divisible {
     Cut.span_between(@start, @end, at, total)
   } else {
@@ -76,23 +68,15 @@ fn Slicer.add_list(edit self, edit out: Writer, list: ListShape, at: Size) -> u3
 }
 
 fn Slicer.fill_slots(edit self, edit out: Writer, shape: Shape, from: Size, to: Size, count: Size) {
-  if not shape.can_be_cut() {
-    return copy_slots(edit out, @source, shape, from, to, count, number => {
-      @renumbering.get_or_assign(number, () => {
-        @used_strings.push(number)
-        u32(@used_strings.size - 1)
-      })
-    })
-  }
-
-  for offset in 0..4 * count by 4 {
-    at = @source.reference(from + offset)
+  if not shape.can_be_cut() { return @copier.copy_slots(edit out, shape, from, to, count) }
+  for index in 0..count {
+    at = @copier.source.reference(from + 4 * index)
     new_at = match shape {
       :record(record) => @add_record(edit out, record, at)
       :list(list) => @add_list(edit out, list, at)
       :bool | :integer(_) | :float | :text | :bytes => panic("only records and lists can be cut")
     }
 
-    out.bytes.store_le32(to + offset, new_at)
+    out.bytes.store_le32(to + 4 * index, new_at)
   }
 }

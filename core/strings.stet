@@ -8,11 +8,15 @@ internal type Strings {
   numbers: Map<[u8], u32> = Map(),
 }
 
-internal fn Strings.new() -> Strings { Strings {} }
+internal fn Strings.new(expected_count: Int) -> Strings {
+  var strings = Strings {}
+  strings.in_order.reserve(expected_count)
+  strings
+}
 
 // Returns the string's number, which is a new one unless an equal string was added before. The
 // lookup is most of the cost, and is skipped for a string that's known to be added only once.
-internal inline fn Strings.add(edit self, take string: [u8], may_repeat: Bool = true) -> u32 {
+internal inline fn Strings.add(edit self, take string: [u8], may_repeat: Bool) -> u32 {
   next = u32(@in_order.size)
   number = if may_repeat { @numbers.get_or_insert(string, next) } else { next }
   if number == next { @in_order.push(string) }

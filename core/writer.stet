@@ -3,6 +3,7 @@
 import ./header { Header, header_size, id_of }
 import ./layout { Span, max_message_size }
 import ./schema { ListShape, Schema }
+import ./strings { Strings }
 
 // The message would be larger than its 32-bit offsets can reach.
 pub data Oversized {}
@@ -12,13 +13,13 @@ Oversized is Shown {
 }
 
 // The caller adds records and lists in the order of the format, and fills in their slots.
-internal type Writer { internal bytes: List<u8> }
+internal type Writer { internal bytes: List<u8>, strings: Strings }
 
-internal fn Writer.new(expected_size: Int = 0) -> Writer {
+internal fn Writer.new(expected_size: Int = 0, expected_strings: Int = 0) -> Writer {
   var bytes = List<u8>()
   bytes.reserve_exact(expected_size)
   bytes.grow_by(header_size, 0)
-  Writer { bytes }
+  Writer { bytes, strings: Strings(expected_strings) }
 }
 
 // Adds some bytes, and returns their offset.
@@ -47,10 +48,17 @@ internal inline fn Writer.add_list(edit self, list: ListShape, span: Span) -> u3
   at
 }
 
-// Ends a whole message. Its strings are in the order of their numbers.
-internal fn Writer.finish(take self, schema: Schema, strings: [[u8]]) -> List<u8> {
+// Returns the string's number. Pass false for one that's known to be added only once.
+internal inline fn Writer.add_string(edit self, take string: [u8], may_repeat: Bool = true) -> u32 {
+  // Each string takes at least four bytes of the table.
+  if @strings.in_order.size >= max_message_size / 4 { fail Oversized {} }
+  @strings.add(string, may_repeat)
+}
+
+// Ends a whole message.
+internal fn Writer.finish(take self, schema: Schema) -> List<u8> {
   var writer = self
-  string_table_at = writer.add_string_table(strings)
+  string_table_at = writer.add_string_table()
   header = Header {
     size: u32(writer.bytes.size),
     id: id_of(writer.bytes),
@@ -65,21 +73,22 @@ internal fn Writer.finish(take self, schema: Schema, strings: [[u8]]) -> List<u8
 }
 
 // Ends a part. Its header is like the one given, but for the sizes.
-internal fn Writer.finish_part(take self, header: Header, strings: [[u8]]) -> List<u8> {
+internal fn Writer.finish_part(take self, header: Header) -> List<u8> {
   var writer = self
-  string_table_at = writer.add_string_table(strings)
+  string_table_at = writer.add_string_table()
   Header { ..header, size: u32(writer.bytes.size), string_table_at }.store(edit writer.bytes)
   writer.bytes
 }
 
-fn Writer.add_string_table(edit self, strings: [[u8]]) -> u32 {
-  table_at = @add_zeros(4 * (strings.size + 1))
-  for number, string in strings {
-    at = @add_bytes(string)
+fn Writer.add_string_table(edit self) -> u32 {
+  count = @strings.in_order.size
+  table_at = @add_zeros(4 * (count + 1))
+  for number in 0..count {
+    at = @add_bytes(@strings.in_order[number])
     @bytes.store_le32(table_at + 4 * number, at)
   }
 
-  @bytes.store_le32(table_at + 4 * strings.size, u32(@bytes.size))
+  @bytes.store_le32(table_at + 4 * count, u32(@bytes.size))
   table_at
 }
 
