@@ -70,6 +70,10 @@ internal inline fn Contents.string(self, number: u32) -> [u8] {
 
 // Returns the offset that follows a record or a list and everything inside it.
 internal fn Contents.end_of(self, shape: Shape, at: Size) -> Int {
+  proved require valid.is_valid_container(self, shape, at)
+  claim result == valid.end_of(self, shape, at)
+  claim never panics except ["deep recursion"]
+
   match shape {
     :record(record) => {
       last = record.members.last_where(member => member.shape.is_container())

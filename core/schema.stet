@@ -67,7 +67,11 @@ internal data RecordShape {
   used: Size,
   size: Size,
   can_be_cut: Bool,
-} where used <= size and every member in members { member.offset + member.shape.width() <= used }
+}
+  where used <= size
+    and size >= 8
+    and (every member in members { member.offset + member.shape.width() <= used })
+    and can_be_cut == members.any(member => member.shape.can_be_cut())
 
 internal data ListShape {
   item: Shape,
@@ -76,7 +80,10 @@ internal data ListShape {
   is_divisible: Bool,
   can_be_cut: Bool,
   group_key: GroupKey? = none,
-} where width == item.width() and header_size == list_header_size(width, is_divisible)
+}
+  where width == item.width()
+    and header_size == list_header_size(width, is_divisible)
+    and can_be_cut == (is_divisible or item.can_be_cut())
 
 // The slot in each item that says which group it's in.
 internal data GroupKey { offset: Size, width: Width, is_string: Bool }

@@ -3,6 +3,8 @@
 // It's the part of the format that makes reading safe, so it says nothing about padding, hashes or
 // the order of the strings.
 
+part valid_lemmas
+
 import ./header { header_size }
 import ./layout { max_message_size }
 import ./message { Contents }
@@ -124,4 +126,50 @@ internal spec fn members_end(message: Contents, record: RecordShape, at: Int, co
 internal spec fn items_end(message: Contents, list: ListShape, at: Int, count: Int) -> Int {
   if count <= 0 or not list.item.is_container() { return at + list_size(list, word(message, at)) }
   end_of(message, list.item, word(message, item_slot(list, at, count - 1)))
+}
+
+// Whether `count` slots in a row are valid, and what they lead to is one block with no gaps.
+internal spec fn is_valid_run(
+  message: Contents,
+  shape: Shape,
+  first_slot: Int,
+  count: Int,
+) -> Bool {
+  every index in 0..count { is_valid_in_run(message, shape, first_slot, index) }
+}
+
+internal spec fn is_valid_in_run(
+  message: Contents,
+  shape: Shape,
+  first_slot: Int,
+  index: Int,
+) -> Bool {
+  slot = first_slot + index * shape.width()
+  is_valid_slot(message, shape, slot)
+    and if shape.is_container() and index > 0 {
+      word(message, slot) == end_of(message, shape, word(message, slot - 4))
+    }
+}
+
+// Whether there's a valid record or list of this shape at `at`.
+internal spec fn is_valid_container(message: Contents, shape: Shape, at: Int) -> Bool {
+  match shape {
+    :record(record) => is_valid_record(message, record, at)
+    :list(list) => is_valid_list(message, list, at)
+    :bool | :integer(_) | :float | :text | :bytes => false
+  }
+}
+
+// An item lies from its start to its end. That's its slot, unless it's a record or a list.
+internal spec fn item_start(message: Contents, list: ListShape, at: Int, index: Int) -> Int {
+  slot = item_slot(list, at, index)
+  if list.item.is_container() { word(message, slot) } else { slot }
+}
+
+internal spec fn item_end(message: Contents, list: ListShape, at: Int, index: Int) -> Int {
+  if list.item.is_container() {
+    items_end(message, list, at, index + 1)
+  } else {
+    item_slot(list, at, index + 1)
+  }
 }
