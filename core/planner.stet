@@ -3,7 +3,7 @@
 // Each part takes items in reading order until the next one doesn't fit. Taking items away never
 // makes a part larger, so no other choice of cuts gives fewer parts.
 
-import ./cut { Cut, Position }
+import ./cut { Cut, cut_before }
 import ./groups { Groups }
 import ./header { header_size }
 import ./message { Contents, Message }
@@ -57,7 +57,7 @@ internal fn plan(message: Message, limit: Int) -> List<PlannedPart> fails TooLar
 
   if message.part_count() > 1 { fail AlreadySplit {} }
   if message.bytes.size <= limit {
-    return [PlannedPart { size: message.bytes.size, end: Cut.at_end() }]
+    return [PlannedPart { size: message.bytes.size, end: message.bytes.size }]
   }
 
   contents = message.contents()
@@ -65,7 +65,7 @@ internal fn plan(message: Message, limit: Int) -> List<PlannedPart> fails TooLar
   planner.meter.start_part(planner.root)
   if planner.meter.size > limit { fail planner.too_large() }
   planner.walk_record(message.schema.root, header_size)
-  planner.parts.push(PlannedPart { size: planner.meter.size, end: Cut.at_end() })
+  planner.parts.push(PlannedPart { size: planner.meter.size, end: message.bytes.size })
   planner.parts
 }
 
@@ -80,14 +80,15 @@ type Planner {
   // Whether an item has ended since one last began. Only then is there a place to cut, because a
   // cut before an item's first child would end a part with context that nothing in it needs.
   is_between_items: Bool = false,
-  last_opening: Opening? = none,
+  // The current part, as it would be if it ended at the last such place.
+  last_opening: PlannedPart? = none,
 }
 
 // Whether the parts so far fit, and so would the current one if it ended now or at its last
 // opening.
 spec fn Planner.is_within_limit(self) -> Bool {
   @meter.size <= @limit
-    and (if @last_opening is some(opening) { opening.part_size <= @limit })
+    and (if @last_opening is some(opening) { opening.size <= @limit })
     and every part in @parts { part.size <= @limit }
 }
 
@@ -100,9 +101,6 @@ data Step {
   // The first of the list's items that's in the current part.
   first_in_part: Size = 0,
 }
-
-// The part could end before the item at this depth of the trail, and would then have this size.
-data Opening { depth: Size, part_size: Int }
 
 fn Planner.walk_record(edit self, record: RecordShape, at: Size) {
   from record
@@ -141,11 +139,13 @@ fn Planner.divide(edit self, list: ListShape, at: Size) {
   count = list.span(@contents.bytes, at).count
   groups = Groups(@contents, list, at)
   while @trail[depth].end < count {
-    if @is_between_items { @last_opening = Opening { depth, part_size: @meter.size } }
-    @is_between_items = false
-
     edit step = @trail[depth]
     start = step.end
+    if @is_between_items {
+      @last_opening = PlannedPart { size: @meter.size, end: cut_before(@contents, list, at, start) }
+    }
+
+    @is_between_items = false
     end = groups.run_end(start)
     (step.start, step.end) = (start, end)
     @meter.add_items(list, at, start, end, start - step.first_in_part)
@@ -160,7 +160,7 @@ fn Planner.divide(edit self, list: ListShape, at: Size) {
 // Ends the part at its last opening, and starts another with the current item and its context.
 fn Planner.move_to_new_part(edit self) {
   opening = @last_opening.take() else fail @too_large()
-  @parts.push(PlannedPart { size: opening.part_size, end: @cut_before(opening.depth) })
+  @parts.push(opening)
   @meter.start_part(@root)
   for edit step in @trail {
     step.first_in_part = step.start
@@ -168,14 +168,6 @@ fn Planner.move_to_new_part(edit self) {
   }
 
   if @meter.size > @limit { fail @too_large() }
-}
-
-fn Planner.cut_before(self, depth: Size) -> Cut {
-  path = @trail[..=depth].map(step => Position { list_at: step.list_at, index: step.start })
-  step = @trail[depth]
-  slot = step.list.slot(step.list_at, step.start)
-  offset = if step.list.item.is_container() { Int(@contents.reference(slot)) } else { slot }
-  Cut { path, offset }
 }
 
 // Blames the current item, which is alone in its part.

@@ -1,7 +1,7 @@
 // Writes the parts that the planner chose.
 
 import ./copier { Copier }
-import ./cut { Cut }
+import ./cut { Cut, span_between }
 import ./header { Header, header_size }
 import ./layout { Span }
 import ./message { Message }
@@ -32,7 +32,7 @@ pub fn split_each<E>(message: Message, limit: Int, visit: fn(take List<u8>) fail
 }
 
 // Copies what lies between two cuts, with its context.
-type Slicer { copier: Copier, start: Cut = Cut.at_start(), end: Cut = Cut.at_start() }
+type Slicer { copier: Copier, start: Cut = 0, end: Cut = 0 }
 
 // Writes the next part, which starts where the last one ended.
 fn Slicer.write_part(edit self, root: RecordShape, part: PlannedPart, header: Header) -> List<u8> {
@@ -57,7 +57,7 @@ fn Slicer.add_record(edit self, edit out: Writer, record: RecordShape, at: Size)
 fn Slicer.add_list(edit self, edit out: Writer, list: ListShape, at: Size) -> u32 {
   total = list.span(@copier.source.bytes, at).count
   span = if list.is_divisible {
-    Cut.span_between(@start, @end, at, total)
+    span_between(@copier.source, list, at, @start, @end)
   } else {
     Span.whole(total)
   }
