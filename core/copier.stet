@@ -5,6 +5,7 @@
 
 import ./message { Contents }
 import ./schema { Shape }
+import ./valid
 import ./writer { Writer }
 
 internal type Copier {
@@ -16,16 +17,24 @@ internal type Copier {
   // The strings that have such a number.
   internal readonly used: List<u32> = [],
 }
+  claim valid.has_string_table(@source)
+  claim @may_repeat.size == @new_numbers.size == valid.string_count(@source)
+  claim every number in @used { number < @new_numbers.size }
 
 // No string has this number, since each takes at least four bytes of a message.
 const unused: u32 = 0xffff_ffff
 
 internal fn Copier.new(source: Contents, may_repeat: [Bool]) -> Copier {
+  proved require valid.has_string_table(source) and may_repeat.size == valid.string_count(source)
+  claim result.source == source
+
   Copier { source, may_repeat, new_numbers: List.filled(source.string_count(), unused) }
 }
 
 // Gets ready for another output, which has none of the strings yet.
 internal fn Copier.forget_strings(edit self) {
+  claim @source == old @source
+
   for number in @used { @new_numbers[number] = unused }
   @used.clear()
 }
@@ -39,19 +48,32 @@ internal inline fn Copier.copy_slots(
   to: Size,
   count: Size,
 ) {
+  proved require valid.is_valid_run(@source, shape, from, count)
+  proved require to + count * shape.width() <= out.bytes.size and out.is_valid()
+  claim @source == old @source and out.is_valid() and out.bytes.size >= old out.bytes.size
+  claim never panics except ["deep recursion"]
+
   if count == 0 { return }
+  prove valid.is_valid_in_run(@source, shape, from, 0)
+    and valid.is_valid_in_run(@source, shape, from, count - 1)
   size = count * shape.width()
   out.bytes[to..to + size].copy_from(@source.bytes[from..from + size])
   if shape.is_inline() { return }
 
   var shift = 0
   if shape.is_container() {
+    proof valid.run_is_in_order(@source, shape, from, count, 0)
     start = @source.reference(from)
     end = @source.end_of(shape, @source.reference(from + size - 4))
     shift = Int(out.add_bytes(@source.bytes[start..end])) - start
   }
 
   for index in 0..count {
+    prove valid.is_valid_in_run(@source, shape, from, index)
+    if shape.is_container() {
+      proof valid.run_is_in_order(@source, shape, from, count, index)
+    }
+
     @correct_slot(edit out, shape, from + 4 * index, to + 4 * index, shift)
   }
 }
@@ -64,6 +86,15 @@ inline fn Copier.correct_slot(
   to: Size,
   shift: Int,
 ) {
+  proved require valid.is_valid_slot(@source, shape, from)
+  proved require to + shape.width() <= out.bytes.size and out.is_valid()
+  proved require if shape.is_container() {
+    was_copied(@source, shape, valid.word(@source, from), shift, out)
+  }
+
+  claim @source == old @source and out.is_valid() and out.bytes.size == old out.bytes.size
+  claim never panics except ["deep recursion"]
+
   match shape {
     :bool | :integer(_) | :float => {}
     :text | :bytes => {
@@ -72,22 +103,35 @@ inline fn Copier.correct_slot(
     }
     :record(_) | :list(_) => {
       at = @source.reference(from)
+      proof valid.container_is_inside(@source, shape, at)
       out.bytes.store_le32(to, u32(at + shift))
       @correct_inside(edit out, shape, at, shift)
     }
   }
 }
 
+// Whether the output has room for a record or a list and all that's inside it, `shift` bytes on.
+spec fn was_copied(source: Contents, shape: Shape, at: Int, shift: Int, out: Writer) -> Bool {
+  0 <= at + shift and valid.end_of(source, shape, at) + shift <= out.bytes.size
+}
+
 // Corrects the copy of the record or list that the source has at `at`.
 fn Copier.correct_inside(edit self, edit out: Writer, shape: Shape, at: Size, shift: Int) {
+  proved require valid.is_valid_container(@source, shape, at)
+  proved require was_copied(@source, shape, at, shift, out) and out.is_valid()
+  claim @source == old @source and out.is_valid() and out.bytes.size == old out.bytes.size
+  claim never panics except ["deep recursion"]
+
   if shape is :record(record) {
-    for member in record.members {
+    for index, member in record.members {
       if member.shape.is_inline() { continue }
+      proof valid.member_is_inside(@source, record, at, index)
       slot = at + member.offset
       @correct_slot(edit out, member.shape, slot, slot + shift, shift)
     }
   } else if shape is :list(list) and not list.item.is_inline() {
     for index in 0..list.span(@source.bytes, at).count {
+      proof valid.item_is_inside(@source, list, at, index)
       slot = list.slot(at, index)
       @correct_slot(edit out, list.item, slot, slot + shift, shift)
     }

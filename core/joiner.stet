@@ -2,10 +2,11 @@
 
 import ./copier { Copier }
 import ./header { Header, header_size }
-import ./layout { Span }
+import ./layout { Span, max_message_size }
 import ./message { Contents, Message }
 import ./schema { ListShape, RecordShape, Shape }
 import ./strings { hash_of, possible_repeats }
+import ./valid
 import ./writer { Oversized, Writer }
 
 // Each number is a part's index.
@@ -33,12 +34,19 @@ CantJoin is Shown {
 }
 
 pub fn join(parts: [Message]) -> List<u8> fails CantJoin {
+  claim never panics except ["deep recursion", "deep values"]
+
   ordered = put_in_order(parts)
   first = parts[ordered[0]]
   sources = ordered.map(at => parts[at].contents())
   may_repeat = possibly_shared_strings(sources)
   var joiner = Joiner(sources, may_repeat)
-  var out = Writer(ordered.sum(at => parts[at].bytes.size))
+  var expected_size = 0
+  for source in sources {
+    expected_size = min(expected_size + source.bytes.size, max_message_size)
+  }
+
+  var out = Writer(expected_size)
   roots = List.filled_by(ordered.size, part => Piece { part, at: header_size })
 
   // The message that was split wasn't oversized, so these can't be its parts.
@@ -55,6 +63,14 @@ pub fn join(parts: [Message]) -> List<u8> fails CantJoin {
 
 // Returns where in `parts` each part of the message is. A part may have arrived more than once.
 fn put_in_order(parts: [Message]) -> List<Int> fails CantJoin {
+  claim if succeeds {
+    result.size > 0 and every at in result { 0 <= at < parts.size }
+  }
+
+  claim if succeeds {
+    every part in parts { part.schema == parts[0].schema }
+  }
+
   first = parts.first() else fail :no_parts
   if not parts.all(part => is_from_same_split(part, first)) { fail :different_messages }
 
@@ -82,22 +98,50 @@ fn is_from_same_split(a: Message, b: Message) -> Bool {
 // thing, in the order of their parts, and takes what can't be cut from the first.
 data Piece { part: Size, at: Size }
 
-// It has a copier for each part.
-type Joiner { copiers: List<Copier> }
+type Joiner { parts: [Contents], copiers: List<Copier> }
+  claim @copiers.size == @parts.size
+    and every part, copier in @copiers { copier.source == @parts[part] }
 
-fn Joiner.new(take parts: List<Contents>, may_repeat: [Bool]) -> Joiner {
+// Whether there are pieces, and each is a valid record or list of this shape.
+spec fn are_containers(parts: [Contents], shape: Shape, pieces: [Piece]) -> Bool {
+  pieces.size > 0 and every piece in pieces {
+    piece.part < parts.size and valid.is_valid_container(parts[piece.part], shape, piece.at)
+  }
+}
+
+// The same, for the slots that are `offset` bytes into the pieces.
+spec fn are_slots(parts: [Contents], shape: Shape, pieces: [Piece], offset: Int) -> Bool {
+  pieces.size > 0 and every piece in pieces {
+    piece.part < parts.size and valid.is_valid_slot(parts[piece.part], shape, piece.at + offset)
+  }
+}
+
+fn Joiner.new(parts: [Contents], may_repeat: [Bool]) -> Joiner {
+  proved require every part in parts { valid.has_string_table(part) }
+  proved require may_repeat.size == parts.sum(part => valid.string_count(part))
+  claim result.parts == parts
+  claim never panics
+
   var copiers = List<Copier>(), start = 0
-  for part in take parts {
+  for index, part in parts {
+    invariant start == parts[..index].sum(each => valid.string_count(each))
+    invariant copiers.size == index
+      and every done, copier in copiers { copier.source == parts[done] }
+
     end = start + part.string_count()
     copiers.push(Copier(part, may_repeat[start..end]))
     start = end
   }
 
-  Joiner { copiers }
+  Joiner { parts, copiers }
 }
 
 // Returns, for each string of each part in turn, whether another part may have it too.
 fn possibly_shared_strings(parts: [Contents]) -> List<Bool> {
+  proved require every part in parts { valid.has_string_table(part) }
+  claim result.size == parts.sum(part => valid.string_count(part))
+  claim never panics
+
   var hashes = List<u64>()
   for part in parts {
     for number in 0..part.string_count() { hashes.push(hash_of(part.string(u32(number)))) }
@@ -107,8 +151,16 @@ fn possibly_shared_strings(parts: [Contents]) -> List<Bool> {
 }
 
 fn Joiner.add_record(edit self, edit out: Writer, record: RecordShape, pieces: [Piece]) -> u32 {
+  proved require are_containers(@parts, :record(record), pieces) and out.is_valid()
+  claim @parts == old @parts and out.is_valid() and out.bytes.size >= old out.bytes.size
+  claim never panics except ["deep recursion"]
+
   new_at = out.add_zeros(record.size)
-  for member in record.members {
+  for index, member in record.members {
+    prove every piece in pieces {
+      valid.is_valid_member(@parts[piece.part], record, piece.at, index)
+    }
+
     @merge_slot(edit out, member.shape, pieces, member.offset, new_at + member.offset)
   }
 
@@ -117,10 +169,18 @@ fn Joiner.add_record(edit self, edit out: Writer, record: RecordShape, pieces: [
 
 // Each piece has all the items, and they differ only in the divisible lists inside them.
 fn Joiner.add_plain_list(edit self, edit out: Writer, list: ListShape, pieces: [Piece]) -> u32 {
+  proved require are_containers(@parts, :list(list), pieces) and out.is_valid()
+  claim @parts == old @parts and out.is_valid() and out.bytes.size >= old out.bytes.size
+  claim never panics except ["deep recursion"]
+
   count = @span(list, pieces[0]).count
   if pieces.any(piece => @span(list, piece).count != count) { fail CantJoin.mismatch }
   new_at = out.add_list(list, Span.whole(count))
   for index in 0..count {
+    prove every piece in pieces {
+      valid.is_valid_item(@parts[piece.part], list, piece.at, index)
+    }
+
     @merge_slot(edit out, list.item, pieces, list.slot(0, index), list.slot(new_at, index))
   }
 
@@ -128,20 +188,50 @@ fn Joiner.add_plain_list(edit self, edit out: Writer, list: ListShape, pieces: [
 }
 
 fn Joiner.add_divisible_list(edit self, edit out: Writer, list: ListShape, pieces: [Piece]) -> u32 {
+  proved require list.is_divisible
+  proved require are_containers(@parts, :list(list), pieces) and out.is_valid()
+  claim @parts == old @parts and out.is_valid() and out.bytes.size >= old out.bytes.size
+  claim never panics except ["deep recursion"]
+
   total = @checked_total(list, pieces)
   new_at = out.add_list(list, Span.whole(total))
 
   // The copies of one item's slot. An item at the end of a piece may go on in the next one.
   var slots = List<Piece>(), position = 0
-  for piece in pieces {
+  for piece_index, piece in pieces {
+    invariant if slots.is_empty() {
+      position == 0
+    } else {
+      0 <= position < total and are_slots(@parts, list.item, slots, 0)
+    }
+
+    invariant if list.item.can_be_cut() {
+      covered(@parts, pieces, piece_index) == if slots.is_empty() { 0 } else { position + 1 }
+    }
+
+    prove follows_on(@parts, list, pieces, piece_index, total)
     span = @span(list, piece)
     if not list.item.can_be_cut() {
+      proof valid.items_are_a_run(@parts[piece.part], list, piece.at, 0, span.count)
       (from, to) = (list.slot(piece.at, 0), list.slot(new_at, span.first))
       @copiers[piece.part].copy_slots(edit out, list.item, from, to, span.count)
       continue
     }
 
     for index in 0..span.count {
+      invariant if slots.is_empty() {
+        position == 0 and index == 0
+      } else {
+        0 <= position < total and are_slots(@parts, list.item, slots, 0)
+      }
+
+      invariant if index > 0 {
+        position == span.first + index - 1
+      } else {
+        covered(@parts, pieces, piece_index) == if slots.is_empty() { 0 } else { position + 1 }
+      }
+
+      prove valid.is_valid_item(@parts[piece.part], list, piece.at, index)
       if span.first + index > position {
         @merge_slot(edit out, list.item, slots, 0, list.slot(new_at, position))
         slots.clear()
@@ -162,19 +252,60 @@ fn Joiner.add_divisible_list(edit self, edit out: Writer, list: ListShape, piece
 // Returns the size of a divisible list, if its pieces cover it in order. Nothing is allocated for a
 // size that a part only claims.
 fn Joiner.checked_total(self, list: ListShape, pieces: [Piece]) -> Size fails CantJoin {
+  proved require list.is_divisible and are_containers(@parts, :list(list), pieces)
+  claim if succeeds {
+    result <= max_message_size and covered(@parts, pieces, pieces.size) == result
+  }
+
+  claim if succeeds {
+    every index in 0..pieces.size { follows_on(@parts, list, pieces, index, result) }
+  }
+
+  claim never panics
+
   total = @span(list, pieces[0]).total
-  var covered = 0
-  for piece in pieces {
+  var end = 0
+  for index, piece in pieces {
+    invariant end == covered(@parts, pieces, index)
+    invariant every done in 0..index { follows_on(@parts, list, pieces, done, total) }
+
     span = @span(list, piece)
     if span.total != total { fail :mismatch }
     if span.count == 0 { continue }
-    continues_an_item = list.item.can_be_cut() and span.first == covered - 1
-    if span.first != covered and not continues_an_item { fail :mismatch }
-    covered = span.first + span.count
+    continues_an_item = list.item.can_be_cut() and span.first == end - 1
+    if span.first != end and not continues_an_item { fail :mismatch }
+    end = span.first + span.count
   }
 
-  if covered != total { fail :mismatch }
+  if end != total { fail :mismatch }
   total
+}
+
+// Returns a number from the start of a piece.
+spec fn word_of(parts: [Contents], piece: Piece, offset: Int) -> Int {
+  if piece.part < parts.size { valid.word(parts[piece.part], piece.at + offset) } else { 0 }
+}
+
+// Returns the position that follows the last item in a divisible list's first `count` pieces.
+spec fn covered(parts: [Contents], pieces: [Piece], count: Int) -> Int {
+  if not 0 < count <= pieces.size { return 0 }
+  (size, first) = (word_of(parts, pieces[count - 1], 0), word_of(parts, pieces[count - 1], 4))
+  if size == 0 { covered(parts, pieces, count - 1) } else { first + size }
+}
+
+// Whether a piece leaves no gap after the earlier ones, and repeats at most one item, which was
+// cut.
+spec fn follows_on(
+  parts: [Contents],
+  list: ListShape,
+  pieces: [Piece],
+  index: Int,
+  total: Int,
+) -> Bool {
+  if not 0 <= index < pieces.size { return false }
+  (size, first) = (word_of(parts, pieces[index], 0), word_of(parts, pieces[index], 4))
+  overlap = covered(parts, pieces, index) - first
+  first + size <= total and (size == 0 or overlap == 0 or (overlap == 1 and list.item.can_be_cut()))
 }
 
 // Fills the slot at `to`, from the slot that's `offset` bytes into each piece.
@@ -186,14 +317,17 @@ fn Joiner.merge_slot(
   offset: Size,
   to: Size,
 ) {
+  proved require are_slots(@parts, shape, pieces, offset)
+  proved require out.is_valid() and to + shape.width() <= out.bytes.size
+  claim @parts == old @parts and out.is_valid() and out.bytes.size >= old out.bytes.size
+  claim never panics except ["deep recursion"]
+
   if not shape.can_be_cut() {
     return @copiers[pieces[0].part].copy_slots(edit out, shape, pieces[0].at + offset, to, 1)
   }
 
-  targets = pieces.map(piece => Piece {
-    ..piece,
-    at: @copiers[piece.part].source.reference(piece.at + offset),
-  })
+  targets =
+    pieces.map(piece => Piece { ..piece, at: @parts[piece.part].reference(piece.at + offset) })
 
   new_at = match shape {
     :record(record) => @add_record(edit out, record, targets)
@@ -206,5 +340,5 @@ fn Joiner.merge_slot(
 }
 
 fn Joiner.span(self, list: ListShape, piece: Piece) -> Span {
-  list.span(@copiers[piece.part].source.bytes, piece.at)
+  list.span(@parts[piece.part].bytes, piece.at)
 }

@@ -7,6 +7,7 @@ internal type Strings {
   internal readonly in_order: List<[u8]> = [],
   numbers: Map<[u8], u32> = Map(),
 }
+  claim @numbers.size <= @in_order.size
 
 internal fn Strings.new(expected_count: Int) -> Strings {
   var strings = Strings {}
@@ -29,6 +30,8 @@ internal inline fn hash_of(string: [u8]) -> u64 { xxh.xxh64(string) }
 // has two bits for a cell, so it stays in the cache long after a Map wouldn't. Someone who makes
 // hashes collide only gets their strings looked up in the Map.
 internal fn possible_repeats(hashes: [u64]) -> List<Bool> {
+  claim result.size == hashes.size
+
   // Each word has 16 cells. A cell's bit in the low half is set by its first hash, and its bit in
   // the high half by its second.
   var words = List.filled(hashes.size, u32(0))

@@ -15,6 +15,8 @@ Oversized is Shown {
 // The caller adds records and lists in the order of the format, and fills in their slots.
 internal type Writer { internal bytes: List<u8>, strings: Strings }
 
+internal spec fn Writer.is_valid(self) -> Bool { header_size <= @bytes.size <= max_message_size }
+
 internal fn Writer.new(expected_size: Int = 0, expected_strings: Int = 0) -> Writer {
   var bytes = List<u8>()
   bytes.reserve_exact(expected_size)
