@@ -12,16 +12,17 @@ import ./valid { end_of, item_end, item_slot, item_start, list_size, word }
 
 // A part has a header, its records and lists, and a table with each string that those use.
 internal spec fn part_size(message: Contents, root: RecordShape, start: Int, end: Int) -> Int {
-  header_size
-    + in_part(message, :body, root, start, end)
-    + 4
-    + range_list(0, valid.string_count(message)).sum(number => {
-      if in_part(message, :uses_of(number), root, start, end) > 0 {
-        entry_size(message, number)
-      } else {
-        0
-      }
-    })
+  count = valid.string_count(message)
+  is_used =
+    range_list(0, count).map(number => in_part(message, :uses_of(number), root, start, end) > 0)
+  header_size + in_part(message, :body, root, start, end) + table_size(message, is_used, count)
+}
+
+// Returns the size of a table that has those of the first `count` strings that are used.
+internal spec fn table_size(message: Contents, is_used: [Bool], count: Int) -> Int {
+  if not 0 < count <= is_used.size { return 4 }
+  table_size(message, is_used, count - 1)
+    + if is_used[count - 1] { entry_size(message, count - 1) } else { 0 }
 }
 
 // A string takes its bytes, and an offset.
@@ -35,6 +36,19 @@ internal spec type Measure = body | uses_of(Int)
 // Returns what some bytes of a record or a list add to a measure.
 internal spec fn room(what: Measure, size: Int) -> Int {
   if what is :body { size } else { 0 }
+}
+
+// A string is stored once, however often it's used. So code only keeps track of whether it is.
+internal spec fn capped(what: Measure, amount: Int) -> Int {
+  if what is :body { amount } else { min(amount, 1) }
+}
+
+// Returns a measure of a part that has `body` bytes of records and lists, and these strings.
+internal spec fn tally(what: Measure, body: Int, is_used: [Bool]) -> Int {
+  match what {
+    :body => body
+    :uses_of(number) => Int(0 <= number < is_used.size and is_used[number])
+  }
 }
 
 // Each of the functions below adds up a measure, over what a part has of something.

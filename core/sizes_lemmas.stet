@@ -263,3 +263,108 @@ internal proof fn same_in_run(
     )
   }
 }
+
+// The string table
+
+internal proof fn table_is_no_larger(message: Contents, is_used: [Bool], count: Int) {
+  require valid.has_string_table(message), 0 <= count <= is_used.size == valid.string_count(message)
+  claim 4
+    <= table_size(message, is_used, count)
+    <= 4 + 4 * count + valid.string_start(message, count) - valid.string_start(message, 0)
+  claim table_size(message, is_used, count) <= message.bytes.size - message.string_table_at
+  claim table_size(message, is_used, count) >= 4 + 4 * is_used[..count].count(flag => flag)
+  decreases count
+
+  if count > 0 {
+    prove valid.has_string(message, count - 1)
+    table_is_no_larger(message, is_used, count - 1)
+  }
+}
+
+internal proof fn table_gains_a_string(
+  message: Contents,
+  is_used: [Bool],
+  number: Int,
+  count: Int,
+) {
+  require 0 <= number < is_used.size, not is_used[number], 0 <= count <= is_used.size
+  claim table_size(message, is_used.with_item_at(number, true), count)
+    == table_size(message, is_used, count)
+      + if number < count { entry_size(message, number) } else { 0 }
+  decreases count
+
+  if count > 0 { table_gains_a_string(message, is_used, number, count - 1) }
+}
+
+internal proof fn table_is_empty(message: Contents, is_used: [Bool], count: Int) {
+  require every flag in is_used { not flag }
+  claim table_size(message, is_used, count) == 4
+}
+
+// A count of the bytes and the strings that agrees with every measure gives the part's size.
+internal proof fn tallies_give_the_size(
+  message: Contents,
+  root: RecordShape,
+  start: Int,
+  end: Int,
+  body: Int,
+  is_used: [Bool],
+) {
+  require is_used.size == valid.string_count(message)
+  require every what: Measure {
+    tally(what, body, is_used) == capped(what, in_part(message, what, root, start, end))
+  }
+
+  claim part_size(message, root, start, end)
+    == header_size + body + table_size(message, is_used, is_used.size)
+
+  prove tally(:body, body, is_used) == in_part(message, :body, root, start, end)
+  prove every number in 0..is_used.size {
+    is_used[number] == (in_part(message, :uses_of(number), root, start, end) > 0)
+  } by {
+    prove tally(:uses_of(number), body, is_used)
+      == capped(:uses_of(number), in_part(message, :uses_of(number), root, start, end))
+  }
+
+  prove is_used == range_list(0, is_used.size)
+    .map(number => in_part(message, :uses_of(number), root, start, end) > 0)
+}
+
+// Nothing takes away from a measure
+
+internal proof fn run_grows(
+  message: Contents,
+  what: Measure,
+  shape: Shape,
+  first_slot: Int,
+  fewer: Int,
+  more: Int,
+  start: Int,
+  end: Int,
+) {
+  require fewer <= more
+  claim in_run(message, what, shape, first_slot, fewer, start, end)
+    <= in_run(message, what, shape, first_slot, more, start, end)
+  claim if shape.is_inline() {
+    in_run(message, what, shape, first_slot, more, start, end) == 0
+  }
+}
+
+internal proof fn members_grow(
+  message: Contents,
+  what: Measure,
+  record: RecordShape,
+  at: Int,
+  fewer: Int,
+  start: Int,
+  end: Int,
+) {
+  require 0 <= fewer <= record.members.size
+  claim in_members(message, what, record, at, fewer, start, end)
+    <= in_members(message, what, record, at, record.members.size, start, end)
+  decreases record.members.size - fewer
+
+  if fewer < record.members.size {
+    members_grow(message, what, record, at, fewer + 1, start, end)
+  }
+}
