@@ -3,8 +3,10 @@
 // All that a run of slots leads to is one block of bytes, and its layout doesn't depend on where it
 // starts. So the block is copied in one go, and then its offsets and string numbers are corrected.
 
+import ./layout { max_message_size }
 import ./message { Contents }
 import ./schema { Shape }
+import ./sizes { Measure, capped }
 import ./valid
 import ./writer { Writer }
 
@@ -20,20 +22,47 @@ internal type Copier {
   claim valid.has_string_table(@source)
   claim @may_repeat.size == @new_numbers.size == valid.string_count(@source)
   claim every number in @used { number < @new_numbers.size }
+  claim every number, new_number in @new_numbers { new_number == unused or @used.has(u32(number)) }
+
+// Whether the output has each string.
+internal spec fn Copier.is_used(self) -> [Bool] { @new_numbers.map(number => number != unused) }
+
+// Whether the output has the strings that it had earlier, and those that `amount` says are used.
+internal spec fn Copier.has_gained_strings(
+  self,
+  earlier: Copier,
+  amount: fn(Measure) -> Int,
+) -> Bool {
+  every what: Measure {
+    what is :body
+      or sizes.tally(what, 0, @is_used())
+        == capped(what, sizes.tally(what, 0, earlier.is_used()) + amount(what))
+  }
+}
+
+internal spec fn Copier.is_only_source(self) -> Bool {
+  every flag in @may_repeat { not flag }
+}
+
+// Whether the output's strings all come from here, as they do in a split.
+internal spec fn Copier.fills(self, out: Writer) -> Bool {
+  @is_only_source() and out.table_size() == sizes.table_size(@source, @is_used(), @new_numbers.size)
+}
 
 // No string has this number, since each takes at least four bytes of a message.
 const unused: u32 = 0xffff_ffff
 
 internal fn Copier.new(source: Contents, may_repeat: [Bool]) -> Copier {
   proved require valid.has_string_table(source) and may_repeat.size == valid.string_count(source)
-  claim result.source == source
+  claim result.source == source and result.is_only_source() == every flag in may_repeat { not flag }
 
   Copier { source, may_repeat, new_numbers: List.filled(source.string_count(), unused) }
 }
 
 // Gets ready for another output, which has none of the strings yet.
 internal fn Copier.forget_strings(edit self) {
-  claim @source == old @source
+  claim @source == old @source and @is_only_source() == (old self).is_only_source()
+  claim every flag in @is_used() { not flag }
 
   for number in @used { @new_numbers[number] = unused }
   @used.clear()
@@ -53,6 +82,19 @@ internal inline fn Copier.copy_slots(
   claim @source == old @source and out.is_valid() and out.bytes.size >= old out.bytes.size
   claim never panics except ["deep recursion"]
 
+  // If it's the only source, the output grows by just what the format says.
+  spec source = old @source
+  spec body = sizes.whole(source).in_run(:body, shape, from, count)
+  claim if (old self).fills(old out) and old out.bytes.size + body <= max_message_size {
+    succeeds
+      and @fills(out)
+      and out.bytes.size == old out.bytes.size + body
+      and @has_gained_strings(
+        old self,
+        what => sizes.whole(source).in_run(what, shape, from, count),
+      )
+  }
+
   if count == 0 { return }
   prove valid.is_valid_in_run(@source, shape, from, 0)
     and valid.is_valid_in_run(@source, shape, from, count - 1)
@@ -60,6 +102,7 @@ internal inline fn Copier.copy_slots(
   out.bytes[to..to + size].copy_from(@source.bytes[from..from + size])
   if shape.is_inline() { return }
 
+  proof sizes.body_in_run(sizes.whole(source), shape, from, count)
   var shift = 0
   if shape.is_container() {
     proof valid.run_is_in_order(@source, shape, from, count, 0)
@@ -69,6 +112,15 @@ internal inline fn Copier.copy_slots(
   }
 
   for index in 0..count {
+    invariant out.bytes.size == old out.bytes.size + body
+    invariant if (old self).fills(old out) {
+      @fills(out)
+        and @has_gained_strings(
+          old self,
+          what => sizes.whole(source).in_run(what, shape, from, index),
+        )
+    }
+
     prove valid.is_valid_in_run(@source, shape, from, index)
     if shape.is_container() {
       proof valid.run_is_in_order(@source, shape, from, count, index)
@@ -94,6 +146,11 @@ inline fn Copier.correct_slot(
 
   claim @source == old @source and out.is_valid() and out.bytes.size == old out.bytes.size
   claim never panics except ["deep recursion"]
+  claim if (old self).fills(old out) {
+    succeeds
+      and @fills(out)
+      and @has_gained_strings(old self, what => sizes.whole(@source).in_slot(what, shape, from))
+  }
 
   match shape {
     :bool | :integer(_) | :float => {}
@@ -121,9 +178,22 @@ fn Copier.correct_inside(edit self, edit out: Writer, shape: Shape, at: Size, sh
   proved require was_copied(@source, shape, at, shift, out) and out.is_valid()
   claim @source == old @source and out.is_valid() and out.bytes.size == old out.bytes.size
   claim never panics except ["deep recursion"]
+  claim if (old self).fills(old out) {
+    succeeds
+      and @fills(out)
+      and @has_gained_strings(old self, what => sizes.whole(@source).in_container(what, shape, at))
+  }
 
   if shape is :record(record) {
     for index, member in record.members {
+      invariant if (old self).fills(old out) {
+        @fills(out)
+          and @has_gained_strings(
+            old self,
+            what => sizes.whole(@source).in_members(what, record, at, index),
+          )
+      }
+
       if member.shape.is_inline() { continue }
       proof valid.member_is_inside(@source, record, at, index)
       slot = at + member.offset
@@ -131,6 +201,15 @@ fn Copier.correct_inside(edit self, edit out: Writer, shape: Shape, at: Size, sh
     }
   } else if shape is :list(list) and not list.item.is_inline() {
     for index in 0..list.span(@source.bytes, at).count {
+      invariant if (old self).fills(old out) {
+        @fills(out)
+          and @has_gained_strings(
+            old self,
+            what => sizes.whole(@source).in_items(what, list, at, index),
+          )
+      }
+
+      proof valid.items_are_apart(@source, list, at, index, index)
       proof valid.item_is_inside(@source, list, at, index)
       slot = list.slot(at, index)
       @correct_slot(edit out, list.item, slot, slot + shift, shift)
@@ -138,11 +217,28 @@ fn Copier.correct_inside(edit self, edit out: Writer, shape: Shape, at: Size, sh
   }
 }
 
-inline fn Copier.new_number(edit self, edit out: Writer, number: u32) -> u32 {
-  known = @new_numbers[number]
+inline fn Copier.new_number(edit self, edit out: Writer, string: u32) -> u32 {
+  proved require string < valid.string_count(@source) and out.is_valid()
+  claim @source == old @source and out.bytes == old out.bytes
+  claim if (old self).fills(old out) {
+    succeeds
+      and @fills(out)
+      and @has_gained_strings(old self, what => Int(what is :uses_of(number) and number == string))
+  }
+
+  claim never panics
+
+  known = @new_numbers[string]
   if known != unused { return known }
-  assigned = out.add_string(@source.string(number), @may_repeat[number])
-  @new_numbers[number] = assigned
-  @used.push(number)
+  proof sizes.table_is_no_larger(@source, @is_used(), @new_numbers.size)
+  proof sizes.table_gains_a_string(@source, @is_used(), string, @new_numbers.size)
+  prove valid.has_string(@source, string)
+  assigned = out.add_string(@source.string(string), @may_repeat[string])
+  @new_numbers[string] = assigned
+  @used.push(string)
+  prove if @is_only_source() {
+    @is_used() == (old self).is_used().with_item_at(string, true)
+  }
+
   assigned
 }

@@ -35,6 +35,8 @@ internal fn Header.load(message: [u8]) -> Header? {
 }
 
 internal fn Header.store(self, edit message: [u8]) {
+  claim Header.load(message) == self
+  claim message[header_size..] == (old message)[header_size..]
   require message.size >= header_size
 
   message[..4].copy_from(magic)

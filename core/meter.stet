@@ -4,7 +4,7 @@ import ./header { header_size }
 import ./layout { empty_string_table_size, max_message_size, string_entry_size }
 import ./message { Contents }
 import ./schema { ListShape, RecordShape, Shape }
-import ./sizes { Measure, capped }
+import ./sizes { Excerpt, Measure, capped }
 import ./valid
 
 internal type Meter {
@@ -29,10 +29,16 @@ internal spec fn Meter.tally(self, what: Measure) -> Int {
   sizes.tally(what, @size - header_size - @table_size(), @is_used())
 }
 
-// The meter adds something as the part from 0 to this cut has it: whole, or with its divisible
-// lists empty.
-internal spec fn reach(contents: Contents, is_whole: Bool) -> Int {
-  if is_whole { contents.bytes.size } else { 0 }
+// Whether this is the same part as it was earlier, with an amount added to each measure.
+internal spec fn Meter.has_gained(self, earlier: Meter, amount: fn(Measure) -> Int) -> Bool {
+  @contents == earlier.contents and @part == earlier.part and every what: Measure {
+    @tally(what) == capped(what, earlier.tally(what) + amount(what))
+  }
+}
+
+// The meter adds something either whole, or with its divisible lists empty.
+spec fn form_of(contents: Contents, is_whole: Bool) -> Excerpt {
+  if is_whole { sizes.whole(contents) } else { sizes.bare(contents) }
 }
 
 // Returns what `add_items` adds to a measure.
@@ -47,15 +53,7 @@ internal spec fn cost(
 ) -> Int {
   count = end - start
   sizes.room(what, valid.list_size(list, present + count) - valid.list_size(list, present))
-    + sizes.in_run(
-      contents,
-      what,
-      list.item,
-      valid.item_slot(list, at, start),
-      count,
-      0,
-      reach(contents, count > 1),
-    )
+    + form_of(contents, count > 1).in_run(what, list.item, valid.item_slot(list, at, start), count)
 }
 
 internal fn Meter.new(contents: Contents) -> Meter {
@@ -70,7 +68,7 @@ internal fn Meter.start_part(edit self, root: RecordShape) {
   proved require valid.is_valid_record(@contents, root, header_size) and @part < max_message_size
   claim @contents == old @contents and @part == old @part + 1
   claim every what: Measure {
-    @tally(what) == capped(what, sizes.in_part(@contents, what, root, 0, 0))
+    @tally(what) == capped(what, sizes.bare(@contents).in_all(what, root))
   }
 
   claim never panics except ["deep recursion"]
@@ -78,7 +76,7 @@ internal fn Meter.start_part(edit self, root: RecordShape) {
   @part += 1
   @size = header_size + empty_string_table_size
   proof sizes.table_is_empty(@contents, @is_used(), @last_part_by_string.size)
-  proof sizes.body_in_members(@contents, root, header_size, root.members.size, 0, 0)
+  proof sizes.body_in_members(sizes.bare(@contents), root, header_size, root.members.size)
   proof valid.members_are_in_order(@contents, root, header_size, 0, root.members.size)
   @add_record(root, header_size, is_whole: false)
 }
@@ -98,11 +96,7 @@ internal inline fn Meter.add_items(
     and present <= start < end <= valid.word(@contents, at)
   proved require @tally(:body) + cost(@contents, :body, list, at, start, end, present)
     <= max_message_size
-  claim @contents == old @contents and @part == old @part
-  claim every what: Measure {
-    @tally(what)
-      == capped(what, (old self).tally(what) + cost(@contents, what, list, at, start, end, present))
-  }
+  claim @has_gained(old self, what => cost(@contents, what, list, at, start, end, present))
 
   claim never panics except ["deep recursion"]
 
@@ -114,70 +108,40 @@ internal inline fn Meter.add_items(
 
 fn Meter.add_record(edit self, record: RecordShape, at: Size, is_whole: Bool) {
   proved require valid.is_valid_record(@contents, record, at)
-  proved require @tally(:body) + sizes.in_members(
-    @contents,
-    :body,
-    record,
-    at,
-    record.members.size,
-    0,
-    reach(@contents, is_whole),
-  ) <= max_message_size
-  claim @contents == old @contents and @part == old @part
-  claim every what: Measure {
-    @tally(what) == capped(
-      what,
-      (old self).tally(what) + sizes.in_members(
-        @contents,
-        what,
-        record,
-        at,
-        record.members.size,
-        0,
-        reach(@contents, is_whole),
-      ),
-    )
-  }
+  proved require @tally(:body)
+      + form_of(@contents, is_whole).in_members(:body, record, at, record.members.size)
+    <= max_message_size
+  claim @has_gained(
+    old self,
+    what => form_of(@contents, is_whole).in_members(what, record, at, record.members.size),
+  )
 
   claim never panics except ["deep recursion"]
 
-  spec end = reach(@contents, is_whole)
-  proof sizes.members_grow(@contents, :body, record, at, 0, 0, end)
+  spec form = form_of(@contents, is_whole)
+  proof sizes.members_grow(form, :body, record, at, 0)
   @add_room(record.size)
   for index, member in record.members {
-    invariant every what: Measure {
-      @tally(what) == capped(
-        what,
-        (old self).tally(what) + sizes.in_members(@contents, what, record, at, index, 0, end),
-      )
-    }
+    invariant @has_gained(old self, what => form.in_members(what, record, at, index))
 
     prove valid.is_valid_member(@contents, record, at, index)
-    proof sizes.members_grow(@contents, :body, record, at, index + 1, 0, end)
+    proof sizes.members_grow(form, :body, record, at, index + 1)
     @add_slot(member.shape, at + member.offset, is_whole)
   }
 }
 
 fn Meter.add_list(edit self, list: ListShape, at: Size, is_whole: Bool) {
   proved require valid.is_valid_list(@contents, list, at)
-  proved require @tally(:body)
-      + sizes.in_list(@contents, :body, list, at, 0, reach(@contents, is_whole))
+  proved require @tally(:body) + form_of(@contents, is_whole).in_list(:body, list, at)
     <= max_message_size
-  claim @contents == old @contents and @part == old @part
-  claim every what: Measure {
-    @tally(what) == capped(
-      what,
-      (old self).tally(what)
-        + sizes.in_list(@contents, what, list, at, 0, reach(@contents, is_whole)),
-    )
-  }
+  claim @has_gained(old self, what => form_of(@contents, is_whole).in_list(what, list, at))
 
   claim never panics except ["deep recursion"]
 
   count = if is_whole or not list.is_divisible { list.span(@contents.bytes, at).count } else { 0 }
-  spec end = reach(@contents, is_whole)
+  spec form = form_of(@contents, is_whole)
   prove every index in 0..valid.word(@contents, at) {
-    sizes.is_kept(@contents, list, at, index, 0, end) == (index < count)
+    form.keeps(list, at, index) == (index < count)
   } by {
     valid.items_are_apart(@contents, list, at, index, index)
     valid.item_is_inside(@contents, list, at, index)
@@ -185,21 +149,11 @@ fn Meter.add_list(edit self, list: ListShape, at: Size, is_whole: Bool) {
 
   proof valid.items_are_a_run(@contents, list, at, 0, count)
   prove every what: Measure {
-    sizes.in_list(@contents, what, list, at, 0, end)
+    form.in_list(what, list, at)
       == sizes.room(what, valid.list_size(list, count))
-        + sizes.in_run(@contents, what, list.item, valid.item_slot(list, at, 0), count, 0, end)
+        + form.in_run(what, list.item, valid.item_slot(list, at, 0), count)
   } by {
-    sizes.kept_items_are_a_run(
-      @contents,
-      what,
-      list,
-      at,
-      0,
-      count,
-      valid.word(@contents, at),
-      0,
-      end,
-    )
+    sizes.kept_items_are_a_run(form, what, list, at, 0, count, valid.word(@contents, at))
   }
 
   @add_room(list.size(count))
@@ -209,17 +163,9 @@ fn Meter.add_list(edit self, list: ListShape, at: Size, is_whole: Bool) {
 // Adds what a slot refers to. The slot itself was counted with its record or list.
 inline fn Meter.add_slot(edit self, shape: Shape, slot: Size, is_whole: Bool) {
   proved require valid.is_valid_slot(@contents, shape, slot)
-  proved require @tally(:body)
-      + sizes.in_slot(@contents, :body, shape, slot, 0, reach(@contents, is_whole))
+  proved require @tally(:body) + form_of(@contents, is_whole).in_slot(:body, shape, slot)
     <= max_message_size
-  claim @contents == old @contents and @part == old @part
-  claim every what: Measure {
-    @tally(what) == capped(
-      what,
-      (old self).tally(what)
-        + sizes.in_slot(@contents, what, shape, slot, 0, reach(@contents, is_whole)),
-    )
-  }
+  claim @has_gained(old self, what => form_of(@contents, is_whole).in_slot(what, shape, slot))
 
   claim never panics except ["deep recursion"]
 
@@ -234,11 +180,7 @@ inline fn Meter.add_slot(edit self, shape: Shape, slot: Size, is_whole: Bool) {
 inline fn Meter.add_string(edit self, number: u32) {
   proved require number < valid.string_count(@contents)
   proved require @tally(:body) <= max_message_size
-  claim @contents == old @contents and @part == old @part
-  claim every what: Measure {
-    @tally(what)
-      == capped(what, (old self).tally(what) + Int(what is :uses_of(used) and used == number))
-  }
+  claim @has_gained(old self, what => Int(what is :uses_of(used) and used == number))
 
   claim never panics
 
@@ -254,10 +196,7 @@ inline fn Meter.add_string(edit self, number: u32) {
 // Counts the bytes of a record or a list.
 inline fn Meter.add_room(edit self, size: Size) {
   proved require @tally(:body) + size <= max_message_size
-  claim @contents == old @contents and @part == old @part
-  claim every what: Measure {
-    @tally(what) == (old self).tally(what) + sizes.room(what, size)
-  }
+  claim @has_gained(old self, what => sizes.room(what, size))
 
   claim never panics
 
@@ -267,40 +206,19 @@ inline fn Meter.add_room(edit self, size: Size) {
 
 // Counts what `count` slots in a row lead to.
 inline fn Meter.add_run(edit self, shape: Shape, first_slot: Size, count: Size, is_whole: Bool) {
-  spec end = reach(old @contents, is_whole)
+  spec form = form_of(old @contents, is_whole)
   proved require valid.is_valid_run(@contents, shape, first_slot, count)
-  proved require @tally(:body) + sizes.in_run(@contents, :body, shape, first_slot, count, 0, end)
-    <= max_message_size
-  claim @contents == old @contents and @part == old @part
-  claim every what: Measure {
-    @tally(what) == capped(
-      what,
-      (old self).tally(what) + sizes.in_run(@contents, what, shape, first_slot, count, 0, end),
-    )
-  }
+  proved require @tally(:body) + form.in_run(:body, shape, first_slot, count) <= max_message_size
+  claim @has_gained(old self, what => form.in_run(what, shape, first_slot, count))
 
   claim never panics except ["deep recursion"]
 
-  if shape.is_inline() {
-    prove every what: Measure {
-      sizes.in_run(@contents, what, shape, first_slot, count, 0, end) == 0
-    } by {
-      sizes.run_grows(@contents, what, shape, first_slot, 0, count, 0, end)
-    }
-
-    return
-  }
-
+  if shape.is_inline() { return }
   for index in 0..count {
-    invariant every what: Measure {
-      @tally(what) == capped(
-        what,
-        (old self).tally(what) + sizes.in_run(@contents, what, shape, first_slot, index, 0, end),
-      )
-    }
+    invariant @has_gained(old self, what => form.in_run(what, shape, first_slot, index))
 
     prove valid.is_valid_in_run(@contents, shape, first_slot, index)
-    proof sizes.run_grows(@contents, :body, shape, first_slot, index + 1, count, 0, end)
+    proof sizes.run_grows(form, :body, shape, first_slot, index + 1, count)
     @add_slot(shape, first_slot + 4 * index, is_whole)
   }
 }

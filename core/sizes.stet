@@ -10,12 +10,23 @@ import ./message { Contents }
 import ./schema { ListShape, RecordShape, Shape }
 import ./valid { end_of, item_end, item_slot, item_start, list_size, word }
 
+// What a message has between two cuts, with its context.
+internal spec data Excerpt { message: Contents, start: Int, end: Int }
+
+internal spec fn between(message: Contents, start: Int, end: Int) -> Excerpt {
+  Excerpt { message, start, end }
+}
+
+internal spec fn whole(message: Contents) -> Excerpt { between(message, 0, message.bytes.size) }
+
+// This has all of its divisible lists empty.
+internal spec fn bare(message: Contents) -> Excerpt { between(message, 0, 0) }
+
 // A part has a header, its records and lists, and a table with each string that those use.
-internal spec fn part_size(message: Contents, root: RecordShape, start: Int, end: Int) -> Int {
-  count = valid.string_count(message)
-  is_used =
-    range_list(0, count).map(number => in_part(message, :uses_of(number), root, start, end) > 0)
-  header_size + in_part(message, :body, root, start, end) + table_size(message, is_used, count)
+internal spec fn Excerpt.size(self, root: RecordShape) -> Int {
+  count = valid.string_count(@message)
+  is_used = range_list(0, count).map(number => @in_all(:uses_of(number), root) > 0)
+  header_size + @in_all(:body, root) + table_size(@message, is_used, count)
 }
 
 // Returns the size of a table that has those of the first `count` strings that are used.
@@ -29,6 +40,8 @@ internal spec fn table_size(message: Contents, is_used: [Bool], count: Int) -> I
 internal spec fn entry_size(message: Contents, number: Int) -> Int {
   4 + valid.string_start(message, number + 1) - valid.string_start(message, number)
 }
+
+// Measures
 
 // What's being added up: the bytes of records and lists, or the slots that hold one string.
 internal spec type Measure = body | uses_of(Int)
@@ -51,132 +64,98 @@ internal spec fn tally(what: Measure, body: Int, is_used: [Bool]) -> Int {
   }
 }
 
-// Each of the functions below adds up a measure, over what a part has of something.
+// Each function from here on adds up a measure, over what an excerpt has of something.
 
-internal spec fn in_part(
-  message: Contents,
-  what: Measure,
-  root: RecordShape,
-  start: Int,
-  end: Int,
-) -> Int {
-  in_members(message, what, root, header_size, root.members.size, start, end)
+internal spec fn Excerpt.in_all(self, what: Measure, root: RecordShape) -> Int {
+  @in_members(what, root, header_size, root.members.size)
 }
 
 // This is for what a slot leads to. The slot itself is counted with its record or list.
-internal spec fn in_slot(
-  message: Contents,
-  what: Measure,
-  shape: Shape,
-  slot: Int,
-  start: Int,
-  end: Int,
-) -> Int {
+internal spec fn Excerpt.in_slot(self, what: Measure, shape: Shape, slot: Int) -> Int {
   claim result >= 0
 
-  at = word(message, slot)
+  if shape is :text | :bytes {
+    return Int(what is :uses_of(number) and number == word(@message, slot))
+  }
+
+  @in_container(what, shape, word(@message, slot))
+}
+
+// This is for a record or a list, and all that's inside it.
+internal spec fn Excerpt.in_container(self, what: Measure, shape: Shape, at: Int) -> Int {
+  claim result >= 0
+
   match shape {
-    :bool | :integer(_) | :float => 0
-    :text | :bytes => Int(what is :uses_of(number) and number == at)
-    :record(record) => in_members(message, what, record, at, record.members.size, start, end)
-    :list(list) => in_list(message, what, list, at, start, end)
+    :record(record) => @in_members(what, record, at, record.members.size)
+    :list(list) => @in_list(what, list, at)
+    :bool | :integer(_) | :float | :text | :bytes => 0
   }
 }
 
 // This is for a record and its first `count` members.
-internal spec fn in_members(
-  message: Contents,
+internal spec fn Excerpt.in_members(
+  self,
   what: Measure,
   record: RecordShape,
   at: Int,
   count: Int,
-  start: Int,
-  end: Int,
 ) -> Int {
   claim result >= 0
 
   if not 0 < count <= record.members.size { return room(what, record.size) }
   member = record.members[count - 1]
-  in_members(message, what, record, at, count - 1, start, end)
-    + in_slot(message, what, member.shape, at + member.offset, start, end)
+  @in_members(what, record, at, count - 1) + @in_slot(what, member.shape, at + member.offset)
 }
 
-internal spec fn in_list(
-  message: Contents,
-  what: Measure,
-  list: ListShape,
-  at: Int,
-  start: Int,
-  end: Int,
-) -> Int {
+internal spec fn Excerpt.in_list(self, what: Measure, list: ListShape, at: Int) -> Int {
   claim result >= 0
 
-  count = word(message, at)
-  room(what, list_size(list, kept_count(message, list, at, count, start, end)))
-    + in_items(message, what, list, at, count, start, end)
+  count = word(@message, at)
+  room(what, list_size(list, @kept_count(list, at, count))) + @in_items(what, list, at, count)
 }
 
 // This is for a list's first `count` items.
-internal spec fn in_items(
-  message: Contents,
+internal spec fn Excerpt.in_items(
+  self,
   what: Measure,
   list: ListShape,
   at: Int,
   count: Int,
-  start: Int,
-  end: Int,
 ) -> Int {
   claim result >= 0
+  claim if list.item.is_inline() { result == 0 }
 
   if count <= 0 { return 0 }
-  in_items(message, what, list, at, count - 1, start, end)
-    + if is_kept(message, list, at, count - 1, start, end) {
-      in_slot(message, what, list.item, item_slot(list, at, count - 1), start, end)
-    } else {
-      0
-    }
+  earlier = @in_items(what, list, at, count - 1)
+  if not @keeps(list, at, count - 1) { return earlier }
+  earlier + @in_slot(what, list.item, item_slot(list, at, count - 1))
 }
 
 // This is for `count` slots in a row.
-internal spec fn in_run(
-  message: Contents,
+internal spec fn Excerpt.in_run(
+  self,
   what: Measure,
   shape: Shape,
   first_slot: Int,
   count: Int,
-  start: Int,
-  end: Int,
 ) -> Int {
   claim result >= 0
+  claim if shape.is_inline() { result == 0 }
 
   if count <= 0 { return 0 }
-  in_run(message, what, shape, first_slot, count - 1, start, end)
-    + in_slot(message, what, shape, first_slot + (count - 1) * shape.width(), start, end)
+  last_slot = first_slot + (count - 1) * shape.width()
+  @in_run(what, shape, first_slot, count - 1) + @in_slot(what, shape, last_slot)
 }
 
-// Whether a part that has a list has this item of it.
-internal spec fn is_kept(
-  message: Contents,
-  list: ListShape,
-  at: Int,
-  index: Int,
-  start: Int,
-  end: Int,
-) -> Bool {
-  not list.is_divisible or is_between(message, list, at, index, start, end)
+// Whether the excerpt has this item, if it has the list.
+internal spec fn Excerpt.keeps(self, list: ListShape, at: Int, index: Int) -> Bool {
+  not list.is_divisible or is_between(@message, list, at, index, @start, @end)
 }
 
-internal spec fn kept_count(
-  message: Contents,
-  list: ListShape,
-  at: Int,
-  count: Int,
-  start: Int,
-  end: Int,
-) -> Int {
+// Returns how many it has of a list's first `count` items.
+internal spec fn Excerpt.kept_count(self, list: ListShape, at: Int, count: Int) -> Int {
   claim 0 <= result <= max(count, 0)
 
   if count <= 0 { return 0 }
-  kept_count(message, list, at, count - 1, start, end)
-    + Int(is_kept(message, list, at, count - 1, start, end))
+  @kept_count(list, at, count - 1) + Int(@keeps(list, at, count - 1))
 }

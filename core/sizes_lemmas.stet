@@ -3,96 +3,87 @@ part of sizes
 // Only the cuts that fall inside something matter to it
 
 // Whether two parts have the same items, of those that lie from `low` to `high`.
-internal spec fn agree_on(
-  low: Int,
-  high: Int,
-  start: Int,
-  end: Int,
-  start2: Int,
-  end2: Int,
-) -> Bool {
-  ((end <= low or start >= high) and (end2 <= low or start2 >= high))
-    or (max(start, low) == max(start2, low) and min(end, high) == min(end2, high))
+internal spec fn agree_on(a: Excerpt, b: Excerpt, low: Int, high: Int) -> Bool {
+  ((a.end <= low or a.start >= high) and (b.end <= low or b.start >= high))
+    or (max(a.start, low) == max(b.start, low) and min(a.end, high) == min(b.end, high))
 }
 
 internal proof fn same_in_slot(
-  message: Contents,
+  part: Excerpt,
+  other: Excerpt,
   what: Measure,
   shape: Shape,
   slot: Int,
-  start: Int,
-  end: Int,
-  start2: Int,
-  end2: Int,
 ) {
+  spec message = part.message
+
+  require other.message == part.message
+
   spec at = word(message, slot)
 
   require valid.is_valid_slot(message, shape, slot)
-  require not shape.can_be_cut()
-    or agree_on(at, end_of(message, shape, at), start, end, start2, end2)
+  require not shape.can_be_cut() or agree_on(part, other, at, end_of(message, shape, at))
 
-  claim in_slot(message, what, shape, slot, start, end)
-    == in_slot(message, what, shape, slot, start2, end2)
+  claim part.in_slot(what, shape, slot) == other.in_slot(what, shape, slot)
 
   if shape is :record(record) {
-    same_in_members(message, what, record, at, record.members.size, start, end, start2, end2)
+    same_in_members(part, other, what, record, at, record.members.size)
   }
 
   if shape is :list(list) {
-    same_in_items(message, what, list, at, word(message, at), start, end, start2, end2)
+    same_in_items(part, other, what, list, at, word(message, at))
   }
 }
 
 internal proof fn same_in_members(
-  message: Contents,
+  part: Excerpt,
+  other: Excerpt,
   what: Measure,
   record: RecordShape,
   at: Int,
   count: Int,
-  start: Int,
-  end: Int,
-  start2: Int,
-  end2: Int,
 ) {
+  spec message = part.message
+
+  require other.message == part.message
   require valid.is_valid_record(message, record, at), 0 <= count <= record.members.size
   require not record.can_be_cut
-    or agree_on(at + 1, valid.members_end(message, record, at, count), start, end, start2, end2)
-  claim in_members(message, what, record, at, count, start, end)
-    == in_members(message, what, record, at, count, start2, end2)
+    or agree_on(part, other, at + 1, valid.members_end(message, record, at, count))
+
+  claim part.in_members(what, record, at, count) == other.in_members(what, record, at, count)
 
   if count > 0 {
     valid.member_is_inside(message, record, at, count - 1)
-    same_in_members(message, what, record, at, count - 1, start, end, start2, end2)
+    same_in_members(part, other, what, record, at, count - 1)
     member = record.members[count - 1]
-    same_in_slot(message, what, member.shape, at + member.offset, start, end, start2, end2)
+    same_in_slot(part, other, what, member.shape, at + member.offset)
   }
 }
 
 internal proof fn same_in_items(
-  message: Contents,
+  part: Excerpt,
+  other: Excerpt,
   what: Measure,
   list: ListShape,
   at: Int,
   count: Int,
-  start: Int,
-  end: Int,
-  start2: Int,
-  end2: Int,
 ) {
+  spec message = part.message
+
+  require other.message == part.message
   require valid.is_valid_list(message, list, at), 0 <= count <= word(message, at)
   require not list.can_be_cut
     or count == 0
-    or agree_on(at + 1, item_end(message, list, at, count - 1), start, end, start2, end2)
-  claim in_items(message, what, list, at, count, start, end)
-    == in_items(message, what, list, at, count, start2, end2)
-  claim kept_count(message, list, at, count, start, end)
-    == kept_count(message, list, at, count, start2, end2)
+    or agree_on(part, other, at + 1, item_end(message, list, at, count - 1))
+
+  claim part.in_items(what, list, at, count) == other.in_items(what, list, at, count)
+  claim part.kept_count(list, at, count) == other.kept_count(list, at, count)
 
   if count > 0 {
     valid.item_is_inside(message, list, at, count - 1)
     valid.items_are_apart(message, list, at, max(count - 2, 0), count - 1)
-    same_in_items(message, what, list, at, count - 1, start, end, start2, end2)
-    same_in_slot(message, what, list.item, item_slot(list, at, count - 1), start, end, start2, end2)
+    same_in_items(part, other, what, list, at, count - 1)
+    same_in_slot(part, other, what, list.item, item_slot(list, at, count - 1))
   }
 }
 
@@ -103,84 +94,61 @@ internal spec fn extent(message: Contents, shape: Shape, slot: Int) -> Int {
   end_of(message, shape, word(message, slot)) - word(message, slot)
 }
 
-internal proof fn body_in_slot(message: Contents, shape: Shape, slot: Int, start: Int, end: Int) {
-  spec body = in_slot(message, :body, shape, slot, start, end)
+internal proof fn body_in_slot(part: Excerpt, shape: Shape, slot: Int) {
+  spec message = part.message
+  spec body = part.in_slot(:body, shape, slot)
 
   require valid.is_valid_slot(message, shape, slot)
 
   claim body <= extent(message, shape, slot)
-  claim if start == 0 and end >= message.bytes.size { body == extent(message, shape, slot) }
+  claim if part == whole(message) { body == extent(message, shape, slot) }
 
   at = word(message, slot)
-  if shape is :record(record) {
-    body_in_members(message, record, at, record.members.size, start, end)
-  }
+  if shape is :record(record) { body_in_members(part, record, at, record.members.size) }
 
-  if shape is :list(list) {
-    body_in_items(message, list, at, word(message, at), start, end)
-  }
+  if shape is :list(list) { body_in_items(part, list, at, word(message, at)) }
 }
 
-internal proof fn body_in_members(
-  message: Contents,
-  record: RecordShape,
-  at: Int,
-  count: Int,
-  start: Int,
-  end: Int,
-) {
-  spec body = in_members(message, :body, record, at, count, start, end)
-  spec whole = valid.members_end(message, record, at, count) - at
+internal proof fn body_in_members(part: Excerpt, record: RecordShape, at: Int, count: Int) {
+  spec message = part.message
+  spec body = part.in_members(:body, record, at, count)
+  spec most = valid.members_end(message, record, at, count) - at
 
   require valid.is_valid_record(message, record, at), 0 <= count <= record.members.size
 
-  claim body <= whole
-  claim if start == 0 and end >= message.bytes.size { body == whole }
+  claim body <= most
+  claim if part == whole(message) { body == most }
 
   if count > 0 {
     valid.member_is_inside(message, record, at, count - 1)
-    body_in_members(message, record, at, count - 1, start, end)
+    body_in_members(part, record, at, count - 1)
     member = record.members[count - 1]
-    body_in_slot(message, member.shape, at + member.offset, start, end)
+    body_in_slot(part, member.shape, at + member.offset)
   }
 }
 
-internal proof fn body_in_items(
-  message: Contents,
-  list: ListShape,
-  at: Int,
-  count: Int,
-  start: Int,
-  end: Int,
-) {
-  spec body = in_items(message, :body, list, at, count, start, end)
-  spec whole = valid.items_end(message, list, at, count) - valid.items_end(message, list, at, 0)
+internal proof fn body_in_items(part: Excerpt, list: ListShape, at: Int, count: Int) {
+  spec message = part.message
+  spec body = part.in_items(:body, list, at, count)
+  spec most = valid.items_end(message, list, at, count) - valid.items_end(message, list, at, 0)
 
   require valid.is_valid_list(message, list, at), 0 <= count <= word(message, at)
 
-  claim body <= whole
-  claim if start == 0 and end >= message.bytes.size {
-    body == whole and kept_count(message, list, at, count, start, end) == count
-  }
+  claim body <= most
+  claim if part == whole(message) { body == most and part.kept_count(list, at, count) == count }
 
   if count > 0 {
     valid.item_is_inside(message, list, at, count - 1)
     valid.items_are_apart(message, list, at, count - 1, count - 1)
-    body_in_items(message, list, at, count - 1, start, end)
-    body_in_slot(message, list.item, item_slot(list, at, count - 1), start, end)
+    body_in_items(part, list, at, count - 1)
+    body_in_slot(part, list.item, item_slot(list, at, count - 1))
   }
 }
 
-internal proof fn body_in_run(
-  message: Contents,
-  shape: Shape,
-  first_slot: Int,
-  count: Int,
-  start: Int,
-  end: Int,
-) {
-  spec body = in_run(message, :body, shape, first_slot, count, start, end)
-  spec whole = if count > 0 and shape.is_container() {
+internal proof fn body_in_run(part: Excerpt, shape: Shape, first_slot: Int, count: Int) {
+  spec message = part.message
+  spec body = part.in_run(:body, shape, first_slot, count)
+  spec most = if count > 0 and shape.is_container() {
     end_of(message, shape, word(message, first_slot + 4 * (count - 1))) - word(message, first_slot)
   } else {
     0
@@ -188,79 +156,69 @@ internal proof fn body_in_run(
 
   require valid.is_valid_run(message, shape, first_slot, count)
 
-  claim body <= whole <= message.string_table_at
-  claim if start == 0 and end >= message.bytes.size { body == whole }
+  claim body <= most <= message.string_table_at
+  claim if part == whole(message) { body == most }
 
   decreases count
 
   if count > 0 {
     prove valid.is_valid_in_run(message, shape, first_slot, count - 1)
     if shape.is_container() { valid.run_is_in_order(message, shape, first_slot, count, 0) }
-    body_in_run(message, shape, first_slot, count - 1, start, end)
-    body_in_slot(message, shape, first_slot + (count - 1) * shape.width(), start, end)
+    body_in_run(part, shape, first_slot, count - 1)
+    body_in_slot(part, shape, first_slot + (count - 1) * shape.width())
   }
 }
 
 // The items that a part keeps are a run
 
 internal proof fn kept_items_are_a_run(
-  message: Contents,
+  part: Excerpt,
   what: Measure,
   list: ListShape,
   at: Int,
   first: Int,
   kept: Int,
   count: Int,
-  start: Int,
-  end: Int,
 ) {
   spec so_far = max(0, min(count - first, kept))
 
   require 0 <= first, 0 <= kept, 0 <= count
   require every index in 0..count {
-    is_kept(message, list, at, index, start, end) == (first <= index < first + kept)
+    part.keeps(list, at, index) == (first <= index < first + kept)
   }
 
-  claim kept_count(message, list, at, count, start, end) == so_far
-  claim in_items(message, what, list, at, count, start, end)
-    == in_run(message, what, list.item, item_slot(list, at, first), so_far, start, end)
+  claim part.kept_count(list, at, count) == so_far
+  claim part.in_items(what, list, at, count)
+    == part.in_run(what, list.item, item_slot(list, at, first), so_far)
 
   decreases count
 
   if count > 0 {
-    kept_items_are_a_run(message, what, list, at, first, kept, count - 1, start, end)
+    kept_items_are_a_run(part, what, list, at, first, kept, count - 1)
   }
 }
 
 internal proof fn same_in_run(
-  message: Contents,
+  part: Excerpt,
+  other: Excerpt,
   what: Measure,
   shape: Shape,
   first_slot: Int,
   count: Int,
-  start: Int,
-  end: Int,
-  start2: Int,
-  end2: Int,
 ) {
+  spec message = part.message
+
+  require other.message == part.message
   require valid.is_valid_run(message, shape, first_slot, count), not shape.can_be_cut()
-  claim in_run(message, what, shape, first_slot, count, start, end)
-    == in_run(message, what, shape, first_slot, count, start2, end2)
+
+  claim part.in_run(what, shape, first_slot, count) == other.in_run(what, shape, first_slot, count)
+
   decreases count
 
   if count > 0 {
     prove valid.is_valid_in_run(message, shape, first_slot, count - 1)
-    same_in_run(message, what, shape, first_slot, count - 1, start, end, start2, end2)
-    same_in_slot(
-      message,
-      what,
-      shape,
-      first_slot + (count - 1) * shape.width(),
-      start,
-      end,
-      start2,
-      end2,
-    )
+    same_in_run(part, other, what, shape, first_slot, count - 1)
+    same_in_slot(part, other, what, shape, first_slot + (count - 1) * shape.width())
   }
 }
 
@@ -303,68 +261,57 @@ internal proof fn table_is_empty(message: Contents, is_used: [Bool], count: Int)
 
 // A count of the bytes and the strings that agrees with every measure gives the part's size.
 internal proof fn tallies_give_the_size(
-  message: Contents,
+  part: Excerpt,
   root: RecordShape,
-  start: Int,
-  end: Int,
   body: Int,
   is_used: [Bool],
 ) {
+  spec message = part.message
+
   require is_used.size == valid.string_count(message)
   require every what: Measure {
-    tally(what, body, is_used) == capped(what, in_part(message, what, root, start, end))
+    tally(what, body, is_used) == capped(what, part.in_all(what, root))
   }
 
-  claim part_size(message, root, start, end)
-    == header_size + body + table_size(message, is_used, is_used.size)
+  claim part.size(root) == header_size + body + table_size(message, is_used, is_used.size)
 
-  prove tally(:body, body, is_used) == in_part(message, :body, root, start, end)
+  prove tally(:body, body, is_used) == part.in_all(:body, root)
   prove every number in 0..is_used.size {
-    is_used[number] == (in_part(message, :uses_of(number), root, start, end) > 0)
+    is_used[number] == (part.in_all(:uses_of(number), root) > 0)
   } by {
     prove tally(:uses_of(number), body, is_used)
-      == capped(:uses_of(number), in_part(message, :uses_of(number), root, start, end))
+      == capped(:uses_of(number), part.in_all(:uses_of(number), root))
   }
 
-  prove is_used == range_list(0, is_used.size)
-    .map(number => in_part(message, :uses_of(number), root, start, end) > 0)
+  prove is_used
+    == range_list(0, is_used.size).map(number => part.in_all(:uses_of(number), root) > 0)
 }
 
 // Nothing takes away from a measure
 
 internal proof fn run_grows(
-  message: Contents,
+  part: Excerpt,
   what: Measure,
   shape: Shape,
   first_slot: Int,
   fewer: Int,
   more: Int,
-  start: Int,
-  end: Int,
 ) {
   require fewer <= more
-  claim in_run(message, what, shape, first_slot, fewer, start, end)
-    <= in_run(message, what, shape, first_slot, more, start, end)
-  claim if shape.is_inline() {
-    in_run(message, what, shape, first_slot, more, start, end) == 0
-  }
+  claim part.in_run(what, shape, first_slot, fewer) <= part.in_run(what, shape, first_slot, more)
 }
 
 internal proof fn members_grow(
-  message: Contents,
+  part: Excerpt,
   what: Measure,
   record: RecordShape,
   at: Int,
   fewer: Int,
-  start: Int,
-  end: Int,
 ) {
   require 0 <= fewer <= record.members.size
-  claim in_members(message, what, record, at, fewer, start, end)
-    <= in_members(message, what, record, at, record.members.size, start, end)
+  claim part.in_members(what, record, at, fewer)
+    <= part.in_members(what, record, at, record.members.size)
   decreases record.members.size - fewer
 
-  if fewer < record.members.size {
-    members_grow(message, what, record, at, fewer + 1, start, end)
-  }
+  if fewer < record.members.size { members_grow(part, what, record, at, fewer + 1) }
 }

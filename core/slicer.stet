@@ -3,10 +3,12 @@
 import ./copier { Copier }
 import ./cut { Cut, span_between }
 import ./header { Header, header_size }
-import ./layout { Span }
+import ./layout { Span, max_message_size }
 import ./message { Message }
 import ./planner { AlreadySplit, PlannedPart, TooLarge, plan }
 import ./schema { ListShape, RecordShape, Shape }
+import ./sizes { Excerpt, Measure }
+import ./valid
 import ./writer { Oversized, Writer }
 
 pub fn split_each<E>(message: Message, limit: Int, visit: fn(take List<u8>) fails E)
@@ -34,20 +36,87 @@ pub fn split_each<E>(message: Message, limit: Int, visit: fn(take List<u8>) fail
 // Copies what lies between two cuts, with its context.
 type Slicer { copier: Copier, start: Cut = 0, end: Cut = 0 }
 
+spec fn Slicer.part(self) -> Excerpt { sizes.between(@copier.source, @start, @end) }
+
+// Whether the output is in step with the copier, and has room for `more` bytes.
+spec fn Slicer.can_add(self, out: Writer, more: Int) -> Bool {
+  @start <= @end
+    and out.is_valid()
+    and @copier.fills(out)
+    and out.bytes.size + more <= max_message_size
+}
+
+// Whether this is the same part as it was earlier, with an amount added to each measure.
+spec fn Slicer.has_gained(
+  self,
+  out: Writer,
+  earlier: Slicer,
+  earlier_out: Writer,
+  amount: fn(Measure) -> Int,
+) -> Bool {
+  @part() == earlier.part()
+    and @can_add(out, 0)
+    and out.bytes.size == earlier_out.bytes.size + amount(:body)
+    and @copier.has_gained_strings(earlier.copier, amount)
+}
+
 // Writes the next part, which starts where the last one ended.
 fn Slicer.write_part(edit self, root: RecordShape, part: PlannedPart, header: Header) -> List<u8> {
+  proved require valid.is_valid_record(@copier.source, root, header_size)
+  proved require @copier.is_only_source() and @end <= part.end
+  claim @copier.source == old @copier.source and @copier.is_only_source() and @end == part.end
+  claim succeeds and result.size == sizes.between(@copier.source, old @end, part.end).size(root)
+  claim succeeds
+    and Header.load(result) is some(stored)
+    and stored.size == result.size
+    and stored.id == header.id
+    and stored.schema_fingerprint == header.schema_fingerprint
+    and stored.part_index == header.part_index
+    and stored.part_count == header.part_count
+  claim never panics except ["deep recursion"]
+
   @start = replace(edit @end, part.end)
 
   // A part tends to have about as many strings as the one before it.
   var out = Writer(part.size, expected_strings: @copier.used.size)
   @copier.forget_strings()
+  spec source = @copier.source
+  spec string_count = valid.string_count(source)
+  proof sizes.table_is_empty(source, @copier.is_used(), string_count)
+  proof sizes.body_in_members(@part(), root, header_size, root.members.size)
+  proof valid.members_are_in_order(source, root, header_size, 0, root.members.size)
   _ = @add_record(edit out, root, header_size)
+
+  proof sizes.tallies_give_the_size(@part(), root, out.bytes.size - header_size, @copier.is_used())
+  proof sizes.table_is_no_larger(source, @copier.is_used(), string_count)
   out.finish_part(header)
 }
 
 fn Slicer.add_record(edit self, edit out: Writer, record: RecordShape, at: Size) -> u32 {
+  proved require valid.is_valid_record(@copier.source, record, at)
+  proved require @can_add(out, @part().in_members(:body, record, at, record.members.size))
+  claim succeeds
+    and @has_gained(
+      out,
+      old self,
+      old out,
+      what => @part().in_members(what, record, at, record.members.size),
+    )
+
+  claim never panics except ["deep recursion"]
+
+  proof sizes.members_grow(@part(), :body, record, at, 0)
   new_at = out.add_zeros(record.size)
-  for member in record.members {
+  for index, member in record.members {
+    invariant @has_gained(
+      out,
+      old self,
+      old out,
+      what => @part().in_members(what, record, at, index),
+    )
+
+    prove valid.is_valid_member(@copier.source, record, at, index)
+    proof sizes.members_grow(@part(), :body, record, at, index + 1)
     @fill_slots(edit out, member.shape, at + member.offset, new_at + member.offset, 1)
   }
 
@@ -55,11 +124,26 @@ fn Slicer.add_record(edit self, edit out: Writer, record: RecordShape, at: Size)
 }
 
 fn Slicer.add_list(edit self, edit out: Writer, list: ListShape, at: Size) -> u32 {
+  proved require valid.is_valid_list(@copier.source, list, at)
+  proved require @can_add(out, @part().in_list(:body, list, at))
+  claim succeeds and @has_gained(out, old self, old out, what => @part().in_list(what, list, at))
+
+  claim never panics except ["deep recursion"]
+
   total = list.span(@copier.source.bytes, at).count
   span = if list.is_divisible {
     span_between(@copier.source, list, at, @start, @end)
   } else {
     Span.whole(total)
+  }
+
+  proof valid.items_are_a_run(@copier.source, list, at, span.first, span.count)
+  prove every what: Measure {
+    @part().in_list(what, list, at)
+      == sizes.room(what, valid.list_size(list, span.count))
+        + @part().in_run(what, list.item, valid.item_slot(list, at, span.first), span.count)
+  } by {
+    sizes.kept_items_are_a_run(@part(), what, list, at, span.first, span.count, total)
   }
 
   new_at = out.add_list(list, span)
@@ -68,8 +152,31 @@ fn Slicer.add_list(edit self, edit out: Writer, list: ListShape, at: Size) -> u3
 }
 
 fn Slicer.fill_slots(edit self, edit out: Writer, shape: Shape, from: Size, to: Size, count: Size) {
-  if not shape.can_be_cut() { return @copier.copy_slots(edit out, shape, from, to, count) }
+  proved require valid.is_valid_run(@copier.source, shape, from, count)
+  proved require to + count * shape.width() <= out.bytes.size
+  proved require @can_add(out, @part().in_run(:body, shape, from, count))
+  claim succeeds
+    and @has_gained(out, old self, old out, what => @part().in_run(what, shape, from, count))
+
+  claim never panics except ["deep recursion"]
+
+  spec source = @copier.source
+  if not shape.can_be_cut() {
+    prove every what: Measure {
+      @part().in_run(what, shape, from, count)
+        == sizes.whole(source).in_run(what, shape, from, count)
+    } by {
+      sizes.same_in_run(@part(), sizes.whole(source), what, shape, from, count)
+    }
+
+    return @copier.copy_slots(edit out, shape, from, to, count)
+  }
+
   for index in 0..count {
+    invariant @has_gained(out, old self, old out, what => @part().in_run(what, shape, from, index))
+
+    prove valid.is_valid_in_run(source, shape, from, index)
+    proof sizes.run_grows(@part(), :body, shape, from, index + 1, count)
     at = @copier.source.reference(from + 4 * index)
     new_at = match shape {
       :record(record) => @add_record(edit out, record, at)

@@ -17,6 +17,11 @@ internal type Writer { internal bytes: List<u8>, strings: Strings }
 
 internal spec fn Writer.is_valid(self) -> Bool { header_size <= @bytes.size <= max_message_size }
 
+// The room that the strings so far will take.
+internal spec fn Writer.table_size(self) -> Int {
+  4 + @strings.in_order.sum(string => 4 + string.size)
+}
+
 internal fn Writer.new(expected_size: Int = 0, expected_strings: Int = 0) -> Writer {
   var bytes = List<u8>()
   bytes.reserve_exact(expected_size)
@@ -76,6 +81,21 @@ internal fn Writer.finish(take self, schema: Schema) -> List<u8> {
 
 // Ends a part. Its header is like the one given, but for the sizes.
 internal fn Writer.finish_part(take self, header: Header) -> List<u8> {
+  spec size = (old self).bytes.size + (old self).table_size()
+  proved require @is_valid()
+  claim succeeds == (size <= max_message_size)
+  claim if succeeds { result.size == size }
+  claim if succeeds {
+    Header.load(result) is some(stored)
+      and stored.size == size
+      and stored.id == header.id
+      and stored.schema_fingerprint == header.schema_fingerprint
+      and stored.part_index == header.part_index
+      and stored.part_count == header.part_count
+  }
+
+  claim never panics
+
   var writer = self
   string_table_at = writer.add_string_table()
   Header { ..header, size: u32(writer.bytes.size), string_table_at }.store(edit writer.bytes)
@@ -83,9 +103,19 @@ internal fn Writer.finish_part(take self, header: Header) -> List<u8> {
 }
 
 fn Writer.add_string_table(edit self) -> u32 {
+  spec size = (old @bytes.size) + (old self).table_size()
+  proved require @is_valid()
+  claim succeeds == (size <= max_message_size)
+  claim if succeeds { @bytes.size == size and size >= header_size }
+  claim never panics
+
   count = @strings.in_order.size
   table_at = @add_zeros(4 * (count + 1))
   for number in 0..count {
+    invariant @strings.in_order == old @strings.in_order and @is_valid()
+    invariant @bytes.size
+      == table_at + 4 * (count + 1) + @strings.in_order[..number].sum(string => string.size)
+
     at = @add_bytes(@strings.in_order[number])
     @bytes.store_le32(table_at + 4 * number, at)
   }
