@@ -64,7 +64,9 @@ internal fn check(schema: Schema, bytes: [u8]) -> Header fails Malformed {
 // Returns whether each string is valid UTF-8, so that one that's used often is only tested once.
 fn check_string_table(message: Contents) -> List<Bool> fails Malformed {
   proved require header_size <= message.string_table_at and message.bytes.size <= max_message_size
-  claim if succeeds { describes_strings(result, message) }
+  claim if succeeds {
+    describes_strings(result, message) and valid.has_distinct_strings(message)
+  }
 
   bytes = message.bytes
   table_at = Int(message.string_table_at)
@@ -80,8 +82,7 @@ fn check_string_table(message: Contents) -> List<Bool> fails Malformed {
     invariant every number, string in strings {
       valid.has_string(message, number)
         and table_end <= valid.string_start(message, number)
-        and string
-          == bytes[valid.string_start(message, number)..valid.string_start(message, number + 1)]
+        and string == valid.string(message, number)
     }
 
     end = Int(bytes.load_le32(entry))
@@ -110,9 +111,23 @@ spec fn describes_strings(is_text: [Bool], message: Contents) -> Bool {
 }
 
 fn first_repeat(strings: [[u8]]) -> Size? {
+  claim if result is none {
+    every later in 0..strings.size {
+      every earlier in 0..later { strings[earlier] != strings[later] }
+    }
+  }
+
   may_repeat = possible_repeats(strings.map(string => hash_of(string)))
   var seen = Set<[u8]>()
   for number, string in strings {
+    invariant every done in 0..number {
+      if may_repeat[done] { seen.has(strings[done]) }
+    }
+
+    invariant every later in 0..number {
+      every earlier in 0..later { strings[earlier] != strings[later] }
+    }
+
     if not may_repeat[number] { continue }
     if seen.has(string) { return number }
     seen.add(string)

@@ -11,7 +11,9 @@ import ./message { Contents }
 import ./schema { ListShape, RecordShape, Shape }
 
 internal spec fn is_valid_message(message: Contents, root: RecordShape) -> Bool {
-  has_string_table(message) and is_valid_record(message, root, header_size)
+  has_string_table(message)
+    and has_distinct_strings(message)
+    and is_valid_record(message, root, header_size)
 }
 
 // Returns the u32 at an offset, or 0 outside the message.
@@ -43,9 +45,19 @@ internal spec fn has_string(message: Contents, number: Int) -> Bool {
   0 <= string_start(message, number) <= string_start(message, number + 1) <= message.bytes.size
 }
 
+internal spec fn string(message: Contents, number: Int) -> [u8] {
+  if not has_string(message, number) { return [] }
+  message.bytes[string_start(message, number)..string_start(message, number + 1)]
+}
+
+internal spec fn has_distinct_strings(message: Contents) -> Bool {
+  every later in 0..string_count(message) {
+    every earlier in 0..later { string(message, earlier) != string(message, later) }
+  }
+}
+
 internal spec fn is_text(message: Contents, number: Int) -> Bool {
-  has_string(message, number)
-    and is_utf8(message.bytes[string_start(message, number)..string_start(message, number + 1)])
+  is_utf8(string(message, number))
 }
 
 // Records and lists
