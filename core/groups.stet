@@ -1,19 +1,132 @@
 // Finds the runs of items that have to stay in one part.
 
-import ./layout { load_unsigned }
+import ./layout { Count, load_unsigned }
 import ./message { Contents }
-import ./schema { GroupKey, ListShape }
+import ./schema { GroupKey, ListShape, Shape }
+import ./valid { item_end, item_slot, item_start, word }
+
+// Whether a cut leaves each group in a record or a list, at any depth, wholly on one side.
+internal spec fn keeps_groups(message: Contents, shape: Shape, at: Int, cut: Int) -> Bool {
+  match shape {
+    :record(record) => every member in record.members {
+      keeps_groups(message, member.shape, word(message, at + member.offset), cut)
+    }
+    :list(list) => keeps_groups_of(message, list, at, cut) and every index in 0..word(message, at) {
+      keeps_groups(message, list.item, word(message, item_slot(list, at, index)), cut)
+    }
+    :bool | :integer(_) | :float | :text | :bytes => true
+  }
+}
+
+// The same, for just the groups that a list's own items form.
+internal spec fn keeps_groups_of(message: Contents, list: ListShape, at: Int, cut: Int) -> Bool {
+  every later in 0..word(message, at) {
+    every earlier in 0..later {
+      if have_same_key(message, list, at, earlier, later) {
+        cut <= item_start(message, list, at, earlier) or item_end(message, list, at, later) <= cut
+      }
+    }
+  }
+}
+
+// Whether two items' keys are equal, and aren't 0 or empty.
+internal spec fn have_same_key(
+  message: Contents,
+  list: ListShape,
+  at: Int,
+  a: Int,
+  b: Int,
+) -> Bool {
+  key = list.group_key else return false
+  slot_a = item_start(message, list, at, a) + key.offset
+  slot_b = item_start(message, list, at, b) + key.offset
+  if key.is_string {
+    return valid.string(message, word(message, slot_a))
+        == valid.string(message, word(message, slot_b))
+      and not valid.string(message, word(message, slot_a)).is_empty()
+  }
+
+  number_at(message, slot_a, key.width) == number_at(message, slot_b, key.width)
+    and number_at(message, slot_a, key.width) != 0
+}
+
+spec fn number_at(message: Contents, slot: Int, width: Int) -> Int {
+  if 0 <= slot <= slot + width <= message.bytes.size {
+    little_endian(message.bytes[slot..slot + width])
+  } else {
+    0
+  }
+}
+
+// Whether no group has members both before an index and from it on.
+internal spec fn is_boundary(message: Contents, list: ListShape, at: Int, index: Int) -> Bool {
+  every later in index..word(message, at) {
+    every earlier in 0..index { not have_same_key(message, list, at, earlier, later) }
+  }
+}
+
+// Whether the items from `start` to `end` can be parted from the others, but not from each other.
+internal spec fn is_run(message: Contents, list: ListShape, at: Int, start: Int, end: Int) -> Bool {
+  0 <= start < end <= word(message, at)
+    and is_boundary(message, list, at, start)
+    and is_boundary(message, list, at, end)
+    and every index in start + 1..end { not is_boundary(message, list, at, index) }
+}
 
 // For each item of a list, the index of the last item that's in its group, or else its own. It's
 // empty if the list has no group key.
 internal type Groups { last_members: List<u32> }
 
+internal spec fn Groups.are_of(self, message: Contents, list: ListShape, at: Int) -> Bool {
+  if list.group_key is none { return @last_members.is_empty() }
+  @last_members.size == word(message, at)
+    and every index, last in @last_members { is_last_member(message, list, at, index, last) }
+}
+
+spec fn is_last_member(message: Contents, list: ListShape, at: Int, index: Int, last: Int) -> Bool {
+  index <= last < word(message, at)
+    and (last == index or have_same_key(message, list, at, index, last))
+    and every later in last + 1..word(message, at) {
+      not have_same_key(message, list, at, index, later)
+    }
+}
+
 internal fn Groups.new(contents: Contents, list: ListShape, at: Size) -> Groups {
+  proved require valid.has_string_table(contents) and valid.has_distinct_strings(contents)
+  proved require valid.is_valid_list(contents, list, at)
+  claim result.are_of(contents, list, at)
+  claim never panics
+
   group_key = list.group_key else return Groups { last_members: [] }
   var last_members = List.filled_by(list.span(contents.bytes, at).count, index => u32(index))
   var last_by_key = Map<u64, u32>()
+  spec count = word(contents, at)
   for index in reverse 0..last_members.size {
-    key = key_of(contents, group_key, contents.reference(list.slot(at, index))) else continue
+    invariant last_members.size == count and last_by_key.size <= count - index
+    invariant every item in 0..index { last_members[item] == item }
+    invariant every item in index..count {
+      is_last_member(contents, list, at, item, last_members[item])
+    }
+
+    invariant every key, last in last_by_key {
+      index <= last < count and key_code(contents, list, at, last) == key
+    }
+
+    invariant every item in index..count {
+      if key_code(contents, list, at, item) is some(key) {
+        last_by_key.get(key) is some(last) and item <= last
+      }
+    }
+
+    prove every other in 0..count {
+      have_same_key(contents, list, at, index, other)
+        == (key_code(contents, list, at, index) is not none
+          and key_code(contents, list, at, index) == key_code(contents, list, at, other))
+    } by {
+      codes_stand_for_keys(contents, list, at, index, other)
+    }
+
+    key = key_of(contents, list, group_key, at, index) else continue
     last_members[index] = last_by_key.get_or_insert(key, u32(index))
   }
 
@@ -23,9 +136,19 @@ internal fn Groups.new(contents: Contents, list: ListShape, at: Size) -> Groups 
 // Returns the end of the shortest run from `start` that leaves no group unfinished. A run takes in
 // the whole of any group that begins inside it.
 internal inline fn Groups.run_end(self, start: Size) -> Size {
+  proved require start < 1 << 32
+  proved require @last_members.is_empty() or start < @last_members.size
+  proved require every last in @last_members { last < @last_members.size }
+  claim @is_run(start, result)
+  claim never panics
+
   var end: Size = start + 1, index = start
   if @last_members.is_empty() { return end }
   while index < end {
+    invariant start <= index <= end <= @last_members.size and start < end
+    invariant every item in start..index { @last_members[item] < end }
+    invariant every middle in start + 1..end { @crosses(start, middle) }
+
     end = max(end, Int(@last_members[index]) + 1)
     index += 1
   }
@@ -33,10 +156,99 @@ internal inline fn Groups.run_end(self, start: Size) -> Size {
   end
 }
 
+internal spec fn Groups.is_run(self, start: Int, end: Int) -> Bool {
+  if @last_members.is_empty() { return end == start + 1 }
+  0 <= start < end <= @last_members.size
+    and not @crosses(start, end)
+    and every middle in start + 1..end { @crosses(start, middle) }
+}
+
+// Whether an item from `start` to `end` has a group that goes on after those.
+spec fn Groups.crosses(self, start: Int, end: Int) -> Bool {
+  any item in max(start, 0)..min(end, @last_members.size) { @last_members[item] >= end }
+}
+
+internal proof fn run_end_is_right(
+  groups: Groups,
+  message: Contents,
+  list: ListShape,
+  at: Int,
+  start: Int,
+  end: Int,
+) {
+  require groups.are_of(message, list, at), groups.is_run(start, end)
+  require 0 <= start < word(message, at), is_boundary(message, list, at, start)
+  claim is_run(message, list, at, start, end)
+}
+
 // Returns none for an item that isn't in a group. Equal strings have equal numbers, so a string's
 // number can stand for it.
-fn key_of(contents: Contents, key: GroupKey, item_at: Size) -> u64? {
-  bits = load_unsigned(contents.bytes, item_at + key.offset, key.width)
+inline fn key_of(
+  contents: Contents,
+  list: ListShape,
+  key: GroupKey,
+  at: Size,
+  index: Count,
+) -> u64? {
+  proved require valid.has_string_table(contents) and valid.is_valid_list(contents, list, at)
+  proved require list.group_key == key and index < word(contents, at)
+  claim result == key_code(contents, list, at, index)
+  claim never panics
+
+  proof key_is_valid(contents, list, at, index)
+  bits =
+    load_unsigned(contents.bytes, contents.reference(list.slot(at, index)) + key.offset, key.width)
   is_blank = if key.is_string { contents.string(u32(bits)).is_empty() } else { bits == 0 }
   if is_blank { none } else { bits }
+}
+
+spec fn key_code(message: Contents, list: ListShape, at: Int, index: Int) -> u64? {
+  key = try list.group_key
+  slot = item_start(message, list, at, index) + key.offset
+  bits = number_at(message, slot, key.width)
+  is_blank = if key.is_string { valid.string(message, bits).is_empty() } else { bits == 0 }
+  if is_blank or not 0 <= bits < 1 << 64 { none } else { u64(bits) }
+}
+
+proof fn key_is_valid(message: Contents, list: ListShape, at: Int, index: Int) {
+  require valid.has_string_table(message),
+    valid.is_valid_list(message, list, at),
+    0 <= index < word(message, at)
+  claim valid.is_valid_item(message, list, at, index)
+  claim if list.group_key is some(key) {
+    slot = item_start(message, list, at, index) + key.offset
+    bits = number_at(message, slot, key.width)
+    slot + key.width <= message.bytes.size
+      and 0 <= bits < 1 << 64
+      and if key.is_string {
+        bits == word(message, slot) and bits < valid.string_count(message)
+      }
+  }
+
+  prove valid.is_valid_item(message, list, at, index)
+
+  if list.item is :record(record) {
+    prove every position, member in record.members {
+      valid.is_valid_slot(
+        message,
+        member.shape,
+        item_start(message, list, at, index) + member.offset,
+      )
+    } by {
+      prove valid.is_valid_member(message, record, item_start(message, list, at, index), position)
+    }
+  }
+}
+
+proof fn codes_stand_for_keys(message: Contents, list: ListShape, at: Int, a: Int, b: Int) {
+  require valid.has_string_table(message), valid.has_distinct_strings(message)
+  require valid.is_valid_list(message, list, at),
+    0 <= a < word(message, at),
+    0 <= b < word(message, at)
+  claim have_same_key(message, list, at, a, b)
+    == (key_code(message, list, at, a) is not none
+      and key_code(message, list, at, a) == key_code(message, list, at, b))
+
+  key_is_valid(message, list, at, a)
+  key_is_valid(message, list, at, b)
 }

@@ -45,6 +45,7 @@ internal inline fn string_entry_size(size: Size) -> Int { 4 + size }
 // Reads the bits of a slot.
 internal inline fn load_unsigned(bytes: [u8], slot: Size, width: Width) -> u64 {
   require slot + width <= bytes.size
+  claim result == little_endian(bytes[slot..slot + width])
 
   match width {
     1 => u64(bytes[slot])

@@ -84,9 +84,18 @@ internal data ListShape {
   where width == item.width()
     and header_size == list_header_size(width, is_divisible)
     and can_be_cut == (is_divisible or item.can_be_cut())
+    and if group_key is some(key) { is_divisible and key.is_field_of(item) }
 
 // The slot in each item that says which group it's in.
 internal data GroupKey { offset: Size, width: Width, is_string: Bool }
+
+internal fn GroupKey.is_field_of(self, item: Shape) -> Bool {
+  item is :record(record) and record.members.any(member => {
+    member.offset == @offset
+      and member.shape.width() == @width
+      and (member.shape is :text | :bytes) == @is_string
+  })
+}
 
 internal fn Shape.width(self) -> Width {
   match self {

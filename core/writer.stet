@@ -104,15 +104,14 @@ internal fn Writer.finish_part(take self, header: Header) -> List<u8> {
 
 fn Writer.add_string_table(edit self) -> u32 {
   spec size = (old @bytes.size) + (old self).table_size()
-  proved require @is_valid()
   claim succeeds == (size <= max_message_size)
-  claim if succeeds { @bytes.size == size and size >= header_size }
+  claim if succeeds { @bytes.size == size and size >= old @bytes.size }
   claim never panics
 
   count = @strings.in_order.size
   table_at = @add_zeros(4 * (count + 1))
   for number in 0..count {
-    invariant @strings.in_order == old @strings.in_order and @is_valid()
+    invariant @strings.in_order == old @strings.in_order and @bytes.size <= max_message_size
     invariant @bytes.size
       == table_at + 4 * (count + 1) + @strings.in_order[..number].sum(string => string.size)
 
