@@ -8,7 +8,6 @@ import ./groups { Groups }
 import ./header { header_size }
 import ./message { Contents, Message }
 import ./meter { Meter }
-import ./paths { path_to_list }
 import ./schema { ListShape, RecordShape, Shape }
 
 // Something that can't be divided doesn't fit, even in a part with nothing else but its context.
@@ -29,6 +28,9 @@ TooLarge is Shown {
     "{subject}{company} needs a part of {@needed} bytes, and the limit is {@limit}"
   }
 }
+
+// The path is built from the inside out, as the error passes up through what encloses the item.
+fn TooLarge.inside(self, step: Str) -> TooLarge { TooLarge { ..self, path: "{step}{@path}" } }
 
 // A part can't be split again, since the pieces would no longer say which part they belong to.
 pub data AlreadySplit {}
@@ -63,8 +65,11 @@ internal fn plan(message: Message, limit: Int) -> List<PlannedPart> fails TooLar
   contents = message.contents()
   var planner = Planner { contents, root: message.schema.root, limit, meter: Meter(contents) }
   planner.meter.start_part(planner.root)
-  if planner.meter.size > limit { fail planner.too_large() }
-  planner.walk_record(message.schema.root, header_size)
+  if planner.meter.size > limit { fail planner.too_large(1) }
+  planner.walk_record(message.schema.root, header_size) catch TooLarge(error) {
+    fail TooLarge { ..error, path: error.path.trim_prefix(".") }
+  }
+
   planner.parts.push(PlannedPart { size: planner.meter.size, end: message.bytes.size })
   planner.parts
 }
@@ -93,14 +98,7 @@ spec fn Planner.is_within_limit(self) -> Bool {
 }
 
 // One item of a divisible list, or a run of them that a group holds together.
-data Step {
-  list: read ListShape,
-  list_at: Size,
-  start: Size = 0,
-  end: Size = 0,
-  // The first of the list's items that's in the current part.
-  first_in_part: Size = 0,
-}
+data Step { list: read ListShape, list_at: Size, start: Size, end: Size }
 
 fn Planner.walk_record(edit self, record: RecordShape, at: Size) {
   from record
@@ -108,7 +106,10 @@ fn Planner.walk_record(edit self, record: RecordShape, at: Size) {
   claim if succeeds and (old self).is_within_limit() { @is_within_limit() }
 
   for member in record.members {
-    if member.shape.can_be_cut() { @walk_slot(member.shape, at + member.offset) }
+    if not member.shape.can_be_cut() { continue }
+    @walk_slot(member.shape, at + member.offset) catch TooLarge(error) {
+      fail error.inside(".{member.name}")
+    }
   }
 }
 
@@ -122,10 +123,20 @@ fn Planner.walk_slot(edit self, shape: Shape, slot: Size) {
   match shape {
     :record(record) => @walk_record(record, at)
     :list(list) if list.is_divisible => @divide(list, at)
-    :list(list) => for index in 0..list.span(@contents.bytes, at).count {
-      @walk_slot(list.item, list.slot(at, index))
-    }
+    :list(list) => @walk_plain_list(list, at)
     :bool | :integer(_) | :float | :text | :bytes => panic("only records and lists can be cut")
+  }
+}
+
+fn Planner.walk_plain_list(edit self, list: ListShape, at: Size) {
+  from list
+  claim @limit == old @limit
+  claim if succeeds and (old self).is_within_limit() { @is_within_limit() }
+
+  for index in 0..list.span(@contents.bytes, at).count {
+    @walk_slot(list.item, list.slot(at, index)) catch TooLarge(error) {
+      fail error.inside("[{index}]")
+    }
   }
 }
 
@@ -134,47 +145,59 @@ fn Planner.divide(edit self, list: ListShape, at: Size) {
   claim @limit == old @limit
   claim if succeeds and (old self).is_within_limit() { @is_within_limit() }
 
-  depth = @trail.size
-  @trail.push(Step { list, list_at: at })
   count = list.span(@contents.bytes, at).count
   groups = Groups(@contents, list, at)
-  while @trail[depth].end < count {
-    edit step = @trail[depth]
-    start = step.end
-    if @is_between_items {
-      @last_opening = PlannedPart { size: @meter.size, end: cut_before(@contents, list, at, start) }
+
+  // `first_in_part` is the first of the list's items that's in the current part.
+  var start: Size = 0, first_in_part: Size = 0
+  while start < count {
+    end = groups.run_end(start)
+    part_count = @parts.size
+    @place(list, at, start, end, present: start - first_in_part) catch TooLarge(error) {
+      fail error.inside("[{start}]")
     }
 
-    @is_between_items = false
-    end = groups.run_end(start)
-    (step.start, step.end) = (start, end)
-    @meter.add_items(list, at, start, end, start - step.first_in_part)
-    if @meter.size > @limit { @move_to_new_part() }
-    if end - start == 1 and list.item.can_be_cut() { @walk_slot(list.item, list.slot(at, start)) }
-    @is_between_items = true
+    if @parts.size > part_count { first_in_part = start }
+    start = end
   }
-
-  @trail.pop()
 }
 
-// Ends the part at its last opening, and starts another with the current item and its context.
+// Places an item or a run, of a list that has `present` items in the current part so far.
+inline fn Planner.place(
+  edit self,
+  list: ListShape,
+  at: Size,
+  start: Size,
+  end: Size,
+  present: Size,
+) {
+  from list
+
+  if @is_between_items {
+    @last_opening = PlannedPart { size: @meter.size, end: cut_before(@contents, list, at, start) }
+  }
+
+  @is_between_items = false
+  @trail.push(Step { list, list_at: at, start, end })
+  @meter.add_items(list, at, start, end, present)
+  if @meter.size > @limit { @move_to_new_part() }
+  if @meter.size > @limit { fail @too_large(end - start) }
+  if end - start == 1 and list.item.can_be_cut() { @walk_slot(list.item, list.slot(at, start)) }
+  @trail.pop()
+  @is_between_items = true
+}
+
+// Ends the part at its last opening, and starts another with the current item and its context. If
+// it has no opening, the item is already alone in its part.
 fn Planner.move_to_new_part(edit self) {
-  opening = @last_opening.take() else fail @too_large()
-  @parts.push(opening)
+  @parts.push(@last_opening.take() else return)
   @meter.start_part(@root)
-  for edit step in @trail {
-    step.first_in_part = step.start
+  for step in @trail {
     @meter.add_items(step.list, step.list_at, step.start, step.end, present: 0)
   }
-
-  if @meter.size > @limit { fail @too_large() }
 }
 
-// Blames the current item, which is alone in its part.
-fn Planner.too_large(self) -> TooLarge {
-  step = @trail.last()
-    else return TooLarge { path: "", item_count: 1, needed: @meter.size, limit: @limit }
-
-  path = "{path_to_list(@contents, @root, step.list_at)}[{step.start}]"
-  TooLarge { path, item_count: step.end - step.start, needed: @meter.size, limit: @limit }
+// Blames what has just been added, which is alone in its part.
+fn Planner.too_large(self, item_count: Int) -> TooLarge {
+  TooLarge { path: "", item_count, needed: @meter.size, limit: @limit }
 }
