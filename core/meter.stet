@@ -37,7 +37,7 @@ internal spec fn Meter.has_gained(self, earlier: Meter, amount: fn(Measure) -> I
 }
 
 // The meter adds something either whole, or with its divisible lists empty.
-spec fn form_of(contents: Contents, is_whole: Bool) -> Excerpt {
+internal spec fn form_of(contents: Contents, is_whole: Bool) -> Excerpt {
   if is_whole { sizes.whole(contents) } else { sizes.bare(contents) }
 }
 

@@ -22,7 +22,7 @@ internal proof fn same_in_slot(
   spec at = word(message, slot)
 
   require valid.is_valid_slot(message, shape, slot)
-  require not shape.can_be_cut() or agree_on(part, other, at, end_of(message, shape, at))
+  require not shape.can_be_cut() or agree_on(part, other, at + 1, end_of(message, shape, at))
 
   claim part.in_slot(what, shape, slot) == other.in_slot(what, shape, slot)
 
@@ -48,7 +48,7 @@ internal proof fn same_in_members(
   require other.message == part.message
   require valid.is_valid_record(message, record, at), 0 <= count <= record.members.size
   require not record.can_be_cut
-    or agree_on(part, other, at + 1, valid.members_end(message, record, at, count))
+    or agree_on(part, other, at + record.size, valid.members_end(message, record, at, count))
 
   claim part.in_members(what, record, at, count) == other.in_members(what, record, at, count)
 
@@ -74,7 +74,12 @@ internal proof fn same_in_items(
   require valid.is_valid_list(message, list, at), 0 <= count <= word(message, at)
   require not list.can_be_cut
     or count == 0
-    or agree_on(part, other, at + 1, item_end(message, list, at, count - 1))
+    or agree_on(
+      part,
+      other,
+      valid.item_edge(message, list, at, 0),
+      item_end(message, list, at, count - 1),
+    )
 
   claim part.in_items(what, list, at, count) == other.in_items(what, list, at, count)
   claim part.kept_count(list, at, count) == other.kept_count(list, at, count)
@@ -82,7 +87,85 @@ internal proof fn same_in_items(
   if count > 0 {
     valid.item_is_inside(message, list, at, count - 1)
     valid.items_are_apart(message, list, at, max(count - 2, 0), count - 1)
+    valid.items_are_apart(message, list, at, 0, count - 1)
     same_in_items(part, other, what, list, at, count - 1)
+    same_in_slot(part, other, what, list.item, item_slot(list, at, count - 1))
+  }
+}
+
+// If two parts have the same of all but one member, that's their whole difference.
+internal proof fn differ_in_one_member(
+  part: Excerpt,
+  other: Excerpt,
+  what: Measure,
+  record: RecordShape,
+  at: Int,
+  index: Int,
+  count: Int,
+) {
+  spec message = part.message
+
+  require other.message == message,
+    valid.is_valid_record(message, record, at),
+    0 <= index < count <= record.members.size
+  require agree_on(part, other, at + record.size, valid.members_end(message, record, at, index))
+  require max(part.end, other.end) <= valid.members_end(message, record, at, index + 1)
+
+  spec member = record.members[index]
+  claim part.in_members(what, record, at, count) - other.in_members(what, record, at, count)
+    == part.in_slot(what, member.shape, at + member.offset)
+      - other.in_slot(what, member.shape, at + member.offset)
+
+  decreases count
+
+  if count == index + 1 {
+    same_in_members(part, other, what, record, at, index)
+  } else {
+    differ_in_one_member(part, other, what, record, at, index, count - 1)
+    valid.member_is_inside(message, record, at, count - 1)
+    valid.members_are_in_order(message, record, at, index + 1, count - 1)
+    last = record.members[count - 1]
+    same_in_slot(part, other, what, last.shape, at + last.offset)
+  }
+}
+
+// The same goes for an item that both have.
+internal proof fn differ_in_one_item(
+  part: Excerpt,
+  other: Excerpt,
+  what: Measure,
+  list: ListShape,
+  at: Int,
+  index: Int,
+  count: Int,
+) {
+  spec message = part.message
+  spec slot = item_slot(list, at, index)
+
+  require other.message == message,
+    valid.is_valid_list(message, list, at),
+    0 <= index < count <= word(message, at)
+  require agree_on(
+    part,
+    other,
+    valid.item_edge(message, list, at, 0),
+    valid.item_edge(message, list, at, index),
+  )
+  require max(part.end, other.end) <= item_end(message, list, at, index)
+  require part.keeps(list, at, index), other.keeps(list, at, index)
+
+  claim part.kept_count(list, at, count) == other.kept_count(list, at, count)
+  claim part.in_items(what, list, at, count) - other.in_items(what, list, at, count)
+    == part.in_slot(what, list.item, slot) - other.in_slot(what, list.item, slot)
+
+  decreases count
+
+  if count == index + 1 {
+    same_in_items(part, other, what, list, at, index)
+  } else {
+    differ_in_one_item(part, other, what, list, at, index, count - 1)
+    valid.item_is_inside(message, list, at, count - 1)
+    valid.items_are_apart(message, list, at, index, count - 1)
     same_in_slot(part, other, what, list.item, item_slot(list, at, count - 1))
   }
 }

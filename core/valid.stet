@@ -179,9 +179,14 @@ internal spec fn item_start(message: Contents, list: ListShape, at: Int, index: 
 }
 
 internal spec fn item_end(message: Contents, list: ListShape, at: Int, index: Int) -> Int {
+  item_edge(message, list, at, index + 1)
+}
+
+// Returns the offset between an item and the one before it. The index may be the list's size.
+internal spec fn item_edge(message: Contents, list: ListShape, at: Int, index: Int) -> Int {
   if list.item.is_container() {
-    items_end(message, list, at, index + 1)
+    items_end(message, list, at, index)
   } else {
-    item_slot(list, at, index + 1)
+    item_slot(list, at, index)
   }
 }

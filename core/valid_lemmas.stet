@@ -136,6 +136,8 @@ internal proof fn items_are_apart(
   later: Int,
 ) {
   require is_valid_list(message, list, at), 0 <= earlier <= later < word(message, at)
+  claim item_start(message, list, at, earlier) == item_edge(message, list, at, earlier)
+  claim item_start(message, list, at, later) == item_edge(message, list, at, later)
   claim at < item_start(message, list, at, earlier) < item_end(message, list, at, earlier)
   claim item_start(message, list, at, later)
     < item_end(message, list, at, later)

@@ -1,0 +1,136 @@
+// What a right plan is, and what a right refusal is. None of this runs.
+
+part plans_lemmas
+
+import ./groups { is_boundary, is_run, keeps_groups, keeps_groups_of }
+import ./header { header_size }
+import ./message { Contents }
+import ./meter { Meter, cost }
+import ./planner { PlannedPart, TooLarge }
+import ./schema { ListShape, RecordShape, Shape }
+import ./sizes { Excerpt, Measure, bare, between }
+import ./valid { end_of, item_edge, item_end, item_slot, item_start, members_end, word }
+
+// Whether the parts follow each other from the start of the message, and each is right.
+internal spec fn are_right(
+  message: Contents,
+  root: RecordShape,
+  limit: Int,
+  parts: [PlannedPart],
+) -> Bool {
+  every index, part in parts { is_right(message, root, limit, start_of(parts, index), part) }
+}
+
+internal spec fn start_of(parts: [PlannedPart], index: Int) -> Int {
+  if 0 < index <= parts.size { parts[index - 1].end } else { 0 }
+}
+
+// Whether a part has its true size, fits, and doesn't end inside a group.
+internal spec fn is_right(
+  message: Contents,
+  root: RecordShape,
+  limit: Int,
+  start: Int,
+  part: PlannedPart,
+) -> Bool {
+  start < part.end <= message.bytes.size
+    and part.size == between(message, start, part.end).size(root)
+    and part.size <= limit
+    and keeps_groups(message, :record(root), header_size, part.end)
+}
+
+// Whether an error names something that can't be divided, and gives the true size of a part that
+// has only that and its context, which is over the limit.
+internal spec fn is_right_refusal(
+  message: Contents,
+  root: RecordShape,
+  limit: Int,
+  error: TooLarge,
+) -> Bool {
+  error.needed > limit
+    and error.limit == limit
+    and ((error.path == "" and error.item_count == 1 and error.needed == bare(message).size(root))
+      or leads_to_blame(
+        message,
+        root,
+        :record(root),
+        header_size,
+        ['.'] + error.path.bytes,
+        error.item_count,
+        error.needed,
+      ))
+}
+
+// Whether a path such as `.products[17]` leads from a record or a list to a run of `count` items
+// that needs a part of this size.
+internal spec fn leads_to_blame(
+  message: Contents,
+  root: RecordShape,
+  shape: Shape,
+  at: Int,
+  path: [u8],
+  count: Int,
+  needed: Int,
+) -> Bool {
+  match shape {
+    :record(record) => any member in record.members {
+      step = ['.'] + member.name.bytes
+      step.is_prefix_of(path)
+        and leads_to_blame(
+          message,
+          root,
+          member.shape,
+          word(message, at + member.offset),
+          path[step.size..],
+          count,
+          needed,
+        )
+    }
+    :list(list) => any index in 0..word(message, at) {
+      step = index_step(index)
+      (path == step and needs(message, root, list, at, index, index + count, needed))
+        or (step.is_prefix_of(path)
+          and leads_to_blame(
+            message,
+            root,
+            list.item,
+            word(message, item_slot(list, at, index)),
+            path[step.size..],
+            count,
+            needed,
+          ))
+    }
+    :bool | :integer(_) | :float | :text | :bytes => false
+  }
+}
+
+internal spec fn index_step(index: Int) -> [u8] { ['['] + signed_decimal(index) + [']'] }
+
+// Whether some items are a run, and the smallest part that has them is of this size.
+internal spec fn needs(
+  message: Contents,
+  root: RecordShape,
+  list: ListShape,
+  at: Int,
+  start: Int,
+  end: Int,
+  size: Int,
+) -> Bool {
+  list.is_divisible
+    and is_run(message, list, at, start, end)
+    and size
+      == between(
+        message,
+        item_start(message, list, at, start),
+        reach(message, list, at, start, end),
+      ).size(root)
+}
+
+// Returns where a part can end, at the earliest, if it has a run. A lone item can be cut inside.
+internal spec fn reach(message: Contents, list: ListShape, at: Int, start: Int, end: Int) -> Int {
+  if end == start + 1 and list.item.can_be_cut() {
+    item_start(message, list, at, start) + 1
+  } else {
+    item_end(message, list, at, end - 1)
+  }
+}
