@@ -51,6 +51,8 @@ internal spec fn cost(
   end: Int,
   present: Int,
 ) -> Int {
+  claim if 0 <= present and start <= end { result >= 0 }
+
   count = end - start
   sizes.room(what, valid.list_size(list, present + count) - valid.list_size(list, present))
     + form_of(contents, count > 1).in_run(what, list.item, valid.item_slot(list, at, start), count)

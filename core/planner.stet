@@ -3,12 +3,18 @@
 // Each part takes items in reading order until the next one doesn't fit. Taking items away never
 // makes a part larger, so no other choice of cuts gives fewer parts.
 
+part planner_state
+
 import ./cut { Cut, cut_before }
-import ./groups { Groups }
+import ./groups { Groups, is_boundary, is_run, run_end_is_right }
 import ./header { header_size }
+import ./layout { max_message_size }
 import ./message { Contents, Message }
-import ./meter { Meter }
+import ./meter { Meter, cost }
+import ./plans
 import ./schema { ListShape, RecordShape, Shape }
+import ./sizes { Measure }
+import ./valid
 
 // Something that can't be divided doesn't fit, even in a part with nothing else but its context.
 pub data TooLarge {
@@ -53,9 +59,27 @@ pub fn part_sizes(message: Message, limit: Int) -> List<Int> fails TooLarge | Al
 internal data PlannedPart { size: Int, end: Cut }
 
 internal fn plan(message: Message, limit: Int) -> List<PlannedPart> fails TooLarge | AlreadySplit {
+  spec source = message.contents()
   claim if succeeds {
     result.size >= 1 and every part in result { part.size <= limit }
   }
+
+  claim (fails AlreadySplit) == (message.part_count() > 1)
+  claim if message.part_count() == 1 and message.bytes.size <= limit {
+    succeeds and result.size == 1 and result[0].size == message.bytes.size
+  }
+
+  claim if succeeds and message.bytes.size > limit {
+    plans.are_right(source, message.schema.root, limit, result)
+      and plans.start_of(result, result.size) == message.bytes.size
+      and result.size <= max_message_size
+  }
+
+  claim if fails TooLarge(error) {
+    plans.is_right_refusal(source, message.schema.root, limit, error)
+  }
+
+  claim never panics except ["deep recursion"]
 
   if message.part_count() > 1 { fail AlreadySplit {} }
   if message.bytes.size <= limit {
@@ -63,13 +87,19 @@ internal fn plan(message: Message, limit: Int) -> List<PlannedPart> fails TooLar
   }
 
   contents = message.contents()
-  var planner = Planner { contents, root: message.schema.root, limit, meter: Meter(contents) }
-  planner.meter.start_part(planner.root)
+  root = message.schema.root
+  var planner = Planner { contents, root, limit, meter: Meter(contents) }
+  planner.meter.start_part(root)
+  proof meter_has_the_size(planner.meter, root, 0, 0)
   if planner.meter.size > limit { fail planner.too_large(1) }
-  planner.walk_record(message.schema.root, header_size) catch TooLarge(error) {
+
+  proof plans.root_is_in_focus(contents, root)
+  planner.walk_record(root, header_size) catch TooLarge(error) {
     fail TooLarge { ..error, path: error.path.trim_prefix(".") }
   }
 
+  proof plans.root_ends(contents, root, planner.part_start())
+  proof meter_has_the_size(planner.meter, root, planner.part_start(), message.bytes.size)
   planner.parts.push(PlannedPart { size: planner.meter.size, end: message.bytes.size })
   planner.parts
 }
@@ -89,24 +119,30 @@ type Planner {
   last_opening: PlannedPart? = none,
 }
 
-// Whether the parts so far fit, and so would the current one if it ended now or at its last
-// opening.
-spec fn Planner.is_within_limit(self) -> Bool {
-  @meter.size <= @limit
-    and (if @last_opening is some(opening) { opening.size <= @limit })
-    and every part in @parts { part.size <= @limit }
-}
-
 // One item of a divisible list, or a run of them that a group holds together.
 data Step { list: read ListShape, list_at: Size, start: Size, end: Size }
 
 fn Planner.walk_record(edit self, record: RecordShape, at: Size) {
   from record
-  claim @limit == old @limit
-  claim if succeeds and (old self).is_within_limit() { @is_within_limit() }
+  proved require @is_in(:record(record), at) and @has_reached(at + 1)
+  claim if succeeds {
+    @follows(old self) and @has_reached(valid.end_of(@contents, :record(record), at))
+  }
 
-  for member in record.members {
-    if not member.shape.can_be_cut() { continue }
+  claim if fails TooLarge(error) { (old self).can_blame(:record(record), at, error) }
+  claim never panics except ["deep recursion"]
+
+  proof plans.record_starts(@contents, @root, record, at)
+  for index, member in record.members {
+    invariant @follows(old self) and @has_reached(valid.members_end(@contents, record, at, index))
+
+    proof valid.member_is_inside(@contents, record, at, index)
+    if not member.shape.can_be_cut() {
+      proof plans.member_is_skipped(@contents, @root, record, at, index)
+      continue
+    }
+
+    proof plans.member_is_entered(@contents, @root, record, at, index)
     @walk_slot(member.shape, at + member.offset) catch TooLarge(error) {
       fail error.inside(".{member.name}")
     }
@@ -116,8 +152,15 @@ fn Planner.walk_record(edit self, record: RecordShape, at: Size) {
 // Places the items of every divisible list that a slot leads to.
 fn Planner.walk_slot(edit self, shape: Shape, slot: Size) {
   from shape
-  claim @limit == old @limit
-  claim if succeeds and (old self).is_within_limit() { @is_within_limit() }
+  spec inner = valid.word(old @contents, slot)
+  proved require shape.can_be_cut() and valid.is_valid_slot(@contents, shape, slot)
+  proved require @is_in(shape, inner) and @has_reached(inner + 1)
+  claim if succeeds {
+    @follows(old self) and @has_reached(valid.end_of(@contents, shape, inner))
+  }
+
+  claim if fails TooLarge(error) { (old self).can_blame(shape, inner, error) }
+  claim never panics except ["deep recursion"]
 
   at = @contents.reference(slot)
   match shape {
@@ -130,10 +173,21 @@ fn Planner.walk_slot(edit self, shape: Shape, slot: Size) {
 
 fn Planner.walk_plain_list(edit self, list: ListShape, at: Size) {
   from list
-  claim @limit == old @limit
-  claim if succeeds and (old self).is_within_limit() { @is_within_limit() }
+  proved require not list.is_divisible and list.can_be_cut
+  proved require @is_in(:list(list), at) and @has_reached(at + 1)
+  claim if succeeds {
+    @follows(old self) and @has_reached(valid.end_of(@contents, :list(list), at))
+  }
 
+  claim if fails TooLarge(error) { (old self).can_blame(:list(list), at, error) }
+  claim never panics except ["deep recursion"]
+
+  proof plans.list_starts_and_ends(@contents, @root, list, at)
   for index in 0..list.span(@contents.bytes, at).count {
+    invariant @follows(old self) and @has_reached(valid.item_edge(@contents, list, at, index))
+
+    proof valid.item_is_inside(@contents, list, at, index)
+    proof plans.plain_item_is_entered(@contents, @root, list, at, index)
     @walk_slot(list.item, list.slot(at, index)) catch TooLarge(error) {
       fail error.inside("[{index}]")
     }
@@ -142,16 +196,31 @@ fn Planner.walk_plain_list(edit self, list: ListShape, at: Size) {
 
 fn Planner.divide(edit self, list: ListShape, at: Size) {
   from list
-  claim @limit == old @limit
-  claim if succeeds and (old self).is_within_limit() { @is_within_limit() }
+  proved require list.is_divisible
+  proved require @is_in(:list(list), at) and @has_reached(at + 1)
+  claim if succeeds {
+    @follows(old self) and @has_reached(valid.end_of(@contents, :list(list), at))
+  }
+
+  claim if fails TooLarge(error) { (old self).can_blame(:list(list), at, error) }
+  claim never panics except ["deep recursion"]
 
   count = list.span(@contents.bytes, at).count
   groups = Groups(@contents, list, at)
 
   // `first_in_part` is the first of the list's items that's in the current part.
   var start: Size = 0, first_in_part: Size = 0
+  proof plans.list_starts_and_ends(@contents, @root, list, at)
   while start < count {
+    invariant @follows(old self) and @has_reached(valid.item_edge(@contents, list, at, start))
+    invariant first_in_part <= start <= count and is_boundary(@contents, list, at, start)
+    invariant plans.starts_with_item(@contents, list, at, @part_start(), first_in_part)
+      or start == 0
+    invariant start == 0 or @is_between_items
+
     end = groups.run_end(start)
+    proof run_end_is_right(groups, @contents, list, at, start, end)
+    proof valid.items_are_apart(@contents, list, at, start, start)
     part_count = @parts.size
     @place(list, at, start, end, present: start - first_in_part) catch TooLarge(error) {
       fail error.inside("[{start}]")
@@ -172,27 +241,126 @@ inline fn Planner.place(
   present: Size,
 ) {
   from list
-
-  if @is_between_items {
-    @last_opening = PlannedPart { size: @meter.size, end: cut_before(@contents, list, at, start) }
+  spec cut = valid.item_start(old @contents, list, at, start)
+  proved require list.is_divisible and @is_in(:list(list), at) and @has_reached(cut)
+  proved require is_run(@contents, list, at, start, end) and (start == 0 or @is_between_items)
+  proved require plans.starts_with_item(@contents, list, at, @part_start(), start - present)
+  claim if succeeds {
+    @follows(old self)
+      and @is_between_items
+      and @has_reached(valid.item_edge(@contents, list, at, end))
+      and if @parts.size > old @parts.size {
+        plans.starts_with_item(@contents, list, at, @part_start(), start)
+      }
   }
 
-  @is_between_items = false
-  @trail.push(Step { list, list_at: at, start, end })
-  @meter.add_items(list, at, start, end, present)
-  if @meter.size > @limit { @move_to_new_part() }
-  if @meter.size > @limit { fail @too_large(end - start) }
-  if end - start == 1 and list.item.can_be_cut() { @walk_slot(list.item, list.slot(at, start)) }
+  claim if fails TooLarge(error) {
+    error.needed > old @limit
+      and error.limit == old @limit
+      and ((error.path == ""
+          and plans.needs(
+            old @contents,
+            old @root,
+            list,
+            at,
+            start,
+            start + error.item_count,
+            error.needed,
+          ))
+        or (old self).can_blame(list.item, cut, error) and list.item.is_container())
+  }
+
+  claim never panics except ["deep recursion"]
+
+  proof valid.item_is_inside(@contents, list, at, start)
+  proof valid.items_are_apart(@contents, list, at, start, end - 1)
+  @begin_run(list, at, start, end, present)
+  if @meter.size > @limit {
+    @move_to_new_part(proof_only(plans.reach(@contents, list, at, start, end)))
+  }
+
+  if @meter.size > @limit {
+    proof meter_has_the_size(@meter, @root, cut, plans.reach(@contents, list, at, start, end))
+    fail @too_large(end - start)
+  }
+
+  if end - start == 1 and list.item.can_be_cut() {
+    proof plans.item_is_in_focus(@contents, @root, list, at, start)
+    @walk_slot(list.item, list.slot(at, start))
+  }
+
   @trail.pop()
   @is_between_items = true
 }
 
+// Adds an item or a run to the trail and the meter.
+inline fn Planner.begin_run(
+  edit self,
+  list: ListShape,
+  at: Size,
+  start: Size,
+  end: Size,
+  present: Size,
+) {
+  from list
+  spec cut = valid.item_start(old @contents, list, at, start)
+  spec reach = plans.reach(old @contents, list, at, start, end)
+  proved require list.is_divisible and @is_in(:list(list), at) and @has_reached(cut)
+  proved require is_run(@contents, list, at, start, end) and (start == 0 or @is_between_items)
+  proved require plans.starts_with_item(@contents, list, at, @part_start(), start - present)
+  claim @has_same_job(old self)
+    and @parts == old @parts
+    and @trail == old @trail + [Step { list, list_at: at, start, end }]
+  claim not @is_between_items and @has_counted(reach) and @is_just_the_trail(cut, reach)
+  claim @last_cut() == if old @is_between_items { cut } else { (old self).last_cut() }
+  claim never panics except ["deep recursion"]
+
+  proof valid.item_is_inside(@contents, list, at, start)
+  proof valid.item_is_inside(@contents, list, at, end - 1)
+  proof valid.items_are_apart(@contents, list, at, start, end - 1)
+  proof valid.items_are_apart(@contents, list, at, start, start)
+  proof plans.run_can_start_a_part(@contents, @root, list, at, start)
+  if @is_between_items {
+    proof meter_has_the_size(@meter, @root, @part_start(), cut)
+    @last_opening = PlannedPart { size: @meter.size, end: cut_before(@contents, list, at, start) }
+  }
+
+  proof plans.run_is_added(@contents, @root, list, at, start, end, @part_start(), start - present)
+  proof plans.run_is_added(@contents, @root, list, at, start, end, @last_cut(), start)
+  proof plans.run_is_added(@contents, @root, list, at, start, end, cut, start)
+  proof body_fits(@contents, @root, @part_start(), reach)
+  @is_between_items = false
+  @meter.add_items(list, at, start, end, present)
+
+  step = Step { list, list_at: at, start, end }
+  prove every what: Measure {
+    context(@contents, @root, what, @trail + [step], @trail.size) == @context(what, @trail.size)
+  } by {
+    context_ignores_later_steps(@contents, @root, what, @trail, step, @trail.size)
+  }
+
+  @trail.push(step)
+}
+
 // Ends the part at its last opening, and starts another with the current item and its context. If
 // it has no opening, the item is already alone in its part.
-fn Planner.move_to_new_part(edit self) {
+fn Planner.move_to_new_part(edit self, reach: ProofOnly<Int>) {
+  proved require @has_counted(reach) and not @is_between_items
+  claim @has_same_job(old self) and @trail == old @trail and not @is_between_items
+  claim @has_counted(reach) and @last_cut() == @part_start() == (old self).last_cut()
+  claim @parts.size == old @parts.size + Int(old @last_opening is not none)
+  claim never panics except ["deep recursion"]
+
+  proof body_fits(@contents, @root, @last_cut(), reach)
   @parts.push(@last_opening.take() else return)
   @meter.start_part(@root)
-  for step in @trail {
+  for depth, step in @trail {
+    invariant @meter.contents == @contents and @meter.part == @parts.size + 1
+    invariant every what: Measure {
+      @meter.tally(what) == sizes.capped(what, @context(what, depth))
+    }
+
+    proof context_grows(@contents, @root, @trail, depth + 1)
     @meter.add_items(step.list, step.list_at, step.start, step.end, present: 0)
   }
 }
