@@ -7,6 +7,7 @@ import ./core/encoder
 import ./core/joiner
 import ./core/message as messages
 import ./core/planner
+import ./core/plans
 import ./core/schema as schemas
 import ./core/slicer
 import ./core/view
@@ -40,6 +41,25 @@ pub fn open(schema: Schema, bytes: [u8]) -> Message fails Malformed { Message.op
 // Divides a message into as few parts as it can, each of at most `limit` bytes. A message that
 // fits is returned unchanged, as its only part.
 pub fn split(message: Message, limit: Int) -> List<List<u8>> fails TooLarge | AlreadySplit {
+  // No part is larger than the limit.
+  claim if succeeds {
+    result.size >= 1 and every part in result { part.size <= limit }
+  }
+
+  // The parts have just the sizes that were planned.
+  claim if succeeds {
+    part_sizes(message, limit) returns sizes and result.map(part => part.size) == sizes
+  }
+
+  // A split is refused only for a part, or for something indivisible that the error names.
+  claim (fails AlreadySplit) == (message.part_count() > 1)
+  claim if fails TooLarge(error) { plans.is_right_refusal(message, limit, error) }
+  claim if message.part_count() == 1 and message.bytes.size <= limit {
+    succeeds and result == [message.bytes]
+  }
+
+  claim never panics except ["deep recursion"]
+
   var parts = List<List<u8>>()
   split_each(message, limit, (take part) => parts.push(part))
   parts
@@ -54,6 +74,12 @@ pub fn split_each<E>(message: Message, limit: Int, visit: fn(take List<u8>) fail
 
 // Returns the exact size of each part that `split` would make, without writing any.
 pub fn part_sizes(message: Message, limit: Int) -> List<Int> fails TooLarge | AlreadySplit {
+  claim if succeeds {
+    result.size >= 1 and every size in result { size <= limit }
+  }
+
+  claim never panics except ["deep recursion"]
+
   planner.part_sizes(message, limit)
 }
 

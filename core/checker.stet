@@ -40,6 +40,7 @@ internal fn check(schema: Schema, bytes: [u8]) -> Header fails Malformed {
   claim terminates
   claim if succeeds {
     valid.is_valid_message(Contents { bytes, string_table_at: result.string_table_at }, schema.root)
+      and Header.load(bytes) == result
       and result.part_index < result.part_count
   }
 

@@ -17,7 +17,7 @@ pub type Message {
     Contents { bytes: @bytes, string_table_at: @header.string_table_at },
     @schema.root,
   )
-  claim @header.part_index < @header.part_count
+  claim Header.load(@bytes) == @header and @header.part_index < @header.part_count
 
 pub fn Message.open(schema: Schema, bytes: [u8]) -> Message fails Malformed {
   claim never panics except ["deep recursion"]

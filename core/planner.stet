@@ -75,9 +75,7 @@ internal fn plan(message: Message, limit: Int) -> List<PlannedPart> fails TooLar
       and result.size <= max_message_size
   }
 
-  claim if fails TooLarge(error) {
-    plans.is_right_refusal(source, message.schema.root, limit, error)
-  }
+  claim if fails TooLarge(error) { plans.is_right_refusal(message, limit, error) }
 
   claim never panics except ["deep recursion"]
 

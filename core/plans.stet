@@ -4,7 +4,7 @@ part plans_lemmas
 
 import ./groups { is_boundary, is_run, keeps_groups, keeps_groups_of }
 import ./header { header_size }
-import ./message { Contents }
+import ./message { Contents, Message }
 import ./meter { Meter, cost }
 import ./planner { PlannedPart, TooLarge }
 import ./schema { ListShape, RecordShape, Shape }
@@ -41,21 +41,18 @@ internal spec fn is_right(
 
 // Whether an error names something that can't be divided, and gives the true size of a part that
 // has only that and its context, which is over the limit.
-internal spec fn is_right_refusal(
-  message: Contents,
-  root: RecordShape,
-  limit: Int,
-  error: TooLarge,
-) -> Bool {
+pub spec fn is_right_refusal(message: Message, limit: Int, error: TooLarge) -> Bool {
+  (contents, root) = (message.contents(), message.schema.root)
+  path = ['.'] + error.path.bytes
   error.needed > limit
     and error.limit == limit
-    and ((error.path == "" and error.item_count == 1 and error.needed == bare(message).size(root))
+    and ((error.path == "" and error.item_count == 1 and error.needed == bare(contents).size(root))
       or leads_to_blame(
-        message,
+        contents,
         root,
         :record(root),
         header_size,
-        ['.'] + error.path.bytes,
+        path,
         error.item_count,
         error.needed,
       ))

@@ -6,6 +6,7 @@ import ./header { Header, header_size }
 import ./layout { Span, max_message_size }
 import ./message { Message }
 import ./planner { AlreadySplit, PlannedPart, TooLarge, plan }
+import ./plans
 import ./schema { ListShape, RecordShape, Shape }
 import ./sizes { Excerpt, Measure }
 import ./valid
@@ -13,24 +14,51 @@ import ./writer { Oversized, Writer }
 
 pub fn split_each<E>(message: Message, limit: Int, visit: fn(take List<u8>) fails E)
     fails TooLarge | AlreadySplit | E {
+  // No part is larger than the limit.
+  claim before hand_over(part, _) { part.size <= limit } except [visit]
+
+  // Each has its planned size, and says truly which part of which message it is.
+  claim before hand_over(part, _) {
+    index = hand_over.calls.size
+    last plan returned parts
+      and index < parts.size
+      and part.size == parts[index].size
+      and Header.load(part) is some(header)
+      and header.id == message.id()
+      and header.part_index == index
+      and header.part_count == parts.size
+  } except [visit]
+
+  // None is left out.
+  claim if succeeds {
+    last plan returned parts and hand_over.calls.size == parts.size
+  } except [visit]
+
+  // A refusal comes before any part.
+  claim if plan failed _ { hand_over never called } except [visit]
+
   parts = plan(message, limit)
-  if message.bytes.size <= limit { return visit(message.bytes) }
+  if message.bytes.size <= limit { return hand_over(message.bytes, visit) }
 
   source = message.contents()
   may_repeat = List.filled(source.string_count(), false)
   var slicer = Slicer { copier: Copier(source, may_repeat) }
   for index, part in parts {
+    invariant slicer.copier.source == source and slicer.copier.is_only_source()
+    invariant slicer.end == plans.start_of(parts, index) and hand_over.calls.size == index
+
     header = Header { ..message.header, part_index: u32(index), part_count: u32(parts.size) }
     bytes = slicer.write_part(message.schema.root, part, header) catch Oversized {
       panic("a part is never larger than its message")
     }
 
-    if bytes.size != part.size or bytes.size > limit {
-      panic("a part has the size that was planned")
-    }
-
-    visit(bytes)
+    hand_over(bytes, visit)
   }
+}
+
+// A claim can't name the calls of a closure, so `visit` is only ever called from here.
+internal fn hand_over<E>(take part: List<u8>, visit: fn(take List<u8>) fails E) fails E {
+  visit(part)
 }
 
 // Copies what lies between two cuts, with its context.
