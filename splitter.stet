@@ -51,6 +51,10 @@ pub fn split(message: Message, limit: Int) -> List<List<u8>> fails TooLarge | Al
     part_sizes(message, limit) returns sizes and result.map(part => part.size) == sizes
   }
 
+  claim if succeeds {
+    every part in result { messages.gives_id(part, message.id()) }
+  }
+
   // A split is refused only for a part, or for something indivisible that the error names.
   claim (fails AlreadySplit) == (message.part_count() > 1)
   claim if fails TooLarge(error) { plans.is_right_refusal(message, limit, error) }
@@ -85,3 +89,12 @@ pub fn part_sizes(message: Message, limit: Int) -> List<Int> fails TooLarge | Al
 
 // Restores the very bytes that were split. The parts may be in any order, and may be repeated.
 pub fn join(parts: [Message]) -> List<u8> fails CantJoin { joiner.join(parts) }
+
+// If any of a message's parts is among those joined, the result has that message's hash.
+pub proof fn join_gives_the_same_hash(message: Message, limit: Int, received: [Message]) {
+  claim if split(message, limit) returns parts and join(received) returns bytes {
+    if any part in received { parts.has(part.bytes) } {
+      messages.has_hash(bytes, message.id()) and messages.has_hash(message.bytes, message.id())
+    }
+  }
+}

@@ -42,6 +42,7 @@ internal fn check(schema: Schema, bytes: [u8]) -> Header fails Malformed {
     valid.is_valid_message(Contents { bytes, string_table_at: result.string_table_at }, schema.root)
       and Header.load(bytes) == result
       and result.part_index < result.part_count
+      and (result.part_count > 1 or result.id == id_of(bytes))
   }
 
   header = Header.load(bytes) else fail :not_a_message

@@ -3,7 +3,7 @@
 import ./copier { Copier }
 import ./header { Header, header_size }
 import ./layout { Span, max_message_size }
-import ./message { Contents, Message }
+import ./message { Contents, Message, has_hash }
 import ./schema { ListShape, RecordShape, Shape }
 import ./strings { hash_of, possible_repeats }
 import ./valid
@@ -34,20 +34,66 @@ CantJoin is Shown {
 }
 
 pub fn join(parts: [Message]) -> List<u8> fails CantJoin {
+  // Nothing comes of a set that has a part missing, or a foreign one.
+  claim if succeeds { is_complete_set(parts) }
+
+  // The result has the hash that the parts give for their message.
+  claim if succeeds {
+    every part in parts { has_hash(result, part.id()) }
+  }
+
   claim never panics except ["deep recursion", "deep values"]
 
-  ordered = put_in_order(parts)
-  first = parts[ordered[0]]
-  sources = ordered.map(at => parts[at].contents())
+  join_in_order(put_in_order(parts))
+}
+
+// Neither the order of the parts nor a repeat makes any difference to what's joined.
+pub proof fn order_is_ignored(parts: [Message], shuffled: [Message]) {
+  require every part in parts { has_part(shuffled, part) },
+    every part in shuffled { has_part(parts, part) }
+  claim if join(parts) returns bytes and join(shuffled) returns others { bytes == others }
+  claim if join(parts) returns _ { not (join(shuffled) fails _) }
+}
+
+pub spec fn has_part(parts: [Message], part: Message) -> Bool {
+  any each in parts { identical(each, part) }
+}
+
+// Whether these are all the parts of one split, with only one version of each.
+pub spec fn is_complete_set(parts: [Message]) -> Bool {
+  parts.size > 0
+    and (every part in parts {
+      part.id() == parts[0].id()
+        and part.part_count() == parts[0].part_count()
+        and part.schema == parts[0].schema
+    })
+    and (every a in parts {
+      every b in parts {
+        if a.part_index() == b.part_index() { a.bytes == b.bytes }
+      }
+    })
+    and every index in 0..parts[0].part_count() {
+      any part in parts { part.part_index() == index }
+    }
+}
+
+fn join_in_order(parts: [Message]) -> List<u8> fails CantJoin {
+  proved require parts.size > 0 and every part in parts { part.schema == parts[0].schema }
+  claim if succeeds { has_hash(result, parts[0].id()) }
+
+  claim never panics except ["deep recursion"]
+
+  first = parts[0]
+  sources = parts.map(part => part.contents())
   may_repeat = possibly_shared_strings(sources)
   var joiner = Joiner(sources, may_repeat)
   var expected_size = 0
-  for source in sources {
-    expected_size = min(expected_size + source.bytes.size, max_message_size)
+  for part in parts {
+    expected_size = min(expected_size + part.bytes.size, max_message_size)
   }
 
   var out = Writer(expected_size)
-  roots = List.filled_by(ordered.size, part => Piece { part, at: header_size })
+  roots = List.filled_by(parts.size, part => Piece { part, at: header_size })
 
   // The message that was split wasn't oversized, so these can't be its parts.
   bytes = {
@@ -61,28 +107,40 @@ pub fn join(parts: [Message]) -> List<u8> fails CantJoin {
   bytes
 }
 
-// Returns where in `parts` each part of the message is. A part may have arrived more than once.
-fn put_in_order(parts: [Message]) -> List<Int> fails CantJoin {
+// Returns each part of the message once, in order. A part may have arrived more than once.
+fn put_in_order(parts: [Message]) -> List<Message> fails CantJoin {
+  claim succeeds == is_complete_set(parts)
   claim if succeeds {
-    result.size > 0 and every at in result { 0 <= at < parts.size }
+    result.size == parts[0].part_count()
+      and every index, part in result { part.part_index() == index and has_part(parts, part) }
   }
 
-  claim if succeeds {
-    every part in parts { part.schema == parts[0].schema }
-  }
+  claim never panics except ["deep values"]
 
   first = parts.first() else fail :no_parts
   if not parts.all(part => is_from_same_split(part, first)) { fail :different_messages }
 
-  var ordered = List<Int>()
-  for at in parts.sorted_indexes((a, b) => a.part_index() < b.part_index()) {
+  var ordered = List<Message>()
+  sorted = parts.sorted_indexes((a, b) => a.part_index() < b.part_index())
+  for done, at in sorted {
+    invariant every index, part in ordered { part.part_index() == index and has_part(parts, part) }
+    invariant every earlier in 0..done {
+      part = parts[sorted[earlier]]
+      part.part_index() < ordered.size and part.bytes == ordered[part.part_index()].bytes
+    }
+
     index = parts[at].part_index()
     if index > ordered.size { break }
     if index == ordered.size {
-      ordered.push(at)
-    } else if parts[at].bytes != parts[ordered[index]].bytes {
+      ordered.push(parts[at])
+    } else if parts[at].bytes != ordered[index].bytes {
       fail :conflicting_parts(index)
     }
+  }
+
+  prove every position in 0..sorted.size { parts[sorted[position]].part_index() != ordered.size }
+  prove every position, part in parts { part.part_index() != ordered.size } by {
+    prove sorted.has(position)
   }
 
   if ordered.size != first.part_count() { fail :missing_part(ordered.size) }

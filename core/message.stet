@@ -2,7 +2,7 @@
 
 import ./checker { Malformed, check }
 import ./encoder { Value }
-import ./header { Header, header_size }
+import ./header { Header, header_size, id_of }
 import ./schema { Schema, Shape }
 import ./valid
 import ./view { Misread, View, field_of, record_value }
@@ -18,6 +18,7 @@ pub type Message {
     @schema.root,
   )
   claim Header.load(@bytes) == @header and @header.part_index < @header.part_count
+  claim @header.part_count > 1 or @header.id == id_of(@bytes)
 
 pub fn Message.open(schema: Schema, bytes: [u8]) -> Message fails Malformed {
   claim never panics except ["deep recursion"]
@@ -28,6 +29,14 @@ pub fn Message.open(schema: Schema, bytes: [u8]) -> Message fails Malformed {
 
 // Identifies the whole message. A receiver can sort parts by it, since all of them have the same.
 pub fn Message.id(self) -> u64 { @header.id }
+
+// Whether some bytes start with a header that gives this id.
+pub spec fn gives_id(bytes: [u8], id: u64) -> Bool { Header.load(bytes)?.id == id }
+
+// Whether some bytes have this hash, as a whole message has its id.
+pub spec fn has_hash(bytes: [u8], id: u64) -> Bool {
+  bytes.size >= header_size and id_of(bytes) == id
+}
 
 // This counts from 0. A whole message is part 0 of 1.
 pub fn Message.part_index(self) -> Int { @header.part_index }

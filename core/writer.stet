@@ -64,6 +64,10 @@ internal inline fn Writer.add_string(edit self, take string: [u8], may_repeat: B
 
 // Ends a whole message.
 internal fn Writer.finish(take self, schema: Schema) -> List<u8> {
+  claim if succeeds {
+    Header.load(result) is some(stored) and stored.id == id_of(result)
+  }
+
   var writer = self
   string_table_at = writer.add_string_table()
   header = Header {
