@@ -127,20 +127,32 @@ fn Planner.walk_record(edit self, record: RecordShape, at: Size) {
     @follows(old self) and @has_reached(valid.end_of(@contents, :record(record), at))
   }
 
+  claim if succeeds {
+    @is_between_items or plans.has_no_items(@contents, :record(record), at)
+  }
+
   claim if fails TooLarge(error) { (old self).can_blame(:record(record), at, error) }
   claim never panics except ["deep recursion"]
 
   proof plans.record_starts(@contents, @root, record, at)
   for index, member in record.members {
     invariant @follows(old self) and @has_reached(valid.members_end(@contents, record, at, index))
+    invariant @is_between_items or every done in record.members[..index] {
+      plans.has_no_items(@contents, done.shape, valid.word(@contents, at + done.offset))
+    }
 
     proof valid.member_is_inside(@contents, record, at, index)
     if not member.shape.can_be_cut() {
       proof plans.member_is_skipped(@contents, @root, record, at, index)
+      proof plans.uncut_has_no_items(@contents, member.shape, at + member.offset)
       continue
     }
 
     proof plans.member_is_entered(@contents, @root, record, at, index)
+    if not @is_between_items {
+      proof plans.no_stop_before_member(@contents, @root, record, at, index)
+    }
+
     @walk_slot(member.shape, at + member.offset) catch TooLarge(error) {
       fail error.inside(".{member.name}")
     }
@@ -155,6 +167,10 @@ fn Planner.walk_slot(edit self, shape: Shape, slot: Size) {
   proved require @is_in(shape, inner) and @has_reached(inner + 1)
   claim if succeeds {
     @follows(old self) and @has_reached(valid.end_of(@contents, shape, inner))
+  }
+
+  claim if succeeds {
+    @is_between_items or plans.has_no_items(@contents, shape, inner)
   }
 
   claim if fails TooLarge(error) { (old self).can_blame(shape, inner, error) }
@@ -177,15 +193,30 @@ fn Planner.walk_plain_list(edit self, list: ListShape, at: Size) {
     @follows(old self) and @has_reached(valid.end_of(@contents, :list(list), at))
   }
 
+  claim if succeeds {
+    @is_between_items or plans.has_no_items(@contents, :list(list), at)
+  }
+
   claim if fails TooLarge(error) { (old self).can_blame(:list(list), at, error) }
   claim never panics except ["deep recursion"]
 
   proof plans.list_starts_and_ends(@contents, @root, list, at)
   for index in 0..list.span(@contents.bytes, at).count {
     invariant @follows(old self) and @has_reached(valid.item_edge(@contents, list, at, index))
+    invariant @is_between_items or every done in 0..index {
+      plans.has_no_items(
+        @contents,
+        list.item,
+        valid.word(@contents, valid.item_slot(list, at, done)),
+      )
+    }
 
     proof valid.item_is_inside(@contents, list, at, index)
     proof plans.plain_item_is_entered(@contents, @root, list, at, index)
+    if not @is_between_items {
+      proof plans.no_stop_before_item(@contents, @root, list, at, index)
+    }
+
     @walk_slot(list.item, list.slot(at, index)) catch TooLarge(error) {
       fail error.inside("[{index}]")
     }
@@ -198,6 +229,10 @@ fn Planner.divide(edit self, list: ListShape, at: Size) {
   proved require @is_in(:list(list), at) and @has_reached(at + 1)
   claim if succeeds {
     @follows(old self) and @has_reached(valid.end_of(@contents, :list(list), at))
+  }
+
+  claim if succeeds {
+    @is_between_items or plans.has_no_items(@contents, :list(list), at)
   }
 
   claim if fails TooLarge(error) { (old self).can_blame(:list(list), at, error) }
@@ -310,6 +345,7 @@ inline fn Planner.begin_run(
     and @parts == old @parts
     and @trail == old @trail + [Step { list, list_at: at, start, end }]
   claim not @is_between_items and @has_counted(reach) and @is_just_the_trail(cut, reach)
+  claim @had_no_stop(reach - 1)
   claim @last_cut() == if old @is_between_items { cut } else { (old self).last_cut() }
   claim never panics except ["deep recursion"]
 
@@ -318,6 +354,8 @@ inline fn Planner.begin_run(
   proof valid.items_are_apart(@contents, list, at, start, end - 1)
   proof valid.items_are_apart(@contents, list, at, start, start)
   proof plans.run_can_start_a_part(@contents, @root, list, at, start)
+  proof plans.no_stop_before_item(@contents, @root, list, at, 0)
+  proof plans.no_stop_in_run(@contents, @root, list, at, start, end)
   if @is_between_items {
     proof meter_has_the_size(@meter, @root, @part_start(), cut)
     @last_opening = PlannedPart { size: @meter.size, end: cut_before(@contents, list, at, start) }
@@ -344,12 +382,15 @@ inline fn Planner.begin_run(
 // it has no opening, the item is already alone in its part.
 fn Planner.move_to_new_part(edit self, reach: ProofOnly<Int>) {
   proved require @has_counted(reach) and not @is_between_items
+  proved require @meter.size > @limit and @had_no_stop(reach - 1)
   claim @has_same_job(old self) and @trail == old @trail and not @is_between_items
   claim @has_counted(reach) and @last_cut() == @part_start() == (old self).last_cut()
   claim @parts.size == old @parts.size + Int(old @last_opening is not none)
   claim never panics except ["deep recursion"]
 
   proof body_fits(@contents, @root, @last_cut(), reach)
+  proof meter_has_the_size(@meter, @root, @part_start(), reach)
+  proof plans.part_is_full(@contents, @root, @limit, @part_start(), @last_cut(), reach)
   @parts.push(@last_opening.take() else return)
   @meter.start_part(@root)
   for depth, step in @trail {

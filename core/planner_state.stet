@@ -74,6 +74,12 @@ spec fn Planner.is_in(self, shape: Shape, at: Int) -> Bool {
   valid.is_valid_container(@contents, shape, at)
     and plans.is_in_focus(@contents, @root, shape, at)
     and @is_just_the_trail(at, at + 1)
+    and @had_no_stop(at)
+}
+
+// Whether, if it's in the middle of an item, a part could have stopped nowhere since the last cut.
+spec fn Planner.had_no_stop(self, offset: Int) -> Bool {
+  @is_between_items or plans.has_no_stop(@contents, @root, @last_cut(), offset)
 }
 
 spec fn Planner.has_same_job(self, earlier: Planner) -> Bool {
@@ -85,6 +91,7 @@ spec fn Planner.follows(self, earlier: Planner) -> Bool {
   @has_same_job(earlier)
     and @trail == earlier.trail
     and @last_cut() >= earlier.last_cut()
+    and (@is_between_items or (not earlier.is_between_items and @last_cut() == earlier.last_cut()))
     and if @parts.size > earlier.parts.size {
       @part_start() >= earlier.last_cut()
     } else {

@@ -11,14 +11,17 @@ import ./schema { ListShape, RecordShape, Shape }
 import ./sizes { Excerpt, Measure, bare, between }
 import ./valid { end_of, item_edge, item_end, item_slot, item_start, members_end, word }
 
-// Whether the parts follow each other from the start of the message, and each is right.
+// Whether the parts follow each other from the start of the message, and each is right and full.
 internal spec fn are_right(
   message: Contents,
   root: RecordShape,
   limit: Int,
   parts: [PlannedPart],
 ) -> Bool {
-  every index, part in parts { is_right(message, root, limit, start_of(parts, index), part) }
+  every index, part in parts {
+    is_right(message, root, limit, start_of(parts, index), part)
+      and is_full(message, root, limit, start_of(parts, index), part.end)
+  }
 }
 
 internal spec fn start_of(parts: [PlannedPart], index: Int) -> Int {
@@ -37,6 +40,38 @@ internal spec fn is_right(
     and part.size == between(message, start, part.end).size(root)
     and part.size <= limit
     and keeps_groups(message, :record(root), header_size, part.end)
+}
+
+// Whether a part would be over the limit if it went on to the end of any later item.
+internal spec fn is_full(
+  message: Contents,
+  root: RecordShape,
+  limit: Int,
+  start: Int,
+  end: Int,
+) -> Bool {
+  every cut in end + 1..message.bytes.size + 1 {
+    if can_stop_at(message, root, cut) { between(message, start, cut).size(root) > limit }
+  }
+}
+
+// Whether an item of a divisible list ends at this cut, and no group is left unfinished.
+internal spec fn can_stop_at(message: Contents, root: RecordShape, cut: Int) -> Bool {
+  ends_an_item(message, :record(root), header_size, cut)
+    and keeps_groups(message, :record(root), header_size, cut)
+}
+
+internal spec fn ends_an_item(message: Contents, shape: Shape, at: Int, cut: Int) -> Bool {
+  match shape {
+    :record(record) => any member in record.members {
+      ends_an_item(message, member.shape, word(message, at + member.offset), cut)
+    }
+    :list(list) => any index in 0..word(message, at) {
+      (list.is_divisible and item_end(message, list, at, index) == cut)
+        or ends_an_item(message, list.item, word(message, item_slot(list, at, index)), cut)
+    }
+    :bool | :integer(_) | :float | :text | :bytes => false
+  }
 }
 
 // Whether an error names something that can't be divided, and gives the true size of a part that

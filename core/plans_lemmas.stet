@@ -32,11 +32,7 @@ internal spec fn is_in_focus(message: Contents, root: RecordShape, shape: Shape,
     every start in 0..limit {
       every end in at + 1..limit + 1 { is_local(message, root, shape, at, what, start, end) }
     }
-  })
-    and every cut in at + 1..limit {
-      keeps_groups(message, :record(root), header_size, cut)
-        == keeps_groups(message, shape, at, cut)
-    }
+  }) and every cut in at + 1..limit { is_local_cut(message, root, shape, at, cut) }
 }
 
 // Whether a part has what it has on reaching a record or a list, and then only more of that.
@@ -53,6 +49,19 @@ spec fn is_local(
     == total(message, root, what, min(start, at), at + 1)
       + between(message, start, end).in_container(what, shape, at)
       - bare(message).in_container(what, shape, at)
+}
+
+spec fn is_local_cut(
+  message: Contents,
+  root: RecordShape,
+  shape: Shape,
+  at: Int,
+  cut: Int,
+) -> Bool {
+  keeps_groups(message, :record(root), header_size, cut) == keeps_groups(message, shape, at, cut)
+    and if ends_an_item(message, :record(root), header_size, cut) {
+      ends_an_item(message, shape, at, cut)
+    }
 }
 
 proof fn use_focus(
@@ -90,6 +99,10 @@ internal spec fn can_enter(
 internal proof fn root_is_in_focus(message: Contents, root: RecordShape) {
   require valid.is_valid_record(message, root, header_size)
   claim is_in_focus(message, root, :record(root), header_size)
+  claim every cut in 0..header_size + 1 { not can_stop_at(message, root, cut) } by {
+    item_ends_inside(message, :record(root), header_size, cut)
+  }
+
   claim every what: Measure {
     every start in 0..header_size + 1 {
       total(message, root, what, start, header_size + 1) == bare(message).in_all(what, root)
@@ -316,11 +329,24 @@ internal proof fn member_is_entered(
     end_moves_in_member(message, root, record, at, index, what, start, end)
   }
 
-  prove every cut in inner + 1..limit {
-    keeps_groups(message, :record(root), header_size, cut)
-      == keeps_groups(message, member.shape, inner, cut)
-  } by {
+  prove every cut in inner + 1..limit { is_local_cut(message, root, member.shape, inner, cut) } by {
+    prove is_local_cut(message, root, :record(record), at, cut)
     cut_is_in_member(message, record, at, index, cut)
+    item_ends_in_its_member(message, record, at, cut)
+    prove every position, other in record.members {
+      position == index
+        or not ends_an_item(message, other.shape, word(message, at + other.offset), cut)
+    } by {
+      if position != index {
+        valid.members_are_in_order(
+          message,
+          record,
+          at,
+          min(position, index) + 1,
+          max(position, index),
+        )
+      }
+    }
   }
 }
 
@@ -406,11 +432,10 @@ internal proof fn item_is_in_focus(
     end_moves_in_item(message, root, list, at, index, what, start, end)
   }
 
-  prove every cut in inner + 1..limit {
-    keeps_groups(message, :record(root), header_size, cut)
-      == keeps_groups(message, list.item, inner, cut)
-  } by {
+  prove every cut in inner + 1..limit { is_local_cut(message, root, list.item, inner, cut) } by {
+    prove is_local_cut(message, root, :list(list), at, cut)
     cut_is_in_item(message, list, at, index, cut)
+    item_ends_keep_their_order(message, list, at, index, cut)
   }
 }
 
@@ -785,4 +810,235 @@ proof fn cut_is_at_boundary(message: Contents, list: ListShape, at: Int, index: 
   other_items_keep_groups(message, list, at, index, cut)
   cut_is_outside(message, list.item, word(message, item_slot(list, at, index)), cut)
   prove keeps_groups_of(message, list, at, cut)
+}
+
+// Where a part could stop
+
+// Whether a part could stop at none of the offsets after `from`, up to and including `to`.
+internal spec fn has_no_stop(message: Contents, root: RecordShape, from: Int, to: Int) -> Bool {
+  every cut in from + 1..to + 1 { not can_stop_at(message, root, cut) }
+}
+
+// Whether all the divisible lists in a record or a list are empty.
+internal spec fn has_no_items(message: Contents, shape: Shape, at: Int) -> Bool {
+  every cut in 0..message.bytes.size + 1 { not ends_an_item(message, shape, at, cut) }
+}
+
+proof fn item_ends_inside(message: Contents, shape: Shape, at: Int, cut: Int) {
+  require not shape.is_container() or valid.is_valid_container(message, shape, at)
+  claim if ends_an_item(message, shape, at, cut) {
+    shape.can_be_cut() and at + 1 < cut <= end_of(message, shape, at)
+  }
+
+  if shape is :record(record) {
+    prove every index, member in record.members {
+      if ends_an_item(message, member.shape, word(message, at + member.offset), cut) {
+        shape.can_be_cut() and at + 1 < cut <= end_of(message, shape, at)
+      }
+    } by {
+      valid.member_is_inside(message, record, at, index)
+      item_ends_inside(message, member.shape, word(message, at + member.offset), cut)
+    }
+  }
+
+  if shape is :list(list) {
+    prove every index in 0..word(message, at) {
+      if (list.is_divisible and item_end(message, list, at, index) == cut)
+          or ends_an_item(message, list.item, word(message, item_slot(list, at, index)), cut) {
+        shape.can_be_cut() and at + 1 < cut <= end_of(message, shape, at)
+      }
+    } by {
+      valid.item_is_inside(message, list, at, index)
+      valid.items_are_apart(message, list, at, index, index)
+      item_ends_inside(message, list.item, word(message, item_slot(list, at, index)), cut)
+    }
+  }
+}
+
+internal proof fn uncut_has_no_items(message: Contents, shape: Shape, slot: Int) {
+  require valid.is_valid_slot(message, shape, slot), not shape.can_be_cut()
+  claim every cut in 0..message.bytes.size + 1 {
+    not ends_an_item(message, shape, word(message, slot), cut)
+  } by {
+    item_ends_inside(message, shape, word(message, slot), cut)
+  }
+}
+
+proof fn item_ends_in_its_member(message: Contents, record: RecordShape, at: Int, cut: Int) {
+  require valid.is_valid_record(message, record, at)
+  claim every index, member in record.members {
+    if ends_an_item(message, member.shape, word(message, at + member.offset), cut) {
+      members_end(message, record, at, index) < cut <= members_end(message, record, at, index + 1)
+    }
+  } by {
+    valid.member_is_inside(message, record, at, index)
+    item_ends_inside(message, member.shape, word(message, at + member.offset), cut)
+  }
+}
+
+// An item that ends in another of the list's items is on the same side of this one as that is.
+proof fn item_ends_keep_their_order(
+  message: Contents,
+  list: ListShape,
+  at: Int,
+  index: Int,
+  cut: Int,
+) {
+  require valid.is_valid_list(message, list, at), 0 <= index < word(message, at)
+  claim every other in 0..word(message, at) {
+    if item_end(message, list, at, other) == cut
+        or ends_an_item(message, list.item, word(message, item_slot(list, at, other)), cut) {
+      (other < index) == (cut <= item_start(message, list, at, index))
+        and (other > index) == (cut > item_end(message, list, at, index))
+    }
+  } by {
+    valid.item_is_inside(message, list, at, other)
+    valid.items_are_apart(message, list, at, min(other, index), max(other, index))
+    item_ends_inside(message, list.item, word(message, item_slot(list, at, other)), cut)
+  }
+}
+
+internal proof fn no_stop_before_member(
+  message: Contents,
+  root: RecordShape,
+  record: RecordShape,
+  at: Int,
+  index: Int,
+) {
+  spec inner = members_end(message, record, at, index)
+
+  require valid.is_valid_record(message, record, at),
+    is_in_focus(message, root, :record(record), at)
+  require 0 <= index < record.members.size, record.members[index].shape.can_be_cut()
+  require every done in 0..index {
+    has_no_items(
+      message,
+      record.members[done].shape,
+      word(message, at + record.members[done].offset),
+    )
+  }
+
+  claim has_no_stop(message, root, at, inner)
+
+  valid.member_is_inside(message, record, at, index)
+  valid.container_is_inside(message, record.members[index].shape, inner)
+  prove every cut in at + 1..inner + 1 { not can_stop_at(message, root, cut) } by {
+    prove is_local_cut(message, root, :record(record), at, cut)
+    item_ends_in_its_member(message, record, at, cut)
+    prove every position, other in record.members {
+      not ends_an_item(message, other.shape, word(message, at + other.offset), cut)
+    } by {
+      if position >= index {
+        valid.members_are_in_order(message, record, at, index, position)
+      }
+    }
+  }
+}
+
+internal proof fn no_stop_before_item(
+  message: Contents,
+  root: RecordShape,
+  list: ListShape,
+  at: Int,
+  index: Int,
+) {
+  spec inner = item_start(message, list, at, index)
+
+  require valid.is_valid_list(message, list, at), is_in_focus(message, root, :list(list), at)
+  require 0 <= index < word(message, at), index == 0 or not list.is_divisible
+  require every done in 0..index {
+    has_no_items(message, list.item, word(message, item_slot(list, at, done)))
+  }
+
+  claim has_no_stop(message, root, at, inner)
+
+  valid.item_is_inside(message, list, at, index)
+  valid.items_are_apart(message, list, at, index, index)
+  prove every cut in at + 1..inner + 1 { not can_stop_at(message, root, cut) } by {
+    prove is_local_cut(message, root, :list(list), at, cut)
+    item_ends_keep_their_order(message, list, at, index, cut)
+  }
+}
+
+// A cut inside a run either parts a group, or is inside an item that has no others in it.
+internal proof fn no_stop_in_run(
+  message: Contents,
+  root: RecordShape,
+  list: ListShape,
+  at: Int,
+  start: Int,
+  end: Int,
+) {
+  spec from = item_start(message, list, at, start)
+  spec to = reach(message, list, at, start, end)
+
+  require valid.is_valid_list(message, list, at), is_in_focus(message, root, :list(list), at)
+  require is_run(message, list, at, start, end)
+
+  claim has_no_stop(message, root, from, to - 1)
+
+  valid.item_is_inside(message, list, at, start)
+  valid.items_are_apart(message, list, at, start, end - 1)
+  prove every cut in from + 1..to { not can_stop_at(message, root, cut) } by {
+    prove is_local_cut(message, root, :list(list), at, cut)
+    if end == start + 1 {
+      item_ends_keep_their_order(message, list, at, start, cut)
+      item_ends_inside(message, list.item, word(message, item_slot(list, at, start)), cut)
+    } else {
+      cut_parts_a_group(message, list, at, start, end - 1, cut)
+    }
+  }
+}
+
+// This is for a cut inside the items from `first` to `last`, which groups hold together.
+proof fn cut_parts_a_group(
+  message: Contents,
+  list: ListShape,
+  at: Int,
+  first: Int,
+  last: Int,
+  cut: Int,
+) {
+  require valid.is_valid_list(message, list, at), 0 <= first < last < word(message, at)
+  require every index in first + 1..last + 1 { not is_boundary(message, list, at, index) }
+  require item_start(message, list, at, first) < cut < item_end(message, list, at, last)
+  claim not keeps_groups_of(message, list, at, cut)
+  decreases last - first
+
+  if first + 1 < last and cut >= item_end(message, list, at, first + 1) {
+    valid.items_are_apart(message, list, at, first + 1, first + 1)
+    cut_parts_a_group(message, list, at, first + 1, last, cut)
+  } else {
+    prove not is_boundary(message, list, at, first + 1)
+    prove every index in 0..word(message, at) {
+      if index <= first {
+        item_start(message, list, at, index) < cut
+      } else {
+        cut < item_end(message, list, at, index)
+      }
+    } by {
+      valid.items_are_apart(message, list, at, min(index, first), max(index, first))
+      valid.items_are_apart(message, list, at, min(index, first + 1), max(index, first + 1))
+    }
+  }
+}
+
+// A part that's too large at the first place where it could stop is too large at every later one.
+internal proof fn part_is_full(
+  message: Contents,
+  root: RecordShape,
+  limit: Int,
+  start: Int,
+  end: Int,
+  next: Int,
+) {
+  require valid.is_valid_message(message, root), has_no_stop(message, root, end, next - 1)
+  require between(message, start, next).size(root) > limit
+  claim is_full(message, root, limit, start, end)
+
+  prove every cut in next..message.bytes.size + 1 {
+    between(message, start, cut).size(root) > limit
+  } by {
+    sizes.longer_is_larger(between(message, start, next), between(message, start, cut), root)
+  }
 }

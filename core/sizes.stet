@@ -24,9 +24,13 @@ internal spec fn bare(message: Contents) -> Excerpt { between(message, 0, 0) }
 
 // A part has a header, its records and lists, and a table with each string that those use.
 internal spec fn Excerpt.size(self, root: RecordShape) -> Int {
-  count = valid.string_count(@message)
-  is_used = range_list(0, count).map(number => @in_all(:uses_of(number), root) > 0)
-  header_size + @in_all(:body, root) + table_size(@message, is_used, count)
+  header_size
+    + @in_all(:body, root)
+    + table_size(@message, @is_used(root), valid.string_count(@message))
+}
+
+spec fn Excerpt.is_used(self, root: RecordShape) -> [Bool] {
+  range_list(0, valid.string_count(@message)).map(number => @in_all(:uses_of(number), root) > 0)
 }
 
 // Returns the size of a table that has those of the first `count` strings that are used.

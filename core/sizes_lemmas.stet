@@ -398,3 +398,85 @@ internal proof fn members_grow(
 
   if fewer < record.members.size { members_grow(part, what, record, at, fewer + 1) }
 }
+
+// A part that ends later is no smaller
+
+spec fn Excerpt.is_start_of(self, longer: Excerpt) -> Bool {
+  @message == longer.message and @start == longer.start and @end <= longer.end
+}
+
+internal proof fn longer_is_larger(part: Excerpt, longer: Excerpt, root: RecordShape) {
+  require part.is_start_of(longer), valid.has_string_table(part.message)
+  claim part.size(root) <= longer.size(root)
+
+  count = valid.string_count(part.message)
+  prove every what: Measure { part.in_all(what, root) <= longer.in_all(what, root) } by {
+    more_in_members(part, longer, what, root, header_size, root.members.size)
+  }
+
+  more_in_table(part.message, part.is_used(root), longer.is_used(root), count)
+}
+
+proof fn more_in_slot(part: Excerpt, longer: Excerpt, what: Measure, shape: Shape, slot: Int) {
+  require part.is_start_of(longer)
+  claim part.in_slot(what, shape, slot) <= longer.in_slot(what, shape, slot)
+
+  at = word(part.message, slot)
+  if shape is :record(record) {
+    more_in_members(part, longer, what, record, at, record.members.size)
+  }
+
+  if shape is :list(list) {
+    more_in_items(part, longer, what, list, at, word(part.message, at))
+  }
+}
+
+proof fn more_in_members(
+  part: Excerpt,
+  longer: Excerpt,
+  what: Measure,
+  record: RecordShape,
+  at: Int,
+  count: Int,
+) {
+  require part.is_start_of(longer), count <= record.members.size
+  claim part.in_members(what, record, at, count) <= longer.in_members(what, record, at, count)
+
+  if count > 0 {
+    more_in_members(part, longer, what, record, at, count - 1)
+    member = record.members[count - 1]
+    more_in_slot(part, longer, what, member.shape, at + member.offset)
+  }
+}
+
+proof fn more_in_items(
+  part: Excerpt,
+  longer: Excerpt,
+  what: Measure,
+  list: ListShape,
+  at: Int,
+  count: Int,
+) {
+  require part.is_start_of(longer)
+  claim part.in_items(what, list, at, count) <= longer.in_items(what, list, at, count)
+  claim part.kept_count(list, at, count) <= longer.kept_count(list, at, count)
+
+  if count > 0 {
+    more_in_items(part, longer, what, list, at, count - 1)
+    more_in_slot(part, longer, what, list.item, item_slot(list, at, count - 1))
+  }
+}
+
+proof fn more_in_table(message: Contents, fewer: [Bool], more: [Bool], count: Int) {
+  require valid.has_string_table(message),
+    count <= fewer.size,
+    fewer.size == more.size == valid.string_count(message)
+  require every number, is_used in fewer { more[number] or not is_used }
+  claim table_size(message, fewer, count) <= table_size(message, more, count)
+  decreases max(count, 0)
+
+  if count > 0 {
+    prove valid.has_string(message, count - 1)
+    more_in_table(message, fewer, more, count - 1)
+  }
+}
