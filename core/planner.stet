@@ -3,7 +3,7 @@
 // Each part takes items in reading order until the next one doesn't fit. Taking items away never
 // makes a part larger, so no other choice of cuts gives fewer parts.
 
-part planner_state
+part proofs/planner
 
 import ./cut { Cut, cut_before }
 import ./groups { Groups, is_boundary, is_run, run_end_is_right }

@@ -1,6 +1,6 @@
 // What a right plan is, and what a right refusal is. None of this runs.
 
-part plans_lemmas
+part proofs/plans
 
 import ./groups { is_boundary, is_run, keeps_groups, keeps_groups_of }
 import ./header { header_size }

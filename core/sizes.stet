@@ -2,7 +2,7 @@
 //
 // The planner and the slicer are each proved to arrive at this size, in their own ways.
 
-part sizes_lemmas
+part proofs/sizes
 
 import ./cut { is_between }
 import ./header { header_size }

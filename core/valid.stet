@@ -3,7 +3,7 @@
 // It's the part of the format that makes reading safe, so it says nothing about padding, hashes or
 // the order of the strings.
 
-part valid_lemmas
+part proofs/valid
 
 import ./header { header_size }
 import ./layout { max_message_size }

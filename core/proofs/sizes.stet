@@ -1,3 +1,5 @@
+// How an excerpt's measures depend on its cuts.
+
 part of sizes
 
 // Only the cuts that fall inside something matter to it
