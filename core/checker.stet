@@ -188,7 +188,6 @@ fn Checker.check_list(edit self, list: ListShape) fails Malformed {
   if list.item is :integer(_) | :float { return }
   for index in 0..span.count {
     invariant @message == old @message and @next == valid.items_end(@message, list, at, index)
-    invariant every done in 0..index { valid.is_valid_item(@message, list, at, done) }
 
     @check_slot(list.item, list.slot(at, index))
   }

@@ -112,7 +112,6 @@ internal inline fn Copier.copy_slots(
   }
 
   for index in 0..count {
-    invariant out.bytes.size == old out.bytes.size + body
     invariant if (old self).fills(old out) {
       @fills(out)
         and @has_gained_strings(
@@ -232,7 +231,6 @@ inline fn Copier.new_number(edit self, edit out: Writer, string: u32) -> u32 {
   if known != unused { return known }
   proof sizes.table_is_no_larger(@source, @is_used(), @new_numbers.size)
   proof sizes.table_gains_a_string(@source, @is_used(), string, @new_numbers.size)
-  prove valid.has_string(@source, string)
   assigned = out.add_string(@source.string(string), @may_repeat[string])
   @new_numbers[string] = assigned
   @used.push(string)

@@ -50,14 +50,9 @@ internal fn span_between(
   prove every index in 0..valid.word(contents, at) {
     (index < first) == (valid.item_end(contents, list, at, index) <= start)
   } by {
-    valid.items_are_apart(contents, list, at, index, index)
     if index + 1 < valid.word(contents, at) {
       valid.items_are_apart(contents, list, at, index, index + 1)
     }
-  }
-
-  if first > 0 {
-    proof valid.items_are_apart(contents, list, at, first - 1, first - 1)
   }
 
   count = count_begun(contents, list, at, end) - first
@@ -79,6 +74,8 @@ fn count_begun(contents: Contents, list: ListShape, at: Size, cut: Cut) -> Count
   var low: Count = 0, high = list.span(contents.bytes, at).count
   while low < high {
     invariant low <= high <= total
+
+    // The items before `low` have begun, and those from `high` on haven't.
     invariant every index in 0..low { valid.item_start(contents, list, at, index) < cut }
     invariant every index in high..total { valid.item_start(contents, list, at, index) >= cut }
 

@@ -104,8 +104,6 @@ internal fn Groups.new(contents: Contents, list: ListShape, at: Size) -> Groups 
   var last_by_key = Map<u64, u32>()
   spec count = word(contents, at)
   for index in reverse 0..last_members.size {
-    invariant last_members.size == count and last_by_key.size <= count - index
-    invariant every item in 0..index { last_members[item] == item }
     invariant every item in index..count {
       is_last_member(contents, list, at, item, last_members[item])
     }
@@ -148,6 +146,8 @@ internal inline fn Groups.run_end(self, start: Size) -> Size {
   if @last_members.is_empty() { return end }
   while index < end {
     invariant start <= index <= end <= @last_members.size and start < end
+
+    // The groups of the items so far end within the run, and it could end no sooner.
     invariant every item in start..index { @last_members[item] < end }
     invariant every middle in start + 1..end { @crosses(start, middle) }
 

@@ -138,7 +138,6 @@ fn put_in_order(parts: [Message]) -> List<Message> fails CantJoin {
     }
   }
 
-  prove every position in 0..sorted.size { parts[sorted[position]].part_index() != ordered.size }
   prove every position, part in parts { part.part_index() != ordered.size } by {
     prove sorted.has(position)
   }
@@ -183,8 +182,6 @@ fn Joiner.new(parts: [Contents], may_repeat: [Bool]) -> Joiner {
   var copiers = List<Copier>(), start = 0
   for index, part in parts {
     invariant start == parts[..index].sum(each => valid.string_count(each))
-    invariant copiers.size == index
-      and every done, copier in copiers { copier.source == parts[done] }
 
     end = start + part.string_count()
     copiers.push(Copier(part, may_repeat[start..end]))
@@ -214,11 +211,7 @@ fn Joiner.add_record(edit self, edit out: Writer, record: RecordShape, pieces: [
   claim never panics except ["deep recursion"]
 
   new_at = out.add_zeros(record.size)
-  for index, member in record.members {
-    prove every piece in pieces {
-      valid.is_valid_member(@parts[piece.part], record, piece.at, index)
-    }
-
+  for member in record.members {
     @merge_slot(edit out, member.shape, pieces, member.offset, new_at + member.offset)
   }
 
@@ -257,12 +250,6 @@ fn Joiner.add_divisible_list(edit self, edit out: Writer, list: ListShape, piece
   // The copies of one item's slot. An item at the end of a piece may go on in the next one.
   var slots = List<Piece>(), position = 0
   for piece_index, piece in pieces {
-    invariant if slots.is_empty() {
-      position == 0
-    } else {
-      0 <= position < total and are_slots(@parts, list.item, slots, 0)
-    }
-
     invariant if list.item.can_be_cut() {
       covered(@parts, pieces, piece_index) == if slots.is_empty() { 0 } else { position + 1 }
     }

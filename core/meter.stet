@@ -126,7 +126,6 @@ fn Meter.add_record(edit self, record: RecordShape, at: Size, is_whole: Bool) {
   for index, member in record.members {
     invariant @has_gained(old self, what => form.in_members(what, record, at, index))
 
-    prove valid.is_valid_member(@contents, record, at, index)
     proof sizes.members_grow(form, :body, record, at, index + 1)
     @add_slot(member.shape, at + member.offset, is_whole)
   }
@@ -145,7 +144,6 @@ fn Meter.add_list(edit self, list: ListShape, at: Size, is_whole: Bool) {
   prove every index in 0..valid.word(@contents, at) {
     form.keeps(list, at, index) == (index < count)
   } by {
-    valid.items_are_apart(@contents, list, at, index, index)
     valid.item_is_inside(@contents, list, at, index)
   }
 
@@ -189,9 +187,7 @@ inline fn Meter.add_string(edit self, number: u32) {
   if @last_part_by_string[number] == @part { return }
   proof sizes.table_is_no_larger(@contents, @is_used(), @last_part_by_string.size)
   proof sizes.table_gains_a_string(@contents, @is_used(), number, @last_part_by_string.size)
-  prove valid.has_string(@contents, number)
   @last_part_by_string[number] = @part
-  prove @is_used() == (old self).is_used().with_item_at(number, true)
   @size += string_entry_size(@contents.string(number).size)
 }
 
@@ -202,7 +198,6 @@ inline fn Meter.add_room(edit self, size: Size) {
 
   claim never panics
 
-  proof sizes.table_is_no_larger(@contents, @is_used(), @last_part_by_string.size)
   @size += size
 }
 
@@ -219,7 +214,6 @@ inline fn Meter.add_run(edit self, shape: Shape, first_slot: Size, count: Size, 
   for index in 0..count {
     invariant @has_gained(old self, what => form.in_run(what, shape, first_slot, index))
 
-    prove valid.is_valid_in_run(@contents, shape, first_slot, index)
     proof sizes.run_grows(form, :body, shape, first_slot, index + 1, count)
     @add_slot(shape, first_slot + 4 * index, is_whole)
   }

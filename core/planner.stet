@@ -69,6 +69,7 @@ internal fn plan(message: Message, limit: Int) -> List<PlannedPart> fails TooLar
     succeeds and result.size == 1 and result[0].size == message.bytes.size
   }
 
+  // The parts cover the message. Each has its true size, is full, and ends outside every group.
   claim if succeeds and message.bytes.size > limit {
     plans.are_right(source, message.schema.root, limit, result)
       and plans.start_of(result, result.size) == message.bytes.size
@@ -76,7 +77,6 @@ internal fn plan(message: Message, limit: Int) -> List<PlannedPart> fails TooLar
   }
 
   claim if fails TooLarge(error) { plans.is_right_refusal(message, limit, error) }
-
   claim never panics except ["deep recursion"]
 
   if message.part_count() > 1 { fail AlreadySplit {} }
@@ -123,14 +123,7 @@ data Step { list: read ListShape, list_at: Size, start: Size, end: Size }
 fn Planner.walk_record(edit self, record: RecordShape, at: Size) {
   from record
   proved require @is_in(:record(record), at) and @has_reached(at + 1)
-  claim if succeeds {
-    @follows(old self) and @has_reached(valid.end_of(@contents, :record(record), at))
-  }
-
-  claim if succeeds {
-    @is_between_items or plans.has_no_items(@contents, :record(record), at)
-  }
-
+  claim if succeeds { @has_walked(old self, :record(record), at) }
   claim if fails TooLarge(error) { (old self).can_blame(:record(record), at, error) }
   claim never panics except ["deep recursion"]
 
@@ -165,14 +158,7 @@ fn Planner.walk_slot(edit self, shape: Shape, slot: Size) {
   spec inner = valid.word(old @contents, slot)
   proved require shape.can_be_cut() and valid.is_valid_slot(@contents, shape, slot)
   proved require @is_in(shape, inner) and @has_reached(inner + 1)
-  claim if succeeds {
-    @follows(old self) and @has_reached(valid.end_of(@contents, shape, inner))
-  }
-
-  claim if succeeds {
-    @is_between_items or plans.has_no_items(@contents, shape, inner)
-  }
-
+  claim if succeeds { @has_walked(old self, shape, inner) }
   claim if fails TooLarge(error) { (old self).can_blame(shape, inner, error) }
   claim never panics except ["deep recursion"]
 
@@ -189,14 +175,7 @@ fn Planner.walk_plain_list(edit self, list: ListShape, at: Size) {
   from list
   proved require not list.is_divisible and list.can_be_cut
   proved require @is_in(:list(list), at) and @has_reached(at + 1)
-  claim if succeeds {
-    @follows(old self) and @has_reached(valid.end_of(@contents, :list(list), at))
-  }
-
-  claim if succeeds {
-    @is_between_items or plans.has_no_items(@contents, :list(list), at)
-  }
-
+  claim if succeeds { @has_walked(old self, :list(list), at) }
   claim if fails TooLarge(error) { (old self).can_blame(:list(list), at, error) }
   claim never panics except ["deep recursion"]
 
@@ -227,14 +206,7 @@ fn Planner.divide(edit self, list: ListShape, at: Size) {
   from list
   proved require list.is_divisible
   proved require @is_in(:list(list), at) and @has_reached(at + 1)
-  claim if succeeds {
-    @follows(old self) and @has_reached(valid.end_of(@contents, :list(list), at))
-  }
-
-  claim if succeeds {
-    @is_between_items or plans.has_no_items(@contents, :list(list), at)
-  }
-
+  claim if succeeds { @has_walked(old self, :list(list), at) }
   claim if fails TooLarge(error) { (old self).can_blame(:list(list), at, error) }
   claim never panics except ["deep recursion"]
 
@@ -287,22 +259,7 @@ inline fn Planner.place(
       }
   }
 
-  claim if fails TooLarge(error) {
-    error.needed > old @limit
-      and error.limit == old @limit
-      and ((error.path == ""
-          and plans.needs(
-            old @contents,
-            old @root,
-            list,
-            at,
-            start,
-            start + error.item_count,
-            error.needed,
-          ))
-        or (old self).can_blame(list.item, cut, error) and list.item.is_container())
-  }
-
+  claim if fails TooLarge(error) { (old self).can_blame_run(list, at, start, error) }
   claim never panics except ["deep recursion"]
 
   proof valid.item_is_inside(@contents, list, at, start)
@@ -350,7 +307,6 @@ inline fn Planner.begin_run(
   claim never panics except ["deep recursion"]
 
   proof valid.item_is_inside(@contents, list, at, start)
-  proof valid.item_is_inside(@contents, list, at, end - 1)
   proof valid.items_are_apart(@contents, list, at, start, end - 1)
   proof valid.items_are_apart(@contents, list, at, start, start)
   proof plans.run_can_start_a_part(@contents, @root, list, at, start)
@@ -379,7 +335,7 @@ inline fn Planner.begin_run(
 }
 
 // Ends the part at its last opening, and starts another with the current item and its context. If
-// it has no opening, the item is already alone in its part.
+// it has no opening, the item is already alone in its part. `reach` is how far it has counted.
 fn Planner.move_to_new_part(edit self, reach: ProofOnly<Int>) {
   proved require @has_counted(reach) and not @is_between_items
   proved require @meter.size > @limit and @had_no_stop(reach - 1)
@@ -389,7 +345,6 @@ fn Planner.move_to_new_part(edit self, reach: ProofOnly<Int>) {
   claim never panics except ["deep recursion"]
 
   proof body_fits(@contents, @root, @last_cut(), reach)
-  proof meter_has_the_size(@meter, @root, @part_start(), reach)
   proof plans.part_is_full(@contents, @root, @limit, @part_start(), @last_cut(), reach)
   @parts.push(@last_opening.take() else return)
   @meter.start_part(@root)

@@ -44,7 +44,6 @@ pub fn split_each<E>(message: Message, limit: Int, visit: fn(take List<u8>) fail
   may_repeat = List.filled(source.string_count(), false)
   var slicer = Slicer { copier: Copier(source, may_repeat) }
   for index, part in parts {
-    invariant slicer.copier.source == source and slicer.copier.is_only_source()
     invariant slicer.end == plans.start_of(parts, index) and hand_over.calls.size == index
 
     header = Header { ..message.header, part_index: u32(index), part_count: u32(parts.size) }

@@ -115,7 +115,6 @@ fn Writer.add_string_table(edit self) -> u32 {
   count = @strings.in_order.size
   table_at = @add_zeros(4 * (count + 1))
   for number in 0..count {
-    invariant @strings.in_order == old @strings.in_order and @bytes.size <= max_message_size
     invariant @bytes.size
       == table_at + 4 * (count + 1) + @strings.in_order[..number].sum(string => string.size)
 

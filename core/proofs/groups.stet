@@ -39,8 +39,6 @@ proof fn key_is_valid(message: Contents, list: ListShape, at: Int, index: Int) {
         member.shape,
         item_start(message, list, at, index) + member.offset,
       )
-    } by {
-      prove valid.is_valid_member(message, record, item_start(message, list, at, index), position)
     }
   }
 }

@@ -99,6 +99,24 @@ spec fn Planner.follows(self, earlier: Planner) -> Bool {
     }
 }
 
+// Whether it has placed all the items in a record or a list.
+spec fn Planner.has_walked(self, earlier: Planner, shape: Shape, at: Int) -> Bool {
+  @follows(earlier)
+    and @has_reached(valid.end_of(@contents, shape, at))
+    and (@is_between_items or plans.has_no_items(@contents, shape, at))
+}
+
+// Whether an error is right about the run that begins at `start`, or about something inside it.
+spec fn Planner.can_blame_run(self, list: ListShape, at: Int, start: Int, error: TooLarge) -> Bool {
+  end = start + error.item_count
+  is_about_the_run =
+    error.path == "" and plans.needs(@contents, @root, list, at, start, end, error.needed)
+  inner = valid.item_start(@contents, list, at, start)
+  (is_about_the_run and error.needed > @limit and error.limit == @limit)
+    or (list.item.is_container() and @can_blame(list.item, inner, error))
+}
+
+// Whether an error is right, with a path that starts at this record or list.
 spec fn Planner.can_blame(self, shape: Shape, at: Int, error: TooLarge) -> Bool {
   error.needed > @limit
     and error.limit == @limit
@@ -115,13 +133,6 @@ proof fn meter_has_the_size(meter: Meter, root: RecordShape, start: Int, end: In
   }
 
   claim meter.size == part.size(root)
-
-  sizes.tallies_give_the_size(
-    part,
-    root,
-    meter.size - header_size - meter.table_size(),
-    meter.is_used(),
-  )
 }
 
 proof fn body_fits(message: Contents, root: RecordShape, start: Int, end: Int) {

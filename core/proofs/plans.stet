@@ -171,8 +171,6 @@ internal proof fn record_starts(
         == total(message, root, what, start, at + 1)
     }
   } by {
-    use_focus(message, root, :record(record), at, what, start, at + 1)
-    use_focus(message, root, :record(record), at, what, start, at + record.size)
     sizes.same_in_members(
       between(message, start, at + 1),
       between(message, start, at + record.size),
@@ -300,7 +298,6 @@ internal proof fn member_is_entered(
   prove every what: Measure {
     total(message, root, what, inner, inner) == total(message, root, what, at, at + 1)
   } by {
-    use_focus(message, root, :record(record), at, what, inner, inner)
     sizes.differ_in_one_member(
       between(message, inner, inner),
       bare(message),
@@ -330,7 +327,6 @@ internal proof fn member_is_entered(
   }
 
   prove every cut in inner + 1..limit { is_local_cut(message, root, member.shape, inner, cut) } by {
-    prove is_local_cut(message, root, :record(record), at, cut)
     cut_is_in_member(message, record, at, index, cut)
     item_ends_in_its_member(message, record, at, cut)
     prove every position, other in record.members {
@@ -368,14 +364,11 @@ internal proof fn list_starts_and_ends(
   claim adds_nothing(message, root, at + 1, first) and adds_nothing(message, root, last, limit)
 
   valid.items_are_in_order(message, list, at, 0, count)
-  if count > 0 { valid.item_is_inside(message, list, at, 0) }
   prove every what: Measure {
     every start in 0..at + 1 {
       total(message, root, what, start, first) == total(message, root, what, start, at + 1)
     }
   } by {
-    use_focus(message, root, :list(list), at, what, start, at + 1)
-    use_focus(message, root, :list(list), at, what, start, first)
     sizes.same_in_items(
       between(message, start, at + 1),
       between(message, start, first),
@@ -391,8 +384,6 @@ internal proof fn list_starts_and_ends(
       total(message, root, what, start, limit) == total(message, root, what, start, last)
     }
   } by {
-    use_focus(message, root, :list(list), at, what, start, last)
-    use_focus(message, root, :list(list), at, what, start, limit)
     sizes.same_in_items(
       between(message, start, last),
       between(message, start, limit),
@@ -420,7 +411,6 @@ internal proof fn item_is_in_focus(
   claim is_in_focus(message, root, list.item, inner)
 
   valid.item_is_inside(message, list, at, index)
-  valid.container_is_inside(message, list.item, inner)
   limit = end_of(message, list.item, inner)
   prove every what: Measure {
     every start in 0..limit {
@@ -433,7 +423,6 @@ internal proof fn item_is_in_focus(
   }
 
   prove every cut in inner + 1..limit { is_local_cut(message, root, list.item, inner, cut) } by {
-    prove is_local_cut(message, root, :list(list), at, cut)
     cut_is_in_item(message, list, at, index, cut)
     item_ends_keep_their_order(message, list, at, index, cut)
   }
@@ -520,7 +509,6 @@ internal proof fn plain_item_is_entered(
       index,
       count,
     )
-    sizes.same_in_slot(between(message, inner, inner + 1), bare(message), what, list.item, slot)
   }
 }
 
@@ -658,7 +646,6 @@ proof fn run_keeps(
   valid.items_are_apart(message, list, at, min(index, start), max(index, start))
   valid.items_are_apart(message, list, at, min(index, end - 1), max(index, end - 1))
   valid.items_are_apart(message, list, at, min(index, first), max(index, first))
-  if index < first { valid.items_are_apart(message, list, at, index, first - 1) }
 }
 
 // A cut before a run keeps every group, and the part after it starts with just the list's context.
@@ -724,7 +711,6 @@ proof fn cut_is_outside(message: Contents, shape: Shape, at: Int, cut: Int) {
         and item_end(message, list, at, index) <= end_of(message, shape, at)
     } by {
       valid.item_is_inside(message, list, at, index)
-      valid.items_are_apart(message, list, at, index, index)
       cut_is_outside(message, list.item, word(message, item_slot(list, at, index)), cut)
     }
   }
@@ -744,7 +730,6 @@ proof fn cut_is_in_member(message: Contents, record: RecordShape, at: Int, index
     position == index or keeps_groups(message, other.shape, word(message, at + other.offset), cut)
   } by {
     if position != index {
-      valid.member_is_inside(message, record, at, position)
       valid.members_are_in_order(
         message,
         record,
@@ -772,7 +757,6 @@ proof fn other_items_keep_groups(
       or keeps_groups(message, list.item, word(message, item_slot(list, at, other)), cut)
   } by {
     if other != index {
-      valid.item_is_inside(message, list, at, other)
       valid.items_are_apart(message, list, at, min(other, index), max(other, index))
       cut_is_outside(message, list.item, word(message, item_slot(list, at, other)), cut)
     }
@@ -793,7 +777,6 @@ proof fn cut_is_in_item(message: Contents, list: ListShape, at: Int, index: Int,
     == keeps_groups(message, list.item, word(message, item_slot(list, at, index)), cut)
 
   other_items_keep_groups(message, list, at, index, cut)
-  prove keeps_groups_of(message, list, at, cut)
 }
 
 proof fn cut_is_at_boundary(message: Contents, list: ListShape, at: Int, index: Int) {
@@ -806,10 +789,8 @@ proof fn cut_is_at_boundary(message: Contents, list: ListShape, at: Int, index: 
   claim keeps_groups(message, :list(list), at, cut)
 
   valid.item_is_inside(message, list, at, index)
-  valid.items_are_apart(message, list, at, index, index)
   other_items_keep_groups(message, list, at, index, cut)
   cut_is_outside(message, list.item, word(message, item_slot(list, at, index)), cut)
-  prove keeps_groups_of(message, list, at, cut)
 }
 
 // Where a part could stop
@@ -849,7 +830,6 @@ proof fn item_ends_inside(message: Contents, shape: Shape, at: Int, cut: Int) {
       }
     } by {
       valid.item_is_inside(message, list, at, index)
-      valid.items_are_apart(message, list, at, index, index)
       item_ends_inside(message, list.item, word(message, item_slot(list, at, index)), cut)
     }
   }
@@ -871,7 +851,6 @@ proof fn item_ends_in_its_member(message: Contents, record: RecordShape, at: Int
       members_end(message, record, at, index) < cut <= members_end(message, record, at, index + 1)
     }
   } by {
-    valid.member_is_inside(message, record, at, index)
     item_ends_inside(message, member.shape, word(message, at + member.offset), cut)
   }
 }
@@ -892,7 +871,6 @@ proof fn item_ends_keep_their_order(
         and (other > index) == (cut > item_end(message, list, at, index))
     }
   } by {
-    valid.item_is_inside(message, list, at, other)
     valid.items_are_apart(message, list, at, min(other, index), max(other, index))
     item_ends_inside(message, list.item, word(message, item_slot(list, at, other)), cut)
   }
@@ -923,7 +901,6 @@ internal proof fn no_stop_before_member(
   valid.member_is_inside(message, record, at, index)
   valid.container_is_inside(message, record.members[index].shape, inner)
   prove every cut in at + 1..inner + 1 { not can_stop_at(message, root, cut) } by {
-    prove is_local_cut(message, root, :record(record), at, cut)
     item_ends_in_its_member(message, record, at, cut)
     prove every position, other in record.members {
       not ends_an_item(message, other.shape, word(message, at + other.offset), cut)
@@ -980,7 +957,6 @@ internal proof fn no_stop_in_run(
   valid.item_is_inside(message, list, at, start)
   valid.items_are_apart(message, list, at, start, end - 1)
   prove every cut in from + 1..to { not can_stop_at(message, root, cut) } by {
-    prove is_local_cut(message, root, :list(list), at, cut)
     if end == start + 1 {
       item_ends_keep_their_order(message, list, at, start, cut)
       item_ends_inside(message, list.item, word(message, item_slot(list, at, start)), cut)
@@ -1018,7 +994,6 @@ proof fn cut_parts_a_group(
       }
     } by {
       valid.items_are_apart(message, list, at, min(index, first), max(index, first))
-      valid.items_are_apart(message, list, at, min(index, first + 1), max(index, first + 1))
     }
   }
 }

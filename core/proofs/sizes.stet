@@ -88,7 +88,6 @@ internal proof fn same_in_items(
 
   if count > 0 {
     valid.item_is_inside(message, list, at, count - 1)
-    valid.items_are_apart(message, list, at, max(count - 2, 0), count - 1)
     valid.items_are_apart(message, list, at, 0, count - 1)
     same_in_items(part, other, what, list, at, count - 1)
     same_in_slot(part, other, what, list.item, item_slot(list, at, count - 1))
@@ -124,7 +123,6 @@ internal proof fn differ_in_one_member(
     same_in_members(part, other, what, record, at, index)
   } else {
     differ_in_one_member(part, other, what, record, at, index, count - 1)
-    valid.member_is_inside(message, record, at, count - 1)
     valid.members_are_in_order(message, record, at, index + 1, count - 1)
     last = record.members[count - 1]
     same_in_slot(part, other, what, last.shape, at + last.offset)
@@ -205,7 +203,6 @@ internal proof fn body_in_members(part: Excerpt, record: RecordShape, at: Int, c
   claim if part == whole(message) { body == most }
 
   if count > 0 {
-    valid.member_is_inside(message, record, at, count - 1)
     body_in_members(part, record, at, count - 1)
     member = record.members[count - 1]
     body_in_slot(part, member.shape, at + member.offset)
@@ -224,7 +221,6 @@ internal proof fn body_in_items(part: Excerpt, list: ListShape, at: Int, count: 
 
   if count > 0 {
     valid.item_is_inside(message, list, at, count - 1)
-    valid.items_are_apart(message, list, at, count - 1, count - 1)
     body_in_items(part, list, at, count - 1)
     body_in_slot(part, list.item, item_slot(list, at, count - 1))
   }
@@ -247,8 +243,6 @@ internal proof fn body_in_run(part: Excerpt, shape: Shape, first_slot: Int, coun
   decreases count
 
   if count > 0 {
-    prove valid.is_valid_in_run(message, shape, first_slot, count - 1)
-    if shape.is_container() { valid.run_is_in_order(message, shape, first_slot, count, 0) }
     body_in_run(part, shape, first_slot, count - 1)
     body_in_slot(part, shape, first_slot + (count - 1) * shape.width())
   }
@@ -301,7 +295,6 @@ internal proof fn same_in_run(
   decreases count
 
   if count > 0 {
-    prove valid.is_valid_in_run(message, shape, first_slot, count - 1)
     same_in_run(part, other, what, shape, first_slot, count - 1)
     same_in_slot(part, other, what, shape, first_slot + (count - 1) * shape.width())
   }
@@ -315,13 +308,9 @@ internal proof fn table_is_no_larger(message: Contents, is_used: [Bool], count: 
     <= table_size(message, is_used, count)
     <= 4 + 4 * count + valid.string_start(message, count) - valid.string_start(message, 0)
   claim table_size(message, is_used, count) <= message.bytes.size - message.string_table_at
-  claim table_size(message, is_used, count) >= 4 + 4 * is_used[..count].count(flag => flag)
   decreases count
 
-  if count > 0 {
-    prove valid.has_string(message, count - 1)
-    table_is_no_larger(message, is_used, count - 1)
-  }
+  if count > 0 { table_is_no_larger(message, is_used, count - 1) }
 }
 
 internal proof fn table_gains_a_string(
@@ -359,17 +348,6 @@ internal proof fn tallies_give_the_size(
   }
 
   claim part.size(root) == header_size + body + table_size(message, is_used, is_used.size)
-
-  prove tally(:body, body, is_used) == part.in_all(:body, root)
-  prove every number in 0..is_used.size {
-    is_used[number] == (part.in_all(:uses_of(number), root) > 0)
-  } by {
-    prove tally(:uses_of(number), body, is_used)
-      == capped(:uses_of(number), part.in_all(:uses_of(number), root))
-  }
-
-  prove is_used
-    == range_list(0, is_used.size).map(number => part.in_all(:uses_of(number), root) > 0)
 }
 
 // Nothing takes away from a measure
@@ -411,12 +389,9 @@ internal proof fn longer_is_larger(part: Excerpt, longer: Excerpt, root: RecordS
   require part.is_start_of(longer), valid.has_string_table(part.message)
   claim part.size(root) <= longer.size(root)
 
-  count = valid.string_count(part.message)
   prove every what: Measure { part.in_all(what, root) <= longer.in_all(what, root) } by {
     more_in_members(part, longer, what, root, header_size, root.members.size)
   }
-
-  more_in_table(part.message, part.is_used(root), longer.is_used(root), count)
 }
 
 proof fn more_in_slot(part: Excerpt, longer: Excerpt, what: Measure, shape: Shape, slot: Int) {
@@ -424,9 +399,6 @@ proof fn more_in_slot(part: Excerpt, longer: Excerpt, what: Measure, shape: Shap
   claim part.in_slot(what, shape, slot) <= longer.in_slot(what, shape, slot)
 
   at = word(part.message, slot)
-  if shape is :record(record) {
-    more_in_members(part, longer, what, record, at, record.members.size)
-  }
 
   if shape is :list(list) {
     more_in_items(part, longer, what, list, at, word(part.message, at))
@@ -466,19 +438,5 @@ proof fn more_in_items(
   if count > 0 {
     more_in_items(part, longer, what, list, at, count - 1)
     more_in_slot(part, longer, what, list.item, item_slot(list, at, count - 1))
-  }
-}
-
-proof fn more_in_table(message: Contents, fewer: [Bool], more: [Bool], count: Int) {
-  require valid.has_string_table(message),
-    count <= fewer.size,
-    fewer.size == more.size == valid.string_count(message)
-  require every number, is_used in fewer { more[number] or not is_used }
-  claim table_size(message, fewer, count) <= table_size(message, more, count)
-  decreases max(count, 0)
-
-  if count > 0 {
-    prove valid.has_string(message, count - 1)
-    more_in_table(message, fewer, more, count - 1)
   }
 }

@@ -28,7 +28,6 @@ internal proof fn members_are_in_order(
 
   if more > 0 {
     members_are_in_order(message, record, at, min(fewer, more - 1), more - 1)
-    prove is_valid_member(message, record, at, more - 1)
     member = record.members[more - 1]
     if member.shape.is_container() {
       container_is_inside(message, member.shape, word(message, at + member.offset))
@@ -74,7 +73,6 @@ internal proof fn run_is_in_order(
 
   decreases count
 
-  prove is_valid_in_run(message, shape, first_slot, count - 1)
   container_is_inside(message, shape, word(message, first_slot + 4 * (count - 1)))
   if count > 1 {
     run_is_in_order(message, shape, first_slot, count - 1, min(index, count - 2))
@@ -107,7 +105,6 @@ internal proof fn member_is_inside(message: Contents, record: RecordShape, at: I
     <= members_end(message, record, at, record.members.size)
     <= message.string_table_at
 
-  members_are_in_order(message, record, at, index, index + 1)
   members_are_in_order(message, record, at, index + 1, record.members.size)
 }
 
@@ -150,7 +147,6 @@ internal proof fn items_are_apart(
   item_is_inside(message, list, at, later)
   if list.item.is_container() {
     container_is_inside(message, list.item, item_start(message, list, at, earlier))
-    container_is_inside(message, list.item, item_start(message, list, at, later))
     if earlier < later { items_are_in_order(message, list, at, earlier + 1, later) }
   }
 }
