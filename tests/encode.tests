@@ -54,3 +54,11 @@ test "a value of the wrong type is named" {
 
   expect encode(schema, :record([])) fails WrongValue { path: "", expected: "a record of 1 field" }
 }
+
+test "a record with a value too many is refused, and not cut short" {
+  value: Value = :record([:int(1), :int(2)])
+  expect encode(Schema([("n", :u8)]), value) fails WrongValue {
+    path: "",
+    expected: "a record of 1 field",
+  }
+}

@@ -110,6 +110,15 @@ test "an item that can't be cut may not be in two parts" {
   expect join(overlapping) fails :mismatch
 }
 
+test "the parts have to agree on the size of a divisible list" {
+  schema = Schema([("numbers", :divisible(:i64))])
+  var parts = halves(schema, :record([:list([:int(1), :int(2)])]))
+  victim = each(0, 1)
+  expect parts[victim].load_le32(48) == 2
+  parts[victim].store_le32(48, 3)
+  expect join(parts.map(part => open(schema, part))) fails :mismatch
+}
+
 // Splits a message in two, with a limit that's one byte short.
 fn halves(schema: Schema, value: Value) -> List<List<u8>> {
   bytes = encode(schema, value)

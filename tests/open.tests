@@ -89,6 +89,15 @@ test "in a part, an empty list's first position has to be 0" {
   expect open(schema, part) fails :damaged(40)
 }
 
+test "nothing may come between the last record and the string table" {
+  schema = Schema([("n", :u8)])
+  original = encode(schema, :record([:int(1)]))
+  var bytes = original[..40] + List.filled(12, u8(0))
+  for (at, word) in [(4, 52), (28, 48), (48, 52)] { bytes.store_le32(at, u32(word)) }
+  bytes.store_le64(8, xxh.xxh64(bytes[32..]))
+  expect open(schema, bytes) fails :damaged(40)
+}
+
 test "a string can't be stored twice" {
   schema = Schema([("a", :text), ("b", :text)])
   var bytes = encode(schema, :record([:text("x"), :text("y")]))

@@ -73,6 +73,21 @@ test "nothing is sent if a later item can't fit" {
   expect sent == 0
 }
 
+data Undelivered {}
+
+test "split_each stops at the first part that can't be sent" {
+  schema = catalog_schema()
+  bytes = encode(schema, menu())
+  message = open(schema, bytes)
+  var sent = List<List<u8>>()
+  expect split_each(message, 170, (take part) => {
+    sent.push(part)
+    if sent.size == 2 { fail Undelivered {} }
+  }) fails Undelivered {}
+
+  expect sent == split(message, 170)[..2]
+}
+
 test "a part can't be split again" {
   schema = catalog_schema()
   bytes = encode(schema, menu())
