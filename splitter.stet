@@ -63,6 +63,7 @@ pub fn split(message: Message, limit: Int) -> List<List<u8>> fails TooLarge | Al
   }
 
   claim never panics except ["deep recursion"]
+  claim terminates
 
   var parts = List<List<u8>>()
   split_each(message, limit, (take part) => parts.push(part))
@@ -83,6 +84,7 @@ pub fn part_sizes(message: Message, limit: Int) -> List<Int> fails TooLarge | Al
   }
 
   claim never panics except ["deep recursion"]
+  claim terminates
 
   planner.part_sizes(message, limit)
 }

@@ -43,6 +43,7 @@ pub fn join(parts: [Message]) -> List<u8> fails CantJoin {
   }
 
   claim never panics except ["deep recursion", "deep values"]
+  claim terminates
 
   join_in_order(put_in_order(parts))
 }
