@@ -27,4 +27,6 @@
   first item inside. Otherwise it names the first item in reading order that can't fit.
 - A part can't be split again. To do that, encode its value as a message of its own.
 - Parts of one message that were split with different limits can't be mixed.
+- `open` tells schemas apart by a 32-bit fingerprint. `join` compares the schemas themselves, so it
+  refuses a part of another schema even if the fingerprints are the same.
 - `encode` writes every NaN the same way. `open` accepts any, and split and join keep its bits.

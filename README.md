@@ -75,12 +75,22 @@ Numbers are little-endian, offsets count from the start of the message, and a me
 bench/main.stet times a catalog of a million products (76 MB), with a limit of 64 KiB. On one core, `split` takes about 0.15 s, `join` 0.2 s, `open` 0.1 s and `encode` 0.5 s. Ten times as many products take about ten times as long.
 
 ## What's proved, checked and tested
-**Proved:**
-- Whatever the bytes are, `open` ends and doesn't panic, short of running out of memory or stack. Its recursion follows the schema.
-- No size that `part_sizes` returns, and that `split` plans, is over the limit. That those sizes are the true ones isn't proved.
+**Proved,** for every schema, limit and message that `open` accepts:
+- **Parts fit.** No part that `split` returns or `split_each` hands over is larger than the limit. Each has just the size that `part_sizes` gives, and a header with its message's id, its own index and the number of parts.
+- **Sizes are exact.** A planned size is what the format gives for the items between two cuts, with their context and their strings. A part that went on to the end of any later item would be over the limit, or would end inside a group.
+- **Groups stay together.** No cut falls between the start of a group's first item and the end of its last, and the items chosen for a part are those that lie between its cuts. Copying them into the part is only tested, and so is finding the key's field by its name.
+- **A refusal is right.** A whole message that fits is returned unchanged. A `TooLarge` has the path of an item, or of a run that groups hold together, or else it's about the message's own fields. What it says is needed is the true size of a part with only that and its context, and is over the limit. That it names the first such item, and the outermost, is only tested.
+- **`join` needs the whole set.** It succeeds only with every part, in one version each, and all with the same id, count and schema. Neither their order nor a repeat changes whether it succeeds, or what it returns.
+- **Nothing crashes.** Whatever the bytes are, `open` ends and doesn't panic. Nor does reading what it accepts, or `split`, `part_sizes` or `join`. That's short of running out of memory or stack, and recursion only follows the schema. `split_each` runs the same code as `split`, but what your `visit` does is up to you.
 
-**Checked on every call:**
-- `split` measures each part that it writes, and panics before it hands over one that's above the limit or isn't the planned size.
-- `join` fails unless its result has the id of the original.
+The claims are on the functions in splitter.stet, and in core/checker.stet, planner.stet, slicer.stet, joiner.stet and view.stet. core/valid.stet, sizes.stet and plans.stet define their terms, and core/proofs/ has the lemmas.
 
-**Only tested:** that each part is valid and has its context, that groups stay together, that joining in any order restores the bytes, that each part is as full as it can be, and that a split is refused only when it must be and names the right item. The tests use random schemas and messages, and compare with a plain model. Reading, splitting and joining forged messages is tested too, and slow/largest.stet runs the largest message that the format allows.
+**Checked on every call:** `join` fails unless its result has the hash of the message that was split. That test is all that its claim about the hash rests on.
+
+**Only tested:**
+- That `open` accepts what `encode` and `split` write, and refuses bad padding and the other departures from the format that can't cause a crash.
+- That a part holds the original's values, and that a view reads them right.
+- That `join` accepts the parts of a split, and restores the very same bytes.
+- `Schema` and `encode`.
+
+The tests use random schemas and messages, and compare the parts and the errors exactly with a plain model's. They also read, split and join forged messages, and slow/largest.stet runs the largest message that the format allows.
