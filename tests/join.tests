@@ -55,6 +55,14 @@ test "a part with a changed value is refused" {
   expect join_bytes(parts) fails :mismatch
 }
 
+test "a part with a change in its repeated context is refused" {
+  var parts = parts_of(menu(), 170)
+  victim = each(0..4)
+  at = try parts[victim].find_bytes("Shop")
+  parts[victim][at] = 'C'
+  expect join_bytes(parts) fails :mismatch
+}
+
 test "parts from splits with different limits are refused" {
   expect join_bytes(parts_of(menu(), 170) + parts_of(menu(), 250)) fails :different_messages
 
