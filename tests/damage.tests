@@ -58,7 +58,7 @@ test "a damaged message is refused, or else it's the one encoding of its value" 
   }
 }
 
-test "with a damaged part, join fails or restores the original" (seed: u64) {
+test "a part with any damage is refused, by open or else by join" (seed: u64) {
   var rng = random.new(seed)
   for _ in 0..4 {
     example = sample(edit rng)
@@ -71,8 +71,27 @@ test "with a damaged part, join fails or restores the original" (seed: u64) {
       changed[victim] = damaged(edit rng, parts[victim])
       opened = changed.map(part => open(schema, part)) catch Malformed(_) { continue }
       _ = opened[victim].value()
-      joined = join(opened) catch CantJoin(_) { continue }
-      expect joined == original
+      if changed == parts {
+        expect join(opened) == original
+      } else {
+        expect join(opened) fails CantJoin(_)
+      }
+    }
+  }
+}
+
+test "every byte of every part is checked, by open or else by join" (seed: u64) {
+  var rng = random.new(seed)
+  example = sample(edit rng)
+  schema = Schema(example.fields)
+  original = encode(schema, example.value)
+  parts = split(open(schema, original), original.size * 3 / 4) catch TooLarge { return }
+  for victim, part in parts {
+    for at in 0..part.size {
+      var changed = copy parts
+      changed[victim][at] ^= u8(1) << rng.below(8)
+      opened = changed.map(bytes => open(schema, bytes)) catch Malformed(_) { continue }
+      expect join(opened) fails CantJoin(_)
     }
   }
 }
