@@ -69,7 +69,7 @@ Numbers are little-endian, offsets count from the start of the message, and a me
 - A list is a u32 count and then its slots, aligned to their width. After its count, a divisible list has two more u32s: its first item's position in the original (0 if it's empty), and the original's count.
 - The string table ends the message. It has a u32 offset for each string and one for the end, and then the bytes. Text and bytes share it. Each string is stored once, and they're numbered in order of first use.
 
-`open` refuses any other layout. A whole message is checked against its id by `open`, and parts by `join`, so a changed value in a part that's read alone goes unnoticed. The id catches accidents, and not forgery.
+`open` refuses any other layout. A whole message is checked against its id by `open`. Parts are checked by `join`, with every copy of their context, so a changed value in a part that's read alone goes unnoticed. The id catches accidents, and not forgery.
 
 ## Speed
 bench/main.stet times a catalog of a million products (76 MB), with a limit of 64 KiB. On one core, `split` takes about 0.15 s, `join` 0.2 s, `open` 0.1 s and `encode` 0.5 s. Ten times as many products take about ten times as long.
@@ -91,6 +91,7 @@ The claims are on the functions in splitter.stet, and in core/checker.stet, plan
 - That `open` accepts what `encode` and `split` write, and refuses bad padding and the other departures from the format that can't cause a crash.
 - That a part holds the original's values, and that a view reads them right.
 - That `join` accepts the parts of a split, and restores the very same bytes.
+- That `join` refuses a part whose repeated context has been changed.
 - `Schema` and `encode`.
 
 The tests use random schemas and messages, and compare the parts and the errors exactly with a plain model's. They also read, split and join forged messages, and slow/largest.stet runs the largest message that the format allows.

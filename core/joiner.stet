@@ -2,7 +2,7 @@
 
 import ./copier { Copier }
 import ./header { Header, header_size }
-import ./layout { Span, max_message_size }
+import ./layout { Span, load_unsigned, max_message_size }
 import ./message { Contents, Message, has_hash }
 import ./schema { ListShape, RecordShape, Shape }
 import ./strings { hash_of, possible_repeats }
@@ -153,7 +153,7 @@ fn is_from_same_split(a: Message, b: Message) -> Bool {
 }
 
 // One part's copy of a record, a list or a slot. Every function here is given all the copies of one
-// thing, in the order of their parts, and takes what can't be cut from the first.
+// thing, in the order of their parts.
 data Piece { part: Size, at: Size }
 
 type Joiner { parts: [Contents], copiers: List<Copier> }
@@ -251,6 +251,7 @@ fn Joiner.add_divisible_list(edit self, edit out: Writer, list: ListShape, piece
   // The copies of one item's slot. An item at the end of a piece may go on in the next one.
   var slots = List<Piece>(), position = 0
   for piece_index, piece in pieces {
+    invariant @parts == old @parts and out.is_valid() and list.slot(new_at, total) <= out.bytes.size
     invariant if list.item.can_be_cut() {
       covered(@parts, pieces, piece_index) == if slots.is_empty() { 0 } else { position + 1 }
     }
@@ -368,9 +369,7 @@ fn Joiner.merge_slot(
   claim @parts == old @parts and out.is_valid() and out.bytes.size >= old out.bytes.size
   claim never panics except ["deep recursion"]
 
-  if not shape.can_be_cut() {
-    return @copiers[pieces[0].part].copy_slots(edit out, shape, pieces[0].at + offset, to, 1)
-  }
+  if not shape.can_be_cut() { return @copy_context(edit out, shape, pieces, offset, to) }
 
   targets =
     pieces.map(piece => Piece { ..piece, at: @parts[piece.part].reference(piece.at + offset) })
@@ -383,6 +382,39 @@ fn Joiner.merge_slot(
   }
 
   out.bytes.store_le32(to, new_at)
+}
+
+// Fills a slot with a value that can't be cut, which has to be the same in every piece. The hash
+// only vouches for the copy that's kept, and a receiver may read any of the others.
+fn Joiner.copy_context(
+  edit self,
+  edit out: Writer,
+  shape: Shape,
+  pieces: [Piece],
+  offset: Size,
+  to: Size,
+) {
+  proved require are_slots(@parts, shape, pieces, offset)
+  proved require out.is_valid() and to + shape.width() <= out.bytes.size
+  claim @parts == old @parts and out.is_valid() and out.bytes.size >= old out.bytes.size
+  claim never panics except ["deep recursion"]
+
+  start = out.bytes.size
+  @copiers[pieces[0].part].copy_slots(edit out, shape, pieces[0].at + offset, to, 1)
+  if pieces.size == 1 { return }
+
+  // A value has only one encoding, so equal values give equal bytes when they're written in the
+  // same place. Strings are then compared by number, and not again at each use.
+  width = shape.width()
+  slot = load_unsigned(out.bytes, to, width)
+  block = copy out.bytes[start..]
+  for piece in pieces[1..] {
+    out.bytes.truncate(start)
+    @copiers[piece.part].copy_slots(edit out, shape, piece.at + offset, to, 1)
+    if load_unsigned(out.bytes, to, width) != slot or out.bytes[start..] != block {
+      fail CantJoin.mismatch
+    }
+  }
 }
 
 fn Joiner.span(self, list: ListShape, piece: Piece) -> Span {
