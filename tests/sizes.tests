@@ -33,6 +33,15 @@ test "a shared string is paid for once in each part that uses it" {
   expect sizes(schema, :record([:list([long, long, long, other, long])]), 200) == [172, 164, 164]
 }
 
+// The parts would take 80 GB, so this runs out of time if the context is counted for each of them.
+test "a context that nearly fills the limit is found out quickly" {
+  schema = Schema([("tags", :list(:text)), ("items", :divisible(:i64))])
+  tags: Value = :list(List.filled(200_000, Value.text("tea")))
+  limit = encode(schema, :record([tags, :list([:int(1)])])).size
+  items: Value = :list(List.filled(100_000, Value.int(1)))
+  expect sizes(schema, :record([tags, items]), limit) == List.filled(100_000, limit)
+}
+
 test "an item that can't fit is named, with the room that it needs" {
   long = "x".repeat(300)
   value = catalog([section("Tea", ["green"]), section("Cake", ["lemon", "plum", long, "fig"])])
