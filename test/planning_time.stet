@@ -1,0 +1,71 @@
+// Checks that the time to plan a split depends on the message, and not on how many parts it makes.
+// It tries each kind of large context, at each depth.
+
+import splitter { Message, Schema, Type, Value }
+
+const count = 50_000
+
+data Field { type_: Type, value: Value }
+
+fn list_of(type_: Type, item: fn(Int) -> Value) -> Field {
+  Field { type_: :list(type_), value: :list(List.filled_by(count, item)) }
+}
+
+fn contexts() -> List<(Text, Field)> {
+  wide = Field {
+    type_: :record(List.filled_by(count, number => ("field {number}", Type.u8))),
+    value: :record(List.filled(count, Value.int(1))),
+  }
+
+  [
+    ("one shared string", list_of(:text, _ => :text("tea"))),
+    ("distinct strings", list_of(:text, number => :text("tea {number}"))),
+    ("records", list_of(:record([("cents", :u32)]), number => :record([:int(number)]))),
+    ("empty divisible lists", list_of(:divisible(:u8), _ => :list([]))),
+    ("a wide record", wide),
+  ]
+}
+
+// Puts a context beside some items, inside `depth` enclosing items.
+fn message_with(context: Field, depth: Int, item_count: Int) -> (Schema, List<u8>) {
+  var fields: List<(Text, Type)> = [("context", context.type_), ("items", :divisible(:i64))]
+  var value: Value = :record([context.value, :list(List.filled(item_count, Value.int(1)))])
+  for _ in 0..depth {
+    fields = [("sections", :divisible(:record(fields)))]
+    value = :record([:list([value])])
+  }
+
+  schema = Schema(fields)
+  bytes = splitter.encode(schema, value)
+  (schema, bytes)
+}
+
+// Takes the best of three runs, in case the machine is busy.
+fn time_to_plan(message: Message, limit: Int, part_count: Int) -> Duration {
+  var best = 1h
+  for _ in 0..3 {
+    start = Clock.monotonic()
+    if splitter.part_sizes(message, limit).size != part_count { panic("the plan is wrong") }
+    best = min(best, Clock.monotonic() - start)
+  }
+
+  best
+}
+
+fn main() -> u8 {
+  for (name, context) in contexts() {
+    for depth in 0..3 {
+      (schema, bytes) = message_with(context, depth, count)
+      message = splitter.open(schema, bytes)
+      room_for_one = message_with(context, depth, 1).1.size
+      few = time_to_plan(message, bytes.size - 1, 2)
+      many = time_to_plan(message, room_for_one, count)
+      if many > few * 10 + 100ms {
+        Console.print("with {name} at depth {depth}, 2 parts took {few} and {count} took {many}")
+        return 1
+      }
+    }
+  }
+
+  0
+}
