@@ -72,7 +72,7 @@ Numbers are little-endian, offsets count from the start of the message, and a me
 `open` refuses any other layout. A whole message is checked against its id by `open`. Parts are checked by `join`, with every copy of their context, so a changed value in a part that's read alone goes unnoticed. The id catches accidents, and not forgery.
 
 ## Speed
-bench/main.stet times a catalog of a million products (76 MB), with a limit of 64 KiB. On one core, `split` takes about 0.15 s, `join` 0.2 s, `open` 0.1 s and `encode` 0.5 s. Ten times as many products take about ten times as long.
+bench/main.stet times a catalog of a million products (76 MB), with a limit of 64 KiB. On one core, `split` takes about 0.15 s, `join` 0.2 s, `open` 0.1 s and `encode` 0.5 s. Ten times as many products take about ten times as long. The time that `part_sizes` takes depends on the message, and not on how many parts it would make.
 
 ## What's proved, checked and tested
 **Proved,** for every schema, limit and message that `open` accepts:

@@ -1,4 +1,7 @@
 // Adds up the exact size of a part, as things are put in it.
+//
+// It also keeps the size of the trail, which is the item that's being placed and its context. A new
+// part starts with just that, so a context is counted once, however many parts repeat it.
 
 import ./header { header_size }
 import ./layout { empty_string_table_size, max_message_size, string_entry_size }
@@ -9,17 +12,48 @@ import ./valid
 
 internal type Meter {
   internal readonly contents: Contents,
-  internal readonly size: Int = 0,
+  internal readonly size: Int = empty_size,
+  internal readonly trail: Trail = Trail { size: empty_size, strings: [] },
   // Parts are numbered from 1. A string is paid for only if this part hasn't used it yet.
-  internal readonly part: u32 = 0,
+  internal readonly part: u32 = 1,
   last_part_by_string: List<u32>,
 }
   claim valid.has_string_table(@contents)
     and @last_part_by_string.size == valid.string_count(@contents)
-  claim every part in @last_part_by_string { part <= @part }
+  claim @part < on_trail and every number, part in @last_part_by_string {
+    if @trail.strings.has(u32(number)) { part == on_trail } else { part <= @part }
+  }
+  claim every later, number in @trail.strings {
+    number < @last_part_by_string.size
+      and every earlier in 0..later { @trail.strings[earlier] != number }
+  }
+
+const empty_size = header_size + empty_string_table_size
+
+// A string on the trail has this in place of a part's number, since each new part has it too.
+const on_trail: u32 = 0xffff_ffff
+
+// The size of a part that has only the trail, and its strings' numbers, from the outside in.
+internal data Trail { size: Int, strings: List<u32> }
+
+// How far the trail went before an item was added to it.
+internal data Mark { size: Int, string_count: Size }
+
+internal spec fn Trail.is_used(self, contents: Contents) -> [Bool] {
+  range_list(0, valid.string_count(contents)).map(number => @strings.has(u32.wrap(number)))
+}
+
+internal spec fn Trail.tally(self, contents: Contents, what: Measure) -> Int {
+  is_used = @is_used(contents)
+  sizes.tally(
+    what,
+    @size - header_size - sizes.table_size(contents, is_used, is_used.size),
+    is_used,
+  )
+}
 
 // Whether this part has each string.
-internal spec fn Meter.is_used(self) -> [Bool] { @last_part_by_string.map(part => part == @part) }
+internal spec fn Meter.is_used(self) -> [Bool] { @last_part_by_string.map(part => part >= @part) }
 
 internal spec fn Meter.table_size(self) -> Int {
   sizes.table_size(@contents, @is_used(), @last_part_by_string.size)
@@ -29,10 +63,25 @@ internal spec fn Meter.tally(self, what: Measure) -> Int {
   sizes.tally(what, @size - header_size - @table_size(), @is_used())
 }
 
-// Whether this is the same part as it was earlier, with an amount added to each measure.
-internal spec fn Meter.has_gained(self, earlier: Meter, amount: fn(Measure) -> Int) -> Bool {
-  @contents == earlier.contents and @part == earlier.part and every what: Measure {
+internal spec fn Meter.trail_tally(self, what: Measure) -> Int { @trail.tally(@contents, what) }
+
+// Whether the part and the trail can each take some more bytes of records and lists.
+spec fn Meter.has_room(self, more: Int) -> Bool {
+  @tally(:body) + more <= max_message_size and @trail_tally(:body) + more <= max_message_size
+}
+
+// Whether this is the same part as it was earlier, and its trail goes on from there.
+internal spec fn Meter.extends(self, earlier: Meter) -> Bool {
+  @contents == earlier.contents
+    and @part == earlier.part
+    and earlier.trail.strings.is_prefix_of(@trail.strings)
+}
+
+// Whether an amount has been added to each measure, of both the part and the trail.
+spec fn Meter.has_gained(self, earlier: Meter, amount: fn(Measure) -> Int) -> Bool {
+  @extends(earlier) and every what: Measure {
     @tally(what) == capped(what, earlier.tally(what) + amount(what))
+      and @trail_tally(what) == capped(what, earlier.trail_tally(what) + amount(what))
   }
 }
 
@@ -58,34 +107,70 @@ internal spec fn cost(
     + form_of(contents, count > 1).in_run(what, list.item, valid.item_slot(list, at, start), count)
 }
 
-internal fn Meter.new(contents: Contents) -> Meter {
+// Starts the first part, with only the outermost record, whose divisible lists are empty.
+internal fn Meter.new(contents: Contents, root: RecordShape) -> Meter {
   proved require valid.has_string_table(contents)
-  claim result.contents == contents and result.part == 0
-
-  Meter { contents, last_part_by_string: List.filled(contents.string_count(), u32(0)) }
-}
-
-// Starts a part that has only the outermost record, with its divisible lists empty.
-internal fn Meter.start_part(edit self, root: RecordShape) {
-  proved require valid.is_valid_record(@contents, root, header_size) and @part < max_message_size
-  claim @contents == old @contents and @part == old @part + 1
+    and valid.is_valid_record(contents, root, header_size)
+  claim result.contents == contents and result.part == 1
   claim every what: Measure {
-    @tally(what) == capped(what, sizes.bare(@contents).in_all(what, root))
+    result.tally(what) == capped(what, sizes.bare(contents).in_all(what, root))
+      and result.trail_tally(what) == result.tally(what)
   }
 
   claim never panics except ["deep recursion"]
 
+  var meter = Meter { contents, last_part_by_string: List.filled(contents.string_count(), u32(0)) }
+  proof sizes.table_is_empty(contents, meter.is_used(), valid.string_count(contents))
+  proof sizes.table_is_empty(contents, meter.trail.is_used(contents), valid.string_count(contents))
+  proof sizes.body_in_members(sizes.bare(contents), root, header_size, root.members.size)
+  proof valid.members_are_in_order(contents, root, header_size, 0, root.members.size)
+  meter.add_record(root, header_size, is_whole: false)
+  meter
+}
+
+// Starts another part, which has only the trail.
+internal fn Meter.start_part(edit self) {
+  proved require @part + 1 < max_message_size
+  claim @contents == old @contents and @part == old @part + 1 and @trail == old @trail
+  claim every what: Measure { @tally(what) == @trail_tally(what) }
+  claim never panics
+
   @part += 1
-  @size = header_size + empty_string_table_size
-  proof sizes.table_is_empty(@contents, @is_used(), @last_part_by_string.size)
-  proof sizes.body_in_members(sizes.bare(@contents), root, header_size, root.members.size)
-  proof valid.members_are_in_order(@contents, root, header_size, 0, root.members.size)
-  @add_record(root, header_size, is_whole: false)
+  @size = @trail.size
+  prove @is_used() == @trail.is_used(@contents)
+}
+
+internal inline fn Meter.mark(self) -> Mark {
+  Mark { size: @trail.size, string_count: @trail.strings.size }
+}
+
+// Takes what was added since a mark off the trail. It stays in the current part.
+internal inline fn Meter.go_back_to(edit self, mark: Mark) {
+  proved require mark.string_count <= @trail.strings.size
+  claim @contents == old @contents and @part == old @part and @size == old @size
+  claim @trail.size == mark.size and @trail.strings == (old @trail.strings)[..mark.string_count]
+  claim every what: Measure { @tally(what) == (old self).tally(what) }
+  claim never panics
+
+  for index in mark.string_count..@trail.strings.size {
+    invariant @last_part_by_string.size == old @last_part_by_string.size
+    invariant every number, part in @last_part_by_string {
+      has_left = any done in mark.string_count..index { @trail.strings[done] == number }
+      part == if has_left { @part } else { (old @last_part_by_string)[number] }
+    }
+
+    @last_part_by_string[@trail.strings[index]] = @part
+  }
+
+  @trail.strings.truncate(mark.string_count)
+  @trail.size = mark.size
+  prove @is_used() == (old self).is_used()
 }
 
 // Adds the items from `start` to `end` to a divisible list that has `present` items in this part so
 // far. A lone item's own divisible lists are left empty. Several items are a run that can't be cut,
-// so they're added with all that's inside them.
+// so they're added with all that's inside them. They also go on the trail, whose copy of the list
+// has no other items.
 internal inline fn Meter.add_items(
   edit self,
   list: ListShape,
@@ -98,21 +183,35 @@ internal inline fn Meter.add_items(
     and present <= start < end <= valid.word(@contents, at)
   proved require @tally(:body) + cost(@contents, :body, list, at, start, end, present)
     <= max_message_size
-  claim @has_gained(old self, what => cost(@contents, what, list, at, start, end, present))
+  proved require @trail_tally(:body) + cost(@contents, :body, list, at, start, end, 0)
+    <= max_message_size
+  claim @extends(old self) and every what: Measure {
+    @tally(what) == capped(
+      what,
+      (old self).tally(what) + cost(@contents, what, list, at, start, end, present),
+    )
+      and @trail_tally(what) == capped(
+        what,
+        (old self).trail_tally(what) + cost(@contents, what, list, at, start, end, 0),
+      )
+  }
 
   claim never panics except ["deep recursion"]
 
   count = end - start
   proof valid.items_are_a_run(@contents, list, at, start, count)
-  @add_room(list.size(present + count) - list.size(present))
+  proof sizes.table_is_no_larger(@contents, @is_used(), @last_part_by_string.size)
+  proof sizes.table_is_no_larger(@contents, @trail.is_used(@contents), @last_part_by_string.size)
+  @size += list.size(present + count) - list.size(present)
+  @trail.size += list.size(count) - list.size(0)
   @add_run(list.item, list.slot(at, start), count, count > 1)
 }
 
 fn Meter.add_record(edit self, record: RecordShape, at: Size, is_whole: Bool) {
   proved require valid.is_valid_record(@contents, record, at)
-  proved require @tally(:body)
-      + form_of(@contents, is_whole).in_members(:body, record, at, record.members.size)
-    <= max_message_size
+  proved require @has_room(
+    form_of(@contents, is_whole).in_members(:body, record, at, record.members.size)
+  )
   claim @has_gained(
     old self,
     what => form_of(@contents, is_whole).in_members(what, record, at, record.members.size),
@@ -133,8 +232,7 @@ fn Meter.add_record(edit self, record: RecordShape, at: Size, is_whole: Bool) {
 
 fn Meter.add_list(edit self, list: ListShape, at: Size, is_whole: Bool) {
   proved require valid.is_valid_list(@contents, list, at)
-  proved require @tally(:body) + form_of(@contents, is_whole).in_list(:body, list, at)
-    <= max_message_size
+  proved require @has_room(form_of(@contents, is_whole).in_list(:body, list, at))
   claim @has_gained(old self, what => form_of(@contents, is_whole).in_list(what, list, at))
 
   claim never panics except ["deep recursion"]
@@ -163,8 +261,7 @@ fn Meter.add_list(edit self, list: ListShape, at: Size, is_whole: Bool) {
 // Adds what a slot refers to. The slot itself was counted with its record or list.
 inline fn Meter.add_slot(edit self, shape: Shape, slot: Size, is_whole: Bool) {
   proved require valid.is_valid_slot(@contents, shape, slot)
-  proved require @tally(:body) + form_of(@contents, is_whole).in_slot(:body, shape, slot)
-    <= max_message_size
+  proved require @has_room(form_of(@contents, is_whole).in_slot(:body, shape, slot))
   claim @has_gained(old self, what => form_of(@contents, is_whole).in_slot(what, shape, slot))
 
   claim never panics except ["deep recursion"]
@@ -179,33 +276,50 @@ inline fn Meter.add_slot(edit self, shape: Shape, slot: Size, is_whole: Bool) {
 
 inline fn Meter.add_string(edit self, number: u32) {
   proved require number < valid.string_count(@contents)
-  proved require @tally(:body) <= max_message_size
+  proved require @has_room(0)
   claim @has_gained(old self, what => Int(what is :uses_of(used) and used == number))
 
   claim never panics
 
-  if @last_part_by_string[number] == @part { return }
-  proof sizes.table_is_no_larger(@contents, @is_used(), @last_part_by_string.size)
-  proof sizes.table_gains_a_string(@contents, @is_used(), number, @last_part_by_string.size)
-  @last_part_by_string[number] = @part
-  @size += string_entry_size(@contents.string(number).size)
+  last_part = @last_part_by_string[number]
+  if last_part == on_trail { return }
+
+  spec count = @last_part_by_string.size
+  spec was_used = @is_used()
+  spec was_on_trail = @trail.is_used(@contents)
+  proof sizes.table_is_no_larger(@contents, was_used, count)
+  proof sizes.table_is_no_larger(@contents, was_on_trail, count)
+  proof sizes.table_gains_a_string(@contents, was_on_trail, number, count)
+  entry_size = string_entry_size(@contents.string(number).size)
+  if last_part != @part {
+    proof sizes.table_gains_a_string(@contents, was_used, number, count)
+    @size += entry_size
+  }
+
+  @last_part_by_string[number] = on_trail
+  @trail.strings.push(number)
+  @trail.size += entry_size
+  prove @is_used()
+    == if last_part == @part { was_used } else { was_used.with_item_at(number, true) }
+  prove @trail.is_used(@contents) == was_on_trail.with_item_at(number, true)
 }
 
 // Counts the bytes of a record or a list.
 inline fn Meter.add_room(edit self, size: Size) {
-  proved require @tally(:body) + size <= max_message_size
+  proved require @has_room(size)
   claim @has_gained(old self, what => sizes.room(what, size))
 
   claim never panics
 
   @size += size
+  @trail.size += size
 }
 
 // Counts what `count` slots in a row lead to.
 inline fn Meter.add_run(edit self, shape: Shape, first_slot: Size, count: Size, is_whole: Bool) {
   spec form = form_of(old @contents, is_whole)
   proved require valid.is_valid_run(@contents, shape, first_slot, count)
-  proved require @tally(:body) + form.in_run(:body, shape, first_slot, count) <= max_message_size
+  proved require @has_room(form.in_run(:body, shape, first_slot, count))
   claim @has_gained(old self, what => form.in_run(what, shape, first_slot, count))
 
   claim never panics except ["deep recursion"]

@@ -10,7 +10,7 @@ import ./groups { Groups, is_boundary, is_run, run_end_is_right }
 import ./header { header_size }
 import ./layout { max_message_size }
 import ./message { Contents, Message }
-import ./meter { Meter, cost }
+import ./meter { Meter }
 import ./plans
 import ./schema { ListShape, RecordShape, Shape }
 import ./sizes { Measure }
@@ -86,8 +86,7 @@ internal fn plan(message: Message, limit: Int) -> List<PlannedPart> fails TooLar
 
   contents = message.contents()
   root = message.schema.root
-  var planner = Planner { contents, root, limit, meter: Meter(contents) }
-  planner.meter.start_part(root)
+  var planner = Planner { contents, root, limit, meter: Meter(contents, root) }
   proof meter_has_the_size(planner.meter, root, 0, 0)
   if planner.meter.size > limit { fail planner.too_large(1) }
 
@@ -108,17 +107,12 @@ type Planner {
   limit: Int,
   meter: Meter,
   parts: List<PlannedPart> = [],
-  // The item that's being placed, after the items that enclose it.
-  trail: List<Step> = [],
   // Whether an item has ended since one last began. Only then is there a place to cut, because a
   // cut before an item's first child would end a part with context that nothing in it needs.
   is_between_items: Bool = false,
   // The current part, as it would be if it ended at the last such place.
   last_opening: PlannedPart? = none,
 }
-
-// One item of a divisible list, or a run of them that a group holds together.
-data Step { list: read ListShape, list_at: Size, start: Size, end: Size }
 
 fn Planner.walk_record(edit self, record: RecordShape, at: Size) {
   from record
@@ -264,6 +258,7 @@ inline fn Planner.place(
 
   proof valid.item_is_inside(@contents, list, at, start)
   proof valid.items_are_apart(@contents, list, at, start, end - 1)
+  outside = @meter.mark()
   @begin_run(list, at, start, end, present)
   if @meter.size > @limit {
     @move_to_new_part(proof_only(plans.reach(@contents, list, at, start, end)))
@@ -279,11 +274,11 @@ inline fn Planner.place(
     @walk_slot(list.item, list.slot(at, start))
   }
 
-  @trail.pop()
+  @meter.go_back_to(outside)
   @is_between_items = true
 }
 
-// Adds an item or a run to the trail and the meter.
+// Adds an item or a run to the current part and the trail.
 inline fn Planner.begin_run(
   edit self,
   list: ListShape,
@@ -298,9 +293,7 @@ inline fn Planner.begin_run(
   proved require list.is_divisible and @is_in(:list(list), at) and @has_reached(cut)
   proved require is_run(@contents, list, at, start, end) and (start == 0 or @is_between_items)
   proved require plans.starts_with_item(@contents, list, at, @part_start(), start - present)
-  claim @has_same_job(old self)
-    and @parts == old @parts
-    and @trail == old @trail + [Step { list, list_at: at, start, end }]
+  claim @has_same_job(old self) and @parts == old @parts and @meter.extends(old @meter)
   claim not @is_between_items and @has_counted(reach) and @is_just_the_trail(cut, reach)
   claim @had_no_stop(reach - 1)
   claim @last_cut() == if old @is_between_items { cut } else { (old self).last_cut() }
@@ -321,17 +314,9 @@ inline fn Planner.begin_run(
   proof plans.run_is_added(@contents, @root, list, at, start, end, @last_cut(), start)
   proof plans.run_is_added(@contents, @root, list, at, start, end, cut, start)
   proof body_fits(@contents, @root, @part_start(), reach)
+  proof body_fits(@contents, @root, cut, reach)
   @is_between_items = false
   @meter.add_items(list, at, start, end, present)
-
-  step = Step { list, list_at: at, start, end }
-  prove every what: Measure {
-    context(@contents, @root, what, @trail + [step], @trail.size) == @context(what, @trail.size)
-  } by {
-    context_ignores_later_steps(@contents, @root, what, @trail, step, @trail.size)
-  }
-
-  @trail.push(step)
 }
 
 // Ends the part at its last opening, and starts another with the current item and its context. If
@@ -339,24 +324,14 @@ inline fn Planner.begin_run(
 fn Planner.move_to_new_part(edit self, reach: ProofOnly<Int>) {
   proved require @has_counted(reach) and not @is_between_items
   proved require @meter.size > @limit and @had_no_stop(reach - 1)
-  claim @has_same_job(old self) and @trail == old @trail and not @is_between_items
+  claim @has_same_job(old self) and @meter.trail == old @meter.trail and not @is_between_items
   claim @has_counted(reach) and @last_cut() == @part_start() == (old self).last_cut()
   claim @parts.size == old @parts.size + Int(old @last_opening is not none)
-  claim never panics except ["deep recursion"]
+  claim never panics
 
-  proof body_fits(@contents, @root, @last_cut(), reach)
   proof plans.part_is_full(@contents, @root, @limit, @part_start(), @last_cut(), reach)
   @parts.push(@last_opening.take() else return)
-  @meter.start_part(@root)
-  for depth, step in @trail {
-    invariant @meter.contents == @contents and @meter.part == @parts.size + 1
-    invariant every what: Measure {
-      @meter.tally(what) == sizes.capped(what, @context(what, depth))
-    }
-
-    proof context_grows(@contents, @root, @trail, depth + 1)
-    @meter.add_items(step.list, step.list_at, step.start, step.end, present: 0)
-  }
+  @meter.start_part()
 }
 
 // Blames what has just been added, which is alone in its part.

@@ -11,27 +11,11 @@ spec fn Planner.total(self, what: Measure, start: Int, end: Int) -> Int {
   plans.total(@contents, @root, what, start, end)
 }
 
-// Returns a measure of a part that has only the first `depth` steps of the trail.
-spec fn Planner.context(self, what: Measure, depth: Int) -> Int {
-  context(@contents, @root, what, @trail, depth)
-}
-
-spec fn context(
-  message: Contents,
-  root: RecordShape,
-  what: Measure,
-  trail: [Step],
-  depth: Int,
-) -> Int {
-  if not 0 < depth <= trail.size { return sizes.bare(message).in_all(what, root) }
-  step = trail[depth - 1]
-  context(message, root, what, trail, depth - 1)
-    + cost(message, what, step.list, step.list_at, step.start, step.end, 0)
-}
-
 // Whether the part between two cuts has the trail and nothing else.
 spec fn Planner.is_just_the_trail(self, start: Int, end: Int) -> Bool {
-  every what: Measure { @total(what, start, end) == @context(what, @trail.size) }
+  every what: Measure {
+    @meter.trail_tally(what) == sizes.capped(what, @total(what, start, end))
+  }
 }
 
 // Whether the meter has the size of the current part, if that were to end here.
@@ -51,10 +35,6 @@ spec fn Planner.is_sound(self) -> Bool {
     })
     and @meter.part == @parts.size + 1
     and @parts.size <= @part_start()
-    and every step in @trail {
-      valid.is_valid_list(@contents, step.list, step.list_at)
-        and step.start < step.end <= valid.word(@contents, step.list_at)
-    }
 }
 
 // Whether everything that begins before an offset has been counted, though it may not fit.
@@ -89,7 +69,7 @@ spec fn Planner.has_same_job(self, earlier: Planner) -> Bool {
 // Whether it's back at the same depth, and any cut since was at the opening that it had, or later.
 spec fn Planner.follows(self, earlier: Planner) -> Bool {
   @has_same_job(earlier)
-    and @trail == earlier.trail
+    and @meter.trail == earlier.meter.trail
     and @last_cut() >= earlier.last_cut()
     and (@is_between_items or (not earlier.is_between_items and @last_cut() == earlier.last_cut()))
     and if @parts.size > earlier.parts.size {
@@ -141,26 +121,4 @@ proof fn body_fits(message: Contents, root: RecordShape, start: Int, end: Int) {
 
   sizes.body_in_members(sizes.between(message, start, end), root, header_size, root.members.size)
   valid.members_are_in_order(message, root, header_size, 0, root.members.size)
-}
-
-proof fn context_grows(message: Contents, root: RecordShape, trail: [Step], depth: Int) {
-  require every step in trail { step.start < step.end }, 0 <= depth <= trail.size
-  claim context(message, root, :body, trail, depth)
-    <= context(message, root, :body, trail, trail.size)
-  decreases trail.size - depth
-
-  if depth < trail.size { context_grows(message, root, trail, depth + 1) }
-}
-
-proof fn context_ignores_later_steps(
-  message: Contents,
-  root: RecordShape,
-  what: Measure,
-  trail: [Step],
-  step: Step,
-  depth: Int,
-) {
-  require depth <= trail.size
-  claim context(message, root, what, trail + [step], depth)
-    == context(message, root, what, trail, depth)
 }
