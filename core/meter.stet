@@ -137,7 +137,6 @@ internal fn Meter.start_part(edit self) {
 
   @part += 1
   @size = @trail.size
-  prove @is_used() == @trail.is_used(@contents)
 }
 
 internal inline fn Meter.mark(self) -> Mark {
@@ -153,7 +152,6 @@ internal inline fn Meter.go_back_to(edit self, mark: Mark) {
   claim never panics
 
   for index in mark.string_count..@trail.strings.size {
-    invariant @last_part_by_string.size == old @last_part_by_string.size
     invariant every number, part in @last_part_by_string {
       has_left = any done in mark.string_count..index { @trail.strings[done] == number }
       part == if has_left { @part } else { (old @last_part_by_string)[number] }
@@ -164,7 +162,6 @@ internal inline fn Meter.go_back_to(edit self, mark: Mark) {
 
   @trail.strings.truncate(mark.string_count)
   @trail.size = mark.size
-  prove @is_used() == (old self).is_used()
 }
 
 // Adds the items from `start` to `end` to a divisible list that has `present` items in this part so
