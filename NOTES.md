@@ -1,10 +1,20 @@
 # Notes
 
 ## Open questions
+- **Should a part that's read alone be checked for damage?** It isn't: a part whose discount was
+  changed from 10 to 90 opens, and reads as 90. Only `join` notices. A checksum in each part would
+  catch that, but would change the format and add to every part's size.
+- **Should `value()` have a limit?** It has none, and copies a shared string for each use. So a
+  valid part of 260 KB can take 4 GB, and one of 1 MB can ask for 68 GB. A limit would need a new
+  argument and a new error.
+- **Should a resend with another limit get another id?** It gets the same one, so a receiver that
+  collects parts by id can't join them until it drops those of the first attempt.
+- **Should a part be divisible again,** for a relay with a smaller limit? It's refused, even if it fits.
 - **Which binary format?** SPEC.md names none, so the package defines its own. It doesn't read
   FlatBuffers or Cap'n Proto.
 - **How are items marked as belonging together?** The schema names a key field of a list's items,
-  and items of one list with the same key form a group.
+  and items of one list with the same key form a group. A key of 0 means no group, so a sender that
+  numbers its groups from 0 has the first one separated, with no error.
 - **May a group's members be far apart?** They may, and then the items between them travel with
   them, so that reading the parts in order always shows the items in order. Such a run can be too
   large where the members alone would fit, and it's then named in an error.
@@ -15,9 +25,10 @@
    its items.
 3. Items that I marked as belonging together arrive whole, in one part.
 4. Joining all the parts, in any order, gives back exactly the message that I split.
-5. A split is refused only if something indivisible can't fit, and the error names it.
+5. A whole message's split is refused only if something indivisible can't fit, and the error names it.
 6. Sizes are exact: a part is never cut while the next item would still fit.
 7. Bad bytes, or a missing or foreign part, give me an error, and never a crash or a wrong message.
+   For a changed value in a part, that error only comes from `join` (see the first question).
 
 ## Other rules
 - An item whose key no other item of its list has isn't in a group, so it may be cut inside.

@@ -40,6 +40,8 @@ demo/main.stet goes on to nested lists, groups and an item that can't fit.
 
 A `Message` has `id()`, which all its parts share, `part_index()`, `part_count()`, `value()` and `field(name)`. That returns a `View`, which has `bool()`, `int()`, `float()`, `text()`, `bytes()`, `field(name)`, `list()` and `value()`. A list works with `for`, and has `size()`, `at(index)`, and `first_position()` and `original_size()` to say which of the original's items it holds. Asking for something that isn't there fails with `Misread`.
 
+`value()` copies a shared string for each of its uses, so a message of 260 KB can need 4 GB. Read messages from a sender that you don't trust through the other calls, which copy nothing.
+
 ## Schemas and cuts
 The types are `:bool`, `:u8`, `:u16`, `:u32`, `:i8`, `:i16`, `:i32`, `:i64`, `:f64`, `:text`, `:bytes`, `:record(fields)` and three kinds of list. For a field that may be absent, use a list.
 
