@@ -1,9 +1,10 @@
-// Bytes from an attacker, who can change anything and mend the hashes.
+// Bytes that were damaged by accident, or by an attacker, who can also mend the hashes.
 
 import random { Rng }
 import splitter { CantJoin, Malformed, Schema, TooLarge, encode, join, open, split }
 import xxh
 import ./samples { sample }
+import ./shops { shop, shop_parts, shop_schema }
 
 // Small changes to whole words are the likeliest to get past a check on a count or an offset.
 fn damaged(edit rng: Rng, original: [u8]) -> List<u8> {
@@ -30,6 +31,27 @@ fn expect_same_but_for_nans(a: [u8], b: [u8]) {
     (left, right) = (a.load_le64(at), b.load_le64(at))
     expect left == right or (F64.from_bits(left).is_nan() and F64.from_bits(right).is_nan())
   }
+}
+
+test "a part whose discount was changed doesn't open" {
+  var part = copy shop_parts(1024)[1]
+  expect part[40] == 10
+  part[40] = 90
+  expect open(shop_schema(), part) fails Malformed(_)
+}
+
+test "neither the shop nor any of its parts opens with a bit flipped" {
+  schema = shop_schema()
+  var bytes = copy (shop_parts(1024) + [shop()])[each(0..4)]
+  for at in 0..bytes.size {
+    for bit in 0..8 {
+      bytes[at] ^= u8(1) << bit
+      expect open(schema, bytes) fails Malformed(_)
+      bytes[at] ^= u8(1) << bit
+    }
+  }
+
+  expect open(schema, bytes) succeeds
 }
 
 test "an unusual NaN keeps its bits through a split and a join" {

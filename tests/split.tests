@@ -1,5 +1,9 @@
-import splitter { AlreadySplit, Schema, TooLarge, Type, Value, encode, open, split, split_each }
+import splitter {
+  AlreadySplit, Schema, TooLarge, Type, Value, encode, join, open, split, split_each,
+}
+import xxh
 import ./catalogs { catalog, catalog_schema, section }
+import ./shops { shop, shop_parts, shop_schema }
 
 fn split_values(schema: Schema, value: Value, limit: Int) -> List<Value> {
   bytes = encode(schema, value)
@@ -20,6 +24,15 @@ test "a message that fits is returned unchanged" {
   schema = catalog_schema()
   bytes = encode(schema, menu())
   expect split(open(schema, bytes), bytes.size) == [bytes]
+}
+
+test "the shop keeps its bytes, and makes three parts that join in reverse" {
+  expect shop().size == 2369 and xxh.xxh64(shop()) == 0x931c_b811_1ba7_e9c0
+  expect shop_parts(2369) == [shop()]
+
+  schema = shop_schema()
+  parts = shop_parts(1024)
+  expect parts.size == 3 and join(parts.reversed().map(part => open(schema, part))) == shop()
 }
 
 test "each part repeats the context of its items" {
