@@ -54,6 +54,26 @@ test "neither the shop nor any of its parts opens with a bit flipped" {
   expect open(schema, bytes) succeeds
 }
 
+test "open refuses any message or part that was changed by accident" (seed: u64) {
+  var rng = random.new(seed)
+  example = sample(edit rng)
+  schema = Schema(example.fields)
+  whole = encode(schema, example.value)
+  parts = split(open(schema, whole), whole.size * 3 / 4) catch TooLarge { [] }
+  for original in parts + [whole] {
+    for at in 0..original.size {
+      var bytes = copy original
+      bytes[at] ^= u8(rng.between(1, 255))
+      expect open(schema, bytes) fails Malformed(_)
+    }
+
+    for _ in 0..50 {
+      bytes = damaged(edit rng, original)
+      if bytes != original { expect open(schema, bytes) fails Malformed(_) }
+    }
+  }
+}
+
 test "an unusual NaN keeps its bits through a split and a join" {
   schema = Schema([("ratios", :divisible(:f64))])
   var bytes = encode(schema, :record([:list([:float(1.0), :float(2.0)])]))
