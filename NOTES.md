@@ -1,9 +1,6 @@
 # Notes
 
 ## Open questions
-- **Should a part that's read alone be checked for damage?** It isn't: a part whose discount was
-  changed from 10 to 90 opens, and reads as 90. Only `join` notices. A checksum in each part would
-  catch that, but would change the format and add to every part's size.
 - **Should `value()` have a limit?** It has none, and copies a shared string for each use. So a
   valid part of 260 KB can take 4 GB, and one of 1 MB can ask for 68 GB. A limit would need a new
   argument and a new error.
@@ -28,7 +25,7 @@
 5. A whole message's split is refused only if something indivisible can't fit, and the error names it.
 6. Sizes are exact: a part is never cut while the next item would still fit.
 7. Bad bytes, or a missing or foreign part, give me an error, and never a crash or a wrong message.
-   For a changed value in a part, that error only comes from `join` (see the first question).
+   Damaged bytes give me that error when I open them, even in a part that I read alone.
 
 ## Other rules
 - An item whose key no other item of its list has isn't in a group, so it may be cut inside.
@@ -36,6 +33,8 @@
 - A part never ends with an enclosing item that has none of its items there, unless it has none at all.
 - If an enclosing item, or the message's own fields, can't fit, the error names that and not the
   first item inside. Otherwise it names the first item in reading order that can't fit.
+- The size that a refusal says is needed is a part's, with its checksum. So a message with nothing
+  to divide is said to need 8 bytes more than its own size, though it passes whole at that size.
 - A part can't be split again. To do that, encode its value as a message of its own.
 - Parts of one message that were split with different limits can't be mixed.
 - `open` tells schemas apart by a 32-bit fingerprint. `join` compares the schemas themselves, so it

@@ -69,9 +69,10 @@ Numbers are little-endian, offsets count from the start of the message, and a me
 - A *slot* holds a bool or a number, or else a u32: the offset of a record or a list, or the number of a string.
 - A record is its fields' slots, widest first and otherwise in the schema's order. It takes at least 8 bytes.
 - A list is a u32 count and then its slots, aligned to their width. After its count, a divisible list has two more u32s: its first item's position in the original (0 if it's empty), and the original's count.
-- The string table ends the message. It has a u32 offset for each string and one for the end, and then the bytes. Text and bytes share it. Each string is stored once, and they're numbered in order of first use.
+- The string table comes next, and ends a whole message. It has a u32 offset for each string and one for the end, and then the bytes. Text and bytes share it. Each string is stored once, and they're numbered in order of first use.
+- A part ends with 8 more bytes: the CRC-64/XZ of all that comes before them, header included. They count in its size, against the limit, and in every size that's reported. A whole message has none.
 
-`open` refuses any other layout. A whole message is checked against its id by `open`. Parts are checked by `join`, with every copy of their context, so a changed value in a part that's read alone goes unnoticed. The id catches accidents, and not forgery.
+`open` refuses any other layout. It checks a whole message against its id, and a part against its checksum, so a part that's read alone is safe from damage too. `join` also compares every copy of the context, and checks its result against the id. The id and the checksum catch accidents, and not forgery.
 
 ## Speed
 bench/main.stet times a catalog of a million products (76 MB), with a limit of 64 KiB. On one core, `split` takes about 0.15 s, `join` 0.2 s, `open` 0.1 s and `encode` 0.5 s. Ten times as many products take about ten times as long. The time that `part_sizes` takes depends on the message, and not on how many parts it would make.
@@ -79,21 +80,23 @@ bench/main.stet times a catalog of a million products (76 MB), with a limit of 6
 ## What's proved, checked and tested
 **Proved,** for every schema, limit and message that `open` accepts:
 - **Parts fit.** No part that `split` returns or `split_each` hands over is larger than the limit. Each has just the size that `part_sizes` gives, and a header with its message's id, its own index and the number of parts.
-- **Sizes are exact.** A planned size is what the format gives for the items between two cuts, with their context and their strings. A part that went on to the end of any later item would be over the limit, or would end inside a group.
+- **Sizes are exact.** A planned size is what the format gives for the items between two cuts, with their context, their strings and the checksum. A part that went on to the end of any later item would be over the limit, or would end inside a group.
 - **Groups stay together.** No cut falls between the start of a group's first item and the end of its last, and the items chosen for a part are those that lie between its cuts. Copying them into the part is only tested, and so is finding the key's field by its name.
 - **A refusal is right.** A whole message that fits is returned unchanged. A `TooLarge` has the path of an item, or of a run that groups hold together, or else it's about the message's own fields. What it says is needed is the true size of a part with only that and its context, and is over the limit. That it names the first such item, and the outermost, is only tested.
+- **A changed byte in a part is caught.** If a part opens, it no longer does once any one of its bytes is changed, whether in its header, its contents or its checksum.
 - **`join` needs the whole set.** It succeeds only with every part, in one version each, and all with the same id, count and schema. Neither their order nor a repeat changes whether it succeeds, or what it returns.
 - **Nothing crashes.** Whatever the bytes are, `open` ends and doesn't panic. Nor does reading what it accepts, or `split`, `part_sizes` or `join`. That's short of running out of memory or stack, and recursion only follows the schema. `split_each` runs the same code as `split`, but what your `visit` does is up to you.
 
-The claims are on the functions in splitter.stet, and in core/checker.stet, planner.stet, slicer.stet, joiner.stet and view.stet. core/valid.stet, sizes.stet and plans.stet define their terms, and core/proofs/ has the lemmas.
+The claims are on the functions in splitter.stet, and in core/checker.stet, message.stet, planner.stet, slicer.stet, joiner.stet and view.stet. core/valid.stet, sizes.stet and plans.stet define their terms, and core/proofs/ has the lemmas.
 
 **Checked on every call:** `join` fails unless its result has the hash of the message that was split. That test is all that its claim about the hash rests on.
 
 **Only tested:**
 - That `open` accepts what `encode` and `split` write, and refuses bad padding and the other departures from the format that can't cause a crash.
+- That `open` refuses a damaged whole message, and a part with several bytes changed. Such damage could keep a 64-bit hash or checksum by chance.
 - That a part holds the original's values, and that a view reads them right.
 - That `join` accepts the parts of a split, and restores the very same bytes.
-- That `join` refuses a part whose repeated context has been changed.
+- That `join` refuses a part whose repeated context has been changed, and its checksum mended.
 - `Schema` and `encode`.
 
 The tests use random schemas and messages, and compare the parts and the errors exactly with a plain model's. They also read, split and join forged messages, and slow/largest.stet runs the largest message that the format allows.

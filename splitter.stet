@@ -38,14 +38,6 @@ pub fn encode(schema: Schema, value: Value) -> List<u8> fails WrongValue | Overs
 // Checks a whole message or a part, in time proportional to its size. The result borrows the bytes.
 pub fn open(schema: Schema, bytes: [u8]) -> Message fails Malformed { Message.open(schema, bytes) }
 
-// A part no longer opens if any one of its bytes is changed.
-pub proof fn changed_part_is_refused(schema: Schema, part: [u8], changed: [u8], at: Int, byte: u8) {
-  require 0 <= at < part.size, byte != part[at], changed == part.with_item_at(at, byte)
-  claim if open(schema, part) returns message and message.part_count() > 1 {
-    not (open(schema, changed) returns _)
-  }
-}
-
 // Divides a message into as few parts as it can, each of at most `limit` bytes. A message that
 // fits is returned unchanged, as its only part.
 pub fn split(message: Message, limit: Int) -> List<List<u8>> fails TooLarge | AlreadySplit {

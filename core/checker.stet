@@ -1,9 +1,10 @@
 // Checks bytes from outside, once, so that the rest of the package can trust them.
 //
 // A value has only one valid encoding, if each NaN counts as its own value. So no offset can lead
-// to a loop or an overlap, no part can be larger than its message, and joining restores the very
+// to a loop or an overlap, no part can hold more than its message, and joining restores the very
 // same bytes.
 
+import ./checksum { checksum_size, has_right_checksum }
 import ./header { Header, header_size, id_of }
 import ./layout { max_message_size }
 import ./message { Contents }
@@ -18,7 +19,7 @@ pub type Malformed =
   | wrong_size(Int)
   // This holds the offset at which the problem was found.
   | damaged(Int)
-  // A whole message doesn't have the hash that its header gives.
+  // A whole message doesn't have the hash that its header gives, or a part fails its checksum.
   | wrong_hash
 
 Malformed is Shown {
@@ -45,6 +46,16 @@ internal fn check(schema: Schema, bytes: [u8]) -> Header fails Malformed {
       and (result.part_count > 1 or result.id == id_of(bytes))
   }
 
+  // Only a part has bytes after its strings, so a changed count can't pass one off as whole.
+  claim if succeeds {
+    end = valid.strings_end(Contents { bytes, string_table_at: result.string_table_at })
+    if result.part_count == 1 {
+      end == bytes.size
+    } else {
+      end == bytes.size - checksum_size and has_right_checksum(bytes)
+    }
+  }
+
   header = Header.load(bytes) else fail :not_a_message
   if header.schema_fingerprint != schema.fingerprint { fail :wrong_schema }
   if header.size != bytes.size { fail :wrong_size(header.size) }
@@ -53,24 +64,29 @@ internal fn check(schema: Schema, bytes: [u8]) -> Header fails Malformed {
 
   is_whole = header.part_count == 1
   message = Contents { bytes, string_table_at: header.string_table_at }
-  var checker = Checker { message, is_whole, is_text: check_string_table(message) }
+  strings_end = if is_whole { bytes.size } else { bytes.size - checksum_size }
+  var checker = Checker { message, is_whole, is_text: check_string_table(message, strings_end) }
   checker.check_record(schema.root)
   if checker.next != header.string_table_at or checker.strings_seen != checker.is_text.size {
     fail :damaged(checker.next)
   }
 
-  if is_whole and header.id != id_of(bytes) { fail :wrong_hash }
+  is_intact = if is_whole { header.id == id_of(bytes) } else { has_right_checksum(bytes) }
+  if not is_intact { fail :wrong_hash }
   header
 }
 
 // Returns whether each string is valid UTF-8, so that one that's used often is only tested once.
-fn check_string_table(message: Contents) -> List<Bool> fails Malformed {
+fn check_string_table(message: Contents, strings_end: Size) -> List<Bool> fails Malformed {
   proved require header_size <= message.string_table_at and message.bytes.size <= max_message_size
+  proved require strings_end <= message.bytes.size
   claim if succeeds {
-    describes_strings(result, message) and valid.has_distinct_strings(message)
+    describes_strings(result, message)
+      and valid.has_distinct_strings(message)
+      and valid.strings_end(message) == strings_end
   }
 
-  bytes = message.bytes
+  bytes = message.bytes[..strings_end]
   table_at = Int(message.string_table_at)
   table_end = Int(bytes.le32(table_at) else fail :damaged(table_at))
   if not table_at < table_end <= bytes.size or (table_end - table_at) % 4 != 0 {

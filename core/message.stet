@@ -1,6 +1,7 @@
 // A message that has been checked, and its raw contents.
 
 import ./checker { Malformed, check }
+import ./checksum { change_is_shown, checksum_size }
 import ./encoder { Value }
 import ./header { Header, header_size, id_of }
 import ./schema { Schema, Shape }
@@ -25,6 +26,16 @@ pub fn Message.open(schema: Schema, bytes: [u8]) -> Message fails Malformed {
   claim terminates
 
   Message { schema, bytes, header: check(schema, bytes) }
+}
+
+// A part no longer opens if any one of its bytes is changed.
+pub proof fn changed_part_is_refused(schema: Schema, part: [u8], changed: [u8], at: Int, byte: u8) {
+  require 0 <= at < part.size, byte != part[at], changed == part.with_item_at(at, byte)
+  claim if Message.open(schema, part) returns message and message.part_count() > 1 {
+    not (Message.open(schema, changed) returns _)
+  }
+
+  if part.size >= checksum_size { change_is_shown(part, changed, at, byte) }
 }
 
 // Identifies the whole message. A receiver can sort parts by it, since all of them have the same.

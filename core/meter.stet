@@ -3,6 +3,7 @@
 // It also keeps the size of the trail, which is the item that's being placed and its context. A new
 // part starts with just that, so a context is counted once, however many parts repeat it.
 
+import ./checksum { checksum_size }
 import ./header { header_size }
 import ./layout { empty_string_table_size, max_message_size, string_entry_size }
 import ./message { Contents }
@@ -28,7 +29,7 @@ internal type Meter {
       and every earlier in 0..later { @trail.strings[earlier] != number }
   }
 
-const empty_size = header_size + empty_string_table_size
+const empty_size = header_size + empty_string_table_size + checksum_size
 
 // A string on the trail has this in place of a part's number, since each new part has it too.
 const on_trail: u32 = 0xffff_ffff
@@ -47,7 +48,7 @@ internal spec fn Trail.tally(self, contents: Contents, what: Measure) -> Int {
   is_used = @is_used(contents)
   sizes.tally(
     what,
-    @size - header_size - sizes.table_size(contents, is_used, is_used.size),
+    @size - header_size - checksum_size - sizes.table_size(contents, is_used, is_used.size),
     is_used,
   )
 }
@@ -60,7 +61,7 @@ internal spec fn Meter.table_size(self) -> Int {
 }
 
 internal spec fn Meter.tally(self, what: Measure) -> Int {
-  sizes.tally(what, @size - header_size - @table_size(), @is_used())
+  sizes.tally(what, @size - header_size - checksum_size - @table_size(), @is_used())
 }
 
 internal spec fn Meter.trail_tally(self, what: Measure) -> Int { @trail.tally(@contents, what) }

@@ -4,6 +4,7 @@
 
 part proofs/sizes
 
+import ./checksum { checksum_size }
 import ./cut { is_between }
 import ./header { header_size }
 import ./message { Contents }
@@ -22,11 +23,12 @@ internal spec fn whole(message: Contents) -> Excerpt { between(message, 0, messa
 // This has all of its divisible lists empty.
 internal spec fn bare(message: Contents) -> Excerpt { between(message, 0, 0) }
 
-// A part has a header, its records and lists, and a table with each string that those use.
+// A part has a header, its records and lists, a table of the strings that they use, and a checksum.
 internal spec fn Excerpt.size(self, root: RecordShape) -> Int {
   header_size
     + @in_all(:body, root)
     + table_size(@message, @is_used(root), valid.string_count(@message))
+    + checksum_size
 }
 
 spec fn Excerpt.is_used(self, root: RecordShape) -> [Bool] {

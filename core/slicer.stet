@@ -48,7 +48,7 @@ pub fn split_each<E>(message: Message, limit: Int, visit: fn(take List<u8>) fail
 
     header = Header { ..message.header, part_index: u32(index), part_count: u32(parts.size) }
     bytes = slicer.write_part(message.schema.root, part, header) catch Oversized {
-      panic("a part is never larger than its message")
+      panic("a part is within the limit, which its message is over")
     }
 
     hand_over(bytes, visit)
@@ -91,6 +91,7 @@ spec fn Slicer.has_gained(
 fn Slicer.write_part(edit self, root: RecordShape, part: PlannedPart, header: Header) -> List<u8> {
   proved require valid.is_valid_record(@copier.source, root, header_size)
   proved require @copier.is_only_source() and @end <= part.end
+  proved require sizes.between(@copier.source, @end, part.end).size(root) <= max_message_size
   claim @copier.source == old @copier.source and @copier.is_only_source() and @end == part.end
   claim succeeds and result.size == sizes.between(@copier.source, old @end, part.end).size(root)
   claim succeeds
@@ -115,7 +116,6 @@ fn Slicer.write_part(edit self, root: RecordShape, part: PlannedPart, header: He
   _ = @add_record(edit out, root, header_size)
 
   proof sizes.tallies_give_the_size(@part(), root, out.bytes.size - header_size, @copier.is_used())
-  proof sizes.table_is_no_larger(source, @copier.is_used(), string_count)
   out.finish_part(header)
 }
 

@@ -32,6 +32,10 @@ internal spec fn string_start(message: Contents, number: Int) -> Int {
   word(message, message.string_table_at + 4 * number)
 }
 
+internal spec fn strings_end(message: Contents) -> Int {
+  string_start(message, string_count(message))
+}
+
 internal spec fn has_string_table(message: Contents) -> Bool {
   header_size <= message.string_table_at
     and message.string_table_at + 4

@@ -1,5 +1,6 @@
 // Lays out a message from front to back.
 
+import ./checksum { add_checksum, checksum_size }
 import ./header { Header, header_size, id_of }
 import ./layout { Span, max_message_size }
 import ./schema { ListShape, Schema }
@@ -83,9 +84,9 @@ internal fn Writer.finish(take self, schema: Schema) -> List<u8> {
   writer.bytes
 }
 
-// Ends a part. Its header is like the one given, but for the sizes.
+// Ends a part with its checksum. Its header is like the one given, but for the sizes.
 internal fn Writer.finish_part(take self, header: Header) -> List<u8> {
-  spec size = (old self).bytes.size + (old self).table_size()
+  spec size = (old self).bytes.size + (old self).table_size() + checksum_size
   proved require @is_valid()
   claim succeeds == (size <= max_message_size)
   claim if succeeds { result.size == size }
@@ -102,7 +103,9 @@ internal fn Writer.finish_part(take self, header: Header) -> List<u8> {
 
   var writer = self
   string_table_at = writer.add_string_table()
-  Header { ..header, size: u32(writer.bytes.size), string_table_at }.store(edit writer.bytes)
+  checksum_at = writer.next_offset(checksum_size)
+  Header { ..header, size: checksum_at + checksum_size, string_table_at }.store(edit writer.bytes)
+  add_checksum(edit writer.bytes)
   writer.bytes
 }
 

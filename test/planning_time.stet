@@ -4,6 +4,7 @@
 import splitter { Message, Schema, Type, Value }
 
 const count = 50_000
+const checksum_size = 8
 
 data Field { type_: Type, value: Value }
 
@@ -57,7 +58,7 @@ fn main() -> u8 {
     for depth in 0..3 {
       (schema, bytes) = message_with(context, depth, count)
       message = splitter.open(schema, bytes)
-      room_for_one = message_with(context, depth, 1).1.size
+      room_for_one = message_with(context, depth, 1).1.size + checksum_size
       few = time_to_plan(message, bytes.size - 1, 2)
       many = time_to_plan(message, room_for_one, count)
       if many > few * 10 + 100ms {

@@ -1,8 +1,9 @@
 // Bytes that were damaged by accident, or by an attacker, who can also mend the hashes.
 
 import random { Rng }
-import splitter { CantJoin, Malformed, Schema, TooLarge, encode, join, open, split }
+import splitter { CantJoin, Malformed, Schema, TooLarge, Value, encode, join, open, split }
 import xxh
+import ./parts { checksum_size, resealed }
 import ./samples { sample }
 import ./shops { shop, shop_parts, shop_schema }
 
@@ -37,7 +38,8 @@ test "a part whose discount was changed doesn't open" {
   var part = copy shop_parts(1024)[1]
   expect part[40] == 10
   part[40] = 90
-  expect open(shop_schema(), part) fails Malformed(_)
+  expect open(shop_schema(), part) fails :wrong_hash
+  expect open(shop_schema(), resealed(part)).field("discount").int() == 90
 }
 
 test "neither the shop nor any of its parts opens with a bit flipped" {
@@ -76,7 +78,7 @@ test "open refuses any message or part that was changed by accident" (seed: u64)
 
 test "an unusual NaN keeps its bits through a split and a join" {
   schema = Schema([("ratios", :divisible(:f64))])
-  var bytes = encode(schema, :record([:list([:float(1.0), :float(2.0)])]))
+  var bytes = encode(schema, :record([:list(List.filled(4, Value.float(1.0)))]))
   bytes.store_le64(56, 0xffff_ffff_8f81_5c99)
   bytes.store_le64(8, xxh.xxh64(bytes[32..]))
   parts = split(open(schema, bytes), bytes.size - 1)
@@ -100,7 +102,9 @@ test "a damaged message is refused, or else it's the one encoding of its value" 
   }
 }
 
-test "a part with any damage is refused, by open or else by join" (seed: u64) {
+test "a part with any damage and a mended checksum is refused, by open or else by join" (
+  seed: u64,
+) {
   var rng = random.new(seed)
   for _ in 0..4 {
     example = sample(edit rng)
@@ -110,7 +114,7 @@ test "a part with any damage is refused, by open or else by join" (seed: u64) {
     for _ in 0..50 {
       var changed = copy parts
       victim = rng.below(parts.size)
-      changed[victim] = damaged(edit rng, parts[victim])
+      changed[victim] = resealed(damaged(edit rng, parts[victim]))
       opened = changed.map(part => open(schema, part)) catch Malformed(_) { continue }
       _ = opened[victim].value()
       if changed == parts {
@@ -122,16 +126,17 @@ test "a part with any damage is refused, by open or else by join" (seed: u64) {
   }
 }
 
-test "every byte of every part is checked, by open or else by join" (seed: u64) {
+test "every byte before a mended checksum is checked, by open or else by join" (seed: u64) {
   var rng = random.new(seed)
   example = sample(edit rng)
   schema = Schema(example.fields)
   original = encode(schema, example.value)
   parts = split(open(schema, original), original.size * 3 / 4) catch TooLarge { return }
   for victim, part in parts {
-    for at in 0..part.size {
+    for at in 0..part.size - checksum_size {
       var changed = copy parts
       changed[victim][at] ^= u8(1) << rng.below(8)
+      changed[victim] = resealed(changed[victim])
       opened = changed.map(bytes => open(schema, bytes)) catch Malformed(_) { continue }
       expect join(opened) fails CantJoin(_)
     }

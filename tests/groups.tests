@@ -1,4 +1,5 @@
 import splitter { Schema, TooLarge, Type, Value, encode, join, open, split }
+import ./parts { checksum_size }
 
 fn schema_with(key_type: Type) -> Schema {
   card: Type = :record([("group", key_type), ("notes", :divisible(:i64))])
@@ -15,7 +16,7 @@ fn numbers(keys: [Int]) -> List<Value> { keys.map(key => Value.int(key)) }
 // Splits with just enough room for the cards in `room`, and counts the cards in each part.
 fn card_counts(schema: Schema, value: Value, room: Value) -> List<Int> {
   bytes = encode(schema, value)
-  parts = split(open(schema, bytes), encode(schema, room).size)
+  parts = split(open(schema, bytes), encode(schema, room).size + checksum_size)
   opened = parts.map(part => open(schema, part))
   expect join(opened) == bytes
   opened.map(part => part.field("cards").list().size())
@@ -43,8 +44,8 @@ test "a group that can't fit is named by its first item" {
   expect counts_by_number([0, 1, 2, 1, 2, 0], 3) fails TooLarge {
     path: "cards[1]",
     item_count: 4,
-    needed: 236,
-    limit: 188,
+    needed: 244,
+    limit: 196,
   }
 }
 

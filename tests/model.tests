@@ -5,6 +5,7 @@
 // and a part is a range of them, with the items that enclose them.
 
 import splitter { Field, TooLarge, Type, Value }
+import ./parts { checksum_size }
 
 pub type Outcome = parts(List<Value>) | too_large(TooLarge)
 
@@ -13,20 +14,20 @@ data Atom { paths: List<Text>, item_count: Int }
 
 pub fn model_split(fields: List<Field>, value: Value, limit: Int) -> Outcome {
   root = Type.record(fields)
+  if model_size(root, value) <= limit { return :parts([value]) }
+
   atoms = select(root, value, 0, 0).atoms
-  context_size = model_size(root, select(root, value, 0, 0).value)
+  context_size = part_size(root, select(root, value, 0, 0).value)
   if context_size > limit {
     return :too_large(TooLarge { path: "", item_count: 1, needed: context_size, limit })
   }
-
-  if atoms.is_empty() { return :parts([value]) }
 
   var parts = List<Value>(), start = 0
   while start < atoms.size {
     // The blame goes to the outermost item that can't fit without the items inside it.
     atom = atoms[start]
     for level, path in atom.paths {
-      needed = model_size(root, select(root, value, start, start + 1, levels: level + 1).value)
+      needed = part_size(root, select(root, value, start, start + 1, levels: level + 1).value)
       item_count = if level == atom.paths.size - 1 { atom.item_count } else { 1 }
       if needed > limit {
         return :too_large(TooLarge { path, item_count, needed, limit })
@@ -34,8 +35,7 @@ pub fn model_split(fields: List<Field>, value: Value, limit: Int) -> Outcome {
     }
 
     var end = start + 1
-    while end < atoms.size
-        and model_size(root, select(root, value, start, end + 1).value) <= limit {
+    while end < atoms.size and part_size(root, select(root, value, start, end + 1).value) <= limit {
       end += 1
     }
 
@@ -119,6 +119,9 @@ pub fn group_keys(list: Type, items: [Value]) -> List<Value?> {
   })
 }
 
+fn part_size(root: Type, value: Value) -> Int { model_size(root, value) + checksum_size }
+
+// This is the size of a whole message.
 pub fn model_size(root: Type, value: Value) -> Int {
   var strings = Set<List<u8>>()
   body = body_size(root, value, edit strings)

@@ -1,5 +1,6 @@
 import splitter { Malformed, Schema, Type, Value, encode, open }
 import xxh
+import ./parts { checksum_size, resealed }
 
 fn card_schema() -> Schema {
   card: Type = :record([("is_new", :bool), ("tag", :text), ("rank", :i16)])
@@ -81,12 +82,14 @@ test "in a part, an empty list's first position has to be 0" {
   var part = encode(schema, :record([:list([])]))
 
   // It becomes part 0 of 2, with none of the list's 5 items.
+  part.grow_by(checksum_size, 0)
+  part.store_le32(4, u32(part.size))
   part.store_le32(24, 2)
   part.store_le32(48, 5)
-  expect open(schema, part).field("numbers").list().original_size() == 5
+  expect open(schema, resealed(part)).field("numbers").list().original_size() == 5
 
   part.store_le32(44, each(1, 5))
-  expect open(schema, part) fails :damaged(40)
+  expect open(schema, resealed(part)) fails :damaged(40)
 }
 
 test "nothing may come between the last record and the string table" {

@@ -14,7 +14,7 @@ fn some_limit(edit rng: Rng, schema: Schema, bytes: [u8]) -> Int {
   var smallest = 0
   loop {
     _ = part_sizes(message, smallest) catch TooLarge(too_large) {
-      smallest = too_large.needed
+      smallest = min(too_large.needed, bytes.size)
       continue
     }
 
@@ -62,8 +62,10 @@ test "every refusal is the model's, from its lowest limit to its highest" (seed:
   var limit = 0
   while model_split(example.fields, example.value, limit) is :too_large(error) {
     expect refusal(message, limit) == error
-    expect refusal(message, error.needed - 1) == TooLarge { ..error, limit: error.needed - 1 }
-    limit = error.needed
+
+    // The whole message has no checksum, so it may be smaller than the part that's needed.
+    limit = min(error.needed, bytes.size)
+    expect refusal(message, limit - 1) == TooLarge { ..error, limit: limit - 1 }
   }
 
   expect split(message, limit) succeeds

@@ -1,43 +1,44 @@
 import splitter { Schema, TooLarge, Type, Value, encode, open, part_sizes }
 import ./catalogs { catalog, catalog_schema, section }
+import ./parts { checksum_size }
 
 fn sizes(schema: Schema, value: Value, limit: Int) -> List<Int> {
   bytes = encode(schema, value)
   part_sizes(open(schema, bytes), limit)
 }
 
-fn catalog_size(sections: List<Value>) -> Int { encode(catalog_schema(), catalog(sections)).size }
+fn part_size(sections: List<Value>) -> Int {
+  encode(catalog_schema(), catalog(sections)).size + checksum_size
+}
 
 test "a message that just fits is one part" {
   sections = [section("Tea", ["green", "black"]), section("Cake", ["lemon"])]
-  size = catalog_size(sections)
+  size = encode(catalog_schema(), catalog(sections)).size
   expect sizes(catalog_schema(), catalog(sections), size) == [size]
-  expect sizes(catalog_schema(), catalog(sections), size - 1) == [
-    catalog_size([section("Tea", ["green", "black"])]),
-    catalog_size([section("Cake", ["lemon"])]),
-  ]
+  expect sizes(catalog_schema(), catalog(sections), size - 1)
+    == [part_size([section("Tea", ["green", "black"])]), part_size([section("Cake", ["lemon"])])]
 }
 
 test "padding leaves room for more items" {
-  // The header, the root, the list's counts and an empty string table take 56 bytes.
+  // The header, the root, the list's counts, an empty string table and the checksum take 64 bytes.
   schema = Schema([("bytes", :divisible(:u8))])
   value: Value = :record([:list(List.filled(26, Value.int(1)))])
-  expect sizes(schema, value, 67) == List.filled(7, 60)
-  expect sizes(schema, value, 68) == [68, 68, 60]
+  expect sizes(schema, value, 75) == List.filled(7, 68)
+  expect sizes(schema, value, 76) == [76, 76, 68]
 }
 
 test "a shared string is paid for once in each part that uses it" {
   schema = Schema([("words", :divisible(:text))])
   long: Value = :text("x".repeat(100))
   other: Value = :text("y".repeat(100))
-  expect sizes(schema, :record([:list([long, long, long, other, long])]), 200) == [172, 164, 164]
+  expect sizes(schema, :record([:list([long, long, long, other, long])]), 200) == [180, 172, 172]
 }
 
 // The parts would take 80 GB, so this runs out of time if the context is counted for each of them.
 test "a context that nearly fills the limit is found out quickly" {
   schema = Schema([("tags", :list(:text)), ("items", :divisible(:i64))])
   tags: Value = :list(List.filled(200_000, Value.text("tea")))
-  limit = encode(schema, :record([tags, :list([:int(1)])])).size
+  limit = encode(schema, :record([tags, :list([:int(1)])])).size + checksum_size
   items: Value = :list(List.filled(100_000, Value.int(1)))
   expect sizes(schema, :record([tags, items]), limit) == List.filled(100_000, limit)
 }
@@ -45,7 +46,7 @@ test "a context that nearly fills the limit is found out quickly" {
 test "an item that can't fit is named, with the room that it needs" {
   long = "x".repeat(300)
   value = catalog([section("Tea", ["green"]), section("Cake", ["lemon", "plum", long, "fig"])])
-  needed = catalog_size([section("Cake", [long])])
+  needed = part_size([section("Cake", [long])])
   expect sizes(catalog_schema(), value, needed) succeeds
   expect failure(catalog_schema(), value, needed - 1)
     == TooLarge { path: "sections[1].products[2]", item_count: 1, needed, limit: needed - 1 }
@@ -53,13 +54,13 @@ test "an item that can't fit is named, with the room that it needs" {
 
 test "context that can't fit is blamed, and not the first item inside it" {
   value = catalog([section("Tea", ["green"]), section("x".repeat(300), ["lemon"])])
-  needed = catalog_size([section("x".repeat(300), [])])
+  needed = part_size([section("x".repeat(300), [])])
   expect failure(catalog_schema(), value, 300)
     == TooLarge { path: "sections[1]", item_count: 1, needed, limit: 300 }
 
-  for limit in [catalog_size([]) - 1, 0, Int.min_value()] {
+  for limit in [part_size([]) - 1, 0, Int.min_value()] {
     expect failure(catalog_schema(), value, limit)
-      == TooLarge { path: "", item_count: 1, needed: catalog_size([]), limit }
+      == TooLarge { path: "", item_count: 1, needed: part_size([]), limit }
   }
 }
 

@@ -36,7 +36,7 @@ test "the shop keeps its bytes, and makes three parts that join in reverse" {
 }
 
 test "each part repeats the context of its items" {
-  expect split_values(catalog_schema(), menu(), 170) == [
+  expect split_values(catalog_schema(), menu(), 178) == [
     catalog([section("Tea", ["green", "black"])]),
     catalog([section("Tea", ["white"]), section("Ice", [])]),
     catalog([section("Pie", ["fig"])]),
@@ -47,7 +47,7 @@ test "a part says where it belongs" {
   schema = catalog_schema()
   bytes = encode(schema, menu())
   whole = open(schema, bytes)
-  parts = split(whole, 170)
+  parts = split(whole, 178)
   second = open(schema, parts[1])
   expect second.id() == whole.id()
     and second.part_index() == 1
@@ -62,7 +62,7 @@ test "lists that are side by side are filled in turn, and a plain list is repeat
   schema = Schema([("a", :divisible(:text)), ("tags", :list(:text)), ("b", :divisible(:text))])
   tags = texts(["t", "u"])
   value: Value = :record([texts(["1", "2", "3"]), tags, texts(["4", "5", "6"])])
-  expect split_values(schema, value, 128) == [
+  expect split_values(schema, value, 136) == [
     Value.record([texts(["1", "2"]), tags, texts([])]),
     :record([texts(["3"]), tags, texts(["4"])]),
     :record([texts([]), tags, texts(["5", "6"])]),
@@ -71,10 +71,10 @@ test "lists that are side by side are filled in turn, and a plain list is repeat
 
 test "a divisible list inside a plain one is divided, and every part has the plain list" {
   schema = Schema([("tabs", :list(:divisible(:text)))])
-  value: Value = :record([:list([texts(["1", "2"]), texts(["3"])])])
-  expect split_values(schema, value, 110) == [
+  value: Value = :record([:list([texts(["1", "2"]), texts(["three"])])])
+  expect split_values(schema, value, 118) == [
     Value.record([:list([texts(["1", "2"]), texts([])])]),
-    :record([:list([texts([]), texts(["3"])])]),
+    :record([:list([texts([]), texts(["three"])])]),
   ]
 }
 
@@ -82,7 +82,7 @@ test "nothing is sent if a later item can't fit" {
   schema = catalog_schema()
   bytes = encode(schema, catalog([section("Tea", ["a", "b", "c", "d", "x".repeat(200)])]))
   var sent = 0
-  expect split_each(open(schema, bytes), 170, (take _) => sent += 1) fails TooLarge { .. }
+  expect split_each(open(schema, bytes), 178, (take _) => sent += 1) fails TooLarge { .. }
   expect sent == 0
 }
 
@@ -93,17 +93,17 @@ test "split_each stops at the first part that can't be sent" {
   bytes = encode(schema, menu())
   message = open(schema, bytes)
   var sent = List<List<u8>>()
-  expect split_each(message, 170, (take part) => {
+  expect split_each(message, 178, (take part) => {
     sent.push(part)
     if sent.size == 2 { fail Undelivered {} }
   }) fails Undelivered {}
 
-  expect sent == split(message, 170)[..2]
+  expect sent == split(message, 178)[..2]
 }
 
 test "a part can't be split again" {
   schema = catalog_schema()
   bytes = encode(schema, menu())
-  parts = split(open(schema, bytes), 170)
+  parts = split(open(schema, bytes), 178)
   expect split(open(schema, parts[0]), 160) fails AlreadySplit {}
 }

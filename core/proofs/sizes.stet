@@ -347,7 +347,8 @@ internal proof fn tallies_give_the_size(
     tally(what, body, is_used) == capped(what, part.in_all(what, root))
   }
 
-  claim part.size(root) == header_size + body + table_size(message, is_used, is_used.size)
+  claim part.size(root)
+    == header_size + body + table_size(message, is_used, is_used.size) + checksum_size
 }
 
 // Nothing takes away from a measure
