@@ -6,7 +6,7 @@ import ./encoder { Value }
 import ./header { Header, header_size, id_of }
 import ./schema { Schema, Shape }
 import ./valid
-import ./view { Misread, View, field_of, record_value }
+import ./view { Misread, View, field_of, is_within_limit, record_value }
 
 // A whole message or a part, which is known to be valid.
 pub type Message {
@@ -63,6 +63,7 @@ pub fn Message.field(self, name: Str) -> View fails Misread {
 
 // Copies everything out, with a copy of a shared string for each of its uses.
 pub fn Message.value(self) -> Value {
+  claim if succeeds { is_within_limit(result, @bytes.size) }
   claim never panics except ["deep recursion"]
   claim terminates
 

@@ -86,6 +86,7 @@ pub fn View.list(self) -> Items fails Misread {
 
 // Copies the value out, with a copy of a shared string for each of its uses.
 pub fn View.value(self) -> Value {
+  claim if succeeds { is_within_limit(result, @contents.bytes.size) }
   claim never panics except ["deep recursion"]
   claim terminates
 
@@ -140,6 +141,20 @@ internal fn field_of(contents: Contents, record: RecordShape, at: Size, name: St
     record.members.first_where(each => each.name == name) else fail Misread.no_such_field(name)
 
   View { contents, shape: member.shape, slot: at + member.offset }
+}
+
+// Whether a value that was copied from a message of this size has no more strings than it may.
+pub spec fn is_within_limit(value: Value, message_size: Int) -> Bool {
+  string_bytes(value) <= 64 * 1024 * 1024 + 16 * message_size
+}
+
+spec fn string_bytes(value: Value) -> Int {
+  match value {
+    :text(text) => text.size
+    :bytes(bytes) => bytes.size
+    :record(values) | :list(values) => values.sum(each => string_bytes(each))
+    :bool(_) | :int(_) | :float(_) => 0
+  }
 }
 
 internal fn record_value(contents: Contents, record: RecordShape, at: Size) -> Value {
