@@ -1,9 +1,6 @@
 # Notes
 
 ## Open questions
-- **Should `value()` have a limit?** It has none, and copies a shared string for each use. So a
-  valid part of 260 KB can take 4 GB, and one of 1 MB can ask for 68 GB. A limit would need a new
-  argument and a new error.
 - **Should a resend with another limit get another id?** It gets the same one, so a receiver that
   collects parts by id can't join them until it drops those of the first attempt.
 - **Should a part be divisible again,** for a relay with a smaller limit? It's refused, even if it fits.
@@ -26,6 +23,7 @@
 6. Sizes are exact: a part is never cut while the next item would still fit.
 7. Bad bytes, or a missing or foreign part, give me an error, and never a crash or a wrong message.
    Damaged bytes give me that error when I open them, even in a part that I read alone.
+8. Copying a value out never copies more text and bytes than its limit.
 
 ## Other rules
 - An item whose key no other item of its list has isn't in a group, so it may be cut inside.
@@ -39,4 +37,5 @@
 - Parts of one message that were split with different limits can't be mixed.
 - `open` tells schemas apart by a 32-bit fingerprint. `join` compares the schemas themselves, so it
   refuses a part of another schema even if the fingerprints are the same.
+- `value` fails with a negative limit, even if there's no text to copy.
 - `encode` writes every NaN the same way. `open` accepts any, and split and join keep its bits.

@@ -40,7 +40,7 @@ demo/main.stet goes on to nested lists, groups and an item that can't fit.
 
 A `Message` has `id()`, which all its parts share, `part_index()`, `part_count()`, `value()` and `field(name)`. That returns a `View`, which has `bool()`, `int()`, `float()`, `text()`, `bytes()`, `field(name)`, `list()` and `value()`. A list works with `for`, and has `size()`, `at(index)`, and `first_position()` and `original_size()` to say which of the original's items it holds. Asking for something that isn't there fails with `Misread`.
 
-`value()` copies a shared string for each of its uses, so a message of 260 KB can need 4 GB. Read messages from a sender that you don't trust through the other calls, which copy nothing.
+`value()` is the only one of these that copies, and it copies a shared string for each of its uses. So it has a limit on the total bytes of the text and bytes values that it copies, which you can set, as in `value(limit: 1000)`. By default it's 64 MiB plus 16 times the size of the message or part. Exactly the limit is allowed. Over it, the call fails with `OverCopyLimit`, which gives the limit, and has copied no more than that.
 
 ## Schemas and cuts
 The types are `:bool`, `:u8`, `:u16`, `:u32`, `:i8`, `:i16`, `:i32`, `:i64`, `:f64`, `:text`, `:bytes`, `:record(fields)` and three kinds of list. For a field that may be absent, use a list.
@@ -85,6 +85,7 @@ bench/main.stet times a catalog of a million products (76 MB), with a limit of 6
 - **A refusal is right.** A whole message that fits is returned unchanged. A `TooLarge` has the path of an item, or of a run that groups hold together, or else it's about the message's own fields. What it says is needed is the true size of a part with only that and its context, and is over the limit. That it names the first such item, and the outermost, is only tested.
 - **A changed byte in a part is caught.** If a part opens, it no longer does once any one of its bytes is changed, whether in its header, its contents or its checksum.
 - **`join` needs the whole set.** It succeeds only with every part, in one version each, and all with the same id, count and schema. Neither their order nor a repeat changes whether it succeeds, or what it returns.
+- **A copied value is within its limit.** What `value()` returns has no more text and bytes than the limit that you set, or else the default.
 - **Nothing crashes.** Whatever the bytes are, `open` ends and doesn't panic. Nor does reading what it accepts, or `split`, `part_sizes` or `join`. That's short of running out of memory or stack, and recursion only follows the schema. `split_each` runs the same code as `split`, but what your `visit` does is up to you.
 
 The claims are on the functions in splitter.stet, and in core/checker.stet, message.stet, planner.stet, slicer.stet, joiner.stet and view.stet. core/valid.stet, sizes.stet and plans.stet define their terms, and core/proofs/ has the lemmas.
@@ -95,6 +96,7 @@ The claims are on the functions in splitter.stet, and in core/checker.stet, mess
 - That `open` accepts what `encode` and `split` write, and refuses bad padding and the other departures from the format that can't cause a crash.
 - That `open` refuses a damaged whole message, and a part with several bytes changed. Such damage could keep a 64-bit hash or checksum by chance.
 - That a part holds the original's values, and that a view reads them right.
+- That `value()` succeeds whenever the value is within the limit, and that its error gives the limit. That a call which fails stops copying at the limit was only measured.
 - That `join` accepts the parts of a split, and restores the very same bytes.
 - That `join` refuses a part whose repeated context has been changed, and its checksum mended.
 - `Schema` and `encode`.

@@ -25,6 +25,7 @@ pub type Malformed = checker.Malformed
 pub type View = view.View
 pub type Items = view.Items
 pub type Misread = view.Misread
+pub type OverCopyLimit = view.OverCopyLimit
 pub type TooLarge = planner.TooLarge
 pub type AlreadySplit = planner.AlreadySplit
 pub type CantJoin = joiner.CantJoin

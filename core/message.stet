@@ -6,7 +6,7 @@ import ./encoder { Value }
 import ./header { Header, header_size, id_of }
 import ./schema { Schema, Shape }
 import ./valid
-import ./view { Misread, View, field_of, is_within_limit, record_value }
+import ./view { Allowance, Misread, OverCopyLimit, View, field_of, is_within_limit, record_value }
 
 // A whole message or a part, which is known to be valid.
 pub type Message {
@@ -61,13 +61,16 @@ pub fn Message.field(self, name: Str) -> View fails Misread {
   field_of(@contents(), @schema.root, header_size, name)
 }
 
-// Copies everything out, with a copy of a shared string for each of its uses.
-pub fn Message.value(self) -> Value {
-  claim if succeeds { is_within_limit(result, @bytes.size) }
+// Copies everything out, with a copy of a shared string for each of its uses. It fails rather than
+// copy more than `limit` bytes of text and bytes in all. By default, that's 64 MiB plus 16 times
+// the size of this message or part.
+pub fn Message.value(self, limit: Int? = none) -> Value fails OverCopyLimit {
+  claim if succeeds { is_within_limit(result, limit, @bytes.size) }
   claim never panics except ["deep recursion"]
   claim terminates
 
-  record_value(@contents(), @schema.root, header_size)
+  var allowance = Allowance(@contents(), limit)
+  record_value(@contents(), @schema.root, header_size, edit allowance)
 }
 
 internal inline fn Message.contents(self) -> Contents {

@@ -23,6 +23,15 @@ Misread is Shown {
   }
 }
 
+// A value has more bytes of text and bytes than `value` was allowed to copy.
+pub data OverCopyLimit { limit: Int }
+
+OverCopyLimit is Shown {
+  fn text(self) -> Text {
+    "the value's text and bytes are over the limit of {@limit} bytes to copy"
+  }
+}
+
 // One value in a message. It borrows the message's bytes, and copies nothing.
 pub type View { contents: Contents, shape: read Shape, slot: Size }
   claim valid.has_string_table(@contents) and valid.is_valid_slot(@contents, @shape, @slot)
@@ -84,13 +93,14 @@ pub fn View.list(self) -> Items fails Misread {
   Items { contents: @contents, list, list_at, span: list.span(@contents.bytes, list_at) }
 }
 
-// Copies the value out, with a copy of a shared string for each of its uses.
-pub fn View.value(self) -> Value {
-  claim if succeeds { is_within_limit(result, @contents.bytes.size) }
+// Copies the value out. The limit is the same as for a message's `value`, and so is its default.
+pub fn View.value(self, limit: Int? = none) -> Value fails OverCopyLimit {
+  claim if succeeds { is_within_limit(result, limit, @contents.bytes.size) }
   claim never panics except ["deep recursion"]
   claim terminates
 
-  slot_value(@contents, @shape, @slot)
+  var allowance = Allowance(@contents, limit)
+  slot_value(@contents, @shape, @slot, edit allowance)
 }
 
 // The items of a list that are in this message. Loop over them with `for`, or pick one with `at`.
@@ -143,9 +153,10 @@ internal fn field_of(contents: Contents, record: RecordShape, at: Size, name: St
   View { contents, shape: member.shape, slot: at + member.offset }
 }
 
-// Whether a value that was copied from a message of this size has no more strings than it may.
-pub spec fn is_within_limit(value: Value, message_size: Int) -> Bool {
-  string_bytes(value) <= 64 * 1024 * 1024 + 16 * message_size
+// Whether a value has no more text and bytes than a caller's limit, or else the default for a
+// message of this size.
+pub spec fn is_within_limit(value: Value, limit: Int?, message_size: Int) -> Bool {
+  string_bytes(value) <= (limit else (64 * 1024 * 1024 + 16 * message_size))
 }
 
 spec fn string_bytes(value: Value) -> Int {
@@ -157,27 +168,72 @@ spec fn string_bytes(value: Value) -> Int {
   }
 }
 
-internal fn record_value(contents: Contents, record: RecordShape, at: Size) -> Value {
-  proved require valid.has_string_table(contents) and valid.is_valid_record(contents, record, at)
+// How many bytes of strings one call of `value` may still copy.
+internal type Allowance { limit: Int, left: Int }
+  claim @left >= 0
 
-  :record(record.members.map(member => slot_value(contents, member.shape, at + member.offset)))
+internal fn Allowance.new(contents: Contents, limit: Int?) -> Allowance fails OverCopyLimit {
+  bytes = limit else ((64 << 20) + 16 * contents.bytes.size)
+  if bytes < 0 { fail OverCopyLimit { limit: bytes } }
+  Allowance { limit: bytes, left: bytes }
 }
 
-fn slot_value(contents: Contents, shape: Shape, slot: Size) -> Value {
-  proved require valid.has_string_table(contents) and valid.is_valid_slot(contents, shape, slot)
+// Each string is paid for before it's copied.
+fn Allowance.spend(edit self, size: Size) fails OverCopyLimit {
+  if size > @left { fail OverCopyLimit { limit: @limit } }
+  @left -= size
+}
 
+internal fn record_value(
+  contents: Contents,
+  record: RecordShape,
+  at: Size,
+  edit allowance: Allowance,
+) -> Value {
+  proved require valid.has_string_table(contents) and valid.is_valid_record(contents, record, at)
+  claim if succeeds { allowance.left == old allowance.left - string_bytes(result) }
+
+  var values = List<Value>()
+  values.reserve_exact(record.members.size)
+  for member in record.members {
+    invariant allowance.left == old allowance.left - values.sum(each => string_bytes(each))
+
+    values.push(slot_value(contents, member.shape, at + member.offset, edit allowance))
+  }
+
+  :record(values)
+}
+
+fn list_value(contents: Contents, list: ListShape, at: Size, edit allowance: Allowance) -> Value {
+  proved require valid.has_string_table(contents) and valid.is_valid_list(contents, list, at)
+  claim if succeeds { allowance.left == old allowance.left - string_bytes(result) }
+
+  count = list.span(contents.bytes, at).count
+  var values = List<Value>()
+  values.reserve_exact(count)
+  for index in 0..count {
+    invariant allowance.left == old allowance.left - values.sum(each => string_bytes(each))
+
+    prove valid.is_valid_item(contents, list, at, index)
+    values.push(slot_value(contents, list.item, list.slot(at, index), edit allowance))
+  }
+
+  :list(values)
+}
+
+fn slot_value(contents: Contents, shape: Shape, slot: Size, edit allowance: Allowance) -> Value {
+  proved require valid.has_string_table(contents) and valid.is_valid_slot(contents, shape, slot)
+  claim if succeeds { allowance.left == old allowance.left - string_bytes(result) }
+
+  if shape is :text | :bytes { allowance.spend(string_at(contents, slot).size) }
   match shape {
     :bool => :bool(contents.bytes[slot] == 1)
     :integer(integer) => :int(load_integer(contents.bytes, slot, integer))
     :float => :float(F64.from_bits(contents.bytes.load_le64(slot)))
     :text => :text(text_at(contents, slot))
     :bytes => :bytes(string_at(contents, slot))
-    :record(record) => record_value(contents, record, contents.reference(slot))
-    :list(list) => {
-      at = contents.reference(slot)
-      count = list.span(contents.bytes, at).count
-      :list(List.filled_by(count, index => slot_value(contents, list.item, list.slot(at, index))))
-    }
+    :record(record) => record_value(contents, record, contents.reference(slot), edit allowance)
+    :list(list) => list_value(contents, list, contents.reference(slot), edit allowance)
   }
 }
 

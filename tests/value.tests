@@ -1,6 +1,9 @@
 // The limit on what `value` copies out.
 
-import splitter { Schema, Value, encode, open }
+import random
+import splitter { OverCopyLimit, Schema, TooLarge, Value, encode, open, split }
+import xxh
+import ./samples { sample }
 
 fn notes_schema() -> Schema { Schema([("notes", :divisible(:text))]) }
 
@@ -8,9 +11,14 @@ fn notes(uses: Int, size: Int) -> Value {
   :record([:list(List.filled(uses, Value.text("x".repeat(size))))])
 }
 
-// Returns the bytes of text and bytes values in what a call copies out, or none if it fails.
-fn bytes_copied<E>(call: fn() -> Value fails E) -> Int? {
-  string_bytes(call() catch _ { return none })
+// Returns what `notes` encodes to, without first making a copy of the text for each use.
+fn notes_message(uses: Int, size: Int) -> List<u8> {
+  var bytes = encode(notes_schema(), notes(uses, 0))
+  end_of_text_at = bytes.size - 4
+  bytes.grow_by(size, 'x')
+  for at in [4, end_of_text_at] { bytes.store_le32(at, u32(bytes.size)) }
+  bytes.store_le64(8, xxh.xxh64(bytes[32..]))
+  bytes
 }
 
 fn string_bytes(value: Value) -> Int {
@@ -22,9 +30,70 @@ fn string_bytes(value: Value) -> Int {
   }
 }
 
+test "each use of a shared text counts, and exactly the limit is allowed" {
+  schema = notes_schema()
+  bytes = encode(schema, notes(10, 100))
+  expect bytes == notes_message(10, 100)
+
+  message = open(schema, bytes)
+  expect message.value(1000) == notes(10, 100)
+  expect message.value(999) fails OverCopyLimit { limit: 999 }
+
+  note = message.field("notes").list().at(3)
+  expect note.value(100) == :text("x".repeat(100))
+  expect note.value(99) fails OverCopyLimit { limit: 99 }
+}
+
+test "the default limit is 64 MiB plus 16 times the message's size" {
+  schema = notes_schema()
+  (most, too_many) = (notes_message(528, 131_072), notes_message(529, 131_072))
+  expect most.size == 133_248 and too_many.size == 133_248
+  expect string_bytes(open(schema, most).value()) == 528 * 131_072
+  expect open(schema, too_many).value() fails OverCopyLimit { limit: 69_240_832 }
+  expect open(schema, too_many).field("notes").value() fails OverCopyLimit { limit: 69_240_832 }
+  expect string_bytes(open(schema, too_many).value(Int.max_value())) == 529 * 131_072
+}
+
 test "a small message can't make value copy far more than its size" {
   schema = notes_schema()
-  bytes = encode(schema, notes(529, 131_072))
-  expect bytes.size == 133_248
-  expect bytes_copied(() => open(schema, bytes).value()) is none
+  bytes = notes_message(32_768, 131_072)
+  expect bytes.size == 262_208
+  expect open(schema, bytes).value() fails OverCopyLimit { limit: 71_304_192 }
+}
+
+test "a part's default limit goes by its own size" {
+  schema = notes_schema()
+  bytes = notes_message(2000, 131_072)
+  part = split(open(schema, bytes), 136_000)[0]
+  limit = 67_108_864 + 16 * part.size
+  expect open(schema, part).value() fails OverCopyLimit(error) and error.limit == limit
+}
+
+test "a message can be read in place, however much it would take to copy" {
+  schema = notes_schema()
+  uses = each(528, 529, 32_768)
+  bytes = notes_message(uses, 131_072)
+  items = open(schema, bytes).field("notes").list()
+  expect items.size() == uses and items.at(uses - 1).text() == "x".repeat(131_072)
+}
+
+test "a value is copied just if all its text and bytes are within the limit" (seed: u64) {
+  var rng = random.new(seed)
+  example = sample(edit rng)
+  schema = Schema(example.fields)
+  whole = encode(schema, example.value)
+  parts = split(open(schema, whole), whole.size * 3 / 4) catch TooLarge { [] }
+  for bytes in parts + [whole] {
+    message = open(schema, bytes)
+    total = string_bytes(message.value())
+    expect message.value(total) == message.value()
+    expect message.value(total - 1) fails OverCopyLimit(error) and error.limit == total - 1
+
+    for (name, _) in example.fields {
+      view = message.field(name)
+      size = string_bytes(view.value())
+      expect view.value(size) == view.value()
+      expect view.value(size - 1) fails OverCopyLimit(error) and error.limit == size - 1
+    }
+  }
 }
