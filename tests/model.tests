@@ -46,6 +46,18 @@ pub fn model_split(fields: List<Field>, value: Value, limit: Int) -> Outcome {
   :parts(parts)
 }
 
+// A field weighs as much as a message with only that field, and its divisible lists empty.
+pub fn model_heaviest(fields: List<Field>, value: Value) -> Text? {
+  :record(values) = value else panic("a message is a record")
+  weights = List.filled_by(fields.size, i => {
+    alone = Type.record([fields[i]])
+    model_size(alone, select(alone, :record([values[i]]), 0, 0).value)
+  })
+
+  first = try weights.find(try weights.max())
+  fields[first].0
+}
+
 data Selection { value: Value, atoms: List<Atom> }
 
 // Returns the value with only the atoms from `start` to `end`, and lists all of its atoms. Only the
