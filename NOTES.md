@@ -31,6 +31,8 @@
 - A part never ends with an enclosing item that has none of its items there, unless it has none at all.
 - If an enclosing item, or the message's own fields, can't fit, the error names that and not the
   first item inside. Otherwise it names the first item in reading order that can't fit.
+- `heaviest_field` is always one of the message's own fields, even if it's a record or an empty
+  divisible list. A refusal of an item has none.
 - The size that a refusal says is needed is a part's, with its checksum. So a message with nothing
   to divide is said to need 8 bytes more than its own size, though it passes whole at that size.
 - A part can't be split again. To do that, encode its value as a message of its own.

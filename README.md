@@ -51,7 +51,7 @@ The types are `:bool`, `:u8`, `:u16`, `:u32`, `:i8`, `:i16`, `:i32`, `:i64`, `:f
 | `:divisible(item)` | It can be cut between items, and inside an item that has a divisible list of its own. |
 | `:divisible_in_groups(item, "key")` | The same, but records whose field `key` is equal stay whole and in one part, with any items between them. A key of 0 or an empty one means no group. |
 
-Parts are filled in reading order, and there are as few as that order allows. An item's context is every record that encloses it, with all that isn't in a divisible list. That's repeated in each part, so if it nearly fills the limit there will be many parts, which `part_sizes` shows beforehand. `TooLarge` names what can't fit, as in `sections[2].products[17]`, and gives the size that it needs.
+Parts are filled in reading order, and there are as few as that order allows. An item's context is every record that encloses it, with all that isn't in a divisible list. That's repeated in each part, so if it nearly fills the limit there will be many parts, which `part_sizes` shows beforehand. `TooLarge` names what can't fit, as in `sections[2].products[17]`, and gives the size that it needs. If the message's own fields can't fit, its `path` is empty, and its text and its `heaviest_field` name the heaviest of them. A field weighs as much as a message with only that field, and its divisible lists empty. A tie goes to the first in the schema.
 
 ## The format
 Numbers are little-endian, offsets count from the start of the message, and a message has at most 2^32 − 1 bytes.
@@ -82,7 +82,7 @@ bench/main.stet times a catalog of a million products (76 MB), with a limit of 6
 - **Parts fit.** No part that `split` returns or `split_each` hands over is larger than the limit. Each has just the size that `part_sizes` gives, and a header with its message's id, its own index and the number of parts.
 - **Sizes are exact.** A planned size is what the format gives for the items between two cuts, with their context, their strings and the checksum. A part that went on to the end of any later item would be over the limit, or would end inside a group.
 - **Groups stay together.** No cut falls between the start of a group's first item and the end of its last, and the items chosen for a part are those that lie between its cuts. Copying them into the part is only tested, and so is finding the key's field by its name.
-- **A refusal is right.** A whole message that fits is returned unchanged. A `TooLarge` has the path of an item, or of a run that groups hold together, or else it's about the message's own fields. What it says is needed is the true size of a part with only that and its context, and is over the limit. That it names the first such item, and the outermost, is only tested.
+- **A refusal is right.** A whole message that fits is returned unchanged. A `TooLarge` has the path of an item, or of a run that groups hold together, or else it's about the message's own fields, and then `heaviest_field` is the first of the heaviest, if there are any. What it says is needed is the true size of a part with only that and its context, and is over the limit. That it names the first such item, and the outermost, is only tested, and so is its text.
 - **A changed byte in a part is caught.** If a part opens, it no longer does once any one of its bytes is changed, whether in its header, its contents or its checksum.
 - **`join` needs the whole set.** It succeeds only with every part, in one version each, and all with the same id, count and schema. Neither their order nor a repeat changes whether it succeeds, or what it returns.
 - **A copied value is within its limit.** What `value()` returns has no more text and bytes than the limit that you set, or else the default.

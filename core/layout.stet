@@ -36,6 +36,9 @@ internal inline fn padded(size: Size) -> Int {
   (size + alignment - 1) & ~(alignment - 1)
 }
 
+// The room that a record takes if it has one field, of any width.
+internal const lone_field_size = alignment
+
 // The string table has an offset for each string, and one more for the end of the last.
 internal const empty_string_table_size = 4
 

@@ -5,7 +5,7 @@
 
 import ./checksum { checksum_size }
 import ./header { header_size }
-import ./layout { empty_string_table_size, max_message_size, string_entry_size }
+import ./layout { empty_string_table_size, lone_field_size, max_message_size, string_entry_size }
 import ./message { Contents }
 import ./schema { ListShape, RecordShape, Shape }
 import ./sizes { Excerpt, Measure, capped }
@@ -120,13 +120,64 @@ internal fn Meter.new(contents: Contents, root: RecordShape) -> Meter {
 
   claim never panics except ["deep recursion"]
 
-  var meter = Meter { contents, last_part_by_string: List.filled(contents.string_count(), u32(0)) }
-  proof sizes.table_is_empty(contents, meter.is_used(), valid.string_count(contents))
-  proof sizes.table_is_empty(contents, meter.trail.is_used(contents), valid.string_count(contents))
+  var meter = Meter.empty(contents)
   proof sizes.body_in_members(sizes.bare(contents), root, header_size, root.members.size)
   proof valid.members_are_in_order(contents, root, header_size, 0, root.members.size)
   meter.add_record(root, header_size, is_whole: false)
   meter
+}
+
+fn Meter.empty(contents: Contents) -> Meter {
+  proved require valid.has_string_table(contents)
+  claim result.contents == contents and result.part == 1
+  claim result.trail.size == empty_size and result.trail.strings.is_empty()
+  claim every what: Measure { result.tally(what) == 0 and result.trail_tally(what) == 0 }
+  claim never panics
+
+  meter = Meter { contents, last_part_by_string: List.filled(contents.string_count(), u32(0)) }
+  proof sizes.table_is_empty(contents, meter.is_used(), valid.string_count(contents))
+  proof sizes.table_is_empty(contents, meter.trail.is_used(contents), valid.string_count(contents))
+  meter
+}
+
+// Returns what each field of the outermost record weighs. Each goes on an empty trail in turn, so
+// a string that two fields share counts for both.
+internal fn field_weights(contents: Contents, root: RecordShape) -> List<Int> {
+  proved require valid.is_valid_message(contents, root)
+  claim result.size == root.members.size
+  claim every index, weight in result { weight == sizes.weight(contents, root.members[index]) }
+  claim never panics except ["deep recursion"]
+
+  spec bare = sizes.bare(contents)
+  proof sizes.body_in_members(bare, root, header_size, root.members.size)
+  proof valid.members_are_in_order(contents, root, header_size, 0, root.members.size)
+  var meter = Meter.empty(contents), weights = List<Int>()
+  spec empty_trail = meter.trail
+  start = meter.mark()
+  for index, member in root.members {
+    invariant meter.contents == contents and meter.trail == empty_trail and weights.size == index
+    invariant meter.tally(:body) <= bare.in_members(:body, root, header_size, index)
+    invariant every done, weight in weights { weight == sizes.weight(contents, root.members[done]) }
+
+    prove valid.is_valid_member(contents, root, header_size, index)
+    proof sizes.members_grow(bare, :body, root, header_size, index + 1)
+    meter.add_slot(member.shape, header_size + member.offset, is_whole: false)
+    proof sizes.tallies_give_the_weight(
+      contents,
+      member,
+      meter.trail_tally(:body),
+      meter.trail.is_used(contents),
+    )
+    proof sizes.table_is_no_larger(
+      contents,
+      meter.trail.is_used(contents),
+      valid.string_count(contents),
+    )
+    weights.push(meter.trail.size - checksum_size + lone_field_size)
+    meter.go_back_to(start)
+  }
+
+  weights
 }
 
 // Starts another part, which has only the trail.

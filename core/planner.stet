@@ -10,7 +10,7 @@ import ./groups { Groups, is_boundary, is_run, run_end_is_right }
 import ./header { header_size }
 import ./layout { max_message_size }
 import ./message { Contents, Message }
-import ./meter { Meter }
+import ./meter { Meter, field_weights }
 import ./plans
 import ./schema { ListShape, RecordShape, Shape }
 import ./sizes { Measure }
@@ -25,13 +25,17 @@ pub data TooLarge {
   // The size with the context. For a lone item, it leaves out the items of its divisible lists.
   needed: Int,
   limit: Int,
+  // If the path is empty, the message's own field that would make the largest message by itself,
+  // with its divisible lists empty. A tie goes to the first.
+  heaviest_field: Text? = none,
 }
 
 TooLarge is Shown {
   fn text(self) -> Text {
     subject = if @path == "" { "the message without its divisible lists" } else { @path }
     company = if @item_count > 1 { ", in a group of {@item_count} items," } else { "" }
-    "{subject}{company} needs a part of {@needed} bytes, and the limit is {@limit}"
+    blame = if @heaviest_field is some(name) { "; its heaviest field is {name}" } else { "" }
+    "{subject}{company} needs a part of {@needed} bytes, and the limit is {@limit}{blame}"
   }
 }
 
@@ -88,7 +92,9 @@ internal fn plan(message: Message, limit: Int) -> List<PlannedPart> fails TooLar
   root = message.schema.root
   var planner = Planner { contents, root, limit, meter: Meter(contents, root) }
   proof meter_has_the_size(planner.meter, root, 0, 0)
-  if planner.meter.size > limit { fail planner.too_large(1) }
+  if planner.meter.size > limit {
+    fail TooLarge { ..planner.too_large(1), heaviest_field: heaviest_field(contents, root) }
+  }
 
   proof plans.root_is_in_focus(contents, root)
   planner.walk_record(root, header_size) catch TooLarge(error) {
@@ -99,6 +105,15 @@ internal fn plan(message: Message, limit: Int) -> List<PlannedPart> fails TooLar
   proof meter_has_the_size(planner.meter, root, planner.part_start(), message.bytes.size)
   planner.parts.push(PlannedPart { size: planner.meter.size, end: message.bytes.size })
   planner.parts
+}
+
+fn heaviest_field(contents: Contents, root: RecordShape) -> Text? {
+  proved require valid.is_valid_message(contents, root)
+  claim plans.names_heaviest(contents, root, result)
+  claim never panics except ["deep recursion"]
+
+  index = try field_weights(contents, root).find_max_by(weight => weight)
+  root.members[index].name
 }
 
 type Planner {

@@ -8,7 +8,7 @@ import ./message { Contents, Message }
 import ./meter { Meter, cost }
 import ./planner { PlannedPart, TooLarge }
 import ./schema { ListShape, RecordShape, Shape }
-import ./sizes { Excerpt, Measure, bare, between }
+import ./sizes { Excerpt, Measure, bare, between, weight }
 import ./valid { end_of, item_edge, item_end, item_slot, item_start, members_end, word }
 
 // Whether the parts follow each other from the start of the message, and each is right and full.
@@ -79,18 +79,32 @@ internal spec fn ends_an_item(message: Contents, shape: Shape, at: Int, cut: Int
 pub spec fn is_right_refusal(message: Message, limit: Int, error: TooLarge) -> Bool {
   (contents, root) = (message.contents(), message.schema.root)
   path = ['.'] + error.path.bytes
-  error.needed > limit
-    and error.limit == limit
-    and ((error.path == "" and error.item_count == 1 and error.needed == bare(contents).size(root))
-      or leads_to_blame(
-        contents,
-        root,
-        :record(root),
-        header_size,
-        path,
-        error.item_count,
-        error.needed,
-      ))
+  is_about_the_fields = error.path == ""
+    and error.item_count == 1
+    and error.needed == bare(contents).size(root)
+    and names_heaviest(contents, root, error.heaviest_field)
+  is_about_an_item = error.heaviest_field is none
+    and leads_to_blame(
+      contents,
+      root,
+      :record(root),
+      header_size,
+      path,
+      error.item_count,
+      error.needed,
+    )
+  error.needed > limit and error.limit == limit and (is_about_the_fields or is_about_an_item)
+}
+
+// Whether this is the name of the first of the heaviest fields, or none if there are no fields.
+internal spec fn names_heaviest(message: Contents, root: RecordShape, name: Text?) -> Bool {
+  if root.members.is_empty() { return name is none }
+  any index, field in root.members {
+    name == field.name and every other_index, other in root.members {
+      weight(message, other) < weight(message, field)
+        or (weight(message, other) == weight(message, field) and index <= other_index)
+    }
+  }
 }
 
 // Whether a path such as `.products[17]` leads from a record or a list to a run of `count` items

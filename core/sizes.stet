@@ -7,8 +7,9 @@ part proofs/sizes
 import ./checksum { checksum_size }
 import ./cut { is_between }
 import ./header { header_size }
+import ./layout { lone_field_size }
 import ./message { Contents }
-import ./schema { ListShape, RecordShape, Shape }
+import ./schema { ListShape, Member, RecordShape, Shape }
 import ./valid { end_of, item_end, item_slot, item_start, list_size, word }
 
 // What a message has between two cuts, with its context.
@@ -33,6 +34,21 @@ internal spec fn Excerpt.size(self, root: RecordShape) -> Int {
 
 spec fn Excerpt.is_used(self, root: RecordShape) -> [Bool] {
   range_list(0, valid.string_count(@message)).map(number => @in_all(:uses_of(number), root) > 0)
+}
+
+// Returns the size of a whole message that has only this field of the outermost record, with its
+// divisible lists empty.
+internal spec fn weight(message: Contents, field: Member) -> Int {
+  is_used = range_list(0, valid.string_count(message))
+    .map(number => in_field(message, :uses_of(number), field) > 0)
+  header_size
+    + lone_field_size
+    + in_field(message, :body, field)
+    + table_size(message, is_used, is_used.size)
+}
+
+spec fn in_field(message: Contents, what: Measure, field: Member) -> Int {
+  bare(message).in_slot(what, field.shape, header_size + field.offset)
 }
 
 // Returns the size of a table that has those of the first `count` strings that are used.

@@ -46,6 +46,7 @@ test "a group that can't fit is named by its first item" {
     item_count: 4,
     needed: 244,
     limit: 196,
+    heaviest_field: none,
   }
 }
 

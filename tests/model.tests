@@ -19,7 +19,14 @@ pub fn model_split(fields: List<Field>, value: Value, limit: Int) -> Outcome {
   atoms = select(root, value, 0, 0).atoms
   context_size = part_size(root, select(root, value, 0, 0).value)
   if context_size > limit {
-    return :too_large(TooLarge { path: "", item_count: 1, needed: context_size, limit })
+    heaviest_field = model_heaviest(fields, value)
+    return :too_large(TooLarge {
+      path: "",
+      item_count: 1,
+      needed: context_size,
+      limit,
+      heaviest_field,
+    })
   }
 
   var parts = List<Value>(), start = 0

@@ -59,8 +59,13 @@ test "context that can't fit is blamed, and not the first item inside it" {
     == TooLarge { path: "sections[1]", item_count: 1, needed, limit: 300 }
 
   for limit in [part_size([]) - 1, 0, Int.min_value()] {
-    expect failure(catalog_schema(), value, limit)
-      == TooLarge { path: "", item_count: 1, needed: part_size([]), limit }
+    expect failure(catalog_schema(), value, limit) == TooLarge {
+      path: "",
+      item_count: 1,
+      needed: part_size([]),
+      limit,
+      heaviest_field: "sections",
+    }
   }
 }
 

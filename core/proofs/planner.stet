@@ -92,7 +92,10 @@ spec fn Planner.can_blame_run(self, list: ListShape, at: Int, start: Int, error:
   is_about_the_run =
     error.path == "" and plans.needs(@contents, @root, list, at, start, end, error.needed)
   inner = valid.item_start(@contents, list, at, start)
-  (is_about_the_run and error.needed > @limit and error.limit == @limit)
+  (is_about_the_run
+      and error.needed > @limit
+      and error.limit == @limit
+      and error.heaviest_field is none)
     or (list.item.is_container() and @can_blame(list.item, inner, error))
 }
 
@@ -100,6 +103,7 @@ spec fn Planner.can_blame_run(self, list: ListShape, at: Int, start: Int, error:
 spec fn Planner.can_blame(self, shape: Shape, at: Int, error: TooLarge) -> Bool {
   error.needed > @limit
     and error.limit == @limit
+    and error.heaviest_field is none
     and plans.leads_to_blame(
       @contents, @root, shape, at, error.path.bytes, error.item_count, error.needed,
     )

@@ -351,6 +351,22 @@ internal proof fn tallies_give_the_size(
     == header_size + body + table_size(message, is_used, is_used.size) + checksum_size
 }
 
+// The same goes for a field's weight.
+internal proof fn tallies_give_the_weight(
+  message: Contents,
+  field: Member,
+  body: Int,
+  is_used: [Bool],
+) {
+  require is_used.size == valid.string_count(message)
+  require every what: Measure {
+    tally(what, body, is_used) == capped(what, in_field(message, what, field))
+  }
+
+  claim weight(message, field)
+    == header_size + lone_field_size + body + table_size(message, is_used, is_used.size)
+}
+
 // Nothing takes away from a measure
 
 internal proof fn run_grows(
