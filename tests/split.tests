@@ -1,5 +1,5 @@
 import splitter {
-  AlreadySplit, Schema, TooLarge, Type, Value, encode, join, open, split, split_each,
+  AlreadySplit, Schema, TooLarge, Type, Value, encode, join, open, part_sizes, split, split_each,
 }
 import xxh
 import ./catalogs { catalog, catalog_schema, section }
@@ -101,7 +101,18 @@ test "split_each stops at the first part that can't be sent" {
   expect sent == split(message, 178)[..2]
 }
 
-test "a part can't be split again" {
+test "a part that fits is returned unchanged, and still joins" {
+  schema = shop_schema()
+  parts = shop_parts(1024)
+  part = open(schema, parts[1])
+  limit = each(4096, parts[1].size)
+  relayed = split(part, limit)
+  expect relayed == [parts[1]] and part_sizes(part, limit) == [parts[1].size]
+  expect join([parts[0], relayed[0], parts[2]].map(bytes => open(schema, bytes))) == shop()
+  expect split(part, parts[1].size - 1) fails AlreadySplit {}
+}
+
+test "a part that doesn't fit can't be split again" {
   schema = catalog_schema()
   bytes = encode(schema, menu())
   parts = split(open(schema, bytes), 178)
