@@ -56,10 +56,11 @@ pub fn split(message: Message, limit: Int) -> List<List<u8>> fails TooLarge | Al
     every part in result { messages.gives_id(part, message.id()) }
   }
 
-  // A split is refused only for a part, or for something indivisible that the error names.
-  claim (fails AlreadySplit) == (message.part_count() > 1)
+  // Nothing that fits is refused. What doesn't is refused only if it's a part, or has something
+  // indivisible that the error names.
+  claim (fails AlreadySplit) == (message.part_count() > 1 and message.bytes.size > limit)
   claim if fails TooLarge(error) { plans.is_right_refusal(message, limit, error) }
-  claim if message.part_count() == 1 and message.bytes.size <= limit {
+  claim if message.bytes.size <= limit {
     succeeds and result == [message.bytes]
   }
 
@@ -84,6 +85,7 @@ pub fn part_sizes(message: Message, limit: Int) -> List<Int> fails TooLarge | Al
     result.size >= 1 and every size in result { size <= limit }
   }
 
+  claim if message.bytes.size <= limit { succeeds and result == [message.bytes.size] }
   claim never panics except ["deep recursion"]
   claim terminates
 

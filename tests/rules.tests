@@ -2,7 +2,8 @@
 
 import random { Rng }
 import splitter {
-  Message, Schema, TooLarge, Type, Value, View, encode, join, open, part_sizes, split,
+  AlreadySplit, Message, Schema, TooLarge, Type, Value, View, encode, join, open, part_sizes, split,
+  split_each,
 }
 import ./model { group_keys, model_size, model_split }
 import ./samples { sample }
@@ -74,6 +75,30 @@ test "every refusal is the model's, from its lowest limit to its highest" (seed:
 fn refusal(message: Message, limit: Int) -> TooLarge? {
   _ = split(message, limit) catch TooLarge(error) { return error }
   none
+}
+
+test "a message or a part that fits is its own only result, and a larger part is refused" (
+  seed: u64,
+) {
+  var rng = random.new(seed)
+  example = sample(edit rng)
+  schema = Schema(example.fields)
+  whole = encode(schema, example.value)
+  parts = split(open(schema, whole), some_limit(edit rng, schema, whole)) catch TooLarge { [] }
+  for bytes in parts + [whole] {
+    message = open(schema, bytes)
+    for limit in [bytes.size, bytes.size + rng.below(1000), Int.max_value()] {
+      var sent = List<List<u8>>()
+      split_each(message, limit, (take part) => sent.push(part))
+      expect sent == [bytes] and split(message, limit) == [bytes]
+      expect part_sizes(message, limit) == [bytes.size]
+    }
+
+    if bytes == whole { continue }
+    expect split(message, bytes.size - 1) fails AlreadySplit {}
+    expect split_each(message, bytes.size - 1, (take _) => {}) fails AlreadySplit {}
+    expect part_sizes(message, bytes.size - 1) fails AlreadySplit {}
+  }
 }
 
 // This doesn't depend on how the cuts are chosen.
