@@ -3,7 +3,6 @@
 ## Open questions
 - **Should a resend with another limit get another id?** It gets the same one, so a receiver that
   collects parts by id can't join them until it drops those of the first attempt.
-- **Should a part be divisible again,** for a relay with a smaller limit? It's refused, even if it fits.
 - **Which binary format?** SPEC.md names none, so the package defines its own. It doesn't read
   FlatBuffers or Cap'n Proto.
 - **How are items marked as belonging together?** The schema names a key field of a list's items,
@@ -19,7 +18,8 @@
    its items.
 3. Items that I marked as belonging together arrive whole, in one part.
 4. Joining all the parts, in any order, gives back exactly the message that I split.
-5. A whole message's split is refused only if something indivisible can't fit, and the error names it.
+5. A split is refused only if something indivisible can't fit, and the error names it. A part is
+   indivisible: it's passed on unchanged if it fits, and is otherwise refused as already split.
 6. Sizes are exact: a part is never cut while the next item would still fit.
 7. Bad bytes, or a missing or foreign part, give me an error, and never a crash or a wrong message.
    Damaged bytes give me that error when I open them, even in a part that I read alone.
@@ -35,7 +35,7 @@
   divisible list. A refusal of an item has none.
 - The size that a refusal says is needed is a part's, with its checksum. So a message with nothing
   to divide is said to need 8 bytes more than its own size, though it passes whole at that size.
-- A part can't be split again. To do that, encode its value as a message of its own.
+- To divide a part that doesn't fit, encode its value as a message of its own.
 - Parts of one message that were split with different limits can't be mixed.
 - `open` tells schemas apart by a 32-bit fingerprint. `join` compares the schemas themselves, so it
   refuses a part of another schema even if the fingerprints are the same.

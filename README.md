@@ -33,7 +33,7 @@ demo/main.stet goes on to nested lists, groups and an item that can't fit.
 | `Schema(fields)` | Describes a message. Both sides need the same schema. | `BadSchema` |
 | `encode(schema, value)` | Builds a message. A record's values go in the order of its fields. | `WrongValue`, `Oversized` |
 | `open(schema, bytes)` | Checks a message or a part, and returns a `Message` that borrows the bytes. | `Malformed` |
-| `split(message, limit)` | Returns the parts, in order. | `TooLarge`, `AlreadySplit` |
+| `split(message, limit)` | Returns the parts, in order. A message or a part that fits is the only result, unchanged. A part that doesn't fit is refused. | `TooLarge`, `AlreadySplit` |
 | `split_each(message, limit, visit)` | Hands over the parts one at a time. If it can't split, it fails before the first. | The same |
 | `part_sizes(message, limit)` | Returns the parts' exact sizes, without writing them. | The same |
 | `join(messages)` | Restores the original bytes, from parts in any order. Repeats do no harm. | `CantJoin` |
@@ -79,10 +79,10 @@ bench/main.stet times a catalog of a million products (76 MB), with a limit of 6
 
 ## What's proved, checked and tested
 **Proved,** for every schema, limit and message that `open` accepts:
-- **Parts fit.** No part that `split` returns or `split_each` hands over is larger than the limit. Each has just the size that `part_sizes` gives, and a header with its message's id, its own index and the number of parts.
+- **Parts fit.** No part that `split` returns or `split_each` hands over is larger than the limit. Each has just the size that `part_sizes` gives, and a header with its message's id, its own index and the number of parts. A part that's passed on keeps the header that it had.
 - **Sizes are exact.** A planned size is what the format gives for the items between two cuts, with their context, their strings and the checksum. A part that went on to the end of any later item would be over the limit, or would end inside a group.
 - **Groups stay together.** No cut falls between the start of a group's first item and the end of its last, and the items chosen for a part are those that lie between its cuts. Copying them into the part is only tested, and so is finding the key's field by its name.
-- **A refusal is right.** A whole message that fits is returned unchanged. A `TooLarge` has the path of an item, or of a run that groups hold together, or else it's about the message's own fields, and then `heaviest_field` is the first of the heaviest, if there are any. What it says is needed is the true size of a part with only that and its context, and is over the limit. That it names the first such item, and the outermost, is only tested, and so is its text.
+- **A refusal is right.** A whole message or a part that fits is returned unchanged, and `AlreadySplit` is for just the parts that don't fit. A `TooLarge` has the path of an item, or of a run that groups hold together, or else it's about the message's own fields, and then `heaviest_field` is the first of the heaviest, if there are any. What it says is needed is the true size of a part with only that and its context, and is over the limit. That it names the first such item, and the outermost, is only tested, and so is its text.
 - **A changed byte in a part is caught.** If a part opens, it no longer does once any one of its bytes is changed, whether in its header, its contents or its checksum.
 - **`join` needs the whole set.** It succeeds only with every part, in one version each, and all with the same id, count and schema. Neither their order nor a repeat changes whether it succeeds, or what it returns.
 - **A copied value is within its limit.** What `value()` returns has no more text and bytes than the limit that you set, or else the default.

@@ -39,8 +39,8 @@ pub fn encode(schema: Schema, value: Value) -> List<u8> fails WrongValue | Overs
 // Checks a whole message or a part, in time proportional to its size. The result borrows the bytes.
 pub fn open(schema: Schema, bytes: [u8]) -> Message fails Malformed { Message.open(schema, bytes) }
 
-// Divides a message into as few parts as it can, each of at most `limit` bytes. A message that
-// fits is returned unchanged, as its only part.
+// Divides a message into as few parts as it can, each of at most `limit` bytes. A message or a
+// part that fits is the only result, unchanged.
 pub fn split(message: Message, limit: Int) -> List<List<u8>> fails TooLarge | AlreadySplit {
   // No part is larger than the limit.
   claim if succeeds {
@@ -60,9 +60,7 @@ pub fn split(message: Message, limit: Int) -> List<List<u8>> fails TooLarge | Al
   // indivisible that the error names.
   claim (fails AlreadySplit) == (message.part_count() > 1 and message.bytes.size > limit)
   claim if fails TooLarge(error) { plans.is_right_refusal(message, limit, error) }
-  claim if message.bytes.size <= limit {
-    succeeds and result == [message.bytes]
-  }
+  claim if message.bytes.size <= limit { succeeds and result == [message.bytes] }
 
   claim never panics except ["deep recursion"]
   claim terminates
@@ -95,11 +93,13 @@ pub fn part_sizes(message: Message, limit: Int) -> List<Int> fails TooLarge | Al
 // Restores the very bytes that were split. The parts may be in any order, and may be repeated.
 pub fn join(parts: [Message]) -> List<u8> fails CantJoin { joiner.join(parts) }
 
-// If any of a message's parts is among those joined, the result has that message's hash.
+// If any of a message's parts is among those joined, the result has that message's hash. For a part
+// that was passed on, that's the hash of the message that it came from.
 pub proof fn join_gives_the_same_hash(message: Message, limit: Int, received: [Message]) {
   claim if split(message, limit) returns parts and join(received) returns bytes {
     if any part in received { parts.has(part.bytes) } {
-      messages.has_hash(bytes, message.id()) and messages.has_hash(message.bytes, message.id())
+      messages.has_hash(bytes, message.id())
+        and (message.part_count() > 1 or messages.has_hash(message.bytes, message.id()))
     }
   }
 }

@@ -42,7 +42,8 @@ TooLarge is Shown {
 // The path is built from the inside out, as the error passes up through what encloses the item.
 fn TooLarge.inside(self, step: Str) -> TooLarge { TooLarge { ..self, path: "{step}{@path}" } }
 
-// A part can't be split again, since the pieces would no longer say which part they belong to.
+// A part is over the limit. It can't be cut again, since the pieces would no longer say which part
+// they belong to.
 pub data AlreadySplit {}
 
 AlreadySplit is Shown {
@@ -68,8 +69,8 @@ internal fn plan(message: Message, limit: Int) -> List<PlannedPart> fails TooLar
     result.size >= 1 and every part in result { part.size <= limit }
   }
 
-  claim (fails AlreadySplit) == (message.part_count() > 1)
-  claim if message.part_count() == 1 and message.bytes.size <= limit {
+  claim (fails AlreadySplit) == (message.part_count() > 1 and message.bytes.size > limit)
+  claim if message.bytes.size <= limit {
     succeeds and result.size == 1 and result[0].size == message.bytes.size
   }
 
@@ -83,11 +84,11 @@ internal fn plan(message: Message, limit: Int) -> List<PlannedPart> fails TooLar
   claim if fails TooLarge(error) { plans.is_right_refusal(message, limit, error) }
   claim never panics except ["deep recursion"]
 
-  if message.part_count() > 1 { fail AlreadySplit {} }
   if message.bytes.size <= limit {
     return [PlannedPart { size: message.bytes.size, end: message.bytes.size }]
   }
 
+  if message.part_count() > 1 { fail AlreadySplit {} }
   contents = message.contents()
   root = message.schema.root
   var planner = Planner { contents, root, limit, meter: Meter(contents, root) }

@@ -17,7 +17,8 @@ pub fn split_each<E>(message: Message, limit: Int, visit: fn(take List<u8>) fail
   // No part is larger than the limit.
   claim before hand_over(part, _) { part.size <= limit } except [visit]
 
-  // Each has its planned size, and says truly which part of which message it is.
+  // Each has its planned size, and says truly which part of which message it is. What fits
+  // is handed over as it is, so a part keeps its place in the split that made it.
   claim before hand_over(part, _) {
     index = hand_over.calls.size
     last plan returned parts
@@ -25,8 +26,11 @@ pub fn split_each<E>(message: Message, limit: Int, visit: fn(take List<u8>) fail
       and part.size == parts[index].size
       and Header.load(part) is some(header)
       and header.id == message.id()
-      and header.part_index == index
-      and header.part_count == parts.size
+      and if message.bytes.size <= limit {
+        part == message.bytes and parts.size == 1
+      } else {
+        header.part_index == index and header.part_count == parts.size
+      }
   } except [visit]
 
   // None is left out.
