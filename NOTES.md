@@ -1,16 +1,7 @@
 # Notes
 
 ## Open questions
-- **Should a resend with another limit get another id?** It gets the same one, so a receiver that
-  collects parts by id can't join them until it drops those of the first attempt.
-- **Which binary format?** SPEC.md names none, so the package defines its own. It doesn't read
-  FlatBuffers or Cap'n Proto.
-- **How are items marked as belonging together?** The schema names a key field of a list's items,
-  and items of one list with the same key form a group. A key of 0 means no group, so a sender that
-  numbers its groups from 0 has the first one separated, with no error.
-- **May a group's members be far apart?** They may, and then the items between them travel with
-  them, so that reading the parts in order always shows the items in order. Such a run can be too
-  large where the members alone would fit, and it's then named in an error.
+None.
 
 ## Rules that must always hold
 1. No part is larger than the limit.
@@ -36,7 +27,6 @@
 - The size that a refusal says is needed is a part's, with its checksum. So a message with nothing
   to divide is said to need 8 bytes more than its own size, though it passes whole at that size.
 - To divide a part that doesn't fit, encode its value as a message of its own.
-- Parts of one message that were split with different limits can't be mixed.
 - `open` tells schemas apart by a 32-bit fingerprint. `join` compares the schemas themselves, so it
   refuses a part of another schema even if the fingerprints are the same.
 - `value` fails with a negative limit, even if there's no text to copy.

@@ -42,6 +42,8 @@ A `Message` has `id()`, which all its parts share, `part_index()`, `part_count()
 
 `value()` is the only one of these that copies, and it copies a shared string for each of its uses. So it has a limit on the total bytes of the text and bytes values that it copies, which you can set, as in `value(limit: 1000)`. By default it's 64 MiB plus 16 times the size of the message or part. Exactly the limit is allowed. Over it, the call fails with `OverCopyLimit`, which gives the limit, and has copied no more than that.
 
+A message that's sent again with another limit keeps its id, but the parts of the two attempts can't be mixed. A receiver that collects parts by id has to drop those of the first attempt.
+
 ## Schemas and cuts
 The types are `:bool`, `:u8`, `:u16`, `:u32`, `:i8`, `:i16`, `:i32`, `:i64`, `:f64`, `:text`, `:bytes`, `:record(fields)` and three kinds of list. For a field that may be absent, use a list.
 
@@ -51,10 +53,12 @@ The types are `:bool`, `:u8`, `:u16`, `:u32`, `:i8`, `:i16`, `:i32`, `:i64`, `:f
 | `:divisible(item)` | It can be cut between items, and inside an item that has a divisible list of its own. |
 | `:divisible_in_groups(item, "key")` | The same, but records whose field `key` is equal stay whole and in one part, with any items between them. A key of 0 or an empty one means no group. |
 
+Number your groups from 1, since items with the key 0 may be separated with no error. Put a group's members side by side, since the items between them travel with them, and can make the run too large to fit.
+
 Parts are filled in reading order, and there are as few as that order allows. An item's context is every record that encloses it, with all that isn't in a divisible list. That's repeated in each part, so if it nearly fills the limit there will be many parts, which `part_sizes` shows beforehand. `TooLarge` names what can't fit, as in `sections[2].products[17]`, and gives the size that it needs. If the message's own fields can't fit, its `path` is empty, and its text and its `heaviest_field` name the heaviest of them. A field weighs as much as a message with only that field, and its divisible lists empty. A tie goes to the first in the schema.
 
 ## The format
-Numbers are little-endian, offsets count from the start of the message, and a message has at most 2^32 − 1 bytes.
+The format is this package's own. Numbers are little-endian, offsets count from the start of the message, and a message has at most 2^32 − 1 bytes.
 
 | Offset | Header field |
 |-|-|
