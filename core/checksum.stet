@@ -27,10 +27,5 @@ internal proof fn change_is_shown(part: [u8], changed: [u8], at: Int, byte: u8) 
   claim not (has_right_checksum(part) and has_right_checksum(changed))
 
   checksum_at = part.size - checksum_size
-  if at < checksum_at {
-    prove changed[..checksum_at] == part[..checksum_at].with_item_at(at, byte)
-    crc.crc64_shows_change(0, part[..checksum_at], at, byte)
-  } else {
-    prove changed[..checksum_at] == part[..checksum_at]
-  }
+  if at < checksum_at { crc.crc64_shows_change(0, part[..checksum_at], at, byte) }
 }

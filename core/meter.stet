@@ -134,10 +134,7 @@ fn Meter.empty(contents: Contents) -> Meter {
   claim every what: Measure { result.tally(what) == 0 and result.trail_tally(what) == 0 }
   claim never panics
 
-  meter = Meter { contents, last_part_by_string: List.filled(contents.string_count(), u32(0)) }
-  proof sizes.table_is_empty(contents, meter.is_used(), valid.string_count(contents))
-  proof sizes.table_is_empty(contents, meter.trail.is_used(contents), valid.string_count(contents))
-  meter
+  Meter { contents, last_part_by_string: List.filled(contents.string_count(), u32(0)) }
 }
 
 // Returns what each field of the outermost record weighs. Each goes on an empty trail in turn, so
@@ -157,7 +154,6 @@ internal fn field_weights(contents: Contents, root: RecordShape) -> List<Int> {
   for index, member in root.members {
     invariant meter.contents == contents and meter.trail == empty_trail and weights.size == index
     invariant meter.tally(:body) <= bare.in_members(:body, root, header_size, index)
-    invariant every done, weight in weights { weight == sizes.weight(contents, root.members[done]) }
 
     prove valid.is_valid_member(contents, root, header_size, index)
     proof sizes.members_grow(bare, :body, root, header_size, index + 1)

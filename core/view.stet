@@ -196,8 +196,6 @@ internal fn record_value(
   var values = List<Value>()
   values.reserve_exact(record.members.size)
   for member in record.members {
-    invariant allowance.left == old allowance.left - values.sum(each => string_bytes(each))
-
     values.push(slot_value(contents, member.shape, at + member.offset, edit allowance))
   }
 
@@ -212,8 +210,6 @@ fn list_value(contents: Contents, list: ListShape, at: Size, edit allowance: All
   var values = List<Value>()
   values.reserve_exact(count)
   for index in 0..count {
-    invariant allowance.left == old allowance.left - values.sum(each => string_bytes(each))
-
     prove valid.is_valid_item(contents, list, at, index)
     values.push(slot_value(contents, list.item, list.slot(at, index), edit allowance))
   }
