@@ -94,7 +94,6 @@ test "a damaged message is refused, or else it's the one encoding of its value" 
     var bytes = damaged(edit rng, original)
     bytes.store_le64(8, xxh.xxh64(bytes[32..]))
     message = open(schema, bytes) catch Malformed(_) { continue }
-    if message.part_count() > 1 { continue }
     expect_same_but_for_nans(encode(schema, message.value()), bytes)
 
     parts = split(message, bytes.size * 3 / 4) catch TooLarge { continue }
