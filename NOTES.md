@@ -6,15 +6,21 @@ None.
 ## Rules that must always hold
 1. No part is larger than the limit.
 2. Every part is a valid message, which I can read alone and in place, with the context of each of
-   its items.
+   its items. I can follow each of its references, with that part alone, to the same entry as in the
+   original.
 3. Items that I marked as belonging together arrive whole, in one part.
-4. Joining all the parts, in any order, gives back exactly the message that I split.
+4. Joining all the parts, in any order, gives back exactly the message that I split, with the entries
+   that nothing refers to.
 5. A split is refused only if something indivisible can't fit, and the error names it. A part is
    indivisible: it's passed on unchanged if it fits, and is otherwise refused as already split.
-6. Sizes are exact: a part is never cut while the next item would still fit.
+6. Sizes are exact: a part is never cut while the next item and its entries would still fit.
 7. Bad bytes, or a missing or foreign part, give me an error, and never a crash or a wrong message.
    Damaged bytes give me that error when I open them, even in a part that I read alone.
 8. Copying a value out never copies more text and bytes than its limit.
+9. A part has just the entries that its items and context refer to, directly or through other
+   entries. An entry that nothing refers to counts as an item, so it's in exactly one part.
+10. Nothing is encoded or opened with a reference to a missing entry, or with a table whose keys
+    don't strictly ascend, or include 0 or an empty one.
 
 ## Other rules
 - An item whose key no other item of its list has isn't in a group, so it may be cut inside.
@@ -22,8 +28,8 @@ None.
 - A part never ends with an enclosing item that has none of its items there, unless it has none at all.
 - If an enclosing item, or the message's own fields, can't fit, the error names that and not the
   first item inside. Otherwise it names the first item in reading order that can't fit.
-- `heaviest_field` is always one of the message's own fields, even if it's a record or an empty
-  divisible list. A refusal of an item has none.
+- `heaviest_field` is always one of the message's own fields, even if it's a record, a table or an
+  empty divisible list. A refusal of an item has none.
 - The size that a refusal says is needed is a part's, with its checksum. So a message with nothing
   to divide is said to need 8 bytes more than its own size, though it passes whole at that size.
 - To divide a part that doesn't fit, encode its value as a message of its own.
@@ -31,3 +37,11 @@ None.
   refuses a part of another schema even if the fingerprints are the same.
 - `value` fails with a negative limit, even if there's no text to copy.
 - `encode` writes every NaN the same way. `open` accepts any, and split and join keep its bits.
+- A bad schema's error names the field whose type breaks the rule. For a cycle, that's one of the
+  tables on it.
+- `encode` reports a value of the wrong type first, then a bad key, and then a missing entry, since
+  each can cause the next. Of each kind, it reports the first in reading order.
+- A signed key may be negative, and those come before the positive ones.
+- An entry that only an unreferenced entry refers to still counts as referred to, so it travels with
+  that one, and is never named in a refusal.
+- `open` and `join` accept a part with an entry that it doesn't need, if that's a true copy.
