@@ -201,7 +201,7 @@ fn Checker.check_list(edit self, list: ListShape) fails Malformed {
   @check_zeros(list.slot(at, span.count), @next)
 
   // Every bit pattern is a valid number.
-  if list.item is :integer(_) | :float { return }
+  if list.item is :integer(_, _) | :float { return }
   for index in 0..span.count {
     invariant @message == old @message and @next == valid.items_end(@message, list, at, index)
 
@@ -222,10 +222,10 @@ inline fn Checker.check_slot(edit self, shape: Shape, slot: Size) fails Malforme
   }
 
   match shape {
-    :integer(_) | :float => {}
+    :integer(_, _) | :float => {}
     :bool => if @message.bytes[slot] > 1 { fail :damaged(slot) }
-    :bytes => _ = @check_string_number(slot)
-    :text => {
+    :bytes(_) => _ = @check_string_number(slot)
+    :text(_) => {
       number = @check_string_number(slot)
       if not @is_text[number] { fail :damaged(slot) }
     }

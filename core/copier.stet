@@ -152,8 +152,8 @@ inline fn Copier.correct_slot(
   }
 
   match shape {
-    :bool | :integer(_) | :float => {}
-    :text | :bytes => {
+    :bool | :integer(_, _) | :float => {}
+    :text(_) | :bytes(_) => {
       number = @new_number(edit out, @source.reference(from))
       out.bytes.store_le32(to, number)
     }

@@ -74,12 +74,12 @@ fn store(edit out: Writer, slot: Size, shape: Shape, value: Value) {
 
   match (shape, value) {
     (:bool, :bool(flag)) => out.bytes[slot] = u8(Int(flag))
-    (:integer(integer), :int(number)) if integer.min() <= number <= integer.max() => {
+    (:integer(integer, _), :int(number)) if integer.min() <= number <= integer.max() => {
       for byte in 0..integer.width { out.bytes[slot + byte] = u8.wrap(number >> (8 * byte)) }
     }
     (:float, :float(number)) => out.bytes.store_le64(slot, number.bits())
-    (:text, :text(text)) => store_string(edit out, slot, text.bytes)
-    (:bytes, :bytes(bytes)) => store_string(edit out, slot, bytes)
+    (:text(_), :text(text)) => store_string(edit out, slot, text.bytes)
+    (:bytes(_), :bytes(bytes)) => store_string(edit out, slot, bytes)
     (:record(record), _) => {
       at = add_record(edit out, record, value)
       out.bytes.store_le32(slot, at)

@@ -16,7 +16,7 @@ internal spec fn keeps_groups(message: Contents, shape: Shape, at: Int, cut: Int
     :list(list) => keeps_groups_of(message, list, at, cut) and every index in 0..word(message, at) {
       keeps_groups(message, list.item, word(message, item_slot(list, at, index)), cut)
     }
-    :bool | :integer(_) | :float | :text | :bytes => true
+    :bool | :integer(_, _) | :float | :text(_) | :bytes(_) => true
   }
 }
 

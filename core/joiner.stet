@@ -378,7 +378,8 @@ fn Joiner.merge_slot(
     :record(record) => @add_record(edit out, record, targets)
     :list(list) if list.is_divisible => @add_divisible_list(edit out, list, targets)
     :list(list) => @add_plain_list(edit out, list, targets)
-    :bool | :integer(_) | :float | :text | :bytes => panic("only records and lists can be cut")
+    :bool | :integer(_, _) | :float | :text(_) | :bytes(_) =>
+      panic("only records and lists can be cut")
   }
 
   out.bytes.store_le32(to, new_at)

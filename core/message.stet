@@ -110,6 +110,7 @@ internal fn Contents.end_of(self, shape: Shape, at: Size) -> Int {
       if count == 0 or not list.item.is_container() { return at + list.size(count) }
       @end_of(list.item, @reference(list.slot(at, count - 1)))
     }
-    :bool | :integer(_) | :float | :text | :bytes => panic("only records and lists have offsets")
+    :bool | :integer(_, _) | :float | :text(_) | :bytes(_) =>
+      panic("only records and lists have offsets")
   }
 }

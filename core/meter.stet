@@ -312,8 +312,8 @@ inline fn Meter.add_slot(edit self, shape: Shape, slot: Size, is_whole: Bool) {
   claim never panics except ["deep recursion"]
 
   match shape {
-    :bool | :integer(_) | :float => {}
-    :text | :bytes => @add_string(@contents.reference(slot))
+    :bool | :integer(_, _) | :float => {}
+    :text(_) | :bytes(_) => @add_string(@contents.reference(slot))
     :record(record) => @add_record(record, @contents.reference(slot), is_whole)
     :list(list) => @add_list(list, @contents.reference(slot), is_whole)
   }

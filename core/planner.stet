@@ -177,7 +177,8 @@ fn Planner.walk_slot(edit self, shape: Shape, slot: Size) {
     :record(record) => @walk_record(record, at)
     :list(list) if list.is_divisible => @divide(list, at)
     :list(list) => @walk_plain_list(list, at)
-    :bool | :integer(_) | :float | :text | :bytes => panic("only records and lists can be cut")
+    :bool | :integer(_, _) | :float | :text(_) | :bytes(_) =>
+      panic("only records and lists can be cut")
   }
 }
 

@@ -70,7 +70,7 @@ internal spec fn ends_an_item(message: Contents, shape: Shape, at: Int, cut: Int
       (list.is_divisible and item_end(message, list, at, index) == cut)
         or ends_an_item(message, list.item, word(message, item_slot(list, at, index)), cut)
     }
-    :bool | :integer(_) | :float | :text | :bytes => false
+    :bool | :integer(_, _) | :float | :text(_) | :bytes(_) => false
   }
 }
 
@@ -146,7 +146,7 @@ internal spec fn leads_to_blame(
             needed,
           ))
     }
-    :bool | :integer(_) | :float | :text | :bytes => false
+    :bool | :integer(_, _) | :float | :text(_) | :bytes(_) => false
   }
 }
 

@@ -24,11 +24,26 @@ pub type Type =
   // bytes. Items with the same key stay whole and in one part, along with any items between them.
   // An item whose key is 0 or empty isn't in a group.
   | divisible_in_groups(Type, Text)
+  // A list of records, its entries, in ascending order of the key field with this name, which is an
+  // integer, text or bytes. A part has just the entries that it needs. A table has to be one of the
+  // message's own fields.
+  | table(Type, Text)
+  // A key of the table with this name. 0 or empty refers to nothing.
+  | reference(Text)
 
 pub type Field = (Text, Type)
 
 // Each case holds the field's name.
-pub type BadSchema = repeated_field(Text) | bad_group_key(Text)
+pub type BadSchema =
+  | repeated_field(Text)
+  | bad_group_key(Text)
+  | nested_table(Text)
+  // This also holds the key's name.
+  | bad_table_key(Text, Text)
+  | divisible_entry(Text)
+  // This also holds the name that the reference gives.
+  | unknown_table(Text, Text)
+  | circular_table(Text)
 
 BadSchema is Shown {
   fn text(self) -> Text {
@@ -36,6 +51,12 @@ BadSchema is Shown {
       :repeated_field(name) => "a record has two fields named {name}"
       :bad_group_key(name) =>
         "the group key {name} isn't an integer, text or bytes field of the items"
+      :nested_table(name) => "the table in {name} isn't one of the message's own fields"
+      :bad_table_key(name, key) =>
+        "the key {key} of {name} has to be an integer, text or bytes field, and not a reference"
+      :divisible_entry(name) => "the entries of {name} have a divisible list"
+      :unknown_table(name, target) => "{name} refers to {target}, which isn't a table"
+      :circular_table(name) => "the table {name} leads back to itself"
     }
   }
 }
@@ -44,19 +65,24 @@ BadSchema is Shown {
 pub type Schema { internal readonly root: RecordShape, internal readonly fingerprint: u32 }
 
 pub fn Schema.new(fields: [Field]) -> Schema fails BadSchema {
-  root = compile_record(fields)
+  root = Compiler(fields).compile_record(fields, is_root: true)
+  var visits = List.filled(fields.size, Visit.not_begun)
+  for field in 0..fields.size { check_for_cycle(root, field, edit visits) }
   Schema { root, fingerprint: xxh.xxh32(root.signature()) }
 }
 
-// A type, with its layout worked out.
+// A type, with its layout worked out. A reference has the shape of its table's key, with a target.
 internal type Shape =
   | bool
-  | integer(Integer)
+  | integer(Integer, Target?)
   | float
-  | text
-  | bytes
+  | text(Target?)
+  | bytes(Target?)
   | record(RecordShape)
   | list(ListShape)
+
+// A table, by its position among the message's own fields.
+internal type Target = Size
 
 internal data Integer { width: Width, is_signed: Bool } where is_signed or width < 8
 internal data Member { name: Text, offset: Size, shape: Shape }
@@ -67,12 +93,17 @@ internal data RecordShape {
   used: Size,
   size: Size,
   can_be_cut: Bool,
+  // Only the outermost record can.
+  has_tables: Bool,
 }
   where used <= size
     and size >= 8
     and (every member in members { member.offset + member.shape.width() <= used })
     and can_be_cut == members.any(member => member.shape.can_be_cut())
+    and has_tables == members.any(member => member.shape.has_tables())
+    and every member in members { member.shape is :list(_) or not member.shape.has_tables() }
 
+// A table counts as a divisible list, whose items are its entries.
 internal data ListShape {
   item: Shape,
   width: Width,
@@ -80,11 +111,23 @@ internal data ListShape {
   is_divisible: Bool,
   can_be_cut: Bool,
   group_key: GroupKey? = none,
+  table_key: TableKey? = none,
 }
   where width == item.width()
     and header_size == list_header_size(width, is_divisible)
     and can_be_cut == (is_divisible or item.can_be_cut())
-    and if group_key is some(key) { is_divisible and key.is_field_of(item) }
+    and (if group_key is some(key) { is_divisible and key.is_field_of(item) })
+    and not item.has_tables()
+    and if table_key is some(key) {
+      is_divisible and group_key is none and not item.can_be_cut() and key.is_field_of(item)
+    }
+
+// Which table a list is, and the position of its key among an entry's fields.
+internal data TableKey { target: Target, member: Size }
+
+internal fn TableKey.is_field_of(self, item: Shape) -> Bool {
+  item is :record(record) and @member < record.members.size
+}
 
 // The slot in each item that says which group it's in.
 internal data GroupKey { offset: Size, width: Width, is_string: Bool }
@@ -93,16 +136,16 @@ internal fn GroupKey.is_field_of(self, item: Shape) -> Bool {
   item is :record(record) and record.members.any(member => {
     member.offset == @offset
       and member.shape.width() == @width
-      and (member.shape is :text | :bytes) == @is_string
+      and (member.shape is :text(_) | :bytes(_)) == @is_string
   })
 }
 
 internal fn Shape.width(self) -> Width {
   match self {
     :bool => 1
-    :integer(integer) => integer.width
+    :integer(integer, _) => integer.width
     :float => 8
-    :text | :bytes | :record(_) | :list(_) => reference_width
+    :text(_) | :bytes(_) | :record(_) | :list(_) => reference_width
   }
 }
 
@@ -110,10 +153,10 @@ internal fn Shape.width(self) -> Width {
 internal fn Shape.description(self) -> Text {
   match self {
     :bool => "a bool"
-    :integer(integer) => "an integer from {integer.min()} to {integer.max()}"
+    :integer(integer, _) => "an integer from {integer.min()} to {integer.max()}"
     :float => "a float"
-    :text => "text"
-    :bytes => "bytes"
+    :text(_) => "text"
+    :bytes(_) => "bytes"
     :record(record) => record.description()
     :list(_) => "a list"
   }
@@ -130,17 +173,34 @@ internal fn Integer.min(self) -> Int {
 internal fn Integer.max(self) -> Int { Int.max_value() >> (63 - 8 * @width + Int(@is_signed)) }
 
 // Whether a slot holds the value itself, and doesn't refer to anything.
-internal inline fn Shape.is_inline(self) -> Bool { self is :bool | :integer(_) | :float }
+internal inline fn Shape.is_inline(self) -> Bool { self is :bool | :integer(_, _) | :float }
 
 // Whether a slot holds an offset.
 internal inline fn Shape.is_container(self) -> Bool { self is :record(_) | :list(_) }
+
+// Returns none unless this is a reference.
+internal inline fn Shape.target(self) -> Target? {
+  match self {
+    :integer(_, target) | :text(target) | :bytes(target) => target
+    :bool | :float | :record(_) | :list(_) => none
+  }
+}
+
+// Whether this is a table, or a record that has one.
+internal inline fn Shape.has_tables(self) -> Bool {
+  match self {
+    :record(record) => record.has_tables
+    :list(list) => list.table_key is not none
+    :bool | :integer(_, _) | :float | :text(_) | :bytes(_) => false
+  }
+}
 
 // Whether this is a divisible list, or has one somewhere inside it.
 internal inline fn Shape.can_be_cut(self) -> Bool {
   match self {
     :record(record) => record.can_be_cut
     :list(list) => list.can_be_cut
-    :bool | :integer(_) | :float | :text | :bytes => false
+    :bool | :integer(_, _) | :float | :text(_) | :bytes(_) => false
   }
 }
 
@@ -161,44 +221,91 @@ internal inline fn ListShape.slot(self, at: Size, index: Count) -> Int {
   at + @header_size + index * @width
 }
 
-fn compile(type_: Type) -> Shape {
+// Has the shape of a reference to each table, by the table's name.
+type Compiler { references: Map<Text, Shape> }
+
+fn Compiler.new(root_fields: [Field]) -> Compiler {
+  var compiler = Compiler { references: Map() }
+  for target, (name, type_) in root_fields {
+    :table(item, key_name) = type_ else continue
+    (_, key_type) = find_table_key(name, item, key_name)
+    reference: Shape = match compiler.compile(name, key_type) {
+      :integer(integer, _) => :integer(integer, target)
+      :text(_) => :text(target)
+      :bytes(_) => :bytes(target)
+      :bool | :float | :record(_) | :list(_) => panic("find_table_key refuses any other key")
+    }
+
+    compiler.references[name] = reference
+  }
+
+  compiler
+}
+
+// Returns the position and the type of the key field of the table with this name.
+fn find_table_key(name: Str, item: Type, key_name: Str) -> (Size, Type) {
+  if item is :record(fields)
+      and fields.find_where(field => field.0 == key_name) is some(member)
+      and fields[member].1 is :u8 | :u16 | :u32 | :i8 | :i16 | :i32 | :i64 | :text | :bytes {
+    return (member, fields[member].1)
+  }
+
+  fail BadSchema.bad_table_key(name, key_name)
+}
+
+// `name` is that of the innermost field that has this type in it.
+fn Compiler.compile(self, name: Str, type_: Type) -> Shape {
   match type_ {
     :bool => :bool
-    :u8 => :integer(Integer { width: 1, is_signed: false })
-    :u16 => :integer(Integer { width: 2, is_signed: false })
-    :u32 => :integer(Integer { width: 4, is_signed: false })
-    :i8 => :integer(Integer { width: 1, is_signed: true })
-    :i16 => :integer(Integer { width: 2, is_signed: true })
-    :i32 => :integer(Integer { width: 4, is_signed: true })
-    :i64 => :integer(Integer { width: 8, is_signed: true })
+    :u8 => :integer(Integer { width: 1, is_signed: false }, none)
+    :u16 => :integer(Integer { width: 2, is_signed: false }, none)
+    :u32 => :integer(Integer { width: 4, is_signed: false }, none)
+    :i8 => :integer(Integer { width: 1, is_signed: true }, none)
+    :i16 => :integer(Integer { width: 2, is_signed: true }, none)
+    :i32 => :integer(Integer { width: 4, is_signed: true }, none)
+    :i64 => :integer(Integer { width: 8, is_signed: true }, none)
     :f64 => :float
-    :text => :text
-    :bytes => :bytes
-    :record(fields) => :record(compile_record(fields))
-    :list(item) => :list(list_of(compile(item), false))
-    :divisible(item) => :list(list_of(compile(item), true))
+    :text => :text(none)
+    :bytes => :bytes(none)
+    :record(fields) => :record(@compile_record(fields, is_root: false))
+    :list(item) => :list(list_of(@compile(name, item), false))
+    :divisible(item) => :list(list_of(@compile(name, item), true))
     :divisible_in_groups(item, key_name) => {
-      var list = list_of(compile(item), true)
+      var list = list_of(@compile(name, item), true)
       list.group_key = group_key(list.item, key_name) else fail BadSchema.bad_group_key(key_name)
       :list(list)
     }
+    :table(_, _) => fail BadSchema.nested_table(name)
+    :reference(target) => @references.get(target) else fail BadSchema.unknown_table(name, target)
   }
+}
+
+fn Compiler.compile_table(self, target: Target, name: Str, item: Type, key_name: Str) -> Shape {
+  var list = list_of(@compile(name, item), true)
+  if list.item.can_be_cut() { fail BadSchema.divisible_entry(name) }
+  list.table_key = TableKey { target, member: find_table_key(name, item, key_name).0 }
+  :list(list)
 }
 
 fn group_key(item: Shape, name: Str) -> GroupKey? {
   :record(record) = item else return none
   member = try record.members.first_where(each => each.name == name)
-  is_string = member.shape is :text | :bytes
-  if not is_string and member.shape is not :integer(_) { return none }
+  is_string = member.shape is :text(_) | :bytes(_)
+  if not is_string and member.shape is not :integer(_, _) { return none }
   GroupKey { offset: member.offset, width: member.shape.width(), is_string }
 }
 
-fn compile_record(fields: [Field]) -> RecordShape {
+fn Compiler.compile_record(self, fields: [Field], is_root: Bool) -> RecordShape {
   var members = List<Member>(), names = Set<Text>()
-  for (name, type_) in fields {
+  for index, (name, type_) in fields {
     if names.has(name) { fail BadSchema.repeated_field(name) }
     names.add(name)
-    members.push(Member { name, offset: 0, shape: compile(type_) })
+    shape = match type_ {
+      :table(item, key_name) if is_root => @compile_table(index, name, item, key_name)
+      else => @compile(name, type_)
+    }
+
+    members.push(Member { name, offset: 0, shape })
   }
 
   // With the widest slots first, each is aligned and there are no gaps.
@@ -214,7 +321,8 @@ fn compile_record(fields: [Field]) -> RecordShape {
   // Even a record with no fields takes room, so that offsets put everything in a strict order.
   size = padded(max(used, 1))
   can_be_cut = members.any(member => member.shape.can_be_cut())
-  RecordShape { members, used, size, can_be_cut }
+  has_tables = members.any(member => member.shape.has_tables())
+  RecordShape { members, used, size, can_be_cut, has_tables }
 }
 
 fn list_of(take item: Shape, is_divisible: Bool) -> ListShape {
@@ -224,17 +332,38 @@ fn list_of(take item: Shape, is_divisible: Bool) -> ListShape {
   ListShape { item, width, header_size, is_divisible, can_be_cut }
 }
 
+type Visit = not_begun | begun | finished
+
+// Follows the references in one of the message's own fields, and in each table that they lead to.
+fn check_for_cycle(root: RecordShape, field: Size, edit visits: [Visit]) fails BadSchema {
+  if visits[field] == :finished { return }
+  if visits[field] == :begun { fail :circular_table(root.members[field].name) }
+  visits[field] = :begun
+  for target in root.members[field].shape.targets() { check_for_cycle(root, target, edit visits) }
+  visits[field] = :finished
+}
+
+fn Shape.targets(self) -> List<Target> {
+  match self {
+    :record(record) => record.members.flat_map(member => member.shape.targets())
+    :list(list) => list.item.targets()
+    else => if @target() is some(target) { [target] } else { [] }
+  }
+}
+
 // Spells out a shape, so that two shapes have the same signature only if they're the same.
 fn Shape.signature(self) -> Text {
-  match self {
+  layout: Text = match self {
     :bool => "bool"
-    :integer(integer) => "{if integer.is_signed { "i" } else { "u" }}{8 * integer.width}"
+    :integer(integer, _) => "{if integer.is_signed { "i" } else { "u" }}{8 * integer.width}"
     :float => "f64"
-    :text => "text"
-    :bytes => "bytes"
+    :text(_) => "text"
+    :bytes(_) => "bytes"
     :record(record) => record.signature()
     :list(list) => list.signature()
   }
+
+  if @target() is some(target) { "{layout} to {target}" } else { layout }
 }
 
 fn RecordShape.signature(self) -> Text {
@@ -243,6 +372,7 @@ fn RecordShape.signature(self) -> Text {
 }
 
 fn ListShape.signature(self) -> Text {
+  if @table_key is some(table_key) { return "table[{@item.signature()} by {table_key.member}]" }
   key = if @group_key is some(group_key) { " by {group_key.offset}" } else { "" }
   "{if @is_divisible { "divisible" } else { "list" }}[{@item.signature()}{key}]"
 }

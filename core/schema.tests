@@ -1,5 +1,7 @@
+fn compile(type_: Type) -> Shape { Compiler([]).compile("field", type_) }
+
 test "slots are laid out widest first, and otherwise in the order of the fields" {
-  record = compile_record([("a", :u8), ("b", :text), ("c", :f64), ("d", :i16), ("e", :u32)])
+  record = Schema([("a", :u8), ("b", :text), ("c", :f64), ("d", :i16), ("e", :u32)]).root
   expect record.members.map(member => member.offset) == [18, 8, 0, 16, 12]
   expect record.used == 19 and record.size == 24
 }

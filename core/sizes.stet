@@ -96,7 +96,7 @@ internal spec fn Excerpt.in_all(self, what: Measure, root: RecordShape) -> Int {
 internal spec fn Excerpt.in_slot(self, what: Measure, shape: Shape, slot: Int) -> Int {
   claim result >= 0
 
-  if shape is :text | :bytes {
+  if shape is :text(_) | :bytes(_) {
     return Int(what is :uses_of(number) and number == word(@message, slot))
   }
 
@@ -110,7 +110,7 @@ internal spec fn Excerpt.in_container(self, what: Measure, shape: Shape, at: Int
   match shape {
     :record(record) => @in_members(what, record, at, record.members.size)
     :list(list) => @in_list(what, list, at)
-    :bool | :integer(_) | :float | :text | :bytes => 0
+    :bool | :integer(_, _) | :float | :text(_) | :bytes(_) => 0
   }
 }
 

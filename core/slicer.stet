@@ -212,7 +212,8 @@ fn Slicer.fill_slots(edit self, edit out: Writer, shape: Shape, from: Size, to: 
     new_at = match shape {
       :record(record) => @add_record(edit out, record, at)
       :list(list) => @add_list(edit out, list, at)
-      :bool | :integer(_) | :float | :text | :bytes => panic("only records and lists can be cut")
+      :bool | :integer(_, _) | :float | :text(_) | :bytes(_) =>
+        panic("only records and lists can be cut")
     }
 
     out.bytes.store_le32(to + 4 * index, new_at)

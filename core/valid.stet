@@ -69,9 +69,10 @@ internal spec fn is_text(message: Contents, number: Int) -> Bool {
 // Whether a slot is in the message, and so is everything that it leads to.
 internal spec fn is_valid_slot(message: Contents, shape: Shape, slot: Int) -> Bool {
   0 <= slot and slot + shape.width() <= message.string_table_at and match shape {
-    :bool | :integer(_) | :float => true
-    :bytes => word(message, slot) < string_count(message)
-    :text => word(message, slot) < string_count(message) and is_text(message, word(message, slot))
+    :bool | :integer(_, _) | :float => true
+    :bytes(_) => word(message, slot) < string_count(message)
+    :text(_) =>
+      word(message, slot) < string_count(message) and is_text(message, word(message, slot))
     :record(record) => is_valid_record(message, record, word(message, slot))
     :list(list) => is_valid_list(message, list, word(message, slot))
   }
@@ -126,7 +127,7 @@ internal spec fn end_of(message: Contents, shape: Shape, at: Int) -> Int {
   match shape {
     :record(record) => members_end(message, record, at, record.members.size)
     :list(list) => items_end(message, list, at, word(message, at))
-    :bool | :integer(_) | :float | :text | :bytes => at
+    :bool | :integer(_, _) | :float | :text(_) | :bytes(_) => at
   }
 }
 
@@ -172,7 +173,7 @@ internal spec fn is_valid_container(message: Contents, shape: Shape, at: Int) ->
   match shape {
     :record(record) => is_valid_record(message, record, at)
     :list(list) => is_valid_list(message, list, at)
-    :bool | :integer(_) | :float | :text | :bytes => false
+    :bool | :integer(_, _) | :float | :text(_) | :bytes(_) => false
   }
 }
 

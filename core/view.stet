@@ -46,9 +46,9 @@ pub fn View.bool(self) -> Bool fails Misread {
 
 pub fn View.int(self) -> Int fails Misread {
   claim never panics
-  claim succeeds == (@shape is :integer(_))
+  claim succeeds == (@shape is :integer(_, _))
 
-  :integer(integer) = @shape else fail @wrong_type()
+  :integer(integer, _) = @shape else fail @wrong_type()
   load_integer(@contents.bytes, @slot, integer)
 }
 
@@ -62,17 +62,17 @@ pub fn View.float(self) -> F64 fails Misread {
 
 pub fn View.text(self) -> Str fails Misread {
   claim never panics
-  claim succeeds == (@shape is :text)
+  claim succeeds == (@shape is :text(_))
 
-  :text = @shape else fail @wrong_type()
+  :text(_) = @shape else fail @wrong_type()
   text_at(@contents, @slot)
 }
 
 pub fn View.bytes(self) -> [u8] fails Misread {
   claim never panics
-  claim succeeds == (@shape is :bytes)
+  claim succeeds == (@shape is :bytes(_))
 
-  :bytes = @shape else fail @wrong_type()
+  :bytes(_) = @shape else fail @wrong_type()
   string_at(@contents, @slot)
 }
 
@@ -221,13 +221,13 @@ fn slot_value(contents: Contents, shape: Shape, slot: Size, edit allowance: Allo
   proved require valid.has_string_table(contents) and valid.is_valid_slot(contents, shape, slot)
   claim if succeeds { allowance.left == old allowance.left - string_bytes(result) }
 
-  if shape is :text | :bytes { allowance.spend(string_at(contents, slot).size) }
+  if shape is :text(_) | :bytes(_) { allowance.spend(string_at(contents, slot).size) }
   match shape {
     :bool => :bool(contents.bytes[slot] == 1)
-    :integer(integer) => :int(load_integer(contents.bytes, slot, integer))
+    :integer(integer, _) => :int(load_integer(contents.bytes, slot, integer))
     :float => :float(F64.from_bits(contents.bytes.load_le64(slot)))
-    :text => :text(text_at(contents, slot))
-    :bytes => :bytes(string_at(contents, slot))
+    :text(_) => :text(text_at(contents, slot))
+    :bytes(_) => :bytes(string_at(contents, slot))
     :record(record) => record_value(contents, record, contents.reference(slot), edit allowance)
     :list(list) => list_value(contents, list, contents.reference(slot), edit allowance)
   }

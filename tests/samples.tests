@@ -59,6 +59,7 @@ fn random_value(edit rng: Rng, type_: Type) -> Value {
     :divisible(item) | :divisible_in_groups(item, _) => {
       :list(List.filled_by(rng.below(7), _ => random_value(edit rng, item)))
     }
+    :table(_, _) | :reference(_) => panic("a random schema has no tables")
   }
 }
 
