@@ -2,6 +2,7 @@
 
 import ./layout { Count, Span }
 import ./schema { ListShape, RecordShape, Schema, Shape }
+import ./table_values { check_tables }
 import ./writer { Oversized, Writer }
 
 pub type Value =
@@ -14,8 +15,8 @@ pub type Value =
   | record(List<Value>)
   | list(List<Value>)
 
-// A value isn't of the type that the schema gives it. A path looks like `sections[2].title`, and
-// is empty for the message itself.
+// A value isn't of the type that the schema gives it, or is a bad key, or refers to a missing
+// entry. A path looks like `sections[2].title`, and is empty for the message itself.
 pub data WrongValue { path: Text, expected: Text }
 
 WrongValue is Shown {
@@ -24,12 +25,18 @@ WrongValue is Shown {
   }
 }
 
+// The path is built from the inside out, as the error passes up through what encloses the value.
+internal fn WrongValue.inside(self, step: Str) -> WrongValue {
+  WrongValue { ..self, path: "{step}{@path}" }
+}
+
 pub fn encode(schema: Schema, value: Value) -> List<u8> fails WrongValue | Oversized {
   var out = Writer()
   _ = add_record(edit out, schema.root, value) catch WrongValue(wrong) {
     fail WrongValue { ..wrong, path: wrong.path.trim_prefix(".") }
   }
 
+  if schema.root.has_tables { check_tables(schema.root, value) }
   out.finish(schema)
 }
 
@@ -43,7 +50,7 @@ fn add_record(edit out: Writer, record: RecordShape, value: Value) -> u32 {
   for index, member in record.members {
     slot = at + member.offset
     store(edit out, slot, member.shape, fields[index]) catch WrongValue(wrong) {
-      fail WrongValue { ..wrong, path: ".{member.name}{wrong.path}" }
+      fail wrong.inside(".{member.name}")
     }
   }
 
@@ -61,7 +68,7 @@ fn add_list(edit out: Writer, list: ListShape, items: [Value]) -> u32 {
   at = out.add_list(list, Span.whole(count))
   for index, item in items {
     store(edit out, list.slot(at, index), list.item, item) catch WrongValue(wrong) {
-      fail WrongValue { ..wrong, path: "[{index}]{wrong.path}" }
+      fail wrong.inside("[{index}]")
     }
   }
 
