@@ -6,7 +6,9 @@
 
 import ./checksum { checksum_size, has_right_checksum }
 import ./header { Header, header_size, id_of }
+import ./keys { key_of_entry, key_slot }
 import ./layout { max_message_size }
+import ./links { all_mentions }
 import ./message { Contents }
 import ./schema { ListShape, RecordShape, Schema, Shape }
 import ./strings { hash_of, possible_repeats }
@@ -73,7 +75,31 @@ internal fn check(schema: Schema, bytes: [u8]) -> Header fails Malformed {
 
   is_intact = if is_whole { header.id == id_of(bytes) } else { has_right_checksum(bytes) }
   if not is_intact { fail :wrong_hash }
+  if schema.root.has_tables { check_tables(message, schema.root) }
   header
+}
+
+fn check_tables(message: Contents, root: RecordShape) fails Malformed {
+  for member in root.members {
+    if member.shape is :list(list) and list.table_key is not none {
+      check_table(message, list, message.reference(header_size + member.offset))
+    }
+  }
+
+  mentions = all_mentions(message, root)
+  for mention, slot in mentions {
+    if mention is :reference(link) and not mentions.has(:entry(link)) { fail :damaged(slot) }
+  }
+}
+
+fn check_table(message: Contents, list: ListShape, at: Size) fails Malformed {
+  span = list.span(message.bytes, at)
+  if span.first != 0 { fail :damaged(at) }
+  for index in 0..span.count {
+    key = key_of_entry(message, list, at, index)
+    is_in_order = index == 0 or key_of_entry(message, list, at, index - 1).is_before(key)
+    if key.is_blank() or not is_in_order { fail :damaged(key_slot(message, list, at, index)) }
+  }
 }
 
 // Returns whether each string is valid UTF-8, so that one that's used often is only tested once.

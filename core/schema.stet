@@ -1,7 +1,7 @@
 // Schemas: the types that a caller writes, and the shapes that they're compiled to.
 
 import xxh
-import ./layout { Count, Span, Width, list_header_size, padded, reference_width }
+import ./layout { Count, Span, Width, list_header_size, load_unsigned, padded, reference_width }
 
 pub type Type =
   | bool
@@ -129,6 +129,12 @@ internal fn TableKey.is_field_of(self, item: Shape) -> Bool {
   item is :record(record) and @member < record.members.size
 }
 
+internal inline fn ListShape.key_field(self) -> read Member {
+  key = @table_key else panic("only a table has a key field")
+  :record(record) = @item else panic("an entry is a record")
+  record.members[key.member]
+}
+
 // The slot in each item that says which group it's in.
 internal data GroupKey { offset: Size, width: Width, is_string: Bool }
 
@@ -171,6 +177,15 @@ internal fn Integer.min(self) -> Int {
 }
 
 internal fn Integer.max(self) -> Int { Int.max_value() >> (63 - 8 * @width + Int(@is_signed)) }
+
+internal fn Integer.load(self, bytes: [u8], at: Size) -> Int {
+  bits = load_unsigned(bytes, at, @width)
+  if not @is_signed { return Int(bits) }
+
+  // Shifting up and back down copies the sign into the upper bits.
+  spare_bits = 64 - 8 * @width
+  Int.wrap(bits << spare_bits) >> spare_bits
+}
 
 // Whether a slot holds the value itself, and doesn't refer to anything.
 internal inline fn Shape.is_inline(self) -> Bool { self is :bool | :integer(_, _) | :float }

@@ -24,12 +24,12 @@ fn checked_keys(name: Str, shape: Shape, value: Value) -> Set<KeyValue> fails Wr
   from value
 
   var keys = Set<KeyValue>(), previous: KeyValue? = none
-  if shape is :list(list) and list.table_key is some(table_key) and list.item is :record(record) {
+  if shape is :list(list) and list.table_key is some(table_key) {
     for index, entry in contents_of(value) {
       key = key_of(contents_of(entry)[table_key.member])
       if key.is_blank() or (previous is some(earlier) and not earlier.is_before(key)) {
         fail WrongValue {
-          path: "{name}[{index}].{record.members[table_key.member].name}",
+          path: "{name}[{index}].{list.key_field().name}",
           expected: "a key that isn't 0 or empty, and is greater than any before it",
         }
       }

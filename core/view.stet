@@ -1,9 +1,9 @@
 // Reads a message in place.
 
 import ./encoder { Value }
-import ./layout { Count, Span, load_unsigned }
+import ./layout { Count, Span }
 import ./message { Contents }
-import ./schema { Integer, ListShape, RecordShape, Shape }
+import ./schema { ListShape, RecordShape, Shape }
 import ./valid
 
 // A view was asked for something that its value doesn't have.
@@ -49,7 +49,7 @@ pub fn View.int(self) -> Int fails Misread {
   claim succeeds == (@shape is :integer(_, _))
 
   :integer(integer, _) = @shape else fail @wrong_type()
-  load_integer(@contents.bytes, @slot, integer)
+  integer.load(@contents.bytes, @slot)
 }
 
 pub fn View.float(self) -> F64 fails Misread {
@@ -224,7 +224,7 @@ fn slot_value(contents: Contents, shape: Shape, slot: Size, edit allowance: Allo
   if shape is :text(_) | :bytes(_) { allowance.spend(string_at(contents, slot).size) }
   match shape {
     :bool => :bool(contents.bytes[slot] == 1)
-    :integer(integer, _) => :int(load_integer(contents.bytes, slot, integer))
+    :integer(integer, _) => :int(integer.load(contents.bytes, slot))
     :float => :float(F64.from_bits(contents.bytes.load_le64(slot)))
     :text(_) => :text(text_at(contents, slot))
     :bytes(_) => :bytes(string_at(contents, slot))
@@ -240,12 +240,3 @@ fn text_at(contents: Contents, slot: Size) -> Str {
 }
 
 fn View.wrong_type(self) -> Misread { :wrong_type(@shape.description()) }
-
-fn load_integer(bytes: [u8], at: Size, integer: Integer) -> Int {
-  bits = load_unsigned(bytes, at, integer.width)
-  if not integer.is_signed { return Int(bits) }
-
-  // Shifting up and back down copies the sign into the upper bits.
-  spare_bits = 64 - 8 * integer.width
-  Int.wrap(bits << spare_bits) >> spare_bits
-}
