@@ -80,10 +80,9 @@ internal fn check(schema: Schema, bytes: [u8]) -> Header fails Malformed {
 }
 
 fn check_tables(message: Contents, root: RecordShape) fails Malformed {
-  for member in root.members {
-    if member.shape is :list(list) and list.table_key is not none {
-      check_table(message, list, message.reference(header_size + member.offset))
-    }
+  for target in 0..root.members.size {
+    list = root.table(target) else continue
+    check_table(message, list, message.table_at(root, target))
   }
 
   mentions = all_mentions(message, root)

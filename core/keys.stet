@@ -35,3 +35,16 @@ internal fn key_of_entry(contents: Contents, list: ListShape, at: Size, index: C
 
   key_in(contents, list.key_field().shape, key_slot(contents, list, at, index))
 }
+
+// Returns the index of the entry with this key, by a binary search of the table at `at`.
+internal fn find_entry(contents: Contents, list: ListShape, at: Size, key: KeyValue) -> Count? {
+  var low: Count = 0, high = list.span(contents.bytes, at).count
+  while low < high {
+    middle = (low + high) / 2
+    found = key_of_entry(contents, list, at, middle)
+    if found == key { return middle }
+    if found.is_before(key) { low = middle + 1 } else { high = middle }
+  }
+
+  none
+}

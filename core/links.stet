@@ -29,11 +29,10 @@ internal fn link_of_entry(contents: Contents, list: ListShape, at: Size, index: 
 internal fn all_mentions(contents: Contents, root: RecordShape) -> Mentions {
   var finder = Finder { contents, start: 0, end: contents.bytes.size }
   finder.search_record(root, header_size)
-  for member in root.members {
-    if member.shape is :list(list) and list.table_key is not none {
-      at = contents.reference(header_size + member.offset)
-      finder.search_run(list.item, list.slot(at, 0), list.span(contents.bytes, at).count)
-    }
+  for target in 0..root.members.size {
+    list = root.table(target) else continue
+    at = contents.table_at(root, target)
+    finder.search_run(list.item, list.slot(at, 0), list.span(contents.bytes, at).count)
   }
 
   finder.found

@@ -4,7 +4,7 @@ import ./checker { Malformed, check }
 import ./checksum { change_is_shown, checksum_size }
 import ./encoder { Value }
 import ./header { Header, header_size, id_of }
-import ./schema { Schema, Shape }
+import ./schema { RecordShape, Schema, Shape, Target }
 import ./valid
 import ./view { Allowance, Misread, OverCopyLimit, View, field_of, is_within_limit, record_value }
 
@@ -58,7 +58,7 @@ pub fn Message.field(self, name: Str) -> View fails Misread {
   from self
   claim never panics
 
-  field_of(@contents(), @schema.root, header_size, name)
+  field_of(@contents(), @schema.root, @schema.root, header_size, name)
 }
 
 // Copies everything out, with a copy of a shared string for each of its uses. It fails rather than
@@ -82,6 +82,10 @@ internal data Contents { bytes: [u8], string_table_at: u32 } where string_table_
 
 // Returns the string number or the offset that's in a slot.
 internal inline fn Contents.reference(self, slot: Size) -> u32 { @bytes.load_le32(slot) }
+
+internal inline fn Contents.table_at(self, root: RecordShape, target: Target) -> u32 {
+  @reference(header_size + root.members[target].offset)
+}
 
 internal fn Contents.string_count(self) -> Size {
   (Int(@bytes.load_le32(@string_table_at)) - @string_table_at) / 4 - 1

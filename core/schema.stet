@@ -168,6 +168,12 @@ internal fn Shape.description(self) -> Text {
   }
 }
 
+// Returns none unless the record has a table at this position.
+internal fn RecordShape.table(self, target: Target) -> read ListShape? {
+  member = try @members.get(target)
+  if member.shape is :list(list) and list.table_key is not none { list } else { none }
+}
+
 internal fn RecordShape.description(self) -> Text {
   "a record of {@members.size.with_noun("field", "fields")}"
 }

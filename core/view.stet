@@ -1,6 +1,7 @@
 // Reads a message in place.
 
 import ./encoder { Value }
+import ./keys { find_entry, key_in }
 import ./layout { Count, Span }
 import ./message { Contents }
 import ./schema { ListShape, RecordShape, Shape }
@@ -33,7 +34,7 @@ OverCopyLimit is Shown {
 }
 
 // One value in a message. It borrows the message's bytes, and copies nothing.
-pub type View { contents: Contents, shape: read Shape, slot: Size }
+pub type View { contents: Contents, root: read RecordShape, shape: read Shape, slot: Size }
   claim valid.has_string_table(@contents) and valid.is_valid_slot(@contents, @shape, @slot)
 
 pub fn View.bool(self) -> Bool fails Misread {
@@ -81,7 +82,7 @@ pub fn View.field(self, name: Str) -> View fails Misread {
   claim never panics
 
   :record(record) = @shape else fail @wrong_type()
-  field_of(@contents, record, @contents.reference(@slot), name)
+  field_of(@contents, @root, record, @contents.reference(@slot), name)
 }
 
 pub fn View.list(self) -> Items fails Misread {
@@ -90,7 +91,22 @@ pub fn View.list(self) -> Items fails Misread {
 
   :list(list) = @shape else fail @wrong_type()
   list_at = @contents.reference(@slot)
-  Items { contents: @contents, list, list_at, span: list.span(@contents.bytes, list_at) }
+  Items {
+    contents: @contents,
+    root: @root,
+    list,
+    list_at,
+    span: list.span(@contents.bytes, list_at),
+  }
+}
+
+// Returns the entry that a reference refers to, or none if it's 0 or empty.
+pub fn View.follow(self) -> View? fails Misread {
+  target = @shape.target() else fail @wrong_type()
+  list = @root.table(target) else panic("a schema's references are to its tables")
+  at = @contents.table_at(@root, target)
+  index = try find_entry(@contents, list, at, key_in(@contents, @shape, @slot))
+  View { contents: @contents, root: @root, shape: list.item, slot: list.slot(at, index) }
 }
 
 // Copies the value out. The limit is the same as for a message's `value`, and so is its default.
@@ -106,6 +122,7 @@ pub fn View.value(self, limit: Int? = none) -> Value fails OverCopyLimit {
 // The items of a list that are in this message. Loop over them with `for`, or pick one with `at`.
 pub type Items {
   contents: Contents,
+  root: read RecordShape,
   list: read ListShape,
   list_at: Size,
   span: Span,
@@ -128,7 +145,7 @@ pub fn Items.at(self, index: Int) -> View fails Misread {
   claim succeeds == (0 <= index < @size())
 
   if not 0 <= index < @span.count { fail :no_such_item(index) }
-  View { contents: @contents, shape: @list.item, slot: @list.slot(@list_at, index) }
+  View { contents: @contents, root: @root, shape: @list.item, slot: @list.slot(@list_at, index) }
 }
 
 pub Items is Iterator {
@@ -139,18 +156,24 @@ pub Items is Iterator {
     prove valid.is_valid_item(@contents, @list, @list_at, @next_index)
     slot = @list.slot(@list_at, @next_index)
     @next_index += 1
-    View { contents: @contents, shape: @list.item, slot }
+    View { contents: @contents, root: @root, shape: @list.item, slot }
   }
 }
 
-internal fn field_of(contents: Contents, record: RecordShape, at: Size, name: Str) -> View {
-  from contents, record
+internal fn field_of(
+  contents: Contents,
+  root: RecordShape,
+  record: RecordShape,
+  at: Size,
+  name: Str,
+) -> View {
+  from contents, root, record
   proved require valid.has_string_table(contents) and valid.is_valid_record(contents, record, at)
 
   member =
     record.members.first_where(each => each.name == name) else fail Misread.no_such_field(name)
 
-  View { contents, shape: member.shape, slot: at + member.offset }
+  View { contents, root, shape: member.shape, slot: at + member.offset }
 }
 
 // Whether a value has no more text and bytes than a caller's limit, or else the default for a
