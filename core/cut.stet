@@ -15,6 +15,21 @@ internal inline fn cut_before(contents: Contents, list: ListShape, at: Size, ind
   if list.item.is_container() { contents.reference(slot) } else { slot }
 }
 
+// Returns the first cut that has a run of items before it. A lone item can be cut inside.
+internal fn cut_after(
+  contents: Contents,
+  list: ListShape,
+  at: Size,
+  start: Count,
+  end: Count,
+) -> Cut {
+  if end == start + 1 and list.item.can_be_cut() {
+    return cut_before(contents, list, at, start) + 1
+  }
+
+  item_end(contents, list, at, end - 1)
+}
+
 // Whether an item lies at least partly between two cuts.
 internal spec fn is_between(
   contents: Contents,

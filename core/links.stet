@@ -25,6 +25,42 @@ internal fn link_of_entry(contents: Contents, list: ListShape, at: Size, index: 
   }
 }
 
+internal fn mentions_between(
+  contents: Contents,
+  root: RecordShape,
+  start: Cut,
+  end: Cut,
+) -> Mentions {
+  var finder = Finder { contents, start, end }
+  finder.search_record(root, header_size)
+  finder.found
+}
+
+// Searches a run of items. As in the meter, a lone item's own divisible lists are left out.
+internal fn mentions_in_items(
+  contents: Contents,
+  list: ListShape,
+  at: Size,
+  start: Count,
+  end: Count,
+) -> Mentions {
+  count = end - start
+  var finder = Finder { contents, start: 0, end: if count > 1 { contents.bytes.size } else { 0 } }
+  finder.search_items(list, at, start, count)
+  finder.found
+}
+
+internal fn mentions_in_entry(
+  contents: Contents,
+  list: ListShape,
+  at: Size,
+  index: Count,
+) -> Mentions {
+  var finder = Finder { contents, start: 0, end: contents.bytes.size }
+  finder.search_slot(list.item, list.slot(at, index))
+  finder.found
+}
+
 // Searches all of a message, including what's inside its entries.
 internal fn all_mentions(contents: Contents, root: RecordShape) -> Mentions {
   var finder = Finder { contents, start: 0, end: contents.bytes.size }

@@ -3,6 +3,7 @@
 // It also keeps the size of the trail, which is the item that's being placed and its context. A new
 // part starts with just that, so a context is counted once, however many parts repeat it.
 
+import ./cargo { Cargo }
 import ./checksum { checksum_size }
 import ./header { header_size }
 import ./layout { empty_string_table_size, lone_field_size, max_message_size, string_entry_size }
@@ -215,7 +216,7 @@ internal inline fn Meter.go_back_to(edit self, mark: Mark) {
 // Adds the items from `start` to `end` to a divisible list that has `present` items in this part so
 // far. A lone item's own divisible lists are left empty. Several items are a run that can't be cut,
 // so they're added with all that's inside them. They also go on the trail, whose copy of the list
-// has no other items.
+// has no other items. A table's entries are left to `add_entries`.
 internal inline fn Meter.add_items(
   edit self,
   list: ListShape,
@@ -243,6 +244,7 @@ internal inline fn Meter.add_items(
 
   claim never panics except ["deep recursion"]
 
+  if list.table_key is not none { return }
   count = end - start
   proof valid.items_are_a_run(@contents, list, at, start, count)
   proof sizes.table_is_no_larger(@contents, @is_used(), @last_part_by_string.size)
@@ -250,6 +252,24 @@ internal inline fn Meter.add_items(
   @size += list.size(present + count) - list.size(present)
   @trail.size += list.size(count) - list.size(0)
   @add_run(list.item, list.slot(at, start), count, count > 1)
+}
+
+// Loads the entries that the part still lacks. They don't stay on the trail, since they'd then be
+// counted again for each item that refers to them.
+internal fn Meter.add_entries(edit self, edit cargo: Cargo) {
+  outside = @mark()
+  while cargo.load_next() is some(entry) {
+    at = @contents.table_at(cargo.root, entry.target)
+    present = cargo.loaded[entry.target].size - 1
+    @add_entry(cargo.root.known_table(entry.target), at, entry.index, present)
+    @go_back_to(outside)
+  }
+}
+
+// Adds an entry to a table that has `present` entries so far.
+fn Meter.add_entry(edit self, list: ListShape, at: Size, index: Size, present: Size) {
+  @add_room(list.size(present + 1) - list.size(present))
+  @add_slot(list.item, list.slot(at, index), is_whole: true)
 }
 
 fn Meter.add_record(edit self, record: RecordShape, at: Size, is_whole: Bool) {

@@ -2,13 +2,18 @@
 //
 // Each part takes items in reading order until the next one doesn't fit. Taking items away never
 // makes a part larger, so no other choice of cuts gives fewer parts.
+//
+// A table's entries are placed as items too. One that's referred to costs nothing there, since it
+// goes with what refers to it, and so it never causes a cut.
 
 part proofs/planner
 
-import ./cut { Cut, cut_before }
+import ./cargo { Cargo }
+import ./cut { Cut, cut_after, cut_before }
 import ./groups { Groups, is_boundary, is_run, run_end_is_right }
 import ./header { header_size }
 import ./layout { max_message_size }
+import ./links { mentions_in_items }
 import ./message { Contents, Message }
 import ./meter { Meter, field_weights }
 import ./plans
@@ -91,7 +96,15 @@ internal fn plan(message: Message, limit: Int) -> List<PlannedPart> fails TooLar
   if message.part_count() > 1 { fail AlreadySplit {} }
   contents = message.contents()
   root = message.schema.root
-  var planner = Planner { contents, root, limit, meter: Meter(contents, root) }
+  var planner = Planner {
+    contents,
+    root,
+    limit,
+    meter: Meter(contents, root),
+    cargo: Cargo.of(contents, root),
+  }
+
+  planner.add_first_entries(0, 0)
   proof meter_has_the_size(planner.meter, root, 0, 0)
   if planner.meter.size > limit {
     fail TooLarge { ..planner.too_large(1), heaviest_field: heaviest_field(contents, root) }
@@ -122,6 +135,7 @@ type Planner {
   root: read RecordShape,
   limit: Int,
   meter: Meter,
+  cargo: Cargo?,
   parts: List<PlannedPart> = [],
   // Whether an item has ended since one last began. Only then is there a place to cut, because a
   // cut before an item's first child would end a part with context that nothing in it needs.
@@ -278,7 +292,7 @@ inline fn Planner.place(
   outside = @meter.mark()
   @begin_run(list, at, start, end, present)
   if @meter.size > @limit {
-    @move_to_new_part(proof_only(plans.reach(@contents, list, at, start, end)))
+    @move_to_new_part(cut_after(@contents, list, at, start, end))
   }
 
   if @meter.size > @limit {
@@ -334,11 +348,15 @@ inline fn Planner.begin_run(
   proof body_fits(@contents, @root, cut, reach)
   @is_between_items = false
   @meter.add_items(list, at, start, end, present)
+  if edit @cargo is some(cargo) {
+    cargo.want(mentions_in_items(@contents, list, at, start, end))
+    @meter.add_entries(edit cargo)
+  }
 }
 
 // Ends the part at its last opening, and starts another with the current item and its context. If
 // it has no opening, the item is already alone in its part. `reach` is how far it has counted.
-fn Planner.move_to_new_part(edit self, reach: ProofOnly<Int>) {
+fn Planner.move_to_new_part(edit self, reach: Cut) {
   proved require @has_counted(reach) and not @is_between_items
   proved require @meter.size > @limit and @had_no_stop(reach - 1)
   claim @has_same_job(old self) and @meter.trail == old @meter.trail and not @is_between_items
@@ -347,8 +365,17 @@ fn Planner.move_to_new_part(edit self, reach: ProofOnly<Int>) {
   claim never panics
 
   proof plans.part_is_full(@contents, @root, @limit, @part_start(), @last_cut(), reach)
-  @parts.push(@last_opening.take() else return)
+  finished = @last_opening.take() else return
+  @parts.push(finished)
   @meter.start_part()
+  @add_first_entries(finished.end, reach)
+}
+
+// Adds the entries for a new part, which so far has just what lies between two cuts.
+fn Planner.add_first_entries(edit self, start: Cut, end: Cut) {
+  edit cargo = @cargo else return
+  cargo.start_part(start, end)
+  @meter.add_entries(edit cargo)
 }
 
 // Blames what has just been added, which is alone in its part.

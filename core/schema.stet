@@ -174,6 +174,10 @@ internal fn RecordShape.table(self, target: Target) -> read ListShape? {
   if member.shape is :list(list) and list.table_key is not none { list } else { none }
 }
 
+internal fn RecordShape.known_table(self, target: Target) -> read ListShape {
+  @table(target) else panic("a target is a table")
+}
+
 internal fn RecordShape.description(self) -> Text {
   "a record of {@members.size.with_noun("field", "fields")}"
 }

@@ -1,5 +1,6 @@
 // Writes the parts that the planner chose.
 
+import ./cargo { Cargo, Selection, entries_between }
 import ./copier { Copier }
 import ./cut { Cut, span_between }
 import ./header { Header, header_size }
@@ -47,11 +48,13 @@ pub fn split_each<E>(message: Message, limit: Int, visit: fn(take List<u8>) fail
   source = message.contents()
   may_repeat = List.filled(source.string_count(), false)
   var slicer = Slicer { copier: Copier(source, may_repeat) }
+  var cargo = Cargo.of(source, message.schema.root)
   for index, part in parts {
     invariant slicer.end == plans.start_of(parts, index) and hand_over.calls.size == index
 
     header = Header { ..message.header, part_index: u32(index), part_count: u32(parts.size) }
-    bytes = slicer.write_part(message.schema.root, part, header) catch Oversized {
+    entries = entries_between(edit cargo, slicer.end, part.end)
+    bytes = slicer.write_part(message.schema.root, part, entries, header) catch Oversized {
       panic("a part is within the limit, which its message is over")
     }
 
@@ -92,7 +95,13 @@ spec fn Slicer.has_gained(
 }
 
 // Writes the next part, which starts where the last one ended.
-fn Slicer.write_part(edit self, root: RecordShape, part: PlannedPart, header: Header) -> List<u8> {
+fn Slicer.write_part(
+  edit self,
+  root: RecordShape,
+  part: PlannedPart,
+  entries: Selection,
+  header: Header,
+) -> List<u8> {
   proved require valid.is_valid_record(@copier.source, root, header_size)
   proved require @copier.is_only_source() and @end <= part.end
   proved require sizes.between(@copier.source, @end, part.end).size(root) <= max_message_size
@@ -117,10 +126,33 @@ fn Slicer.write_part(edit self, root: RecordShape, part: PlannedPart, header: He
   proof sizes.table_is_empty(source, @copier.is_used(), string_count)
   proof sizes.body_in_members(@part(), root, header_size, root.members.size)
   proof valid.members_are_in_order(source, root, header_size, 0, root.members.size)
-  _ = @add_record(edit out, root, header_size)
+  @add_root(edit out, root, entries)
 
   proof sizes.tallies_give_the_size(@part(), root, out.bytes.size - header_size, @copier.is_used())
   out.finish_part(header)
+}
+
+fn Slicer.add_root(edit self, edit out: Writer, root: RecordShape, entries: Selection) {
+  new_at = out.add_zeros(root.size)
+  for index, member in root.members {
+    (from, to) = (header_size + member.offset, new_at + member.offset)
+    if root.table(index) is some(list) {
+      table_at = @add_table(edit out, list, @copier.source.reference(from), entries[index])
+      out.bytes.store_le32(to, table_at)
+    } else {
+      @fill_slots(edit out, member.shape, from, to, 1)
+    }
+  }
+}
+
+fn Slicer.add_table(edit self, edit out: Writer, list: ListShape, at: Size, indexes: [Int]) -> u32 {
+  total = list.span(@copier.source.bytes, at).count
+  new_at = out.add_list(list, Span { first: 0, count: indexes.size, total })
+  for position, index in indexes {
+    @copier.copy_slots(edit out, list.item, list.slot(at, index), list.slot(new_at, position), 1)
+  }
+
+  new_at
 }
 
 fn Slicer.add_record(edit self, edit out: Writer, record: RecordShape, at: Size) -> u32 {

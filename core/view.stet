@@ -103,7 +103,7 @@ pub fn View.list(self) -> Items fails Misread {
 // Returns the entry that a reference refers to, or none if it's 0 or empty.
 pub fn View.follow(self) -> View? fails Misread {
   target = @shape.target() else fail @wrong_type()
-  list = @root.table(target) else panic("a schema's references are to its tables")
+  list = @root.known_table(target)
   at = @contents.table_at(@root, target)
   index = try find_entry(@contents, list, at, key_in(@contents, @shape, @slot))
   View { contents: @contents, root: @root, shape: list.item, slot: list.slot(at, index) }
