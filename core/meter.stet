@@ -3,7 +3,7 @@
 // It also keeps the size of the trail, which is the item that's being placed and its context. A new
 // part starts with just that, so a context is counted once, however many parts repeat it.
 
-import ./cargo { Cargo }
+import ./cargo { Cargo, Selection }
 import ./checksum { checksum_size }
 import ./header { header_size }
 import ./layout { empty_string_table_size, lone_field_size, max_message_size, string_entry_size }
@@ -139,8 +139,8 @@ fn Meter.empty(contents: Contents) -> Meter {
 }
 
 // Returns what each field of the outermost record weighs. Each goes on an empty trail in turn, so
-// a string that two fields share counts for both.
-internal fn field_weights(contents: Contents, root: RecordShape) -> List<Int> {
+// a string that two fields share counts for both. A table has just these entries.
+internal fn field_weights(contents: Contents, root: RecordShape, entries: Selection) -> List<Int> {
   proved require valid.is_valid_message(contents, root)
   claim result.size == root.members.size
   claim every index, weight in result { weight == sizes.weight(contents, root.members[index]) }
@@ -159,6 +159,12 @@ internal fn field_weights(contents: Contents, root: RecordShape) -> List<Int> {
     prove valid.is_valid_member(contents, root, header_size, index)
     proof sizes.members_grow(bare, :body, root, header_size, index + 1)
     meter.add_slot(member.shape, header_size + member.offset, is_whole: false)
+    if root.table(index) is some(list) {
+      for present, entry in entries[index] {
+        meter.add_entry(list, contents.table_at(root, index), entry, present)
+      }
+    }
+
     proof sizes.tallies_give_the_weight(
       contents,
       member,

@@ -31,7 +31,8 @@ pub data TooLarge {
   needed: Int,
   limit: Int,
   // If the path is empty, the message's own field that would make the largest message by itself,
-  // with its divisible lists empty. A tie goes to the first.
+  // with its divisible lists empty. A table has the entries that every part carries for the
+  // message's own fields. A tie goes to the first.
   heaviest_field: Text? = none,
 }
 
@@ -107,7 +108,7 @@ internal fn plan(message: Message, limit: Int) -> List<PlannedPart> fails TooLar
   planner.add_first_entries(0, 0)
   proof meter_has_the_size(planner.meter, root, 0, 0)
   if planner.meter.size > limit {
-    fail TooLarge { ..planner.too_large(1), heaviest_field: heaviest_field(contents, root) }
+    fail TooLarge { ..planner.too_large(1), heaviest_field: planner.heaviest_field() }
   }
 
   proof plans.root_is_in_focus(contents, root)
@@ -119,15 +120,6 @@ internal fn plan(message: Message, limit: Int) -> List<PlannedPart> fails TooLar
   proof meter_has_the_size(planner.meter, root, planner.part_start(), message.bytes.size)
   planner.parts.push(PlannedPart { size: planner.meter.size, end: message.bytes.size })
   planner.parts
-}
-
-fn heaviest_field(contents: Contents, root: RecordShape) -> Text? {
-  proved require valid.is_valid_message(contents, root)
-  claim plans.names_heaviest(contents, root, result)
-  claim never panics except ["deep recursion"]
-
-  index = try field_weights(contents, root).find_max_by(weight => weight)
-  root.members[index].name
 }
 
 type Planner {
@@ -381,4 +373,15 @@ fn Planner.add_first_entries(edit self, start: Cut, end: Cut) {
 // Blames what has just been added, which is alone in its part.
 fn Planner.too_large(self, item_count: Int) -> TooLarge {
   TooLarge { path: "", item_count, needed: @meter.size, limit: @limit }
+}
+
+// This is for a planner that has only the message's own fields so far.
+fn Planner.heaviest_field(self) -> Text? {
+  proved require valid.is_valid_message(@contents, @root)
+  claim plans.names_heaviest(@contents, @root, result)
+  claim never panics except ["deep recursion"]
+
+  weights = field_weights(@contents, @root, @cargo?.loaded else [])
+  index = try weights.find_max_by(weight => weight)
+  @root.members[index].name
 }

@@ -73,6 +73,19 @@ test "a refusal counts the entries that would go with what it names" {
     == TooLarge { path: "images[3]", item_count: 1, needed: 1104, limit: 400 }
 }
 
+test "a table weighs with the entries that the message's own fields refer to, and no others" {
+  expect refusal(gallery_schema(), Gallery { logo: 4, large_id: 4 }.value(), 400)
+    == TooLarge { path: "", item_count: 1, needed: 1104, limit: 400, heaviest_field: "images" }
+
+  // The table takes 16 bytes, and image 4 takes 8 and then 104 for its data.
+  schema = Schema([("motto", :text), logo_field(), products_field(), images_field()])
+  shop = Gallery { large_id: each(1, 5), ids: [1, 2, 3, 4, 5] }
+  for (size, heaviest) in [(123, "images"), (124, "motto")] {
+    value: Value = :record([:text("m".repeat(size)), :int(4), shop.products(), shop.images()])
+    expect refusal(schema, value, 200)?.heaviest_field == heaviest
+  }
+}
+
 test "a reference can be a group's key" {
   products: Field = ("products", :divisible_in_groups(product_type(), "image"))
   (schema, shop) = (Schema([logo_field(), products, images_field()]), Gallery {}.value())
