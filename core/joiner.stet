@@ -2,6 +2,7 @@
 
 import ./copier { Copier }
 import ./header { Header, header_size }
+import ./keys { KeyValue, key_of_entry }
 import ./layout { Span, load_unsigned, max_message_size }
 import ./message { Contents, Message, has_hash }
 import ./schema { ListShape, RecordShape, Shape }
@@ -296,6 +297,37 @@ fn Joiner.add_divisible_list(edit self, edit out: Writer, list: ListShape, piece
   new_at
 }
 
+// Any piece may have any of the entries, so they're matched by their keys.
+fn Joiner.add_table(edit self, edit out: Writer, list: ListShape, pieces: [Piece]) -> u32 {
+  copies = copies_by_key(@parts, list, pieces)
+  if pieces.any(piece => @span(list, piece).total != copies.size) { fail CantJoin.mismatch }
+  new_at = out.add_list(list, Span.whole(copies.size))
+  for index, position in copies.keys().sorted_indexes((a, b) => a.is_before(b)) {
+    @copy_context(edit out, list.item, copies.value_at(position), 0, list.slot(new_at, index))
+  }
+
+  new_at
+}
+
+// Returns the slots of each entry of a table.
+fn copies_by_key(
+  parts: [Contents],
+  list: ListShape,
+  pieces: [Piece],
+) -> Map<KeyValue, List<Piece>> {
+  from parts
+
+  var copies = Map<KeyValue, List<Piece>>()
+  for piece in pieces {
+    for index in 0..list.span(parts[piece.part].bytes, piece.at).count {
+      key = key_of_entry(parts[piece.part], list, piece.at, index)
+      copies.get_or_insert(key, []).push(Piece { ..piece, at: list.slot(piece.at, index) })
+    }
+  }
+
+  copies
+}
+
 // Returns the size of a divisible list, if its pieces cover it in order. Nothing is allocated for a
 // size that a part only claims.
 fn Joiner.checked_total(self, list: ListShape, pieces: [Piece]) -> Size fails CantJoin {
@@ -376,6 +408,7 @@ fn Joiner.merge_slot(
 
   new_at = match shape {
     :record(record) => @add_record(edit out, record, targets)
+    :list(list) if list.table_key is not none => @add_table(edit out, list, targets)
     :list(list) if list.is_divisible => @add_divisible_list(edit out, list, targets)
     :list(list) => @add_plain_list(edit out, list, targets)
     :bool | :integer(_, _) | :float | :text(_) | :bytes(_) =>

@@ -1,9 +1,12 @@
-import splitter { Field, Schema, TooLarge, Type, Value, View, encode, open, part_sizes, split }
+import splitter {
+  Field, Schema, TooLarge, Type, Value, View, encode, join, open, part_sizes, split,
+}
 import ./galleries {
   Gallery, gallery_schema, image, images_field, logo_field, product_type, products_field,
 }
 
-// Gives each part as the first field of each item of these lists, and then its size.
+// Gives each part as the first field of each item of these lists, and then its size. It also
+// expects that the parts join.
 fn outlines(
   schema: Schema,
   value: Value,
@@ -13,6 +16,7 @@ fn outlines(
   bytes = encode(schema, value)
   parts = split(open(schema, bytes), limit)
   expect part_sizes(open(schema, bytes), limit) == parts.map(part => part.size)
+  expect join(parts.map(part => open(schema, part)).reversed()) == bytes
   parts.map(part => {
     message = open(schema, part)
     items = lists.map(name => message.field(name).list().map(item => label(item)).join(" "))

@@ -1,0 +1,62 @@
+// Parts with tables that were changed, and had their checksums mended.
+
+import splitter { Schema, Value, encode, join, open, split }
+import ./galleries { Gallery, ascending_keys, gallery_schema, keys_schema, keys_value }
+import ./parts { checksum_size, resealed }
+
+fn gallery_parts(shop: Gallery = Gallery {}) -> List<List<u8>> {
+  split(open(gallery_schema(), shop.bytes()), 300)
+}
+
+fn join_forged(parts: [List<u8>]) -> List<u8> {
+  (schema, mended) = (gallery_schema(), parts.map(part => resealed(part)))
+  join(mended.map(part => open(schema, part)))
+}
+
+test "a part doesn't open with a reference to an entry that's only in another part" {
+  var part = copy gallery_parts()[0]
+  expect part[68] == 3
+  part[68] = 1
+  expect open(gallery_schema(), resealed(part)) fails :damaged(68)
+}
+
+test "copies of an entry have to be the same" {
+  var parts = gallery_parts()
+  edit part = parts[each(0, 2)]
+  last = part.size - checksum_size - 1
+  expect part[last] == 3
+  part[last] = 9
+  expect join_forged(parts) fails :mismatch
+}
+
+test "each part has to give the table's true size" {
+  var parts = gallery_parts()
+  victim = each(0..=5)
+  for index in 0..parts.size {
+    if victim != index and victim != parts.size { continue }
+    edit part = parts[index]
+    total_at = Int(part.load_le32(40)) + 8
+    expect part.load_le32(total_at) == 4
+    part.store_le32(total_at, 1_000_000_000)
+  }
+
+  expect join_forged(parts) fails :mismatch
+}
+
+test "an entry that nothing refers to can't be swapped for another" {
+  var parts = gallery_parts()
+  parts[4] = gallery_parts(Gallery { ids: [1, 2, 3, 5] })[4]
+  id = parts[0].load_le64(8)
+  parts[4].store_le64(8, id)
+  expect join_forged(parts) fails :mismatch
+}
+
+test "each kind of key is put back in order" {
+  for (type_, keys) in ascending_keys() {
+    schema = keys_schema(type_)
+    uses = keys.reversed().flat_map(key => List.filled(100, key))
+    bytes = encode(schema, keys_value(uses, keys))
+    parts = split(open(schema, bytes), 150)
+    expect parts.size > keys.size and join(parts.map(part => open(schema, part))) == bytes
+  }
+}
