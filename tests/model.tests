@@ -2,10 +2,12 @@
 // calls nothing in the package.
 //
 // An atom is a piece of a divisible list that can't be cut. Atoms are numbered in reading order,
-// and a part is a range of them, with the items that enclose them.
+// and a part is a range of them, with the items that enclose them. An entry that nothing refers to
+// is an atom too, and the other entries are added to each part afterward.
 
 import splitter { Field, TooLarge, Type, Value }
 import ./parts { checksum_size }
+import ./table_model { Reference, items_of, reference_to, references_in, with_entries }
 
 pub type Outcome = parts(List<Value>) | too_large(TooLarge)
 
@@ -53,12 +55,12 @@ pub fn model_split(fields: List<Field>, value: Value, limit: Int) -> Outcome {
   :parts(parts)
 }
 
-// A field weighs as much as a message with only that field, and its divisible lists empty.
+// A field weighs as much as a message with only that field, and its divisible lists empty. A table
+// has the entries that the message's own fields need.
 pub fn model_heaviest(fields: List<Field>, value: Value) -> Text? {
-  :record(values) = value else panic("a message is a record")
+  values = items_of(select(:record(fields), value, 0, 0).value).list()
   weights = List.filled_by(fields.size, i => {
-    alone = Type.record([fields[i]])
-    model_size(alone, select(alone, :record([values[i]]), 0, 0).value)
+    model_size(layout_of(fields, :record([fields[i]])), :record([values[i]]))
   })
 
   first = try weights.find(try weights.max())
@@ -76,16 +78,25 @@ fn select(
   end: Int,
   levels: Int = Int.max_value(),
 ) -> Selection {
-  var selector = Selector { start, end, levels }
+  :record(fields) = root else panic("a message is a record")
+  var selector = Selector { start, end, levels, references: references_in(root, value) }
   selected = selector.visit(root, value, "")
-  Selection { value: selected, atoms: selector.atoms }
+  Selection { value: with_entries(fields, value, selected), atoms: selector.atoms }
 }
 
-type Selector { start: Int, end: Int, levels: Int, paths: List<Text> = [], atoms: List<Atom> = [] }
+type Selector {
+  start: Int,
+  end: Int,
+  levels: Int,
+  references: List<Reference>,
+  paths: List<Text> = [],
+  atoms: List<Atom> = [],
+}
 
 fn Selector.visit(edit self, type_: Type, value: Value, path: Str) -> Value {
   match (type_, value) {
     (:record(fields), :record(values)) => :record(List.filled_by(fields.size, i => {
+      if fields[i].1 is :table(_, _) { return @visit_table(fields[i], items_of(values[i])) }
       @visit(fields[i].1, values[i], "{path}.{fields[i].0}")
     }))
     (:list(item), :list(values)) => {
@@ -96,6 +107,17 @@ fn Selector.visit(edit self, type_: Type, value: Value, path: Str) -> Value {
     }
     else => value
   }
+}
+
+fn Selector.visit_table(edit self, field: Field, entries: [Value]) -> Value {
+  var kept = List<Value>()
+  for index, entry in entries {
+    if @references.has(reference_to(field, entry)) { continue }
+    if @start <= @atoms.size < @end { kept.push(entry) }
+    @atoms.push(Atom { paths: ["{field.0}[{index}]"], item_count: 1 })
+  }
+
+  :list(kept)
 }
 
 fn Selector.visit_items(
@@ -142,9 +164,29 @@ fn part_size(root: Type, value: Value) -> Int { model_size(root, value) + checks
 
 // This is the size of a whole message.
 pub fn model_size(root: Type, value: Value) -> Int {
+  :record(fields) = root else panic("a message is a record")
   var strings = Set<List<u8>>()
-  body = body_size(root, value, edit strings)
+  body = body_size(layout_of(fields, root), value, edit strings)
   32 + body + 4 * (strings.size + 1) + strings.keys().sum(string => string.size)
+}
+
+// A reference is laid out as its key is, and a table as a divisible list is.
+fn layout_of(root_fields: List<Field>, type_: Type) -> Type {
+  match type_ {
+    :record(fields) => :record(fields.map(((name, field)) => (name, layout_of(root_fields, field))))
+    :list(item) => :list(layout_of(root_fields, item))
+    :divisible(item) | :divisible_in_groups(item, _) | :table(item, _) =>
+      :divisible(layout_of(root_fields, item))
+    :reference(name) => {
+      :table(:record(fields), key) = type_named(root_fields, name) else panic("this is a table")
+      type_named(fields, key)
+    }
+    else => type_
+  }
+}
+
+fn type_named(fields: [Field], name: Str) -> Type {
+  (fields.first_where(field => field.0 == name) else panic("the field exists")).1
 }
 
 fn body_size(type_: Type, value: Value, edit strings: Set<List<u8>>) -> Int {
@@ -156,7 +198,7 @@ fn body_size(type_: Type, value: Value, edit strings: Set<List<u8>>) -> Int {
       for i, field in fields { size += body_size(field.1, values[i], edit strings) }
       return size
     }
-    (:list(item) | :divisible(item) | :divisible_in_groups(item, _), :list(values)) => {
+    (:list(item) | :divisible(item), :list(values)) => {
       counts = if type_ is :list(_) { 4 } else { 12 }
       slots_end = counts.round_up(width(item)) + values.size * width(item)
       return slots_end.round_up(8) + values.sum(each => body_size(item, each, edit strings))

@@ -6,7 +6,8 @@ import splitter {
   split_each,
 }
 import ./model { group_keys, model_size, model_split }
-import ./samples { sample }
+import ./samples { Sample, sample }
+import ./table_model { entry_for, items_of, reference_to, references_in }
 
 // Most limits are too small or too large to be interesting, so this finds the smallest that works,
 // and picks one on it, just under it or somewhere above.
@@ -115,7 +116,9 @@ test "parts fit, read alone, keep groups whole, and join in any order" (seed: u6
     var opened = parts.map(part => open(schema, part))
     :record(values) = example.value else panic("a message is a record")
     for part in opened {
-      for i, (name, type_) in example.fields { expect_excerpt(type_, values[i], part.field(name)) }
+      for i, (name, type_) in example.fields {
+        expect_excerpt(example, type_, values[i], part.field(name))
+      }
     }
 
     rng.shuffle(edit opened)
@@ -124,11 +127,12 @@ test "parts fit, read alone, keep groups whole, and join in any order" (seed: u6
 }
 
 // Expects that a part has the original's values, at the positions that it gives, and that it lacks
-// only items of divisible lists, none of which shares a group with an item that it has.
-fn expect_excerpt(type_: Type, original: Value, view: View) {
+// only items of divisible lists, none of which shares a group with an item that it has, and
+// entries that it doesn't refer to.
+fn expect_excerpt(example: Sample, type_: Type, original: Value, view: View) {
   match (type_, original) {
     (:record(fields), :record(values)) => {
-      for i, (name, field) in fields { expect_excerpt(field, values[i], view.field(name)) }
+      for i, (name, field) in fields { expect_excerpt(example, field, values[i], view.field(name)) }
     }
     (:list(item) | :divisible(item) | :divisible_in_groups(item, _), :list(values)) => {
       items = view.list()
@@ -138,13 +142,51 @@ fn expect_excerpt(type_: Type, original: Value, view: View) {
 
       keys = group_keys(type_, values)
       for i in 0..items.size() {
-        expect_excerpt(item, values[first + i], items.at(i))
+        expect_excerpt(example, item, values[first + i], items.at(i))
         for other, key in keys {
           if key is none or key != keys[first + i] or other == first + i { continue }
           expect items.at(other - first).value() == values[other]
         }
       }
     }
+    (:table(item, _), :list(values)) => {
+      expect view.list().first_position() == 0 and view.list().original_size() == values.size
+      for entry in view.list() {
+        expect values.has(entry.value())
+        expect_excerpt(example, item, entry.value(), entry)
+      }
+    }
+    (:reference(name), _) => {
+      expect view.value() == original
+      expect view.follow()?.value() == entry_for(example.fields, example.value, (name, original))
+    }
     else => expect view.value() == original
+  }
+}
+
+test "an entry is in the parts that refer to it, or else in exactly one" (seed: u64) {
+  var rng = random.new(seed)
+  for _ in 0..10 {
+    example = sample(edit rng)
+    (schema, root) = (Schema(example.fields), Type.record(example.fields))
+    bytes = encode(schema, example.value)
+    parts = split(open(schema, bytes), some_limit(edit rng, schema, bytes)) catch TooLarge {
+      continue
+    }
+
+    values = parts.map(part => open(schema, part).value())
+    references = values.map(value => references_in(root, value))
+    for i, field in example.fields {
+      if field.1 is not :table(_, _) { continue }
+      for entry in items_of(items_of(example.value)[i]) {
+        reference = reference_to(field, entry)
+        is_carried = values.map(value => items_of(items_of(value)[i]).has(entry))
+        if references_in(root, example.value).has(reference) {
+          expect is_carried == references.map(in_part => in_part.has(reference))
+        } else {
+          expect is_carried.count(flag => flag) == 1
+        }
+      }
+    }
   }
 }
