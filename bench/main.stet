@@ -54,7 +54,7 @@ fn lap(edit start: MonotonicTime, name: Str, size: Int) {
   start = Clock.monotonic()
 }
 
-fn number_argument(index: Int, default_value: Int) -> Int {
+pub fn number_argument(index: Int, default_value: Int) -> Int {
   argument = Env.args().get(index) else return default_value
   argument.to_int() else panic("the arguments are numbers")
 }
