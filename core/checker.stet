@@ -12,6 +12,7 @@ import ./links { all_mentions }
 import ./message { Contents }
 import ./schema { ListShape, RecordShape, Schema, Shape }
 import ./strings { hash_of, possible_repeats }
+import ./tables
 import ./valid
 
 pub type Malformed =
@@ -48,6 +49,10 @@ internal fn check(schema: Schema, bytes: [u8]) -> Header fails Malformed {
       and (result.part_count > 1 or result.id == id_of(bytes))
   }
 
+  claim if succeeds {
+    tables.has_valid_keys(Contents { bytes, string_table_at: result.string_table_at }, schema.root)
+  }
+
   // Only a part has bytes after its strings, so a changed count can't pass one off as whole.
   claim if succeeds {
     end = valid.strings_end(Contents { bytes, string_table_at: result.string_table_at })
@@ -75,13 +80,21 @@ internal fn check(schema: Schema, bytes: [u8]) -> Header fails Malformed {
 
   is_intact = if is_whole { header.id == id_of(bytes) } else { has_right_checksum(bytes) }
   if not is_intact { fail :wrong_hash }
-  if schema.root.has_tables { check_tables(message, schema.root) }
+  check_tables(message, schema.root)
   header
 }
 
 fn check_tables(message: Contents, root: RecordShape) fails Malformed {
+  proved require valid.is_valid_message(message, root)
+  claim if succeeds { tables.has_valid_keys(message, root) }
+  claim never panics except ["deep recursion"]
+
+  if not root.has_tables { return }
   for target in 0..root.members.size {
+    invariant every done in 0..target { tables.is_in_order(message, root, done) }
+
     list = root.table(target) else continue
+    proof tables.table_is_valid(message, root, target)
     check_table(message, list, message.table_at(root, target))
   }
 
@@ -92,9 +105,18 @@ fn check_tables(message: Contents, root: RecordShape) fails Malformed {
 }
 
 fn check_table(message: Contents, list: ListShape, at: Size) fails Malformed {
+  proved require tables.is_table(message, list, at)
+  claim if succeeds {
+    tables.keys_ascend(message, list, at, valid.word(message, at))
+  }
+
+  claim never panics
+
   span = list.span(message.bytes, at)
   if span.first != 0 { fail :damaged(at) }
   for index in 0..span.count {
+    invariant tables.keys_ascend(message, list, at, index)
+
     key = key_of_entry(message, list, at, index)
     is_in_order = index == 0 or key_of_entry(message, list, at, index - 1).is_before(key)
     if key.is_blank() or not is_in_order { fail :damaged(key_slot(message, list, at, index)) }

@@ -5,7 +5,7 @@ part proofs/groups
 import ./layout { Count, load_unsigned }
 import ./message { Contents }
 import ./schema { GroupKey, ListShape, Shape }
-import ./valid { item_end, item_slot, item_start, word }
+import ./valid { item_end, item_slot, item_start, number_at, word }
 
 // Whether a cut leaves each group in a record or a list, at any depth, wholly on one side.
 internal spec fn keeps_groups(message: Contents, shape: Shape, at: Int, cut: Int) -> Bool {
@@ -50,14 +50,6 @@ internal spec fn have_same_key(
 
   number_at(message, slot_a, key.width) == number_at(message, slot_b, key.width)
     and number_at(message, slot_a, key.width) != 0
-}
-
-spec fn number_at(message: Contents, slot: Int, width: Int) -> Int {
-  if 0 <= slot <= slot + width <= message.bytes.size {
-    little_endian(message.bytes[slot..slot + width])
-  } else {
-    0
-  }
 }
 
 // Whether no group has members both before an index and from it on.

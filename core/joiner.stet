@@ -299,6 +299,11 @@ fn Joiner.add_divisible_list(edit self, edit out: Writer, list: ListShape, piece
 
 // Any piece may have any of the entries, so they're matched by their keys.
 fn Joiner.add_table(edit self, edit out: Writer, list: ListShape, pieces: [Piece]) -> u32 {
+  proved require list.table_key is not none
+  proved require are_containers(@parts, :list(list), pieces) and out.is_valid()
+  claim @parts == old @parts and out.is_valid() and out.bytes.size >= old out.bytes.size
+  claim never panics except ["deep recursion"]
+
   copies = copies_by_key(@parts, list, pieces)
   if pieces.any(piece => @span(list, piece).total != copies.size) { fail CantJoin.mismatch }
   new_at = out.add_list(list, Span.whole(copies.size))
@@ -316,10 +321,15 @@ fn copies_by_key(
   pieces: [Piece],
 ) -> Map<KeyValue, List<Piece>> {
   from parts
+  proved require every part in parts { valid.has_string_table(part) }
+  proved require list.table_key is not none and are_containers(parts, :list(list), pieces)
+  claim every _, slots in result { are_slots(parts, list.item, slots, 0) }
+  claim never panics
 
   var copies = Map<KeyValue, List<Piece>>()
   for piece in pieces {
     for index in 0..list.span(parts[piece.part].bytes, piece.at).count {
+      prove valid.is_valid_item(parts[piece.part], list, piece.at, index)
       key = key_of_entry(parts[piece.part], list, piece.at, index)
       copies.get_or_insert(key, []).push(Piece { ..piece, at: list.slot(piece.at, index) })
     }

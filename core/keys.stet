@@ -3,9 +3,13 @@
 import ./layout { Count }
 import ./message { Contents }
 import ./schema { ListShape, Shape }
+import ./tables { TrueKey }
+import ./valid
 
 // An integer has an empty string, and a string has the number 0.
 internal data KeyValue { number: Int = 0, string: [u8] = [] }
+
+internal spec fn KeyValue.exact(self) -> TrueKey { TrueKey { number: @number, string: @string } }
 
 // No entry has such a key, so a reference with it refers to nothing.
 internal fn KeyValue.is_blank(self) -> Bool { @number == 0 and @string.is_empty() }
@@ -17,6 +21,10 @@ internal inline fn KeyValue.is_before(self, other: KeyValue) -> Bool {
 // Reads an entry's key field, or a reference.
 internal inline fn key_in(contents: Contents, shape: Shape, slot: Size) -> KeyValue {
   from contents
+  proved require valid.has_string_table(contents) and valid.is_valid_slot(contents, shape, slot)
+  proved require shape.can_be_key()
+  claim result.exact() == tables.key_at(contents, shape, slot)
+  claim never panics
 
   match shape {
     :integer(integer, _) => KeyValue { number: integer.load(contents.bytes, slot) }
@@ -27,19 +35,44 @@ internal inline fn key_in(contents: Contents, shape: Shape, slot: Size) -> KeyVa
 
 // Returns the slot of an entry's key field, in the table at `at`.
 internal inline fn key_slot(contents: Contents, list: ListShape, at: Size, index: Count) -> Size {
+  proved require tables.is_table(contents, list, at) and index < valid.word(contents, at)
+  claim result == valid.word(contents, valid.item_slot(list, at, index)) + list.key_field().offset
+  claim valid.is_valid_slot(contents, list.key_field().shape, result)
+  claim never panics
+
+  proof tables.key_is_valid(contents, list, at, index)
   contents.reference(list.slot(at, index)) + list.key_field().offset
 }
 
 internal fn key_of_entry(contents: Contents, list: ListShape, at: Size, index: Count) -> KeyValue {
   from contents
+  proved require tables.is_table(contents, list, at) and index < valid.word(contents, at)
+  claim result.exact() == tables.entry_key(contents, list, at, index)
+  claim never panics
 
   key_in(contents, list.key_field().shape, key_slot(contents, list, at, index))
 }
 
 // Returns the index of the entry with this key, by a binary search of the table at `at`.
 internal fn find_entry(contents: Contents, list: ListShape, at: Size, key: KeyValue) -> Count? {
+  spec count = valid.word(contents, at)
+  proved require tables.is_table(contents, list, at)
+    and tables.keys_ascend(contents, list, at, count)
+  claim if result is some(index) {
+    index < count and tables.entry_key(contents, list, at, index) == key.exact()
+  } else {
+    every index in 0..count { tables.entry_key(contents, list, at, index) != key.exact() }
+  }
+
+  claim never panics
+
   var low: Count = 0, high = list.span(contents.bytes, at).count
   while low < high {
+    invariant low <= high <= count
+    invariant every index in 0..count {
+      if tables.entry_key(contents, list, at, index) == key.exact() { low <= index < high }
+    }
+
     middle = (low + high) / 2
     found = key_of_entry(contents, list, at, middle)
     if found == key { return middle }

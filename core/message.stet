@@ -5,6 +5,7 @@ import ./checksum { change_is_shown, checksum_size }
 import ./encoder { Value }
 import ./header { Header, header_size, id_of }
 import ./schema { RecordShape, Schema, Shape, Target }
+import ./tables
 import ./valid
 import ./view { Allowance, Misread, OverCopyLimit, View, field_of, is_within_limit, record_value }
 
@@ -15,6 +16,10 @@ pub type Message {
   internal readonly header: Header,
 }
   claim valid.is_valid_message(
+    Contents { bytes: @bytes, string_table_at: @header.string_table_at },
+    @schema.root,
+  )
+  claim tables.has_valid_keys(
     Contents { bytes: @bytes, string_table_at: @header.string_table_at },
     @schema.root,
   )

@@ -2,6 +2,7 @@
 
 import xxh
 import ./layout { Count, Span, Width, list_header_size, load_unsigned, padded, reference_width }
+import ./tables
 
 pub type Type =
   | bool
@@ -63,6 +64,7 @@ BadSchema is Shown {
 
 // Describes a message, which is a record. The sender and the receiver need the same schema.
 pub type Schema { internal readonly root: RecordShape, internal readonly fingerprint: u32 }
+  claim @root.refers_within(@root.is_table())
 
 pub fn Schema.new(fields: [Field]) -> Schema fails BadSchema {
   root = Compiler(fields).compile_record(fields, is_root: true)
@@ -101,7 +103,11 @@ internal data RecordShape {
     and (every member in members { member.offset + member.shape.width() <= used })
     and can_be_cut == members.any(member => member.shape.can_be_cut())
     and has_tables == members.any(member => member.shape.has_tables())
-    and every member in members { member.shape is :list(_) or not member.shape.has_tables() }
+    and every index, member in members {
+      if member.shape.has_tables() {
+        member.shape is :list(list) and list.table_key?.target == index
+      }
+    }
 
 // A table counts as a divisible list, whose items are its entries.
 internal data ListShape {
@@ -126,7 +132,9 @@ internal data ListShape {
 internal data TableKey { target: Target, member: Size }
 
 internal fn TableKey.is_field_of(self, item: Shape) -> Bool {
-  item is :record(record) and @member < record.members.size
+  item is :record(record)
+    and @member < record.members.size
+    and record.members[@member].shape.can_be_key()
 }
 
 internal inline fn ListShape.key_field(self) -> read Member {
@@ -189,6 +197,9 @@ internal fn Integer.min(self) -> Int {
 internal fn Integer.max(self) -> Int { Int.max_value() >> (63 - 8 * @width + Int(@is_signed)) }
 
 internal fn Integer.load(self, bytes: [u8], at: Size) -> Int {
+  require at + @width <= bytes.size
+  claim result == tables.value_of(self, little_endian(bytes[at..at + @width]))
+
   bits = load_unsigned(bytes, at, @width)
   if not @is_signed { return Int(bits) }
 
@@ -203,12 +214,35 @@ internal inline fn Shape.is_inline(self) -> Bool { self is :bool | :integer(_, _
 // Whether a slot holds an offset.
 internal inline fn Shape.is_container(self) -> Bool { self is :record(_) | :list(_) }
 
+internal inline fn Shape.can_be_key(self) -> Bool { self is :integer(_, _) | :text(_) | :bytes(_) }
+
 // Returns none unless this is a reference.
 internal inline fn Shape.target(self) -> Target? {
   match self {
     :integer(_, target) | :text(target) | :bytes(target) => target
     :bool | :float | :record(_) | :list(_) => none
   }
+}
+
+// Whether each reference in here has a target that's a table.
+internal spec fn Shape.refers_within(self, is_table: [Bool]) -> Bool {
+  match self {
+    :record(record) => record.refers_within(is_table)
+    :list(list) => list.item.refers_within(is_table)
+    else => if @target() is some(target) {
+      target < is_table.size and is_table[target]
+    } else {
+      true
+    }
+  }
+}
+
+internal spec fn RecordShape.refers_within(self, is_table: [Bool]) -> Bool {
+  every member in @members { member.shape.refers_within(is_table) }
+}
+
+internal spec fn RecordShape.is_table(self) -> [Bool] {
+  @members.map(member => member.shape.has_tables())
 }
 
 // Whether this is a table, or a record that has one.
@@ -247,10 +281,15 @@ internal inline fn ListShape.slot(self, at: Size, index: Count) -> Int {
 }
 
 // Has the shape of a reference to each table, by the table's name.
-type Compiler { references: Map<Text, Shape> }
+type Compiler { references: Map<Text, Shape>, is_table: ProofOnly<List<Bool>> }
+  claim every _, shape in @references { shape.can_be_key() and shape.refers_within(@is_table) }
+
+spec fn are_tables(fields: [Field]) -> [Bool] { fields.map(field => field.1 is :table(_, _)) }
 
 fn Compiler.new(root_fields: [Field]) -> Compiler {
-  var compiler = Compiler { references: Map() }
+  claim if succeeds { result.is_table == are_tables(root_fields) }
+
+  var compiler = Compiler { references: Map(), is_table: proof_only(are_tables(root_fields)) }
   for target, (name, type_) in root_fields {
     :table(item, key_name) = type_ else continue
     (_, key_type) = find_table_key(name, item, key_name)
@@ -280,6 +319,8 @@ fn find_table_key(name: Str, item: Type, key_name: Str) -> (Size, Type) {
 
 // `name` is that of the innermost field that has this type in it.
 fn Compiler.compile(self, name: Str, type_: Type) -> Shape {
+  claim if succeeds { result.refers_within(@is_table) and not result.has_tables() }
+
   match type_ {
     :bool => :bool
     :u8 => :integer(Integer { width: 1, is_signed: false }, none)
@@ -316,13 +357,23 @@ fn group_key(item: Shape, name: Str) -> GroupKey? {
   :record(record) = item else return none
   member = try record.members.first_where(each => each.name == name)
   is_string = member.shape is :text(_) | :bytes(_)
-  if not is_string and member.shape is not :integer(_, _) { return none }
+  if not member.shape.can_be_key() { return none }
   GroupKey { offset: member.offset, width: member.shape.width(), is_string }
 }
 
 fn Compiler.compile_record(self, fields: [Field], is_root: Bool) -> RecordShape {
+  claim if succeeds { result.refers_within(@is_table) }
+  claim if succeeds {
+    if is_root { result.is_table() == are_tables(fields) } else { not result.has_tables }
+  }
+
   var members = List<Member>(), names = Set<Text>()
   for index, (name, type_) in fields {
+    invariant members.size == index and every done, member in members {
+      member.shape.refers_within(@is_table)
+        and member.shape.has_tables() == (is_root and fields[done].1 is :table(_, _))
+    }
+
     if names.has(name) { fail BadSchema.repeated_field(name) }
     names.add(name)
     shape = match type_ {
@@ -332,6 +383,15 @@ fn Compiler.compile_record(self, fields: [Field], is_root: Bool) -> RecordShape 
 
     members.push(Member { name, offset: 0, shape })
   }
+
+  record_of(members)
+}
+
+fn record_of(take unplaced: List<Member>) -> RecordShape {
+  claim result.members.size == unplaced.size
+    and every index, member in result.members { identical(member.shape, unplaced[index].shape) }
+
+  var members = unplaced
 
   // With the widest slots first, each is aligned and there are no gaps.
   var used: Size = 0
@@ -361,9 +421,15 @@ type Visit = not_begun | begun | finished
 
 // Follows the references in one of the message's own fields, and in each table that they lead to.
 fn check_for_cycle(root: RecordShape, field: Size, edit visits: [Visit]) fails BadSchema {
+  claim visits.count_of(:not_begun) <= (old visits).count_of(:not_begun)
+  claim terminates
+  decreases visits.count_of(:not_begun)
+
   if visits[field] == :finished { return }
   if visits[field] == :begun { fail :circular_table(root.members[field].name) }
   visits[field] = :begun
+
+  // allow(deep-input): it goes no deeper than the schema has tables.
   for target in root.members[field].shape.targets() { check_for_cycle(root, target, edit visits) }
   visits[field] = :finished
 }

@@ -21,6 +21,15 @@ internal spec fn word(message: Contents, at: Int) -> Int {
   if 0 <= at and at + 4 <= message.bytes.size { Int(message.bytes.load_le32(at)) } else { 0 }
 }
 
+// The same, for a slot of any width.
+internal spec fn number_at(message: Contents, slot: Int, width: Int) -> Int {
+  if 0 <= slot <= slot + width <= message.bytes.size {
+    little_endian(message.bytes[slot..slot + width])
+  } else {
+    0
+  }
+}
+
 // Strings
 
 internal spec fn string_count(message: Contents) -> Int {

@@ -1,10 +1,12 @@
 // Reads a message in place.
 
 import ./encoder { Value }
+import ./header { header_size }
 import ./keys { find_entry, key_in }
 import ./layout { Count, Span }
 import ./message { Contents }
 import ./schema { ListShape, RecordShape, Shape }
+import ./tables
 import ./valid
 
 // A view was asked for something that its value doesn't have.
@@ -36,6 +38,13 @@ OverCopyLimit is Shown {
 // One value in a message. It borrows the message's bytes, and copies nothing.
 pub type View { contents: Contents, root: read RecordShape, shape: read Shape, slot: Size }
   claim valid.has_string_table(@contents) and valid.is_valid_slot(@contents, @shape, @slot)
+  claim has_sound_tables(@contents, @root) and @shape.refers_within(@root.is_table())
+
+spec fn has_sound_tables(contents: Contents, root: RecordShape) -> Bool {
+  valid.is_valid_record(contents, root, header_size)
+    and tables.has_valid_keys(contents, root)
+    and root.refers_within(root.is_table())
+}
 
 pub fn View.bool(self) -> Bool fails Misread {
   claim never panics
@@ -102,11 +111,38 @@ pub fn View.list(self) -> Items fails Misread {
 
 // Returns the entry that a reference refers to, or none if it's 0 or empty.
 pub fn View.follow(self) -> View? fails Misread {
+  claim never panics
+  claim succeeds == (@shape.target() is not none)
+  claim if succeeds { @leads_to(result) }
+
   target = @shape.target() else fail @wrong_type()
+  proof tables.table_is_valid(@contents, @root, target)
+  prove tables.is_in_order(@contents, @root, target)
   list = @root.known_table(target)
   at = @contents.table_at(@root, target)
   index = try find_entry(@contents, list, at, key_in(@contents, @shape, @slot))
+  proof valid.item_is_inside(@contents, list, at, index)
   View { contents: @contents, root: @root, shape: list.item, slot: list.slot(at, index) }
+}
+
+// Whether this is the entry of a reference's table that has its key, or none if no entry has.
+pub spec fn View.leads_to(self, entry: View?) -> Bool {
+  target = @shape.target() else return false
+  list = tables.table_of(@root, target) else return false
+  at = tables.table_at(@contents, @root, target)
+  key = tables.key_at(@contents, @shape, @slot)
+  if entry is some(view) {
+    view.contents == @contents
+      and identical(view.shape, list.item)
+      and any index in 0..valid.word(@contents, at) {
+        view.slot == valid.item_slot(list, at, index)
+          and tables.entry_key(@contents, list, at, index) == key
+      }
+  } else {
+    every index in 0..valid.word(@contents, at) {
+      tables.entry_key(@contents, list, at, index) != key
+    }
+  }
 }
 
 // Copies the value out. The limit is the same as for a message's `value`, and so is its default.
@@ -129,6 +165,7 @@ pub type Items {
   next_index: Count = 0,
 }
   claim valid.has_string_table(@contents) and valid.is_valid_list(@contents, @list, @list_at)
+  claim has_sound_tables(@contents, @root) and @list.item.refers_within(@root.is_table())
   claim @span.count == valid.word(@contents, @list_at)
 
 pub fn Items.size(self) -> Int { @span.count }
@@ -169,6 +206,7 @@ internal fn field_of(
 ) -> View {
   from contents, root, record
   proved require valid.has_string_table(contents) and valid.is_valid_record(contents, record, at)
+  proved require has_sound_tables(contents, root) and record.refers_within(root.is_table())
 
   member =
     record.members.first_where(each => each.name == name) else fail Misread.no_such_field(name)

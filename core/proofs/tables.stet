@@ -1,0 +1,27 @@
+// A valid message's tables and keys can be read.
+
+part of tables
+
+internal proof fn table_is_valid(message: Contents, root: RecordShape, target: Int) {
+  require valid.has_string_table(message), valid.is_valid_record(message, root, header_size)
+  claim if table_of(root, target) is some(list) {
+    is_table(message, list, table_at(message, root, target))
+  }
+
+  if 0 <= target < root.members.size { valid.member_is_inside(message, root, header_size, target) }
+}
+
+internal proof fn key_is_valid(message: Contents, list: ListShape, at: Int, index: Int) {
+  require is_table(message, list, at), 0 <= index < word(message, at)
+  claim valid.is_valid_item(message, list, at, index)
+  claim valid.is_valid_slot(
+    message,
+    list.key_field().shape,
+    word(message, item_slot(list, at, index)) + list.key_field().offset,
+  )
+
+  valid.item_is_inside(message, list, at, index)
+  if list.item is :record(record) and list.table_key is some(key) {
+    valid.member_is_inside(message, record, word(message, item_slot(list, at, index)), key.member)
+  }
+}

@@ -1,0 +1,86 @@
+// What the proofs know about a message's tables. None of this runs.
+
+part proofs/tables
+
+import ./header { header_size }
+import ./message { Contents }
+import ./schema { Integer, ListShape, RecordShape, Shape }
+import ./valid { item_slot, number_at, word }
+
+// Keys
+
+// An integer has an empty string, and a string has the number 0.
+internal spec data TrueKey { number: Int, string: [u8] }
+
+internal spec fn TrueKey.is_blank(self) -> Bool { @number == 0 and @string.size == 0 }
+
+internal spec fn TrueKey.precedes(self, other: TrueKey) -> Bool {
+  @number < other.number or (@number == other.number and @string.less(other.string))
+}
+
+internal spec fn key_at(message: Contents, shape: Shape, slot: Int) -> TrueKey {
+  bits = number_at(message, slot, shape.width())
+  if shape is :integer(integer, _) {
+    return TrueKey { number: value_of(integer, bits), string: [] }
+  }
+
+  TrueKey { number: 0, string: valid.string(message, bits) }
+}
+
+internal spec fn value_of(integer: Integer, bits: Int) -> Int {
+  half = 1 << (8 * integer.width - 1)
+  if integer.is_signed and bits >= half { bits - 2 * half } else { bits }
+}
+
+internal spec fn entry_key(message: Contents, list: ListShape, at: Int, index: Int) -> TrueKey {
+  if list.table_key is none { return TrueKey { number: 0, string: [] } }
+  field = list.key_field()
+  key_at(message, field.shape, word(message, item_slot(list, at, index)) + field.offset)
+}
+
+// Whether the keys of a table's first `count` entries strictly ascend, and none is 0 or empty.
+internal spec fn keys_ascend(message: Contents, list: ListShape, at: Int, count: Int) -> Bool {
+  every later in 0..count {
+    key = entry_key(message, list, at, later)
+    not key.is_blank()
+      and every earlier in 0..later { entry_key(message, list, at, earlier).precedes(key) }
+  }
+}
+
+// Tables, by their positions among the message's own fields
+
+internal spec fn table_of(root: RecordShape, target: Int) -> ListShape? {
+  if not 0 <= target < root.members.size { return none }
+  if root.members[target].shape is :list(list) and list.table_key is not none { list } else { none }
+}
+
+internal spec fn table_at(message: Contents, root: RecordShape, target: Int) -> Int {
+  if 0 <= target < root.members.size {
+    word(message, header_size + root.members[target].offset)
+  } else {
+    0
+  }
+}
+
+// This is 0 for a field that isn't a table.
+internal spec fn entry_count(message: Contents, root: RecordShape, target: Int) -> Int {
+  if table_of(root, target) is none { 0 } else { word(message, table_at(message, root, target)) }
+}
+
+internal spec fn has_valid_keys(message: Contents, root: RecordShape) -> Bool {
+  opaque
+
+  every target in 0..root.members.size { is_in_order(message, root, target) }
+}
+
+internal spec fn is_in_order(message: Contents, root: RecordShape, target: Int) -> Bool {
+  list = table_of(root, target) else return true
+  keys_ascend(message, list, table_at(message, root, target), entry_count(message, root, target))
+}
+
+// Whether there's a valid table at `at`, whatever its keys are.
+internal spec fn is_table(message: Contents, list: ListShape, at: Int) -> Bool {
+  valid.has_string_table(message)
+    and list.table_key is not none
+    and valid.is_valid_list(message, list, at)
+}
