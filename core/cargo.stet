@@ -1,11 +1,19 @@
 // Works out which entries a part carries. The planner and the slicer each do that as they reach the
 // part, so a plan doesn't have to hold the entries of all its parts.
 
+part proofs/cargo
+
 import ./cut { Cut }
 import ./layout { Count }
-import ./links { Link, Mentions, all_mentions, link_of_entry, mentions_between, mentions_in_entry }
+import ./links {
+  Link, Mention, Mentions, all_mentions, link_of_entry, mentions_between, mentions_in_entry,
+}
 import ./message { Contents }
+import ./needs
 import ./schema { RecordShape, Target }
+import ./sizes { Excerpt, Measure }
+import ./tables
+import ./valid
 
 internal data Entry { target: Target, index: Count }
 
@@ -21,10 +29,23 @@ internal type Cargo {
   // The links that are still to be followed, and those that have been.
   wanted: List<Link> = [],
   followed: Set<Link> = Set(),
+  // What the part mentions, outside its entries.
+  given: ProofOnly<List<Mention>> = proof_only([]),
 }
+  claim valid.is_valid_message(@contents, @root) and is_index(@contents, @root, @entries_by_link)
+  claim every mention: Mention {
+    @in_message.has(mention) == needs.occurs(@contents, @root, mention)
+  }
+  claim sizes.is_selection(@contents, @root, @loaded)
+    and selects(@contents, @root, @loaded, @followed)
+  claim is_on_course(@contents, @root, @given, @followed, @wanted)
 
 // Returns none if there are no tables, and so there's nothing to work out.
 internal fn Cargo.of(contents: Contents, root: RecordShape) -> Cargo? {
+  proved require valid.is_valid_message(contents, root) and tables.has_valid_keys(contents, root)
+  claim is_for(result, contents, root)
+  claim never panics except ["deep recursion"]
+
   if not root.has_tables { return none }
   Cargo {
     contents,
@@ -36,21 +57,37 @@ internal fn Cargo.of(contents: Contents, root: RecordShape) -> Cargo? {
 }
 
 fn index_entries(contents: Contents, root: RecordShape) -> Map<Link, Entry> {
+  proved require valid.is_valid_message(contents, root) and tables.has_valid_keys(contents, root)
+  claim is_index(contents, root, result)
+  claim never panics
+
   var entries = Map<Link, Entry>()
   for target in 0..root.members.size {
+    invariant has_indexed(contents, root, entries, target, 0)
+
     list = root.table(target) else continue
+    proof tables.table_is_valid(contents, root, target)
     at = contents.table_at(root, target)
     for index in 0..list.span(contents.bytes, at).count {
+      invariant has_indexed(contents, root, entries, target, index)
+
       entries[link_of_entry(contents, list, at, index)] = Entry { target, index }
     }
   }
 
+  proof index_is_complete(contents, root, entries)
   entries
 }
 
 // Starts again with no entries, and wants those for the part between two cuts.
 internal fn Cargo.start_part(edit self, start: Cut, end: Cut) {
+  proved require start <= end
+  claim @has_same_message(old self) and every indexes in @loaded { indexes.is_empty() }
+  claim @was_given(what => sizes.between(@contents, start, end).in_all(what, @root))
+  claim never panics except ["deep recursion"]
+
   for edit indexes in @loaded { indexes.clear() }
+  @given = proof_only([])
   @wanted.clear()
   @followed.clear()
   @want(mentions_between(@contents, @root, start, end))
@@ -59,41 +96,103 @@ internal fn Cargo.start_part(edit self, start: Cut, end: Cut) {
 // Takes in what's mentioned by something that was added to the part. An entry that merely lies
 // between the part's cuts is wanted only if nothing in the message refers to it.
 internal fn Cargo.want(edit self, mentions: Mentions) {
+  claim @has_same_message(old self) and @loaded == old @loaded
+  claim every mention: Mention {
+    @has(mention) == ((old self).has(mention) or mentions.has(mention))
+  }
+
+  claim never panics
+
   for mention, _ in mentions {
+    invariant is_on_course(@contents, @root, @given, @followed, @wanted)
+
+    spec was_wanted = @wanted
     match mention {
       :reference(link) => @wanted.push(link)
       :entry(link) => if not @in_message.has(:reference(link)) { @wanted.push(link) }
     }
+
+    proof mention_is_given(@contents, @root, @given, @followed, was_wanted, mention, @wanted)
+    @given = proof_only(@given + [mention])
   }
 }
 
 // Loads an entry that's wanted, and wants those that it refers to. Returns none once the part has
 // all that it needs.
 internal fn Cargo.load_next(edit self) -> Entry? {
+  claim @has_same_message(old self) and @given == old @given
+  claim if result is some(entry) {
+    sizes.gains(@contents, @root, old @loaded, entry.target, entry.index, @loaded)
+  } else {
+    @is_complete() and @loaded == old @loaded
+  }
+
+  claim never panics except ["deep recursion"]
+
+  spec var was_wanted = @wanted
   while @wanted.pop() is some(link) {
+    invariant @loaded == old @loaded and selects(@contents, @root, @loaded, @followed)
+    invariant was_wanted == @wanted and is_on_course(@contents, @root, @given, @followed, @wanted)
+
+    spec was_followed = @followed
+    proof index_gives_the_entry(@contents, @root, @entries_by_link, link)
     if @followed.add(link) and @entries_by_link.get(link) is some(entry) {
       @loaded[entry.target].push(entry.index)
-      at = @contents.table_at(@root, entry.target)
-      for mention, _ in mentions_in_entry(
+      @wanted.append(references_in(@contents, @root, entry))
+      proof entry_is_loaded(
         @contents,
-        @root.known_table(entry.target),
-        at,
-        entry.index,
-      ) {
-        if mention is :reference(next) { @wanted.push(next) }
-      }
-
+        @root,
+        @entries_by_link,
+        old @loaded,
+        was_followed,
+        link,
+        entry,
+        @loaded,
+        @followed,
+      )
+      proof link_is_followed(
+        @contents, @root, @given, was_followed, was_wanted, link, @followed, @wanted,
+      )
       return entry
     }
+
+    proof link_is_followed(
+      @contents, @root, @given, was_followed, was_wanted, link, @followed, @wanted,
+    )
+    spec was_wanted = @wanted
   }
 
   none
 }
 
+fn references_in(contents: Contents, root: RecordShape, entry: Entry) -> List<Link> {
+  proved require valid.is_valid_message(contents, root)
+    and entry.index < tables.entry_count(contents, root, entry.target)
+  claim every link: Link {
+    result.has(link) == needs.refers_to(contents, root, entry.target, entry.index, link)
+  }
+
+  claim never panics except ["deep recursion"]
+
+  proof tables.table_is_valid(contents, root, entry.target)
+  at = contents.table_at(root, entry.target)
+  mentions = mentions_in_entry(contents, root.known_table(entry.target), at, entry.index)
+  var links = List<Link>()
+  for mention, _ in mentions {
+    invariant every link: Link {
+      links.has(link) == (mentions.has(:reference(link)) and not _rest.has(:reference(link)))
+    }
+
+    if mention is :reference(link) { links.push(link) }
+  }
+
+  links
+}
+
 // Returns the entries for the part between two cuts, in the order of their tables.
 internal fn entries_between(edit cargo: Cargo?, start: Cut, end: Cut) -> Selection {
-  edit tables = cargo else return []
-  tables.start_part(start, end)
-  while tables.load_next() is not none {}
-  tables.loaded.map(indexes => indexes.sorted())
+  edit hold = cargo else return []
+  hold.start_part(start, end)
+  while hold.load_next() is not none {}
+  hold.loaded.map(indexes => indexes.sorted())
 }

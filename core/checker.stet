@@ -10,6 +10,7 @@ import ./keys { key_of_entry, key_slot }
 import ./layout { max_message_size }
 import ./links { all_mentions }
 import ./message { Contents }
+import ./needs
 import ./schema { ListShape, RecordShape, Schema, Shape }
 import ./strings { hash_of, possible_repeats }
 import ./tables
@@ -50,7 +51,8 @@ internal fn check(schema: Schema, bytes: [u8]) -> Header fails Malformed {
   }
 
   claim if succeeds {
-    tables.has_valid_keys(Contents { bytes, string_table_at: result.string_table_at }, schema.root)
+    contents = Contents { bytes, string_table_at: result.string_table_at }
+    tables.has_valid_keys(contents, schema.root) and needs.lacks_no_entry(contents, schema.root)
   }
 
   // Only a part has bytes after its strings, so a changed count can't pass one off as whole.
@@ -86,7 +88,10 @@ internal fn check(schema: Schema, bytes: [u8]) -> Header fails Malformed {
 
 fn check_tables(message: Contents, root: RecordShape) fails Malformed {
   proved require valid.is_valid_message(message, root)
-  claim if succeeds { tables.has_valid_keys(message, root) }
+  claim if succeeds {
+    tables.has_valid_keys(message, root) and needs.lacks_no_entry(message, root)
+  }
+
   claim never panics except ["deep recursion"]
 
   if not root.has_tables { return }

@@ -77,7 +77,7 @@ internal inline fn Copier.copy_slots(
   to: Size,
   count: Size,
 ) {
-  proved require valid.is_valid_run(@source, shape, from, count)
+  proved require valid.is_valid_run(@source, shape, from, count) and not shape.has_tables()
   proved require to + count * shape.width() <= out.bytes.size and out.is_valid()
   claim @source == old @source and out.is_valid() and out.bytes.size >= old out.bytes.size
   claim never panics except ["deep recursion"]
@@ -137,7 +137,7 @@ inline fn Copier.correct_slot(
   to: Size,
   shift: Int,
 ) {
-  proved require valid.is_valid_slot(@source, shape, from)
+  proved require valid.is_valid_slot(@source, shape, from) and not shape.has_tables()
   proved require to + shape.width() <= out.bytes.size and out.is_valid()
   proved require if shape.is_container() {
     was_copied(@source, shape, valid.word(@source, from), shift, out)
@@ -173,7 +173,7 @@ spec fn was_copied(source: Contents, shape: Shape, at: Int, shift: Int, out: Wri
 
 // Corrects the copy of the record or list that the source has at `at`.
 fn Copier.correct_inside(edit self, edit out: Writer, shape: Shape, at: Size, shift: Int) {
-  proved require valid.is_valid_container(@source, shape, at)
+  proved require valid.is_valid_container(@source, shape, at) and not shape.has_tables()
   proved require was_copied(@source, shape, at, shift, out) and out.is_valid()
   claim @source == old @source and out.is_valid() and out.bytes.size == old out.bytes.size
   claim never panics except ["deep recursion"]

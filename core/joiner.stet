@@ -438,7 +438,7 @@ fn Joiner.copy_context(
   offset: Size,
   to: Size,
 ) {
-  proved require are_slots(@parts, shape, pieces, offset)
+  proved require are_slots(@parts, shape, pieces, offset) and not shape.has_tables()
   proved require out.is_valid() and to + shape.width() <= out.bytes.size
   claim @parts == old @parts and out.is_valid() and out.bytes.size >= old out.bytes.size
   claim never panics except ["deep recursion"]

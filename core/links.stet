@@ -5,8 +5,10 @@ import ./header { header_size }
 import ./keys { key_in, key_slot }
 import ./layout { Count, Span, load_unsigned }
 import ./message { Contents }
+import ./meter { form_of }
+import ./needs
 import ./schema { ListShape, RecordShape, Shape, Target }
-import ./sizes { Excerpt }
+import ./sizes { Excerpt, Measure }
 import ./tables
 import ./valid
 
@@ -19,8 +21,14 @@ internal type Mention = reference(Link) | entry(Link)
 // This has the first slot at which each was found.
 internal type Mentions = Map<Mention, Size>
 
+// Whether these are just the mentions that `amount` says occur.
+internal spec fn are_all(mentions: Mentions, amount: fn(Measure) -> Int) -> Bool {
+  every mention: Mention { mentions.has(mention) == (amount(:mentions(mention)) > 0) }
+}
+
 internal fn link_of_entry(contents: Contents, list: ListShape, at: Size, index: Count) -> Link {
   proved require tables.is_table(contents, list, at) and index < valid.word(contents, at)
+  claim tables.entry_link(contents, list, at, index) == result
   claim never panics
 
   key = list.table_key else panic("only a table has entries")
@@ -38,6 +46,7 @@ internal fn mentions_between(
   end: Cut,
 ) -> Mentions {
   proved require valid.is_valid_message(contents, root) and start <= end
+  claim are_all(result, what => sizes.between(contents, start, end).in_all(what, root))
   claim never panics except ["deep recursion"]
 
   var finder = Finder { contents, start, end }
@@ -55,6 +64,10 @@ internal fn mentions_in_items(
 ) -> Mentions {
   proved require valid.has_string_table(contents) and valid.is_valid_list(contents, list, at)
   proved require start < end <= valid.word(contents, at)
+  claim are_all(
+    result,
+    what => form_of(contents, end - start > 1).in_span(what, list, at, start, end - start),
+  )
   claim never panics except ["deep recursion"]
 
   count = end - start
@@ -70,6 +83,10 @@ internal fn mentions_in_entry(
   index: Count,
 ) -> Mentions {
   proved require tables.is_table(contents, list, at) and index < valid.word(contents, at)
+  claim are_all(
+    result,
+    what => sizes.whole(contents).in_slot(what, list.item, valid.item_slot(list, at, index)),
+  )
   claim never panics except ["deep recursion"]
 
   proof valid.item_is_inside(contents, list, at, index)
@@ -81,11 +98,18 @@ internal fn mentions_in_entry(
 // Searches all of a message, including what's inside its entries.
 internal fn all_mentions(contents: Contents, root: RecordShape) -> Mentions {
   proved require valid.is_valid_message(contents, root)
+  claim every mention: Mention { result.has(mention) == needs.occurs(contents, root, mention) }
   claim never panics except ["deep recursion"]
 
   var finder = Finder { contents, start: 0, end: contents.bytes.size }
   finder.search_record(root, header_size)
   for target in 0..root.members.size {
+    invariant finder.part() == sizes.whole(contents) and every mention: Mention {
+      finder.found.has(mention)
+        == (sizes.whole(contents).in_all(:mentions(mention), root) > 0
+          or any done in 0..target { needs.occurs_in_entries(contents, root, done, mention) })
+    }
+
     list = root.table(target) else continue
     proof tables.table_is_valid(contents, root, target)
     at = contents.table_at(root, target)
@@ -103,12 +127,21 @@ type Finder { contents: Contents, start: Cut, end: Cut, found: Mentions = Map() 
 
 spec fn Finder.part(self) -> Excerpt { sizes.between(@contents, @start, @end) }
 
+// Whether it has found what it had earlier, and what `amount` says occurs.
+spec fn Finder.has_gained(self, earlier: Finder, amount: fn(Measure) -> Int) -> Bool {
+  @part() == earlier.part() and every mention: Mention {
+    @found.has(mention) == (earlier.found.has(mention) or amount(:mentions(mention)) > 0)
+  }
+}
+
 fn Finder.search_record(edit self, record: RecordShape, at: Size) {
   proved require valid.is_valid_record(@contents, record, at)
-  claim @part() == (old self).part()
+  claim @has_gained(old self, what => @part().in_members(what, record, at, record.members.size))
   claim never panics except ["deep recursion"]
 
   for index, member in record.members {
+    invariant @has_gained(old self, what => @part().in_members(what, record, at, index))
+
     prove valid.is_valid_member(@contents, record, at, index)
     @search_slot(member.shape, at + member.offset)
   }
@@ -116,7 +149,7 @@ fn Finder.search_record(edit self, record: RecordShape, at: Size) {
 
 fn Finder.search_list(edit self, list: ListShape, at: Size) {
   proved require valid.is_valid_list(@contents, list, at)
-  claim @part() == (old self).part()
+  claim @has_gained(old self, what => @part().in_list(what, list, at))
   claim never panics except ["deep recursion"]
 
   span = if list.is_divisible {
@@ -125,28 +158,47 @@ fn Finder.search_list(edit self, list: ListShape, at: Size) {
     list.span(@contents.bytes, at)
   }
 
+  prove every what: Measure {
+    @part().in_items(what, list, at, valid.word(@contents, at))
+      == @part().in_span(what, list, at, span.first, span.count)
+  } by {
+    sizes.kept_items_are_a_run(
+      @part(),
+      what,
+      list,
+      at,
+      span.first,
+      span.count,
+      valid.word(@contents, at),
+    )
+  }
+
   @search_items(list, at, span.first, span.count)
 }
 
 fn Finder.search_items(edit self, list: ListShape, at: Size, first: Count, count: Count) {
   proved require valid.is_valid_list(@contents, list, at)
     and first + count <= valid.word(@contents, at)
-  claim @part() == (old self).part()
+  claim @has_gained(old self, what => @part().in_span(what, list, at, first, count))
   claim never panics except ["deep recursion"]
 
   proof valid.items_are_a_run(@contents, list, at, first, count)
   if list.table_key is none { return @search_run(list.item, list.slot(at, first), count) }
   for index in first..first + count {
+    invariant @has_gained(old self, what => @part().in_span(what, list, at, first, index - first))
+
     @note(:entry(link_of_entry(@contents, list, at, index)), list.slot(at, index))
   }
 }
 
 fn Finder.search_run(edit self, shape: Shape, first_slot: Size, count: Count) {
   proved require valid.is_valid_run(@contents, shape, first_slot, count)
-  claim @part() == (old self).part()
+  claim @has_gained(old self, what => @part().in_run(what, shape, first_slot, count))
   claim never panics except ["deep recursion"]
 
   for index in 0..count {
+    invariant @has_gained(old self, what => @part().in_run(what, shape, first_slot, index))
+
     prove valid.is_valid_in_run(@contents, shape, first_slot, index)
     @search_slot(shape, first_slot + index * shape.width())
   }
@@ -154,7 +206,7 @@ fn Finder.search_run(edit self, shape: Shape, first_slot: Size, count: Count) {
 
 inline fn Finder.search_slot(edit self, shape: Shape, slot: Size) {
   proved require valid.is_valid_slot(@contents, shape, slot)
-  claim @part() == (old self).part()
+  claim @has_gained(old self, what => @part().in_slot(what, shape, slot))
   claim never panics except ["deep recursion"]
 
   if shape is :record(record) {

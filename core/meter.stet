@@ -105,8 +105,8 @@ internal spec fn cost(
   claim if 0 <= present and start <= end { result >= 0 }
 
   count = end - start
-  sizes.room(what, valid.list_size(list, present + count) - valid.list_size(list, present))
-    + form_of(contents, count > 1).in_run(what, list.item, valid.item_slot(list, at, start), count)
+  sizes.room(what, sizes.size_with(list, present + count) - sizes.size_with(list, present))
+    + form_of(contents, count > 1).in_span(what, list, at, start, count)
 }
 
 // Starts the first part, with only the outermost record, whose divisible lists are empty.
@@ -280,6 +280,7 @@ fn Meter.add_entry(edit self, list: ListShape, at: Size, index: Size, present: S
 
 fn Meter.add_record(edit self, record: RecordShape, at: Size, is_whole: Bool) {
   proved require valid.is_valid_record(@contents, record, at)
+    and not (is_whole and record.has_tables)
   proved require @has_room(
     form_of(@contents, is_whole).in_members(:body, record, at, record.members.size)
   )
@@ -303,6 +304,7 @@ fn Meter.add_record(edit self, record: RecordShape, at: Size, is_whole: Bool) {
 
 fn Meter.add_list(edit self, list: ListShape, at: Size, is_whole: Bool) {
   proved require valid.is_valid_list(@contents, list, at)
+    and (not is_whole or list.table_key is none)
   proved require @has_room(form_of(@contents, is_whole).in_list(:body, list, at))
   claim @has_gained(old self, what => form_of(@contents, is_whole).in_list(what, list, at))
 
@@ -332,6 +334,7 @@ fn Meter.add_list(edit self, list: ListShape, at: Size, is_whole: Bool) {
 // Adds what a slot refers to. The slot itself was counted with its record or list.
 inline fn Meter.add_slot(edit self, shape: Shape, slot: Size, is_whole: Bool) {
   proved require valid.is_valid_slot(@contents, shape, slot)
+    and not (is_whole and shape.has_tables())
   proved require @has_room(form_of(@contents, is_whole).in_slot(:body, shape, slot))
   claim @has_gained(old self, what => form_of(@contents, is_whole).in_slot(what, shape, slot))
 
@@ -389,7 +392,7 @@ inline fn Meter.add_room(edit self, size: Size) {
 // Counts what `count` slots in a row lead to.
 inline fn Meter.add_run(edit self, shape: Shape, first_slot: Size, count: Size, is_whole: Bool) {
   spec form = form_of(old @contents, is_whole)
-  proved require valid.is_valid_run(@contents, shape, first_slot, count)
+  proved require valid.is_valid_run(@contents, shape, first_slot, count) and not shape.has_tables()
   proved require @has_room(form.in_run(:body, shape, first_slot, count))
   claim @has_gained(old self, what => form.in_run(what, shape, first_slot, count))
 

@@ -8,8 +8,10 @@ import ./checksum { checksum_size }
 import ./cut { is_between }
 import ./header { header_size }
 import ./layout { lone_field_size }
+import ./links { Mention }
 import ./message { Contents }
 import ./schema { ListShape, Member, RecordShape, Shape }
+import ./tables
 import ./valid { end_of, item_end, item_slot, item_start, list_size, word }
 
 // What a message has between two cuts, with its context.
@@ -63,10 +65,41 @@ internal spec fn entry_size(message: Contents, number: Int) -> Int {
   4 + valid.string_start(message, number + 1) - valid.string_start(message, number)
 }
 
+// Selections of entries
+
+// Whether each index is that of an entry, and none is there twice.
+internal spec fn is_selection(message: Contents, root: RecordShape, entries: [List<Int>]) -> Bool {
+  entries.size == root.members.size and every target, indexes in entries {
+    are_entries(indexes, tables.entry_count(message, root, target))
+  }
+}
+
+internal spec fn are_entries(indexes: [Int], count: Int) -> Bool {
+  every later, index in indexes {
+    0 <= index < count and every earlier in 0..later { indexes[earlier] != index }
+  }
+}
+
+// Whether a selection is another one with one more entry.
+internal spec fn gains(
+  message: Contents,
+  root: RecordShape,
+  fewer: [List<Int>],
+  target: Int,
+  index: Int,
+  more: [List<Int>],
+) -> Bool {
+  0 <= target < fewer.size
+    and 0 <= index < tables.entry_count(message, root, target)
+    and not fewer[target].has(index)
+    and more == fewer.with_item_at(target, fewer[target] + [index])
+}
+
 // Measures
 
-// What's being added up: the bytes of records and lists, or the slots that hold one string.
-internal spec type Measure = body | uses_of(Int)
+// What's being added up: the bytes of records and lists, the slots that hold one string, or the
+// times that one reference or entry occurs.
+internal spec type Measure = body | uses_of(Int) | mentions(Mention)
 
 // Returns what some bytes of a record or a list add to a measure.
 internal spec fn room(what: Measure, size: Int) -> Int {
@@ -74,8 +107,13 @@ internal spec fn room(what: Measure, size: Int) -> Int {
 }
 
 // A string is stored once, however often it's used. So code only keeps track of whether it is.
+// Mentions take no room, so they aren't tallied.
 internal spec fn capped(what: Measure, amount: Int) -> Int {
-  if what is :body { amount } else { min(amount, 1) }
+  match what {
+    :body => amount
+    :uses_of(_) => min(amount, 1)
+    :mentions(_) => 0
+  }
 }
 
 // Returns a measure of a part that has `body` bytes of records and lists, and these strings.
@@ -83,10 +121,12 @@ internal spec fn tally(what: Measure, body: Int, is_used: [Bool]) -> Int {
   match what {
     :body => body
     :uses_of(number) => Int(0 <= number < is_used.size and is_used[number])
+    :mentions(_) => 0
   }
 }
 
-// Each function from here on adds up a measure, over what an excerpt has of something.
+// Each function from here on adds up a measure, over what an excerpt has of something. A table
+// counts as empty, apart from a mention of each entry that lies between the cuts.
 
 internal spec fn Excerpt.in_all(self, what: Measure, root: RecordShape) -> Int {
   @in_members(what, root, header_size, root.members.size)
@@ -95,6 +135,10 @@ internal spec fn Excerpt.in_all(self, what: Measure, root: RecordShape) -> Int {
 // This is for what a slot leads to. The slot itself is counted with its record or list.
 internal spec fn Excerpt.in_slot(self, what: Measure, shape: Shape, slot: Int) -> Int {
   claim result >= 0
+
+  if what is :mentions(mention) and not shape.is_container() {
+    return Int(mention is :reference(link) and tables.reference_at(@message, shape, slot) == link)
+  }
 
   if shape is :text(_) | :bytes(_) {
     return Int(what is :uses_of(number) and number == word(@message, slot))
@@ -133,7 +177,12 @@ internal spec fn Excerpt.in_list(self, what: Measure, list: ListShape, at: Int) 
   claim result >= 0
 
   count = word(@message, at)
-  room(what, list_size(list, @kept_count(list, at, count))) + @in_items(what, list, at, count)
+  room(what, size_with(list, @kept_count(list, at, count))) + @in_items(what, list, at, count)
+}
+
+// Returns the room that a list takes for this many items.
+internal spec fn size_with(list: ListShape, count: Int) -> Int {
+  list_size(list, if list.table_key is none { count } else { 0 })
 }
 
 // This is for a list's first `count` items.
@@ -145,12 +194,51 @@ internal spec fn Excerpt.in_items(
   count: Int,
 ) -> Int {
   claim result >= 0
-  claim if list.item.is_inline() { result == 0 }
+  claim if (list.item.is_inline() or list.table_key is not none) and what is not :mentions(_) {
+    result == 0
+  }
 
   if count <= 0 { return 0 }
   earlier = @in_items(what, list, at, count - 1)
   if not @keeps(list, at, count - 1) { return earlier }
+  if list.table_key is not none {
+    return earlier + as_entry(@message, what, list, at, count - 1)
+  }
+
   earlier + @in_slot(what, list.item, item_slot(list, at, count - 1))
+}
+
+spec fn as_entry(message: Contents, what: Measure, list: ListShape, at: Int, index: Int) -> Int {
+  Int(what is :mentions(:entry(link)) and tables.entry_link(message, list, at, index) == link)
+}
+
+// This is for `count` of a list's items, from `first` on.
+internal spec fn Excerpt.in_span(
+  self,
+  what: Measure,
+  list: ListShape,
+  at: Int,
+  first: Int,
+  count: Int,
+) -> Int {
+  if list.table_key is not none { return as_entries(@message, what, list, at, first, count) }
+  @in_run(what, list.item, item_slot(list, at, first), count)
+}
+
+spec fn as_entries(
+  message: Contents,
+  what: Measure,
+  list: ListShape,
+  at: Int,
+  first: Int,
+  count: Int,
+) -> Int {
+  claim result >= 0
+  claim if what is not :mentions(_) { result == 0 }
+
+  if count <= 0 { return 0 }
+  as_entries(message, what, list, at, first, count - 1)
+    + as_entry(message, what, list, at, first + count - 1)
 }
 
 // This is for `count` slots in a row.
@@ -162,7 +250,7 @@ internal spec fn Excerpt.in_run(
   count: Int,
 ) -> Int {
   claim result >= 0
-  claim if shape.is_inline() { result == 0 }
+  claim if shape.is_inline() and what is not :mentions(_) { result == 0 }
 
   if count <= 0 { return 0 }
   last_slot = first_slot + (count - 1) * shape.width()

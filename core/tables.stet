@@ -3,8 +3,9 @@
 part proofs/tables
 
 import ./header { header_size }
+import ./links { Link }
 import ./message { Contents }
-import ./schema { Integer, ListShape, RecordShape, Shape }
+import ./schema { Integer, ListShape, RecordShape, Shape, Target }
 import ./valid { item_slot, number_at, word }
 
 // Keys
@@ -47,6 +48,30 @@ internal spec fn keys_ascend(message: Contents, list: ListShape, at: Int, count:
   }
 }
 
+// Links
+
+spec fn link_at(message: Contents, target: Target, shape: Shape, slot: Int) -> Link {
+  Link { target, bits: u64.wrap(number_at(message, slot, shape.width())) }
+}
+
+// Returns none unless the slot holds a reference, and that isn't 0 or empty.
+internal spec fn reference_at(message: Contents, shape: Shape, slot: Int) -> Link? {
+  target = try shape.target()
+  if key_at(message, shape, slot).is_blank() { none } else { link_at(message, target, shape, slot) }
+}
+
+// Returns none unless the list is a table.
+internal spec fn entry_link(message: Contents, list: ListShape, at: Int, index: Int) -> Link? {
+  key = try list.table_key
+  field = list.key_field()
+  link_at(
+    message,
+    key.target,
+    field.shape,
+    word(message, item_slot(list, at, index)) + field.offset,
+  )
+}
+
 // Tables, by their positions among the message's own fields
 
 internal spec fn table_of(root: RecordShape, target: Int) -> ListShape? {
@@ -65,6 +90,12 @@ internal spec fn table_at(message: Contents, root: RecordShape, target: Int) -> 
 // This is 0 for a field that isn't a table.
 internal spec fn entry_count(message: Contents, root: RecordShape, target: Int) -> Int {
   if table_of(root, target) is none { 0 } else { word(message, table_at(message, root, target)) }
+}
+
+// Returns none if there's no such entry.
+internal spec fn link_of(message: Contents, root: RecordShape, target: Int, index: Int) -> Link? {
+  if not 0 <= index < entry_count(message, root, target) { return none }
+  entry_link(message, try table_of(root, target), table_at(message, root, target), index)
 }
 
 internal spec fn has_valid_keys(message: Contents, root: RecordShape) -> Bool {

@@ -592,8 +592,7 @@ proof fn run_is_added_to_items(
   claim before.kept_count(list, at, count) == max(0, min(count, start) - first)
   claim after.kept_count(list, at, count) == before.kept_count(list, at, count) + added
   claim after.in_items(what, list, at, count)
-    == before.in_items(what, list, at, count)
-      + form.in_run(what, list.item, item_slot(list, at, start), added)
+    == before.in_items(what, list, at, count) + form.in_span(what, list, at, start, added)
 
   decreases count
 

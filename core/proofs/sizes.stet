@@ -184,7 +184,9 @@ internal proof fn body_in_slot(part: Excerpt, shape: Shape, slot: Int) {
   require valid.is_valid_slot(message, shape, slot)
 
   claim body <= extent(message, shape, slot)
-  claim if part == whole(message) { body == extent(message, shape, slot) }
+  claim if part == whole(message) and not shape.has_tables() {
+    body == extent(message, shape, slot)
+  }
 
   at = word(message, slot)
   if shape is :record(record) { body_in_members(part, record, at, record.members.size) }
@@ -200,7 +202,7 @@ internal proof fn body_in_members(part: Excerpt, record: RecordShape, at: Int, c
   require valid.is_valid_record(message, record, at), 0 <= count <= record.members.size
 
   claim body <= most
-  claim if part == whole(message) { body == most }
+  claim if part == whole(message) and not record.has_tables { body == most }
 
   if count > 0 {
     body_in_members(part, record, at, count - 1)
@@ -217,7 +219,9 @@ internal proof fn body_in_items(part: Excerpt, list: ListShape, at: Int, count: 
   require valid.is_valid_list(message, list, at), 0 <= count <= word(message, at)
 
   claim body <= most
-  claim if part == whole(message) { body == most and part.kept_count(list, at, count) == count }
+  claim if part == whole(message) and list.table_key is none {
+    body == most and part.kept_count(list, at, count) == count
+  }
 
   if count > 0 {
     valid.item_is_inside(message, list, at, count - 1)
@@ -238,7 +242,7 @@ internal proof fn body_in_run(part: Excerpt, shape: Shape, first_slot: Int, coun
   require valid.is_valid_run(message, shape, first_slot, count)
 
   claim body <= most <= message.string_table_at
-  claim if part == whole(message) { body == most }
+  claim if part == whole(message) and not shape.has_tables() { body == most }
 
   decreases count
 
@@ -267,8 +271,7 @@ internal proof fn kept_items_are_a_run(
   }
 
   claim part.kept_count(list, at, count) == so_far
-  claim part.in_items(what, list, at, count)
-    == part.in_run(what, list.item, item_slot(list, at, first), so_far)
+  claim part.in_items(what, list, at, count) == part.in_span(what, list, at, first, so_far)
 
   decreases count
 

@@ -25,3 +25,20 @@ internal proof fn key_is_valid(message: Contents, list: ListShape, at: Int, inde
     valid.member_is_inside(message, record, word(message, item_slot(list, at, index)), key.member)
   }
 }
+
+internal proof fn links_are_distinct(
+  message: Contents,
+  root: RecordShape,
+  target: Int,
+  index: Int,
+  other_target: Int,
+  other_index: Int,
+) {
+  require has_valid_keys(message, root)
+  claim if link_of(message, root, target, index) is some(link)
+      and link_of(message, root, other_target, other_index) == link {
+    target == other_target and index == other_index
+  }
+
+  prove is_in_order(message, root, target)
+}

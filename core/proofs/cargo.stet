@@ -1,0 +1,271 @@
+// A cargo ends up with just the entries that its part needs.
+
+part of cargo
+
+// Whether this is what `Cargo.of` gives for a message.
+internal spec fn is_for(cargo: Cargo?, contents: Contents, root: RecordShape) -> Bool {
+  if cargo is some(hold) {
+    hold.contents == contents and hold.root == root
+  } else {
+    not root.has_tables
+  }
+}
+
+internal spec fn Cargo.has_same_message(self, earlier: Cargo) -> Bool {
+  @contents == earlier.contents and @root == earlier.root
+}
+
+internal spec fn Cargo.has(self, mention: Mention) -> Bool { @given.has(mention) }
+
+// Whether it has taken in just the mentions that `amount` says occur.
+internal spec fn Cargo.was_given(self, amount: fn(Measure) -> Int) -> Bool {
+  every what: Measure {
+    if what is :mentions(mention) { @has(mention) == (amount(what) > 0) }
+  }
+}
+
+internal spec fn Cargo.is_complete(self) -> Bool { @wanted.is_empty() }
+
+// The index
+
+// Whether the map has only true entries, and has the links of all those before this one.
+spec fn has_indexed(
+  message: Contents,
+  root: RecordShape,
+  entries: Map<Link, Entry>,
+  target: Int,
+  index: Int,
+) -> Bool {
+  (every link, entry in entries {
+    tables.link_of(message, root, entry.target, entry.index) == link
+  })
+    and every field in 0..target + 1 {
+      every done in 0..tables.entry_count(message, root, field) {
+        if (field < target or done < index)
+            and tables.link_of(message, root, field, done) is some(link) {
+          entries.has(link)
+        }
+      }
+    }
+}
+
+spec fn is_index(message: Contents, root: RecordShape, entries: Map<Link, Entry>) -> Bool {
+  opaque
+
+  tables.has_valid_keys(message, root) and has_indexed(message, root, entries, root.members.size, 0)
+}
+
+proof fn index_is_complete(message: Contents, root: RecordShape, entries: Map<Link, Entry>) {
+  require tables.has_valid_keys(message, root),
+    has_indexed(message, root, entries, root.members.size, 0)
+  claim is_index(message, root, entries)
+}
+
+proof fn index_gives_the_entry(
+  message: Contents,
+  root: RecordShape,
+  entries: Map<Link, Entry>,
+  link: Link,
+) {
+  require is_index(message, root, entries)
+  claim if entries.get(link) is some(entry) {
+    tables.link_of(message, root, entry.target, entry.index) == link
+  }
+
+  claim is_only_entry(message, root, link, entries.get(link))
+  claim every next: Link {
+    needs.leads_to(message, root, link, next)
+      == (entries.get(link) is some(entry)
+        and needs.refers_to(message, root, entry.target, entry.index, next))
+  }
+
+  prove tables.has_valid_keys(message, root)
+    and has_indexed(message, root, entries, root.members.size, 0)
+  prove if entries.get(link) is some(entry) {
+    tables.link_of(message, root, entry.target, entry.index) == link
+  }
+
+  prove every target in 0..root.members.size {
+    every index in 0..tables.entry_count(message, root, target) {
+      if tables.link_of(message, root, target, index) == link {
+        entries.get(link) is some(entry) and entry.target == target and entry.index == index
+      }
+    }
+  } by {
+    if entries.get(link) is some(entry) {
+      tables.links_are_distinct(message, root, target, index, entry.target, entry.index)
+    }
+  }
+}
+
+spec fn is_only_entry(message: Contents, root: RecordShape, link: Link, found: Entry?) -> Bool {
+  every target in 0..root.members.size {
+    every index in 0..tables.entry_count(message, root, target) {
+      if tables.link_of(message, root, target, index) == link {
+        found is some(entry) and entry.target == target and entry.index == index
+      }
+    }
+  }
+}
+
+// What's loaded
+
+// Whether a selection has just the entries with these links.
+spec fn selects(
+  message: Contents,
+  root: RecordShape,
+  loaded: [List<Int>],
+  links: Set<Link>,
+) -> Bool {
+  every target, indexes in loaded {
+    every index in 0..tables.entry_count(message, root, target) {
+      indexes.has(index)
+        == (tables.link_of(message, root, target, index) is some(link) and links.has(link))
+    }
+  }
+}
+
+proof fn entry_is_loaded(
+  message: Contents,
+  root: RecordShape,
+  entries: Map<Link, Entry>,
+  loaded: [List<Int>],
+  followed: Set<Link>,
+  link: Link,
+  entry: Entry,
+  now_loaded: [List<Int>],
+  now_followed: Set<Link>,
+) {
+  require is_index(message, root, entries), entries.get(link) == entry, not followed.has(link)
+  require sizes.is_selection(message, root, loaded), selects(message, root, loaded, followed)
+  require entry.target < loaded.size,
+    now_loaded == loaded.with_item_at(entry.target, loaded[entry.target] + [entry.index])
+  require every other: Link {
+    now_followed.has(other) == (followed.has(other) or other == link)
+  }
+
+  claim sizes.gains(message, root, loaded, entry.target, entry.index, now_loaded)
+  claim sizes.is_selection(message, root, now_loaded)
+  claim selects(message, root, now_loaded, now_followed)
+
+  index_gives_the_entry(message, root, entries, link)
+  prove not loaded[entry.target].has(entry.index)
+}
+
+// The search
+
+spec fn is_reached(message: Contents, root: RecordShape, given: [Mention], link: Link) -> Bool {
+  opaque
+
+  needs.is_reached(message, root, mention => given.has(mention), link)
+}
+
+// Whether all that's followed or wanted is needed, and all that's needed can still be reached.
+spec fn is_on_course(
+  message: Contents,
+  root: RecordShape,
+  given: [Mention],
+  followed: Set<Link>,
+  wanted: [Link],
+) -> Bool {
+  opaque
+
+  every link: Link {
+    if followed.has(link) or wanted.has(link) {
+      is_reached(message, root, given, link)
+    } else {
+      not needs.calls_for(message, root, mention => given.has(mention), link)
+        and every earlier: Link {
+          not (followed.has(earlier) and needs.leads_to(message, root, earlier, link))
+        }
+    }
+  }
+}
+
+proof fn mention_is_given(
+  message: Contents,
+  root: RecordShape,
+  given: [Mention],
+  followed: Set<Link>,
+  wanted: [Link],
+  mention: Mention,
+  now_wanted: [Link],
+) {
+  require is_on_course(message, root, given, followed, wanted)
+  require every link: Link {
+    now_wanted.has(link)
+      == (wanted.has(link) or needs.calls_for(message, root, other => other == mention, link))
+  }
+
+  claim is_on_course(message, root, given + [mention], followed, now_wanted)
+
+  prove every link: Link {
+    if is_reached(message, root, given, link)
+        or needs.calls_for(message, root, other => other == mention, link) {
+      is_reached(message, root, given + [mention], link)
+    }
+  }
+}
+
+proof fn link_is_followed(
+  message: Contents,
+  root: RecordShape,
+  given: [Mention],
+  followed: Set<Link>,
+  wanted: [Link],
+  link: Link,
+  now_followed: Set<Link>,
+  now_wanted: [Link],
+) {
+  require is_on_course(message, root, given, followed, wanted), wanted.has(link)
+  require every other: Link {
+    now_followed.has(other) == (followed.has(other) or other == link)
+  }
+
+  require every other: Link {
+    other == link
+      or now_wanted.has(other)
+        == (wanted.has(other)
+          or (not followed.has(link) and needs.leads_to(message, root, link, other)))
+  }
+
+  claim is_on_course(message, root, given, now_followed, now_wanted)
+
+  prove is_reached(message, root, given, link)
+  prove every next: Link {
+    if needs.leads_to(message, root, link, next) { is_reached(message, root, given, next) }
+  }
+}
+
+internal proof fn complete_cargo_is_right(cargo: Cargo, part: Excerpt) {
+  require cargo.is_complete(),
+    part.message == cargo.contents,
+    cargo.was_given(what => part.in_all(what, cargo.root))
+  claim needs.are_needed(part, cargo.root, cargo.loaded)
+
+  search_is_over(part, cargo.root, cargo.given, cargo.followed)
+}
+
+proof fn search_is_over(part: Excerpt, root: RecordShape, given: [Mention], followed: Set<Link>) {
+  require is_on_course(part.message, root, given, followed, [])
+  require every mention: Mention {
+    given.has(mention) == (part.in_all(:mentions(mention), root) > 0)
+  }
+
+  claim every link: Link { followed.has(link) == needs.is_needed(part, root, link) }
+
+  prove needs.is_closed(part.message, root, followed)
+  prove every link: Link {
+    if needs.calls_for(part.message, root, mention => given.has(mention), link) {
+      followed.has(link)
+    }
+  }
+
+  prove every link: Link {
+    followed.has(link) == is_reached(part.message, root, given, link)
+  }
+
+  prove every link: Link {
+    needs.is_needed(part, root, link) == is_reached(part.message, root, given, link)
+  }
+}
