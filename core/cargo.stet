@@ -11,6 +11,7 @@ import ./links {
 import ./message { Contents }
 import ./needs
 import ./schema { RecordShape, Target }
+import ./selections
 import ./sizes { Excerpt, Measure }
 import ./tables
 import ./valid
@@ -36,7 +37,7 @@ internal type Cargo {
   claim every mention: Mention {
     @in_message.has(mention) == needs.occurs(@contents, @root, mention)
   }
-  claim sizes.is_selection(@contents, @root, @loaded)
+  claim selections.is_selection(@contents, @root, @loaded)
     and selects(@contents, @root, @loaded, @followed)
   claim is_on_course(@contents, @root, @given, @followed, @wanted)
 
@@ -120,9 +121,10 @@ internal fn Cargo.want(edit self, mentions: Mentions) {
 // Loads an entry that's wanted, and wants those that it refers to. Returns none once the part has
 // all that it needs.
 internal fn Cargo.load_next(edit self) -> Entry? {
-  claim @has_same_message(old self) and @given == old @given
+  claim @is_for_same_part(old self)
   claim if result is some(entry) {
-    sizes.gains(@contents, @root, old @loaded, entry.target, entry.index, @loaded)
+    selections.gains(@contents, @root, old @loaded, entry.target, entry.index, @loaded)
+      and 0 <= @room_left() < (old self).room_left()
   } else {
     @is_complete() and @loaded == old @loaded
   }
@@ -153,6 +155,7 @@ internal fn Cargo.load_next(edit self) -> Entry? {
       proof link_is_followed(
         @contents, @root, @given, was_followed, was_wanted, link, @followed, @wanted,
       )
+      proof entry_takes_room(@contents, @root, old @loaded, entry, @loaded)
       return entry
     }
 
@@ -190,9 +193,21 @@ fn references_in(contents: Contents, root: RecordShape, entry: Entry) -> List<Li
 }
 
 // Returns the entries for the part between two cuts, in the order of their tables.
-internal fn entries_between(edit cargo: Cargo?, start: Cut, end: Cut) -> Selection {
-  edit hold = cargo else return []
-  hold.start_part(start, end)
-  while hold.load_next() is not none {}
-  hold.loaded.map(indexes => indexes.sorted())
+internal fn Cargo.entries_between(edit self, start: Cut, end: Cut) -> Selection {
+  spec part = sizes.between(old @contents, start, end)
+  proved require start <= end
+  claim @has_same_message(old self) and selections.is_selection(@contents, @root, result)
+  claim needs.are_needed(part, @root, result) and every indexes in result { indexes.is_sorted() }
+  claim terminates
+  claim never panics except ["deep recursion"]
+
+  @start_part(start, end)
+  spec started = self
+  while @load_next() is not none {
+    invariant @is_for_same_part(started)
+    decreases @room_left()
+  }
+
+  proof complete_cargo_is_right(self, part)
+  @loaded.map(indexes => indexes.sorted())
 }

@@ -2,6 +2,7 @@
 
 import ./layout { Count, Span }
 import ./message { Contents }
+import ./plans
 import ./schema { ListShape }
 import ./valid
 
@@ -23,6 +24,11 @@ internal fn cut_after(
   start: Count,
   end: Count,
 ) -> Cut {
+  proved require valid.is_valid_list(contents, list, at) and start < end <= valid.word(contents, at)
+  claim result == plans.reach(contents, list, at, start, end)
+  claim never panics except ["deep recursion"]
+
+  proof valid.item_is_inside(contents, list, at, start)
   if end == start + 1 and list.item.can_be_cut() {
     return cut_before(contents, list, at, start) + 1
   }

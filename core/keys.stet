@@ -36,8 +36,9 @@ internal inline fn key_in(contents: Contents, shape: Shape, slot: Size) -> KeyVa
 // Returns the slot of an entry's key field, in the table at `at`.
 internal inline fn key_slot(contents: Contents, list: ListShape, at: Size, index: Count) -> Size {
   proved require tables.is_table(contents, list, at) and index < valid.word(contents, at)
-  claim result == valid.word(contents, valid.item_slot(list, at, index)) + list.key_field().offset
-  claim valid.is_valid_slot(contents, list.key_field().shape, result)
+  claim tables.key_field(list) is some(field)
+    and result == valid.word(contents, valid.item_slot(list, at, index)) + field.offset
+    and valid.is_valid_slot(contents, field.shape, result)
   claim never panics
 
   proof tables.key_is_valid(contents, list, at, index)

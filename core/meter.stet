@@ -8,8 +8,11 @@ import ./checksum { checksum_size }
 import ./header { header_size }
 import ./layout { empty_string_table_size, lone_field_size, max_message_size, string_entry_size }
 import ./message { Contents }
+import ./needs
 import ./schema { ListShape, RecordShape, Shape }
+import ./selections { entry_cost, in_table }
 import ./sizes { Excerpt, Measure, capped }
+import ./tables
 import ./valid
 
 internal type Meter {
@@ -142,32 +145,36 @@ fn Meter.empty(contents: Contents) -> Meter {
 // a string that two fields share counts for both. A table has just these entries.
 internal fn field_weights(contents: Contents, root: RecordShape, entries: Selection) -> List<Int> {
   proved require valid.is_valid_message(contents, root)
+  proved require not root.has_tables or selections.is_selection(contents, root, entries)
+  proved require needs.are_needed(sizes.bare(contents), root, entries)
   claim result.size == root.members.size
-  claim every index, weight in result { weight == sizes.weight(contents, root.members[index]) }
+  claim every index, weight in result { weight == sizes.weight(contents, root, index) }
   claim never panics except ["deep recursion"]
 
   spec bare = sizes.bare(contents)
-  proof sizes.body_in_members(bare, root, header_size, root.members.size)
-  proof valid.members_are_in_order(contents, root, header_size, 0, root.members.size)
+  proof selections.body_fits(bare, root, entries)
   var meter = Meter.empty(contents), weights = List<Int>()
   spec empty_trail = meter.trail
   start = meter.mark()
   for index, member in root.members {
     invariant meter.contents == contents and meter.trail == empty_trail and weights.size == index
-    invariant meter.tally(:body) <= bare.in_members(:body, root, header_size, index)
+    invariant meter.tally(:body)
+      <= bare.in_members(:body, root, header_size, index)
+        + selections.in_fields(contents, :body, root, entries, index)
 
     prove valid.is_valid_member(contents, root, header_size, index)
     proof sizes.members_grow(bare, :body, root, header_size, index + 1)
+    proof selections.fields_grow(contents, root, entries, index + 1)
     meter.add_slot(member.shape, header_size + member.offset, is_whole: false)
     if root.table(index) is some(list) {
-      for present, entry in entries[index] {
-        meter.add_entry(list, contents.table_at(root, index), entry, present)
-      }
+      meter.fill_table(list, contents.table_at(root, index), entries[index])
     }
 
+    proof needs.order_is_ignored_in(bare, root, entries, index)
     proof sizes.tallies_give_the_weight(
       contents,
-      member,
+      root,
+      index,
       meter.trail_tally(:body),
       meter.trail.is_used(contents),
     )
@@ -263,17 +270,83 @@ internal inline fn Meter.add_items(
 // Loads the entries that the part still lacks. They don't stay on the trail, since they'd then be
 // counted again for each item that refers to them.
 internal fn Meter.add_entries(edit self, edit cargo: Cargo) {
+  spec contents = old @contents
+  spec root = old cargo.root
+  spec first = old cargo.loaded
+  spec most = selections.most_room(contents, root, root.members.size)
+  proved require cargo.contents == @contents and @trail_tally(:body) + most <= max_message_size
+  proved require @tally(:body) - selections.in_all(contents, :body, root, first) + most
+    <= max_message_size
+  claim @extends(old self) and @trail == old @trail
+  claim cargo.is_for_same_part(old cargo) and cargo.is_complete()
+  claim @has_loaded(old self, root, first, cargo.loaded)
+  claim terminates
+  claim never panics except ["deep recursion"]
+
   outside = @mark()
+  spec var loaded = first
+  proof selections.body_fits(sizes.bare(contents), root, loaded)
   while cargo.load_next() is some(entry) {
+    invariant @extends(old self) and @trail == old @trail and cargo.is_for_same_part(old cargo)
+    invariant loaded == cargo.loaded and @has_loaded(old self, root, first, loaded)
+    invariant selections.in_all(contents, :body, root, loaded) <= most
+    decreases cargo.room_left()
+
+    proof tables.table_is_valid(contents, root, entry.target)
+    proof selections.gain_adds_its_cost(
+      contents, root, loaded, entry.target, entry.index, cargo.loaded,
+    )
+    proof selections.body_fits(sizes.bare(contents), root, cargo.loaded)
+    spec loaded = cargo.loaded
     at = @contents.table_at(cargo.root, entry.target)
+    proof selections.all_are_counted(cargo.loaded[entry.target], valid.word(contents, at))
     present = cargo.loaded[entry.target].size - 1
     @add_entry(cargo.root.known_table(entry.target), at, entry.index, present)
     @go_back_to(outside)
   }
 }
 
+// Whether the part has gained what the entries in `more` add, beyond those in `fewer`.
+internal spec fn Meter.has_loaded(
+  self,
+  earlier: Meter,
+  root: RecordShape,
+  fewer: [List<Int>],
+  more: [List<Int>],
+) -> Bool {
+  every what: Measure {
+    gain = selections.in_all(@contents, what, root, more)
+      - selections.in_all(@contents, what, root, fewer)
+    gain >= 0 and @tally(what) == capped(what, earlier.tally(what) + gain)
+  }
+}
+
+// Adds some entries to a table that has none.
+fn Meter.fill_table(edit self, list: ListShape, at: Size, indexes: [Int]) {
+  proved require tables.is_table(@contents, list, at)
+    and selections.are_entries(indexes, valid.word(@contents, at))
+  proved require @has_room(in_table(@contents, :body, list, at, indexes))
+  claim @has_gained(old self, what => in_table(@contents, what, list, at, indexes))
+  claim never panics except ["deep recursion"]
+
+  proof selections.all_are_counted(indexes, valid.word(@contents, at))
+  for present, index in indexes {
+    invariant @has_gained(old self, what => in_table(@contents, what, list, at, indexes[..present]))
+
+    proof selections.next_adds_its_cost(@contents, list, at, indexes, present)
+    @add_entry(list, at, index, present)
+  }
+}
+
 // Adds an entry to a table that has `present` entries so far.
 fn Meter.add_entry(edit self, list: ListShape, at: Size, index: Size, present: Size) {
+  proved require tables.is_table(@contents, list, at) and index < valid.word(@contents, at)
+  proved require present < max_message_size
+  proved require @has_room(entry_cost(@contents, :body, list, at, index, present))
+  claim @has_gained(old self, what => entry_cost(@contents, what, list, at, index, present))
+  claim never panics except ["deep recursion"]
+
+  proof valid.item_is_inside(@contents, list, at, index)
   @add_room(list.size(present + 1) - list.size(present))
   @add_slot(list.item, list.slot(at, index), is_whole: true)
 }

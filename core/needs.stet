@@ -1,11 +1,26 @@
 // Says which entries a part needs, by the message alone. None of this runs.
 
+part proofs/needs
+
 import ./links { Link, Mention }
-import ./message { Contents }
+import ./message { Contents, Message }
 import ./schema { RecordShape }
-import ./sizes { Excerpt, whole }
+import ./selections
+import ./sizes { Excerpt, Measure, whole }
 import ./tables { entry_count, link_of, table_at, table_of }
 import ./valid { item_slot }
+
+// Returns the indexes of the entries that a part needs, for each of the message's own fields.
+internal spec fn entries_of(part: Excerpt, root: RecordShape) -> [List<Int>] {
+  opaque
+
+  range_list(0, root.members.size).map(target => indexes_of(part, root, target))
+}
+
+spec fn indexes_of(part: Excerpt, root: RecordShape, target: Int) -> List<Int> {
+  range_list(0, entry_count(part.message, root, target))
+    .filter(index => carries(part, root, target, index))
+}
 
 // Whether a selection has just the entries that a part needs.
 internal spec fn are_needed(part: Excerpt, root: RecordShape, entries: [List<Int>]) -> Bool {
@@ -18,6 +33,23 @@ internal spec fn are_needed(part: Excerpt, root: RecordShape, entries: [List<Int
 
 internal spec fn carries(part: Excerpt, root: RecordShape, target: Int, index: Int) -> Bool {
   link_of(part.message, root, target, index) is some(link) and is_needed(part, root, link)
+}
+
+// Whatever its cuts, a part is never without an entry that it, or one of its entries, refers to.
+pub proof fn no_entry_is_left_behind(message: Message, start: Int, end: Int) {
+  claim has_all_it_refers_to(message, start, end)
+}
+
+pub spec fn has_all_it_refers_to(message: Message, start: Int, end: Int) -> Bool {
+  (part, root) = (sizes.between(message.contents(), start, end), message.schema.root)
+  every link: Link {
+    (if part.in_all(:mentions(:reference(link)), root) > 0 { is_needed(part, root, link) })
+      and every next: Link {
+        if is_needed(part, root, link) and leads_to(part.message, root, link, next) {
+          is_needed(part, root, next)
+        }
+      }
+  }
 }
 
 // A part needs an entry if it's in every set that has what the part calls for, and is closed.

@@ -8,7 +8,7 @@
 
 part proofs/planner
 
-import ./cargo { Cargo }
+import ./cargo { Cargo, complete_cargo_is_right, is_for }
 import ./cut { Cut, cut_after, cut_before }
 import ./groups { Groups, is_boundary, is_run, run_end_is_right }
 import ./header { header_size }
@@ -16,8 +16,10 @@ import ./layout { max_message_size }
 import ./links { mentions_in_items }
 import ./message { Contents, Message }
 import ./meter { Meter, field_weights }
+import ./needs
 import ./plans
 import ./schema { ListShape, RecordShape, Shape }
+import ./selections
 import ./sizes { Measure }
 import ./valid
 
@@ -106,7 +108,7 @@ internal fn plan(message: Message, limit: Int) -> List<PlannedPart> fails TooLar
   }
 
   planner.add_first_entries(0, 0)
-  proof meter_has_the_size(planner.meter, root, 0, 0)
+  proof meter_has_the_size(planner, 0, 0)
   if planner.meter.size > limit {
     fail TooLarge { ..planner.too_large(1), heaviest_field: planner.heaviest_field() }
   }
@@ -117,7 +119,7 @@ internal fn plan(message: Message, limit: Int) -> List<PlannedPart> fails TooLar
   }
 
   proof plans.root_ends(contents, root, planner.part_start())
-  proof meter_has_the_size(planner.meter, root, planner.part_start(), message.bytes.size)
+  proof meter_has_the_size(planner, planner.part_start(), message.bytes.size)
   planner.parts.push(PlannedPart { size: planner.meter.size, end: message.bytes.size })
   planner.parts
 }
@@ -134,6 +136,8 @@ type Planner {
   is_between_items: Bool = false,
   // The current part, as it would be if it ended at the last such place.
   last_opening: PlannedPart? = none,
+  // The cuts of a part that has just the trail. The meter doesn't keep what the trail refers to.
+  trail_cuts: ProofOnly<(Int, Int)> = proof_only((0, 0)),
 }
 
 fn Planner.walk_record(edit self, record: RecordShape, at: Size) {
@@ -282,13 +286,14 @@ inline fn Planner.place(
   proof valid.item_is_inside(@contents, list, at, start)
   proof valid.items_are_apart(@contents, list, at, start, end - 1)
   outside = @meter.mark()
+  spec outer_cuts = @trail_cuts
   @begin_run(list, at, start, end, present)
   if @meter.size > @limit {
     @move_to_new_part(cut_after(@contents, list, at, start, end))
   }
 
   if @meter.size > @limit {
-    proof meter_has_the_size(@meter, @root, cut, plans.reach(@contents, list, at, start, end))
+    proof meter_has_the_size(self, cut, plans.reach(@contents, list, at, start, end))
     fail @too_large(end - start)
   }
 
@@ -298,6 +303,7 @@ inline fn Planner.place(
   }
 
   @meter.go_back_to(outside)
+  @trail_cuts = proof_only(outer_cuts)
   @is_between_items = true
 }
 
@@ -329,16 +335,17 @@ inline fn Planner.begin_run(
   proof plans.no_stop_before_item(@contents, @root, list, at, 0)
   proof plans.no_stop_in_run(@contents, @root, list, at, start, end)
   if @is_between_items {
-    proof meter_has_the_size(@meter, @root, @part_start(), cut)
+    proof meter_has_the_size(self, @part_start(), cut)
     @last_opening = PlannedPart { size: @meter.size, end: cut_before(@contents, list, at, start) }
   }
 
   proof plans.run_is_added(@contents, @root, list, at, start, end, @part_start(), start - present)
   proof plans.run_is_added(@contents, @root, list, at, start, end, @last_cut(), start)
   proof plans.run_is_added(@contents, @root, list, at, start, end, cut, start)
-  proof body_fits(@contents, @root, @part_start(), reach)
-  proof body_fits(@contents, @root, cut, reach)
+  proof selections.body_fits(sizes.between(@contents, @part_start(), reach), @root, @entries())
+  proof selections.body_fits(sizes.between(@contents, cut, reach), @root, [])
   @is_between_items = false
+  @trail_cuts = proof_only((cut, reach))
   @meter.add_items(list, at, start, end, present)
   if edit @cargo is some(cargo) {
     cargo.want(mentions_in_items(@contents, list, at, start, end))
@@ -354,8 +361,9 @@ fn Planner.move_to_new_part(edit self, reach: Cut) {
   claim @has_same_job(old self) and @meter.trail == old @meter.trail and not @is_between_items
   claim @has_counted(reach) and @last_cut() == @part_start() == (old self).last_cut()
   claim @parts.size == old @parts.size + Int(old @last_opening is not none)
-  claim never panics
+  claim never panics except ["deep recursion"]
 
+  proof meter_has_the_size(self, @part_start(), reach)
   proof plans.part_is_full(@contents, @root, @limit, @part_start(), @last_cut(), reach)
   finished = @last_opening.take() else return
   @parts.push(finished)
@@ -365,6 +373,16 @@ fn Planner.move_to_new_part(edit self, reach: Cut) {
 
 // Adds the entries for a new part, which so far has just what lies between two cuts.
 fn Planner.add_first_entries(edit self, start: Cut, end: Cut) {
+  proved require valid.is_valid_message(@contents, @root) and @meter.contents == @contents
+  proved require is_for(@cargo, @contents, @root)
+    and start <= end
+    and @is_just_the_trail(start, end)
+  proved require every what: Measure { @meter.tally(what) == @meter.trail_tally(what) }
+  claim @is_loaded() and @has_measured(start, end)
+  claim @meter.part == old @meter.part and @meter.trail == old @meter.trail
+  claim never panics except ["deep recursion"]
+
+  proof selections.body_fits(sizes.between(@contents, start, end), @root, [])
   edit cargo = @cargo else return
   cargo.start_part(start, end)
   @meter.add_entries(edit cargo)
@@ -377,7 +395,8 @@ fn Planner.too_large(self, item_count: Int) -> TooLarge {
 
 // This is for a planner that has only the message's own fields so far.
 fn Planner.heaviest_field(self) -> Text? {
-  proved require valid.is_valid_message(@contents, @root)
+  proved require valid.is_valid_message(@contents, @root) and @is_loaded()
+  proved require needs.are_needed(sizes.bare(@contents), @root, @entries())
   claim plans.names_heaviest(@contents, @root, result)
   claim never panics except ["deep recursion"]
 

@@ -100,9 +100,9 @@ pub spec fn is_right_refusal(message: Message, limit: Int, error: TooLarge) -> B
 internal spec fn names_heaviest(message: Contents, root: RecordShape, name: Text?) -> Bool {
   if root.members.is_empty() { return name is none }
   any index, field in root.members {
-    name == field.name and every other_index, other in root.members {
-      weight(message, other) < weight(message, field)
-        or (weight(message, other) == weight(message, field) and index <= other_index)
+    name == field.name and every other in 0..root.members.size {
+      weight(message, root, other) < weight(message, root, index)
+        or (weight(message, root, other) == weight(message, root, index) and index <= other)
     }
   }
 }

@@ -10,7 +10,9 @@ import ./header { header_size }
 import ./layout { lone_field_size }
 import ./links { Mention }
 import ./message { Contents }
-import ./schema { ListShape, Member, RecordShape, Shape }
+import ./needs
+import ./schema { ListShape, RecordShape, Shape }
+import ./selections
 import ./tables
 import ./valid { end_of, item_end, item_slot, item_start, list_size, word }
 
@@ -29,28 +31,36 @@ internal spec fn bare(message: Contents) -> Excerpt { between(message, 0, 0) }
 // A part has a header, its records and lists, a table of the strings that they use, and a checksum.
 internal spec fn Excerpt.size(self, root: RecordShape) -> Int {
   header_size
-    + @in_all(:body, root)
+    + @with_entries(:body, root)
     + table_size(@message, @is_used(root), valid.string_count(@message))
     + checksum_size
 }
 
 spec fn Excerpt.is_used(self, root: RecordShape) -> [Bool] {
-  range_list(0, valid.string_count(@message)).map(number => @in_all(:uses_of(number), root) > 0)
+  range_list(0, valid.string_count(@message))
+    .map(number => @with_entries(:uses_of(number), root) > 0)
+}
+
+// Returns a measure of the whole part, which has the entries that it needs.
+internal spec fn Excerpt.with_entries(self, what: Measure, root: RecordShape) -> Int {
+  @in_all(what, root) + selections.in_all(@message, what, root, needs.entries_of(self, root))
 }
 
 // Returns the size of a whole message that has only this field of the outermost record, with its
-// divisible lists empty.
-internal spec fn weight(message: Contents, field: Member) -> Int {
+// divisible lists empty. A table has the entries that the message's own fields need.
+internal spec fn weight(message: Contents, root: RecordShape, field: Int) -> Int {
   is_used = range_list(0, valid.string_count(message))
-    .map(number => in_field(message, :uses_of(number), field) > 0)
+    .map(number => in_field(message, :uses_of(number), root, field) > 0)
   header_size
     + lone_field_size
-    + in_field(message, :body, field)
+    + in_field(message, :body, root, field)
     + table_size(message, is_used, is_used.size)
 }
 
-spec fn in_field(message: Contents, what: Measure, field: Member) -> Int {
-  bare(message).in_slot(what, field.shape, header_size + field.offset)
+spec fn in_field(message: Contents, what: Measure, root: RecordShape, field: Int) -> Int {
+  member = root.members.get(field) else return 0
+  bare(message).in_slot(what, member.shape, header_size + member.offset)
+    + selections.in_field(message, what, root, needs.entries_of(bare(message), root), field)
 }
 
 // Returns the size of a table that has those of the first `count` strings that are used.
@@ -63,36 +73,6 @@ internal spec fn table_size(message: Contents, is_used: [Bool], count: Int) -> I
 // A string takes its bytes, and an offset.
 internal spec fn entry_size(message: Contents, number: Int) -> Int {
   4 + valid.string_start(message, number + 1) - valid.string_start(message, number)
-}
-
-// Selections of entries
-
-// Whether each index is that of an entry, and none is there twice.
-internal spec fn is_selection(message: Contents, root: RecordShape, entries: [List<Int>]) -> Bool {
-  entries.size == root.members.size and every target, indexes in entries {
-    are_entries(indexes, tables.entry_count(message, root, target))
-  }
-}
-
-internal spec fn are_entries(indexes: [Int], count: Int) -> Bool {
-  every later, index in indexes {
-    0 <= index < count and every earlier in 0..later { indexes[earlier] != index }
-  }
-}
-
-// Whether a selection is another one with one more entry.
-internal spec fn gains(
-  message: Contents,
-  root: RecordShape,
-  fewer: [List<Int>],
-  target: Int,
-  index: Int,
-  more: [List<Int>],
-) -> Bool {
-  0 <= target < fewer.size
-    and 0 <= index < tables.entry_count(message, root, target)
-    and not fewer[target].has(index)
-    and more == fewer.with_item_at(target, fewer[target] + [index])
 }
 
 // Measures

@@ -1,15 +1,18 @@
 // Writes the parts that the planner chose.
 
-import ./cargo { Cargo, Selection, entries_between }
+import ./cargo { Cargo, Selection, is_for }
 import ./copier { Copier }
 import ./cut { Cut, span_between }
 import ./header { Header, header_size }
 import ./layout { Span, max_message_size }
 import ./message { Message }
+import ./needs
 import ./planner { AlreadySplit, PlannedPart, TooLarge, plan }
 import ./plans
 import ./schema { ListShape, RecordShape, Shape }
+import ./selections { in_table }
 import ./sizes { Excerpt, Measure }
+import ./tables
 import ./valid
 import ./writer { Oversized, Writer }
 
@@ -51,9 +54,15 @@ pub fn split_each<E>(message: Message, limit: Int, visit: fn(take List<u8>) fail
   var cargo = Cargo.of(source, message.schema.root)
   for index, part in parts {
     invariant slicer.end == plans.start_of(parts, index) and hand_over.calls.size == index
+    invariant is_for(cargo, source, message.schema.root)
 
     header = Header { ..message.header, part_index: u32(index), part_count: u32(parts.size) }
-    entries = entries_between(edit cargo, slicer.end, part.end)
+    entries: Selection = if edit cargo is some(hold) {
+      hold.entries_between(slicer.end, part.end)
+    } else {
+      []
+    }
+
     bytes = slicer.write_part(message.schema.root, part, entries, header) catch Oversized {
       panic("a part is within the limit, which its message is over")
     }
@@ -105,6 +114,8 @@ fn Slicer.write_part(
   proved require valid.is_valid_record(@copier.source, root, header_size)
   proved require @copier.is_only_source() and @end <= part.end
   proved require sizes.between(@copier.source, @end, part.end).size(root) <= max_message_size
+  proved require not root.has_tables or selections.is_selection(@copier.source, root, entries)
+  proved require needs.are_needed(sizes.between(@copier.source, @end, part.end), root, entries)
   claim @copier.source == old @copier.source and @copier.is_only_source() and @end == part.end
   claim succeeds and result.size == sizes.between(@copier.source, old @end, part.end).size(root)
   claim succeeds
@@ -124,19 +135,62 @@ fn Slicer.write_part(
   spec source = @copier.source
   spec string_count = valid.string_count(source)
   proof sizes.table_is_empty(source, @copier.is_used(), string_count)
-  proof sizes.body_in_members(@part(), root, header_size, root.members.size)
-  proof valid.members_are_in_order(source, root, header_size, 0, root.members.size)
+  proof selections.body_fits(@part(), root, entries)
   @add_root(edit out, root, entries)
 
+  proof needs.order_is_ignored(@part(), root, entries)
   proof sizes.tallies_give_the_size(@part(), root, out.bytes.size - header_size, @copier.is_used())
   out.finish_part(header)
 }
 
+// Returns a measure of the outermost record and its first `count` fields, with their entries.
+spec fn Slicer.in_root(
+  self,
+  what: Measure,
+  root: RecordShape,
+  entries: [List<Int>],
+  count: Int,
+) -> Int {
+  @part().in_members(what, root, header_size, count)
+    + selections.in_fields(@copier.source, what, root, entries, count)
+}
+
 fn Slicer.add_root(edit self, edit out: Writer, root: RecordShape, entries: Selection) {
+  spec source = old @copier.source
+  proved require valid.is_valid_record(source, root, header_size)
+  proved require not root.has_tables or selections.is_selection(source, root, entries)
+  proved require @can_add(out, @in_root(:body, root, entries, root.members.size))
+  claim succeeds
+    and @has_gained(
+      out,
+      old self,
+      old out,
+      what => @in_root(what, root, entries, root.members.size),
+    )
+  claim never panics except ["deep recursion"]
+
+  proof sizes.members_grow(@part(), :body, root, header_size, 0)
   new_at = out.add_zeros(root.size)
   for index, member in root.members {
+    invariant @has_gained(out, old self, old out, what => @in_root(what, root, entries, index))
+
+    prove valid.is_valid_member(source, root, header_size, index)
+    proof sizes.members_grow(@part(), :body, root, header_size, index + 1)
+    proof selections.fields_grow(source, root, entries, index + 1)
     (from, to) = (header_size + member.offset, new_at + member.offset)
     if root.table(index) is some(list) {
+      prove every what: Measure {
+        @in_root(what, root, entries, index + 1)
+          == @in_root(what, root, entries, index)
+            + @part().in_slot(what, member.shape, from)
+            + in_table(source, what, list, valid.word(source, from), entries[index])
+      }
+
+      prove every what: Measure {
+        what is :mentions(_)
+          or @part().in_slot(what, member.shape, from) == sizes.room(what, valid.list_size(list, 0))
+      }
+
       table_at = @add_table(edit out, list, @copier.source.reference(from), entries[index])
       out.bytes.store_le32(to, table_at)
     } else {
@@ -146,9 +200,38 @@ fn Slicer.add_root(edit self, edit out: Writer, root: RecordShape, entries: Sele
 }
 
 fn Slicer.add_table(edit self, edit out: Writer, list: ListShape, at: Size, indexes: [Int]) -> u32 {
+  spec source = old @copier.source
+  proved require tables.is_table(source, list, at)
+    and selections.are_entries(indexes, valid.word(source, at))
+  proved require @can_add(
+    out,
+    valid.list_size(list, 0) + in_table(source, :body, list, at, indexes),
+  )
+  claim succeeds
+    and @has_gained(
+      out,
+      old self,
+      old out,
+      what => sizes.room(what, valid.list_size(list, 0))
+        + in_table(source, what, list, at, indexes),
+    )
+  claim never panics except ["deep recursion"]
+
+  proof selections.all_are_counted(indexes, valid.word(source, at))
   total = list.span(@copier.source.bytes, at).count
   new_at = out.add_list(list, Span { first: 0, count: indexes.size, total })
   for position, index in indexes {
+    invariant @has_gained(out, old self, old out, what => {
+      sizes.room(
+        what,
+        valid.list_size(list, 0)
+          + valid.list_size(list, indexes.size)
+          - valid.list_size(list, position),
+      ) + in_table(source, what, list, at, indexes[..position])
+    })
+
+    proof selections.next_adds_its_cost(source, list, at, indexes, position)
+    proof valid.items_are_a_run(source, list, at, index, 1)
     @copier.copy_slots(edit out, list.item, list.slot(at, index), list.slot(new_at, position), 1)
   }
 
@@ -156,7 +239,7 @@ fn Slicer.add_table(edit self, edit out: Writer, list: ListShape, at: Size, inde
 }
 
 fn Slicer.add_record(edit self, edit out: Writer, record: RecordShape, at: Size) -> u32 {
-  proved require valid.is_valid_record(@copier.source, record, at)
+  proved require valid.is_valid_record(@copier.source, record, at) and not record.has_tables
   proved require @can_add(out, @part().in_members(:body, record, at, record.members.size))
   claim succeeds
     and @has_gained(
@@ -187,7 +270,7 @@ fn Slicer.add_record(edit self, edit out: Writer, record: RecordShape, at: Size)
 }
 
 fn Slicer.add_list(edit self, edit out: Writer, list: ListShape, at: Size) -> u32 {
-  proved require valid.is_valid_list(@copier.source, list, at)
+  proved require valid.is_valid_list(@copier.source, list, at) and list.table_key is none
   proved require @can_add(out, @part().in_list(:body, list, at))
   claim succeeds and @has_gained(out, old self, old out, what => @part().in_list(what, list, at))
 
@@ -215,7 +298,7 @@ fn Slicer.add_list(edit self, edit out: Writer, list: ListShape, at: Size) -> u3
 }
 
 fn Slicer.fill_slots(edit self, edit out: Writer, shape: Shape, from: Size, to: Size, count: Size) {
-  proved require valid.is_valid_run(@copier.source, shape, from, count)
+  proved require valid.is_valid_run(@copier.source, shape, from, count) and not shape.has_tables()
   proved require to + count * shape.width() <= out.bytes.size
   proved require @can_add(out, @part().in_run(:body, shape, from, count))
   claim succeeds

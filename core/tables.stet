@@ -5,7 +5,7 @@ part proofs/tables
 import ./header { header_size }
 import ./links { Link }
 import ./message { Contents }
-import ./schema { Integer, ListShape, RecordShape, Shape, Target }
+import ./schema { Integer, ListShape, Member, RecordShape, Shape, Target }
 import ./valid { item_slot, number_at, word }
 
 // Keys
@@ -33,9 +33,14 @@ internal spec fn value_of(integer: Integer, bits: Int) -> Int {
   if integer.is_signed and bits >= half { bits - 2 * half } else { bits }
 }
 
+// Returns none unless the list is a table.
+internal spec fn key_field(list: ListShape) -> Member? {
+  :record(record) = list.item else return none
+  record.members.get((try list.table_key).member)
+}
+
 internal spec fn entry_key(message: Contents, list: ListShape, at: Int, index: Int) -> TrueKey {
-  if list.table_key is none { return TrueKey { number: 0, string: [] } }
-  field = list.key_field()
+  field = key_field(list) else return TrueKey { number: 0, string: [] }
   key_at(message, field.shape, word(message, item_slot(list, at, index)) + field.offset)
 }
 
@@ -63,7 +68,7 @@ internal spec fn reference_at(message: Contents, shape: Shape, slot: Int) -> Lin
 // Returns none unless the list is a table.
 internal spec fn entry_link(message: Contents, list: ListShape, at: Int, index: Int) -> Link? {
   key = try list.table_key
-  field = list.key_field()
+  field = try key_field(list)
   link_at(
     message,
     key.target,

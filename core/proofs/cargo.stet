@@ -5,7 +5,7 @@ part of cargo
 // Whether this is what `Cargo.of` gives for a message.
 internal spec fn is_for(cargo: Cargo?, contents: Contents, root: RecordShape) -> Bool {
   if cargo is some(hold) {
-    hold.contents == contents and hold.root == root
+    root.has_tables and hold.contents == contents and hold.root == root
   } else {
     not root.has_tables
   }
@@ -13,6 +13,38 @@ internal spec fn is_for(cargo: Cargo?, contents: Contents, root: RecordShape) ->
 
 internal spec fn Cargo.has_same_message(self, earlier: Cargo) -> Bool {
   @contents == earlier.contents and @root == earlier.root
+}
+
+internal spec fn Cargo.is_for_same_part(self, earlier: Cargo) -> Bool {
+  @has_same_message(earlier) and @given == earlier.given
+}
+
+// This is the room that the entries which aren't loaded would take. Each takes some.
+internal spec fn Cargo.room_left(self) -> Int {
+  selections.most_room(@contents, @root, @root.members.size)
+    - selections.in_all(@contents, :body, @root, @loaded)
+}
+
+proof fn entry_takes_room(
+  message: Contents,
+  root: RecordShape,
+  fewer: [List<Int>],
+  entry: Entry,
+  more: [List<Int>],
+) {
+  require valid.is_valid_message(message, root), selections.is_selection(message, root, fewer)
+  require selections.gains(message, root, fewer, entry.target, entry.index, more)
+  claim selections.in_all(message, :body, root, fewer)
+    < selections.in_all(message, :body, root, more)
+    <= selections.most_room(message, root, root.members.size)
+
+  selections.gain_adds_its_cost(message, root, fewer, entry.target, entry.index, more)
+  selections.body_fits(sizes.bare(message), root, more)
+  tables.table_is_valid(message, root, entry.target)
+  if tables.table_of(root, entry.target) is some(list) and list.item is :record(record) {
+    slot = valid.item_slot(list, tables.table_at(message, root, entry.target), entry.index)
+    sizes.members_grow(sizes.whole(message), :body, record, valid.word(message, slot), 0)
+  }
 }
 
 internal spec fn Cargo.has(self, mention: Mention) -> Bool { @given.has(mention) }
@@ -137,15 +169,15 @@ proof fn entry_is_loaded(
   now_followed: Set<Link>,
 ) {
   require is_index(message, root, entries), entries.get(link) == entry, not followed.has(link)
-  require sizes.is_selection(message, root, loaded), selects(message, root, loaded, followed)
+  require selections.is_selection(message, root, loaded), selects(message, root, loaded, followed)
   require entry.target < loaded.size,
     now_loaded == loaded.with_item_at(entry.target, loaded[entry.target] + [entry.index])
   require every other: Link {
     now_followed.has(other) == (followed.has(other) or other == link)
   }
 
-  claim sizes.gains(message, root, loaded, entry.target, entry.index, now_loaded)
-  claim sizes.is_selection(message, root, now_loaded)
+  claim selections.gains(message, root, loaded, entry.target, entry.index, now_loaded)
+  claim selections.is_selection(message, root, now_loaded)
   claim selects(message, root, now_loaded, now_followed)
 
   index_gives_the_entry(message, root, entries, link)

@@ -15,20 +15,38 @@ spec fn Planner.total(self, what: Measure, start: Int, end: Int) -> Int {
 spec fn Planner.is_just_the_trail(self, start: Int, end: Int) -> Bool {
   every what: Measure {
     @meter.trail_tally(what) == sizes.capped(what, @total(what, start, end))
+      and @total(what, @trail_cuts.0, @trail_cuts.1) == @total(what, start, end)
   }
 }
 
-// Whether the meter has the size of the current part, if that were to end here.
-spec fn Planner.has_measured(self, end: Int) -> Bool {
+spec fn Planner.entries(self) -> [List<Int>] {
+  if @cargo is some(cargo) { cargo.loaded } else { [] }
+}
+
+// Whether the meter has what lies between two cuts and the entries so far, and the cargo knows what
+// that mentions.
+spec fn Planner.has_measured(self, start: Int, end: Int) -> Bool {
   every what: Measure {
-    @meter.tally(what) == sizes.capped(what, @total(what, @part_start(), end))
+    total = @total(what, start, end)
+    @meter.tally(what)
+        == sizes.capped(what, total + selections.in_all(@contents, what, @root, @entries()))
+      and if @cargo is some(cargo) and what is :mentions(mention) {
+        cargo.has(mention) == (total > 0)
+      }
   }
+}
+
+// Whether no entry is waiting to be counted.
+spec fn Planner.is_loaded(self) -> Bool {
+  @meter.contents == @contents
+    and is_for(@cargo, @contents, @root)
+    and if @cargo is some(cargo) { cargo.is_complete() }
 }
 
 // Whether the parts so far are right, and so would the current one be if it ended at its opening.
 spec fn Planner.is_sound(self) -> Bool {
   valid.is_valid_message(@contents, @root)
-    and @meter.contents == @contents
+    and @is_loaded()
     and plans.are_right(@contents, @root, @limit, @parts)
     and (if @last_opening is some(opening) {
       plans.is_right(@contents, @root, @limit, @part_start(), opening)
@@ -41,7 +59,7 @@ spec fn Planner.is_sound(self) -> Bool {
 spec fn Planner.has_counted(self, offset: Int) -> Bool {
   @is_sound()
     and @last_cut() < offset <= @contents.string_table_at
-    and @has_measured(offset)
+    and @has_measured(@part_start(), offset)
     and (@is_between_items or @is_just_the_trail(@last_cut(), offset))
 }
 
@@ -70,6 +88,7 @@ spec fn Planner.has_same_job(self, earlier: Planner) -> Bool {
 spec fn Planner.follows(self, earlier: Planner) -> Bool {
   @has_same_job(earlier)
     and @meter.trail == earlier.meter.trail
+    and @trail_cuts == earlier.trail_cuts
     and @last_cut() >= earlier.last_cut()
     and (@is_between_items or (not earlier.is_between_items and @last_cut() == earlier.last_cut()))
     and if @parts.size > earlier.parts.size {
@@ -109,20 +128,20 @@ spec fn Planner.can_blame(self, shape: Shape, at: Int, error: TooLarge) -> Bool 
     )
 }
 
-proof fn meter_has_the_size(meter: Meter, root: RecordShape, start: Int, end: Int) {
-  spec part = sizes.between(meter.contents, start, end)
+proof fn meter_has_the_size(planner: Planner, start: Int, end: Int) {
+  spec part = sizes.between(planner.contents, start, end)
 
-  require every what: Measure {
-    meter.tally(what) == sizes.capped(what, part.in_all(what, root))
-  }
+  require planner.is_loaded(), planner.has_measured(start, end)
 
-  claim meter.size == part.size(root)
-}
+  claim needs.are_needed(part, planner.root, planner.entries())
+  claim planner.meter.size == part.size(planner.root)
 
-proof fn body_fits(message: Contents, root: RecordShape, start: Int, end: Int) {
-  require valid.is_valid_record(message, root, header_size)
-  claim plans.total(message, root, :body, start, end) <= message.string_table_at
-
-  sizes.body_in_members(sizes.between(message, start, end), root, header_size, root.members.size)
-  valid.members_are_in_order(message, root, header_size, 0, root.members.size)
+  if planner.cargo is some(cargo) { complete_cargo_is_right(cargo, part) }
+  needs.order_is_ignored(part, planner.root, planner.entries())
+  sizes.tallies_give_the_size(
+    part,
+    planner.root,
+    planner.meter.tally(:body),
+    planner.meter.is_used(),
+  )
 }

@@ -347,7 +347,7 @@ internal proof fn tallies_give_the_size(
 
   require is_used.size == valid.string_count(message)
   require every what: Measure {
-    tally(what, body, is_used) == capped(what, part.in_all(what, root))
+    tally(what, body, is_used) == capped(what, part.with_entries(what, root))
   }
 
   claim part.size(root)
@@ -357,16 +357,17 @@ internal proof fn tallies_give_the_size(
 // The same goes for a field's weight.
 internal proof fn tallies_give_the_weight(
   message: Contents,
-  field: Member,
+  root: RecordShape,
+  field: Int,
   body: Int,
   is_used: [Bool],
 ) {
   require is_used.size == valid.string_count(message)
   require every what: Measure {
-    tally(what, body, is_used) == capped(what, in_field(message, what, field))
+    tally(what, body, is_used) == capped(what, in_field(message, what, root, field))
   }
 
-  claim weight(message, field)
+  claim weight(message, root, field)
     == header_size + lone_field_size + body + table_size(message, is_used, is_used.size)
 }
 
@@ -411,6 +412,14 @@ internal proof fn longer_is_larger(part: Excerpt, longer: Excerpt, root: RecordS
 
   prove every what: Measure { part.in_all(what, root) <= longer.in_all(what, root) } by {
     more_in_members(part, longer, what, root, header_size, root.members.size)
+  }
+
+  needs.more_needs_more(part, longer, root)
+  (fewer, more) = (needs.entries_of(part, root), needs.entries_of(longer, root))
+  prove every what: Measure {
+    part.with_entries(what, root) <= longer.with_entries(what, root)
+  } by {
+    selections.more_in_fields(part.message, what, root, fewer, more, root.members.size)
   }
 }
 

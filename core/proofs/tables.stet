@@ -14,11 +14,12 @@ internal proof fn table_is_valid(message: Contents, root: RecordShape, target: I
 internal proof fn key_is_valid(message: Contents, list: ListShape, at: Int, index: Int) {
   require is_table(message, list, at), 0 <= index < word(message, at)
   claim valid.is_valid_item(message, list, at, index)
-  claim valid.is_valid_slot(
-    message,
-    list.key_field().shape,
-    word(message, item_slot(list, at, index)) + list.key_field().offset,
-  )
+  claim key_field(list) is some(field)
+    and valid.is_valid_slot(
+      message,
+      field.shape,
+      word(message, item_slot(list, at, index)) + field.offset,
+    )
 
   valid.item_is_inside(message, list, at, index)
   if list.item is :record(record) and list.table_key is some(key) {
