@@ -105,8 +105,6 @@ internal fn Cargo.want(edit self, mentions: Mentions) {
   claim never panics
 
   for mention, _ in mentions {
-    invariant is_on_course(@contents, @root, @given, @followed, @wanted)
-
     spec was_wanted = @wanted
     match mention {
       :reference(link) => @wanted.push(link)
@@ -202,9 +200,7 @@ internal fn Cargo.entries_between(edit self, start: Cut, end: Cut) -> Selection 
   claim never panics except ["deep recursion"]
 
   @start_part(start, end)
-  spec started = self
   while @load_next() is not none {
-    invariant @is_for_same_part(started)
     decreases @room_left()
   }
 

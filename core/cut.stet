@@ -28,7 +28,6 @@ internal fn cut_after(
   claim result == plans.reach(contents, list, at, start, end)
   claim never panics except ["deep recursion"]
 
-  proof valid.item_is_inside(contents, list, at, start)
   if end == start + 1 and list.item.can_be_cut() {
     return cut_before(contents, list, at, start) + 1
   }

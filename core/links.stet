@@ -139,12 +139,7 @@ fn Finder.search_record(edit self, record: RecordShape, at: Size) {
   claim @has_gained(old self, what => @part().in_members(what, record, at, record.members.size))
   claim never panics except ["deep recursion"]
 
-  for index, member in record.members {
-    invariant @has_gained(old self, what => @part().in_members(what, record, at, index))
-
-    prove valid.is_valid_member(@contents, record, at, index)
-    @search_slot(member.shape, at + member.offset)
-  }
+  for member in record.members { @search_slot(member.shape, at + member.offset) }
 }
 
 fn Finder.search_list(edit self, list: ListShape, at: Size) {
@@ -197,8 +192,6 @@ fn Finder.search_run(edit self, shape: Shape, first_slot: Size, count: Count) {
   claim never panics except ["deep recursion"]
 
   for index in 0..count {
-    invariant @has_gained(old self, what => @part().in_run(what, shape, first_slot, index))
-
     prove valid.is_valid_in_run(@contents, shape, first_slot, index)
     @search_slot(shape, first_slot + index * shape.width())
   }

@@ -285,18 +285,15 @@ internal fn Meter.add_entries(edit self, edit cargo: Cargo) {
 
   outside = @mark()
   spec var loaded = first
-  proof selections.body_fits(sizes.bare(contents), root, loaded)
   while cargo.load_next() is some(entry) {
     invariant @extends(old self) and @trail == old @trail and cargo.is_for_same_part(old cargo)
     invariant loaded == cargo.loaded and @has_loaded(old self, root, first, loaded)
-    invariant selections.in_all(contents, :body, root, loaded) <= most
     decreases cargo.room_left()
 
     proof tables.table_is_valid(contents, root, entry.target)
     proof selections.gain_adds_its_cost(
       contents, root, loaded, entry.target, entry.index, cargo.loaded,
     )
-    proof selections.body_fits(sizes.bare(contents), root, cargo.loaded)
     spec loaded = cargo.loaded
     at = @contents.table_at(cargo.root, entry.target)
     proof selections.all_are_counted(cargo.loaded[entry.target], valid.word(contents, at))

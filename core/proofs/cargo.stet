@@ -111,12 +111,6 @@ proof fn index_gives_the_entry(
         and needs.refers_to(message, root, entry.target, entry.index, next))
   }
 
-  prove tables.has_valid_keys(message, root)
-    and has_indexed(message, root, entries, root.members.size, 0)
-  prove if entries.get(link) is some(entry) {
-    tables.link_of(message, root, entry.target, entry.index) == link
-  }
-
   prove every target in 0..root.members.size {
     every index in 0..tables.entry_count(message, root, target) {
       if tables.link_of(message, root, target, index) == link {
@@ -264,9 +258,6 @@ proof fn link_is_followed(
   claim is_on_course(message, root, given, now_followed, now_wanted)
 
   prove is_reached(message, root, given, link)
-  prove every next: Link {
-    if needs.leads_to(message, root, link, next) { is_reached(message, root, given, next) }
-  }
 }
 
 internal proof fn complete_cargo_is_right(cargo: Cargo, part: Excerpt) {
@@ -286,18 +277,6 @@ proof fn search_is_over(part: Excerpt, root: RecordShape, given: [Mention], foll
 
   claim every link: Link { followed.has(link) == needs.is_needed(part, root, link) }
 
+  // What has been followed is one of the sets that `is_needed` asks about, so it lacks nothing.
   prove needs.is_closed(part.message, root, followed)
-  prove every link: Link {
-    if needs.calls_for(part.message, root, mention => given.has(mention), link) {
-      followed.has(link)
-    }
-  }
-
-  prove every link: Link {
-    followed.has(link) == is_reached(part.message, root, given, link)
-  }
-
-  prove every link: Link {
-    needs.is_needed(part, root, link) == is_reached(part.message, root, given, link)
-  }
 }

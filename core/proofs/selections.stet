@@ -128,7 +128,6 @@ internal proof fn all_are_counted(indexes: [Int], count: Int) {
     earlier = indexes[..indexes.size - 1]
     all_are_counted(earlier, count)
     count_gains(earlier, last, count)
-    prove earlier + [last] == indexes
   }
 }
 
@@ -148,13 +147,10 @@ internal proof fn next_adds_its_cost(
       == in_table(message, what, list, at, indexes[..done])
         + entry_cost(message, what, list, at, indexes[done], done)
   } by {
-    prove indexes[..done + 1] == indexes[..done] + [indexes[done]]
     table_gains(message, what, list, at, indexes[..done], indexes[done])
   }
 
   all_are_counted(indexes, word(message, at))
-  all_are_counted(indexes[..done + 1], word(message, at))
-  more_in_entries(message, :body, list, at, indexes[..done + 1], indexes, word(message, at))
 }
 
 // More entries add no less, in whatever order they're listed

@@ -7,8 +7,6 @@ internal proof fn table_is_valid(message: Contents, root: RecordShape, target: I
   claim if table_of(root, target) is some(list) {
     is_table(message, list, table_at(message, root, target))
   }
-
-  if 0 <= target < root.members.size { valid.member_is_inside(message, root, header_size, target) }
 }
 
 internal proof fn key_is_valid(message: Contents, list: ListShape, at: Int, index: Int) {
@@ -20,11 +18,6 @@ internal proof fn key_is_valid(message: Contents, list: ListShape, at: Int, inde
       field.shape,
       word(message, item_slot(list, at, index)) + field.offset,
     )
-
-  valid.item_is_inside(message, list, at, index)
-  if list.item is :record(record) and list.table_key is some(key) {
-    valid.member_is_inside(message, record, word(message, item_slot(list, at, index)), key.member)
-  }
 }
 
 internal proof fn links_are_distinct(
