@@ -38,14 +38,14 @@ demo/main.stet goes on to nested lists, groups and an item that can't fit.
 | `part_sizes(message, limit)` | Returns the parts' exact sizes, without writing them. | The same |
 | `join(messages)` | Restores the original bytes, from parts in any order. Repeats do no harm. | `CantJoin` |
 
-A `Message` has `id()`, which all its parts share, `part_index()`, `part_count()`, `value()` and `field(name)`. That returns a `View`, which has `bool()`, `int()`, `float()`, `text()`, `bytes()`, `field(name)`, `list()` and `value()`. A list works with `for`, and has `size()`, `at(index)`, and `first_position()` and `original_size()` to say which of the original's items it holds. Asking for something that isn't there fails with `Misread`.
+A `Message` has `id()`, which all its parts share, `part_index()`, `part_count()`, `value()` and `field(name)`. That returns a `View`, which has `bool()`, `int()`, `float()`, `text()`, `bytes()`, `field(name)`, `list()`, `follow()` and `value()`. A list works with `for`, and has `size()`, `at(index)`, and `first_position()` and `original_size()` to say which of the original's items it holds. Asking for something that isn't there fails with `Misread`.
 
 `value()` is the only one of these that copies, and it copies a shared string for each of its uses. So it has a limit on the total bytes of the text and bytes values that it copies, which you can set, as in `value(limit: 1000)`. By default it's 64 MiB plus 16 times the size of the message or part. Exactly the limit is allowed. Over it, the call fails with `OverCopyLimit`, which gives the limit, and has copied no more than that.
 
 A message that's sent again with another limit keeps its id, but the parts of the two attempts can't be mixed. A receiver that collects parts by id has to drop those of the first attempt.
 
 ## Schemas and cuts
-The types are `:bool`, `:u8`, `:u16`, `:u32`, `:i8`, `:i16`, `:i32`, `:i64`, `:f64`, `:text`, `:bytes`, `:record(fields)` and three kinds of list. For a field that may be absent, use a list.
+The types are `:bool`, `:u8`, `:u16`, `:u32`, `:i8`, `:i16`, `:i32`, `:i64`, `:f64`, `:text`, `:bytes`, `:record(fields)`, three kinds of list, and the tables and references of the next section. For a field that may be absent, use a list.
 
 | List | How it's split |
 |-|-|
@@ -56,6 +56,48 @@ The types are `:bool`, `:u8`, `:u16`, `:u32`, `:i8`, `:i16`, `:i32`, `:i64`, `:f
 Number your groups from 1, since items with the key 0 may be separated with no error. Put a group's members side by side, since the items between them travel with them, and can make the run too large to fit.
 
 Parts are filled in reading order, and there are as few as that order allows. An item's context is every record that encloses it, with all that isn't in a divisible list. That's repeated in each part, so if it nearly fills the limit there will be many parts, which `part_sizes` shows beforehand. `TooLarge` names what can't fit, as in `sections[2].products[17]`, and gives the size that it needs. If the message's own fields can't fit, its `path` is empty, and its text and its `heaviest_field` name the heaviest of them. A field weighs as much as a message with only that field, and its divisible lists empty. A tie goes to the first in the schema.
+
+## Tables and references
+Put what many items share, such as images or brands, in a table, and refer to it by key. Each part then has just the entries that it needs.
+
+```stet
+import you/splitter { Schema, Type, Value }
+
+fn main() {
+  product: Type = :record([("name", :text), ("image", :reference("images"))])
+  image: Type = :record([("id", :u32), ("url", :text)])
+  schema = Schema([("products", :divisible(product)), ("images", :table(image, "id"))])
+
+  products = [("Assam", 2), ("Sencha", 2), ("Scone", 1), ("Parkin", 0)]
+    .map(((name, id)) => Value.record([:text(name), :int(id)]))
+  images = [(1, "cake.png"), (2, "tea.png"), (3, "spare.png")]
+    .map(((id, url)) => Value.record([:int(id), :text(url)]))
+  bytes = splitter.encode(schema, :record([:list(products), :list(images)]))
+
+  for sent in splitter.split(splitter.open(schema, bytes), 160) {
+    part = splitter.open(schema, sent)
+    Console.print("Images: {part.field("images").list().map(each => each.field("id").int())}")
+    for each in part.field("products").list() {
+      entry = each.field("image").follow() else continue  // Parkin refers to nothing.
+      Console.print("  {each.field("name").text()}: {entry.field("url").text()}")
+    }
+  }
+}
+```
+
+That makes three parts: the two teas with image 2, the two cakes with image 1, and image 3 alone.
+
+| Type | What it is |
+|-|-|
+| `:table(item, "key")` | A list of records, its entries. It has to be one of the message's own fields. The key is an integer, text or bytes field, and not a reference. An entry can't contain a divisible list. |
+| `:reference("images")` | A key of that table, with the key's type. 0 or empty refers to nothing. It can stand wherever a number can: before or after its table, as a group's key, or in another table's entries. No table may lead back to itself. |
+
+- **Keys** strictly ascend, numbers by value and strings byte by byte, and none is 0 or empty. `encode` doesn't sort them for you. It fails with `WrongValue` and the path of a bad key, or of a reference to a missing entry. `open` refuses the same as `Malformed`, in a whole message or a part.
+- **Reading.** A table reads as a list, whose `first_position()` is always 0. A reference reads, and is copied out, as its key. `follow()` returns a view of its entry, by a binary search in place, or none if it refers to nothing. On any other type it fails with `Misread`.
+- **Splitting.** A part has each entry that its items or its context refer to, directly or through other entries: once, whole, and in the table's order. An entry that the part already has costs nothing more, so the parts are smaller in all if items that share entries are side by side.
+- **An entry that nothing in the message refers to** is in exactly one part. It's placed like an item of a divisible list, where its table stands, and brings the entries that it refers to.
+- **A refusal** names the item, group or unreferenced entry that can't fit, and `needed` includes the entries that would go with it. So an oversized image is blamed on the first product that refers to it. For `heaviest_field`, a reference weighs as its key, and a table weighs with just the entries that the message's own fields need.
+- **Joining** restores each table whole, and fails with `:mismatch` if two copies of an entry differ.
 
 ## The format
 The format is this package's own. Numbers are little-endian, offsets count from the start of the message, and a message has at most 2^32 − 1 bytes.
@@ -73,26 +115,31 @@ The format is this package's own. Numbers are little-endian, offsets count from 
 - A *slot* holds a bool or a number, or else a u32: the offset of a record or a list, or the number of a string.
 - A record is its fields' slots, widest first and otherwise in the schema's order. It takes at least 8 bytes.
 - A list is a u32 count and then its slots, aligned to their width. After its count, a divisible list has two more u32s: its first item's position in the original (0 if it's empty), and the original's count.
+- A reference is laid out as its key is. A table is laid out as a divisible list is, with 0 for its first position.
 - The string table comes next, and ends a whole message. It has a u32 offset for each string and one for the end, and then the bytes. Text and bytes share it. Each string is stored once, and they're numbered in order of first use.
 - A part ends with 8 more bytes: the CRC-64/XZ of all that comes before them, header included. They count in its size, against the limit, and in every size that's reported. A whole message has none.
 
 `open` refuses any other layout. It checks a whole message against its id, and a part against its checksum, so a part that's read alone is safe from damage too. `join` also compares every copy of the context, and checks its result against the id. The id and the checksum catch accidents, and not forgery.
 
 ## Speed
-bench/main.stet times a catalog of a million products (76 MB), with a limit of 64 KiB. On one core, `split` takes about 0.15 s, `join` 0.2 s, `open` 0.1 s and `encode` 0.5 s. Ten times as many products take about ten times as long. The time that `part_sizes` takes depends on the message, and not on how many parts it would make.
+bench/main.stet times a catalog of a million products (76 MB), with a limit of 64 KiB. On one core, `split` takes about 0.15 s, `join` 0.2 s, `open` 0.1 s and `encode` 0.5 s. Ten times as many products take about ten times as long. Without tables, the time that `part_sizes` takes depends on the message, and not on how many parts it would make. With them, it can be in proportion to the total size of the parts.
+
+bench/tables.stet times a million products that refer at random to 100,000 images (41 MB, and 146 MB in parts of 64 KiB). `split` and `join` each take about half a second.
 
 ## What's proved, checked and tested
 **Proved,** for every schema, limit and message that `open` accepts:
 - **Parts fit.** No part that `split` returns or `split_each` hands over is larger than the limit. Each has just the size that `part_sizes` gives, and a header with its message's id, its own index and the number of parts. A part that's passed on keeps the header that it had.
-- **Sizes are exact.** A planned size is what the format gives for the items between two cuts, with their context, their strings and the checksum. A part that went on to the end of any later item would be over the limit, or would end inside a group.
+- **Sizes are exact.** A planned size is what the format gives for the items between two cuts, with their context, the entries that they need, their strings and the checksum. A part that went on to the end of any later item or entry would be over the limit, or would end inside a group.
 - **Groups stay together.** No cut falls between the start of a group's first item and the end of its last, and the items chosen for a part are those that lie between its cuts. Copying them into the part is only tested, and so is finding the key's field by its name.
-- **A refusal is right.** A whole message or a part that fits is returned unchanged, and `AlreadySplit` is for just the parts that don't fit. A `TooLarge` has the path of an item, or of a run that groups hold together, or else it's about the message's own fields, and then `heaviest_field` is the first of the heaviest, if there are any. What it says is needed is the true size of a part with only that and its context, and is over the limit. That it names the first such item, and the outermost, is only tested, and so is its text.
+- **A part's entries are those that it needs.** The entries chosen for a part are just those that its items and context refer to, the unreferenced ones between its cuts, and all that those lead to. Each is chosen once, and in the table's order. Copying them into the part is only tested, and so is finding a table and its key by their names.
+- **References can be followed.** In a message or a part that opens, each table's keys strictly ascend, none is 0 or empty, and every reference that isn't 0 or empty has an entry. `follow()` fails on just what isn't a reference. It returns the entry of the reference's table that has its key, or none if there's no such entry.
+- **A refusal is right.** A whole message or a part that fits is returned unchanged, and `AlreadySplit` is for just the parts that don't fit. A `TooLarge` has the path of an item, an entry or a run that groups hold together, or else it's about the message's own fields, and then `heaviest_field` is the first of the heaviest, if there are any. What it says is needed is the true size of a part with only that, its context and the entries that they need, and is over the limit. That it names the first such item, and the outermost, and never an entry that's referred to, is only tested, and so is its text.
 - **A changed byte in a part is caught.** If a part opens, it no longer does once any one of its bytes is changed, whether in its header, its contents or its checksum.
 - **`join` needs the whole set.** It succeeds only with every part, in one version each, and all with the same id, count and schema. Neither their order nor a repeat changes whether it succeeds, or what it returns.
 - **A copied value is within its limit.** What `value()` returns has no more text and bytes than the limit that you set, or else the default.
 - **Nothing crashes.** Whatever the bytes are, `open` ends and doesn't panic. Nor does reading what it accepts, or `split`, `part_sizes` or `join`. That's short of running out of memory or stack, and recursion only follows the schema. `split_each` runs the same code as `split`, but what your `visit` does is up to you.
 
-The claims are on the functions in splitter.stet, and in core/checker.stet, message.stet, planner.stet, slicer.stet, joiner.stet and view.stet. core/valid.stet, sizes.stet and plans.stet define their terms, and core/proofs/ has the lemmas.
+The claims are on the functions in splitter.stet, and in core/checker.stet, message.stet, planner.stet, cargo.stet, slicer.stet, joiner.stet and view.stet. core/valid.stet, tables.stet, needs.stet, selections.stet, sizes.stet and plans.stet define their terms, and core/proofs/ has the lemmas.
 
 **Checked on every call:** `join` fails unless its result has the hash of the message that was split. That test is all that its claim about the hash rests on.
 
@@ -100,9 +147,10 @@ The claims are on the functions in splitter.stet, and in core/checker.stet, mess
 - That `open` accepts what `encode` and `split` write, and refuses bad padding and the other departures from the format that can't cause a crash.
 - That `open` refuses a damaged whole message, and a part with several bytes changed. Such damage could keep a 64-bit hash or checksum by chance.
 - That a part holds the original's values, and that a view reads them right.
+- That a reference in a part leads to the same entry as in the original, and that an unreferenced entry is in exactly one part.
 - That `value()` succeeds whenever the value is within the limit, and that its error gives the limit. That a call which fails stops copying at the limit was only measured.
 - That `join` accepts the parts of a split, and restores the very same bytes.
-- That `join` refuses a part whose repeated context has been changed, and its checksum mended.
+- That `join` refuses a part whose repeated context or copy of an entry has been changed, and its checksum mended.
 - `Schema` and `encode`.
 
-The tests use random schemas and messages, and compare the parts and the errors exactly with a plain model's. They also read, split and join forged messages, and slow/largest.stet runs the largest message that the format allows.
+The tests use random schemas and messages, and compare the parts and the errors exactly with a plain model's. They also read, split and join forged messages, and slow/ runs the largest message that the format allows, with and without a table.
