@@ -68,10 +68,13 @@ fn main() {
   image: Type = :record([("id", :u32), ("url", :text)])
   schema = Schema([("products", :divisible(product)), ("images", :table(image, "id"))])
 
-  products = [("Assam", 2), ("Sencha", 2), ("Scone", 1), ("Parkin", 0)]
-    .map(((name, id)) => Value.record([:text(name), :int(id)]))
-  images = [(1, "cake.png"), (2, "tea.png"), (3, "spare.png")]
-    .map(((id, url)) => Value.record([:int(id), :text(url)]))
+  products = [("Assam", 2), ("Sencha", 2), ("Scone", 1), ("Parkin", 0)].map(
+    ((name, id)) => Value.record([:text(name), :int(id)])
+  )
+  images = [(1, "cake.png"), (2, "tea.png"), (3, "spare.png")].map(((id, url)) => Value.record([
+    :int(id),
+    :text(url),
+  ]))
   bytes = splitter.encode(schema, :record([:list(products), :list(images)]))
 
   for sent in splitter.split(splitter.open(schema, bytes), 160) {
