@@ -288,9 +288,7 @@ inline fn Planner.place(
   outside = @meter.mark()
   spec outer_cuts = @trail_cuts
   @begin_run(list, at, start, end, present)
-  if @meter.size > @limit {
-    @move_to_new_part(cut_after(@contents, list, at, start, end))
-  }
+  if @meter.size > @limit { @move_to_new_part(list, at, start, end) }
 
   if @meter.size > @limit {
     proof meter_has_the_size(self, cut, plans.reach(@contents, list, at, start, end))
@@ -354,8 +352,12 @@ inline fn Planner.begin_run(
 }
 
 // Ends the part at its last opening, and starts another with the current item and its context. If
-// it has no opening, the item is already alone in its part. `reach` is how far it has counted.
-fn Planner.move_to_new_part(edit self, reach: Cut) {
+// it has no opening, the item is already alone in its part.
+fn Planner.move_to_new_part(edit self, list: ListShape, at: Size, start: Size, end: Size) {
+  from list
+  spec reach = plans.reach(old @contents, list, at, start, end)
+  proved require valid.is_valid_list(@contents, list, at)
+    and start < end <= valid.word(@contents, at)
   proved require @has_counted(reach) and not @is_between_items
   proved require @meter.size > @limit and @had_no_stop(reach - 1)
   claim @has_same_job(old self) and @meter.trail == old @meter.trail and not @is_between_items
@@ -368,7 +370,9 @@ fn Planner.move_to_new_part(edit self, reach: Cut) {
   finished = @last_opening.take() else return
   @parts.push(finished)
   @meter.start_part()
-  @add_first_entries(finished.end, reach)
+  if @cargo is not none {
+    @add_first_entries(finished.end, cut_after(@contents, list, at, start, end))
+  }
 }
 
 // Adds the entries for a new part, which so far has just what lies between two cuts.

@@ -68,8 +68,11 @@ pub type Schema { internal readonly root: RecordShape, internal readonly fingerp
 
 pub fn Schema.new(fields: [Field]) -> Schema fails BadSchema {
   root = Compiler(fields).compile_record(fields, is_root: true)
-  var visits = List.filled(fields.size, Visit.not_begun)
-  for field in 0..fields.size { check_for_cycle(root, field, edit visits) }
+  if root.has_tables {
+    var visits = List.filled(fields.size, Visit.not_begun)
+    for field in 0..fields.size { check_for_cycle(root, field, edit visits) }
+  }
+
   Schema { root, fingerprint: xxh.xxh32(root.signature()) }
 }
 
@@ -196,7 +199,7 @@ internal fn Integer.min(self) -> Int {
 
 internal fn Integer.max(self) -> Int { Int.max_value() >> (63 - 8 * @width + Int(@is_signed)) }
 
-internal fn Integer.load(self, bytes: [u8], at: Size) -> Int {
+internal inline fn Integer.load(self, bytes: [u8], at: Size) -> Int {
   require at + @width <= bytes.size
   claim result == tables.value_of(self, little_endian(bytes[at..at + @width]))
 

@@ -197,7 +197,7 @@ pub Items is Iterator {
   }
 }
 
-internal fn field_of(
+internal inline fn field_of(
   contents: Contents,
   root: RecordShape,
   record: RecordShape,
