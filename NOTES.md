@@ -1,19 +1,24 @@
 # Notes
 
 ## Open questions
-None.
+- What should happen to a group that's over the cap? The ticket for the cap doesn't mention groups,
+  and no part could keep both rule 1 and rule 3. For now the split is refused with `OverCap`, which
+  names the group. So is one whose group has an item with a divisible list that's over the cap,
+  since a group's items aren't cut inside.
 
 ## Rules that must always hold
-1. No part is larger than the limit.
+1. No part is larger than the limit, or has more items in a divisible list than my cap.
 2. Every part is a valid message, which I can read alone and in place, with the context of each of
    its items. I can follow each of its references, with that part alone, to the same entry as in the
    original.
 3. Items that I marked as belonging together arrive whole, in one part.
 4. Joining all the parts, in any order, gives back exactly the message that I split, with the entries
    that nothing refers to.
-5. A split is refused only if something indivisible can't fit, and the error names it. A part is
-   indivisible: it's passed on unchanged if it fits, and is otherwise refused as already split.
-6. Sizes are exact: a part is never cut while the next item and its entries would still fit.
+5. A split is refused only if my cap is below 1, or something indivisible can't fit the limit or the
+   cap, and then the error names it. A part is indivisible: it's passed on unchanged if it's within
+   both, and is otherwise refused as already split.
+6. Sizes are exact: a part is never cut while the next item and its entries would still fit both the
+   limit and the cap.
 7. Bad bytes, or a missing or foreign part, give me an error, and never a crash or a wrong message.
    Damaged bytes give me that error when I open them, even in a part that I read alone.
 8. Copying a value out never copies more text and bytes than its limit.
@@ -27,11 +32,14 @@ None.
 - Keys are compared within one list. The same key in two sections makes two groups.
 - A part never ends with an enclosing item that has none of its items there, unless it has none at all.
 - If an enclosing item, or the message's own fields, can't fit, the error names that and not the
-  first item inside. Otherwise it names the first item in reading order that can't fit.
+  first item inside. Otherwise it names the first item in reading order that can't fit, whether
+  that's for the limit or the cap. A group that's over both is refused for the limit.
 - `heaviest_field` is always one of the message's own fields, even if it's a record, a table or an
   empty divisible list. A refusal of an item has none.
 - The size that a refusal says is needed is a part's, with its checksum. So a message with nothing
   to divide is said to need 8 bytes more than its own size, though it passes whole at that size.
+- A part can't be larger than the format's 2^32 − 1 bytes, so a higher limit counts as that, and a
+  refusal gives that as its limit. This only shows when a cap divides a message of nearly that size.
 - To divide a part that doesn't fit, encode its value as a message of its own.
 - `open` tells schemas apart by a 32-bit fingerprint. `join` compares the schemas themselves, so it
   refuses a part of another schema even if the fingerprints are the same.
