@@ -2,6 +2,7 @@
 
 pub module
 
+import ./core/caps
 import ./core/checker
 import ./core/encoder
 import ./core/joiner
@@ -28,6 +29,7 @@ pub type Misread = view.Misread
 pub type OverCopyLimit = view.OverCopyLimit
 pub type TooLarge = planner.TooLarge
 pub type AlreadySplit = planner.AlreadySplit
+pub type BadCap = caps.BadCap
 pub type CantJoin = joiner.CantJoin
 
 // Builds a message from a record that has a value for each of the schema's fields. Equal strings
@@ -39,9 +41,11 @@ pub fn encode(schema: Schema, value: Value) -> List<u8> fails WrongValue | Overs
 // Checks a whole message or a part, in time proportional to its size. The result borrows the bytes.
 pub fn open(schema: Schema, bytes: [u8]) -> Message fails Malformed { Message.open(schema, bytes) }
 
-// Divides a message into as few parts as it can, each of at most `limit` bytes. A message or a
-// part that fits is the only result, unchanged.
-pub fn split(message: Message, limit: Int) -> List<List<u8>> fails TooLarge | AlreadySplit {
+// Divides a message into as few parts as it can, each of at most `limit` bytes, and with at most
+// `cap` items in any one divisible list. A message or a part that's within both is the only result,
+// unchanged.
+pub fn split(message: Message, limit: Int, cap: Int? = none) -> List<List<u8>>
+    fails TooLarge | AlreadySplit | BadCap {
   // No part is larger than the limit.
   claim if succeeds {
     result.size >= 1 and every part in result { part.size <= limit }
@@ -49,7 +53,7 @@ pub fn split(message: Message, limit: Int) -> List<List<u8>> fails TooLarge | Al
 
   // The parts have just the sizes that were planned.
   claim if succeeds {
-    part_sizes(message, limit) returns sizes and result.map(part => part.size) == sizes
+    part_sizes(message, limit, cap) returns sizes and result.map(part => part.size) == sizes
   }
 
   claim if succeeds {
@@ -66,19 +70,24 @@ pub fn split(message: Message, limit: Int) -> List<List<u8>> fails TooLarge | Al
   claim terminates
 
   var parts = List<List<u8>>()
-  split_each(message, limit, (take part) => parts.push(part))
+  split_each(message, limit, (take part) => parts.push(part), cap)
   parts
 }
 
 // Gives `visit` each part that `split` would return, in order, without holding them all. If the
 // message can't be split, it fails before the first call.
-pub fn split_each<E>(message: Message, limit: Int, visit: fn(take List<u8>) fails E)
-    fails TooLarge | AlreadySplit | E {
-  slicer.split_each(message, limit, visit)
+pub fn split_each<E>(
+  message: Message,
+  limit: Int,
+  visit: fn(take List<u8>) fails E,
+  cap: Int? = none,
+) fails TooLarge | AlreadySplit | BadCap | E {
+  slicer.split_each(message, limit, cap, visit)
 }
 
 // Returns the exact size of each part that `split` would make, without writing any.
-pub fn part_sizes(message: Message, limit: Int) -> List<Int> fails TooLarge | AlreadySplit {
+pub fn part_sizes(message: Message, limit: Int, cap: Int? = none) -> List<Int>
+    fails TooLarge | AlreadySplit | BadCap {
   claim if succeeds {
     result.size >= 1 and every size in result { size <= limit }
   }
@@ -87,7 +96,7 @@ pub fn part_sizes(message: Message, limit: Int) -> List<Int> fails TooLarge | Al
   claim never panics except ["deep recursion"]
   claim terminates
 
-  planner.part_sizes(message, limit)
+  planner.part_sizes(message, limit, cap)
 }
 
 // Restores the very bytes that were split. The parts may be in any order, and may be repeated.
@@ -95,8 +104,13 @@ pub fn join(parts: [Message]) -> List<u8> fails CantJoin { joiner.join(parts) }
 
 // If any of a message's parts is among those joined, the result has that message's hash. For a part
 // that was passed on, that's the hash of the message that it came from.
-pub proof fn join_gives_the_same_hash(message: Message, limit: Int, received: [Message]) {
-  claim if split(message, limit) returns parts and join(received) returns bytes {
+pub proof fn join_gives_the_same_hash(
+  message: Message,
+  limit: Int,
+  cap: Int?,
+  received: [Message],
+) {
+  claim if split(message, limit, cap) returns parts and join(received) returns bytes {
     if any part in received { parts.has(part.bytes) } {
       messages.has_hash(bytes, message.id())
         and (message.part_count() > 1 or messages.has_hash(message.bytes, message.id()))

@@ -1,13 +1,15 @@
 // Chooses the cuts, in one pass over the message.
 //
-// Each part takes items in reading order until the next one doesn't fit. Taking items away never
-// makes a part larger, so no other choice of cuts gives fewer parts.
+// Each part takes items in reading order until the next one doesn't fit the limit or the cap.
+// Taking items away never makes a part larger or a list longer, so no other choice of cuts gives
+// fewer parts.
 //
 // A table's entries are placed as items too. One that's referred to costs nothing there, since it
 // goes with what refers to it, and so it never causes a cut.
 
 part proofs/planner
 
+import ./caps { BadCap, passes_unchanged }
 import ./cargo { Cargo, complete_cargo_is_right, is_for }
 import ./cut { Cut, cut_after, cut_before }
 import ./groups { Groups, is_boundary, is_run, run_end_is_right }
@@ -50,8 +52,8 @@ TooLarge is Shown {
 // The path is built from the inside out, as the error passes up through what encloses the item.
 fn TooLarge.inside(self, step: Str) -> TooLarge { TooLarge { ..self, path: "{step}{@path}" } }
 
-// A part is over the limit. It can't be cut again, since the pieces would no longer say which part
-// they belong to.
+// A part is over the limit or the cap. It can't be cut again, since the pieces would no longer say
+// which part they belong to.
 pub data AlreadySplit {}
 
 AlreadySplit is Shown {
@@ -60,18 +62,20 @@ AlreadySplit is Shown {
   }
 }
 
-pub fn part_sizes(message: Message, limit: Int) -> List<Int> fails TooLarge | AlreadySplit {
+pub fn part_sizes(message: Message, limit: Int, cap: Int?) -> List<Int>
+    fails TooLarge | AlreadySplit | BadCap {
   claim if succeeds {
     result.size >= 1 and every size in result { size <= limit }
   }
 
-  plan(message, limit).map(part => part.size)
+  plan(message, limit, cap).map(part => part.size)
 }
 
 // A part begins where the one before it ends.
 internal data PlannedPart { size: Int, end: Cut }
 
-internal fn plan(message: Message, limit: Int) -> List<PlannedPart> fails TooLarge | AlreadySplit {
+internal fn plan(message: Message, limit: Int, cap: Int?) -> List<PlannedPart>
+    fails TooLarge | AlreadySplit | BadCap {
   spec source = message.contents()
   claim if succeeds {
     result.size >= 1 and every part in result { part.size <= limit }
@@ -92,7 +96,8 @@ internal fn plan(message: Message, limit: Int) -> List<PlannedPart> fails TooLar
   claim if fails TooLarge(error) { plans.is_right_refusal(message, limit, error) }
   claim never panics except ["deep recursion"]
 
-  if message.bytes.size <= limit {
+  if cap is some(most) and most < 1 { fail BadCap { cap: most } }
+  if passes_unchanged(message, limit, cap) {
     return [PlannedPart { size: message.bytes.size, end: message.bytes.size }]
   }
 
@@ -103,6 +108,7 @@ internal fn plan(message: Message, limit: Int) -> List<PlannedPart> fails TooLar
     contents,
     root,
     limit,
+    cap,
     meter: Meter(contents, root),
     cargo: Cargo.of(contents, root),
   }
@@ -128,6 +134,7 @@ type Planner {
   contents: Contents,
   root: read RecordShape,
   limit: Int,
+  cap: Int?,
   meter: Meter,
   cargo: Cargo?,
   parts: List<PlannedPart> = [],
@@ -288,7 +295,9 @@ inline fn Planner.place(
   outside = @meter.mark()
   spec outer_cuts = @trail_cuts
   @begin_run(list, at, start, end, present)
-  if @meter.size > @limit { @move_to_new_part(list, at, start, end) }
+  if @meter.size > @limit or @is_over_cap(list, present + end - start) {
+    @move_to_new_part(list, at, start, end)
+  }
 
   if @meter.size > @limit {
     proof meter_has_the_size(self, cut, plans.reach(@contents, list, at, start, end))
@@ -303,6 +312,11 @@ inline fn Planner.place(
   @meter.go_back_to(outside)
   @trail_cuts = proof_only(outer_cuts)
   @is_between_items = true
+}
+
+// Whether a part may not have this many of a list's items.
+inline fn Planner.is_over_cap(self, list: ListShape, count: Int) -> Bool {
+  @cap is some(most) and count > most and list.is_capped()
 }
 
 // Adds an item or a run to the current part and the trail.

@@ -266,6 +266,9 @@ internal inline fn Shape.can_be_cut(self) -> Bool {
   }
 }
 
+// Whether a cap on a part's items applies to this list.
+internal inline fn ListShape.is_capped(self) -> Bool { @is_divisible and @table_key is none }
+
 // Returns the room that a list takes for its counts, its slots and its padding.
 internal inline fn ListShape.size(self, count: Count) -> Int {
   padded(@header_size + count * @width)

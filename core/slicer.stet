@@ -1,5 +1,6 @@
 // Writes the parts that the planner chose.
 
+import ./caps { BadCap, passes_unchanged }
 import ./cargo { Cargo, Selection, is_for }
 import ./copier { Copier }
 import ./cut { Cut, span_between }
@@ -16,8 +17,8 @@ import ./tables
 import ./valid
 import ./writer { Oversized, Writer }
 
-pub fn split_each<E>(message: Message, limit: Int, visit: fn(take List<u8>) fails E)
-    fails TooLarge | AlreadySplit | E {
+pub fn split_each<E>(message: Message, limit: Int, cap: Int?, visit: fn(take List<u8>) fails E)
+    fails TooLarge | AlreadySplit | BadCap | E {
   // No part is larger than the limit.
   claim before hand_over(part, _) { part.size <= limit } except [visit]
 
@@ -45,8 +46,8 @@ pub fn split_each<E>(message: Message, limit: Int, visit: fn(take List<u8>) fail
   // A refusal comes before any part.
   claim if plan failed _ { hand_over never called } except [visit]
 
-  parts = plan(message, limit)
-  if message.bytes.size <= limit { return hand_over(message.bytes, visit) }
+  parts = plan(message, limit, cap)
+  if passes_unchanged(message, limit, cap) { return hand_over(message.bytes, visit) }
 
   source = message.contents()
   may_repeat = List.filled(source.string_count(), false)
