@@ -29,6 +29,7 @@ pub type Misread = view.Misread
 pub type OverCopyLimit = view.OverCopyLimit
 pub type TooLarge = planner.TooLarge
 pub type AlreadySplit = planner.AlreadySplit
+pub type OverCap = caps.OverCap
 pub type BadCap = caps.BadCap
 pub type CantJoin = joiner.CantJoin
 
@@ -45,7 +46,7 @@ pub fn open(schema: Schema, bytes: [u8]) -> Message fails Malformed { Message.op
 // `cap` items in any one divisible list. A message or a part that's within both is the only result,
 // unchanged.
 pub fn split(message: Message, limit: Int, cap: Int? = none) -> List<List<u8>>
-    fails TooLarge | AlreadySplit | BadCap {
+    fails TooLarge | OverCap | AlreadySplit | BadCap {
   // No part is larger than the limit.
   claim if succeeds {
     result.size >= 1 and every part in result { part.size <= limit }
@@ -81,13 +82,13 @@ pub fn split_each<E>(
   limit: Int,
   visit: fn(take List<u8>) fails E,
   cap: Int? = none,
-) fails TooLarge | AlreadySplit | BadCap | E {
+) fails TooLarge | OverCap | AlreadySplit | BadCap | E {
   slicer.split_each(message, limit, cap, visit)
 }
 
 // Returns the exact size of each part that `split` would make, without writing any.
 pub fn part_sizes(message: Message, limit: Int, cap: Int? = none) -> List<Int>
-    fails TooLarge | AlreadySplit | BadCap {
+    fails TooLarge | OverCap | AlreadySplit | BadCap {
   claim if succeeds {
     result.size >= 1 and every size in result { size <= limit }
   }

@@ -12,6 +12,23 @@ BadCap is Shown {
   fn text(self) -> Text { "the cap has to be at least 1, and it's {@cap}" }
 }
 
+// Items that a group holds together are more than the cap, or one of them has a divisible list that
+// is. No part could have them whole.
+pub data OverCap {
+  // The first of the items, such as `sections[2].products[17]`.
+  path: Text,
+  item_count: Int,
+  // The smallest cap that would let them through.
+  needed: Int,
+  cap: Int,
+}
+
+OverCap is Shown {
+  fn text(self) -> Text {
+    "{@path}, in a group of {@item_count} items, needs a cap of {@needed}, and the cap is {@cap}"
+  }
+}
+
 // Whether a message or a part is within both the limit and the cap, and so goes out as it is.
 internal fn passes_unchanged(message: Message, limit: Int, cap: Int?) -> Bool {
   if message.bytes.size > limit { return false }
@@ -31,7 +48,7 @@ fn longest_in_record(contents: Contents, record: RecordShape, at: Size) -> Count
 }
 
 // This is for the items from `start` to `end`, as a list of their own.
-fn longest_in_items(
+internal fn longest_in_items(
   contents: Contents,
   list: ListShape,
   at: Size,

@@ -9,7 +9,7 @@
 
 part proofs/planner
 
-import ./caps { BadCap, passes_unchanged }
+import ./caps { BadCap, OverCap, longest_in_items, passes_unchanged }
 import ./cargo { Cargo, complete_cargo_is_right, is_for }
 import ./cut { Cut, cut_after, cut_before }
 import ./groups { Groups, is_boundary, is_run, run_end_is_right }
@@ -49,8 +49,14 @@ TooLarge is Shown {
   }
 }
 
+// An item or a run that no part can hold. `plan` reports it as a TooLarge or an OverCap.
+data Misfit { path: Text = "", item_count: Int, need: Need }
+
+// The smallest limit, or the smallest cap, that would do.
+internal type Need = limit(Int) | cap(Int)
+
 // The path is built from the inside out, as the error passes up through what encloses the item.
-fn TooLarge.inside(self, step: Str) -> TooLarge { TooLarge { ..self, path: "{step}{@path}" } }
+fn Misfit.inside(self, step: Str) -> Misfit { Misfit { ..self, path: "{step}{@path}" } }
 
 // A part is over the limit or the cap. It can't be cut again, since the pieces would no longer say
 // which part they belong to.
@@ -63,7 +69,7 @@ AlreadySplit is Shown {
 }
 
 pub fn part_sizes(message: Message, limit: Int, cap: Int?) -> List<Int>
-    fails TooLarge | AlreadySplit | BadCap {
+    fails TooLarge | OverCap | AlreadySplit | BadCap {
   claim if succeeds {
     result.size >= 1 and every size in result { size <= limit }
   }
@@ -75,7 +81,7 @@ pub fn part_sizes(message: Message, limit: Int, cap: Int?) -> List<Int>
 internal data PlannedPart { size: Int, end: Cut }
 
 internal fn plan(message: Message, limit: Int, cap: Int?) -> List<PlannedPart>
-    fails TooLarge | AlreadySplit | BadCap {
+    fails TooLarge | OverCap | AlreadySplit | BadCap {
   spec source = message.contents()
   claim if succeeds {
     result.size >= 1 and every part in result { part.size <= limit }
@@ -116,12 +122,22 @@ internal fn plan(message: Message, limit: Int, cap: Int?) -> List<PlannedPart>
   planner.add_first_entries(0, 0)
   proof meter_has_the_size(planner, 0, 0)
   if planner.meter.size > limit {
-    fail TooLarge { ..planner.too_large(1), heaviest_field: planner.heaviest_field() }
+    heaviest_field = planner.heaviest_field()
+    fail TooLarge { path: "", item_count: 1, needed: planner.meter.size, limit, heaviest_field }
   }
 
   proof plans.root_is_in_focus(contents, root)
-  planner.walk_record(root, header_size) catch TooLarge(error) {
-    fail TooLarge { ..error, path: error.path.trim_prefix(".") }
+  planner.walk_record(root, header_size) catch Misfit(misfit) {
+    (path, item_count) = (misfit.path.trim_prefix("."), misfit.item_count)
+    match misfit.need {
+      :limit(needed) => fail TooLarge { path, item_count, needed, limit }
+      :cap(needed) => fail OverCap {
+        path,
+        item_count,
+        needed,
+        cap: cap else panic("there's a cap"),
+      }
+    }
   }
 
   proof plans.root_ends(contents, root, planner.part_start())
@@ -151,7 +167,7 @@ fn Planner.walk_record(edit self, record: RecordShape, at: Size) {
   from record
   proved require @is_in(:record(record), at) and @has_reached(at + 1)
   claim if succeeds { @has_walked(old self, :record(record), at) }
-  claim if fails TooLarge(error) { (old self).can_blame(:record(record), at, error) }
+  claim if fails Misfit(error) { (old self).can_blame(:record(record), at, error) }
   claim never panics except ["deep recursion"]
 
   proof plans.record_starts(@contents, @root, record, at)
@@ -173,7 +189,7 @@ fn Planner.walk_record(edit self, record: RecordShape, at: Size) {
       proof plans.no_stop_before_member(@contents, @root, record, at, index)
     }
 
-    @walk_slot(member.shape, at + member.offset) catch TooLarge(error) {
+    @walk_slot(member.shape, at + member.offset) catch Misfit(error) {
       fail error.inside(".{member.name}")
     }
   }
@@ -186,7 +202,7 @@ fn Planner.walk_slot(edit self, shape: Shape, slot: Size) {
   proved require shape.can_be_cut() and valid.is_valid_slot(@contents, shape, slot)
   proved require @is_in(shape, inner) and @has_reached(inner + 1)
   claim if succeeds { @has_walked(old self, shape, inner) }
-  claim if fails TooLarge(error) { (old self).can_blame(shape, inner, error) }
+  claim if fails Misfit(error) { (old self).can_blame(shape, inner, error) }
   claim never panics except ["deep recursion"]
 
   at = @contents.reference(slot)
@@ -204,7 +220,7 @@ fn Planner.walk_plain_list(edit self, list: ListShape, at: Size) {
   proved require not list.is_divisible and list.can_be_cut
   proved require @is_in(:list(list), at) and @has_reached(at + 1)
   claim if succeeds { @has_walked(old self, :list(list), at) }
-  claim if fails TooLarge(error) { (old self).can_blame(:list(list), at, error) }
+  claim if fails Misfit(error) { (old self).can_blame(:list(list), at, error) }
   claim never panics except ["deep recursion"]
 
   proof plans.list_starts_and_ends(@contents, @root, list, at)
@@ -224,7 +240,7 @@ fn Planner.walk_plain_list(edit self, list: ListShape, at: Size) {
       proof plans.no_stop_before_item(@contents, @root, list, at, index)
     }
 
-    @walk_slot(list.item, list.slot(at, index)) catch TooLarge(error) {
+    @walk_slot(list.item, list.slot(at, index)) catch Misfit(error) {
       fail error.inside("[{index}]")
     }
   }
@@ -235,7 +251,7 @@ fn Planner.divide(edit self, list: ListShape, at: Size) {
   proved require list.is_divisible
   proved require @is_in(:list(list), at) and @has_reached(at + 1)
   claim if succeeds { @has_walked(old self, :list(list), at) }
-  claim if fails TooLarge(error) { (old self).can_blame(:list(list), at, error) }
+  claim if fails Misfit(error) { (old self).can_blame(:list(list), at, error) }
   claim never panics except ["deep recursion"]
 
   count = list.span(@contents.bytes, at).count
@@ -255,7 +271,7 @@ fn Planner.divide(edit self, list: ListShape, at: Size) {
     proof run_end_is_right(groups, @contents, list, at, start, end)
     proof valid.items_are_apart(@contents, list, at, start, start)
     part_count = @parts.size
-    @place(list, at, start, end, present: start - first_in_part) catch TooLarge(error) {
+    @place(list, at, start, end, present: start - first_in_part) catch Misfit(error) {
       fail error.inside("[{start}]")
     }
 
@@ -287,7 +303,7 @@ inline fn Planner.place(
       }
   }
 
-  claim if fails TooLarge(error) { (old self).can_blame_run(list, at, start, error) }
+  claim if fails Misfit(error) { (old self).can_blame_run(list, at, start, error) }
   claim never panics except ["deep recursion"]
 
   proof valid.item_is_inside(@contents, list, at, start)
@@ -301,7 +317,13 @@ inline fn Planner.place(
 
   if @meter.size > @limit {
     proof meter_has_the_size(self, cut, plans.reach(@contents, list, at, start, end))
-    fail @too_large(end - start)
+    fail Misfit { item_count: end - start, need: :limit(@meter.size) }
+  }
+
+  // Nothing in a run of several items can be cut, so the cap has to allow for all of it.
+  if end - start > 1 and @cap is some(most) {
+    longest = longest_in_items(@contents, list, at, start, end)
+    if longest > most { fail Misfit { item_count: end - start, need: :cap(longest) } }
   }
 
   if end - start == 1 and list.item.can_be_cut() {
@@ -404,11 +426,6 @@ fn Planner.add_first_entries(edit self, start: Cut, end: Cut) {
   edit cargo = @cargo else return
   cargo.start_part(start, end)
   @meter.add_entries(edit cargo)
-}
-
-// Blames what has just been added, which is alone in its part.
-fn Planner.too_large(self, item_count: Int) -> TooLarge {
-  TooLarge { path: "", item_count, needed: @meter.size, limit: @limit }
 }
 
 // This is for a planner that has only the message's own fields so far.

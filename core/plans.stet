@@ -6,7 +6,7 @@ import ./groups { is_boundary, is_run, keeps_groups, keeps_groups_of }
 import ./header { header_size }
 import ./message { Contents, Message }
 import ./meter { Meter, cost }
-import ./planner { PlannedPart, TooLarge }
+import ./planner { Need, PlannedPart, TooLarge }
 import ./schema { ListShape, RecordShape, Shape }
 import ./sizes { Excerpt, Measure, bare, between, weight }
 import ./valid { end_of, item_edge, item_end, item_slot, item_start, members_end, word }
@@ -91,7 +91,7 @@ pub spec fn is_right_refusal(message: Message, limit: Int, error: TooLarge) -> B
       header_size,
       path,
       error.item_count,
-      error.needed,
+      :limit(error.needed),
     )
   error.needed > limit and error.limit == limit and (is_about_the_fields or is_about_an_item)
 }
@@ -108,7 +108,7 @@ internal spec fn names_heaviest(message: Contents, root: RecordShape, name: Text
 }
 
 // Whether a path such as `.products[17]` leads from a record or a list to a run of `count` items
-// that needs a part of this size.
+// that has this need.
 internal spec fn leads_to_blame(
   message: Contents,
   root: RecordShape,
@@ -116,7 +116,7 @@ internal spec fn leads_to_blame(
   at: Int,
   path: [u8],
   count: Int,
-  needed: Int,
+  need: Need,
 ) -> Bool {
   match shape {
     :record(record) => any member in record.members {
@@ -129,12 +129,12 @@ internal spec fn leads_to_blame(
           word(message, at + member.offset),
           path[step.size..],
           count,
-          needed,
+          need,
         )
     }
     :list(list) => any index in 0..word(message, at) {
       step = index_step(index)
-      (path == step and needs(message, root, list, at, index, index + count, needed))
+      (path == step and needs(message, root, list, at, index, index + count, need))
         or (step.is_prefix_of(path)
           and leads_to_blame(
             message,
@@ -143,7 +143,7 @@ internal spec fn leads_to_blame(
             word(message, item_slot(list, at, index)),
             path[step.size..],
             count,
-            needed,
+            need,
           ))
     }
     :bool | :integer(_, _) | :float | :text(_) | :bytes(_) => false
@@ -160,10 +160,11 @@ internal spec fn needs(
   at: Int,
   start: Int,
   end: Int,
-  size: Int,
+  need: Need,
 ) -> Bool {
   list.is_divisible
     and is_run(message, list, at, start, end)
+    and need is :limit(size)
     and size
       == between(
         message,

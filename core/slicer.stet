@@ -1,6 +1,6 @@
 // Writes the parts that the planner chose.
 
-import ./caps { BadCap, passes_unchanged }
+import ./caps { BadCap, OverCap, passes_unchanged }
 import ./cargo { Cargo, Selection, is_for }
 import ./copier { Copier }
 import ./cut { Cut, span_between }
@@ -18,7 +18,7 @@ import ./valid
 import ./writer { Oversized, Writer }
 
 pub fn split_each<E>(message: Message, limit: Int, cap: Int?, visit: fn(take List<u8>) fails E)
-    fails TooLarge | AlreadySplit | BadCap | E {
+    fails TooLarge | OverCap | AlreadySplit | BadCap | E {
   // No part is larger than the limit.
   claim before hand_over(part, _) { part.size <= limit } except [visit]
 

@@ -1,8 +1,8 @@
 // Splitting with a cap on the items of each divisible list.
 
 import splitter {
-  AlreadySplit, BadCap, Message, Schema, TooLarge, Type, Value, encode, join, open, part_sizes,
-  split, split_each,
+  AlreadySplit, BadCap, Message, OverCap, Schema, TooLarge, Type, Value, encode, join, open,
+  part_sizes, split, split_each,
 }
 import ./galleries { Gallery, gallery_schema }
 import ./shops { cards_field }
@@ -172,4 +172,71 @@ test "a cap below 1 is an error, whatever the message" {
     expect refusal(open(schema, bytes), limit, cap)
       == "the cap has to be at least 1, and it's {cap}"
   }
+}
+
+// Each card has its group's key, and a divisible list with this many notes.
+fn grouped_cards(keys: [Int], note_counts: [Int]) -> Value {
+  :list(List.filled_by(keys.size, n => {
+    Value.record([:int(keys[n]), numbers(List.filled(note_counts.get(n) else 0, 1))])
+  }))
+}
+
+fn grouped_type() -> Type {
+  :divisible_in_groups(:record([("group", :u8), ("notes", :divisible(:u8))]), "group")
+}
+
+fn counts_in_groups(keys: [Int], note_counts: [Int], cap: Int, limit: Int = 4096) -> List<Int> {
+  schema = Schema([("cards", grouped_type())])
+  checked_split(schema, encode(schema, :record([grouped_cards(keys, note_counts)])), cap, limit)
+    .map(part => open(schema, part).field("cards").list().size())
+}
+
+test "a group that would cross the cap starts the next part" {
+  expect counts_in_groups([0, 0, 7, 7, 0], [], 3) == [2, 3]
+  expect counts_in_groups([0, 7, 7, 0], [], 3) == [3, 1]
+  expect counts_in_groups([0, 7, 0, 7, 0], [], 3) == [1, 3, 1]
+}
+
+test "a group that's over the cap is refused, with the items between its members" {
+  expect counts_in_groups([7, 7, 7], [], 2) fails OverCap {
+    path: "cards[0]",
+    item_count: 3,
+    needed: 3,
+    cap: 2,
+  }
+
+  expect counts_in_groups([0, 1, 2, 1, 2, 0], [], 3) fails OverCap {
+    path: "cards[1]",
+    item_count: 4,
+    needed: 4,
+    cap: 3,
+  }
+}
+
+test "a group is refused for a list inside it, and an item that's alone in its group is cut" {
+  expect counts_in_groups([0, 7, 7], [0, 4, 5], 3) fails OverCap {
+    path: "cards[1]",
+    item_count: 2,
+    needed: 5,
+    cap: 3,
+  }
+
+  expect counts_in_groups([0, 7, 7], [0, 3, 3], 3) == [3]
+  expect counts_in_groups([0, 7, 8], [0, 4, 5], 3) == [2, 2, 1]
+}
+
+test "a group that's over both the limit and the cap is refused for the limit" {
+  expect counts_in_groups([7, 7, 7], [], 2, limit: 100) fails TooLarge {
+    path: "cards[0]",
+    item_count: 3,
+    ..,
+  }
+}
+
+test "a group that's over the cap is named by its whole path, before any part is sent" {
+  schema = Schema([("rows", :divisible(:record([("cards", grouped_type())])))])
+  rows = [[0, 0, 0, 0], [0, 7, 7, 7]].map(keys => Value.record([grouped_cards(keys, [])]))
+  bytes = encode(schema, :record([:list(rows)]))
+  expect refusal(open(schema, bytes), 4096, 2)
+    == "rows[1].cards[1], in a group of 3 items, needs a cap of 3, and the cap is 2"
 }

@@ -106,26 +106,28 @@ spec fn Planner.has_walked(self, earlier: Planner, shape: Shape, at: Int) -> Boo
 }
 
 // Whether an error is right about the run that begins at `start`, or about something inside it.
-spec fn Planner.can_blame_run(self, list: ListShape, at: Int, start: Int, error: TooLarge) -> Bool {
+spec fn Planner.can_blame_run(self, list: ListShape, at: Int, start: Int, error: Misfit) -> Bool {
   end = start + error.item_count
   is_about_the_run =
-    error.path == "" and plans.needs(@contents, @root, list, at, start, end, error.needed)
+    error.path == "" and plans.needs(@contents, @root, list, at, start, end, error.need)
   inner = valid.item_start(@contents, list, at, start)
-  (is_about_the_run
-      and error.needed > @limit
-      and error.limit == @limit
-      and error.heaviest_field is none)
+  (is_about_the_run and @lacks(error.need))
     or (list.item.is_container() and @can_blame(list.item, inner, error))
 }
 
 // Whether an error is right, with a path that starts at this record or list.
-spec fn Planner.can_blame(self, shape: Shape, at: Int, error: TooLarge) -> Bool {
-  error.needed > @limit
-    and error.limit == @limit
-    and error.heaviest_field is none
+spec fn Planner.can_blame(self, shape: Shape, at: Int, error: Misfit) -> Bool {
+  @lacks(error.need)
     and plans.leads_to_blame(
-      @contents, @root, shape, at, error.path.bytes, error.item_count, error.needed,
+      @contents, @root, shape, at, error.path.bytes, error.item_count, error.need,
     )
+}
+
+spec fn Planner.lacks(self, need: Need) -> Bool {
+  match need {
+    :limit(needed) => needed > @limit
+    :cap(needed) => @cap is some(most) and needed > most
+  }
 }
 
 proof fn meter_has_the_size(planner: Planner, start: Int, end: Int) {
