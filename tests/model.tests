@@ -5,18 +5,21 @@
 // and a part is a range of them, with the items that enclose them. An entry that nothing refers to
 // is an atom too, and the other entries are added to each part afterward.
 
-import splitter { Field, TooLarge, Type, Value }
+import splitter { Field, OverCap, TooLarge, Type, Value }
 import ./parts { checksum_size }
 import ./table_model { Reference, items_of, reference_to, references_in, with_entries }
 
-pub type Outcome = parts(List<Value>) | too_large(TooLarge)
+pub type Outcome = parts(List<Value>) | too_large(TooLarge) | over_cap(OverCap)
 
 // `paths` names the items that enclose the atom, from the outside in, and then the atom.
 data Atom { paths: List<Text>, item_count: Int }
 
-pub fn model_split(fields: List<Field>, value: Value, limit: Int) -> Outcome {
+pub fn model_split(fields: List<Field>, value: Value, limit: Int, cap: Int? = none) -> Outcome {
   root = Type.record(fields)
-  if model_size(root, value) <= limit { return :parts([value]) }
+  most = cap else Int.max_value()
+  if model_size(root, value) <= limit and longest_list(root, value) <= most {
+    return :parts([value])
+  }
 
   atoms = select(root, value, 0, 0).atoms
   context_size = part_size(root, select(root, value, 0, 0).value)
@@ -43,8 +46,16 @@ pub fn model_split(fields: List<Field>, value: Value, limit: Int) -> Outcome {
       }
     }
 
+    longest = longest_list(root, select(root, value, start, start + 1).value)
+    if longest > most {
+      path = atom.paths[atom.paths.size - 1]
+      return :over_cap(OverCap { path, item_count: atom.item_count, needed: longest, cap: most })
+    }
+
     var end = start + 1
-    while end < atoms.size and part_size(root, select(root, value, start, end + 1).value) <= limit {
+    while end < atoms.size {
+      longer = select(root, value, start, end + 1).value
+      if part_size(root, longer) > limit or longest_list(root, longer) > most { break }
       end += 1
     }
 
@@ -53,6 +64,20 @@ pub fn model_split(fields: List<Field>, value: Value, limit: Int) -> Outcome {
   }
 
   :parts(parts)
+}
+
+// Returns the most items that any one divisible list has. Plain lists and tables don't count.
+pub fn longest_list(type_: Type, value: Value) -> Int {
+  sizes: List<Int> = match type_ {
+    :record(fields) =>
+      List.filled_by(fields.size, i => longest_list(fields[i].1, items_of(value)[i]))
+    :list(item) => items_of(value).map(each => longest_list(item, each))
+    :divisible(item) | :divisible_in_groups(item, _) =>
+      items_of(value).map(each => longest_list(item, each)) + [items_of(value).size]
+    else => []
+  }
+
+  sizes.max() else 0
 }
 
 // A field weighs as much as a message with only that field, and its divisible lists empty. A table

@@ -2,10 +2,10 @@
 
 import random { Rng }
 import splitter {
-  AlreadySplit, Message, Schema, TooLarge, Type, Value, View, encode, join, open, part_sizes, split,
-  split_each,
+  AlreadySplit, Message, OverCap, Schema, TooLarge, Type, Value, View, encode, join, open,
+  part_sizes, split, split_each,
 }
-import ./model { group_keys, model_size, model_split }
+import ./model { group_keys, longest_list, model_size, model_split }
 import ./samples { Sample, sample }
 import ./table_model { entry_for, items_of, reference_to, references_in }
 
@@ -50,6 +50,36 @@ test "split agrees with the plain model" (seed: u64) {
 
     expect expected == :parts(parts.map(part => open(schema, part).value()))
     expect part_sizes(message, limit) == parts.map(part => part.size)
+  }
+}
+
+// Each refusal says what it needs, so this passes through them until the split succeeds.
+test "with a cap, every refusal and then the parts are the model's" (seed: u64) {
+  var rng = random.new(seed)
+  example = sample(edit rng)
+  schema = Schema(example.fields)
+  bytes = encode(schema, example.value)
+  message = open(schema, bytes)
+
+  var cap = rng.between(1, 4)
+  var limit = [some_limit(edit rng, schema, bytes), bytes.size, Int.max_value()][rng.below(3)]
+  loop {
+    match model_split(example.fields, example.value, limit, cap) {
+      :too_large(expected) => {
+        expect split(message, limit, cap) fails TooLarge(error) and error == expected
+        limit = expected.needed
+      }
+      :over_cap(expected) => {
+        expect split(message, limit, cap) fails OverCap(error) and error == expected
+        cap = expected.needed
+      }
+      :parts(expected) => {
+        parts = split(message, limit, cap)
+        expect parts.map(part => open(schema, part).value()) == expected
+        expect part_sizes(message, limit, cap) == parts.map(part => part.size)
+        return
+      }
+    }
   }
 }
 
@@ -111,19 +141,48 @@ test "parts fit, read alone, keep groups whole, and join in any order" (seed: u6
     bytes = encode(schema, example.value)
     limit = some_limit(edit rng, schema, bytes)
     parts = split(open(schema, bytes), limit) catch TooLarge { continue }
-    expect parts.all(part => part.size <= limit)
+    expect_good_parts(edit rng, example, parts, limit)
+  }
+}
 
-    var opened = parts.map(part => open(schema, part))
-    :record(values) = example.value else panic("a message is a record")
-    for part in opened {
-      for i, (name, type_) in example.fields {
-        expect_excerpt(example, type_, values[i], part.field(name))
+test "parts cut at a cap are within it, pass on only while they are, and keep the other rules" (
+  seed: u64,
+) {
+  var rng = random.new(seed)
+  for _ in 0..10 {
+    example = sample(edit rng)
+    schema = Schema(example.fields)
+    bytes = encode(schema, example.value)
+    limit = if rng.chance(0.5) { some_limit(edit rng, schema, bytes) } else { Int.max_value() }
+    cap = rng.between(1, 6)
+    parts = (split(open(schema, bytes), limit, cap) catch TooLarge { [] }) catch OverCap { [] }
+    if parts.is_empty() { continue }
+    expect_good_parts(edit rng, example, parts, limit)
+    for sent in parts {
+      part = open(schema, sent)
+      longest = longest_list(:record(example.fields), part.value())
+      expect longest <= cap and split(part, limit, max(longest, 1)) == [sent]
+      if parts.size > 1 and longest > 1 {
+        expect split(part, limit, longest - 1) fails AlreadySplit {}
       }
     }
-
-    rng.shuffle(edit opened)
-    expect join(opened) == bytes
   }
+}
+
+fn expect_good_parts(edit rng: Rng, example: Sample, parts: [List<u8>], limit: Int) {
+  expect parts.all(part => part.size <= limit)
+
+  schema = Schema(example.fields)
+  var opened = parts.map(part => open(schema, part))
+  :record(values) = example.value else panic("a message is a record")
+  for part in opened {
+    for i, (name, type_) in example.fields {
+      expect_excerpt(example, type_, values[i], part.field(name))
+    }
+  }
+
+  rng.shuffle(edit opened)
+  expect join(opened) == encode(schema, example.value)
 }
 
 // Expects that a part has the original's values, at the positions that it gives, and that it lacks
