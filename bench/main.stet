@@ -1,6 +1,7 @@
 // Times each call on a large catalog, and checks the rules at that size.
 //
-// The arguments are the number of products and the limit, which default to 1000000 and 65536.
+// The arguments are the number of products, the limit and the cap, which default to 1000000, 65536
+// and none.
 
 import splitter { Schema, Type, Value }
 
@@ -60,18 +61,19 @@ pub fn number_argument(index: Int, default_value: Int) -> Int {
 }
 
 fn main() {
-  run(catalog_schema(), catalog(number_argument(0, 1_000_000)), number_argument(1, 65_536))
+  cap = if Env.args().size > 2 { some(number_argument(2, 0)) } else { none }
+  run(catalog_schema(), catalog(number_argument(0, 1_000_000)), number_argument(1, 65_536), cap)
 }
 
-pub fn run(schema: Schema, value: Value, limit: Int) {
+pub fn run(schema: Schema, value: Value, limit: Int, cap: Int? = none) {
   var start = Clock.monotonic()
   bytes = splitter.encode(schema, value)
   lap(edit start, "encode", bytes.size)
   message = splitter.open(schema, bytes)
   lap(edit start, "open", bytes.size)
-  sizes = splitter.part_sizes(message, limit)
+  sizes = splitter.part_sizes(message, limit, cap)
   lap(edit start, "part_sizes", bytes.size)
-  parts = splitter.split(message, limit)
+  parts = splitter.split(message, limit, cap)
   lap(edit start, "split", bytes.size)
   opened = parts.map(part => splitter.open(schema, part)).reversed()
   lap(edit start, "open parts", bytes.size)

@@ -108,12 +108,15 @@ internal fn plan(message: Message, limit: Int, cap: Int?) -> List<PlannedPart>
   }
 
   if message.part_count() > 1 { fail AlreadySplit {} }
+
+  // A cap can divide a message that's within the limit, and so the limit may be above the format's.
+  part_limit = min(limit, max_message_size)
   contents = message.contents()
   root = message.schema.root
   var planner = Planner {
     contents,
     root,
-    limit,
+    limit: part_limit,
     cap,
     meter: Meter(contents, root),
     cargo: Cargo.of(contents, root),
@@ -121,16 +124,16 @@ internal fn plan(message: Message, limit: Int, cap: Int?) -> List<PlannedPart>
 
   planner.add_first_entries(0, 0)
   proof meter_has_the_size(planner, 0, 0)
-  if planner.meter.size > limit {
-    heaviest_field = planner.heaviest_field()
-    fail TooLarge { path: "", item_count: 1, needed: planner.meter.size, limit, heaviest_field }
+  if planner.meter.size > part_limit {
+    (needed, heaviest_field) = (planner.meter.size, planner.heaviest_field())
+    fail TooLarge { path: "", item_count: 1, needed, limit: part_limit, heaviest_field }
   }
 
   proof plans.root_is_in_focus(contents, root)
   planner.walk_record(root, header_size) catch Misfit(misfit) {
     (path, item_count) = (misfit.path.trim_prefix("."), misfit.item_count)
     match misfit.need {
-      :limit(needed) => fail TooLarge { path, item_count, needed, limit }
+      :limit(needed) => fail TooLarge { path, item_count, needed, limit: part_limit }
       :cap(needed) => fail OverCap {
         path,
         item_count,

@@ -65,7 +65,7 @@ pub fn split_each<E>(message: Message, limit: Int, cap: Int?, visit: fn(take Lis
     }
 
     bytes = slicer.write_part(message.schema.root, part, entries, header) catch Oversized {
-      panic("a part is within the limit, which its message is over")
+      panic("no part is planned that's larger than the format allows")
     }
 
     hand_over(bytes, visit)
