@@ -61,11 +61,18 @@ pub fn split(message: Message, limit: Int, cap: Int? = none) -> List<List<u8>>
     every part in result { messages.gives_id(part, message.id()) }
   }
 
-  // Nothing that fits is refused. What doesn't is refused only if it's a part, or has something
-  // indivisible that the error names.
-  claim (fails AlreadySplit) == (message.part_count() > 1 and message.bytes.size > limit)
+  // Unless the cap is below 1, nothing that fits is refused. What doesn't is refused only if it's a
+  // part, or has something indivisible that the error names.
+  claim (fails BadCap) == (not plans.is_good_cap(cap))
+  claim (fails AlreadySplit)
+    == (plans.is_good_cap(cap)
+      and message.part_count() > 1
+      and not plans.passes(message, limit, cap))
   claim if fails TooLarge(error) { plans.is_right_refusal(message, limit, error) }
-  claim if message.bytes.size <= limit { succeeds and result == [message.bytes] }
+  claim if fails OverCap(error) { plans.is_right_cap_refusal(message, cap, error) }
+  claim if plans.is_good_cap(cap) and plans.passes(message, limit, cap) {
+    succeeds and result == [message.bytes]
+  }
 
   claim never panics except ["deep recursion"]
   claim terminates
@@ -93,7 +100,10 @@ pub fn part_sizes(message: Message, limit: Int, cap: Int? = none) -> List<Int>
     result.size >= 1 and every size in result { size <= limit }
   }
 
-  claim if message.bytes.size <= limit { succeeds and result == [message.bytes.size] }
+  claim if plans.is_good_cap(cap) and plans.passes(message, limit, cap) {
+    succeeds and result == [message.bytes.size]
+  }
+
   claim never panics except ["deep recursion"]
   claim terminates
 

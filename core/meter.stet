@@ -109,6 +109,7 @@ internal spec fn cost(
 
   count = end - start
   sizes.room(what, sizes.size_with(list, present + count) - sizes.size_with(list, present))
+    + (sizes.excess(what, list, present + count) - sizes.excess(what, list, present))
     + form_of(contents, count > 1).in_span(what, list, at, start, count)
 }
 
@@ -392,6 +393,7 @@ fn Meter.add_list(edit self, list: ListShape, at: Size, is_whole: Bool) {
   prove every what: Measure {
     form.in_list(what, list, at)
       == sizes.room(what, valid.list_size(list, count))
+        + sizes.excess(what, list, count)
         + form.in_run(what, list.item, valid.item_slot(list, at, 0), count)
   } by {
     sizes.kept_items_are_a_run(form, what, list, at, 0, count, valid.word(@contents, at))

@@ -17,7 +17,7 @@ import ./header { header_size }
 import ./layout { max_message_size }
 import ./links { mentions_in_items }
 import ./message { Contents, Message }
-import ./meter { Meter, field_weights }
+import ./meter { Meter, cost, field_weights }
 import ./needs
 import ./plans
 import ./schema { ListShape, RecordShape, Shape }
@@ -83,23 +83,27 @@ internal data PlannedPart { size: Int, end: Cut }
 internal fn plan(message: Message, limit: Int, cap: Int?) -> List<PlannedPart>
     fails TooLarge | OverCap | AlreadySplit | BadCap {
   spec source = message.contents()
+  spec passes = plans.passes(message, limit, cap)
   claim if succeeds {
     result.size >= 1 and every part in result { part.size <= limit }
   }
 
-  claim (fails AlreadySplit) == (message.part_count() > 1 and message.bytes.size > limit)
-  claim if message.bytes.size <= limit {
+  claim (fails BadCap) == (not plans.is_good_cap(cap))
+  claim (fails AlreadySplit) == (plans.is_good_cap(cap) and message.part_count() > 1 and not passes)
+  claim if plans.is_good_cap(cap) and passes {
     succeeds and result.size == 1 and result[0].size == message.bytes.size
   }
 
-  // The parts cover the message. Each has its true size, is full, and ends outside every group.
-  claim if succeeds and message.bytes.size > limit {
-    plans.are_right(source, message.schema.root, limit, result)
+  // The parts cover the message. Each has its true size, is within the cap, is full, and ends
+  // outside every group.
+  claim if succeeds and not passes {
+    plans.are_right(source, message.schema.root, min(limit, max_message_size), cap, result)
       and plans.start_of(result, result.size) == message.bytes.size
       and result.size <= max_message_size
   }
 
   claim if fails TooLarge(error) { plans.is_right_refusal(message, limit, error) }
+  claim if fails OverCap(error) { plans.is_right_cap_refusal(message, cap, error) }
   claim never panics except ["deep recursion"]
 
   if cap is some(most) and most < 1 { fail BadCap { cap: most } }
@@ -130,6 +134,7 @@ internal fn plan(message: Message, limit: Int, cap: Int?) -> List<PlannedPart>
   }
 
   proof plans.root_is_in_focus(contents, root)
+  proof sizes.bare_members_are_within(contents, cap else 1, root, header_size, root.members.size)
   planner.walk_record(root, header_size) catch Misfit(misfit) {
     (path, item_count) = (misfit.path.trim_prefix("."), misfit.item_count)
     match misfit.need {
@@ -311,6 +316,7 @@ inline fn Planner.place(
 
   proof valid.item_is_inside(@contents, list, at, start)
   proof valid.items_are_apart(@contents, list, at, start, end - 1)
+  proof plans.item_starts_within(@contents, @cap else 1, list, at, start)
   outside = @meter.mark()
   spec outer_cuts = @trail_cuts
   @begin_run(list, at, start, end, present)
@@ -362,6 +368,13 @@ inline fn Planner.begin_run(
   claim @has_same_job(old self) and @parts == old @parts and @meter.extends(old @meter)
   claim not @is_between_items and @has_counted(reach) and @is_just_the_trail(cut, reach)
   claim @had_no_stop(reach - 1)
+  claim if @cap is some(most) {
+    @total(:over_cap(most), @part_start(), reach)
+        == cost(@contents, :over_cap(most), list, at, start, end, present)
+      and @total(:over_cap(most), cut, reach)
+        == cost(@contents, :over_cap(most), list, at, start, end, 0)
+  }
+
   claim @last_cut() == if old @is_between_items { cut } else { (old self).last_cut() }
   claim never panics except ["deep recursion"]
 
@@ -398,14 +411,15 @@ fn Planner.move_to_new_part(edit self, list: ListShape, at: Size, start: Size, e
   proved require valid.is_valid_list(@contents, list, at)
     and start < end <= valid.word(@contents, at)
   proved require @has_counted(reach) and not @is_between_items
-  proved require @meter.size > @limit and @had_no_stop(reach - 1)
+  proved require @meter.size > @limit or not @is_within_cap(@part_start(), reach)
+  proved require @had_no_stop(reach - 1)
   claim @has_same_job(old self) and @meter.trail == old @meter.trail and not @is_between_items
   claim @has_counted(reach) and @last_cut() == @part_start() == (old self).last_cut()
   claim @parts.size == old @parts.size + Int(old @last_opening is not none)
   claim never panics except ["deep recursion"]
 
   proof meter_has_the_size(self, @part_start(), reach)
-  proof plans.part_is_full(@contents, @root, @limit, @part_start(), @last_cut(), reach)
+  proof plans.part_is_full(@contents, @root, @limit, @cap, @part_start(), @last_cut(), reach)
   finished = @last_opening.take() else return
   @parts.push(finished)
   @meter.start_part()

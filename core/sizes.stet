@@ -36,6 +36,11 @@ internal spec fn Excerpt.size(self, root: RecordShape) -> Int {
     + checksum_size
 }
 
+// Whether none of its divisible lists, at any depth, has more items than the cap.
+internal spec fn Excerpt.is_within(self, root: RecordShape, cap: Int?) -> Bool {
+  if cap is some(most) { @in_all(:over_cap(most), root) == 0 } else { true }
+}
+
 spec fn Excerpt.is_used(self, root: RecordShape) -> [Bool] {
   range_list(0, valid.string_count(@message))
     .map(number => @with_entries(:uses_of(number), root) > 0)
@@ -77,22 +82,32 @@ internal spec fn entry_size(message: Contents, number: Int) -> Int {
 
 // Measures
 
-// What's being added up: the bytes of records and lists, the slots that hold one string, or the
-// times that one reference or entry occurs.
-internal spec type Measure = body | uses_of(Int) | mentions(Mention)
+// What's being added up: the bytes of records and lists, the slots that hold one string, the
+// times that one reference or entry occurs, or the items by which divisible lists are over a cap.
+internal spec type Measure = body | uses_of(Int) | mentions(Mention) | over_cap(Int)
 
 // Returns what some bytes of a record or a list add to a measure.
 internal spec fn room(what: Measure, size: Int) -> Int {
   if what is :body { size } else { 0 }
 }
 
+// Returns what a list adds to a measure by having this many items. Plain lists and tables have no
+// cap.
+internal spec fn excess(what: Measure, list: ListShape, count: Int) -> Int {
+  if what is :over_cap(cap) and list.is_divisible and list.table_key is none {
+    max(0, count - max(cap, 0))
+  } else {
+    0
+  }
+}
+
 // A string is stored once, however often it's used. So code only keeps track of whether it is.
-// Mentions take no room, so they aren't tallied.
+// The other measures take no room, so they aren't tallied.
 internal spec fn capped(what: Measure, amount: Int) -> Int {
   match what {
     :body => amount
     :uses_of(_) => min(amount, 1)
-    :mentions(_) => 0
+    :mentions(_) | :over_cap(_) => 0
   }
 }
 
@@ -101,7 +116,7 @@ internal spec fn tally(what: Measure, body: Int, is_used: [Bool]) -> Int {
   match what {
     :body => body
     :uses_of(number) => Int(0 <= number < is_used.size and is_used[number])
-    :mentions(_) => 0
+    :mentions(_) | :over_cap(_) => 0
   }
 }
 
@@ -157,7 +172,8 @@ internal spec fn Excerpt.in_list(self, what: Measure, list: ListShape, at: Int) 
   claim result >= 0
 
   count = word(@message, at)
-  room(what, size_with(list, @kept_count(list, at, count))) + @in_items(what, list, at, count)
+  kept = @kept_count(list, at, count)
+  room(what, size_with(list, kept)) + excess(what, list, kept) + @in_items(what, list, at, count)
 }
 
 // Returns the room that a list takes for this many items.

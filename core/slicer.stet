@@ -31,7 +31,7 @@ pub fn split_each<E>(message: Message, limit: Int, cap: Int?, visit: fn(take Lis
       and part.size == parts[index].size
       and Header.load(part) is some(header)
       and header.id == message.id()
-      and if message.bytes.size <= limit {
+      and if plans.passes(message, limit, cap) {
         part == message.bytes and parts.size == 1
       } else {
         header.part_index == index and header.part_count == parts.size
@@ -288,6 +288,7 @@ fn Slicer.add_list(edit self, edit out: Writer, list: ListShape, at: Size) -> u3
   prove every what: Measure {
     @part().in_list(what, list, at)
       == sizes.room(what, valid.list_size(list, span.count))
+        + sizes.excess(what, list, span.count)
         + @part().in_run(what, list.item, valid.item_slot(list, at, span.first), span.count)
   } by {
     sizes.kept_items_are_a_run(@part(), what, list, at, span.first, span.count, total)

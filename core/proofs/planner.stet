@@ -11,6 +11,10 @@ spec fn Planner.total(self, what: Measure, start: Int, end: Int) -> Int {
   plans.total(@contents, @root, what, start, end)
 }
 
+spec fn Planner.is_within_cap(self, start: Int, end: Int) -> Bool {
+  if @cap is some(most) { @total(:over_cap(most), start, end) == 0 } else { true }
+}
+
 // Whether the part between two cuts has the trail and nothing else.
 spec fn Planner.is_just_the_trail(self, start: Int, end: Int) -> Bool {
   every what: Measure {
@@ -46,10 +50,11 @@ spec fn Planner.is_loaded(self) -> Bool {
 // Whether the parts so far are right, and so would the current one be if it ended at its opening.
 spec fn Planner.is_sound(self) -> Bool {
   valid.is_valid_message(@contents, @root)
+    and plans.is_good_cap(@cap)
     and @is_loaded()
-    and plans.are_right(@contents, @root, @limit, @parts)
+    and plans.are_right(@contents, @root, @limit, @cap, @parts)
     and (if @last_opening is some(opening) {
-      plans.is_right(@contents, @root, @limit, @part_start(), opening)
+      plans.is_right(@contents, @root, @limit, @cap, @part_start(), opening)
     })
     and @meter.part == @parts.size + 1
     and @parts.size <= @part_start()
@@ -64,7 +69,7 @@ spec fn Planner.has_counted(self, offset: Int) -> Bool {
 }
 
 spec fn Planner.has_reached(self, offset: Int) -> Bool {
-  @has_counted(offset) and @meter.size <= @limit
+  @has_counted(offset) and @meter.size <= @limit and @is_within_cap(@part_start(), offset)
 }
 
 // Whether the planner is in a record or a list, and the trail is its context.
@@ -72,6 +77,7 @@ spec fn Planner.is_in(self, shape: Shape, at: Int) -> Bool {
   valid.is_valid_container(@contents, shape, at)
     and plans.is_in_focus(@contents, @root, shape, at)
     and @is_just_the_trail(at, at + 1)
+    and @is_within_cap(at, at + 1)
     and @had_no_stop(at)
 }
 
@@ -81,7 +87,10 @@ spec fn Planner.had_no_stop(self, offset: Int) -> Bool {
 }
 
 spec fn Planner.has_same_job(self, earlier: Planner) -> Bool {
-  @contents == earlier.contents and @root == earlier.root and @limit == earlier.limit
+  @contents == earlier.contents
+    and @root == earlier.root
+    and @limit == earlier.limit
+    and @cap == earlier.cap
 }
 
 // Whether it's back at the same depth, and any cut since was at the opening that it had, or later.

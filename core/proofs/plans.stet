@@ -647,6 +647,21 @@ proof fn run_keeps(
   valid.items_are_apart(message, list, at, min(index, first), max(index, first))
 }
 
+// A lone item adds nothing to a list that's over a cap but itself, since its own lists start empty.
+internal proof fn item_starts_within(
+  message: Contents,
+  cap: Int,
+  list: ListShape,
+  at: Int,
+  index: Int,
+) {
+  require valid.is_valid_list(message, list, at), 0 <= index < word(message, at)
+  claim bare(message).in_span(:over_cap(cap), list, at, index, 1) == 0
+
+  valid.items_are_a_run(message, list, at, index, 1)
+  sizes.bare_run_is_within(message, cap, list.item, item_slot(list, at, index), 1)
+}
+
 // A cut before a run keeps every group, and the part after it starts with just the list's context.
 internal proof fn run_can_start_a_part(
   message: Contents,
@@ -997,21 +1012,23 @@ proof fn cut_parts_a_group(
   }
 }
 
-// A part that's too large at the first place where it could stop is too large at every later one.
+// A part that's over the limit or the cap at the first place where it could stop is so at every
+// later one.
 internal proof fn part_is_full(
   message: Contents,
   root: RecordShape,
   limit: Int,
+  cap: Int?,
   start: Int,
   end: Int,
   next: Int,
 ) {
   require valid.is_valid_message(message, root), has_no_stop(message, root, end, next - 1)
-  require between(message, start, next).size(root) > limit
-  claim is_full(message, root, limit, start, end)
+  require is_over(between(message, start, next), root, limit, cap)
+  claim is_full(message, root, limit, cap, start, end)
 
   prove every cut in next..message.bytes.size + 1 {
-    between(message, start, cut).size(root) > limit
+    is_over(between(message, start, cut), root, limit, cap)
   } by {
     sizes.longer_is_larger(between(message, start, next), between(message, start, cut), root)
   }

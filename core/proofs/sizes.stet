@@ -252,6 +252,85 @@ internal proof fn body_in_run(part: Excerpt, shape: Shape, first_slot: Int, coun
   }
 }
 
+// Empty lists are within any cap
+
+internal proof fn bare_members_are_within(
+  message: Contents,
+  cap: Int,
+  record: RecordShape,
+  at: Int,
+  count: Int,
+) {
+  require valid.is_valid_record(message, record, at), 0 <= count <= record.members.size
+  claim bare(message).in_members(:over_cap(cap), record, at, count) == 0
+
+  if count > 0 {
+    valid.member_is_inside(message, record, at, count - 1)
+    bare_members_are_within(message, cap, record, at, count - 1)
+    member = record.members[count - 1]
+    bare_slot_is_within(message, cap, member.shape, at + member.offset)
+  }
+}
+
+proof fn bare_items_are_within(message: Contents, cap: Int, list: ListShape, at: Int, count: Int) {
+  require valid.is_valid_list(message, list, at), 0 <= count <= word(message, at)
+  claim bare(message).in_items(:over_cap(cap), list, at, count) == 0
+  claim if list.is_divisible { bare(message).kept_count(list, at, count) == 0 }
+
+  if count > 0 {
+    valid.item_is_inside(message, list, at, count - 1)
+    bare_items_are_within(message, cap, list, at, count - 1)
+    bare_slot_is_within(message, cap, list.item, item_slot(list, at, count - 1))
+  }
+}
+
+internal proof fn bare_slot_is_within(message: Contents, cap: Int, shape: Shape, slot: Int) {
+  require valid.is_valid_slot(message, shape, slot)
+  claim bare(message).in_slot(:over_cap(cap), shape, slot) == 0
+
+  at = word(message, slot)
+  if shape is :record(record) {
+    bare_members_are_within(message, cap, record, at, record.members.size)
+  }
+
+  if shape is :list(list) {
+    bare_items_are_within(message, cap, list, at, word(message, at))
+  }
+}
+
+// What can't be cut has no divisible list.
+internal proof fn uncut_run_is_within(
+  part: Excerpt,
+  cap: Int,
+  shape: Shape,
+  first_slot: Int,
+  count: Int,
+) {
+  require valid.is_valid_run(part.message, shape, first_slot, count), not shape.can_be_cut()
+  claim part.in_run(:over_cap(cap), shape, first_slot, count) == 0
+
+  same_in_run(part, bare(part.message), :over_cap(cap), shape, first_slot, count)
+  bare_run_is_within(part.message, cap, shape, first_slot, count)
+}
+
+internal proof fn bare_run_is_within(
+  message: Contents,
+  cap: Int,
+  shape: Shape,
+  first_slot: Int,
+  count: Int,
+) {
+  require valid.is_valid_run(message, shape, first_slot, count)
+  claim bare(message).in_run(:over_cap(cap), shape, first_slot, count) == 0
+  decreases count
+
+  if count > 0 {
+    prove valid.is_valid_in_run(message, shape, first_slot, count - 1)
+    bare_run_is_within(message, cap, shape, first_slot, count - 1)
+    bare_slot_is_within(message, cap, shape, first_slot + (count - 1) * shape.width())
+  }
+}
+
 // The items that a part keeps are a run
 
 internal proof fn kept_items_are_a_run(
@@ -409,6 +488,7 @@ spec fn Excerpt.is_start_of(self, longer: Excerpt) -> Bool {
 internal proof fn longer_is_larger(part: Excerpt, longer: Excerpt, root: RecordShape) {
   require part.is_start_of(longer), valid.has_string_table(part.message)
   claim part.size(root) <= longer.size(root)
+  claim every what: Measure { part.in_all(what, root) <= longer.in_all(what, root) }
 
   prove every what: Measure { part.in_all(what, root) <= longer.in_all(what, root) } by {
     more_in_members(part, longer, what, root, header_size, root.members.size)
