@@ -73,10 +73,7 @@ fn longest_in_record(contents: Contents, record: RecordShape, at: Size) -> Count
   claim never panics except ["deep recursion"]
 
   var longest: Count = 0
-  for index, member in record.members {
-    invariant is_least_cap(longest, what => whole(contents).in_members(what, record, at, index))
-
-    prove valid.is_valid_member(contents, record, at, index)
+  for member in record.members {
     longest = max(longest, longest_in_slot(contents, member.shape, at + member.offset))
   }
 
@@ -143,7 +140,6 @@ fn longest_in_slot(contents: Contents, shape: Shape, slot: Size) -> Count {
       count = list.span(contents.bytes, at).count
       prove every index in 0..count { whole(contents).keeps(list, at, index) } by {
         valid.item_is_inside(contents, list, at, index)
-        valid.items_are_apart(contents, list, at, index, index)
       }
 
       prove every what: Measure {

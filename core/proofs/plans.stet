@@ -658,7 +658,6 @@ internal proof fn item_starts_within(
   require valid.is_valid_list(message, list, at), 0 <= index < word(message, at)
   claim bare(message).in_span(:over_cap(cap), list, at, index, 1) == 0
 
-  valid.items_are_a_run(message, list, at, index, 1)
   sizes.bare_run_is_within(message, cap, list.item, item_slot(list, at, index), 1)
 }
 

@@ -265,7 +265,6 @@ internal proof fn bare_members_are_within(
   claim bare(message).in_members(:over_cap(cap), record, at, count) == 0
 
   if count > 0 {
-    valid.member_is_inside(message, record, at, count - 1)
     bare_members_are_within(message, cap, record, at, count - 1)
     member = record.members[count - 1]
     bare_slot_is_within(message, cap, member.shape, at + member.offset)
@@ -325,7 +324,6 @@ internal proof fn bare_run_is_within(
   decreases count
 
   if count > 0 {
-    prove valid.is_valid_in_run(message, shape, first_slot, count - 1)
     bare_run_is_within(message, cap, shape, first_slot, count - 1)
     bare_slot_is_within(message, cap, shape, first_slot + (count - 1) * shape.width())
   }
