@@ -33,19 +33,19 @@ demo/main.stet goes on to nested lists, groups and an item that can't fit.
 | `Schema(fields)` | Describes a message. Both sides need the same schema. | `BadSchema` |
 | `encode(schema, value)` | Builds a message. A record's values go in the order of its fields. | `WrongValue`, `Oversized` |
 | `open(schema, bytes)` | Checks a message or a part, and returns a `Message` that borrows the bytes. | `Malformed` |
-| `split(message, limit)` | Returns the parts, in order. A message or a part that fits is the only result, unchanged. A part that doesn't fit is refused. | `TooLarge`, `AlreadySplit` |
-| `split_each(message, limit, visit)` | Hands over the parts one at a time. If it can't split, it fails before the first. | The same |
-| `part_sizes(message, limit)` | Returns the parts' exact sizes, without writing them. | The same |
+| `split(message, limit, cap)` | Returns the parts, in order. The cap is optional. A message or a part that's within the limit and the cap is the only result, unchanged. A part that's over either is refused. | `TooLarge`, `AlreadySplit`, and with a cap `OverCap`, `BadCap` |
+| `split_each(message, limit, visit, cap)` | Hands over the parts one at a time. If it can't split, it fails before the first. | The same |
+| `part_sizes(message, limit, cap)` | Returns the parts' exact sizes, without writing them. | The same |
 | `join(messages)` | Restores the original bytes, from parts in any order. Repeats do no harm. | `CantJoin` |
 
 A `Message` has `id()`, which all its parts share, `part_index()`, `part_count()`, `value()` and `field(name)`. That returns a `View`, which has `bool()`, `int()`, `float()`, `text()`, `bytes()`, `field(name)`, `list()`, `follow()` and `value()`. A list works with `for`, and has `size()`, `at(index)`, and `first_position()` and `original_size()` to say which of the original's items it holds. Asking for something that isn't there fails with `Misread`.
 
 `value()` is the only one of these that copies, and it copies a shared string for each of its uses. So it has a limit on the total bytes of the text and bytes values that it copies, which you can set, as in `value(limit: 1000)`. By default it's 64 MiB plus 16 times the size of the message or part. Exactly the limit is allowed. Over it, the call fails with `OverCopyLimit`, which gives the limit, and has copied no more than that.
 
-A message that's sent again with another limit keeps its id, but the parts of the two attempts can't be mixed. A receiver that collects parts by id has to drop those of the first attempt.
+A message that's sent again with another limit or cap keeps its id, but the parts of the two attempts can't be mixed. A receiver that collects parts by id has to drop those of the first attempt.
 
 ## Schemas and cuts
-The types are `:bool`, `:u8`, `:u16`, `:u32`, `:i8`, `:i16`, `:i32`, `:i64`, `:f64`, `:text`, `:bytes`, `:record(fields)`, three kinds of list, and the tables and references of the next section. For a field that may be absent, use a list.
+The types are `:bool`, `:u8`, `:u16`, `:u32`, `:i8`, `:i16`, `:i32`, `:i64`, `:f64`, `:text`, `:bytes`, `:record(fields)`, three kinds of list, and the tables and references that have a section below. For a field that may be absent, use a list.
 
 | List | How it's split |
 |-|-|
@@ -56,6 +56,34 @@ The types are `:bool`, `:u8`, `:u16`, `:u32`, `:i8`, `:i16`, `:i32`, `:i64`, `:f
 Number your groups from 1, since items with the key 0 may be separated with no error. Put a group's members side by side, since the items between them travel with them, and can make the run too large to fit.
 
 Parts are filled in reading order, and there are as few as that order allows. An item's context is every record that encloses it, with all that isn't in a divisible list. That's repeated in each part, so if it nearly fills the limit there will be many parts, which `part_sizes` shows beforehand. `TooLarge` names what can't fit, as in `sections[2].products[17]`, and gives the size that it needs. If the message's own fields can't fit, its `path` is empty, and its text and its `heaviest_field` name the heaviest of them. A field weighs as much as a message with only that field, and its divisible lists empty. A tie goes to the first in the schema.
+
+## Capping the items in a part
+Platforms often limit a carousel's cards as well as its bytes. Give `split`, `split_each` or `part_sizes` a `cap`, which is the most items that any one divisible list may have in a part.
+
+```stet
+import you/splitter { Schema, Type, Value }
+
+fn main() {
+  card: Type = :record([("title", :text), ("cents", :u32)])
+  schema = Schema([("shop", :text), ("cards", :divisible(card))])
+
+  cards = List.filled_by(25, n => Value.record([:text("Card {n}"), :int(n * 10)]))
+  bytes = splitter.encode(schema, :record([:text("Teashop"), :list(cards)]))
+
+  for sent in splitter.split(splitter.open(schema, bytes), 4096, cap: 10) {
+    count = splitter.open(schema, sent).field("cards").list().size()
+    Console.print("{count} cards in {sent.size} bytes")
+  }
+}
+```
+
+The message has only 632 bytes, but it goes as parts of 10, 10 and 5 cards. The cap isn't in the schema or the bytes, so receivers open and join them like any others.
+
+- **Cuts.** Once a list has that many items in a part, its next item starts a new part, with its context and entries. The limit still cuts sooner where it must.
+- **Counting.** Each divisible list is counted by itself, at any depth: the sections are one list, and each section's products are another. An enclosing item counts in every part that has it. Plain lists and tables aren't capped.
+- **A message that's over the cap** is divided even if its bytes fit. A part has a checksum too, so that can fail with `TooLarge` at a limit that the whole message was within.
+- **Groups stay whole.** One that would cross the cap starts the next part. If a group is over the cap by itself, counting the items between its members, or one of those items has a divisible list that is, the split fails with `OverCap`. That has the `path` of the first item, the `item_count`, and the smallest cap that's `needed` for them.
+- **A cap below 1** fails with `BadCap`, whatever the message.
 
 ## Tables and references
 Put what many items share, such as images or brands, in a table, and refer to it by key. Each part then has just the entries that it needs.
@@ -125,24 +153,25 @@ The format is this package's own. Numbers are little-endian, offsets count from 
 `open` refuses any other layout. It checks a whole message against its id, and a part against its checksum, so a part that's read alone is safe from damage too. `join` also compares every copy of the context, and checks its result against the id. The id and the checksum catch accidents, and not forgery.
 
 ## Speed
-bench/main.stet times a catalog of a million products (76 MB), with a limit of 64 KiB. On one core, `split` takes about 0.15 s, `join` 0.2 s, `open` 0.1 s and `encode` 0.5 s. Ten times as many products take about ten times as long. Without tables, the time that `part_sizes` takes depends on the message, and not on how many parts it would make. With them, it can be in proportion to the total size of the parts.
+bench/main.stet times a catalog of a million products (76 MB), with a limit of 64 KiB. On one core, `split` takes about 0.15 s, `join` 0.2 s, `open` 0.1 s and `encode` 0.5 s. Ten times as many products take about ten times as long. With a cap of 10, which makes 98,000 parts, `split` and `join` take less than twice as long. Without tables, the time that `part_sizes` takes depends on the message, and not on how many parts it would make. With them, it can be in proportion to the total size of the parts.
 
 bench/tables.stet times a million products that refer at random to 100,000 images (41 MB, and 146 MB in parts of 64 KiB). `split` and `join` each take about half a second.
 
 ## What's proved, checked and tested
-**Proved,** for every schema, limit and message that `open` accepts:
+**Proved,** for every schema, limit, cap and message that `open` accepts:
 - **Parts fit.** No part that `split` returns or `split_each` hands over is larger than the limit. Each has just the size that `part_sizes` gives, and a header with its message's id, its own index and the number of parts. A part that's passed on keeps the header that it had.
-- **Sizes are exact.** A planned size is what the format gives for the items between two cuts, with their context, the entries that they need, their strings and the checksum. A part that went on to the end of any later item or entry would be over the limit, or would end inside a group.
+- **Parts are within the cap.** No divisible list, at any depth, has more items chosen for a part than the cap, and what's passed on unchanged is within it too. Copying the chosen items into the part is only tested.
+- **Sizes are exact.** A planned size is what the format gives for the items between two cuts, with their context, the entries that they need, their strings and the checksum. A part that went on to the end of any later item or entry would be over the limit or the cap, or would end inside a group.
 - **Groups stay together.** No cut falls between the start of a group's first item and the end of its last, and the items chosen for a part are those that lie between its cuts. Copying them into the part is only tested, and so is finding the key's field by its name.
 - **A part's entries are those that it needs.** The entries chosen for a part are just those that its items and context refer to, the unreferenced ones between its cuts, and all that those lead to. Each is chosen once, and in the table's order. Copying them into the part is only tested, and so is finding a table and its key by their names.
 - **References can be followed.** In a message or a part that opens, each table's keys strictly ascend, none is 0 or empty, and every reference that isn't 0 or empty has an entry. `follow()` fails on just what isn't a reference. It returns the entry of the reference's table that has its key, or none if there's no such entry.
-- **A refusal is right.** A whole message or a part that fits is returned unchanged, and `AlreadySplit` is for just the parts that don't fit. A `TooLarge` has the path of an item, an entry or a run that groups hold together, or else it's about the message's own fields, and then `heaviest_field` is the first of the heaviest, if there are any. What it says is needed is the true size of a part with only that, its context and the entries that they need, and is over the limit. That it names the first such item, and the outermost, and never an entry that's referred to, is only tested, and so is its text.
+- **A refusal is right.** `BadCap` is for just the caps below 1. Otherwise, a whole message or a part that's within the limit and the cap is returned unchanged, and `AlreadySplit` is for just the parts that aren't. A `TooLarge` has the path of an item, an entry or a run that groups hold together, or else it's about the message's own fields, and then `heaviest_field` is the first of the heaviest, if there are any. What it says is needed is the true size of a part with only that, its context and the entries that they need, and is over the limit, or over the largest size that the format allows. An `OverCap` has the path of a run of several items that groups hold together, and the smallest cap that they're within, which is above yours. That an error names the first such item, and the outermost, and never an entry that's referred to, is only tested, and so is its text.
 - **A changed byte in a part is caught.** If a part opens, it no longer does once any one of its bytes is changed, whether in its header, its contents or its checksum.
 - **`join` needs the whole set.** It succeeds only with every part, in one version each, and all with the same id, count and schema. Neither their order nor a repeat changes whether it succeeds, or what it returns.
 - **A copied value is within its limit.** What `value()` returns has no more text and bytes than the limit that you set, or else the default.
 - **Nothing crashes.** Whatever the bytes are, `open` ends and doesn't panic. Nor does reading what it accepts, or `split`, `part_sizes` or `join`. That's short of running out of memory or stack, and recursion only follows the schema. `split_each` runs the same code as `split`, but what your `visit` does is up to you.
 
-The claims are on the functions in splitter.stet, and in core/checker.stet, message.stet, planner.stet, cargo.stet, slicer.stet, joiner.stet and view.stet. core/valid.stet, tables.stet, needs.stet, selections.stet, sizes.stet and plans.stet define their terms, and core/proofs/ has the lemmas.
+The claims are on the functions in splitter.stet, and in core/checker.stet, message.stet, caps.stet, planner.stet, cargo.stet, slicer.stet, joiner.stet and view.stet. core/valid.stet, tables.stet, needs.stet, selections.stet, sizes.stet and plans.stet define their terms, and core/proofs/ has the lemmas.
 
 **Checked on every call:** `join` fails unless its result has the hash of the message that was split. That test is all that its claim about the hash rests on.
 
@@ -156,4 +185,4 @@ The claims are on the functions in splitter.stet, and in core/checker.stet, mess
 - That `join` refuses a part whose repeated context or copy of an entry has been changed, and its checksum mended.
 - `Schema` and `encode`.
 
-The tests use random schemas and messages, and compare the parts and the errors exactly with a plain model's. They also read, split and join forged messages, and slow/ runs the largest message that the format allows, with and without a table.
+The tests use random schemas and messages, with and without a cap, and compare the parts and the errors exactly with a plain model's. They also read, split and join forged messages, and slow/ runs the largest message that the format allows, with and without a table, and the largest part that a cap can make.
