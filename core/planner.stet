@@ -9,7 +9,6 @@
 
 part proofs/planner
 
-import hint
 import ./caps { BadCap, OverCap, longest_in_items, passes_unchanged }
 import ./cargo { Cargo, complete_cargo_is_right, is_for }
 import ./cut { Cut, cut_after, cut_before }
@@ -217,7 +216,8 @@ fn Planner.walk_slot(edit self, shape: Shape, slot: Size) {
   at = @contents.reference(slot)
   match shape {
     :record(record) => @walk_record(record, at)
-    :list(list) if list.is_divisible => @divide(list, at)
+    :list(list) if list.is_divisible and @cap is none => @divide(list, at, has_cap: false)
+    :list(list) if list.is_divisible => @divide(list, at, has_cap: true)
     :list(list) => @walk_plain_list(list, at)
     :bool | :integer(_, _) | :float | :text(_) | :bytes(_) =>
       panic("only records and lists can be cut")
@@ -255,9 +255,10 @@ fn Planner.walk_plain_list(edit self, list: ListShape, at: Size) {
   }
 }
 
-fn Planner.divide(edit self, list: ListShape, at: Size) {
+// Callers give `has_cap` as a constant, so that one copy of the loop has no work for a cap in it.
+inline fn Planner.divide(edit self, list: ListShape, at: Size, has_cap: Bool) {
   from list
-  proved require list.is_divisible
+  proved require list.is_divisible and has_cap == (@cap is not none)
   proved require @is_in(:list(list), at) and @has_reached(at + 1)
   claim if succeeds { @has_walked(old self, :list(list), at) }
   claim if fails Misfit(error) { (old self).can_blame(:list(list), at, error) }
@@ -280,7 +281,14 @@ fn Planner.divide(edit self, list: ListShape, at: Size) {
     proof run_end_is_right(groups, @contents, list, at, start, end)
     proof valid.items_are_apart(@contents, list, at, start, start)
     part_count = @parts.size
-    @place(list, at, start, end, present: start - first_in_part) catch Misfit(error) {
+    @place(
+      list,
+      at,
+      start,
+      end,
+      present: start - first_in_part,
+      has_cap: has_cap,
+    ) catch Misfit(error) {
       fail error.inside("[{start}]")
     }
 
@@ -297,9 +305,11 @@ inline fn Planner.place(
   start: Size,
   end: Size,
   present: Size,
+  has_cap: Bool,
 ) {
   from list
   spec cut = valid.item_start(old @contents, list, at, start)
+  proved require has_cap == (@cap is not none)
   proved require list.is_divisible and @is_in(:list(list), at) and @has_reached(cut)
   proved require is_run(@contents, list, at, start, end) and (start == 0 or @is_between_items)
   proved require plans.starts_with_item(@contents, list, at, @part_start(), start - present)
@@ -317,10 +327,25 @@ inline fn Planner.place(
 
   proof valid.item_is_inside(@contents, list, at, start)
   proof valid.items_are_apart(@contents, list, at, start, end - 1)
+  proof plans.item_starts_within(@contents, @cap else 1, list, at, start)
   outside = @meter.mark()
   spec outer_cuts = @trail_cuts
   @begin_run(list, at, start, end, present)
-  if @meter.size > @limit or @cap is not none { @make_fit(list, at, start, end, present) }
+  if @meter.size > @limit or (has_cap and @is_over_cap(list, present + end - start)) {
+    @move_to_new_part(list, at, start, end)
+  }
+
+  if @meter.size > @limit {
+    proof meter_has_the_size(self, cut, plans.reach(@contents, list, at, start, end))
+    fail Misfit { item_count: end - start, need: :limit(@meter.size) }
+  }
+
+  // Nothing in a run of several items can be cut, so the cap has to allow for all of it.
+  if has_cap and end - start > 1 and @cap is some(most) {
+    longest = longest_in_items(@contents, list, at, start, end)
+    if longest > most { fail Misfit { item_count: end - start, need: :cap(longest) } }
+  }
+
   if end - start == 1 and list.item.can_be_cut() {
     proof plans.item_is_in_focus(@contents, @root, list, at, start)
     @walk_slot(list.item, list.slot(at, start))
@@ -329,6 +354,11 @@ inline fn Planner.place(
   @meter.go_back_to(outside)
   @trail_cuts = proof_only(outer_cuts)
   @is_between_items = true
+}
+
+// Whether a part may not have this many of a list's items.
+inline fn Planner.is_over_cap(self, list: ListShape, count: Int) -> Bool {
+  @cap is some(most) and count > most and list.is_capped()
 }
 
 // Adds an item or a run to the current part and the trail.
@@ -347,7 +377,15 @@ inline fn Planner.begin_run(
   proved require is_run(@contents, list, at, start, end) and (start == 0 or @is_between_items)
   proved require plans.starts_with_item(@contents, list, at, @part_start(), start - present)
   claim @has_same_job(old self) and @parts == old @parts and @meter.extends(old @meter)
-  claim @has_begun(list, at, start, end, present)
+  claim not @is_between_items and @has_counted(reach) and @is_just_the_trail(cut, reach)
+  claim @had_no_stop(reach - 1)
+  claim if @cap is some(most) {
+    @total(:over_cap(most), @part_start(), reach)
+        == cost(@contents, :over_cap(most), list, at, start, end, present)
+      and @total(:over_cap(most), cut, reach)
+        == cost(@contents, :over_cap(most), list, at, start, end, 0)
+  }
+
   claim @last_cut() == if old @is_between_items { cut } else { (old self).last_cut() }
   claim never panics except ["deep recursion"]
 
@@ -373,42 +411,6 @@ inline fn Planner.begin_run(
   if edit @cargo is some(cargo) {
     cargo.want(mentions_in_items(@contents, list, at, start, end))
     @meter.add_entries(edit cargo)
-  }
-}
-
-// Starts a new part if the run that was just added takes this one over the limit or the cap, and
-// fails if that doesn't help.
-fn Planner.make_fit(edit self, list: ListShape, at: Size, start: Size, end: Size, present: Size) {
-  from list
-  spec cut = valid.item_start(old @contents, list, at, start)
-  spec reach = plans.reach(old @contents, list, at, start, end)
-  proved require list.is_divisible and valid.is_valid_list(@contents, list, at)
-  proved require is_run(@contents, list, at, start, end) and present <= start
-  proved require @has_begun(list, at, start, end, present)
-  claim @has_same_job(old self) and @meter.trail == old @meter.trail and not @is_between_items
-  claim @last_cut() == (old self).last_cut() and @parts.size >= old @parts.size
-  claim @part_start()
-    == if @parts.size > old @parts.size { @last_cut() } else { (old self).part_start() }
-  claim if succeeds { @has_reached(reach) and @is_within_cap(cut, reach) }
-  claim if fails Misfit(error) { @can_blame_run(list, at, start, error) }
-  claim never panics except ["deep recursion"]
-
-  // Inlined, this slows the loop over a list's items even when there's no cap.
-  hint.no_inline()
-
-  proof plans.item_starts_within(@contents, @cap else 1, list, at, start)
-  item_count = end - start
-  is_over_cap = @cap is some(most) and list.is_capped() and present + item_count > most
-  if @meter.size > @limit or is_over_cap { @move_to_new_part(list, at, start, end) }
-  if @meter.size > @limit {
-    proof meter_has_the_size(self, cut, reach)
-    fail Misfit { item_count, need: :limit(@meter.size) }
-  }
-
-  // Nothing in a run of several items can be cut, so the cap has to allow for all of it.
-  if item_count > 1 and @cap is some(most) {
-    longest = longest_in_items(@contents, list, at, start, end)
-    if longest > most { fail Misfit { item_count, need: :cap(longest) } }
   }
 }
 

@@ -86,29 +86,6 @@ spec fn Planner.had_no_stop(self, offset: Int) -> Bool {
   @is_between_items or plans.has_no_stop(@contents, @root, @last_cut(), offset)
 }
 
-// Whether a run has just been added to the part and the trail, though it may not fit. Only the run
-// can have taken either of them over the cap.
-spec fn Planner.has_begun(
-  self,
-  list: ListShape,
-  at: Int,
-  start: Int,
-  end: Int,
-  present: Int,
-) -> Bool {
-  cut = valid.item_start(@contents, list, at, start)
-  reach = plans.reach(@contents, list, at, start, end)
-  not @is_between_items
-    and @has_counted(reach)
-    and @is_just_the_trail(cut, reach)
-    and @had_no_stop(reach - 1)
-    and if @cap is some(most) {
-      what: Measure = :over_cap(most)
-      @total(what, @part_start(), reach) == cost(@contents, what, list, at, start, end, present)
-        and @total(what, cut, reach) == cost(@contents, what, list, at, start, end, 0)
-    }
-}
-
 spec fn Planner.has_same_job(self, earlier: Planner) -> Bool {
   @contents == earlier.contents
     and @root == earlier.root
