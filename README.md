@@ -158,18 +158,26 @@ bench/main.stet times a catalog of a million products (76 MB), with a limit of 6
 bench/tables.stet times a million products that refer at random to 100,000 images (41 MB, and 146 MB in parts of 64 KiB). `split` and `join` each take about half a second.
 
 ## What's proved, checked and tested
+The proofs cover where a message is cut, what's chosen for each part, and each part's size. That the chosen values are copied into the part correctly, and that `join` restores them, is only tested. The proofs also take a `Schema` as it's built, so it's only tested that it has the lists, keys and tables that you named.
+
 **Proved,** for every schema, limit, cap and message that `open` accepts:
-- **Parts fit.** No part that `split` returns or `split_each` hands over is larger than the limit. Each has just the size that `part_sizes` gives, and a header with its message's id, its own index and the number of parts. A part that's passed on keeps the header that it had.
-- **Parts are within the cap.** No divisible list, at any depth, has more items chosen for a part than the cap, and what's passed on unchanged is within it too. Copying the chosen items into the part is only tested.
-- **Sizes are exact.** A planned size is what the format gives for the items between two cuts, with their context, the entries that they need, their strings and the checksum. A part that went on to the end of any later item or entry would be over the limit or the cap, or would end inside a group.
-- **Groups stay together.** No cut falls between the start of a group's first item and the end of its last, and the items chosen for a part are those that lie between its cuts. Copying them into the part is only tested, and so is finding the key's field by its name.
-- **A part's entries are those that it needs.** The entries chosen for a part are just those that its items and context refer to, the unreferenced ones between its cuts, and all that those lead to. Each is chosen once, and in the table's order. Copying them into the part is only tested, and so is finding a table and its key by their names.
-- **References can be followed.** In a message or a part that opens, each table's keys strictly ascend, none is 0 or empty, and every reference that isn't 0 or empty has an entry. `follow()` fails on just what isn't a reference. It returns the entry of the reference's table that has its key, or none if there's no such entry.
-- **A refusal is right.** `BadCap` is for just the caps below 1. Otherwise, a whole message or a part that's within the limit and the cap is returned unchanged, and `AlreadySplit` is for just the parts that aren't. A `TooLarge` has the path of an item, an entry or a run that groups hold together, or else it's about the message's own fields, and then `heaviest_field` is the first of the heaviest, if there are any. What it says is needed is the true size of a part with only that, its context and the entries that they need, and is over the limit, or over the largest size that the format allows. An `OverCap` has the path of a run of several items that groups hold together, and the smallest cap that they're within, which is above yours. That an error names the first such item, and the outermost, and never an entry that's referred to, is only tested, and so is its text.
+- **Parts fit.** No part from `split` or `split_each` is larger than the limit, and each has just the size that `part_sizes` gives. A new part's header has its message's id, its own index and the number of parts.
+- **Parts are within the cap.** No more items than the cap are chosen for a part from any divisible list, at any depth.
+- **Sizes are exact.** A planned size is just what the format takes for a part's items, context, entries, strings and checksum.
+- **Parts are full.** If a part went on to the end of any later item or entry, it would be over the limit or the cap, or would end inside a group.
+- **Groups stay together.** No cut falls between the start of a group's first item and the end of its last.
+- **A part gets just the entries that it needs.** Those are the ones that its items and context refer to, the unreferenced ones placed in it, and all that these lead to. Each is chosen once, in the table's order.
+- **References can be followed.** In a message or a part that opens, each table's keys strictly ascend, and none is 0 or empty. `follow()` returns the entry with the reference's key, which is always there unless the reference is 0 or empty. It fails only on what isn't a reference.
+- **What fits passes unchanged.** With no cap or one of at least 1, a message or a part that's within the limit and the cap is returned as it is.
+- **A refusal from `split` is right.**
+  - `BadCap` is given for every cap below 1, and no other.
+  - Otherwise, `AlreadySplit` is given for every part that's over the limit or the cap, and nothing else.
+  - `TooLarge` names something that can't be divided: an item, an entry, items that groups hold together, or the message's own fields. `needed` is the true size of a part with only that, its context and their entries, and is over the limit or the format's largest size. For the message's own fields, `heaviest_field` is the first of the heaviest.
+  - `OverCap` names items that groups hold together. `needed` is the smallest cap that they're within, and is above yours.
 - **A changed byte in a part is caught.** If a part opens, it no longer does once any one of its bytes is changed, whether in its header, its contents or its checksum.
 - **`join` needs the whole set.** It succeeds only with every part, in one version each, and all with the same id, count and schema. Neither their order nor a repeat changes whether it succeeds, or what it returns.
 - **A copied value is within its limit.** What `value()` returns has no more text and bytes than the limit that you set, or else the default.
-- **Nothing crashes.** Whatever the bytes are, `open` ends and doesn't panic. Nor does reading what it accepts, or `split`, `part_sizes` or `join`. That's short of running out of memory or stack, and recursion only follows the schema. `split_each` runs the same code as `split`, but what your `visit` does is up to you.
+- **No bytes can cause a crash.** `open`, reading a message, `split`, `part_sizes` and `join` never panic, unless they run out of memory or stack. `split_each` runs the same code as `split`, but what your `visit` does is up to you. This doesn't cover `Schema` or `encode`.
 
 The claims are on the functions in splitter.stet, and in core/checker.stet, message.stet, caps.stet, planner.stet, cargo.stet, slicer.stet, joiner.stet and view.stet. core/valid.stet, tables.stet, needs.stet, selections.stet, sizes.stet and plans.stet define their terms, and core/proofs/ has the lemmas.
 
@@ -179,6 +187,8 @@ The claims are on the functions in splitter.stet, and in core/checker.stet, mess
 - That `open` accepts what `encode` and `split` write, and refuses bad padding and the other departures from the format that can't cause a crash.
 - That `open` refuses a damaged whole message, and a part with several bytes changed. Such damage could keep a 64-bit hash or checksum by chance.
 - That a part holds the original's values, and that a view reads them right.
+- That a refusal names the first thing that can't fit, an enclosing item before those inside it, and never an entry that's referred to.
+- The text of a refusal, and that `part_sizes` refuses just as `split` does.
 - That a reference in a part leads to the same entry as in the original, and that an unreferenced entry is in exactly one part.
 - That `value()` succeeds whenever the value is within the limit, and that its error gives the limit. That a call which fails stops copying at the limit was only measured.
 - That `join` accepts the parts of a split, and restores the very same bytes.
