@@ -42,3 +42,61 @@ README.md or NOTES.md names each of these. Each was tried, and could hurt a user
    to find out about by `part_sizes`.
 6. **`value()` refuses some honest messages by default.** One of 162 KB, whose 40,000 items share a
    text of 2,000 bytes, fails with `OverCopyLimit` until the caller gives a higher limit.
+
+## 2027-01-08, at 0e8a9c1, looking where the last review didn't
+**One small bug was found, in a schema's error.** Nothing was found that loses data, gives wrong
+bytes or crashes.
+
+### The bug
+**The error for a bad group key doesn't say which list has it.**
+- **Input:**
+  ```stet
+  Schema([
+    ("cards", :divisible_in_groups(:record([("bundle", :u32)]), "bundle")),
+    ("buttons", :divisible_in_groups(:record([("name", :text)]), "bundle")),
+  ])
+  ```
+- **The right answer** is an error that names `buttons`. NOTES.md says "A bad schema's error names
+  the field whose type breaks the rule", and the same mistake in a table does name the table.
+- **What it did:** "the group key bundle isn't an integer, text or bytes field of the items". The
+  only field of that name is the good one in `cards`. The text is the same if `cards` is at fault
+  instead, or if a list's items aren't records. core/schema.tests expects just the key's name, so
+  that test and NOTES.md disagree.
+
+### What was tried
+- A second implementation, in Python, of the format and the rules as README.md gives them, with its
+  own XXH64 and CRC. It shares no code with the package or the plain model, and takes only the
+  schema's fingerprint from the package. It was compared with an optimized outside program on 39,500
+  random messages, with extreme numbers, non-ASCII names, and keys that are prefixes or aren't UTF-8.
+  - Every message and 148,000 splits were the same byte for byte, and 88,000 refusals agreed.
+  - Every part read the same in place, with its positions and `follow()`, and its value could be
+    encoded again. Each split joined from its parts given twice.
+  - On 53,000 small splits, a search of all the cuts found none with fewer parts.
+  - It agreed with `open` on 474,000 forgeries with a mended hash or checksum, of which 88,000 open.
+- Visitors that split again or fail with the package's own errors; 64 tasks splitting one message;
+  a list looped over twice; a whole message among its parts; which of several mistakes `encode`
+  reports; and bad table schemas. `Schema` took a type nested 100,000 deep.
+- Times for a part of a million entries before a million tiny parts, 200 tables with the same keys,
+  a chain of 1,000 tables, long keys that differ only in the middle, a million grouped lists, and a
+  plain list of divisible ones. Each call took under 2 s. A message of 1 MB whose parts have 5 GB,
+  more than the format's largest size, split in 4.4 s and joined in 0.6 s.
+- `stet release`, and the tests as JavaScript and as Wasm. All passed.
+
+### For the owner to decide
+These follow the six above. Each was tried, and could hurt a user.
+
+7. **`text()` takes time in proportion to the text, at every use.** A hostile message of 4 MB, whose
+   500,000 items share a non-ASCII text of 2 MB, opens in 1 ms. Asking each item whether its text is
+   empty then takes 45 s. At 1 MB it takes 2.8 s, and at 62 KB 12 ms. `value()` has a limit against
+   this, but reading in place has none, and README.md doesn't warn of it.
+8. **`value()`'s limit doesn't bound its memory.** Only text and bytes count, so `value(limit: 0)`
+   succeeds on a list of 50 million u8s (50 MB), and takes 1.6 GB.
+9. **Different messages can have one id.** The numbers 0 to 24 under a field `add`, and under a
+   field `remove` in another schema, have the same id. A receiver that collects parts by id alone
+   mixes them, and `join` then refuses the set. A message that's sent twice on purpose also can't be
+   told from a repeat.
+10. **`open` can take another schema's message.** The u32 fields `price, rev2498` have the same
+    fingerprint as `rev48824, price`, so a price of 500 is read as 7, with no error. By accident
+    that's one pair of schemas in 4 billion, but a search found this one in under 50,000 tries.
+11. **A forged part opens.** With one value changed and the checksum mended, a receiver that reads
+    the part alone gets the false value. `join` refuses it, unless the ids are forged too.
