@@ -1,0 +1,111 @@
+// Checks that a long string which many slots share doesn't slow each read of it in place.
+
+import splitter { Message, Schema, Type, Value }
+import xxh
+
+const use_count = 500_000
+
+// Encodes a value, and then replaces some of its strings. A value with a copy of a long string for
+// each use wouldn't fit in memory.
+fn encode_with(schema: Schema, value: Value, replacements: [(Text, Text)]) -> List<u8> {
+  short = splitter.encode(schema, value)
+  table_at = Int(short.load_le32(28))
+  table_end = Int(short.load_le32(table_at))
+  var bytes = copy short[..table_end]
+  for entry in table_at + 4..table_end by 4 {
+    string = short[short.load_le32(entry - 4)..short.load_le32(entry)]
+    bytes.extend(replacements.first_where(pair => pair.0.bytes == string)?.1.bytes else string)
+    bytes.store_le32(entry, u32(bytes.size))
+  }
+
+  bytes.store_le32(4, u32(bytes.size))
+  bytes.store_le64(8, xxh.xxh64(bytes[32..]))
+  bytes
+}
+
+fn string_value(type_: Type, string: Str) -> Value {
+  if type_ == :text { :text(string) } else { :bytes(string.bytes) }
+}
+
+// Takes the best of three runs, in case the machine is busy, unless one is far too slow for that.
+fn best_time<E>(run: fn() fails E) -> Duration {
+  var best = 1h
+  for _ in 0..3 {
+    start = Clock.monotonic()
+    run()
+    best = min(best, Clock.monotonic() - start)
+    if best > 5s { break }
+  }
+
+  best
+}
+
+fn expect_within<E>(most: Duration, name: Str, run: fn() fails E) {
+  time = best_time(run)
+  if time <= most { return }
+  Console.print("{name} took {time}, and should take at most {most}")
+  panic("it's too slow")
+}
+
+// Returns a message whose notes use the texts in turn.
+fn notes_message(texts: [Text], has_blob: Bool) -> (Schema, List<u8>) {
+  var fields: List<(Text, Type)> = [("notes", :divisible(:text))]
+  var values: List<Value> = [:list(List.filled_by(use_count, n => :text("{n % texts.size}")))]
+  if has_blob {
+    fields.push(("blob", :bytes))
+    values.push(:bytes([0xff, 0xff, 0xff]))
+  }
+
+  schema = Schema(fields)
+  bytes = encode_with(schema, :record(values), List.filled_by(texts.size, n => ("{n}", texts[n])))
+  (schema, bytes)
+}
+
+fn total_size(message: Message) -> Int {
+  var total = 0
+  for note in message.field("notes").list() { total += note.text().size }
+  total
+}
+
+fn check_notes(texts: [Text], has_blob: Bool) {
+  (schema, bytes) = notes_message(texts, has_blob)
+  if texts.size == 1 and not has_blob and bytes.size != 4_000_064 { panic("the size is wrong") }
+  for sent in [[copy bytes], splitter.split(splitter.open(schema, bytes), 3_000_000)] {
+    expect_within(500ms, "reading the notes", () => {
+      total = sent.sum(each => total_size(splitter.open(schema, each)))
+      if total != use_count * texts[0].size { panic("the notes' sizes are wrong") }
+    })
+  }
+}
+
+fn check_references(key_type: Type) {
+  entry: Type = :record([("id", key_type)])
+  schema = Schema([("xs", :divisible(:reference("images"))), ("images", :table(entry, "id"))])
+  letters: List<Text> = ["a", "b", "c", "d"]
+  keys = letters.map(letter => string_value(key_type, letter))
+  value: Value = :record([
+    :list(List.filled_by(use_count, n => keys[n % 4])),
+    :list(keys.map(key => Value.record([key]))),
+  ])
+
+  bytes = encode_with(schema, value, letters.map(each => (each, "x".repeat(499_999) + each)))
+  if bytes.size != 4_000_140 { panic("the size is wrong") }
+  expect_within(500ms, "following the references", () => {
+    xs = splitter.open(schema, bytes).field("xs").list()
+    for n in 0..use_count {
+      id = (xs.at(n).follow() else panic("there's an entry")).field("id")
+      key = if key_type == :text { id.text().bytes } else { id.bytes() }
+      if key[499_999..] != letters[n % 4].bytes { panic("a reference leads to another entry") }
+    }
+  })
+}
+
+fn main() {
+  for has_blob in [false, true] {
+    check_notes(["é".repeat(1_000_000)], has_blob)
+    check_notes(["x".repeat(2_000_000)], has_blob)
+    check_notes(["é".repeat(500_000), "x".repeat(1_000_000)], has_blob)
+  }
+
+  for key_type in [Type.text, Type.bytes] { check_references(key_type) }
+}
