@@ -1,6 +1,6 @@
 // Checks that a long string which many slots share doesn't slow each read of it in place.
 
-import splitter { Message, Schema, Type, Value }
+import splitter { Message, Schema, Type, Value, View }
 import xxh
 
 const use_count = 500_000
@@ -100,7 +100,66 @@ fn check_references(key_type: Type) {
   })
 }
 
+fn size_in_place(type_: Type, view: View) -> Int {
+  if type_ == :text { view.text().size } else { view.bytes().size }
+}
+
+// Returns a message that has three strings as plain values, as references, as keys, and as
+// references inside entries. The strings differ only in a digit between `before` and `after`.
+fn message_with(type_: Type, before: Str, after: Str) -> (Schema, List<u8>) {
+  item: Type = :record([("plain", type_), ("brand", :reference("brands"))])
+  schema = Schema([
+    ("blob", :bytes),
+    ("items", :divisible(item)),
+    ("brands", :table(:record([("id", type_), ("image", :reference("images"))]), "id")),
+    ("images", :table(:record([("id", type_)]), "id")),
+  ])
+
+  strings = List.filled_by(3, n => string_value(type_, "{n}"))
+  pairs = strings.map(string => Value.record([string, string]))
+  value: Value = :record([
+    :bytes([0xff]),
+    :list(List.filled_by(30_000, n => pairs[n % 3])),
+    :list(pairs),
+    :list(strings.map(string => Value.record([string]))),
+  ])
+
+  bytes = encode_with(schema, value, List.filled_by(3, n => ("{n}", "{before}{n}{after}")))
+  (schema, bytes)
+}
+
+fn read_all(type_: Type, message: Message, size: Int) {
+  for item in message.field("items").list() {
+    brand = item.field("brand").follow() else panic("there's a brand")
+    image = brand.field("image").follow() else panic("there's an image")
+    for view in [item.field("plain"), item.field("brand"), brand.field("id"), image.field("id")] {
+      if size_in_place(type_, view) != size { panic("a string has the wrong size") }
+    }
+  }
+}
+
+// Whatever a string is and wherever it's used, reading it takes about as long as if it were short.
+fn check_every_read(type_: Type, letter: Str) {
+  (schema, short_bytes) = message_with(type_, "", "")
+  short = splitter.open(schema, short_bytes)
+  most = best_time(() => read_all(type_, short, 1)) * 10 + 100ms
+  for count in [100, 10_000, 1_000_000] {
+    for digit_at in [0, count / 2, count] {
+      (_, whole) = message_with(type_, letter.repeat(digit_at), letter.repeat(count - digit_at))
+      for bytes in [copy whole, splitter.split(splitter.open(schema, whole), whole.size - 1)[0]] {
+        message = splitter.open(schema, bytes)
+        name = "reading {type_} of {count} letters {letter}, with a digit at {digit_at},"
+        expect_within(most, name, () => read_all(type_, message, count * letter.size + 1))
+      }
+    }
+  }
+}
+
 fn main() {
+  for type_ in [Type.bytes, Type.text] {
+    for letter in ["x", "é"] { check_every_read(type_, letter) }
+  }
+
   for has_blob in [false, true] {
     check_notes(["é".repeat(1_000_000)], has_blob)
     check_notes(["x".repeat(2_000_000)], has_blob)

@@ -1,6 +1,7 @@
 // Reading long strings in place. test/shared_strings.stet checks the time that it takes.
 
-import splitter { Schema, Value, encode, open, split }
+import random
+import splitter { Schema, Type, Value, encode, open, split }
 import xxh
 
 fn notes_schema() -> Schema { Schema([("blob", :bytes), ("notes", :divisible(:text))]) }
@@ -31,4 +32,45 @@ test "a long text that isn't UTF-8 is refused" {
   bytes[last] = 'A'
   bytes.store_le64(8, xxh.xxh64(bytes[32..]))
   expect open(notes_schema(), bytes) fails :damaged(52)
+}
+
+// The second table has only some of the keys, so one string is at different places in the two.
+test "strings of any size read in place, and lead to their own table's entry" (seed: u64) {
+  var rng = random.new(seed)
+  stem = ["x", "é"][rng.below(2)]
+  keys = Set.of(List.filled_by(12, _ => {
+    size = (1 << rng.between(1, 11)) + rng.between(-1, 1)
+    "{stem.repeat((size - 1) / stem.size)}{rng.below(3)}"
+  }))
+    .keys()
+    .sorted()
+  fewer = keys.filter(key => key == keys[0] or rng.chance(0.5))
+
+  use: Type = :record([("text", :reference("texts")), ("blob", :reference("blobs"))])
+  schema = Schema([
+    ("uses", :divisible(use)),
+    ("texts", :table(:record([("id", :text)]), "id")),
+    ("blobs", :table(:record([("id", :bytes)]), "id")),
+  ])
+
+  // Half of the blobs aren't UTF-8.
+  blobs = fewer.flat_map(key => [copy key.bytes, concat([key, [0xff]])]).sorted()
+  uses = List.filled_by(20, _ => (keys[rng.below(keys.size)], blobs[rng.below(blobs.size)]))
+  value: Value = :record([
+    :list(uses.map(((text, blob)) => Value.record([:text(text), :bytes(blob)]))),
+    :list(keys.map(key => Value.record([:text(key)]))),
+    :list(blobs.map(blob => Value.record([:bytes(blob)]))),
+  ])
+
+  whole = encode(schema, value)
+  for bytes in split(open(schema, whole), whole.size, cap: 7) + [whole] {
+    items = open(schema, bytes).field("uses").list()
+    for index in 0..items.size() {
+      (text, blob) = uses[items.first_position() + index]
+      item = items.at(index)
+      expect item.field("text").text() == text and item.field("blob").bytes() == blob
+      expect item.field("text").follow() is some(entry) and entry.field("id").text() == text
+      expect item.field("blob").follow() is some(entry) and entry.field("id").bytes() == blob
+    }
+  }
 }
