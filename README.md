@@ -40,6 +40,8 @@ demo/main.stet goes on to nested lists, groups and an item that can't fit.
 
 A `Message` has `id()`, which all its parts share, `part_index()`, `part_count()`, `value()` and `field(name)`. That returns a `View`, which has `bool()`, `int()`, `float()`, `text()`, `bytes()`, `field(name)`, `list()`, `follow()` and `value()`. A list works with `for`, and has `size()`, `at(index)`, and `first_position()` and `original_size()` to say which of the original's items it holds. Asking for something that isn't there fails with `Misread`.
 
+Reading a text in place doesn't take longer for a long one, however many uses share it. For that, a `Message` keeps a small index of its strings of more than 256 bytes. A view or a list borrows its `Message`, so keep that while you use them. What `text()` and `bytes()` return borrows only the bytes.
+
 `value()` is the only one of these that copies, and it copies a shared string for each of its uses. So it has a limit on the total bytes of the text and bytes values that it copies, which you can set, as in `value(limit: 1000)`. By default it's 64 MiB plus 16 times the size of the message or part. Exactly the limit is allowed. Over it, the call fails with `OverCopyLimit`, which gives the limit, and has copied no more than that.
 
 A message that's sent again with another limit or cap keeps its id, but the parts of the two attempts can't be mixed. A receiver that collects parts by id has to drop those of the first attempt.

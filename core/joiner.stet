@@ -55,6 +55,10 @@ pub proof fn order_is_ignored(parts: [Message], shuffled: [Message]) {
     every part in shuffled { has_part(parts, part) }
   claim if join(parts) returns bytes and join(shuffled) returns others { bytes == others }
   claim if join(parts) returns _ { not (join(shuffled) fails _) }
+
+  prove if put_in_order(parts) returns ordered and put_in_order(shuffled) returns others {
+    identical(ordered, others)
+  }
 }
 
 pub spec fn has_part(parts: [Message], part: Message) -> Bool {

@@ -4,6 +4,7 @@ import ./checker { Malformed, check }
 import ./checksum { change_is_shown, checksum_size }
 import ./encoder { Value }
 import ./header { Header, header_size, id_of }
+import ./long_strings { find_long_texts }
 import ./schema { RecordShape, Schema, Shape, Target }
 import ./tables
 import ./valid
@@ -14,6 +15,7 @@ pub type Message {
   internal readonly schema: read Schema,
   pub readonly bytes: [u8],
   internal readonly header: Header,
+  internal readonly long_texts: Map<u32, Str>,
 }
   claim valid.is_valid_message(
     Contents { bytes: @bytes, string_table_at: @header.string_table_at },
@@ -23,6 +25,10 @@ pub type Message {
     Contents { bytes: @bytes, string_table_at: @header.string_table_at },
     @schema.root,
   )
+  claim identical(@long_texts, find_long_texts(Contents {
+    bytes: @bytes,
+    string_table_at: @header.string_table_at,
+  }))
   claim Header.load(@bytes) == @header and @header.part_index < @header.part_count
   claim @header.part_count > 1 or @header.id == id_of(@bytes)
 
@@ -30,7 +36,9 @@ pub fn Message.open(schema: Schema, bytes: [u8]) -> Message fails Malformed {
   claim never panics except ["deep recursion"]
   claim terminates
 
-  Message { schema, bytes, header: check(schema, bytes) }
+  header = check(schema, bytes)
+  contents = Contents { bytes, string_table_at: header.string_table_at }
+  Message { schema, bytes, header, long_texts: find_long_texts(contents) }
 }
 
 // A part no longer opens if any one of its bytes is changed.
@@ -63,7 +71,7 @@ pub fn Message.field(self, name: Str) -> View fails Misread {
   from self
   claim never panics
 
-  field_of(@contents(), @schema.root, @schema.root, header_size, name)
+  field_of(self, @schema.root, header_size, name)
 }
 
 // Copies everything out, with a copy of a shared string for each of its uses. It fails rather than

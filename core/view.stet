@@ -1,10 +1,10 @@
 // Reads a message in place.
 
 import ./encoder { Value }
-import ./header { header_size }
 import ./keys { find_entry, key_in }
 import ./layout { Count, Span }
-import ./message { Contents }
+import ./long_strings { is_long }
+import ./message { Contents, Message }
 import ./schema { ListShape, RecordShape, Shape }
 import ./tables
 import ./valid
@@ -35,23 +35,17 @@ OverCopyLimit is Shown {
   }
 }
 
-// One value in a message. It borrows the message's bytes, and copies nothing.
-pub type View { contents: Contents, root: read RecordShape, shape: read Shape, slot: Size }
-  claim valid.has_string_table(@contents) and valid.is_valid_slot(@contents, @shape, @slot)
-  claim has_sound_tables(@contents, @root) and @shape.refers_within(@root.is_table())
-
-spec fn has_sound_tables(contents: Contents, root: RecordShape) -> Bool {
-  valid.is_valid_record(contents, root, header_size)
-    and tables.has_valid_keys(contents, root)
-    and root.refers_within(root.is_table())
-}
+// One value in a message. It borrows the message, and copies nothing.
+pub type View { message: read Message, shape: read Shape, slot: Size }
+  claim valid.is_valid_slot(@message.contents(), @shape, @slot)
+  claim @shape.refers_within(@message.schema.root.is_table())
 
 pub fn View.bool(self) -> Bool fails Misread {
   claim never panics
   claim succeeds == (@shape is :bool)
 
   :bool = @shape else fail @wrong_type()
-  @contents.bytes[@slot] == 1
+  @message.bytes[@slot] == 1
 }
 
 pub fn View.int(self) -> Int fails Misread {
@@ -59,7 +53,7 @@ pub fn View.int(self) -> Int fails Misread {
   claim succeeds == (@shape is :integer(_, _))
 
   :integer(integer, _) = @shape else fail @wrong_type()
-  integer.load(@contents.bytes, @slot)
+  integer.load(@message.bytes, @slot)
 }
 
 pub fn View.float(self) -> F64 fails Misread {
@@ -67,7 +61,7 @@ pub fn View.float(self) -> F64 fails Misread {
   claim succeeds == (@shape is :float)
 
   :float = @shape else fail @wrong_type()
-  F64.from_bits(@contents.bytes.load_le64(@slot))
+  F64.from_bits(@message.bytes.load_le64(@slot))
 }
 
 pub fn View.text(self) -> Str fails Misread {
@@ -75,7 +69,9 @@ pub fn View.text(self) -> Str fails Misread {
   claim succeeds == (@shape is :text(_))
 
   :text(_) = @shape else fail @wrong_type()
-  text_at(@contents, @slot)
+  contents = @message.contents()
+  if not is_long(string_at(contents, @slot)) { return text_at(contents, @slot) }
+  @message.long_texts.get(contents.reference(@slot)) else panic("open keeps each long text")
 }
 
 pub fn View.bytes(self) -> [u8] fails Misread {
@@ -83,7 +79,7 @@ pub fn View.bytes(self) -> [u8] fails Misread {
   claim succeeds == (@shape is :bytes(_))
 
   :bytes(_) = @shape else fail @wrong_type()
-  string_at(@contents, @slot)
+  string_at(@message.contents(), @slot)
 }
 
 pub fn View.field(self, name: Str) -> View fails Misread {
@@ -91,7 +87,7 @@ pub fn View.field(self, name: Str) -> View fails Misread {
   claim never panics
 
   :record(record) = @shape else fail @wrong_type()
-  field_of(@contents, @root, record, @contents.reference(@slot), name)
+  field_of(@message, record, @message.contents().reference(@slot), name)
 }
 
 pub fn View.list(self) -> Items fails Misread {
@@ -99,14 +95,8 @@ pub fn View.list(self) -> Items fails Misread {
   claim succeeds == (@shape is :list(_))
 
   :list(list) = @shape else fail @wrong_type()
-  list_at = @contents.reference(@slot)
-  Items {
-    contents: @contents,
-    root: @root,
-    list,
-    list_at,
-    span: list.span(@contents.bytes, list_at),
-  }
+  list_at = @message.contents().reference(@slot)
+  Items { message: @message, list, list_at, span: list.span(@message.bytes, list_at) }
 }
 
 // Returns the entry that a reference refers to, or none if it's 0 or empty.
@@ -116,57 +106,59 @@ pub fn View.follow(self) -> View? fails Misread {
   claim if succeeds { @leads_to(result) }
 
   target = @shape.target() else fail @wrong_type()
-  proof tables.table_is_valid(@contents, @root, target)
-  prove tables.is_in_order(@contents, @root, target)
-  list = @root.known_table(target)
-  at = @contents.table_at(@root, target)
-  index = try find_entry(@contents, list, at, key_in(@contents, @shape, @slot))
-  proof valid.item_is_inside(@contents, list, at, index)
-  View { contents: @contents, root: @root, shape: list.item, slot: list.slot(at, index) }
+  contents = @message.contents()
+  root = @message.schema.root
+  proof tables.table_is_valid(contents, root, target)
+  prove tables.is_in_order(contents, root, target)
+  list = root.known_table(target)
+  at = contents.table_at(root, target)
+  index = try find_entry(contents, list, at, key_in(contents, @shape, @slot))
+  proof valid.item_is_inside(contents, list, at, index)
+  View { message: @message, shape: list.item, slot: list.slot(at, index) }
 }
 
 // Whether this is the entry of a reference's table that has its key, or none if no entry has.
 pub spec fn View.leads_to(self, entry: View?) -> Bool {
+  (contents, root) = (@message.contents(), @message.schema.root)
   target = @shape.target() else return false
-  list = tables.table_of(@root, target) else return false
-  at = tables.table_at(@contents, @root, target)
-  key = tables.key_at(@contents, @shape, @slot)
+  list = tables.table_of(root, target) else return false
+  at = tables.table_at(contents, root, target)
+  key = tables.key_at(contents, @shape, @slot)
   if entry is some(view) {
-    view.contents == @contents
+    view.message.contents() == contents
       and identical(view.shape, list.item)
-      and any index in 0..valid.word(@contents, at) {
+      and any index in 0..valid.word(contents, at) {
         view.slot == valid.item_slot(list, at, index)
-          and tables.entry_key(@contents, list, at, index) == key
+          and tables.entry_key(contents, list, at, index) == key
       }
   } else {
-    every index in 0..valid.word(@contents, at) {
-      tables.entry_key(@contents, list, at, index) != key
+    every index in 0..valid.word(contents, at) {
+      tables.entry_key(contents, list, at, index) != key
     }
   }
 }
 
 // Copies the value out. The limit is the same as for a message's `value`, and so is its default.
 pub fn View.value(self, limit: Int? = none) -> Value fails OverCopyLimit {
-  claim if succeeds { is_within_limit(result, limit, @contents.bytes.size) }
+  claim if succeeds { is_within_limit(result, limit, @message.bytes.size) }
   claim never panics except ["deep recursion"]
   claim terminates
 
-  var allowance = Allowance(@contents, limit)
-  slot_value(@contents, @shape, @slot, edit allowance)
+  var allowance = Allowance(@message.contents(), limit)
+  slot_value(@message.contents(), @shape, @slot, edit allowance)
 }
 
 // The items of a list that are in this message. Loop over them with `for`, or pick one with `at`.
 pub type Items {
-  contents: Contents,
-  root: read RecordShape,
+  message: read Message,
   list: read ListShape,
   list_at: Size,
   span: Span,
   next_index: Count = 0,
 }
-  claim valid.has_string_table(@contents) and valid.is_valid_list(@contents, @list, @list_at)
-  claim has_sound_tables(@contents, @root) and @list.item.refers_within(@root.is_table())
-  claim @span.count == valid.word(@contents, @list_at)
+  claim valid.is_valid_list(@message.contents(), @list, @list_at)
+  claim @list.item.refers_within(@message.schema.root.is_table())
+  claim @span.count == valid.word(@message.contents(), @list_at)
 
 pub fn Items.size(self) -> Int { @span.count }
 
@@ -182,7 +174,7 @@ pub fn Items.at(self, index: Int) -> View fails Misread {
   claim succeeds == (0 <= index < @size())
 
   if not 0 <= index < @span.count { fail :no_such_item(index) }
-  View { contents: @contents, root: @root, shape: @list.item, slot: @list.slot(@list_at, index) }
+  View { message: @message, shape: @list.item, slot: @list.slot(@list_at, index) }
 }
 
 pub Items is Iterator {
@@ -190,28 +182,22 @@ pub Items is Iterator {
     claim never panics
 
     if @next_index >= @span.count { return none }
-    prove valid.is_valid_item(@contents, @list, @list_at, @next_index)
+    prove valid.is_valid_item(@message.contents(), @list, @list_at, @next_index)
     slot = @list.slot(@list_at, @next_index)
     @next_index += 1
-    View { contents: @contents, root: @root, shape: @list.item, slot }
+    View { message: @message, shape: @list.item, slot }
   }
 }
 
-internal inline fn field_of(
-  contents: Contents,
-  root: RecordShape,
-  record: RecordShape,
-  at: Size,
-  name: Str,
-) -> View {
-  from contents, root, record
-  proved require valid.has_string_table(contents) and valid.is_valid_record(contents, record, at)
-  proved require has_sound_tables(contents, root) and record.refers_within(root.is_table())
+internal inline fn field_of(message: Message, record: RecordShape, at: Size, name: Str) -> View {
+  from message, record
+  proved require valid.is_valid_record(message.contents(), record, at)
+  proved require record.refers_within(message.schema.root.is_table())
 
   member =
     record.members.first_where(each => each.name == name) else fail Misread.no_such_field(name)
 
-  View { contents, root, shape: member.shape, slot: at + member.offset }
+  View { message, shape: member.shape, slot: at + member.offset }
 }
 
 // Whether a value has no more text and bytes than a caller's limit, or else the default for a
