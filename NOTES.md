@@ -26,6 +26,8 @@
    entries. An entry that nothing refers to counts as an item, so it's in exactly one part.
 10. Nothing is encoded or opened with a reference to a missing entry, or with a table whose keys
     don't strictly ascend, or include 0 or an empty one.
+11. However long a shared string is, it doesn't slow each read of it in place, or each reference that
+    I follow. Opening takes time in proportion to the size.
 
 ## Other rules
 - An item whose key no other item of its list has isn't in a group, so it may be cut inside.

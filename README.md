@@ -40,7 +40,7 @@ demo/main.stet goes on to nested lists, groups and an item that can't fit.
 
 A `Message` has `id()`, which all its parts share, `part_index()`, `part_count()`, `value()` and `field(name)`. That returns a `View`, which has `bool()`, `int()`, `float()`, `text()`, `bytes()`, `field(name)`, `list()`, `follow()` and `value()`. A list works with `for`, and has `size()`, `at(index)`, and `first_position()` and `original_size()` to say which of the original's items it holds. Asking for something that isn't there fails with `Misread`.
 
-Reading a text in place doesn't take longer for a long one, however many uses share it. For that, a `Message` keeps a small index of its strings of more than 256 bytes. A view or a list borrows its `Message`, so keep that while you use them. What `text()` and `bytes()` return borrows only the bytes.
+The time to read a text in place, or to follow a reference, doesn't grow with a long string's length, however many uses share it. For that, a `Message` keeps a small index of its strings of more than 256 bytes. A view or a list borrows its `Message`, so keep that while you use them. What `text()` and `bytes()` return borrows only the bytes.
 
 `value()` is the only one of these that copies, and it copies a shared string for each of its uses. So it has a limit on the total bytes of the text and bytes values that it copies, which you can set, as in `value(limit: 1000)`. By default it's 64 MiB plus 16 times the size of the message or part. Exactly the limit is allowed. Over it, the call fails with `OverCopyLimit`, which gives the limit, and has copied no more than that.
 
@@ -126,7 +126,7 @@ That makes three parts: the two teas with image 2, the two cakes with image 1, a
 | `:reference("images")` | A key of that table, with the key's type. 0 or empty refers to nothing. It can stand wherever a number can: before or after its table, as a group's key, or in another table's entries. No table may lead back to itself. |
 
 - **Keys** strictly ascend, numbers by value and strings byte by byte, and none is 0 or empty. `encode` doesn't sort them for you. It fails with `WrongValue` and the path of a bad key, or of a reference to a missing entry. `open` refuses the same as `Malformed`, in a whole message or a part.
-- **Reading.** A table reads as a list, whose `first_position()` is always 0. A reference reads, and is copied out, as its key. `follow()` returns a view of its entry, by a binary search in place, or none if it refers to nothing. On any other type it fails with `Misread`.
+- **Reading.** A table reads as a list, whose `first_position()` is always 0. A reference reads, and is copied out, as its key. `follow()` returns a view of its entry, by a binary search in place or a lookup for a long key, or none if it refers to nothing. On any other type it fails with `Misread`.
 - **Splitting.** A part has each entry that its items or its context refer to, directly or through other entries: once, whole, and in the table's order. An entry that the part already has costs nothing more, so the parts are smaller in all if items that share entries are side by side.
 - **An entry that nothing in the message refers to** is in exactly one part. It's placed like an item of a divisible list, where its table stands, and brings the entries that it refers to.
 - **A refusal** names the item, group or unreferenced entry that can't fit, and `needed` includes the entries that would go with it. So an oversized image is blamed on the first product that refers to it. For `heaviest_field`, a reference weighs as its key, and a table weighs with just the entries that the message's own fields need.
@@ -195,6 +195,7 @@ The claims are on the functions in splitter.stet, and in core/checker.stet, mess
 - That `value()` succeeds whenever the value is within the limit, and that its error gives the limit. That a call which fails stops copying at the limit was only measured.
 - That `join` accepts the parts of a split, and restores the very same bytes.
 - That `join` refuses a part whose repeated context or copy of an entry has been changed, and its checksum mended.
+- That a long string doesn't slow each read of it, or each reference that's followed.
 - `Schema` and `encode`.
 
 The tests use random schemas and messages, with and without a cap, and compare the parts and the errors exactly with a plain model's. They also read, split and join forged messages, and slow/ runs the largest message that the format allows, with and without a table, and the largest part that a cap can make.

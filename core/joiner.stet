@@ -5,7 +5,7 @@ import ./header { Header, header_size }
 import ./keys { KeyValue, key_of_entry }
 import ./layout { Span, load_unsigned, max_message_size }
 import ./message { Contents, Message, has_hash }
-import ./schema { ListShape, RecordShape, Shape }
+import ./schema { ListShape, RecordShape, Schema, Shape }
 import ./strings { hash_of, possible_repeats }
 import ./valid
 import ./writer { Oversized, Writer }
@@ -46,7 +46,8 @@ pub fn join(parts: [Message]) -> List<u8> fails CantJoin {
   claim never panics except ["deep recursion", "deep values"]
   claim terminates
 
-  join_in_order(put_in_order(parts))
+  sources = put_in_order(parts).map(part => part.contents())
+  join_in_order(parts[0].schema, parts[0].id(), sources)
 }
 
 // Neither the order of the parts nor a repeat makes any difference to what's joined.
@@ -57,12 +58,20 @@ pub proof fn order_is_ignored(parts: [Message], shuffled: [Message]) {
   claim if join(parts) returns _ { not (join(shuffled) fails _) }
 
   prove if put_in_order(parts) returns ordered and put_in_order(shuffled) returns others {
-    identical(ordered, others)
+    ordered.map(part => part.contents()) == others.map(part => part.contents())
+      and parts[0].id() == shuffled[0].id()
+      and parts[0].schema == shuffled[0].schema
   }
+
+  prove every part in parts {
+    any other in shuffled { other.header == part.header }
+  }
+
+  prove if is_complete_set(parts) { is_complete_set(shuffled) }
 }
 
 pub spec fn has_part(parts: [Message], part: Message) -> Bool {
-  any each in parts { identical(each, part) }
+  any each in parts { each.schema == part.schema and each.bytes == part.bytes }
 }
 
 // Whether these are all the parts of one split, with only one version of each.
@@ -83,16 +92,15 @@ pub spec fn is_complete_set(parts: [Message]) -> Bool {
     }
 }
 
-fn join_in_order(parts: [Message]) -> List<u8> fails CantJoin {
-  proved require parts.size > 0 and every part in parts { part.schema == parts[0].schema }
-  claim if succeeds { has_hash(result, parts[0].id()) }
+fn join_in_order(schema: Schema, id: u64, parts: [Contents]) -> List<u8> fails CantJoin {
+  proved require parts.size > 0
+    and every part in parts { valid.is_valid_message(part, schema.root) }
+  claim if succeeds { has_hash(result, id) }
 
   claim never panics except ["deep recursion"]
 
-  first = parts[0]
-  sources = parts.map(part => part.contents())
-  may_repeat = possibly_shared_strings(sources)
-  var joiner = Joiner(sources, may_repeat)
+  may_repeat = possibly_shared_strings(parts)
+  var joiner = Joiner(parts, may_repeat)
   var expected_size = 0
   for part in parts {
     expected_size = min(expected_size + part.bytes.size, max_message_size)
@@ -103,13 +111,13 @@ fn join_in_order(parts: [Message]) -> List<u8> fails CantJoin {
 
   // The message that was split wasn't oversized, so these can't be its parts.
   bytes = {
-    _ = joiner.add_record(edit out, first.schema.root, roots)
-    out.finish(first.schema)
+    _ = joiner.add_record(edit out, schema.root, roots)
+    out.finish(schema)
   } catch Oversized {
     fail CantJoin.mismatch
   }
 
-  if Header.load(bytes)?.id != first.id() { fail CantJoin.mismatch }
+  if Header.load(bytes)?.id != id { fail CantJoin.mismatch }
   bytes
 }
 

@@ -4,7 +4,7 @@ import ./checker { Malformed, check }
 import ./checksum { change_is_shown, checksum_size }
 import ./encoder { Value }
 import ./header { Header, header_size, id_of }
-import ./long_strings { find_long_texts }
+import ./long_strings { LongStrings }
 import ./schema { RecordShape, Schema, Shape, Target }
 import ./tables
 import ./valid
@@ -15,7 +15,7 @@ pub type Message {
   internal readonly schema: read Schema,
   pub readonly bytes: [u8],
   internal readonly header: Header,
-  internal readonly long_texts: Map<u32, Str>,
+  internal readonly long_strings: LongStrings,
 }
   claim valid.is_valid_message(
     Contents { bytes: @bytes, string_table_at: @header.string_table_at },
@@ -25,10 +25,10 @@ pub type Message {
     Contents { bytes: @bytes, string_table_at: @header.string_table_at },
     @schema.root,
   )
-  claim identical(@long_texts, find_long_texts(Contents {
-    bytes: @bytes,
-    string_table_at: @header.string_table_at,
-  }))
+  claim @long_strings.are_of(
+    Contents { bytes: @bytes, string_table_at: @header.string_table_at },
+    @schema.root,
+  )
   claim Header.load(@bytes) == @header and @header.part_index < @header.part_count
   claim @header.part_count > 1 or @header.id == id_of(@bytes)
 
@@ -38,7 +38,7 @@ pub fn Message.open(schema: Schema, bytes: [u8]) -> Message fails Malformed {
 
   header = check(schema, bytes)
   contents = Contents { bytes, string_table_at: header.string_table_at }
-  Message { schema, bytes, header, long_texts: find_long_texts(contents) }
+  Message { schema, bytes, header, long_strings: LongStrings(contents, schema.root) }
 }
 
 // A part no longer opens if any one of its bytes is changed.

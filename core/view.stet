@@ -3,6 +3,7 @@
 import ./encoder { Value }
 import ./keys { find_entry, key_in }
 import ./layout { Count, Span }
+import ./links { Link }
 import ./long_strings { is_long }
 import ./message { Contents, Message }
 import ./schema { ListShape, RecordShape, Shape }
@@ -67,11 +68,17 @@ pub fn View.float(self) -> F64 fails Misread {
 pub fn View.text(self) -> Str fails Misread {
   claim never panics
   claim succeeds == (@shape is :text(_))
+  claim if succeeds { @holds(result.bytes) }
 
   :text(_) = @shape else fail @wrong_type()
   contents = @message.contents()
   if not is_long(string_at(contents, @slot)) { return text_at(contents, @slot) }
-  @message.long_texts.get(contents.reference(@slot)) else panic("open keeps each long text")
+  @message.long_strings.texts.get(contents.reference(@slot)) else panic("open keeps each long text")
+}
+
+// Whether this is the string whose number is in the view's slot.
+pub spec fn View.holds(self, string: [u8]) -> Bool {
+  string == valid.string(@message.contents(), valid.word(@message.contents(), @slot))
 }
 
 pub fn View.bytes(self) -> [u8] fails Misread {
@@ -112,7 +119,14 @@ pub fn View.follow(self) -> View? fails Misread {
   prove tables.is_in_order(contents, root, target)
   list = root.known_table(target)
   at = contents.table_at(root, target)
-  index = try find_entry(contents, list, at, key_in(contents, @shape, @slot))
+  key = key_in(contents, @shape, @slot)
+  index = try if is_long(key.string) {
+    @message.long_strings.entries.get(Link { target, bits: contents.reference(@slot) })
+  } else {
+    find_entry(contents, list, at, key)
+  }
+
+  prove tables.entry_key(contents, list, at, index) == key.exact()
   proof valid.item_is_inside(contents, list, at, index)
   View { message: @message, shape: list.item, slot: list.slot(at, index) }
 }
