@@ -53,7 +53,62 @@ fn time_to_plan(message: Message, limit: Int, part_count: Int) -> Duration {
   best
 }
 
+fn numbers(size: Int, number: fn(Int) -> Int) -> Value {
+  :list(List.filled_by(size, n => Value.int(number(n))))
+}
+
+// Whether the sizes of the parts at a cap of 1 come quickly. They have to be the expected ones.
+fn has_quick_sizes(
+  name: Str,
+  fields: List<(Text, Type)>,
+  values: List<Value>,
+  image_count: Int,
+  expected: [Int],
+) -> Bool {
+  images_field: (Text, Type) = ("images", :table(:record([("id", :u32)]), "id"))
+  images: Value = :list(List.filled_by(image_count, n => Value.record([:int(n + 1)])))
+  schema = Schema(fields + [images_field])
+  bytes = splitter.encode(schema, :record(values + [images]))
+  message = splitter.open(schema, bytes)
+
+  var best = 1h
+  for _ in 0..3 {
+    start = Clock.monotonic()
+    if splitter.part_sizes(message, 131_072, cap: 1) != expected { panic("the sizes are wrong") }
+    best = min(best, Clock.monotonic() - start)
+    if best <= 500ms { return true }
+  }
+
+  Console.print("with {name}, the sizes took {best}")
+  false
+}
+
+// Tries 20,000 rates beside 500,000 items, whose parts would have 40 GB.
+fn rates_are_quick() -> Bool {
+  rates_field: (Text, Type) = ("rates", :list(:u32))
+  plain: List<(Text, Type)> = [rates_field, ("xs", :divisible(:u32))]
+  linked: List<(Text, Type)> = [rates_field, ("xs", :divisible(:reference("images")))]
+  logo: List<(Text, Type)> = [("logo", :reference("images"))]
+  values = [numbers(20_000, n => n), numbers(500_000, n => n % 200)].list()
+  sections: Value = :list([:record([Value.int(1)].list() + values)])
+
+  linked_sizes = List.filled_by(500_000, n => if n % 200 == 0 { 80_100 } else { 80_108 })
+  if linked_sizes.sum() != 40_053_980_000 { panic("the total is wrong") }
+  [
+    has_quick_sizes("an empty table", plain, values, 0, List.filled(500_000, 80_100)),
+    has_quick_sizes("references", linked, values, 199, linked_sizes),
+    has_quick_sizes(
+      "a section",
+      [("sections", :divisible(:record(logo + plain)))],
+      [sections],
+      1,
+      List.filled(500_000, 80_132),
+    ),
+  ].all(is_quick => is_quick)
+}
+
 fn main() -> u8 {
+  if not rates_are_quick() { return 1 }
   for (name, context) in contexts() {
     for depth in 0..3 {
       (schema, bytes) = message_with(context, depth, count)
