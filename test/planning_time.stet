@@ -1,5 +1,5 @@
-// Checks that the time to plan a split depends on the message, and not on how many parts it makes.
-// It tries each kind of large context, at each depth.
+// Checks that the time to plan a split doesn't depend on how many parts repeat a context that has
+// no references. It tries each kind of large context, at each depth, with and without tables.
 
 import splitter { Message, Schema, Type, Value }
 
@@ -12,45 +12,104 @@ fn list_of(type_: Type, item: fn(Int) -> Value) -> Field {
   Field { type_: :list(type_), value: :list(List.filled_by(count, item)) }
 }
 
-fn contexts() -> List<(Text, Field)> {
-  wide = Field {
-    type_: :record(List.filled_by(count, number => ("field {number}", Type.u8))),
-    value: :record(List.filled(count, Value.int(1))),
-  }
+fn record_of(fields: [Field]) -> Field {
+  Field { type_: :record(named(fields)), value: :record(fields.map(field => field.value)) }
+}
+
+fn named(fields: [Field]) -> List<(Text, Type)> {
+  List.filled_by(fields.size, number => ("field {number}", fields[number].type_))
+}
+
+fn contexts() -> List<(Text, List<Field>)> {
+  byte = Field { type_: :u8, value: :int(1) }
+  var deep = copy byte
+  for _ in 0..2000 { deep = record_of([deep]) }
 
   [
-    ("one shared string", list_of(:text, _ => :text("tea"))),
-    ("distinct strings", list_of(:text, number => :text("tea {number}"))),
-    ("records", list_of(:record([("cents", :u32)]), number => :record([:int(number)]))),
-    ("empty divisible lists", list_of(:divisible(:u8), _ => :list([]))),
-    ("a wide record", wide),
+    ("numbers", [list_of(:u32, number => :int(number))]),
+    ("one shared string", [list_of(:text, _ => :text("tea"))]),
+    ("distinct strings", [list_of(:text, number => :text("tea {number}"))]),
+    ("records", [list_of(:record([("cents", :u32)]), number => :record([:int(number)]))]),
+    ("empty divisible lists", [list_of(:divisible(:u8), _ => :list([]))]),
+    ("a wide record", [record_of(List.filled(count, byte))]),
+    ("a deep record", [deep]),
+    ("many fields", List.filled(count, byte)),
   ]
 }
 
-// Puts a context beside some items, inside `depth` enclosing items.
-fn message_with(context: Field, depth: Int, item_count: Int) -> (Schema, List<u8>) {
-  var fields: List<(Text, Type)> = [("context", context.type_), ("items", :divisible(:i64))]
-  var value: Value = :record([context.value, :list(List.filled(item_count, Value.int(1)))])
+// If the table is used, each item and each record around it refers to its one entry.
+type Tables = absent | empty | used
+
+// Puts a context on both sides of some items, inside `depth` enclosing items.
+fn message_with(
+  context: [Field],
+  depth: Int,
+  tables: Tables,
+  item_count: Int,
+) -> (Schema, List<u8>) {
+  one = Field { type_: if tables == :used { :reference("images") } else { :i64 }, value: :int(1) }
+  items = Field { type_: :divisible(one.type_), value: :list(List.filled(item_count, one.value)) }
+  var fields = context + [one, items] + context
   for _ in 0..depth {
-    fields = [("sections", :divisible(:record(fields)))]
-    value = :record([:list([value])])
+    section = record_of(fields)
+    fields = [one, Field { type_: :divisible(section.type_), value: :list([section.value]) }]
   }
 
-  schema = Schema(fields)
-  bytes = splitter.encode(schema, value)
+  var types = named(fields), values = fields.map(field => field.value)
+  if tables != :absent {
+    types.push(("images", :table(:record([("id", :i64)]), "id")))
+    values.push(:list(if tables == :used { [:record([one.value])] } else { [] }))
+  }
+
+  schema = Schema(types)
+  bytes = splitter.encode(schema, :record(values))
   (schema, bytes)
 }
 
-// Takes the best of three runs, in case the machine is busy.
-fn time_to_plan(message: Message, limit: Int, part_count: Int) -> Duration {
+// Takes the best of three runs, in case the machine is busy, unless one is far too slow for that.
+fn best_time<E>(run: fn() fails E) -> Duration {
   var best = 1h
   for _ in 0..3 {
     start = Clock.monotonic()
-    if splitter.part_sizes(message, limit).size != part_count { panic("the plan is wrong") }
+    run()
     best = min(best, Clock.monotonic() - start)
+    if best > 5s { break }
   }
 
   best
+}
+
+fn time_to_plan(message: Message, limit: Int, part_count: Int) -> Duration {
+  best_time(() => {
+    if splitter.part_sizes(message, limit).size != part_count { panic("the plan is wrong") }
+  })
+}
+
+fn is_planned_once(name: Str, context: [Field], depth: Int, tables: Tables) -> Bool {
+  (schema, bytes) = message_with(context, depth, tables, count)
+  message = splitter.open(schema, bytes)
+  room_for_one = message_with(context, depth, tables, 1).1.size + checksum_size
+  few = time_to_plan(message, bytes.size - 1, 2)
+  many = time_to_plan(message, room_for_one, count)
+  if many <= few * 10 + 100ms { return true }
+  Console.print(
+    "with {name} at depth {depth} and the table {tables}, 2 parts took {few} and {count} took {many}"
+  )
+  false
+}
+
+// Each part that's written has to copy its context, but a table shouldn't add to that. These are
+// the quickest to copy, so they'd show it most.
+fn bytes_are_only_copied(depth: Int) -> Bool {
+  times = Tables.all.map(tables => {
+    (schema, bytes) = message_with([list_of(:u8, _ => :int(1))], depth, tables, 5000)
+    message = splitter.open(schema, bytes)
+    best_time(() => splitter.split_each(message, Int.max_value(), (take _) => {}, cap: 1))
+  })
+
+  if times.all(time => time <= times[0] * 2 + 100ms) { return true }
+  Console.print("at depth {depth}, splitting with the table {Tables.all} took {times}")
+  false
 }
 
 fn numbers(size: Int, number: fn(Int) -> Int) -> Value {
@@ -71,15 +130,12 @@ fn has_quick_sizes(
   bytes = splitter.encode(schema, :record(values + [images]))
   message = splitter.open(schema, bytes)
 
-  var best = 1h
-  for _ in 0..3 {
-    start = Clock.monotonic()
+  time = best_time(() => {
     if splitter.part_sizes(message, 131_072, cap: 1) != expected { panic("the sizes are wrong") }
-    best = min(best, Clock.monotonic() - start)
-    if best <= 500ms { return true }
-  }
+  })
 
-  Console.print("with {name}, the sizes took {best}")
+  if time <= 500ms { return true }
+  Console.print("with {name}, the sizes took {time}")
   false
 }
 
@@ -104,24 +160,19 @@ fn rates_are_quick() -> Bool {
       1,
       List.filled(500_000, 80_132),
     ),
-  ].all(is_quick => is_quick)
+  ].all(passed => passed)
 }
 
 fn main() -> u8 {
-  if not rates_are_quick() { return 1 }
-  for (name, context) in contexts() {
-    for depth in 0..3 {
-      (schema, bytes) = message_with(context, depth, count)
-      message = splitter.open(schema, bytes)
-      room_for_one = message_with(context, depth, 1).1.size + checksum_size
-      few = time_to_plan(message, bytes.size - 1, 2)
-      many = time_to_plan(message, room_for_one, count)
-      if many > few * 10 + 100ms {
-        Console.print("with {name} at depth {depth}, 2 parts took {few} and {count} took {many}")
-        return 1
+  var is_quick = rates_are_quick()
+  for depth in 0..3 {
+    if not bytes_are_only_copied(depth) { is_quick = false }
+    for (name, context) in contexts() {
+      for tables in Tables.all {
+        if not is_planned_once(name, context, depth, tables) { is_quick = false }
       }
     }
   }
 
-  0
+  if is_quick { 0 } else { 1 }
 }
