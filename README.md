@@ -155,7 +155,7 @@ The format is this package's own. Numbers are little-endian, offsets count from 
 `open` refuses any other layout. It checks a whole message against its id, and a part against its checksum, so a part that's read alone is safe from damage too. `join` also compares every copy of the context, and checks its result against the id. The id and the checksum catch accidents, and not forgery.
 
 ## Speed
-bench/main.stet times a catalog of a million products (76 MB), with a limit of 64 KiB. On one core, `split` takes about 0.15 s, `join` 0.2 s, `open` 0.1 s and `encode` 0.5 s. Ten times as many products take about ten times as long. With a cap of 10, which makes 98,000 parts, `split` and `join` take less than twice as long. Without tables, the time that `part_sizes` takes depends on the message, and not on how many parts it would make. With them, it can be in proportion to the total size of the parts.
+bench/main.stet times a catalog of a million products (76 MB), with a limit of 64 KiB. On one core, `split` takes about 0.15 s, `join` 0.2 s, `open` 0.1 s and `encode` 0.5 s. Ten times as many products take about ten times as long. With a cap of 10, which makes 98,000 parts, `split` and `join` take less than twice as long. Without tables, the time that `part_sizes` takes depends on the message, and not on how many parts it would make. With them, each part also takes time for the distinct references in its context, and for each entry that it has, in proportion to the entry's size. A field whose type has no reference in it is counted once, however many parts repeat it, whether it's the message's own or an enclosing item's.
 
 bench/tables.stet times a million products that refer at random to 100,000 images (41 MB, and 146 MB in parts of 64 KiB). `split` and `join` each take about half a second.
 
@@ -195,7 +195,7 @@ The claims are on the functions in splitter.stet, and in core/checker.stet, mess
 - That `value()` succeeds whenever the value is within the limit, and that its error gives the limit. That a call which fails stops copying at the limit was only measured.
 - That `join` accepts the parts of a split, and restores the very same bytes.
 - That `join` refuses a part whose repeated context or copy of an entry has been changed, and its checksum mended.
-- That a long string doesn't slow each read of it, or each reference that's followed.
+- That a long string doesn't slow each read of it, or each reference that's followed, and what the time for `part_sizes` depends on.
 - `Schema` and `encode`.
 
 The tests use random schemas and messages, with and without a cap, and compare the parts and the errors exactly with a plain model's. They also read, split and join forged messages, and slow/ runs the largest message that the format allows, with and without a table, and the largest part that a cap can make.

@@ -80,23 +80,26 @@ fn index_entries(contents: Contents, root: RecordShape) -> Map<Link, Entry> {
   entries
 }
 
-// Starts again with no entries, and wants those for the part between two cuts.
-internal fn Cargo.start_part(edit self, start: Cut, end: Cut) {
-  proved require start <= end
+// Starts again with no entries, and wants those for a part that has these mentions.
+internal fn Cargo.start_part(edit self, mentions: [Mention]) {
   claim @has_same_message(old self) and every indexes in @loaded { indexes.is_empty() }
-  claim @was_given(what => sizes.between(@contents, start, end).in_all(what, @root))
+  claim every mention: Mention { @has(mention) == mentions.has(mention) }
   claim never panics except ["deep recursion"]
 
-  for edit indexes in @loaded { indexes.clear() }
+  // The message may have far more fields than the last part had entries.
+  for link in @followed {
+    if edit @loaded.get(link.target) is some(indexes) { indexes.clear() }
+  }
+
   @given = proof_only([])
   @wanted.clear()
   @followed.clear()
-  @want(mentions_between(@contents, @root, start, end))
+  @want(mentions)
 }
 
 // Takes in what's mentioned by something that was added to the part. An entry that merely lies
 // between the part's cuts is wanted only if nothing in the message refers to it.
-internal fn Cargo.want(edit self, mentions: Mentions) {
+internal fn Cargo.want(edit self, mentions: [Mention]) {
   claim @has_same_message(old self) and @loaded == old @loaded
   claim every mention: Mention {
     @has(mention) == ((old self).has(mention) or mentions.has(mention))
@@ -104,7 +107,7 @@ internal fn Cargo.want(edit self, mentions: Mentions) {
 
   claim never panics
 
-  for mention, _ in mentions {
+  for mention in mentions {
     spec was_wanted = @wanted
     match mention {
       :reference(link) => @wanted.push(link)
@@ -199,7 +202,7 @@ internal fn Cargo.entries_between(edit self, start: Cut, end: Cut) -> Selection 
   claim terminates
   claim never panics except ["deep recursion"]
 
-  @start_part(start, end)
+  @start_part(mentions_between(@contents, @root, start, end).keys())
   while @load_next() is not none {
     decreases @room_left()
   }

@@ -2,7 +2,6 @@
 
 import ./layout { Count, Span }
 import ./message { Contents }
-import ./plans
 import ./schema { ListShape }
 import ./valid
 
@@ -14,25 +13,6 @@ internal type Cut = Size
 internal inline fn cut_before(contents: Contents, list: ListShape, at: Size, index: Count) -> Cut {
   slot = list.slot(at, index)
   if list.item.is_container() { contents.reference(slot) } else { slot }
-}
-
-// Returns the first cut that has a run of items before it. A lone item can be cut inside.
-internal fn cut_after(
-  contents: Contents,
-  list: ListShape,
-  at: Size,
-  start: Count,
-  end: Count,
-) -> Cut {
-  proved require valid.is_valid_list(contents, list, at) and start < end <= valid.word(contents, at)
-  claim result == plans.reach(contents, list, at, start, end)
-  claim never panics except ["deep recursion"]
-
-  if end == start + 1 and list.item.can_be_cut() {
-    return cut_before(contents, list, at, start) + 1
-  }
-
-  item_end(contents, list, at, end - 1)
 }
 
 // Whether an item lies at least partly between two cuts.

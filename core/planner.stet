@@ -11,11 +11,11 @@ part proofs/planner
 
 import ./caps { BadCap, OverCap, longest_in_items, passes_unchanged }
 import ./cargo { Cargo, complete_cargo_is_right, is_for }
-import ./cut { Cut, cut_after, cut_before }
+import ./cut { Cut, cut_before }
 import ./groups { Groups, is_boundary, is_run, run_end_is_right }
 import ./header { header_size }
 import ./layout { max_message_size }
-import ./links { mentions_in_items }
+import ./links { Mention, mentions_between, mentions_in_items }
 import ./message { Contents, Message }
 import ./meter { Meter, cost, field_weights }
 import ./needs
@@ -124,9 +124,14 @@ internal fn plan(message: Message, limit: Int, cap: Int?) -> List<PlannedPart>
     cap,
     meter: Meter(contents, root),
     cargo: Cargo.of(contents, root),
+    trail_mentions: if root.has_tables {
+      mentions_between(contents, root, 0, 0).keys()
+    } else {
+      []
+    },
   }
 
-  planner.add_first_entries(0, 0)
+  planner.add_first_entries()
   proof meter_has_the_size(planner, 0, 0)
   if planner.meter.size > part_limit {
     (needed, heaviest_field) = (planner.meter.size, planner.heaviest_field())
@@ -161,13 +166,16 @@ type Planner {
   cap: Int?,
   meter: Meter,
   cargo: Cargo?,
+  // What the meter's trail mentions, from the outside in. A new part gets its first entries from
+  // these, so a context is searched once, however many parts repeat it.
+  trail_mentions: List<Mention>,
   parts: List<PlannedPart> = [],
   // Whether an item has ended since one last began. Only then is there a place to cut, because a
   // cut before an item's first child would end a part with context that nothing in it needs.
   is_between_items: Bool = false,
   // The current part, as it would be if it ended at the last such place.
   last_opening: PlannedPart? = none,
-  // The cuts of a part that has just the trail. The meter doesn't keep what the trail refers to.
+  // The cuts of a part that has just the trail.
   trail_cuts: ProofOnly<(Int, Int)> = proof_only((0, 0)),
 }
 
@@ -328,7 +336,7 @@ inline fn Planner.place(
   proof valid.item_is_inside(@contents, list, at, start)
   proof valid.items_are_apart(@contents, list, at, start, end - 1)
   proof plans.item_starts_within(@contents, @cap else 1, list, at, start)
-  outside = @meter.mark()
+  (outside, outer_mentions) = (@meter.mark(), @trail_mentions.size)
   spec outer_cuts = @trail_cuts
   @begin_run(list, at, start, end, present)
   if @meter.size > @limit or (has_cap and @is_over_cap(list, present + end - start)) {
@@ -352,6 +360,7 @@ inline fn Planner.place(
   }
 
   @meter.go_back_to(outside)
+  @trail_mentions.truncate(outer_mentions)
   @trail_cuts = proof_only(outer_cuts)
   @is_between_items = true
 }
@@ -377,6 +386,7 @@ inline fn Planner.begin_run(
   proved require is_run(@contents, list, at, start, end) and (start == 0 or @is_between_items)
   proved require plans.starts_with_item(@contents, list, at, @part_start(), start - present)
   claim @has_same_job(old self) and @parts == old @parts and @meter.extends(old @meter)
+  claim (old @trail_mentions).is_prefix_of(@trail_mentions)
   claim not @is_between_items and @has_counted(reach) and @is_just_the_trail(cut, reach)
   claim @had_no_stop(reach - 1)
   claim if @cap is some(most) {
@@ -409,7 +419,9 @@ inline fn Planner.begin_run(
   @trail_cuts = proof_only((cut, reach))
   @meter.add_items(list, at, start, end, present)
   if edit @cargo is some(cargo) {
-    cargo.want(mentions_in_items(@contents, list, at, start, end))
+    mentions = mentions_in_items(@contents, list, at, start, end).keys()
+    cargo.want(mentions)
+    @trail_mentions.append(mentions)
     @meter.add_entries(edit cargo)
   }
 }
@@ -425,6 +437,7 @@ fn Planner.move_to_new_part(edit self, list: ListShape, at: Size, start: Size, e
   proved require @meter.size > @limit or not @is_within_cap(@part_start(), reach)
   proved require @had_no_stop(reach - 1)
   claim @has_same_job(old self) and @meter.trail == old @meter.trail and not @is_between_items
+  claim @trail_mentions == old @trail_mentions
   claim @has_counted(reach) and @last_cut() == @part_start() == (old self).last_cut()
   claim @parts.size == old @parts.size + Int(old @last_opening is not none)
   claim never panics except ["deep recursion"]
@@ -434,17 +447,15 @@ fn Planner.move_to_new_part(edit self, list: ListShape, at: Size, start: Size, e
   finished = @last_opening.take() else return
   @parts.push(finished)
   @meter.start_part()
-  if @cargo is not none {
-    @add_first_entries(finished.end, cut_after(@contents, list, at, start, end))
-  }
+  @add_first_entries()
 }
 
-// Adds the entries for a new part, which so far has just what lies between two cuts.
-fn Planner.add_first_entries(edit self, start: Cut, end: Cut) {
+// Adds the entries for a new part, which so far has just the trail.
+fn Planner.add_first_entries(edit self) {
+  spec start = old @trail_cuts.0
+  spec end = old @trail_cuts.1
   proved require valid.is_valid_message(@contents, @root) and @meter.contents == @contents
-  proved require is_for(@cargo, @contents, @root)
-    and start <= end
-    and @is_just_the_trail(start, end)
+  proved require is_for(@cargo, @contents, @root) and @is_just_the_trail(start, end)
   proved require every what: Measure { @meter.tally(what) == @meter.trail_tally(what) }
   claim @is_loaded() and @has_measured(start, end)
   claim @meter.part == old @meter.part and @meter.trail == old @meter.trail
@@ -452,7 +463,7 @@ fn Planner.add_first_entries(edit self, start: Cut, end: Cut) {
 
   proof selections.body_fits(sizes.between(@contents, start, end), @root, [])
   edit cargo = @cargo else return
-  cargo.start_part(start, end)
+  cargo.start_part(@trail_mentions)
   @meter.add_entries(edit cargo)
 }
 

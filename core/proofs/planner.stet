@@ -20,6 +20,9 @@ spec fn Planner.is_just_the_trail(self, start: Int, end: Int) -> Bool {
   every what: Measure {
     @meter.trail_tally(what) == sizes.capped(what, @total(what, start, end))
       and @total(what, @trail_cuts.0, @trail_cuts.1) == @total(what, start, end)
+      and if @root.has_tables and what is :mentions(mention) {
+        @trail_mentions.has(mention) == (@total(what, start, end) > 0)
+      }
   }
 }
 
@@ -97,6 +100,7 @@ spec fn Planner.has_same_job(self, earlier: Planner) -> Bool {
 spec fn Planner.follows(self, earlier: Planner) -> Bool {
   @has_same_job(earlier)
     and @meter.trail == earlier.meter.trail
+    and @trail_mentions == earlier.trail_mentions
     and @trail_cuts == earlier.trail_cuts
     and @last_cut() >= earlier.last_cut()
     and (@is_between_items or (not earlier.is_between_items and @last_cut() == earlier.last_cut()))
