@@ -28,6 +28,8 @@
     don't strictly ascend, or include 0 or an empty one.
 11. However long a shared string is, it doesn't slow each read of it in place, or each reference that
     I follow. Opening takes time in proportion to the size.
+12. A field of the context whose type has no reference in it doesn't make `part_sizes` take longer
+    for each part, even if the message has a table.
 
 ## Other rules
 - An item whose key no other item of its list has isn't in a group, so it may be cut inside.

@@ -208,5 +208,7 @@ internal fn Cargo.entries_between(edit self, start: Cut, end: Cut) -> Selection 
   }
 
   proof complete_cargo_is_right(self, part)
-  @loaded.map(indexes => indexes.sorted())
+
+  // Most fields aren't tables, and even sorting nothing would cost as much as copying one.
+  @loaded.map(indexes => if indexes.is_empty() { List<Int>() } else { indexes.sorted() })
 }

@@ -202,6 +202,14 @@ inline fn Finder.search_slot(edit self, shape: Shape, slot: Size) {
   claim @has_gained(old self, what => @part().in_slot(what, shape, slot))
   claim never panics except ["deep recursion"]
 
+  if not shape.has_references() and not shape.has_tables() {
+    prove every mention: Mention { @part().in_slot(:mentions(mention), shape, slot) == 0 } by {
+      sizes.slot_has_no_mention(@part(), mention, shape, slot)
+    }
+
+    return
+  }
+
   if shape is :record(record) {
     @search_record(record, @contents.reference(slot))
   } else if shape is :list(list) {

@@ -98,6 +98,7 @@ internal data RecordShape {
   used: Size,
   size: Size,
   can_be_cut: Bool,
+  has_references: Bool,
   // Only the outermost record can.
   has_tables: Bool,
 }
@@ -105,6 +106,7 @@ internal data RecordShape {
     and size >= 8
     and (every member in members { member.offset + member.shape.width() <= used })
     and can_be_cut == members.any(member => member.shape.can_be_cut())
+    and has_references == members.any(member => member.shape.has_references())
     and has_tables == members.any(member => member.shape.has_tables())
     and every index, member in members {
       if member.shape.has_tables() {
@@ -119,12 +121,14 @@ internal data ListShape {
   header_size: Size,
   is_divisible: Bool,
   can_be_cut: Bool,
+  has_references: Bool,
   group_key: GroupKey? = none,
   table_key: TableKey? = none,
 }
   where width == item.width()
     and header_size == list_header_size(width, is_divisible)
     and can_be_cut == (is_divisible or item.can_be_cut())
+    and has_references == item.has_references()
     and (if group_key is some(key) { is_divisible and key.is_field_of(item) })
     and not item.has_tables()
     and if table_key is some(key) {
@@ -254,6 +258,15 @@ internal inline fn Shape.has_tables(self) -> Bool {
     :record(record) => record.has_tables
     :list(list) => list.table_key is not none
     :bool | :integer(_, _) | :float | :text(_) | :bytes(_) => false
+  }
+}
+
+// Whether this is a reference, or has one somewhere inside it.
+internal inline fn Shape.has_references(self) -> Bool {
+  match self {
+    :record(record) => record.has_references
+    :list(list) => list.has_references
+    :bool | :integer(_, _) | :float | :text(_) | :bytes(_) => @target() is not none
   }
 }
 
@@ -412,15 +425,17 @@ fn record_of(take unplaced: List<Member>) -> RecordShape {
   // Even a record with no fields takes room, so that offsets put everything in a strict order.
   size = padded(max(used, 1))
   can_be_cut = members.any(member => member.shape.can_be_cut())
+  has_references = members.any(member => member.shape.has_references())
   has_tables = members.any(member => member.shape.has_tables())
-  RecordShape { members, used, size, can_be_cut, has_tables }
+  RecordShape { members, used, size, can_be_cut, has_references, has_tables }
 }
 
 fn list_of(take item: Shape, is_divisible: Bool) -> ListShape {
   width = item.width()
   header_size = list_header_size(width, is_divisible)
   can_be_cut = is_divisible or item.can_be_cut()
-  ListShape { item, width, header_size, is_divisible, can_be_cut }
+  has_references = item.has_references()
+  ListShape { item, width, header_size, is_divisible, can_be_cut, has_references }
 }
 
 type Visit = not_begun | begun | finished

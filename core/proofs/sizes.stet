@@ -547,3 +547,51 @@ proof fn more_in_items(
     more_in_slot(part, longer, what, list.item, item_slot(list, at, count - 1))
   }
 }
+
+// What has no reference or table in its type mentions nothing.
+internal proof fn slot_has_no_mention(part: Excerpt, mention: Mention, shape: Shape, slot: Int) {
+  require not shape.has_references(), not shape.has_tables()
+  claim part.in_slot(:mentions(mention), shape, slot) == 0
+
+  at = word(part.message, slot)
+  if shape is :record(record) {
+    members_have_no_mention(part, mention, record, at, record.members.size)
+  }
+
+  if shape is :list(list) {
+    items_have_no_mention(part, mention, list, at, word(part.message, at))
+  }
+}
+
+proof fn members_have_no_mention(
+  part: Excerpt,
+  mention: Mention,
+  record: RecordShape,
+  at: Int,
+  count: Int,
+) {
+  require not record.has_references, not record.has_tables, 0 <= count <= record.members.size
+  claim part.in_members(:mentions(mention), record, at, count) == 0
+
+  if count > 0 {
+    members_have_no_mention(part, mention, record, at, count - 1)
+    member = record.members[count - 1]
+    slot_has_no_mention(part, mention, member.shape, at + member.offset)
+  }
+}
+
+proof fn items_have_no_mention(
+  part: Excerpt,
+  mention: Mention,
+  list: ListShape,
+  at: Int,
+  count: Int,
+) {
+  require not list.has_references, list.table_key is none
+  claim part.in_items(:mentions(mention), list, at, count) == 0
+
+  if count > 0 {
+    items_have_no_mention(part, mention, list, at, count - 1)
+    slot_has_no_mention(part, mention, list.item, item_slot(list, at, count - 1))
+  }
+}
