@@ -84,10 +84,18 @@ fn index_entries(contents: Contents, root: RecordShape) -> Map<Link, Entry> {
 internal fn Cargo.start_part(edit self, mentions: [Mention]) {
   claim @has_same_message(old self) and every indexes in @loaded { indexes.is_empty() }
   claim every mention: Mention { @has(mention) == mentions.has(mention) }
-  claim never panics except ["deep recursion"]
+  claim never panics
 
   // The message may have far more fields than the last part had entries.
   for link in @followed {
+    invariant @loaded.size == old @loaded.size and every target, indexes in @loaded {
+      indexes.is_empty()
+        or (indexes == (old @loaded)[target]
+          and tables.link_of(@contents, @root, target, indexes[0]) is some(first)
+          and first.target == target
+          and _rest.has(first))
+    }
+
     if edit @loaded.get(link.target) is some(indexes) { indexes.clear() }
   }
 

@@ -421,7 +421,14 @@ inline fn Planner.begin_run(
   if edit @cargo is some(cargo) {
     mentions = mentions_in_items(@contents, list, at, start, end).keys()
     cargo.want(mentions)
-    @trail_mentions.append(mentions)
+    @trail_mentions.extend(mentions)
+    prove every mention: Mention {
+      added = cost(@contents, :mentions(mention), list, at, start, end, 0)
+      mentions.has(mention) == (added > 0)
+        and added == cost(@contents, :mentions(mention), list, at, start, end, present)
+        and @trail_mentions.has(mention) == ((old @trail_mentions).has(mention) or added > 0)
+    }
+
     @meter.add_entries(edit cargo)
   }
 }
