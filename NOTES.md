@@ -30,6 +30,7 @@
     I follow. Opening takes time in proportion to the size.
 12. A field of the context whose type has no reference in it doesn't make `part_sizes` take longer
     for each part, even if the message has a table.
+13. A bad schema's error names the field whose type breaks the rule.
 
 ## Other rules
 - An item whose key no other item of its list has isn't in a group, so it may be cut inside.
@@ -49,8 +50,8 @@
   refuses a part of another schema even if the fingerprints are the same.
 - `value` fails with a negative limit, even if there's no text to copy.
 - `encode` writes every NaN the same way. `open` accepts any, and split and join keep its bits.
-- A bad schema's error names the field whose type breaks the rule. For a cycle, that's one of the
-  tables on it.
+- A bad schema's error names the innermost field that has the bad type in its own, and any key that's
+  at fault. For a cycle, that's one of the tables on it.
 - `encode` reports a value of the wrong type first, then a bad key, and then a missing entry, since
   each can cause the next. Of each kind, it reports the first in reading order.
 - A signed key may be negative, and those come before the positive ones.

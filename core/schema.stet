@@ -37,7 +37,8 @@ pub type Field = (Text, Type)
 // Each case holds the field's name.
 pub type BadSchema =
   | repeated_field(Text)
-  | bad_group_key(Text)
+  // This also holds the key's name.
+  | bad_group_key(Text, Text)
   | nested_table(Text)
   // This also holds the key's name.
   | bad_table_key(Text, Text)
@@ -50,8 +51,8 @@ BadSchema is Shown {
   fn text(self) -> Text {
     match self {
       :repeated_field(name) => "a record has two fields named {name}"
-      :bad_group_key(name) =>
-        "the group key {name} isn't an integer, text or bytes field of the items"
+      :bad_group_key(name, key) =>
+        "the group key {key} of {name} isn't an integer, text or bytes field of the items"
       :nested_table(name) => "the table in {name} isn't one of the message's own fields"
       :bad_table_key(name, key) =>
         "the key {key} of {name} has to be an integer, text or bytes field, and not a reference"
@@ -357,7 +358,8 @@ fn Compiler.compile(self, name: Str, type_: Type) -> Shape {
     :divisible(item) => :list(list_of(@compile(name, item), true))
     :divisible_in_groups(item, key_name) => {
       var list = list_of(@compile(name, item), true)
-      list.group_key = group_key(list.item, key_name) else fail BadSchema.bad_group_key(key_name)
+      list.group_key =
+        group_key(list.item, key_name) else fail BadSchema.bad_group_key(name, key_name)
       :list(list)
     }
     :table(_, _) => fail BadSchema.nested_table(name)

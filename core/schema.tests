@@ -43,6 +43,6 @@ test "the fingerprint depends on names, types and marks" {
 test "a group key has to be a field that can be compared" {
   item: Type = :record([("ratio", :f64), ("tags", :list(:text))])
   key = each("ratio", "tags", "absent")
-  expect Schema([("a", :divisible_in_groups(item, key))]) fails :bad_group_key(key)
-  expect Schema([("a", :divisible_in_groups(:text, key))]) fails :bad_group_key(key)
+  expect Schema([("a", :divisible_in_groups(item, key))]) fails :bad_group_key("a", key)
+  expect Schema([("a", :divisible_in_groups(:text, key))]) fails :bad_group_key("a", key)
 }

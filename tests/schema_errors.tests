@@ -11,6 +11,7 @@ fn refusal(fields: [Field]) -> BadSchema {
 fn bundled(item: Type) -> Type { :divisible_in_groups(item, "bundle") }
 
 fn expect_bad_bundle(fields: [Field], name: Str) {
+  expect refusal(fields) == :bad_group_key(name, "bundle")
   expect "{refusal(fields)}"
     == "the group key bundle of {name} isn't an integer, text or bytes field of the items"
 }
