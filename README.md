@@ -44,6 +44,8 @@ The time to read a text in place, or to follow a reference, doesn't grow with a 
 
 `value()` is the only one of these that copies, and it copies a shared string for each of its uses. So it has a limit on the total bytes of the text and bytes values that it copies, which you can set, as in `value(limit: 1000)`. By default it's 64 MiB plus 16 times the size of the message or part. Exactly the limit is allowed. Over it, the call fails with `OverCopyLimit`, which gives the limit, and has copied no more than that.
 
+**That limit doesn't bound memory.** It doesn't count numbers, bools, records or lists, or the `Value` that holds each text or bytes, so even `value(limit: 0)` can succeed. Each of those takes 32 bytes, and as little as one in the message. So beyond what the limit counts, a copy can take 32 bytes for each byte of the message or part: 1.6 GB for a list of 50 million u8s. With the allocator's rounding, the most that was measured is just over 40, for many lists of 44 u8s. To bound memory, check the size of the bytes before you call `value()`, or read in place.
+
 A message that's sent again with another limit or cap keeps its id, but the parts of the two attempts can't be mixed. A receiver that collects parts by id has to drop those of the first attempt.
 
 ## Schemas and cuts
@@ -193,6 +195,7 @@ The claims are on the functions in splitter.stet, and in core/checker.stet, mess
 - The text of a refusal, and that `part_sizes` refuses just as `split` does.
 - That a reference in a part leads to the same entry as in the original, and that an unreferenced entry is in exactly one part.
 - That `value()` succeeds whenever the value is within the limit, and that its error gives the limit. That a call which fails stops copying at the limit was only measured.
+- That a copy has no more values than its message has bytes. The memory for each was only measured.
 - That `join` accepts the parts of a split, and restores the very same bytes.
 - That `join` refuses a part whose repeated context or copy of an entry has been changed, and its checksum mended.
 - That a long string doesn't slow each read of it, or each reference that's followed, and what the time for `part_sizes` depends on.

@@ -76,7 +76,8 @@ pub fn Message.field(self, name: Str) -> View fails Misread {
 
 // Copies everything out, with a copy of a shared string for each of its uses. It fails rather than
 // copy more than `limit` bytes of text and bytes in all. By default, that's 64 MiB plus 16 times
-// the size of this message or part.
+// the size of this message or part. The limit doesn't count the values themselves, which take up to
+// 32 bytes for each byte of the message.
 pub fn Message.value(self, limit: Int? = none) -> Value fails OverCopyLimit {
   claim if succeeds { is_within_limit(result, limit, @bytes.size) }
   claim never panics except ["deep recursion"]

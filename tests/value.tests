@@ -97,3 +97,25 @@ test "a value is copied just if all its text and bytes are within the limit" (se
     }
   }
 }
+
+test "the limit doesn't count numbers or lists" {
+  schema = Schema([("levels", :list(:u8))])
+  value: Value = :record([:list(List.filled(1000, Value.int(7)))])
+  expect open(schema, encode(schema, value)).value(limit: 0) == value
+}
+
+fn value_count(value: Value) -> Int {
+  match value {
+    :record(values) | :list(values) => 1 + values.sum(each => value_count(each))
+    :bool(_) | :int(_) | :float(_) | :text(_) | :bytes(_) => 1
+  }
+}
+
+// README.md's figure for memory rests on this.
+test "a copy has no more values than its message has bytes" (seed: u64) {
+  var rng = random.new(seed)
+  example = sample(edit rng)
+  schema = Schema(example.fields)
+  bytes = encode(schema, example.value)
+  expect value_count(open(schema, bytes).value()) <= bytes.size
+}
