@@ -46,7 +46,10 @@ The time to read a text in place, or to follow a reference, doesn't grow with a 
 
 **That limit doesn't bound memory.** It doesn't count numbers, bools, records or lists, or the `Value` that holds each text or bytes, so even `value(limit: 0)` can succeed. Each of those takes 32 bytes, and as little as one in the message. So beyond what the limit counts, a copy can take 32 bytes for each byte of the message or part: 1.6 GB for a list of 50 million u8s. With the allocator's rounding, the most that was measured is just over 40, for many lists of 44 u8s. To bound memory, check the size of the bytes before you call `value()`, or read in place.
 
-A message that's sent again with another limit or cap keeps its id, but the parts of the two attempts can't be mixed. A receiver that collects parts by id has to drop those of the first attempt.
+An id is a hash of a message's contents, without its schema, so it doesn't identify a message by itself.
+- **Receivers: collect parts by schema and id together.** Messages of different schemas can have the same id, as the numbers 0 to 24 do under a field `add` and under a field `remove`. `join` refuses a mix of their parts.
+- **Senders: equal messages have one id.** To tell two sendings apart, add a field of your own, such as a sequence number, and give each a different value.
+- **A message that's sent again with another limit or cap** keeps its id, but the parts of the two attempts can't be mixed. A receiver has to drop those of the first attempt.
 
 ## Schemas and cuts
 The types are `:bool`, `:u8`, `:u16`, `:u32`, `:i8`, `:i16`, `:i32`, `:i64`, `:f64`, `:text`, `:bytes`, `:record(fields)`, three kinds of list, and the tables and references that have a section below. For a field that may be absent, use a list.

@@ -10,7 +10,8 @@ const magic = "SPL1"
 
 internal data Header {
   size: u32,
-  // Identifies the whole message, and is the same in each of its parts.
+  // The whole message's hash, which is the same in each of its parts. It leaves out the schema, so
+  // parts have to be collected by schema and id together.
   id: u64,
   schema_fingerprint: u32,
   // A whole message is part 0 of 1.

@@ -51,7 +51,8 @@ pub proof fn changed_part_is_refused(schema: Schema, part: [u8], changed: [u8], 
   if part.size >= checksum_size { change_is_shown(part, changed, at, byte) }
 }
 
-// Identifies the whole message. A receiver can sort parts by it, since all of them have the same.
+// A hash of the whole message's contents, which all its parts share. Collect parts by schema and id
+// together, since messages of different schemas can have the same id. Equal messages always do.
 pub fn Message.id(self) -> u64 { @header.id }
 
 // Whether some bytes start with a header that gives this id.

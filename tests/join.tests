@@ -160,3 +160,21 @@ test "the parts may be opened with equal schemas that were built separately" {
   schemas = parts.map(_ => catalog_schema())
   expect join(List.filled_by(parts.size, at => open(schemas[at], parts[at]))) == menu()
 }
+
+test "messages of different schemas can have one id, and their parts don't join" {
+  (add, remove) = (Schema([("add", :divisible(:u32))]), Schema([("remove", :divisible(:u32))]))
+  value: Value = :record([:list(List.filled_by(25, number => Value.int(number)))])
+  (added, removed) = (encode(add, value), encode(remove, value))
+  expect open(add, added).id() == open(remove, removed).id()
+
+  (first, second) = (split(open(add, added), 120), split(open(remove, removed), 120))
+  expect first.size == 2 and second.size == 2
+  expect join([open(add, first[0]), open(remove, second[1])]) fails :different_messages
+}
+
+test "only a field's value tells two sendings of a message apart" {
+  schema = Schema([("sending", :u32), ("title", :text)])
+  sent = [1, 1, 2].map(sending => encode(schema, :record([:int(sending), :text("Tea")])))
+  ids = sent.map(bytes => open(schema, bytes).id())
+  expect ids[0] == ids[1] and ids[0] != ids[2]
+}
