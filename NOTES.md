@@ -1,10 +1,10 @@
 # Notes
 
 ## Open questions
-- What should happen to a group that's over the cap? The ticket for the cap doesn't mention groups,
-  and no part could keep both rule 1 and rule 3. For now the split is refused with `OverCap`, which
-  names the group. So is one whose group has an item with a divisible list that's over the cap,
-  since a group's items aren't cut inside.
+- Should the error for two fields with one name also name the field that has their record in its
+  type? For now it gives just the repeated name, so it's the same for any record that repeats it.
+  Rule 13 can be read as asking for both, but the outermost record is no field's type, and callers
+  that match `:repeated_field(name)` would have to change.
 
 ## Rules that must always hold
 1. No part is larger than the limit, or has more items in a divisible list than my cap.
@@ -33,6 +33,8 @@
 13. A bad schema's error names the field whose type breaks the rule.
 
 ## Other rules
+- A group is refused if it's over the cap, or has an item with a divisible list that is, since a
+  group's items aren't cut inside.
 - An item whose key no other item of its list has isn't in a group, so it may be cut inside.
 - Keys are compared within one list. The same key in two sections makes two groups.
 - A part never ends with an enclosing item that has none of its items there, unless it has none at all.
