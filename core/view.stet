@@ -188,6 +188,7 @@ pub fn Items.at(self, index: Int) -> View fails Misread {
   claim succeeds == (0 <= index < @size())
 
   if not 0 <= index < @span.count { fail :no_such_item(index) }
+  prove valid.is_valid_item(@message.contents(), @list, @list_at, index)
   View { message: @message, shape: @list.item, slot: @list.slot(@list_at, index) }
 }
 

@@ -162,6 +162,14 @@ internal proof fn differ_in_one_item(
 
   if count == index + 1 {
     same_in_items(part, other, what, list, at, index)
+
+    // An entry can't be cut, so it's the same in both.
+    prove if list.table_key is not none {
+      part.in_slot(what, list.item, slot) == other.in_slot(what, list.item, slot)
+    } by {
+      valid.item_is_inside(message, list, at, index)
+      same_in_slot(part, other, what, list.item, slot)
+    }
   } else {
     differ_in_one_item(part, other, what, list, at, index, count - 1)
     valid.item_is_inside(message, list, at, count - 1)
