@@ -168,7 +168,6 @@ internal proof fn differ_in_one_item(
       part.in_slot(what, list.item, slot) == other.in_slot(what, list.item, slot)
     } by {
       valid.item_is_inside(message, list, at, index)
-      same_in_slot(part, other, what, list.item, slot)
     }
   } else {
     differ_in_one_item(part, other, what, list, at, index, count - 1)
@@ -562,29 +561,8 @@ internal proof fn slot_has_no_mention(part: Excerpt, mention: Mention, shape: Sh
   claim part.in_slot(:mentions(mention), shape, slot) == 0
 
   at = word(part.message, slot)
-  if shape is :record(record) {
-    members_have_no_mention(part, mention, record, at, record.members.size)
-  }
-
   if shape is :list(list) {
     items_have_no_mention(part, mention, list, at, word(part.message, at))
-  }
-}
-
-proof fn members_have_no_mention(
-  part: Excerpt,
-  mention: Mention,
-  record: RecordShape,
-  at: Int,
-  count: Int,
-) {
-  require not record.has_references, not record.has_tables, 0 <= count <= record.members.size
-  claim part.in_members(:mentions(mention), record, at, count) == 0
-
-  if count > 0 {
-    members_have_no_mention(part, mention, record, at, count - 1)
-    member = record.members[count - 1]
-    slot_has_no_mention(part, mention, member.shape, at + member.offset)
   }
 }
 
