@@ -186,7 +186,7 @@ The proofs cover where a message is cut, what's chosen for each part, and each p
 - **A copied value is within its limit.** What `value()` returns has no more text and bytes than the limit that you set, or else the default.
 - **No bytes can cause a crash.** `open`, reading a message, `split`, `part_sizes` and `join` never panic, unless they run out of memory or stack. `split_each` runs the same code as `split`, but what your `visit` does is up to you. This doesn't cover `Schema` or `encode`.
 
-The claims are on the functions in splitter.stet, and in core/checker.stet, message.stet, caps.stet, planner.stet, cargo.stet, slicer.stet, joiner.stet and view.stet. core/valid.stet, tables.stet, needs.stet, selections.stet, sizes.stet and plans.stet define their terms, and core/proofs/ has the lemmas.
+The claims are on the functions in splitter.stet, and in core/checker.stet, message.stet, caps.stet, planner.stet, cargo.stet, slicer.stet, joiner.stet, long_strings.stet and view.stet. core/valid.stet, tables.stet, needs.stet, selections.stet, sizes.stet and plans.stet define their terms, and core/proofs/ has the lemmas.
 
 **Checked on every call:** `join` fails unless its result has the hash of the message that was split. That test is all that its claim about the hash rests on.
 
