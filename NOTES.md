@@ -1,11 +1,5 @@
 # Notes
 
-## Open questions
-- Should the error for two fields with one name also name the field that has their record in its
-  type? For now it gives just the repeated name, so it's the same for any record that repeats it.
-  Rule 13 can be read as asking for both, but the outermost record is no field's type, and callers
-  that match `:repeated_field(name)` would have to change.
-
 ## Rules that must always hold
 1. No part is larger than the limit, or has more items in a divisible list than my cap.
 2. Every part is a valid message, which I can read alone and in place, with the context of each of
@@ -30,13 +24,13 @@
     I follow. Opening takes time in proportion to the size.
 12. A field of the context whose type has no reference in it doesn't make `part_sizes` take longer
     for each part, even if the message has a table.
-13. A bad schema's error names the field whose type breaks the rule.
+13. A bad schema's error names the innermost field whose type breaks the rule, and any key that's at
+    fault. For a cycle, that's one of the tables on it. For two fields with one name, it gives just
+    that name.
 
 ## Other rules
-- A group is refused if it's over the cap, or has an item with a divisible list that is, since a
-  group's items aren't cut inside.
-- An item whose key no other item of its list has isn't in a group, so it may be cut inside.
-- Keys are compared within one list. The same key in two sections makes two groups.
+- Group keys are compared within one list, so the same key in two sections makes two groups. An item
+  whose key no other item of its list has isn't in a group, so it may be cut inside.
 - A part never ends with an enclosing item that has none of its items there, unless it has none at all.
 - If an enclosing item, or the message's own fields, can't fit, the error names that and not the
   first item inside. Otherwise it names the first item in reading order that can't fit, whether
@@ -52,8 +46,6 @@
   refuses a part of another schema even if the fingerprints are the same.
 - `value` fails with a negative limit, even if there's no text to copy.
 - `encode` writes every NaN the same way. `open` accepts any, and split and join keep its bits.
-- A bad schema's error names the innermost field that has the bad type in its own, and any key that's
-  at fault. For a cycle, that's one of the tables on it.
 - `encode` reports a value of the wrong type first, then a bad key, and then a missing entry, since
   each can cause the next. Of each kind, it reports the first in reading order.
 - A signed key may be negative, and those come before the positive ones.
