@@ -164,6 +164,25 @@ test "a part is passed on if it's within both the limit and the cap, and is othe
   expect refusal(open(schema, first), limit, cap) == "{AlreadySplit {}}"
 }
 
+test "a part's value can be divided as a message of its own, which doesn't join the other parts" {
+  schema = Schema([("xs", :divisible(:u32))])
+  bytes = encode(schema, :record([numbers(List.filled_by(25, n => n))]))
+  parts = checked_split(schema, bytes, 10)
+  second = encode(schema, open(schema, parts[1]).value())
+  expect second.size == 100 and open(schema, second).part_count() == 1
+
+  halves = checked_split(schema, second, 5)
+  expect halves.map(half => half.size) == [84, 84]
+  for index, half in halves {
+    xs = open(schema, half).field("xs").list()
+    expect xs.first_position() == 5 * index and xs.original_size() == 10
+    expect xs.map(x => x.int()) == List.filled_by(5, n => 10 + 5 * index + n)
+  }
+
+  mixed = [parts[0], halves[0], halves[1], parts[2]]
+  expect join(mixed.map(part => open(schema, part))) fails :different_messages
+}
+
 test "a cap below 1 is an error, whatever the message" {
   schema = carousel_schema()
   (cap, limit) = (each(0, -1, Int.min_value()), each(4096, 0))
@@ -239,4 +258,18 @@ test "a group that's over the cap is named by its whole path, before any part is
   bytes = encode(schema, :record([:list(rows)]))
   expect refusal(open(schema, bytes), 4096, 2)
     == "rows[1].cards[1], in a group of 3 items, needs a cap of 3, and the cap is 2"
+}
+
+test "the first item that can't fit is named, whether that's for the cap or the limit" {
+  card: Type = :record([("key", :u8), ("title", :text)])
+  schema = Schema([("cards", :divisible_in_groups(card, "key"))])
+  group = List.filled(3, Value.record([:int(7), :text("a")]))
+  long: List<Value> = [:record([:int(0), :text("x".repeat(300))])]
+  group_first = encode(schema, :record([:list(group + long)]))
+  expect refusal(open(schema, group_first), 200, 2)
+    == "cards[0], in a group of 3 items, needs a cap of 3, and the cap is 2"
+
+  long_first = encode(schema, :record([:list(long + group)]))
+  expect refusal(open(schema, long_first), 200, 2)
+    == "cards[0] needs a part of 380 bytes, and the limit is 200"
 }

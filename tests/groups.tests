@@ -40,6 +40,18 @@ test "text is a key too, and empty text is no group" {
   expect card_counts(schema_with(:text), cards(keys), cards(keys[2..4])) == [2, 1, 2, 1]
 }
 
+test "keys are compared within one list" {
+  section_type: Type = :record([("cards", :divisible_in_groups(:record([("key", :u8)]), "key"))])
+  schema = Schema([("sections", :divisible(section_type))])
+  section: Value = :record([:list([:record([:int(7)]), :record([:int(7)])])])
+  bytes = encode(schema, :record([:list([section, section])]))
+  parts = split(open(schema, bytes), 150)
+  expect bytes.size == 164 and parts.map(part => part.size) == [116, 116]
+  for part in parts {
+    expect open(schema, part).value() == :record([:list([section])])
+  }
+}
+
 test "a group that can't fit is named by its first item" {
   expect counts_by_number([0, 1, 2, 1, 2, 0], 3) fails TooLarge {
     path: "cards[1]",

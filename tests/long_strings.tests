@@ -3,6 +3,7 @@
 import random
 import splitter { Schema, Type, Value, encode, open, split }
 import xxh
+import ./galleries { keys_value }
 
 fn notes_schema() -> Schema { Schema([("blob", :bytes), ("notes", :divisible(:text))]) }
 fn notes() -> List<Text> { ["é".repeat(1000), "", "x".repeat(2000), "é".repeat(1000)] }
@@ -32,6 +33,24 @@ test "a long text that isn't UTF-8 is refused" {
   bytes[last] = 'A'
   bytes.store_le64(8, xxh.xxh64(bytes[32..]))
   expect open(notes_schema(), bytes) fails :damaged(52)
+}
+
+test "the longest short key and the shortest long one each lead to their entry" {
+  entry: Type = :record([("id", :text)])
+  schema = Schema([("xs", :divisible(:reference("images"))), ("images", :table(entry, "id"))])
+  (short, long) = (Value.text("x".repeat(256)), Value.text("x".repeat(257)))
+  bytes = encode(schema, keys_value([long, :text(""), short], [short, long]))
+  parts = split(open(schema, bytes), 400)
+  expect bytes.size == 633 and parts.map(part => part.size) == [365, 352]
+  expect parts.map(part => open(schema, part).value())
+    == [keys_value([long, :text("")], [long]), keys_value([short], [short])]
+
+  for sent in parts + [bytes] {
+    for reference in open(schema, sent).field("xs").list() {
+      expected = if reference.text() == "" { none } else { some(Value.record([reference.value()])) }
+      expect reference.follow()?.value() == expected
+    }
+  }
 }
 
 // The second table has only some of the keys, so one string is at different places in the two.

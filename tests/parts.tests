@@ -10,3 +10,12 @@ pub fn resealed(part: [u8]) -> List<u8> {
   covered = part[..part.size - checksum_size]
   concat([covered, crc.crc64(0, covered).le_bytes()])
 }
+
+// Makes a whole message into part 0 of 2.
+pub fn as_part(whole: [u8]) -> List<u8> {
+  var part = copy whole
+  part.grow_by(checksum_size, 0)
+  part.store_le32(4, u32(part.size))
+  part.store_le32(24, 2)
+  resealed(part)
+}

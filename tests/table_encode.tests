@@ -1,4 +1,5 @@
 import splitter { Schema, Type, Value, WrongValue, encode }
+import xxh
 import ./galleries { Gallery, ascending_keys, images_field, keys_schema, keys_value }
 
 test "a reference is laid out as its key, and a table as a divisible list" {
@@ -59,4 +60,43 @@ test "a reference has its key's type" {
   value = keys_value([each(Value.text(""), Value.int(256))], [:int(1)])
   expect encode(keys_schema(:u8), value) fails WrongValue(wrong)
     and wrong == WrongValue { path: "uses[0]", expected: "an integer from 0 to 255" }
+}
+
+// Neither key's offset is its position, so this shows which of those the fingerprint has.
+test "a message with groups and a table keeps its fingerprint and its bytes" {
+  card: Type =
+    :record([("rank", :u8), ("bundle", :u16), ("image", :reference("images")), ("title", :text)])
+  schema = Schema([
+    ("cards", :divisible_in_groups(card, "bundle")),
+    ("images", :table(:record([("url", :text), ("id", :u16)]), "id")),
+  ])
+
+  cards: Value = :list([
+    :record([:int(1), :int(7), :int(2), :text("A")]),
+    :record([:int(2), :int(7), :int(0), :text("B")]),
+  ])
+
+  bytes = encode(schema, :record([cards, :list([:record([:text("tea.png"), :int(2)])])]))
+  expect bytes.size == 145 and bytes.load_le32(16) == 0xcd15_ef21
+  expect xxh.xxh64(bytes) == 0x9894_7ae6_5fc8_69bc
+}
+
+test "a wrong type is reported first, then a bad key, and then a missing entry" {
+  schema = Schema([
+    ("xs", :divisible(:reference("images"))),
+    ("images", :table(:record([("id", :u8)]), "id")),
+    ("note", :text),
+  ])
+
+  cases: List<(List<Int>, Value, Str)> = [
+    ([2, 1], :int(5), "note"),
+    ([2, 1], :text("tea"), "images[1].id"),
+    ([1, 2], :text("tea"), "xs[0]"),
+  ]
+
+  for (ids, note, path) in cases {
+    images: Value = :list(ids.map(id => Value.record([:int(id)])))
+    value: Value = :record([:list([:int(9), :int(8)]), images, note])
+    expect encode(schema, value) fails WrongValue(wrong) and wrong.path == path
+  }
 }

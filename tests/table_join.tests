@@ -2,7 +2,7 @@
 
 import splitter { Schema, Value, encode, join, open, split }
 import ./galleries { Gallery, ascending_keys, gallery_schema, keys_schema, keys_value }
-import ./parts { checksum_size, resealed }
+import ./parts { as_part, checksum_size, resealed }
 
 fn gallery_parts(shop: Gallery = Gallery {}) -> List<List<u8>> {
   split(open(gallery_schema(), shop.bytes()), 300)
@@ -27,6 +27,35 @@ test "copies of an entry have to be the same" {
   expect part[last] == 3
   part[last] = 9
   expect join_forged(parts) fails :mismatch
+}
+
+fn urls_schema() -> Schema {
+  Schema([
+    ("xs", :divisible(:reference("images"))),
+    ("images", :table(:record([("id", :u32), ("url", :text)]), "id")),
+  ])
+}
+
+fn urls_message(references: List<Value>, second_url: Str) -> List<u8> {
+  images: Value = :list([:record([:int(1), :text("a")]), :record([:int(2), :text(second_url)])])
+  encode(urls_schema(), :record([:list(references), images]))
+}
+
+test "a part may have an entry that it doesn't need, and joins if that's a true copy" {
+  (schema, bytes) = (urls_schema(), urls_message([:int(1), :int(2)], "b"))
+  parts = split(open(schema, bytes), 4096, cap: 1)
+  expect parts.map(part => part.size) == [97, 97]
+
+  // This has the first of the two references, both entries, and the id of the real message.
+  url = each("b", "c")
+  var forged = as_part(urls_message([:int(1)], url))
+  forged.store_le32(48, 2)
+  forged.store_le64(8, bytes.load_le64(8))
+  first = resealed(forged)
+  expect first.size == 118
+
+  opened = [open(schema, first), open(schema, parts[1])]
+  if url == "b" { expect join(opened) == bytes } else { expect join(opened) fails :mismatch }
 }
 
 test "each part has to give the table's true size" {

@@ -5,7 +5,7 @@ import xxh
 import ./galleries {
   Gallery, ascending_keys, gallery_schema, images_field, keys_schema, keys_value,
 }
-import ./parts { checksum_size, resealed }
+import ./parts { as_part, resealed }
 
 // Encodes a value by a schema with the same layout and no tables, and then mends the fingerprint.
 fn forged(key: Type, uses: List<Value>, keys: List<Value>) -> List<u8> {
@@ -13,15 +13,6 @@ fn forged(key: Type, uses: List<Value>, keys: List<Value>) -> List<u8> {
   var bytes = encode(plain, keys_value(uses, keys))
   bytes.store_le32(16, encode(keys_schema(key), keys_value([], [])).load_le32(16))
   bytes
-}
-
-// Makes a whole message into part 0 of 2.
-fn as_part(whole: [u8]) -> List<u8> {
-  var part = copy whole
-  part.grow_by(checksum_size, 0)
-  part.store_le32(4, u32(part.size))
-  part.store_le32(24, 2)
-  resealed(part)
 }
 
 // Returns where the damage is, which is the same for a whole message and for a part.

@@ -77,6 +77,15 @@ test "a refusal counts the entries that would go with what it names" {
     == TooLarge { path: "images[3]", item_count: 1, needed: 1104, limit: 400 }
 }
 
+test "an entry that only an unreferenced entry refers to isn't named, though it comes first" {
+  brand: Type = :record([("id", :u32), ("image", :reference("images"))])
+  schema = Schema([images_field(), ("brands", :table(brand, "id"))])
+  value: Value = :record([:list([image(1, 1000)]), :list([:record([:int(5), :int(1)])])])
+  expect encode(schema, value).size == 1096
+  expect refusal(schema, value, 400) is some(error)
+    and "{error}" == "brands[0] needs a part of 1104 bytes, and the limit is 400"
+}
+
 test "a table weighs with the entries that the message's own fields refer to, and no others" {
   expect refusal(gallery_schema(), Gallery { logo: 4, large_id: 4 }.value(), 400)
     == TooLarge { path: "", item_count: 1, needed: 1104, limit: 400, heaviest_field: "images" }
