@@ -149,7 +149,7 @@ The format is this package's own. Numbers are little-endian, offsets count from 
 | 20, 24 | u32 each: the part's index, and the number of parts. A whole message is part 0 of 1. |
 | 28 | u32: the offset of the string table |
 
-- The outermost record is at byte 32. Each record or list is followed directly by what it refers to, depth first and in the schema's order, and is padded with zeros to a multiple of 8 bytes.
+- The outermost record is at byte 32. Each record or list is followed directly by the records and lists inside it, depth first and in the schema's order, and is padded with zeros to a multiple of 8 bytes.
 - A *slot* holds a bool or a number, or else a u32: the offset of a record or a list, or the number of a string.
 - A record is its fields' slots, widest first and otherwise in the schema's order. It takes at least 8 bytes.
 - A list is a u32 count and then its slots, aligned to their width. After its count, a divisible list has two more u32s: its first item's position in the original (0 if it's empty), and the original's count.

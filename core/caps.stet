@@ -133,7 +133,7 @@ fn longest_in_slot(contents: Contents, shape: Shape, slot: Size) -> Count {
     return 0
   }
 
-  at = contents.reference(slot)
+  at = contents.offset_in(slot)
   match shape {
     :record(record) => longest_in_record(contents, record, at)
     :list(list) => {

@@ -106,8 +106,8 @@ internal inline fn Copier.copy_slots(
   var shift = 0
   if shape.is_container() {
     proof valid.run_is_in_order(@source, shape, from, count, 0)
-    start = @source.reference(from)
-    end = @source.end_of(shape, @source.reference(from + size - 4))
+    start = @source.offset_in(from)
+    end = @source.end_of(shape, @source.offset_in(from + size - 4))
     shift = Int(out.add_bytes(@source.bytes[start..end])) - start
   }
 
@@ -154,11 +154,11 @@ inline fn Copier.correct_slot(
   match shape {
     :bool | :integer(_, _) | :float => {}
     :text(_) | :bytes(_) => {
-      number = @new_number(edit out, @source.reference(from))
+      number = @new_number(edit out, @source.string_number_in(from))
       out.bytes.store_le32(to, number)
     }
     :record(_) | :list(_) => {
-      at = @source.reference(from)
+      at = @source.offset_in(from)
       proof valid.container_is_inside(@source, shape, at)
       out.bytes.store_le32(to, u32(at + shift))
       @correct_inside(edit out, shape, at, shift)

@@ -12,7 +12,7 @@ internal type Cut = Size
 // Returns the cut that comes just before an item of the list at `at`.
 internal inline fn cut_before(contents: Contents, list: ListShape, at: Size, index: Count) -> Cut {
   slot = list.slot(at, index)
-  if list.item.is_container() { contents.reference(slot) } else { slot }
+  if list.item.is_container() { contents.offset_in(slot) } else { slot }
 }
 
 // Whether an item lies at least partly between two cuts.

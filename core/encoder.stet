@@ -75,7 +75,7 @@ fn add_list(edit out: Writer, list: ListShape, items: [Value]) -> u32 {
   at
 }
 
-// Fills in a slot, after adding whatever it refers to.
+// Fills in a slot, after adding whatever it leads to.
 fn store(edit out: Writer, slot: Size, shape: Shape, value: Value) {
   from value
 

@@ -178,7 +178,7 @@ inline fn key_of(
 
   proof key_is_valid(contents, list, at, index)
   bits =
-    load_unsigned(contents.bytes, contents.reference(list.slot(at, index)) + key.offset, key.width)
+    load_unsigned(contents.bytes, contents.offset_in(list.slot(at, index)) + key.offset, key.width)
   is_blank = if key.is_string { contents.string(u32(bits)).is_empty() } else { bits == 0 }
   if is_blank { none } else { bits }
 }

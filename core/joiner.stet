@@ -426,7 +426,7 @@ fn Joiner.merge_slot(
   if not shape.can_be_cut() { return @copy_context(edit out, shape, pieces, offset, to) }
 
   targets =
-    pieces.map(piece => Piece { ..piece, at: @parts[piece.part].reference(piece.at + offset) })
+    pieces.map(piece => Piece { ..piece, at: @parts[piece.part].offset_in(piece.at + offset) })
 
   new_at = match shape {
     :record(record) => @add_record(edit out, record, targets)

@@ -28,7 +28,7 @@ internal inline fn key_in(contents: Contents, shape: Shape, slot: Size) -> KeyVa
 
   match shape {
     :integer(integer, _) => KeyValue { number: integer.load(contents.bytes, slot) }
-    :text(_) | :bytes(_) => KeyValue { string: contents.string(contents.reference(slot)) }
+    :text(_) | :bytes(_) => KeyValue { string: contents.string(contents.string_number_in(slot)) }
     :bool | :float | :record(_) | :list(_) => panic("a key is an integer, text or bytes")
   }
 }
@@ -42,7 +42,7 @@ internal inline fn key_slot(contents: Contents, list: ListShape, at: Size, index
   claim never panics
 
   proof tables.key_is_valid(contents, list, at, index)
-  contents.reference(list.slot(at, index)) + list.key_field().offset
+  contents.offset_in(list.slot(at, index)) + list.key_field().offset
 }
 
 internal fn key_of_entry(contents: Contents, list: ListShape, at: Size, index: Count) -> KeyValue {

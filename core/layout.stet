@@ -9,7 +9,7 @@ internal const max_message_size = 0xffff_ffff
 const alignment = 8
 
 // The slot of a string holds its number, and that of a record or a list holds its offset.
-internal const reference_width = 4
+internal const indirect_width = 4
 
 // The number of bytes that a value takes inside its record or list.
 internal type Width = Int where it == 1 or it == 2 or it == 4 or it == 8

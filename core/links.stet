@@ -211,9 +211,9 @@ inline fn Finder.search_slot(edit self, shape: Shape, slot: Size) {
   }
 
   if shape is :record(record) {
-    @search_record(record, @contents.reference(slot))
+    @search_record(record, @contents.offset_in(slot))
   } else if shape is :list(list) {
-    @search_list(list, @contents.reference(slot))
+    @search_list(list, @contents.offset_in(slot))
   } else if shape.target() is some(target) and not key_in(@contents, shape, slot).is_blank() {
     bits = load_unsigned(@contents.bytes, slot, shape.width())
     @note(:reference(Link { target, bits }), slot)

@@ -83,7 +83,7 @@ fn find_long_keys(contents: Contents, root: RecordShape) -> Map<Link, Count> {
 
       slot = key_slot(contents, list, at, index)
       if is_long(key_in(contents, list.key_field().shape, slot).string) {
-        entries[Link { target, bits: contents.reference(slot) }] = index
+        entries[Link { target, bits: contents.string_number_in(slot) }] = index
       }
     }
   }

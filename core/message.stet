@@ -95,11 +95,13 @@ internal inline fn Message.contents(self) -> Contents {
 // The bytes of a valid message.
 internal data Contents { bytes: [u8], string_table_at: u32 } where string_table_at <= bytes.size
 
-// Returns the string number or the offset that's in a slot.
-internal inline fn Contents.reference(self, slot: Size) -> u32 { @bytes.load_le32(slot) }
+// Returns where the record or the list in a slot starts.
+internal inline fn Contents.offset_in(self, slot: Size) -> u32 { @bytes.load_le32(slot) }
+
+internal inline fn Contents.string_number_in(self, slot: Size) -> u32 { @bytes.load_le32(slot) }
 
 internal inline fn Contents.table_at(self, root: RecordShape, target: Target) -> u32 {
-  @reference(header_size + root.members[target].offset)
+  @offset_in(header_size + root.members[target].offset)
 }
 
 internal fn Contents.string_count(self) -> Size {
@@ -122,12 +124,12 @@ internal fn Contents.end_of(self, shape: Shape, at: Size) -> Int {
       last = record.members.last_where(member => member.shape.is_container())
         else return at + record.size
 
-      @end_of(last.shape, @reference(at + last.offset))
+      @end_of(last.shape, @offset_in(at + last.offset))
     }
     :list(list) => {
       count = list.span(@bytes, at).count
       if count == 0 or not list.item.is_container() { return at + list.size(count) }
-      @end_of(list.item, @reference(list.slot(at, count - 1)))
+      @end_of(list.item, @offset_in(list.slot(at, count - 1)))
     }
     :bool | :integer(_, _) | :float | :text(_) | :bytes(_) =>
       panic("only records and lists have offsets")

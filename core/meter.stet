@@ -403,7 +403,7 @@ fn Meter.add_list(edit self, list: ListShape, at: Size, is_whole: Bool) {
   @add_run(list.item, list.slot(at, 0), count, is_whole)
 }
 
-// Adds what a slot refers to. The slot itself was counted with its record or list.
+// Adds what a slot leads to. The slot itself was counted with its record or list.
 inline fn Meter.add_slot(edit self, shape: Shape, slot: Size, is_whole: Bool) {
   proved require valid.is_valid_slot(@contents, shape, slot)
     and not (is_whole and shape.has_tables())
@@ -414,9 +414,9 @@ inline fn Meter.add_slot(edit self, shape: Shape, slot: Size, is_whole: Bool) {
 
   match shape {
     :bool | :integer(_, _) | :float => {}
-    :text(_) | :bytes(_) => @add_string(@contents.reference(slot))
-    :record(record) => @add_record(record, @contents.reference(slot), is_whole)
-    :list(list) => @add_list(list, @contents.reference(slot), is_whole)
+    :text(_) | :bytes(_) => @add_string(@contents.string_number_in(slot))
+    :record(record) => @add_record(record, @contents.offset_in(slot), is_whole)
+    :list(list) => @add_list(list, @contents.offset_in(slot), is_whole)
   }
 }
 

@@ -221,7 +221,7 @@ fn Planner.walk_slot(edit self, shape: Shape, slot: Size) {
   claim if fails Misfit(error) { (old self).can_blame(shape, inner, error) }
   claim never panics except ["deep recursion"]
 
-  at = @contents.reference(slot)
+  at = @contents.offset_in(slot)
   match shape {
     :record(record) => @walk_record(record, at)
     :list(list) if list.is_divisible and @cap is none => @divide(list, at, has_cap: false)

@@ -1,7 +1,7 @@
 // Schemas: the types that a caller writes, and the shapes that they're compiled to.
 
 import xxh
-import ./layout { Count, Span, Width, list_header_size, load_unsigned, padded, reference_width }
+import ./layout { Count, Span, Width, list_header_size, load_unsigned, padded, indirect_width }
 import ./tables
 
 pub type Type =
@@ -167,7 +167,7 @@ internal fn Shape.width(self) -> Width {
     :bool => 1
     :integer(integer, _) => integer.width
     :float => 8
-    :text(_) | :bytes(_) | :record(_) | :list(_) => reference_width
+    :text(_) | :bytes(_) | :record(_) | :list(_) => indirect_width
   }
 }
 
@@ -216,7 +216,7 @@ internal inline fn Integer.load(self, bytes: [u8], at: Size) -> Int {
   Int.wrap(bits << spare_bits) >> spare_bits
 }
 
-// Whether a slot holds the value itself, and doesn't refer to anything.
+// Whether a slot holds the value itself, and not an offset or a string's number.
 internal inline fn Shape.is_inline(self) -> Bool { self is :bool | :integer(_, _) | :float }
 
 // Whether a slot holds an offset.

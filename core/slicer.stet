@@ -192,7 +192,7 @@ fn Slicer.add_root(edit self, edit out: Writer, root: RecordShape, entries: Sele
           or @part().in_slot(what, member.shape, from) == sizes.room(what, valid.list_size(list, 0))
       }
 
-      table_at = @add_table(edit out, list, @copier.source.reference(from), entries[index])
+      table_at = @add_table(edit out, list, @copier.source.offset_in(from), entries[index])
       out.bytes.store_le32(to, table_at)
     } else {
       @fill_slots(edit out, member.shape, from, to, 1)
@@ -325,7 +325,7 @@ fn Slicer.fill_slots(edit self, edit out: Writer, shape: Shape, from: Size, to: 
 
     prove valid.is_valid_in_run(source, shape, from, index)
     proof sizes.run_grows(@part(), :body, shape, from, index + 1, count)
-    at = @copier.source.reference(from + 4 * index)
+    at = @copier.source.offset_in(from + 4 * index)
     new_at = match shape {
       :record(record) => @add_record(edit out, record, at)
       :list(list) => @add_list(edit out, list, at)

@@ -87,7 +87,7 @@ internal spec fn is_valid_slot(message: Contents, shape: Shape, slot: Int) -> Bo
   }
 }
 
-// What the members refer to follows the record, in their order and with no gaps.
+// What the members lead to follows the record, in their order and with no gaps.
 internal spec fn is_valid_record(message: Contents, record: RecordShape, at: Int) -> Bool {
   0 <= at
     and at + record.size <= message.string_table_at

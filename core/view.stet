@@ -73,7 +73,8 @@ pub fn View.text(self) -> Str fails Misread {
   :text(_) = @shape else fail @wrong_type()
   contents = @message.contents()
   if not is_long(string_at(contents, @slot)) { return text_at(contents, @slot) }
-  @message.long_strings.texts.get(contents.reference(@slot)) else panic("open keeps each long text")
+  @message.long_strings.texts.get(contents.string_number_in(@slot))
+    else panic("open keeps each long text")
 }
 
 // Whether this is the string whose number is in the view's slot.
@@ -94,7 +95,7 @@ pub fn View.field(self, name: Str) -> View fails Misread {
   claim never panics
 
   :record(record) = @shape else fail @wrong_type()
-  field_of(@message, record, @message.contents().reference(@slot), name)
+  field_of(@message, record, @message.contents().offset_in(@slot), name)
 }
 
 pub fn View.list(self) -> Items fails Misread {
@@ -102,7 +103,7 @@ pub fn View.list(self) -> Items fails Misread {
   claim succeeds == (@shape is :list(_))
 
   :list(list) = @shape else fail @wrong_type()
-  list_at = @message.contents().reference(@slot)
+  list_at = @message.contents().offset_in(@slot)
   Items { message: @message, list, list_at, span: list.span(@message.bytes, list_at) }
 }
 
@@ -121,7 +122,7 @@ pub fn View.follow(self) -> View? fails Misread {
   at = contents.table_at(root, target)
   key = key_in(contents, @shape, @slot)
   index = try if is_long(key.string) {
-    @message.long_strings.entries.get(Link { target, bits: contents.reference(@slot) })
+    @message.long_strings.entries.get(Link { target, bits: contents.string_number_in(@slot) })
   } else {
     find_entry(contents, list, at, key)
   }
@@ -290,12 +291,14 @@ fn slot_value(contents: Contents, shape: Shape, slot: Size, edit allowance: Allo
     :float => :float(F64.from_bits(contents.bytes.load_le64(slot)))
     :text(_) => :text(text_at(contents, slot))
     :bytes(_) => :bytes(string_at(contents, slot))
-    :record(record) => record_value(contents, record, contents.reference(slot), edit allowance)
-    :list(list) => list_value(contents, list, contents.reference(slot), edit allowance)
+    :record(record) => record_value(contents, record, contents.offset_in(slot), edit allowance)
+    :list(list) => list_value(contents, list, contents.offset_in(slot), edit allowance)
   }
 }
 
-fn string_at(contents: Contents, slot: Size) -> [u8] { contents.string(contents.reference(slot)) }
+fn string_at(contents: Contents, slot: Size) -> [u8] {
+  contents.string(contents.string_number_in(slot))
+}
 
 fn text_at(contents: Contents, slot: Size) -> Str {
   string_at(contents, slot).utf8() else panic("open checks that text is UTF-8")
