@@ -147,14 +147,14 @@ The format is this package's own. Numbers are little-endian, offsets count from 
 | 8 | u64: the id, which is the XXH64 of the whole message from byte 32 on |
 | 16 | u32: a fingerprint of the schema |
 | 20, 24 | u32 each: the part's index, and the number of parts. A whole message is part 0 of 1. |
-| 28 | u32: the offset of the string table |
+| 28 | u32: the offset of the string pool |
 
 - The outermost record is at byte 32. Each record or list is followed directly by the records and lists inside it, depth first and in the schema's order, and is padded with zeros to a multiple of 8 bytes.
 - A *slot* holds a bool or a number, or else a u32: the offset of a record or a list, or the number of a string.
 - A record is its fields' slots, widest first and otherwise in the schema's order. It takes at least 8 bytes.
 - A list is a u32 count and then its slots, aligned to their width. After its count, a divisible list has two more u32s: its first item's position in the original (0 if it's empty), and the original's count.
 - A reference is laid out as its key is. A table is laid out as a divisible list is, with 0 for its first position.
-- The string table comes next, and ends a whole message. It has a u32 offset for each string and one for the end, and then the bytes. Text and bytes share it. Each string is stored once, and they're numbered in order of first use.
+- The string pool comes next, and ends a whole message. It has a u32 offset for each string and one for the end, and then the bytes. Text and bytes share it. Each string is stored once, and they're numbered in order of first use.
 - A part ends with 8 more bytes: the CRC-64/XZ of all that comes before them, header included. They count in its size, against the limit, and in every size that's reported. A whole message has none.
 
 `open` refuses any other layout. It checks a whole message against its id, and a part against its checksum, so a part that's read alone is safe from damage too. `join` also compares every copy of the context, and checks its result against the id. The id and the checksum catch accidents, and not forgery.

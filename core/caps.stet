@@ -65,7 +65,7 @@ internal spec fn in_items(
 // Each function from here on returns the size of the longest capped list in something, or else 0.
 
 fn longest_in_record(contents: Contents, record: RecordShape, at: Size) -> Count {
-  proved require valid.has_string_table(contents) and valid.is_valid_record(contents, record, at)
+  proved require valid.has_string_pool(contents) and valid.is_valid_record(contents, record, at)
   claim is_least_cap(
     result,
     what => whole(contents).in_members(what, record, at, record.members.size),
@@ -88,7 +88,7 @@ internal fn longest_in_items(
   start: Count,
   end: Count,
 ) -> Count {
-  proved require valid.has_string_table(contents) and valid.is_valid_list(contents, list, at)
+  proved require valid.has_string_pool(contents) and valid.is_valid_list(contents, list, at)
   proved require start <= end <= valid.word(contents, at)
   claim is_least_cap(result, what => in_items(contents, what, list, at, start, end))
   claim never panics except ["deep recursion"]
@@ -120,7 +120,7 @@ internal fn longest_in_items(
 }
 
 fn longest_in_slot(contents: Contents, shape: Shape, slot: Size) -> Count {
-  proved require valid.has_string_table(contents) and valid.is_valid_slot(contents, shape, slot)
+  proved require valid.has_string_pool(contents) and valid.is_valid_slot(contents, shape, slot)
   claim is_least_cap(result, what => whole(contents).in_slot(what, shape, slot))
   claim never panics except ["deep recursion"]
 

@@ -44,20 +44,20 @@ internal fn check(schema: Schema, bytes: [u8]) -> Header fails Malformed {
   claim never panics except ["deep recursion"]
   claim terminates
   claim if succeeds {
-    valid.is_valid_message(Contents { bytes, string_table_at: result.string_table_at }, schema.root)
+    valid.is_valid_message(Contents { bytes, string_pool_at: result.string_pool_at }, schema.root)
       and Header.load(bytes) == result
       and result.part_index < result.part_count
       and (result.part_count > 1 or result.id == id_of(bytes))
   }
 
   claim if succeeds {
-    contents = Contents { bytes, string_table_at: result.string_table_at }
+    contents = Contents { bytes, string_pool_at: result.string_pool_at }
     tables.has_valid_keys(contents, schema.root) and needs.lacks_no_entry(contents, schema.root)
   }
 
   // Only a part has bytes after its strings, so a changed count can't pass one off as whole.
   claim if succeeds {
-    end = valid.strings_end(Contents { bytes, string_table_at: result.string_table_at })
+    end = valid.strings_end(Contents { bytes, string_pool_at: result.string_pool_at })
     if result.part_count == 1 {
       end == bytes.size
     } else {
@@ -69,14 +69,14 @@ internal fn check(schema: Schema, bytes: [u8]) -> Header fails Malformed {
   if header.schema_fingerprint != schema.fingerprint { fail :wrong_schema }
   if header.size != bytes.size { fail :wrong_size(header.size) }
   if header.part_index >= header.part_count { fail :damaged(20) }
-  if not header_size <= header.string_table_at <= bytes.size { fail :damaged(28) }
+  if not header_size <= header.string_pool_at <= bytes.size { fail :damaged(28) }
 
   is_whole = header.part_count == 1
-  message = Contents { bytes, string_table_at: header.string_table_at }
+  message = Contents { bytes, string_pool_at: header.string_pool_at }
   strings_end = if is_whole { bytes.size } else { bytes.size - checksum_size }
-  var checker = Checker { message, is_whole, is_text: check_string_table(message, strings_end) }
+  var checker = Checker { message, is_whole, is_text: check_string_pool(message, strings_end) }
   checker.check_record(schema.root)
-  if checker.next != header.string_table_at or checker.strings_seen != checker.is_text.size {
+  if checker.next != header.string_pool_at or checker.strings_seen != checker.is_text.size {
     fail :damaged(checker.next)
   }
 
@@ -129,8 +129,8 @@ fn check_table(message: Contents, list: ListShape, at: Size) fails Malformed {
 }
 
 // Returns whether each string is valid UTF-8, so that one that's used often is only tested once.
-fn check_string_table(message: Contents, strings_end: Size) -> List<Bool> fails Malformed {
-  proved require header_size <= message.string_table_at and message.bytes.size <= max_message_size
+fn check_string_pool(message: Contents, strings_end: Size) -> List<Bool> fails Malformed {
+  proved require header_size <= message.string_pool_at and message.bytes.size <= max_message_size
   proved require strings_end <= message.bytes.size
   claim if succeeds {
     describes_strings(result, message)
@@ -139,19 +139,19 @@ fn check_string_table(message: Contents, strings_end: Size) -> List<Bool> fails 
   }
 
   bytes = message.bytes[..strings_end]
-  table_at = Int(message.string_table_at)
-  table_end = Int(bytes.le32(table_at) else fail :damaged(table_at))
-  if not table_at < table_end <= bytes.size or (table_end - table_at) % 4 != 0 {
-    fail :damaged(table_at)
+  pool_at = Int(message.string_pool_at)
+  pool_end = Int(bytes.le32(pool_at) else fail :damaged(pool_at))
+  if not pool_at < pool_end <= bytes.size or (pool_end - pool_at) % 4 != 0 {
+    fail :damaged(pool_at)
   }
 
-  var start = table_end, strings = List<[u8]>()
-  for entry in table_at + 4..table_end by 4 {
-    invariant entry == table_at + 4 * (strings.size + 1)
-    invariant table_end <= start == valid.string_start(message, strings.size)
+  var start = pool_end, strings = List<[u8]>()
+  for entry in pool_at + 4..pool_end by 4 {
+    invariant entry == pool_at + 4 * (strings.size + 1)
+    invariant pool_end <= start == valid.string_start(message, strings.size)
     invariant every number, string in strings {
       valid.has_string(message, number)
-        and table_end <= valid.string_start(message, number)
+        and pool_end <= valid.string_start(message, number)
         and string == valid.string(message, number)
     }
 
@@ -161,8 +161,8 @@ fn check_string_table(message: Contents, strings_end: Size) -> List<Bool> fails 
   }
 
   if start != bytes.size { fail :damaged(start) }
-  if first_repeat(strings) is some(number) { fail :damaged(table_at + 4 * number) }
-  is_all_ascii = bytes[table_end..].is_ascii()
+  if first_repeat(strings) is some(number) { fail :damaged(pool_at + 4 * number) }
+  is_all_ascii = bytes[pool_end..].is_ascii()
   prove every string in strings {
     if is_all_ascii { is_utf8(string) }
   } by {
@@ -173,7 +173,7 @@ fn check_string_table(message: Contents, strings_end: Size) -> List<Bool> fails 
 }
 
 spec fn describes_strings(is_text: [Bool], message: Contents) -> Bool {
-  valid.has_string_table(message)
+  valid.has_string_pool(message)
     and is_text.size == valid.string_count(message)
     and every number in 0..is_text.size {
       if is_text[number] { valid.is_text(message, number) }
@@ -215,7 +215,7 @@ type Checker {
   next: Size = header_size,
   strings_seen: Size = 0,
 }
-  claim describes_strings(@is_text, @message) and @next <= @message.string_table_at
+  claim describes_strings(@is_text, @message) and @next <= @message.string_pool_at
 
 fn Checker.check_record(edit self, record: RecordShape) fails Malformed {
   claim @message == old @message
@@ -241,7 +241,7 @@ fn Checker.check_list(edit self, list: ListShape) fails Malformed {
       and @next == valid.items_end(@message, list, old @next, valid.word(@message, old @next))
   }
 
-  if list.header_size > @message.string_table_at - @next { fail :damaged(@next) }
+  if list.header_size > @message.string_pool_at - @next { fail :damaged(@next) }
   span = list.span(@message.bytes, @next)
   at = @advance(list.size(span.count))
   if span.first + span.count > span.total or (span.count == 0 and span.first != 0) {
@@ -262,7 +262,7 @@ fn Checker.check_list(edit self, list: ListShape) fails Malformed {
 }
 
 inline fn Checker.check_slot(edit self, shape: Shape, slot: Size) fails Malformed {
-  require slot + shape.width() <= @message.string_table_at
+  require slot + shape.width() <= @message.string_pool_at
   claim @message == old @message
   claim if succeeds { valid.is_valid_slot(@message, shape, slot) }
   claim if succeeds {
@@ -294,7 +294,7 @@ inline fn Checker.check_slot(edit self, shape: Shape, slot: Size) fails Malforme
 
 // Strings are numbered in the order of their first use.
 inline fn Checker.check_string_number(edit self, slot: Size) -> Size fails Malformed {
-  require slot + 4 <= @message.string_table_at
+  require slot + 4 <= @message.string_pool_at
 
   number = Int(@message.bytes.load_le32(slot))
   if number > @strings_seen or number >= @is_text.size { fail :damaged(slot) }
@@ -305,7 +305,7 @@ inline fn Checker.check_string_number(edit self, slot: Size) -> Size fails Malfo
 // Passes over the next `size` bytes, and returns their offset.
 inline fn Checker.advance(edit self, size: Size) -> Size fails Malformed {
   at = @next
-  if size > @message.string_table_at - at { fail :damaged(at) }
+  if size > @message.string_pool_at - at { fail :damaged(at) }
   @next += size
   at
 }

@@ -19,7 +19,7 @@ internal type Copier {
   // The strings that have such a number.
   internal readonly used: List<u32> = [],
 }
-  claim valid.has_string_table(@source)
+  claim valid.has_string_pool(@source)
   claim @may_repeat.size == @new_numbers.size == valid.string_count(@source)
   claim every number in @used { number < @new_numbers.size }
   claim every number, new_number in @new_numbers { new_number == unused or @used.has(u32(number)) }
@@ -46,14 +46,14 @@ internal spec fn Copier.is_only_source(self) -> Bool {
 
 // Whether the output's strings all come from here, as they do in a split.
 internal spec fn Copier.fills(self, out: Writer) -> Bool {
-  @is_only_source() and out.table_size() == sizes.table_size(@source, @is_used(), @new_numbers.size)
+  @is_only_source() and out.pool_size() == sizes.pool_size(@source, @is_used(), @new_numbers.size)
 }
 
 // No string has this number, since each takes at least four bytes of a message.
 const unused: u32 = 0xffff_ffff
 
 internal fn Copier.new(source: Contents, may_repeat: [Bool]) -> Copier {
-  proved require valid.has_string_table(source) and may_repeat.size == valid.string_count(source)
+  proved require valid.has_string_pool(source) and may_repeat.size == valid.string_count(source)
   claim result.source == source and result.is_only_source() == every flag in may_repeat { not flag }
 
   Copier { source, may_repeat, new_numbers: List.filled(source.string_count(), unused) }
@@ -229,8 +229,8 @@ inline fn Copier.new_number(edit self, edit out: Writer, string: u32) -> u32 {
 
   known = @new_numbers[string]
   if known != unused { return known }
-  proof sizes.table_is_no_larger(@source, @is_used(), @new_numbers.size)
-  proof sizes.table_gains_a_string(@source, @is_used(), string, @new_numbers.size)
+  proof sizes.pool_is_no_larger(@source, @is_used(), @new_numbers.size)
+  proof sizes.pool_gains_a_string(@source, @is_used(), string, @new_numbers.size)
   assigned = out.add_string(@source.string(string), @may_repeat[string])
   @new_numbers[string] = assigned
   @used.push(string)

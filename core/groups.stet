@@ -86,7 +86,7 @@ spec fn is_last_member(message: Contents, list: ListShape, at: Int, index: Int, 
 }
 
 internal fn Groups.new(contents: Contents, list: ListShape, at: Size) -> Groups {
-  proved require valid.has_string_table(contents) and valid.has_distinct_strings(contents)
+  proved require valid.has_string_pool(contents) and valid.has_distinct_strings(contents)
   proved require valid.is_valid_list(contents, list, at)
   claim result.are_of(contents, list, at)
   claim never panics
@@ -171,7 +171,7 @@ inline fn key_of(
   at: Size,
   index: Count,
 ) -> u64? {
-  proved require valid.has_string_table(contents) and valid.is_valid_list(contents, list, at)
+  proved require valid.has_string_pool(contents) and valid.is_valid_list(contents, list, at)
   proved require list.group_key == key and index < word(contents, at)
   claim result == key_code(contents, list, at, index)
   claim never panics

@@ -17,7 +17,7 @@ internal data Header {
   // A whole message is part 0 of 1.
   part_index: u32,
   part_count: u32,
-  string_table_at: u32,
+  string_pool_at: u32,
 }
 
 // Returns none if the bytes don't start with a header.
@@ -31,7 +31,7 @@ internal fn Header.load(message: [u8]) -> Header? {
     schema_fingerprint: message.load_le32(16),
     part_index: message.load_le32(20),
     part_count: message.load_le32(24),
-    string_table_at: message.load_le32(28),
+    string_pool_at: message.load_le32(28),
   }
 }
 
@@ -46,7 +46,7 @@ internal fn Header.store(self, edit message: [u8]) {
   message.store_le32(16, @schema_fingerprint)
   message.store_le32(20, @part_index)
   message.store_le32(24, @part_count)
-  message.store_le32(28, @string_table_at)
+  message.store_le32(28, @string_pool_at)
 }
 
 // Returns the id of a whole message, which is a hash of all that follows its header.

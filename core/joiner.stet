@@ -188,7 +188,7 @@ spec fn are_slots(parts: [Contents], shape: Shape, pieces: [Piece], offset: Int)
 }
 
 fn Joiner.new(parts: [Contents], may_repeat: [Bool]) -> Joiner {
-  proved require every part in parts { valid.has_string_table(part) }
+  proved require every part in parts { valid.has_string_pool(part) }
   proved require may_repeat.size == parts.sum(part => valid.string_count(part))
   claim result.parts == parts
   claim never panics
@@ -207,7 +207,7 @@ fn Joiner.new(parts: [Contents], may_repeat: [Bool]) -> Joiner {
 
 // Returns, for each string of each part in turn, whether another part may have it too.
 fn possibly_shared_strings(parts: [Contents]) -> List<Bool> {
-  proved require every part in parts { valid.has_string_table(part) }
+  proved require every part in parts { valid.has_string_pool(part) }
   claim result.size == parts.sum(part => valid.string_count(part))
   claim never panics
 
@@ -333,7 +333,7 @@ fn copies_by_key(
   pieces: [Piece],
 ) -> Map<KeyValue, List<Piece>> {
   from parts
-  proved require every part in parts { valid.has_string_table(part) }
+  proved require every part in parts { valid.has_string_pool(part) }
   proved require list.table_key is not none and are_containers(parts, :list(list), pieces)
   claim every _, slots in result { are_slots(parts, list.item, slots, 0) }
   claim never panics

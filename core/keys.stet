@@ -21,7 +21,7 @@ internal inline fn KeyValue.is_before(self, other: KeyValue) -> Bool {
 // Reads an entry's key field, or a reference.
 internal inline fn key_in(contents: Contents, shape: Shape, slot: Size) -> KeyValue {
   from contents
-  proved require valid.has_string_table(contents) and valid.is_valid_slot(contents, shape, slot)
+  proved require valid.has_string_pool(contents) and valid.is_valid_slot(contents, shape, slot)
   proved require shape.can_be_key()
   claim result.exact() == tables.key_at(contents, shape, slot)
   claim never panics

@@ -39,10 +39,10 @@ internal inline fn padded(size: Size) -> Int {
 // The room that a record takes if it has one field, of any width.
 internal const lone_field_size = alignment
 
-// The string table has an offset for each string, and one more for the end of the last.
-internal const empty_string_table_size = 4
+// The string pool has an offset for each string, and one more for the end of the last.
+internal const empty_string_pool_size = 4
 
-// Returns the room that a string of `size` bytes takes in the string table.
+// Returns the room that a string of `size` bytes takes in the string pool.
 internal inline fn string_entry_size(size: Size) -> Int { 4 + size }
 
 // Reads the bits of a slot.

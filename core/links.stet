@@ -62,7 +62,7 @@ internal fn mentions_in_items(
   start: Count,
   end: Count,
 ) -> Mentions {
-  proved require valid.has_string_table(contents) and valid.is_valid_list(contents, list, at)
+  proved require valid.has_string_pool(contents) and valid.is_valid_list(contents, list, at)
   proved require start < end <= valid.word(contents, at)
   claim are_all(
     result,
@@ -123,7 +123,7 @@ internal fn all_mentions(contents: Contents, root: RecordShape) -> Mentions {
 // Searches what lies between two cuts, and its context. It doesn't go into the entries that it
 // finds, and it leaves out references to nothing.
 type Finder { contents: Contents, start: Cut, end: Cut, found: Mentions = Map() }
-  claim valid.has_string_table(@contents) and @start <= @end
+  claim valid.has_string_pool(@contents) and @start <= @end
 
 spec fn Finder.part(self) -> Excerpt { sizes.between(@contents, @start, @end) }
 

@@ -38,7 +38,7 @@ internal fn LongStrings.new(contents: Contents, root: RecordShape) -> LongString
 }
 
 fn find_long_texts(contents: Contents) -> Map<u32, Str> {
-  proved require valid.has_string_table(contents)
+  proved require valid.has_string_pool(contents)
   claim has_texts(contents, result, valid.string_count(contents))
   claim never panics
 

@@ -18,15 +18,15 @@ pub type Message {
   internal readonly long_strings: LongStrings,
 }
   claim valid.is_valid_message(
-    Contents { bytes: @bytes, string_table_at: @header.string_table_at },
+    Contents { bytes: @bytes, string_pool_at: @header.string_pool_at },
     @schema.root,
   )
   claim tables.has_valid_keys(
-    Contents { bytes: @bytes, string_table_at: @header.string_table_at },
+    Contents { bytes: @bytes, string_pool_at: @header.string_pool_at },
     @schema.root,
   )
   claim @long_strings.are_of(
-    Contents { bytes: @bytes, string_table_at: @header.string_table_at },
+    Contents { bytes: @bytes, string_pool_at: @header.string_pool_at },
     @schema.root,
   )
   claim Header.load(@bytes) == @header and @header.part_index < @header.part_count
@@ -37,7 +37,7 @@ pub fn Message.open(schema: Schema, bytes: [u8]) -> Message fails Malformed {
   claim terminates
 
   header = check(schema, bytes)
-  contents = Contents { bytes, string_table_at: header.string_table_at }
+  contents = Contents { bytes, string_pool_at: header.string_pool_at }
   Message { schema, bytes, header, long_strings: LongStrings(contents, schema.root) }
 }
 
@@ -89,11 +89,11 @@ pub fn Message.value(self, limit: Int? = none) -> Value fails OverCopyLimit {
 }
 
 internal inline fn Message.contents(self) -> Contents {
-  Contents { bytes: @bytes, string_table_at: @header.string_table_at }
+  Contents { bytes: @bytes, string_pool_at: @header.string_pool_at }
 }
 
 // The bytes of a valid message.
-internal data Contents { bytes: [u8], string_table_at: u32 } where string_table_at <= bytes.size
+internal data Contents { bytes: [u8], string_pool_at: u32 } where string_pool_at <= bytes.size
 
 // Returns where the record or the list in a slot starts.
 internal inline fn Contents.offset_in(self, slot: Size) -> u32 { @bytes.load_le32(slot) }
@@ -105,11 +105,11 @@ internal inline fn Contents.table_at(self, root: RecordShape, target: Target) ->
 }
 
 internal fn Contents.string_count(self) -> Size {
-  (Int(@bytes.load_le32(@string_table_at)) - @string_table_at) / 4 - 1
+  (Int(@bytes.load_le32(@string_pool_at)) - @string_pool_at) / 4 - 1
 }
 
 internal inline fn Contents.string(self, number: u32) -> [u8] {
-  entry = Int(@string_table_at) + 4 * Int(number)
+  entry = Int(@string_pool_at) + 4 * Int(number)
   @bytes[@bytes.load_le32(entry)..@bytes.load_le32(entry + 4)]
 }
 

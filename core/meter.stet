@@ -6,7 +6,7 @@
 import ./cargo { Cargo, Selection }
 import ./checksum { checksum_size }
 import ./header { header_size }
-import ./layout { empty_string_table_size, lone_field_size, max_message_size, string_entry_size }
+import ./layout { empty_string_pool_size, lone_field_size, max_message_size, string_entry_size }
 import ./message { Contents }
 import ./needs
 import ./schema { ListShape, RecordShape, Shape }
@@ -23,7 +23,7 @@ internal type Meter {
   internal readonly part: u32 = 1,
   last_part_by_string: List<u32>,
 }
-  claim valid.has_string_table(@contents)
+  claim valid.has_string_pool(@contents)
     and @last_part_by_string.size == valid.string_count(@contents)
   claim @part < on_trail and every number, part in @last_part_by_string {
     if @trail.strings.has(u32(number)) { part == on_trail } else { part <= @part }
@@ -33,7 +33,7 @@ internal type Meter {
       and every earlier in 0..later { @trail.strings[earlier] != number }
   }
 
-const empty_size = header_size + empty_string_table_size + checksum_size
+const empty_size = header_size + empty_string_pool_size + checksum_size
 
 // A string on the trail has this in place of a part's number, since each new part has it too.
 const on_trail: u32 = 0xffff_ffff
@@ -52,7 +52,7 @@ internal spec fn Trail.tally(self, contents: Contents, what: Measure) -> Int {
   is_used = @is_used(contents)
   sizes.tally(
     what,
-    @size - header_size - checksum_size - sizes.table_size(contents, is_used, is_used.size),
+    @size - header_size - checksum_size - sizes.pool_size(contents, is_used, is_used.size),
     is_used,
   )
 }
@@ -60,12 +60,12 @@ internal spec fn Trail.tally(self, contents: Contents, what: Measure) -> Int {
 // Whether this part has each string.
 internal spec fn Meter.is_used(self) -> [Bool] { @last_part_by_string.map(part => part >= @part) }
 
-internal spec fn Meter.table_size(self) -> Int {
-  sizes.table_size(@contents, @is_used(), @last_part_by_string.size)
+internal spec fn Meter.pool_size(self) -> Int {
+  sizes.pool_size(@contents, @is_used(), @last_part_by_string.size)
 }
 
 internal spec fn Meter.tally(self, what: Measure) -> Int {
-  sizes.tally(what, @size - header_size - checksum_size - @table_size(), @is_used())
+  sizes.tally(what, @size - header_size - checksum_size - @pool_size(), @is_used())
 }
 
 internal spec fn Meter.trail_tally(self, what: Measure) -> Int { @trail.tally(@contents, what) }
@@ -115,7 +115,7 @@ internal spec fn cost(
 
 // Starts the first part, with only the outermost record, whose divisible lists are empty.
 internal fn Meter.new(contents: Contents, root: RecordShape) -> Meter {
-  proved require valid.has_string_table(contents)
+  proved require valid.has_string_pool(contents)
     and valid.is_valid_record(contents, root, header_size)
   claim result.contents == contents and result.part == 1
   claim every what: Measure {
@@ -133,7 +133,7 @@ internal fn Meter.new(contents: Contents, root: RecordShape) -> Meter {
 }
 
 fn Meter.empty(contents: Contents) -> Meter {
-  proved require valid.has_string_table(contents)
+  proved require valid.has_string_pool(contents)
   claim result.contents == contents and result.part == 1
   claim result.trail.size == empty_size and result.trail.strings.is_empty()
   claim every what: Measure { result.tally(what) == 0 and result.trail_tally(what) == 0 }
@@ -179,7 +179,7 @@ internal fn field_weights(contents: Contents, root: RecordShape, entries: Select
       meter.trail_tally(:body),
       meter.trail.is_used(contents),
     )
-    proof sizes.table_is_no_larger(
+    proof sizes.pool_is_no_larger(
       contents,
       meter.trail.is_used(contents),
       valid.string_count(contents),
@@ -261,8 +261,8 @@ internal inline fn Meter.add_items(
   if list.table_key is not none { return }
   count = end - start
   proof valid.items_are_a_run(@contents, list, at, start, count)
-  proof sizes.table_is_no_larger(@contents, @is_used(), @last_part_by_string.size)
-  proof sizes.table_is_no_larger(@contents, @trail.is_used(@contents), @last_part_by_string.size)
+  proof sizes.pool_is_no_larger(@contents, @is_used(), @last_part_by_string.size)
+  proof sizes.pool_is_no_larger(@contents, @trail.is_used(@contents), @last_part_by_string.size)
   @size += list.size(present + count) - list.size(present)
   @trail.size += list.size(count) - list.size(0)
   @add_run(list.item, list.slot(at, start), count, count > 1)
@@ -433,12 +433,12 @@ inline fn Meter.add_string(edit self, number: u32) {
   spec count = @last_part_by_string.size
   spec was_used = @is_used()
   spec was_on_trail = @trail.is_used(@contents)
-  proof sizes.table_is_no_larger(@contents, was_used, count)
-  proof sizes.table_is_no_larger(@contents, was_on_trail, count)
-  proof sizes.table_gains_a_string(@contents, was_on_trail, number, count)
+  proof sizes.pool_is_no_larger(@contents, was_used, count)
+  proof sizes.pool_is_no_larger(@contents, was_on_trail, count)
+  proof sizes.pool_gains_a_string(@contents, was_on_trail, number, count)
   entry_size = string_entry_size(@contents.string(number).size)
   if last_part != @part {
-    proof sizes.table_gains_a_string(@contents, was_used, number, count)
+    proof sizes.pool_gains_a_string(@contents, was_used, number, count)
     @size += entry_size
   }
 

@@ -28,11 +28,11 @@ internal spec fn whole(message: Contents) -> Excerpt { between(message, 0, messa
 // This has all of its divisible lists empty.
 internal spec fn bare(message: Contents) -> Excerpt { between(message, 0, 0) }
 
-// A part has a header, its records and lists, a table of the strings that they use, and a checksum.
+// A part has a header, its records and lists, a pool of the strings that they use, and a checksum.
 internal spec fn Excerpt.size(self, root: RecordShape) -> Int {
   header_size
     + @with_entries(:body, root)
-    + table_size(@message, @is_used(root), valid.string_count(@message))
+    + pool_size(@message, @is_used(root), valid.string_count(@message))
     + checksum_size
 }
 
@@ -59,7 +59,7 @@ internal spec fn weight(message: Contents, root: RecordShape, field: Int) -> Int
   header_size
     + lone_field_size
     + in_field(message, :body, root, field)
-    + table_size(message, is_used, is_used.size)
+    + pool_size(message, is_used, is_used.size)
 }
 
 spec fn in_field(message: Contents, what: Measure, root: RecordShape, field: Int) -> Int {
@@ -68,10 +68,10 @@ spec fn in_field(message: Contents, what: Measure, root: RecordShape, field: Int
     + selections.in_field(message, what, root, needs.entries_of(bare(message), root), field)
 }
 
-// Returns the size of a table that has those of the first `count` strings that are used.
-internal spec fn table_size(message: Contents, is_used: [Bool], count: Int) -> Int {
+// Returns the size of a pool that has those of the first `count` strings that are used.
+internal spec fn pool_size(message: Contents, is_used: [Bool], count: Int) -> Int {
   if not 0 < count <= is_used.size { return 4 }
-  table_size(message, is_used, count - 1)
+  pool_size(message, is_used, count - 1)
     + if is_used[count - 1] { entry_size(message, count - 1) } else { 0 }
 }
 

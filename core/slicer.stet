@@ -135,7 +135,7 @@ fn Slicer.write_part(
   @copier.forget_strings()
   spec source = @copier.source
   spec string_count = valid.string_count(source)
-  proof sizes.table_is_empty(source, @copier.is_used(), string_count)
+  proof sizes.pool_is_empty(source, @copier.is_used(), string_count)
   proof selections.body_fits(@part(), root, entries)
   @add_root(edit out, root, entries)
 

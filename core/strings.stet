@@ -26,8 +26,8 @@ internal inline fn Strings.add(edit self, take string: [u8], may_repeat: Bool) -
 
 internal inline fn hash_of(string: [u8]) -> u64 { xxh.xxh64(string) }
 
-// Returns true for every hash that occurs more than once, and for about 6% of the others. Its table
-// has two bits for a cell, so it stays in the cache long after a Map wouldn't. Someone who makes
+// Returns true for every hash that occurs more than once, and for about 6% of the others. It keeps
+// two bits for a cell, so it stays in the cache long after a Map wouldn't. Someone who makes
 // hashes collide only gets their strings looked up in the Map.
 internal fn possible_repeats(hashes: [u64]) -> List<Bool> {
   claim result.size == hashes.size

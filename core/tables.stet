@@ -116,7 +116,7 @@ internal spec fn is_in_order(message: Contents, root: RecordShape, target: Int) 
 
 // Whether there's a valid table at `at`, whatever its keys are.
 internal spec fn is_table(message: Contents, list: ListShape, at: Int) -> Bool {
-  valid.has_string_table(message)
+  valid.has_string_pool(message)
     and list.table_key is not none
     and valid.is_valid_list(message, list, at)
 }

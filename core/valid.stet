@@ -11,7 +11,7 @@ import ./message { Contents }
 import ./schema { ListShape, RecordShape, Shape }
 
 internal spec fn is_valid_message(message: Contents, root: RecordShape) -> Bool {
-  has_string_table(message)
+  has_string_pool(message)
     and has_distinct_strings(message)
     and is_valid_record(message, root, header_size)
 }
@@ -33,21 +33,21 @@ internal spec fn number_at(message: Contents, slot: Int, width: Int) -> Int {
 // Strings
 
 internal spec fn string_count(message: Contents) -> Int {
-  (string_start(message, 0) - message.string_table_at) / 4 - 1
+  (string_start(message, 0) - message.string_pool_at) / 4 - 1
 }
 
 // A string ends where the next one starts.
 internal spec fn string_start(message: Contents, number: Int) -> Int {
-  word(message, message.string_table_at + 4 * number)
+  word(message, message.string_pool_at + 4 * number)
 }
 
 internal spec fn strings_end(message: Contents) -> Int {
   string_start(message, string_count(message))
 }
 
-internal spec fn has_string_table(message: Contents) -> Bool {
-  header_size <= message.string_table_at
-    and message.string_table_at + 4
+internal spec fn has_string_pool(message: Contents) -> Bool {
+  header_size <= message.string_pool_at
+    and message.string_pool_at + 4
       <= string_start(message, 0)
       <= message.bytes.size
       <= max_message_size
@@ -77,7 +77,7 @@ internal spec fn is_text(message: Contents, number: Int) -> Bool {
 
 // Whether a slot is in the message, and so is everything that it leads to.
 internal spec fn is_valid_slot(message: Contents, shape: Shape, slot: Int) -> Bool {
-  0 <= slot and slot + shape.width() <= message.string_table_at and match shape {
+  0 <= slot and slot + shape.width() <= message.string_pool_at and match shape {
     :bool | :integer(_, _) | :float => true
     :bytes(_) => word(message, slot) < string_count(message)
     :text(_) =>
@@ -90,7 +90,7 @@ internal spec fn is_valid_slot(message: Contents, shape: Shape, slot: Int) -> Bo
 // What the members lead to follows the record, in their order and with no gaps.
 internal spec fn is_valid_record(message: Contents, record: RecordShape, at: Int) -> Bool {
   0 <= at
-    and at + record.size <= message.string_table_at
+    and at + record.size <= message.string_pool_at
     and every index in 0..record.members.size { is_valid_member(message, record, at, index) }
 }
 
@@ -112,7 +112,7 @@ internal spec fn is_valid_member(
 internal spec fn is_valid_list(message: Contents, list: ListShape, at: Int) -> Bool {
   count = word(message, at)
   0 <= at
-    and at + list_size(list, count) <= message.string_table_at
+    and at + list_size(list, count) <= message.string_pool_at
     and (if list.is_divisible { word(message, at + 4) + count <= word(message, at + 8) })
     and every index in 0..count { is_valid_item(message, list, at, index) }
 }

@@ -253,7 +253,7 @@ internal fn record_value(
   at: Size,
   edit allowance: Allowance,
 ) -> Value {
-  proved require valid.has_string_table(contents) and valid.is_valid_record(contents, record, at)
+  proved require valid.has_string_pool(contents) and valid.is_valid_record(contents, record, at)
   claim if succeeds { allowance.left == old allowance.left - string_bytes(result) }
 
   var values = List<Value>()
@@ -266,7 +266,7 @@ internal fn record_value(
 }
 
 fn list_value(contents: Contents, list: ListShape, at: Size, edit allowance: Allowance) -> Value {
-  proved require valid.has_string_table(contents) and valid.is_valid_list(contents, list, at)
+  proved require valid.has_string_pool(contents) and valid.is_valid_list(contents, list, at)
   claim if succeeds { allowance.left == old allowance.left - string_bytes(result) }
 
   count = list.span(contents.bytes, at).count
@@ -281,7 +281,7 @@ fn list_value(contents: Contents, list: ListShape, at: Size, edit allowance: All
 }
 
 fn slot_value(contents: Contents, shape: Shape, slot: Size, edit allowance: Allowance) -> Value {
-  proved require valid.has_string_table(contents) and valid.is_valid_slot(contents, shape, slot)
+  proved require valid.has_string_pool(contents) and valid.is_valid_slot(contents, shape, slot)
   claim if succeeds { allowance.left == old allowance.left - string_bytes(result) }
 
   if shape is :text(_) | :bytes(_) { allowance.spend(string_at(contents, slot).size) }

@@ -19,7 +19,7 @@ internal type Writer { internal bytes: List<u8>, strings: Strings }
 internal spec fn Writer.is_valid(self) -> Bool { header_size <= @bytes.size <= max_message_size }
 
 // The room that the strings so far will take.
-internal spec fn Writer.table_size(self) -> Int {
+internal spec fn Writer.pool_size(self) -> Int {
   4 + @strings.in_order.sum(string => 4 + string.size)
 }
 
@@ -58,7 +58,7 @@ internal inline fn Writer.add_list(edit self, list: ListShape, span: Span) -> u3
 
 // Returns the string's number. Pass false for one that's known to be added only once.
 internal inline fn Writer.add_string(edit self, take string: [u8], may_repeat: Bool = true) -> u32 {
-  // Each string takes at least four bytes of the table.
+  // Each string takes at least four bytes of the pool.
   if @strings.in_order.size >= max_message_size / 4 { fail Oversized {} }
   @strings.add(string, may_repeat)
 }
@@ -70,14 +70,14 @@ internal fn Writer.finish(take self, schema: Schema) -> List<u8> {
   }
 
   var writer = self
-  string_table_at = writer.add_string_table()
+  string_pool_at = writer.add_string_pool()
   header = Header {
     size: u32(writer.bytes.size),
     id: id_of(writer.bytes),
     schema_fingerprint: schema.fingerprint,
     part_index: 0,
     part_count: 1,
-    string_table_at,
+    string_pool_at,
   }
 
   header.store(edit writer.bytes)
@@ -86,7 +86,7 @@ internal fn Writer.finish(take self, schema: Schema) -> List<u8> {
 
 // Ends a part with its checksum. Its header is like the one given, but for the sizes.
 internal fn Writer.finish_part(take self, header: Header) -> List<u8> {
-  spec size = (old self).bytes.size + (old self).table_size() + checksum_size
+  spec size = (old self).bytes.size + (old self).pool_size() + checksum_size
   proved require @is_valid()
   claim succeeds == (size <= max_message_size)
   claim if succeeds { result.size == size }
@@ -102,31 +102,31 @@ internal fn Writer.finish_part(take self, header: Header) -> List<u8> {
   claim never panics
 
   var writer = self
-  string_table_at = writer.add_string_table()
+  string_pool_at = writer.add_string_pool()
   checksum_at = writer.next_offset(checksum_size)
-  Header { ..header, size: checksum_at + checksum_size, string_table_at }.store(edit writer.bytes)
+  Header { ..header, size: checksum_at + checksum_size, string_pool_at }.store(edit writer.bytes)
   add_checksum(edit writer.bytes)
   writer.bytes
 }
 
-fn Writer.add_string_table(edit self) -> u32 {
-  spec size = (old @bytes.size) + (old self).table_size()
+fn Writer.add_string_pool(edit self) -> u32 {
+  spec size = (old @bytes.size) + (old self).pool_size()
   claim succeeds == (size <= max_message_size)
   claim if succeeds { @bytes.size == size and size >= old @bytes.size }
   claim never panics
 
   count = @strings.in_order.size
-  table_at = @add_zeros(4 * (count + 1))
+  pool_at = @add_zeros(4 * (count + 1))
   for number in 0..count {
     invariant @bytes.size
-      == table_at + 4 * (count + 1) + @strings.in_order[..number].sum(string => string.size)
+      == pool_at + 4 * (count + 1) + @strings.in_order[..number].sum(string => string.size)
 
     at = @add_bytes(@strings.in_order[number])
-    @bytes.store_le32(table_at + 4 * number, at)
+    @bytes.store_le32(pool_at + 4 * number, at)
   }
 
-  @bytes.store_le32(table_at + 4 * count, u32(@bytes.size))
-  table_at
+  @bytes.store_le32(pool_at + 4 * count, u32(@bytes.size))
+  pool_at
 }
 
 // Returns the offset of the next `size` bytes, if the format can reach them.

@@ -6,7 +6,7 @@ import splitter { Schema, TooLarge, Value }
 
 const largest = 0xffff_ffff
 
-// The header, the root, the list, the string table's offsets and the checksum.
+// The header, the root, the list, the string pool's offsets and the checksum.
 const overhead = 32 + 8 + 16 + 8 + 8
 
 // Returns a message that a cap of 1 divides into two parts of this size.

@@ -8,7 +8,7 @@ const largest = 0xffff_ffff
 const blob_size = 1 << 20
 const blob_count = 4096
 
-// The header, the root, the references, the table with its entries and the string table's offsets.
+// The header, the root, the references, the table with its entries and the string pool's offsets.
 const overhead = 32 + 8 + (16 + 2 * blob_count) + (16 + 12 * blob_count) + 4 * (blob_count + 1)
 
 fn main() {

@@ -9,10 +9,10 @@ const use_count = 500_000
 // each use wouldn't fit in memory.
 fn encode_with(schema: Schema, value: Value, replacements: [(Text, Text)]) -> List<u8> {
   short = splitter.encode(schema, value)
-  table_at = Int(short.load_le32(28))
-  table_end = Int(short.load_le32(table_at))
-  var bytes = copy short[..table_end]
-  for entry in table_at + 4..table_end by 4 {
+  pool_at = Int(short.load_le32(28))
+  pool_end = Int(short.load_le32(pool_at))
+  var bytes = copy short[..pool_end]
+  for entry in pool_at + 4..pool_end by 4 {
     string = short[short.load_le32(entry - 4)..short.load_le32(entry)]
     bytes.extend(replacements.first_where(pair => pair.0.bytes == string)?.1.bytes else string)
     bytes.store_le32(entry, u32(bytes.size))

@@ -14,14 +14,14 @@ test "the format, worked by hand" {
   expect bytes.le64(8) == xxh.xxh64(bytes[32..])
   expect bytes[20..32] == [0, 0, 0, 0, 1, 0, 0, 0, 96, 0, 0, 0]
 
-  // The root, the offset table of the cards, the two cards, and the scores.
+  // The root, the list of the cards, the two cards, and the scores.
   expect bytes[32..48] == [0, 0, 0, 0, 48, 0, 0, 0, 88, 0, 0, 0, 0, 0, 0, 0]
   expect bytes[48..72].load_le32s(word => word) == [2, 0, 2, 72, 80, 0]
   expect bytes[72..80] == [1, 0, 0, 0, 0xfe, 0xff, 1, 0]
   expect bytes[80..88] == [0, 0, 0, 0, 3, 0, 0, 0]
   expect bytes[88..96] == [1, 0, 0, 0, 7, 0, 0, 0]
 
-  // The string table has "Hi" only once.
+  // The string pool has "Hi" only once.
   expect bytes[96..] == [108, 0, 0, 0, 110, 0, 0, 0, 111, 0, 0, 0, 'H', 'i', 'b']
 }
 

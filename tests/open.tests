@@ -55,7 +55,7 @@ test "damage to a value is caught by the hash" {
 test "each rule of the format is enforced" {
   cases: List<(Str, List<(Int, u8)>, Int)> = [
     ("a part past the last", [(20, 1)], 20),
-    ("a string table outside the message", [(28, 200)], 28),
+    ("a string pool outside the message", [(28, 200)], 28),
     ("an offset that loops back", [(60, 32)], 60),
     ("two offsets to one record", [(64, 72)], 64),
     ("a list that runs past the end", [(91, 255)], 88),
@@ -92,7 +92,7 @@ test "in a part, an empty list's first position has to be 0" {
   expect open(schema, resealed(part)) fails :damaged(40)
 }
 
-test "nothing may come between the last record and the string table" {
+test "nothing may come between the last record and the string pool" {
   schema = Schema([("n", :u8)])
   original = encode(schema, :record([:int(1)]))
   var bytes = original[..40] + List.filled(12, u8(0))

@@ -20,7 +20,7 @@ test "a message that just fits is one part" {
 }
 
 test "padding leaves room for more items" {
-  // The header, the root, the list's counts, an empty string table and the checksum take 64 bytes.
+  // The header, the root, the list's counts, an empty string pool and the checksum take 64 bytes.
   schema = Schema([("bytes", :divisible(:u8))])
   value: Value = :record([:list(List.filled(26, Value.int(1)))])
   expect sizes(schema, value, 75) == List.filled(7, 68)

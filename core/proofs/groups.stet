@@ -1,4 +1,4 @@
-// The table of last members, and the numbers that stand for keys, agree with the keys themselves.
+// The list of last members, and the numbers that stand for keys, agree with the keys themselves.
 
 part of groups
 
@@ -16,7 +16,7 @@ internal proof fn run_end_is_right(
 }
 
 proof fn key_is_valid(message: Contents, list: ListShape, at: Int, index: Int) {
-  require valid.has_string_table(message),
+  require valid.has_string_pool(message),
     valid.is_valid_list(message, list, at),
     0 <= index < word(message, at)
   claim valid.is_valid_item(message, list, at, index)
@@ -44,7 +44,7 @@ proof fn key_is_valid(message: Contents, list: ListShape, at: Int, index: Int) {
 }
 
 proof fn codes_stand_for_keys(message: Contents, list: ListShape, at: Int, a: Int, b: Int) {
-  require valid.has_string_table(message), valid.has_distinct_strings(message)
+  require valid.has_string_pool(message), valid.has_distinct_strings(message)
   require valid.is_valid_list(message, list, at),
     0 <= a < word(message, at),
     0 <= b < word(message, at)

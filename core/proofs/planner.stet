@@ -66,7 +66,7 @@ spec fn Planner.is_sound(self) -> Bool {
 // Whether everything that begins before an offset has been counted, though it may not fit.
 spec fn Planner.has_counted(self, offset: Int) -> Bool {
   @is_sound()
-    and @last_cut() < offset <= @contents.string_table_at
+    and @last_cut() < offset <= @contents.string_pool_at
     and @has_measured(@part_start(), offset)
     and (@is_between_items or @is_just_the_trail(@last_cut(), offset))
 }

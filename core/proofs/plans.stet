@@ -15,7 +15,7 @@ internal spec fn total(
 
 // Whether moving a part's end from one offset to another changes nothing, wherever it starts.
 internal spec fn adds_nothing(message: Contents, root: RecordShape, from: Int, to: Int) -> Bool {
-  from <= to <= message.string_table_at and every what: Measure {
+  from <= to <= message.string_pool_at and every what: Measure {
     every start in 0..from {
       total(message, root, what, start, to) == total(message, root, what, start, from)
     }

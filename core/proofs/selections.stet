@@ -308,7 +308,7 @@ internal proof fn body_fits(part: Excerpt, root: RecordShape, entries: [List<Int
   require valid.is_valid_record(part.message, root, header_size)
 
   claim 0 <= in_all(part.message, :body, root, entries) <= most
-  claim header_size + part.in_all(:body, root) + most <= part.message.string_table_at
+  claim header_size + part.in_all(:body, root) + most <= part.message.string_pool_at
 
   body_in_fields(part, root, entries, root.members.size)
   valid.members_are_in_order(part.message, root, header_size, 0, root.members.size)

@@ -248,7 +248,7 @@ internal proof fn body_in_run(part: Excerpt, shape: Shape, first_slot: Int, coun
 
   require valid.is_valid_run(message, shape, first_slot, count)
 
-  claim body <= most <= message.string_table_at
+  claim body <= most <= message.string_pool_at
   claim if part == whole(message) and not shape.has_tables() { body == most }
 
   decreases count
@@ -387,37 +387,32 @@ internal proof fn same_in_run(
   }
 }
 
-// The string table
+// The string pool
 
-internal proof fn table_is_no_larger(message: Contents, is_used: [Bool], count: Int) {
-  require valid.has_string_table(message), 0 <= count <= is_used.size == valid.string_count(message)
+internal proof fn pool_is_no_larger(message: Contents, is_used: [Bool], count: Int) {
+  require valid.has_string_pool(message), 0 <= count <= is_used.size == valid.string_count(message)
   claim 4
-    <= table_size(message, is_used, count)
+    <= pool_size(message, is_used, count)
     <= 4 + 4 * count + valid.string_start(message, count) - valid.string_start(message, 0)
-  claim table_size(message, is_used, count) <= message.bytes.size - message.string_table_at
+  claim pool_size(message, is_used, count) <= message.bytes.size - message.string_pool_at
   decreases count
 
-  if count > 0 { table_is_no_larger(message, is_used, count - 1) }
+  if count > 0 { pool_is_no_larger(message, is_used, count - 1) }
 }
 
-internal proof fn table_gains_a_string(
-  message: Contents,
-  is_used: [Bool],
-  number: Int,
-  count: Int,
-) {
+internal proof fn pool_gains_a_string(message: Contents, is_used: [Bool], number: Int, count: Int) {
   require 0 <= number < is_used.size, not is_used[number], 0 <= count <= is_used.size
-  claim table_size(message, is_used.with_item_at(number, true), count)
-    == table_size(message, is_used, count)
+  claim pool_size(message, is_used.with_item_at(number, true), count)
+    == pool_size(message, is_used, count)
       + if number < count { entry_size(message, number) } else { 0 }
   decreases count
 
-  if count > 0 { table_gains_a_string(message, is_used, number, count - 1) }
+  if count > 0 { pool_gains_a_string(message, is_used, number, count - 1) }
 }
 
-internal proof fn table_is_empty(message: Contents, is_used: [Bool], count: Int) {
+internal proof fn pool_is_empty(message: Contents, is_used: [Bool], count: Int) {
   require every flag in is_used { not flag }
-  claim table_size(message, is_used, count) == 4
+  claim pool_size(message, is_used, count) == 4
 }
 
 // A count of the bytes and the strings that agrees with every measure gives the part's size.
@@ -435,7 +430,7 @@ internal proof fn tallies_give_the_size(
   }
 
   claim part.size(root)
-    == header_size + body + table_size(message, is_used, is_used.size) + checksum_size
+    == header_size + body + pool_size(message, is_used, is_used.size) + checksum_size
 }
 
 // The same goes for a field's weight.
@@ -452,7 +447,7 @@ internal proof fn tallies_give_the_weight(
   }
 
   claim weight(message, root, field)
-    == header_size + lone_field_size + body + table_size(message, is_used, is_used.size)
+    == header_size + lone_field_size + body + pool_size(message, is_used, is_used.size)
 }
 
 // Nothing takes away from a measure
@@ -491,7 +486,7 @@ spec fn Excerpt.is_start_of(self, longer: Excerpt) -> Bool {
 }
 
 internal proof fn longer_is_larger(part: Excerpt, longer: Excerpt, root: RecordShape) {
-  require part.is_start_of(longer), valid.has_string_table(part.message)
+  require part.is_start_of(longer), valid.has_string_pool(part.message)
   claim part.size(root) <= longer.size(root)
   claim every what: Measure { part.in_all(what, root) <= longer.in_all(what, root) }
 

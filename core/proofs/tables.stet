@@ -3,7 +3,7 @@
 part of tables
 
 internal proof fn table_is_valid(message: Contents, root: RecordShape, target: Int) {
-  require valid.has_string_table(message), valid.is_valid_record(message, root, header_size)
+  require valid.has_string_pool(message), valid.is_valid_record(message, root, header_size)
   claim if table_of(root, target) is some(list) {
     is_table(message, list, table_at(message, root, target))
   }

@@ -4,7 +4,7 @@ part of valid
 
 internal proof fn container_is_inside(message: Contents, shape: Shape, at: Int) {
   require is_valid_container(message, shape, at)
-  claim at + 8 <= end_of(message, shape, at) <= message.string_table_at
+  claim at + 8 <= end_of(message, shape, at) <= message.string_pool_at
 
   if shape is :record(record) {
     members_are_in_order(message, record, at, 0, record.members.size)
@@ -24,7 +24,7 @@ internal proof fn members_are_in_order(
   claim at + record.size
     <= members_end(message, record, at, fewer)
     <= members_end(message, record, at, more)
-    <= message.string_table_at
+    <= message.string_pool_at
 
   if more > 0 {
     members_are_in_order(message, record, at, min(fewer, more - 1), more - 1)
@@ -46,7 +46,7 @@ internal proof fn items_are_in_order(
   claim at + list_size(list, word(message, at))
     <= items_end(message, list, at, fewer)
     <= items_end(message, list, at, more)
-    <= message.string_table_at
+    <= message.string_pool_at
 
   if more > 0 and list.item.is_container() {
     items_are_in_order(message, list, at, min(fewer, more - 1), more - 1)
@@ -69,7 +69,7 @@ internal proof fn run_is_in_order(
     <= at
     <= end_of(message, shape, at)
     <= end_of(message, shape, word(message, first_slot + 4 * (count - 1)))
-    <= message.string_table_at
+    <= message.string_pool_at
 
   decreases count
 
@@ -103,7 +103,7 @@ internal proof fn member_is_inside(message: Contents, record: RecordShape, at: I
     <= members_end(message, record, at, index)
     <= members_end(message, record, at, index + 1)
     <= members_end(message, record, at, record.members.size)
-    <= message.string_table_at
+    <= message.string_pool_at
 
   members_are_in_order(message, record, at, index + 1, record.members.size)
 }
@@ -119,7 +119,7 @@ internal proof fn item_is_inside(message: Contents, list: ListShape, at: Int, in
     <= items_end(message, list, at, index)
     <= items_end(message, list, at, index + 1)
     <= items_end(message, list, at, count)
-    <= message.string_table_at
+    <= message.string_pool_at
 
   items_are_in_order(message, list, at, index, index + 1)
   items_are_in_order(message, list, at, index + 1, count)
