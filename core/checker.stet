@@ -146,8 +146,8 @@ fn check_string_pool(message: Contents, strings_end: Size) -> List<Bool> fails M
   }
 
   var start = pool_end, strings = List<[u8]>()
-  for entry in pool_at + 4..pool_end by 4 {
-    invariant entry == pool_at + 4 * (strings.size + 1)
+  for end_at in pool_at + 4..pool_end by 4 {
+    invariant end_at == pool_at + 4 * (strings.size + 1)
     invariant pool_end <= start == valid.string_start(message, strings.size)
     invariant every number, string in strings {
       valid.has_string(message, number)
@@ -155,8 +155,8 @@ fn check_string_pool(message: Contents, strings_end: Size) -> List<Bool> fails M
         and string == valid.string(message, number)
     }
 
-    end = Int(bytes.load_le32(entry))
-    strings.push(bytes.slice(start, end) else fail :damaged(entry))
+    end = Int(bytes.load_le32(end_at))
+    strings.push(bytes.slice(start, end) else fail :damaged(end_at))
     start = end
   }
 

@@ -6,7 +6,7 @@
 import ./layout { max_message_size }
 import ./message { Contents }
 import ./schema { Shape }
-import ./sizes { Measure, capped }
+import ./sizes { Measure, as_tallied }
 import ./valid
 import ./writer { Writer }
 
@@ -36,7 +36,7 @@ internal spec fn Copier.has_gained_strings(
   every what: Measure {
     what is :body
       or sizes.tally(what, 0, @is_used())
-        == capped(what, sizes.tally(what, 0, earlier.is_used()) + amount(what))
+        == as_tallied(what, sizes.tally(what, 0, earlier.is_used()) + amount(what))
   }
 }
 

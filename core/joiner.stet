@@ -18,8 +18,8 @@ pub type CantJoin =
   | missing_part(Int)
   // Two parts have this index, and aren't the same.
   | conflicting_parts(Int)
-  // Each part is valid, but together they don't make the message that they name. One is damaged, or
-  // they come from splits with different limits.
+  // Each part is valid, but together they don't make the message that they name. They come from
+  // splits with different limits or caps, or one was changed and had its checksum mended.
   | mismatch
 
 CantJoin is Shown {

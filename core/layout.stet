@@ -43,7 +43,7 @@ internal const lone_field_size = alignment
 internal const empty_string_pool_size = 4
 
 // Returns the room that a string of `size` bytes takes in the string pool.
-internal inline fn string_entry_size(size: Size) -> Int { 4 + size }
+internal inline fn pooled_size(size: Size) -> Int { 4 + size }
 
 // Reads the bits of a slot.
 internal inline fn load_unsigned(bytes: [u8], slot: Size, width: Width) -> u64 {

@@ -109,8 +109,8 @@ internal fn Contents.string_count(self) -> Size {
 }
 
 internal inline fn Contents.string(self, number: u32) -> [u8] {
-  entry = Int(@string_pool_at) + 4 * Int(number)
-  @bytes[@bytes.load_le32(entry)..@bytes.load_le32(entry + 4)]
+  start_at = Int(@string_pool_at) + 4 * Int(number)
+  @bytes[@bytes.load_le32(start_at)..@bytes.load_le32(start_at + 4)]
 }
 
 // Returns the offset that follows a record or a list and everything inside it.

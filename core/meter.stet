@@ -6,12 +6,12 @@
 import ./cargo { Cargo, Selection }
 import ./checksum { checksum_size }
 import ./header { header_size }
-import ./layout { empty_string_pool_size, lone_field_size, max_message_size, string_entry_size }
+import ./layout { empty_string_pool_size, lone_field_size, max_message_size, pooled_size }
 import ./message { Contents }
 import ./needs
 import ./schema { ListShape, RecordShape, Shape }
 import ./selections { entry_cost, in_table }
-import ./sizes { Excerpt, Measure, capped }
+import ./sizes { Excerpt, Measure, as_tallied }
 import ./tables
 import ./valid
 
@@ -85,8 +85,8 @@ internal spec fn Meter.extends(self, earlier: Meter) -> Bool {
 // Whether an amount has been added to each measure, of both the part and the trail.
 spec fn Meter.has_gained(self, earlier: Meter, amount: fn(Measure) -> Int) -> Bool {
   @extends(earlier) and every what: Measure {
-    @tally(what) == capped(what, earlier.tally(what) + amount(what))
-      and @trail_tally(what) == capped(what, earlier.trail_tally(what) + amount(what))
+    @tally(what) == as_tallied(what, earlier.tally(what) + amount(what))
+      and @trail_tally(what) == as_tallied(what, earlier.trail_tally(what) + amount(what))
   }
 }
 
@@ -119,7 +119,7 @@ internal fn Meter.new(contents: Contents, root: RecordShape) -> Meter {
     and valid.is_valid_record(contents, root, header_size)
   claim result.contents == contents and result.part == 1
   claim every what: Measure {
-    result.tally(what) == capped(what, sizes.bare(contents).in_all(what, root))
+    result.tally(what) == as_tallied(what, sizes.bare(contents).in_all(what, root))
       and result.trail_tally(what) == result.tally(what)
   }
 
@@ -246,11 +246,11 @@ internal inline fn Meter.add_items(
   proved require @trail_tally(:body) + cost(@contents, :body, list, at, start, end, 0)
     <= max_message_size
   claim @extends(old self) and every what: Measure {
-    @tally(what) == capped(
+    @tally(what) == as_tallied(
       what,
       (old self).tally(what) + cost(@contents, what, list, at, start, end, present),
     )
-      and @trail_tally(what) == capped(
+      and @trail_tally(what) == as_tallied(
         what,
         (old self).trail_tally(what) + cost(@contents, what, list, at, start, end, 0),
       )
@@ -315,7 +315,7 @@ internal spec fn Meter.has_loaded(
   every what: Measure {
     gain = selections.in_all(@contents, what, root, more)
       - selections.in_all(@contents, what, root, fewer)
-    gain >= 0 and @tally(what) == capped(what, earlier.tally(what) + gain)
+    gain >= 0 and @tally(what) == as_tallied(what, earlier.tally(what) + gain)
   }
 }
 
@@ -436,15 +436,15 @@ inline fn Meter.add_string(edit self, number: u32) {
   proof sizes.pool_is_no_larger(@contents, was_used, count)
   proof sizes.pool_is_no_larger(@contents, was_on_trail, count)
   proof sizes.pool_gains_a_string(@contents, was_on_trail, number, count)
-  entry_size = string_entry_size(@contents.string(number).size)
+  room = pooled_size(@contents.string(number).size)
   if last_part != @part {
     proof sizes.pool_gains_a_string(@contents, was_used, number, count)
-    @size += entry_size
+    @size += room
   }
 
   @last_part_by_string[number] = on_trail
   @trail.strings.push(number)
-  @trail.size += entry_size
+  @trail.size += room
   prove @is_used()
     == if last_part == @part { was_used } else { was_used.with_item_at(number, true) }
   prove @trail.is_used(@contents) == was_on_trail.with_item_at(number, true)

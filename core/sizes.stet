@@ -72,11 +72,11 @@ spec fn in_field(message: Contents, what: Measure, root: RecordShape, field: Int
 internal spec fn pool_size(message: Contents, is_used: [Bool], count: Int) -> Int {
   if not 0 < count <= is_used.size { return 4 }
   pool_size(message, is_used, count - 1)
-    + if is_used[count - 1] { entry_size(message, count - 1) } else { 0 }
+    + if is_used[count - 1] { string_room(message, count - 1) } else { 0 }
 }
 
 // A string takes its bytes, and an offset.
-internal spec fn entry_size(message: Contents, number: Int) -> Int {
+internal spec fn string_room(message: Contents, number: Int) -> Int {
   4 + valid.string_start(message, number + 1) - valid.string_start(message, number)
 }
 
@@ -101,9 +101,9 @@ internal spec fn excess(what: Measure, list: ListShape, count: Int) -> Int {
   }
 }
 
-// A string is stored once, however often it's used. So code only keeps track of whether it is.
-// The other measures take no room, so they aren't tallied.
-internal spec fn capped(what: Measure, amount: Int) -> Int {
+// Returns what a tally keeps of an amount. A string is stored once, so a tally only says whether
+// it's used. Mentions and items over a cap take no room, so they aren't tallied.
+internal spec fn as_tallied(what: Measure, amount: Int) -> Int {
   match what {
     :body => amount
     :uses_of(_) => min(amount, 1)

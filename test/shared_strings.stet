@@ -12,10 +12,10 @@ fn encode_with(schema: Schema, value: Value, replacements: [(Text, Text)]) -> Li
   pool_at = Int(short.load_le32(28))
   pool_end = Int(short.load_le32(pool_at))
   var bytes = copy short[..pool_end]
-  for entry in pool_at + 4..pool_end by 4 {
-    string = short[short.load_le32(entry - 4)..short.load_le32(entry)]
+  for end_at in pool_at + 4..pool_end by 4 {
+    string = short[short.load_le32(end_at - 4)..short.load_le32(end_at)]
     bytes.extend(replacements.first_where(pair => pair.0.bytes == string)?.1.bytes else string)
-    bytes.store_le32(entry, u32(bytes.size))
+    bytes.store_le32(end_at, u32(bytes.size))
   }
 
   bytes.store_le32(4, u32(bytes.size))

@@ -18,7 +18,7 @@ spec fn Planner.is_within_cap(self, start: Int, end: Int) -> Bool {
 // Whether the part between two cuts has the trail and nothing else.
 spec fn Planner.is_just_the_trail(self, start: Int, end: Int) -> Bool {
   every what: Measure {
-    @meter.trail_tally(what) == sizes.capped(what, @total(what, start, end))
+    @meter.trail_tally(what) == sizes.as_tallied(what, @total(what, start, end))
       and @total(what, @trail_cuts.0, @trail_cuts.1) == @total(what, start, end)
       and if @root.has_tables and what is :mentions(mention) {
         @trail_mentions.has(mention) == (@total(what, start, end) > 0)
@@ -36,7 +36,7 @@ spec fn Planner.has_measured(self, start: Int, end: Int) -> Bool {
   every what: Measure {
     total = @total(what, start, end)
     @meter.tally(what)
-        == sizes.capped(what, total + selections.in_all(@contents, what, @root, @entries()))
+        == sizes.as_tallied(what, total + selections.in_all(@contents, what, @root, @entries()))
       and if @cargo is some(cargo) and what is :mentions(mention) {
         cargo.has(mention) == (total > 0)
       }

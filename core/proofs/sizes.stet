@@ -404,7 +404,7 @@ internal proof fn pool_gains_a_string(message: Contents, is_used: [Bool], number
   require 0 <= number < is_used.size, not is_used[number], 0 <= count <= is_used.size
   claim pool_size(message, is_used.with_item_at(number, true), count)
     == pool_size(message, is_used, count)
-      + if number < count { entry_size(message, number) } else { 0 }
+      + if number < count { string_room(message, number) } else { 0 }
   decreases count
 
   if count > 0 { pool_gains_a_string(message, is_used, number, count - 1) }
@@ -426,7 +426,7 @@ internal proof fn tallies_give_the_size(
 
   require is_used.size == valid.string_count(message)
   require every what: Measure {
-    tally(what, body, is_used) == capped(what, part.with_entries(what, root))
+    tally(what, body, is_used) == as_tallied(what, part.with_entries(what, root))
   }
 
   claim part.size(root)
@@ -443,7 +443,7 @@ internal proof fn tallies_give_the_weight(
 ) {
   require is_used.size == valid.string_count(message)
   require every what: Measure {
-    tally(what, body, is_used) == capped(what, in_field(message, what, root, field))
+    tally(what, body, is_used) == as_tallied(what, in_field(message, what, root, field))
   }
 
   claim weight(message, root, field)
