@@ -6,7 +6,7 @@
 
 import ./checksum { checksum_size, has_right_checksum }
 import ./header { Header, header_size, id_of }
-import ./keys { key_of_entry, key_slot }
+import ./keys { key_of_item, key_slot }
 import ./layout { max_message_size }
 import ./links { all_mentions }
 import ./message { Contents }
@@ -122,8 +122,8 @@ fn check_table(message: Contents, list: ListShape, at: Size) fails Malformed {
   for index in 0..span.count {
     invariant tables.keys_ascend(message, list, at, index)
 
-    key = key_of_entry(message, list, at, index)
-    is_in_order = index == 0 or key_of_entry(message, list, at, index - 1).is_before(key)
+    key = key_of_item(message, list, at, index)
+    is_in_order = index == 0 or key_of_item(message, list, at, index - 1).is_before(key)
     if key.is_blank() or not is_in_order { fail :damaged(key_slot(message, list, at, index)) }
   }
 }

@@ -2,9 +2,11 @@
 
 part proofs/groups
 
-import ./layout { Count, load_unsigned }
+import ./keys { key_bits, key_in, key_slot }
+import ./layout { Count }
 import ./message { Contents }
-import ./schema { GroupKey, ListShape, Shape }
+import ./schema { ListShape, Shape }
+import ./tables { item_key }
 import ./valid { item_end, item_slot, item_start, number_at, word }
 
 // Whether a cut leaves each group in a record or a list, at any depth, wholly on one side.
@@ -39,17 +41,8 @@ internal spec fn have_same_key(
   a: Int,
   b: Int,
 ) -> Bool {
-  key = list.group_key else return false
-  slot_a = item_start(message, list, at, a) + key.offset
-  slot_b = item_start(message, list, at, b) + key.offset
-  if key.is_string {
-    return valid.string(message, word(message, slot_a))
-        == valid.string(message, word(message, slot_b))
-      and not valid.string(message, word(message, slot_a)).is_empty()
-  }
-
-  number_at(message, slot_a, key.width) == number_at(message, slot_b, key.width)
-    and number_at(message, slot_a, key.width) != 0
+  key = item_key(message, list, at, a)
+  list.has_groups() and key == item_key(message, list, at, b) and not key.is_blank()
 }
 
 // Whether no group has members both before an index and from it on.
@@ -72,7 +65,7 @@ internal spec fn is_run(message: Contents, list: ListShape, at: Int, start: Int,
 internal type Groups { last_members: List<u32> }
 
 internal spec fn Groups.are_of(self, message: Contents, list: ListShape, at: Int) -> Bool {
-  if list.group_key is none { return @last_members.is_empty() }
+  if not list.has_groups() { return @last_members.is_empty() }
   @last_members.size == word(message, at)
     and every index, last in @last_members { is_last_member(message, list, at, index, last) }
 }
@@ -91,7 +84,7 @@ internal fn Groups.new(contents: Contents, list: ListShape, at: Size) -> Groups 
   claim result.are_of(contents, list, at)
   claim never panics
 
-  group_key = list.group_key else return Groups { last_members: [] }
+  if not list.has_groups() { return Groups { last_members: [] } }
   var last_members = List.filled_by(list.span(contents.bytes, at).count, index => u32(index))
   var last_by_key = Map<u64, u32>()
   spec count = word(contents, at)
@@ -118,7 +111,7 @@ internal fn Groups.new(contents: Contents, list: ListShape, at: Size) -> Groups 
       codes_stand_for_keys(contents, list, at, index, other)
     }
 
-    key = key_of(contents, list, group_key, at, index) else continue
+    key = group_of(contents, list, at, index) else continue
     last_members[index] = last_by_key.get_or_insert(key, u32(index))
   }
 
@@ -162,32 +155,22 @@ spec fn Groups.crosses(self, start: Int, end: Int) -> Bool {
   any item in max(start, 0)..min(end, @last_members.size) { @last_members[item] >= end }
 }
 
-// Returns none for an item that isn't in a group. Equal strings have equal numbers, so a string's
-// number can stand for it.
-inline fn key_of(
-  contents: Contents,
-  list: ListShape,
-  key: GroupKey,
-  at: Size,
-  index: Count,
-) -> u64? {
-  proved require valid.has_string_pool(contents) and valid.is_valid_list(contents, list, at)
-  proved require list.group_key == key and index < word(contents, at)
+// Returns the bits that stand for an item's key, or none if that's 0 or empty.
+inline fn group_of(contents: Contents, list: ListShape, at: Size, index: Count) -> u64? {
+  proved require tables.is_keyed_list(contents, list, at) and index < word(contents, at)
   claim result == key_code(contents, list, at, index)
   claim never panics
 
-  proof key_is_valid(contents, list, at, index)
-  bits =
-    load_unsigned(contents.bytes, contents.offset_in(list.slot(at, index)) + key.offset, key.width)
-  is_blank = if key.is_string { contents.string(u32(bits)).is_empty() } else { bits == 0 }
-  if is_blank { none } else { bits }
+  shape = list.key_field().shape
+  slot = key_slot(contents, list, at, index)
+  if key_in(contents, shape, slot).is_blank() { none } else { key_bits(contents, shape, slot) }
 }
 
-// What `key_of` returns.
+// What `group_of` returns.
 spec fn key_code(message: Contents, list: ListShape, at: Int, index: Int) -> u64? {
-  key = try list.group_key
-  slot = item_start(message, list, at, index) + key.offset
-  bits = number_at(message, slot, key.width)
-  is_blank = if key.is_string { valid.string(message, bits).is_empty() } else { bits == 0 }
+  field = try tables.key_field(list)
+  slot = item_start(message, list, at, index) + field.offset
+  bits = number_at(message, slot, field.shape.width())
+  is_blank = item_key(message, list, at, index).is_blank()
   if is_blank or not 0 <= bits < 1 << 64 { none } else { u64(bits) }
 }

@@ -2,7 +2,7 @@
 
 import ./copier { Copier }
 import ./header { Header, header_size }
-import ./keys { KeyValue, key_of_entry }
+import ./keys { KeyValue, key_of_item }
 import ./layout { Span, load_unsigned, max_message_size }
 import ./message { Contents, Message, has_hash }
 import ./schema { ListShape, RecordShape, Schema, Shape }
@@ -311,7 +311,7 @@ fn Joiner.add_divisible_list(edit self, edit out: Writer, list: ListShape, piece
 
 // Any piece may have any of the entries, so they're matched by their keys.
 fn Joiner.add_table(edit self, edit out: Writer, list: ListShape, pieces: [Piece]) -> u32 {
-  proved require list.table_key is not none
+  proved require list.table is not none
   proved require are_containers(@parts, :list(list), pieces) and out.is_valid()
   claim @parts == old @parts and out.is_valid() and out.bytes.size >= old out.bytes.size
   claim never panics except ["deep recursion"]
@@ -334,7 +334,7 @@ fn copies_by_key(
 ) -> Map<KeyValue, List<Piece>> {
   from parts
   proved require every part in parts { valid.has_string_pool(part) }
-  proved require list.table_key is not none and are_containers(parts, :list(list), pieces)
+  proved require list.table is not none and are_containers(parts, :list(list), pieces)
   claim every _, slots in result { are_slots(parts, list.item, slots, 0) }
   claim never panics
 
@@ -342,7 +342,7 @@ fn copies_by_key(
   for piece in pieces {
     for index in 0..list.span(parts[piece.part].bytes, piece.at).count {
       prove valid.is_valid_item(parts[piece.part], list, piece.at, index)
-      key = key_of_entry(parts[piece.part], list, piece.at, index)
+      key = key_of_item(parts[piece.part], list, piece.at, index)
       copies.get_or_insert(key, []).push(Piece { ..piece, at: list.slot(piece.at, index) })
     }
   }
@@ -430,7 +430,7 @@ fn Joiner.merge_slot(
 
   new_at = match shape {
     :record(record) => @add_record(edit out, record, targets)
-    :list(list) if list.table_key is not none => @add_table(edit out, list, targets)
+    :list(list) if list.table is not none => @add_table(edit out, list, targets)
     :list(list) if list.is_divisible => @add_divisible_list(edit out, list, targets)
     :list(list) => @add_plain_list(edit out, list, targets)
     :bool | :integer(_, _) | :float | :text(_) | :bytes(_) =>

@@ -1,6 +1,6 @@
-// The keys of tables, and their order.
+// Reads the keys of groups, entries and references, and puts them in order.
 
-import ./layout { Count }
+import ./layout { Count, load_unsigned }
 import ./message { Contents }
 import ./schema { ListShape, Shape }
 import ./tables { TrueKey }
@@ -11,14 +11,14 @@ internal data KeyValue { number: Int = 0, string: [u8] = [] }
 
 internal spec fn KeyValue.exact(self) -> TrueKey { TrueKey { number: @number, string: @string } }
 
-// No entry has such a key, so a reference with it refers to nothing.
+// No entry has such a key, so a reference with it refers to nothing. An item with it has no group.
 internal fn KeyValue.is_blank(self) -> Bool { @number == 0 and @string.is_empty() }
 
 internal inline fn KeyValue.is_before(self, other: KeyValue) -> Bool {
   if @number == other.number { @string < other.string } else { @number < other.number }
 }
 
-// Reads an entry's key field, or a reference.
+// Reads an item's key field, or a reference.
 internal inline fn key_in(contents: Contents, shape: Shape, slot: Size) -> KeyValue {
   from contents
   proved require valid.has_string_pool(contents) and valid.is_valid_slot(contents, shape, slot)
@@ -33,9 +33,19 @@ internal inline fn key_in(contents: Contents, shape: Shape, slot: Size) -> KeyVa
   }
 }
 
-// Returns the slot of an entry's key field, in the table at `at`.
+// Equal strings have equal numbers within one message, so there the bits of a key's slot can stand
+// for it, however long it is.
+internal inline fn key_bits(contents: Contents, shape: Shape, slot: Size) -> u64 {
+  proved require valid.is_valid_slot(contents, shape, slot)
+  claim result == valid.number_at(contents, slot, shape.width())
+  claim never panics
+
+  load_unsigned(contents.bytes, slot, shape.width())
+}
+
+// Returns the slot of an item's key field, in the list at `at`.
 internal inline fn key_slot(contents: Contents, list: ListShape, at: Size, index: Count) -> Size {
-  proved require tables.is_table(contents, list, at) and index < valid.word(contents, at)
+  proved require tables.is_keyed_list(contents, list, at) and index < valid.word(contents, at)
   claim tables.key_field(list) is some(field)
     and result == valid.word(contents, valid.item_slot(list, at, index)) + field.offset
     and valid.is_valid_slot(contents, field.shape, result)
@@ -45,10 +55,10 @@ internal inline fn key_slot(contents: Contents, list: ListShape, at: Size, index
   contents.offset_in(list.slot(at, index)) + list.key_field().offset
 }
 
-internal fn key_of_entry(contents: Contents, list: ListShape, at: Size, index: Count) -> KeyValue {
+internal fn key_of_item(contents: Contents, list: ListShape, at: Size, index: Count) -> KeyValue {
   from contents
-  proved require tables.is_table(contents, list, at) and index < valid.word(contents, at)
-  claim result.exact() == tables.entry_key(contents, list, at, index)
+  proved require tables.is_keyed_list(contents, list, at) and index < valid.word(contents, at)
+  claim result.exact() == tables.item_key(contents, list, at, index)
   claim never panics
 
   key_in(contents, list.key_field().shape, key_slot(contents, list, at, index))
@@ -60,9 +70,9 @@ internal fn find_entry(contents: Contents, list: ListShape, at: Size, key: KeyVa
   proved require tables.is_table(contents, list, at)
     and tables.keys_ascend(contents, list, at, count)
   claim if result is some(index) {
-    index < count and tables.entry_key(contents, list, at, index) == key.exact()
+    index < count and tables.item_key(contents, list, at, index) == key.exact()
   } else {
-    every index in 0..count { tables.entry_key(contents, list, at, index) != key.exact() }
+    every index in 0..count { tables.item_key(contents, list, at, index) != key.exact() }
   }
 
   claim never panics
@@ -71,11 +81,11 @@ internal fn find_entry(contents: Contents, list: ListShape, at: Size, key: KeyVa
   while low < high {
     invariant low <= high <= count
     invariant every index in 0..count {
-      if tables.entry_key(contents, list, at, index) == key.exact() { low <= index < high }
+      if tables.item_key(contents, list, at, index) == key.exact() { low <= index < high }
     }
 
     middle = (low + high) / 2
-    found = key_of_entry(contents, list, at, middle)
+    found = key_of_item(contents, list, at, middle)
     if found == key { return middle }
     if found.is_before(key) { low = middle + 1 } else { high = middle }
   }

@@ -31,12 +31,9 @@ internal fn link_of_entry(contents: Contents, list: ListShape, at: Size, index: 
   claim tables.entry_link(contents, list, at, index) == result
   claim never panics
 
-  key = list.table_key else panic("only a table has entries")
+  target = list.table else panic("only a table has entries")
   slot = key_slot(contents, list, at, index)
-  Link {
-    target: key.target,
-    bits: load_unsigned(contents.bytes, slot, list.key_field().shape.width()),
-  }
+  Link { target, bits: load_unsigned(contents.bytes, slot, list.key_field().shape.width()) }
 }
 
 internal fn mentions_between(
@@ -178,7 +175,7 @@ fn Finder.search_items(edit self, list: ListShape, at: Size, first: Count, count
   claim never panics except ["deep recursion"]
 
   proof valid.items_are_a_run(@contents, list, at, first, count)
-  if list.table_key is none { return @search_run(list.item, list.slot(at, first), count) }
+  if list.table is none { return @search_run(list.item, list.slot(at, first), count) }
   for index in first..first + count {
     invariant @has_gained(old self, what => @part().in_span(what, list, at, first, index - first))
 

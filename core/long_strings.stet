@@ -96,7 +96,7 @@ spec fn has_key(message: Contents, root: RecordShape, link: Link, index: Int) ->
   list = tables.table_of(root, link.target) else return false
   0 <= index < tables.entry_count(message, root, link.target)
     and link.bits < valid.string_count(message)
-    and tables.entry_key(message, list, tables.table_at(message, root, link.target), index)
+    and tables.item_key(message, list, tables.table_at(message, root, link.target), index)
       == TrueKey { number: 0, string: valid.string(message, link.bits) }
 }
 

@@ -258,7 +258,7 @@ internal inline fn Meter.add_items(
 
   claim never panics except ["deep recursion"]
 
-  if list.table_key is not none { return }
+  if list.table is not none { return }
   count = end - start
   proof valid.items_are_a_run(@contents, list, at, start, count)
   proof sizes.pool_is_no_larger(@contents, @is_used(), @last_part_by_string.size)
@@ -374,8 +374,7 @@ fn Meter.add_record(edit self, record: RecordShape, at: Size, is_whole: Bool) {
 }
 
 fn Meter.add_list(edit self, list: ListShape, at: Size, is_whole: Bool) {
-  proved require valid.is_valid_list(@contents, list, at)
-    and (not is_whole or list.table_key is none)
+  proved require valid.is_valid_list(@contents, list, at) and (not is_whole or list.table is none)
   proved require @has_room(form_of(@contents, is_whole).in_list(:body, list, at))
   claim @has_gained(old self, what => form_of(@contents, is_whole).in_list(what, list, at))
 

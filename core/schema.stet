@@ -110,9 +110,7 @@ internal data RecordShape {
     and has_references == members.any(member => member.shape.has_references())
     and has_tables == members.any(member => member.shape.has_tables())
     and every index, member in members {
-      if member.shape.has_tables() {
-        member.shape is :list(list) and list.table_key?.target == index
-      }
+      if member.shape.has_tables() { member.shape is :list(list) and list.table == index }
     }
 
 // A table counts as a divisible list, whose items are its entries.
@@ -123,44 +121,34 @@ internal data ListShape {
   is_divisible: Bool,
   can_be_cut: Bool,
   has_references: Bool,
-  group_key: GroupKey? = none,
-  table_key: TableKey? = none,
+  // The position of the key among an item's fields. A table has one, and so does a list with
+  // groups.
+  key: Size? = none,
+  // Which table this is, if it's one.
+  table: Target? = none,
 }
   where width == item.width()
     and header_size == list_header_size(width, is_divisible)
     and can_be_cut == (is_divisible or item.can_be_cut())
     and has_references == item.has_references()
-    and (if group_key is some(key) { is_divisible and key.is_field_of(item) })
+    and (if key is some(position) { is_divisible and item.has_key_at(position) })
     and not item.has_tables()
-    and if table_key is some(key) {
-      is_divisible and group_key is none and not item.can_be_cut() and key.is_field_of(item)
-    }
+    and if table is not none { key is not none and not item.can_be_cut() }
 
-// Which table a list is, and the position of its key among an entry's fields.
-internal data TableKey { target: Target, member: Size }
-
-internal fn TableKey.is_field_of(self, item: Shape) -> Bool {
-  item is :record(record)
-    and @member < record.members.size
-    and record.members[@member].shape.can_be_key()
+// Whether this is a record, and its field at this position can be a key.
+internal fn Shape.has_key_at(self, position: Size) -> Bool {
+  self is :record(record)
+    and position < record.members.size
+    and record.members[position].shape.can_be_key()
 }
 
 internal inline fn ListShape.key_field(self) -> read Member {
-  key = @table_key else panic("only a table has a key field")
-  :record(record) = @item else panic("an entry is a record")
-  record.members[key.member]
+  position = @key else panic("only a table or a list with groups has a key")
+  :record(record) = @item else panic("an item with a key is a record")
+  record.members[position]
 }
 
-// The slot in each item that says which group it's in.
-internal data GroupKey { offset: Size, width: Width, is_string: Bool }
-
-internal fn GroupKey.is_field_of(self, item: Shape) -> Bool {
-  item is :record(record) and record.members.any(member => {
-    member.offset == @offset
-      and member.shape.width() == @width
-      and (member.shape is :text(_) | :bytes(_)) == @is_string
-  })
-}
+internal inline fn ListShape.has_groups(self) -> Bool { @key is not none and @table is none }
 
 internal fn Shape.width(self) -> Width {
   match self {
@@ -187,7 +175,7 @@ internal fn Shape.description(self) -> Text {
 // Returns none unless the record has a table at this position.
 internal fn RecordShape.table(self, target: Target) -> read ListShape? {
   member = try @members.get(target)
-  if member.shape is :list(list) and list.table_key is not none { list } else { none }
+  if member.shape is :list(list) and list.table is not none { list } else { none }
 }
 
 internal fn RecordShape.known_table(self, target: Target) -> read ListShape {
@@ -257,7 +245,7 @@ internal spec fn RecordShape.is_table(self) -> [Bool] {
 internal inline fn Shape.has_tables(self) -> Bool {
   match self {
     :record(record) => record.has_tables
-    :list(list) => list.table_key is not none
+    :list(list) => list.table is not none
     :bool | :integer(_, _) | :float | :text(_) | :bytes(_) => false
   }
 }
@@ -281,7 +269,7 @@ internal inline fn Shape.can_be_cut(self) -> Bool {
 }
 
 // Whether a cap on a part's items applies to this list.
-internal inline fn ListShape.is_capped(self) -> Bool { @is_divisible and @table_key is none }
+internal inline fn ListShape.is_capped(self) -> Bool { @is_divisible and @table is none }
 
 // Returns the room that a list takes for its counts, its slots and its padding.
 internal inline fn ListShape.size(self, count: Count) -> Int {
@@ -358,8 +346,8 @@ fn Compiler.compile(self, name: Str, type_: Type) -> Shape {
     :divisible(item) => :list(list_of(@compile(name, item), true))
     :divisible_in_groups(item, key_name) => {
       var list = list_of(@compile(name, item), true)
-      list.group_key =
-        group_key(list.item, key_name) else fail BadSchema.bad_group_key(name, key_name)
+      list.key =
+        find_group_key(list.item, key_name) else fail BadSchema.bad_group_key(name, key_name)
       :list(list)
     }
     :table(_, _) => fail BadSchema.nested_table(name)
@@ -370,16 +358,16 @@ fn Compiler.compile(self, name: Str, type_: Type) -> Shape {
 fn Compiler.compile_table(self, target: Target, name: Str, item: Type, key_name: Str) -> Shape {
   var list = list_of(@compile(name, item), true)
   if list.item.can_be_cut() { fail BadSchema.divisible_entry(name) }
-  list.table_key = TableKey { target, member: find_table_key(name, item, key_name).0 }
+  list.key = find_table_key(name, item, key_name).0
+  list.table = target
   :list(list)
 }
 
-fn group_key(item: Shape, name: Str) -> GroupKey? {
+// Returns the position of the field with this name, if it can be a key.
+fn find_group_key(item: Shape, name: Str) -> Size? {
   :record(record) = item else return none
-  member = try record.members.first_where(each => each.name == name)
-  is_string = member.shape is :text(_) | :bytes(_)
-  if not member.shape.can_be_key() { return none }
-  GroupKey { offset: member.offset, width: member.shape.width(), is_string }
+  position = try record.members.find_where(member => member.name == name)
+  if item.has_key_at(position) { position } else { none }
 }
 
 fn Compiler.compile_record(self, fields: [Field], is_root: Bool) -> RecordShape {
@@ -486,7 +474,10 @@ fn RecordShape.signature(self) -> Text {
 }
 
 fn ListShape.signature(self) -> Text {
-  if @table_key is some(table_key) { return "table[{@item.signature()} by {table_key.member}]" }
-  key = if @group_key is some(group_key) { " by {group_key.offset}" } else { "" }
+  if @table is not none and @key is some(position) {
+    return "table[{@item.signature()} by {position}]"
+  }
+
+  key = if @has_groups() { " by {@key_field().offset}" } else { "" }
   "{if @is_divisible { "divisible" } else { "list" }}[{@item.signature()}{key}]"
 }

@@ -94,7 +94,7 @@ internal spec fn room(what: Measure, size: Int) -> Int {
 // Returns what a list adds to a measure by having this many items. Plain lists and tables have no
 // cap.
 internal spec fn excess(what: Measure, list: ListShape, count: Int) -> Int {
-  if what is :over_cap(cap) and list.is_divisible and list.table_key is none {
+  if what is :over_cap(cap) and list.is_divisible and list.table is none {
     max(0, count - max(cap, 0))
   } else {
     0
@@ -178,7 +178,7 @@ internal spec fn Excerpt.in_list(self, what: Measure, list: ListShape, at: Int) 
 
 // Returns the room that a list takes for this many items.
 internal spec fn size_with(list: ListShape, count: Int) -> Int {
-  list_size(list, if list.table_key is none { count } else { 0 })
+  list_size(list, if list.table is none { count } else { 0 })
 }
 
 // This is for a list's first `count` items.
@@ -190,14 +190,14 @@ internal spec fn Excerpt.in_items(
   count: Int,
 ) -> Int {
   claim result >= 0
-  claim if (list.item.is_inline() or list.table_key is not none) and what is not :mentions(_) {
+  claim if (list.item.is_inline() or list.table is not none) and what is not :mentions(_) {
     result == 0
   }
 
   if count <= 0 { return 0 }
   earlier = @in_items(what, list, at, count - 1)
   if not @keeps(list, at, count - 1) { return earlier }
-  if list.table_key is not none {
+  if list.table is not none {
     return earlier + as_entry(@message, what, list, at, count - 1)
   }
 
@@ -217,7 +217,7 @@ internal spec fn Excerpt.in_span(
   first: Int,
   count: Int,
 ) -> Int {
-  if list.table_key is not none { return as_entries(@message, what, list, at, first, count) }
+  if list.table is not none { return as_entries(@message, what, list, at, first, count) }
   @in_run(what, list.item, item_slot(list, at, first), count)
 }
 

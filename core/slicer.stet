@@ -271,7 +271,7 @@ fn Slicer.add_record(edit self, edit out: Writer, record: RecordShape, at: Size)
 }
 
 fn Slicer.add_list(edit self, edit out: Writer, list: ListShape, at: Size) -> u32 {
-  proved require valid.is_valid_list(@copier.source, list, at) and list.table_key is none
+  proved require valid.is_valid_list(@copier.source, list, at) and list.table is none
   proved require @can_add(out, @part().in_list(:body, list, at))
   claim succeeds and @has_gained(out, old self, old out, what => @part().in_list(what, list, at))
 

@@ -24,9 +24,9 @@ fn checked_keys(name: Str, shape: Shape, value: Value) -> Set<KeyValue> fails Wr
   from value
 
   var keys = Set<KeyValue>(), previous: KeyValue? = none
-  if shape is :list(list) and list.table_key is some(table_key) {
+  if shape is :list(list) and list.table is not none and list.key is some(position) {
     for index, entry in contents_of(value) {
-      key = key_of(contents_of(entry)[table_key.member])
+      key = key_of(contents_of(entry)[position])
       if key.is_blank() or (previous is some(earlier) and not earlier.is_before(key)) {
         fail WrongValue {
           path: "{name}[{index}].{list.key_field().name}",

@@ -1,4 +1,4 @@
-// What the proofs know about a message's tables. None of this runs.
+// What the proofs know about a message's keys and tables. None of this runs.
 
 part proofs/tables
 
@@ -33,23 +33,28 @@ internal spec fn value_of(integer: Integer, bits: Int) -> Int {
   if integer.is_signed and bits >= half { bits - 2 * half } else { bits }
 }
 
-// Returns none unless the list is a table.
+// Returns none unless the list is a table, or has groups.
 internal spec fn key_field(list: ListShape) -> Member? {
   :record(record) = list.item else return none
-  record.members.get((try list.table_key).member)
+  record.members.get(try list.key)
 }
 
-internal spec fn entry_key(message: Contents, list: ListShape, at: Int, index: Int) -> TrueKey {
+internal spec fn item_key(message: Contents, list: ListShape, at: Int, index: Int) -> TrueKey {
   field = key_field(list) else return TrueKey { number: 0, string: [] }
   key_at(message, field.shape, word(message, item_slot(list, at, index)) + field.offset)
+}
+
+// Whether there's a valid list at `at`, and its items have keys.
+internal spec fn is_keyed_list(message: Contents, list: ListShape, at: Int) -> Bool {
+  valid.has_string_pool(message) and list.key is not none and valid.is_valid_list(message, list, at)
 }
 
 // Whether the keys of a table's first `count` entries strictly ascend, and none is 0 or empty.
 internal spec fn keys_ascend(message: Contents, list: ListShape, at: Int, count: Int) -> Bool {
   every later in 0..count {
-    key = entry_key(message, list, at, later)
+    key = item_key(message, list, at, later)
     not key.is_blank()
-      and every earlier in 0..later { entry_key(message, list, at, earlier).precedes(key) }
+      and every earlier in 0..later { item_key(message, list, at, earlier).precedes(key) }
   }
 }
 
@@ -67,21 +72,16 @@ internal spec fn reference_at(message: Contents, shape: Shape, slot: Int) -> Lin
 
 // Returns none unless the list is a table.
 internal spec fn entry_link(message: Contents, list: ListShape, at: Int, index: Int) -> Link? {
-  key = try list.table_key
+  target = try list.table
   field = try key_field(list)
-  link_at(
-    message,
-    key.target,
-    field.shape,
-    word(message, item_slot(list, at, index)) + field.offset,
-  )
+  link_at(message, target, field.shape, word(message, item_slot(list, at, index)) + field.offset)
 }
 
 // Tables, by their positions among the message's own fields
 
 internal spec fn table_of(root: RecordShape, target: Int) -> ListShape? {
   if not 0 <= target < root.members.size { return none }
-  if root.members[target].shape is :list(list) and list.table_key is not none { list } else { none }
+  if root.members[target].shape is :list(list) and list.table is not none { list } else { none }
 }
 
 internal spec fn table_at(message: Contents, root: RecordShape, target: Int) -> Int {
@@ -117,6 +117,6 @@ internal spec fn is_in_order(message: Contents, root: RecordShape, target: Int) 
 // Whether there's a valid table at `at`, whatever its keys are.
 internal spec fn is_table(message: Contents, list: ListShape, at: Int) -> Bool {
   valid.has_string_pool(message)
-    and list.table_key is not none
+    and list.table is not none
     and valid.is_valid_list(message, list, at)
 }

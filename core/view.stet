@@ -127,7 +127,7 @@ pub fn View.follow(self) -> View? fails Misread {
     find_entry(contents, list, at, key)
   }
 
-  prove tables.entry_key(contents, list, at, index) == key.exact()
+  prove tables.item_key(contents, list, at, index) == key.exact()
   proof valid.item_is_inside(contents, list, at, index)
   View { message: @message, shape: list.item, slot: list.slot(at, index) }
 }
@@ -144,12 +144,10 @@ pub spec fn View.leads_to(self, entry: View?) -> Bool {
       and identical(view.shape, list.item)
       and any index in 0..valid.word(contents, at) {
         view.slot == valid.item_slot(list, at, index)
-          and tables.entry_key(contents, list, at, index) == key
+          and tables.item_key(contents, list, at, index) == key
       }
   } else {
-    every index in 0..valid.word(contents, at) {
-      tables.entry_key(contents, list, at, index) != key
-    }
+    every index in 0..valid.word(contents, at) { tables.item_key(contents, list, at, index) != key }
   }
 }
 

@@ -164,7 +164,7 @@ internal proof fn differ_in_one_item(
     same_in_items(part, other, what, list, at, index)
 
     // An entry can't be cut, so it's the same in both.
-    prove if list.table_key is not none {
+    prove if list.table is not none {
       part.in_slot(what, list.item, slot) == other.in_slot(what, list.item, slot)
     } by {
       valid.item_is_inside(message, list, at, index)
@@ -226,7 +226,7 @@ internal proof fn body_in_items(part: Excerpt, list: ListShape, at: Int, count: 
   require valid.is_valid_list(message, list, at), 0 <= count <= word(message, at)
 
   claim body <= most
-  claim if part == whole(message) and list.table_key is none {
+  claim if part == whole(message) and list.table is none {
     body == most and part.kept_count(list, at, count) == count
   }
 
@@ -568,7 +568,7 @@ proof fn items_have_no_mention(
   at: Int,
   count: Int,
 ) {
-  require not list.has_references, list.table_key is none
+  require not list.has_references, list.table is none
   claim part.in_items(:mentions(mention), list, at, count) == 0
 
   if count > 0 {

@@ -10,7 +10,7 @@ internal proof fn table_is_valid(message: Contents, root: RecordShape, target: I
 }
 
 internal proof fn key_is_valid(message: Contents, list: ListShape, at: Int, index: Int) {
-  require is_table(message, list, at), 0 <= index < word(message, at)
+  require is_keyed_list(message, list, at), 0 <= index < word(message, at)
   claim valid.is_valid_item(message, list, at, index)
   claim key_field(list) is some(field)
     and valid.is_valid_slot(
