@@ -2,8 +2,8 @@
 
 import ./cut { Cut, span_between }
 import ./header { header_size }
-import ./keys { key_in, key_slot }
-import ./layout { Count, Span, load_unsigned }
+import ./keys { key_bits, key_in, key_slot }
+import ./layout { Count, Span }
 import ./message { Contents }
 import ./meter { form_of }
 import ./needs
@@ -12,9 +12,17 @@ import ./sizes { Excerpt, Measure }
 import ./tables
 import ./valid
 
-// What an entry and the references to it have in common. Equal strings have equal numbers within
-// one message, so the bits of a key's slot can stand for it, however long it is.
+// What an entry and the references to it have in common, within one message.
 internal data Link { target: Target, bits: u64 }
+
+// Makes the link for an entry's key field, or for a reference.
+internal inline fn link_in(contents: Contents, target: Target, shape: Shape, slot: Size) -> Link {
+  proved require valid.is_valid_slot(contents, shape, slot)
+  claim result == tables.link_at(contents, target, shape, slot)
+  claim never panics
+
+  Link { target, bits: key_bits(contents, shape, slot) }
+}
 
 internal type Mention = reference(Link) | entry(Link)
 
@@ -32,8 +40,7 @@ internal fn link_of_entry(contents: Contents, list: ListShape, at: Size, index: 
   claim never panics
 
   target = list.table else panic("only a table has entries")
-  slot = key_slot(contents, list, at, index)
-  Link { target, bits: load_unsigned(contents.bytes, slot, list.key_field().shape.width()) }
+  link_in(contents, target, list.key_field().shape, key_slot(contents, list, at, index))
 }
 
 internal fn mentions_between(
@@ -212,8 +219,7 @@ inline fn Finder.search_slot(edit self, shape: Shape, slot: Size) {
   } else if shape is :list(list) {
     @search_list(list, @contents.offset_in(slot))
   } else if shape.target() is some(target) and not key_in(@contents, shape, slot).is_blank() {
-    bits = load_unsigned(@contents.bytes, slot, shape.width())
-    @note(:reference(Link { target, bits }), slot)
+    @note(:reference(link_in(@contents, target, shape, slot)), slot)
   }
 }
 

@@ -5,7 +5,7 @@
 
 import ./keys { key_in, key_slot }
 import ./layout { Count }
-import ./links { Link }
+import ./links { Link, link_of_entry }
 import ./message { Contents }
 import ./schema { RecordShape }
 import ./tables { TrueKey }
@@ -83,7 +83,7 @@ fn find_long_keys(contents: Contents, root: RecordShape) -> Map<Link, Count> {
 
       slot = key_slot(contents, list, at, index)
       if is_long(key_in(contents, list.key_field().shape, slot).string) {
-        entries[Link { target, bits: contents.string_number_in(slot) }] = index
+        entries[link_of_entry(contents, list, at, index)] = index
       }
     }
   }

@@ -60,7 +60,7 @@ internal spec fn keys_ascend(message: Contents, list: ListShape, at: Int, count:
 
 // Links
 
-spec fn link_at(message: Contents, target: Target, shape: Shape, slot: Int) -> Link {
+internal spec fn link_at(message: Contents, target: Target, shape: Shape, slot: Int) -> Link {
   Link { target, bits: u64.wrap(number_at(message, slot, shape.width())) }
 }
 

@@ -3,7 +3,7 @@
 import ./encoder { Value }
 import ./keys { find_entry, key_in }
 import ./layout { Count, Span }
-import ./links { Link }
+import ./links { link_in }
 import ./long_strings { is_long }
 import ./message { Contents, Message }
 import ./schema { ListShape, RecordShape, Shape }
@@ -122,7 +122,7 @@ pub fn View.follow(self) -> View? fails Misread {
   at = contents.table_at(root, target)
   key = key_in(contents, @shape, @slot)
   index = try if is_long(key.string) {
-    @message.long_strings.entries.get(Link { target, bits: contents.string_number_in(@slot) })
+    @message.long_strings.entries.get(link_in(contents, target, @shape, @slot))
   } else {
     find_entry(contents, list, at, key)
   }
