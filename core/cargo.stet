@@ -4,10 +4,8 @@
 part proofs/cargo
 
 import ./cut { Cut }
-import ./layout { Count }
-import ./links {
-  Link, Mention, Mentions, all_mentions, link_of_entry, mentions_between, mentions_in_entry,
-}
+import ./entry_index { Entry, EntryIndex, index_entries, is_index_of }
+import ./links { Link, Mention, Mentions, all_mentions, mentions_between, mentions_in_entry }
 import ./message { Contents }
 import ./needs
 import ./schema { RecordShape, Target }
@@ -16,15 +14,13 @@ import ./sizes { Excerpt, Measure }
 import ./tables
 import ./valid
 
-internal data Entry { target: Target, index: Count }
-
 // The indexes of some entries, for each of the message's own fields.
 internal type Selection = List<List<Int>>
 
 internal type Cargo {
   internal readonly contents: Contents,
   internal readonly root: read RecordShape,
-  entries_by_link: Map<Link, Entry>,
+  entries_by_link: EntryIndex,
   in_message: Mentions,
   internal readonly loaded: Selection,
   // The links that are still to be followed, and those that have been.
@@ -48,36 +44,15 @@ internal fn Cargo.of(contents: Contents, root: RecordShape) -> Cargo? {
   claim never panics except ["deep recursion"]
 
   if not root.has_tables { return none }
+  entries_by_link = index_entries(contents, root, min_size: 0)
+  proof index_is_complete(contents, root, entries_by_link)
   Cargo {
     contents,
     root,
-    entries_by_link: index_entries(contents, root),
+    entries_by_link,
     in_message: all_mentions(contents, root),
     loaded: root.members.map(_ => List<Int>()),
   }
-}
-
-fn index_entries(contents: Contents, root: RecordShape) -> Map<Link, Entry> {
-  proved require valid.is_valid_message(contents, root) and tables.has_valid_keys(contents, root)
-  claim is_index(contents, root, result)
-  claim never panics
-
-  var entries = Map<Link, Entry>()
-  for target in 0..root.members.size {
-    invariant has_indexed(contents, root, entries, target, 0)
-
-    list = root.table(target) else continue
-    proof tables.table_is_valid(contents, root, target)
-    at = contents.table_at(root, target)
-    for index in 0..list.span(contents.bytes, at).count {
-      invariant has_indexed(contents, root, entries, target, index)
-
-      entries[link_of_entry(contents, list, at, index)] = Entry { target, index }
-    }
-  }
-
-  proof index_is_complete(contents, root, entries)
-  entries
 }
 
 // Starts again with no entries, and wants those for a part that has these mentions.

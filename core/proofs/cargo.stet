@@ -60,43 +60,21 @@ internal spec fn Cargo.is_complete(self) -> Bool { @wanted.is_empty() }
 
 // The index
 
-// Whether the map has only true entries, and has the links of all those before this one.
-spec fn has_indexed(
-  message: Contents,
-  root: RecordShape,
-  entries: Map<Link, Entry>,
-  target: Int,
-  index: Int,
-) -> Bool {
-  (every link, entry in entries {
-    tables.link_of(message, root, entry.target, entry.index) == link
-  })
-    and every field in 0..target + 1 {
-      every done in 0..tables.entry_count(message, root, field) {
-        if (field < target or done < index)
-            and tables.link_of(message, root, field, done) is some(link) {
-          entries.has(link)
-        }
-      }
-    }
-}
-
-spec fn is_index(message: Contents, root: RecordShape, entries: Map<Link, Entry>) -> Bool {
+spec fn is_index(message: Contents, root: RecordShape, entries: EntryIndex) -> Bool {
   opaque
 
-  tables.has_valid_keys(message, root) and has_indexed(message, root, entries, root.members.size, 0)
+  tables.has_valid_keys(message, root) and is_index_of(message, root, 0, entries)
 }
 
-proof fn index_is_complete(message: Contents, root: RecordShape, entries: Map<Link, Entry>) {
-  require tables.has_valid_keys(message, root),
-    has_indexed(message, root, entries, root.members.size, 0)
+proof fn index_is_complete(message: Contents, root: RecordShape, entries: EntryIndex) {
+  require tables.has_valid_keys(message, root), is_index_of(message, root, 0, entries)
   claim is_index(message, root, entries)
 }
 
 proof fn index_gives_the_entry(
   message: Contents,
   root: RecordShape,
-  entries: Map<Link, Entry>,
+  entries: EntryIndex,
   link: Link,
 ) {
   require is_index(message, root, entries)
@@ -154,7 +132,7 @@ spec fn selects(
 proof fn entry_is_loaded(
   message: Contents,
   root: RecordShape,
-  entries: Map<Link, Entry>,
+  entries: EntryIndex,
   loaded: [List<Int>],
   followed: Set<Link>,
   link: Link,
