@@ -1,12 +1,13 @@
 // Adds up the exact size of a part, as things are put in it.
 //
-// It also keeps the size of the trail, which is the item that's being placed and its context. A new
-// part starts with just that, so a context is counted once, however many parts repeat it.
+// It also keeps the trail, which is the item that's being placed and its context. A new part starts
+// with just that, so a context is counted and searched once, however many parts repeat it.
 
 import ./cargo { Cargo, Selection }
 import ./checksum { checksum_size }
 import ./header { header_size }
 import ./layout { empty_string_pool_size, lone_field_size, max_message_size, pooled_size }
+import ./links { Mention }
 import ./message { Contents }
 import ./needs
 import ./schema { ListShape, RecordShape, Shape }
@@ -18,7 +19,7 @@ import ./valid
 internal type Meter {
   internal readonly contents: Contents,
   internal readonly size: Int = empty_size,
-  internal readonly trail: Trail = Trail { size: empty_size, strings: [] },
+  internal readonly trail: Trail = Trail { size: empty_size, strings: [], mentions: [] },
   // Parts are numbered from 1. A string is paid for only if this part hasn't used it yet.
   internal readonly part: u32 = 1,
   last_part_by_string: List<u32>,
@@ -38,11 +39,16 @@ const empty_size = header_size + empty_string_pool_size + checksum_size
 // A string on the trail has this in place of a part's number, since each new part has it too.
 const on_trail: u32 = 0xffff_ffff
 
-// The size of a part that has only the trail, and its strings' numbers, from the outside in.
-internal data Trail { size: Int, strings: List<u32> }
+internal data Trail {
+  // The size of a part that has only the trail, without its entries.
+  size: Int,
+  // Its strings' numbers and what it mentions, each from the outside in.
+  strings: List<u32>,
+  mentions: List<Mention>,
+}
 
 // How far the trail went before an item was added to it.
-internal data Mark { size: Int, string_count: Size }
+internal data Mark { size: Int, string_count: Size, mention_count: Size }
 
 internal spec fn Trail.is_used(self, contents: Contents) -> [Bool] {
   range_list(0, valid.string_count(contents)).map(number => @strings.has(u32.wrap(number)))
@@ -80,6 +86,7 @@ internal spec fn Meter.extends(self, earlier: Meter) -> Bool {
   @contents == earlier.contents
     and @part == earlier.part
     and earlier.trail.strings.is_prefix_of(@trail.strings)
+    and earlier.trail.mentions.is_prefix_of(@trail.mentions)
 }
 
 // Whether an amount has been added to each measure, of both the part and the trail.
@@ -203,14 +210,16 @@ internal fn Meter.start_part(edit self) {
 }
 
 internal inline fn Meter.mark(self) -> Mark {
-  Mark { size: @trail.size, string_count: @trail.strings.size }
+  Mark { size: @trail.size, string_count: @trail.strings.size, mention_count: @trail.mentions.size }
 }
 
 // Takes what was added since a mark off the trail. It stays in the current part.
 internal inline fn Meter.go_back_to(edit self, mark: Mark) {
   proved require mark.string_count <= @trail.strings.size
+  proved require mark.mention_count <= @trail.mentions.size
   claim @contents == old @contents and @part == old @part and @size == old @size
   claim @trail.size == mark.size and @trail.strings == (old @trail.strings)[..mark.string_count]
+  claim @trail.mentions == (old @trail.mentions)[..mark.mention_count]
   claim every what: Measure { @tally(what) == (old self).tally(what) }
   claim never panics
 
@@ -224,6 +233,7 @@ internal inline fn Meter.go_back_to(edit self, mark: Mark) {
   }
 
   @trail.strings.truncate(mark.string_count)
+  @trail.mentions.truncate(mark.mention_count)
   @trail.size = mark.size
 }
 
@@ -266,6 +276,13 @@ internal inline fn Meter.add_items(
   @size += list.size(present + count) - list.size(present)
   @trail.size += list.size(count) - list.size(0)
   @add_run(list.item, list.slot(at, start), count, count > 1)
+}
+
+// Keeps what the newest thing on the trail mentions, so that a new part can load its entries.
+internal inline fn Meter.add_mentions(edit self, mentions: [Mention]) {
+  claim @trail.mentions == old @trail.mentions + mentions
+
+  @trail.mentions.extend(mentions)
 }
 
 // Loads the entries that the part still lacks. They don't stay on the trail, since they'd then be

@@ -22,7 +22,7 @@ import ./needs
 import ./plans
 import ./schema { ListShape, RecordShape, Shape }
 import ./selections
-import ./sizes { Measure }
+import ./sizes { Excerpt, Measure }
 import ./valid
 
 // Something that can't be divided doesn't fit, even in a part with nothing else but its context.
@@ -124,14 +124,13 @@ internal fn plan(message: Message, limit: Int, cap: Int?) -> List<PlannedPart>
     cap,
     meter: Meter(contents, root),
     cargo: Cargo.of(contents, root),
-    trail_mentions: if root.has_tables {
-      mentions_between(contents, root, 0, 0).keys()
-    } else {
-      []
-    },
   }
 
-  planner.add_first_entries()
+  if root.has_tables {
+    planner.meter.add_mentions(mentions_between(contents, root, 0, 0).keys())
+  }
+
+  planner.add_first_entries(proof_only(sizes.bare(contents)))
   proof meter_has_the_size(planner, 0, 0)
   if planner.meter.size > part_limit {
     (needed, heaviest_field) = (planner.meter.size, planner.heaviest_field())
@@ -166,17 +165,12 @@ type Planner {
   cap: Int?,
   meter: Meter,
   cargo: Cargo?,
-  // What the meter's trail mentions, from the outside in. A new part gets its first entries from
-  // these, so a context is searched once, however many parts repeat it.
-  trail_mentions: List<Mention>,
   parts: List<PlannedPart> = [],
   // Whether an item has ended since one last began. Only then is there a place to cut, because a
   // cut before an item's first child would end a part with context that nothing in it needs.
   is_between_items: Bool = false,
   // The current part, as it would be if it ended at the last such place.
   last_opening: PlannedPart? = none,
-  // The cuts of a part that has just the trail.
-  trail_cuts: ProofOnly<(Int, Int)> = proof_only((0, 0)),
 }
 
 fn Planner.walk_record(edit self, record: RecordShape, at: Size) {
@@ -336,8 +330,7 @@ inline fn Planner.place(
   proof valid.item_is_inside(@contents, list, at, start)
   proof valid.items_are_apart(@contents, list, at, start, end - 1)
   proof plans.item_starts_within(@contents, @cap else 1, list, at, start)
-  (outside, outer_mentions) = (@meter.mark(), @trail_mentions.size)
-  spec outer_cuts = @trail_cuts
+  outside = @meter.mark()
   @begin_run(list, at, start, end, present)
   if @meter.size > @limit or (has_cap and @is_over_cap(list, present + end - start)) {
     @move_to_new_part(list, at, start, end)
@@ -360,8 +353,6 @@ inline fn Planner.place(
   }
 
   @meter.go_back_to(outside)
-  @trail_mentions.truncate(outer_mentions)
-  @trail_cuts = proof_only(outer_cuts)
   @is_between_items = true
 }
 
@@ -386,7 +377,6 @@ inline fn Planner.begin_run(
   proved require is_run(@contents, list, at, start, end) and (start == 0 or @is_between_items)
   proved require plans.starts_with_item(@contents, list, at, @part_start(), start - present)
   claim @has_same_job(old self) and @parts == old @parts and @meter.extends(old @meter)
-  claim (old @trail_mentions).is_prefix_of(@trail_mentions)
   claim not @is_between_items and @has_counted(reach) and @is_just_the_trail(cut, reach)
   claim @had_no_stop(reach - 1)
   claim if @cap is some(most) {
@@ -416,17 +406,17 @@ inline fn Planner.begin_run(
   proof selections.body_fits(sizes.between(@contents, @part_start(), reach), @root, @entries())
   proof selections.body_fits(sizes.between(@contents, cut, reach), @root, [])
   @is_between_items = false
-  @trail_cuts = proof_only((cut, reach))
   @meter.add_items(list, at, start, end, present)
   if edit @cargo is some(cargo) {
     mentions = mentions_in_items(@contents, list, at, start, end).keys()
     cargo.want(mentions)
-    @trail_mentions.extend(mentions)
+    @meter.add_mentions(mentions)
     prove every mention: Mention {
       added = cost(@contents, :mentions(mention), list, at, start, end, 0)
       mentions.has(mention) == (added > 0)
         and added == cost(@contents, :mentions(mention), list, at, start, end, present)
-        and @trail_mentions.has(mention) == ((old @trail_mentions).has(mention) or added > 0)
+        and @meter.trail.mentions.has(mention)
+          == ((old @meter.trail.mentions).has(mention) or added > 0)
     }
 
     @meter.add_entries(edit cargo)
@@ -444,7 +434,6 @@ fn Planner.move_to_new_part(edit self, list: ListShape, at: Size, start: Size, e
   proved require @meter.size > @limit or not @is_within_cap(@part_start(), reach)
   proved require @had_no_stop(reach - 1)
   claim @has_same_job(old self) and @meter.trail == old @meter.trail and not @is_between_items
-  claim @trail_mentions == old @trail_mentions
   claim @has_counted(reach) and @last_cut() == @part_start() == (old self).last_cut()
   claim @parts.size == old @parts.size + Int(old @last_opening is not none)
   claim never panics except ["deep recursion"]
@@ -454,23 +443,21 @@ fn Planner.move_to_new_part(edit self, list: ListShape, at: Size, start: Size, e
   finished = @last_opening.take() else return
   @parts.push(finished)
   @meter.start_part()
-  @add_first_entries()
+  @add_first_entries(proof_only(sizes.between(@contents, finished.end, reach)))
 }
 
 // Adds the entries for a new part, which so far has just the trail.
-fn Planner.add_first_entries(edit self) {
-  spec start = old @trail_cuts.0
-  spec end = old @trail_cuts.1
+fn Planner.add_first_entries(edit self, part: ProofOnly<Excerpt>) {
   proved require valid.is_valid_message(@contents, @root) and @meter.contents == @contents
-  proved require is_for(@cargo, @contents, @root) and @is_just_the_trail(start, end)
+  proved require is_for(@cargo, @contents, @root) and @is_just_the_trail(part.start, part.end)
   proved require every what: Measure { @meter.tally(what) == @meter.trail_tally(what) }
-  claim @is_loaded() and @has_measured(start, end)
+  claim @is_loaded() and @has_measured(part.start, part.end)
   claim @meter.part == old @meter.part and @meter.trail == old @meter.trail
   claim never panics except ["deep recursion"]
 
-  proof selections.body_fits(sizes.between(@contents, start, end), @root, [])
+  proof selections.body_fits(sizes.between(@contents, part.start, part.end), @root, [])
   edit cargo = @cargo else return
-  cargo.start_part(@trail_mentions)
+  cargo.start_part(@meter.trail.mentions)
   @meter.add_entries(edit cargo)
 }
 

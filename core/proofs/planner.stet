@@ -19,9 +19,8 @@ spec fn Planner.is_within_cap(self, start: Int, end: Int) -> Bool {
 spec fn Planner.is_just_the_trail(self, start: Int, end: Int) -> Bool {
   every what: Measure {
     @meter.trail_tally(what) == sizes.as_tallied(what, @total(what, start, end))
-      and @total(what, @trail_cuts.0, @trail_cuts.1) == @total(what, start, end)
       and if @root.has_tables and what is :mentions(mention) {
-        @trail_mentions.has(mention) == (@total(what, start, end) > 0)
+        @meter.trail.mentions.has(mention) == (@total(what, start, end) > 0)
       }
   }
 }
@@ -72,7 +71,10 @@ spec fn Planner.has_counted(self, offset: Int) -> Bool {
 }
 
 spec fn Planner.has_reached(self, offset: Int) -> Bool {
-  @has_counted(offset) and @meter.size <= @limit and @is_within_cap(@part_start(), offset)
+  @has_counted(offset)
+    and @meter.size <= @limit
+    and @is_within_cap(@part_start(), offset)
+    and (@is_between_items or @is_within_cap(@last_cut(), offset))
 }
 
 // Whether the planner is in a record or a list, and the trail is its context.
@@ -100,8 +102,6 @@ spec fn Planner.has_same_job(self, earlier: Planner) -> Bool {
 spec fn Planner.follows(self, earlier: Planner) -> Bool {
   @has_same_job(earlier)
     and @meter.trail == earlier.meter.trail
-    and @trail_mentions == earlier.trail_mentions
-    and @trail_cuts == earlier.trail_cuts
     and @last_cut() >= earlier.last_cut()
     and (@is_between_items or (not earlier.is_between_items and @last_cut() == earlier.last_cut()))
     and if @parts.size > earlier.parts.size {
