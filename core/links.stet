@@ -58,6 +58,17 @@ internal fn mentions_between(
   finder.found
 }
 
+// Searches the message's own fields, with their divisible lists empty.
+internal fn mentions_in_own_fields(contents: Contents, root: RecordShape) -> Mentions {
+  proved require valid.is_valid_message(contents, root)
+  claim are_all(result, what => sizes.bare(contents).in_all(what, root))
+  claim never panics except ["deep recursion"]
+
+  var finder = Finder.bare(contents)
+  finder.search_record(root, header_size)
+  finder.found
+}
+
 // Searches a run of items. As in the meter, a lone item's own divisible lists are left out.
 internal fn mentions_in_items(
   contents: Contents,
@@ -75,7 +86,7 @@ internal fn mentions_in_items(
   claim never panics except ["deep recursion"]
 
   count = end - start
-  var finder = Finder { contents, start: 0, end: if count > 1 { contents.bytes.size } else { 0 } }
+  var finder = if count > 1 { Finder.whole(contents) } else { Finder.bare(contents) }
   finder.search_items(list, at, start, count)
   finder.found
 }
@@ -94,7 +105,7 @@ internal fn mentions_in_entry(
   claim never panics except ["deep recursion"]
 
   proof valid.item_is_inside(contents, list, at, index)
-  var finder = Finder { contents, start: 0, end: contents.bytes.size }
+  var finder = Finder.whole(contents)
   finder.search_slot(list.item, list.slot(at, index))
   finder.found
 }
@@ -105,7 +116,7 @@ internal fn all_mentions(contents: Contents, root: RecordShape) -> Mentions {
   claim every mention: Mention { result.has(mention) == needs.occurs(contents, root, mention) }
   claim never panics except ["deep recursion"]
 
-  var finder = Finder { contents, start: 0, end: contents.bytes.size }
+  var finder = Finder.whole(contents)
   finder.search_record(root, header_size)
   for target in 0..root.members.size {
     invariant finder.part() == sizes.whole(contents) and every mention: Mention {
@@ -128,6 +139,20 @@ internal fn all_mentions(contents: Contents, root: RecordShape) -> Mentions {
 // finds, and it leaves out references to nothing.
 type Finder { contents: Contents, start: Cut, end: Cut, found: Mentions = Map() }
   claim valid.has_string_pool(@contents) and @start <= @end
+
+// This one searches something with all that's inside it.
+inline fn Finder.whole(contents: Contents) -> Finder {
+  proved require valid.has_string_pool(contents)
+
+  Finder { contents, start: 0, end: contents.bytes.size }
+}
+
+// This one searches something with its divisible lists empty, since no item lies between its cuts.
+inline fn Finder.bare(contents: Contents) -> Finder {
+  proved require valid.has_string_pool(contents)
+
+  Finder { contents, start: 0, end: 0 }
+}
 
 spec fn Finder.part(self) -> Excerpt { sizes.between(@contents, @start, @end) }
 

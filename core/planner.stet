@@ -15,7 +15,7 @@ import ./cut { Cut, cut_before }
 import ./groups { Groups, is_boundary, is_run, run_end_is_right }
 import ./header { header_size }
 import ./layout { max_message_size }
-import ./links { Mention, mentions_between, mentions_in_items }
+import ./links { Mention, mentions_in_items, mentions_in_own_fields }
 import ./message { Contents, Message }
 import ./meter { Meter, cost, field_weights }
 import ./needs
@@ -127,7 +127,7 @@ internal fn plan(message: Message, limit: Int, cap: Int?) -> List<PlannedPart>
   }
 
   if root.has_tables {
-    planner.meter.add_mentions(mentions_between(contents, root, 0, 0).keys())
+    planner.meter.add_mentions(mentions_in_own_fields(contents, root).keys())
   }
 
   planner.add_first_entries(proof_only(sizes.bare(contents)))
