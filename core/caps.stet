@@ -1,9 +1,7 @@
 // The cap is the most items that any one divisible list may have in a part.
 
-import ./header { header_size }
 import ./layout { Count }
-import ./message { Contents, Message }
-import ./plans
+import ./message { Contents }
 import ./schema { ListShape, RecordShape, Shape }
 import ./sizes { Measure, whole }
 import ./valid
@@ -32,17 +30,6 @@ OverCap is Shown {
   }
 }
 
-// Whether a message or a part is within both the limit and the cap, and so goes out as it is.
-internal fn passes_unchanged(message: Message, limit: Int, cap: Int?) -> Bool {
-  proved require plans.is_good_cap(cap)
-  claim result == plans.passes(message, limit, cap)
-  claim never panics except ["deep recursion"]
-
-  if message.bytes.size > limit { return false }
-  most = cap else return true
-  longest_in_record(message.contents(), message.schema.root, header_size) <= most
-}
-
 // Whether something is within this cap and all higher ones, and no others.
 internal spec fn is_least_cap(least: Int, amount: fn(Measure) -> Int) -> Bool {
   least >= 0 and every cap: Int {
@@ -64,7 +51,7 @@ internal spec fn in_items(
 
 // Each function from here on returns the size of the longest capped list in something, or else 0.
 
-fn longest_in_record(contents: Contents, record: RecordShape, at: Size) -> Count {
+internal fn longest_in_record(contents: Contents, record: RecordShape, at: Size) -> Count {
   proved require valid.has_string_pool(contents) and valid.is_valid_record(contents, record, at)
   claim is_least_cap(
     result,

@@ -9,7 +9,7 @@
 
 part proofs/planner
 
-import ./caps { BadCap, OverCap, longest_in_items, passes_unchanged }
+import ./caps { BadCap, OverCap, longest_in_items, longest_in_record }
 import ./cargo { Cargo, complete_cargo_is_right, is_for }
 import ./cut { Cut, cut_before }
 import ./groups { Groups, is_boundary, is_run, run_end_is_right }
@@ -70,36 +70,45 @@ AlreadySplit is Shown {
 
 pub fn part_sizes(message: Message, limit: Int, cap: Int?) -> List<Int>
     fails TooLarge | OverCap | AlreadySplit | BadCap {
-  claim if succeeds {
-    result.size >= 1 and every size in result { size <= limit }
-  }
+  plan(message, limit, cap).sizes()
+}
 
-  plan(message, limit, cap).map(part => part.size)
+internal type Plan =
+  // The message goes out as it is, and this is its size.
+  | unchanged(Int)
+  | divided(List<PlannedPart>)
+
+internal fn Plan.sizes(self) -> List<Int> {
+  match self {
+    :unchanged(size) => [size]
+    :divided(parts) => parts.map(part => part.size)
+  }
 }
 
 // A part begins where the one before it ends.
 internal data PlannedPart { size: Int, end: Cut }
 
-internal fn plan(message: Message, limit: Int, cap: Int?) -> List<PlannedPart>
+internal fn plan(message: Message, limit: Int, cap: Int?) -> Plan
     fails TooLarge | OverCap | AlreadySplit | BadCap {
   spec source = message.contents()
   spec passes = plans.passes(message, limit, cap)
   claim if succeeds {
-    result.size >= 1 and every part in result { part.size <= limit }
+    result.sizes().size >= 1 and every size in result.sizes() { size <= limit }
   }
 
   claim (fails BadCap) == (not plans.is_good_cap(cap))
   claim (fails AlreadySplit) == (plans.is_good_cap(cap) and message.part_count() > 1 and not passes)
   claim if plans.is_good_cap(cap) and passes {
-    succeeds and result.size == 1 and result[0].size == message.bytes.size
+    succeeds and result == :unchanged(message.bytes.size)
   }
 
   // The parts cover the message. Each has its true size, is within the cap, is full, and ends
   // outside every group.
   claim if succeeds and not passes {
-    plans.are_right(source, message.schema.root, min(limit, max_message_size), cap, result)
-      and plans.start_of(result, result.size) == message.bytes.size
-      and result.size <= max_message_size
+    result is :divided(parts)
+      and plans.are_right(source, message.schema.root, min(limit, max_message_size), cap, parts)
+      and plans.start_of(parts, parts.size) == message.bytes.size
+      and parts.size <= max_message_size
   }
 
   claim if fails TooLarge(error) { plans.is_right_refusal(message, limit, error) }
@@ -107,10 +116,7 @@ internal fn plan(message: Message, limit: Int, cap: Int?) -> List<PlannedPart>
   claim never panics except ["deep recursion"]
 
   if cap is some(most) and most < 1 { fail BadCap { cap: most } }
-  if passes_unchanged(message, limit, cap) {
-    return [PlannedPart { size: message.bytes.size, end: message.bytes.size }]
-  }
-
+  if passes_unchanged(message, limit, cap) { return :unchanged(message.bytes.size) }
   if message.part_count() > 1 { fail AlreadySplit {} }
 
   // A cap can divide a message that's within the limit, and so the limit may be above the format's.
@@ -155,7 +161,18 @@ internal fn plan(message: Message, limit: Int, cap: Int?) -> List<PlannedPart>
   proof plans.root_ends(contents, root, planner.part_start())
   proof meter_has_the_size(planner, planner.part_start(), message.bytes.size)
   planner.parts.push(PlannedPart { size: planner.meter.size, end: message.bytes.size })
-  planner.parts
+  :divided(planner.parts)
+}
+
+// Whether a message or a part is within both the limit and the cap, and so goes out as it is.
+fn passes_unchanged(message: Message, limit: Int, cap: Int?) -> Bool {
+  proved require plans.is_good_cap(cap)
+  claim result == plans.passes(message, limit, cap)
+  claim never panics except ["deep recursion"]
+
+  if message.bytes.size > limit { return false }
+  most = cap else return true
+  longest_in_record(message.contents(), message.schema.root, header_size) <= most
 }
 
 type Planner {

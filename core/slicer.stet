@@ -1,6 +1,6 @@
 // Writes the parts that the planner chose.
 
-import ./caps { BadCap, OverCap, passes_unchanged }
+import ./caps { BadCap, OverCap }
 import ./cargo { Cargo, Selection, is_for }
 import ./copier { Copier }
 import ./cut { Cut, span_between }
@@ -26,28 +26,30 @@ pub fn split_each<E>(message: Message, limit: Int, cap: Int?, visit: fn(take Lis
   // is handed over as it is, so a part keeps its place in the split that made it.
   claim before hand_over(part, _) {
     index = hand_over.calls.size
-    last plan returned parts
-      and index < parts.size
-      and part.size == parts[index].size
+    last plan returned planned
+      and index < planned.sizes().size
+      and part.size == planned.sizes()[index]
       and Header.load(part) is some(header)
       and header.id == message.id()
       and if plans.passes(message, limit, cap) {
-        part == message.bytes and parts.size == 1
+        part == message.bytes and planned.sizes().size == 1
       } else {
-        header.part_index == index and header.part_count == parts.size
+        header.part_index == index and header.part_count == planned.sizes().size
       }
   } except [visit]
 
   // None is left out.
   claim if succeeds {
-    last plan returned parts and hand_over.calls.size == parts.size
+    last plan returned planned and hand_over.calls.size == planned.sizes().size
   } except [visit]
 
   // A refusal comes before any part.
   claim if plan failed _ { hand_over never called } except [visit]
 
-  parts = plan(message, limit, cap)
-  if passes_unchanged(message, limit, cap) { return hand_over(message.bytes, visit) }
+  parts = match plan(message, limit, cap) {
+    :unchanged(_) => return hand_over(message.bytes, visit)
+    :divided(planned_parts) => planned_parts
+  }
 
   source = message.contents()
   may_repeat = List.filled(source.string_count(), false)
