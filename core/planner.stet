@@ -24,6 +24,7 @@ import ./schema { ListShape, RecordShape, Shape }
 import ./selections
 import ./sizes { Excerpt, Measure }
 import ./valid
+import ./tables
 
 // Something that can't be divided doesn't fit, even in a part with nothing else but its context.
 pub data TooLarge {
@@ -49,7 +50,7 @@ TooLarge is Shown {
   }
 }
 
-// An item or a run that no part can hold. `plan` reports it as a TooLarge or an OverCap.
+// An item or a run that no part can hold. The caller gets it as a TooLarge or an OverCap.
 data Misfit { path: Text = "", item_count: Int, need: Need }
 
 // The smallest limit, or the smallest cap, that would do.
@@ -57,6 +58,15 @@ internal type Need = limit(Int) | cap(Int)
 
 // The path is built from the inside out, as the error passes up through what encloses the item.
 fn Misfit.inside(self, step: Str) -> Misfit { Misfit { ..self, path: "{step}{@path}" } }
+
+// Fails with the caller's error, once the path is complete.
+fn Misfit.refuse(self, limit: Int, cap: Int?) -> never fails TooLarge | OverCap {
+  (path, item_count) = (@path.trim_prefix("."), @item_count)
+  match @need {
+    :limit(needed) => fail TooLarge { path, item_count, needed, limit }
+    :cap(needed) => fail OverCap { path, item_count, needed, cap: cap else panic("there's a cap") }
+  }
+}
 
 // A part is over the limit or the cap. It can't be cut again, since the pieces would no longer say
 // which part they belong to.
@@ -90,7 +100,6 @@ internal data PlannedPart { size: Int, end: Cut }
 
 internal fn plan(message: Message, limit: Int, cap: Int?) -> Plan
     fails TooLarge | OverCap | AlreadySplit | BadCap {
-  spec source = message.contents()
   spec passes = plans.passes(message, limit, cap)
   claim if succeeds {
     result.sizes().size >= 1 and every size in result.sizes() { size <= limit }
@@ -106,9 +115,7 @@ internal fn plan(message: Message, limit: Int, cap: Int?) -> Plan
   // outside every group.
   claim if succeeds and not passes {
     result is :divided(parts)
-      and plans.are_right(source, message.schema.root, min(limit, max_message_size), cap, parts)
-      and plans.start_of(parts, parts.size) == message.bytes.size
-      and parts.size <= max_message_size
+      and plans.is_right_split(message, min(limit, max_message_size), cap, parts)
   }
 
   claim if fails TooLarge(error) { plans.is_right_refusal(message, limit, error) }
@@ -120,48 +127,7 @@ internal fn plan(message: Message, limit: Int, cap: Int?) -> Plan
   if message.part_count() > 1 { fail AlreadySplit {} }
 
   // A cap can divide a message that's within the limit, and so the limit may be above the format's.
-  part_limit = min(limit, max_message_size)
-  contents = message.contents()
-  root = message.schema.root
-  var planner = Planner {
-    contents,
-    root,
-    limit: part_limit,
-    cap,
-    meter: Meter(contents, root),
-    cargo: Cargo.of(contents, root),
-  }
-
-  if root.has_tables {
-    planner.meter.add_mentions(mentions_in_own_fields(contents, root).keys())
-  }
-
-  planner.add_first_entries(proof_only(sizes.bare(contents)))
-  proof meter_has_the_size(planner, 0, 0)
-  if planner.meter.size > part_limit {
-    (needed, heaviest_field) = (planner.meter.size, planner.heaviest_field())
-    fail TooLarge { path: "", item_count: 1, needed, limit: part_limit, heaviest_field }
-  }
-
-  proof plans.root_is_in_focus(contents, root)
-  proof sizes.bare_members_are_within(contents, cap else 1, root, header_size, root.members.size)
-  planner.walk_record(root, header_size) catch Misfit(misfit) {
-    (path, item_count) = (misfit.path.trim_prefix("."), misfit.item_count)
-    match misfit.need {
-      :limit(needed) => fail TooLarge { path, item_count, needed, limit: part_limit }
-      :cap(needed) => fail OverCap {
-        path,
-        item_count,
-        needed,
-        cap: cap else panic("there's a cap"),
-      }
-    }
-  }
-
-  proof plans.root_ends(contents, root, planner.part_start())
-  proof meter_has_the_size(planner, planner.part_start(), message.bytes.size)
-  planner.parts.push(PlannedPart { size: planner.meter.size, end: message.bytes.size })
-  :divided(planner.parts)
+  :divided(choose_cuts(message, min(limit, max_message_size), cap))
 }
 
 // Whether a message or a part is within both the limit and the cap, and so goes out as it is.
@@ -173,6 +139,32 @@ fn passes_unchanged(message: Message, limit: Int, cap: Int?) -> Bool {
   if message.bytes.size > limit { return false }
   most = cap else return true
   longest_in_record(message.contents(), message.schema.root, header_size) <= most
+}
+
+fn choose_cuts(message: Message, limit: Int, cap: Int?) -> List<PlannedPart>
+    fails TooLarge | OverCap {
+  proved require limit <= max_message_size and plans.is_good_cap(cap)
+  claim if succeeds { plans.is_right_split(message, limit, cap, result) }
+  claim if fails TooLarge(error) { plans.is_right_refusal(message, limit, error) }
+  claim if fails OverCap(error) { plans.is_right_cap_refusal(message, cap, error) }
+  claim never panics except ["deep recursion"]
+
+  contents = message.contents()
+  root = message.schema.root
+  var planner = Planner(contents, root, limit, cap)
+  if planner.meter.size > limit {
+    (needed, heaviest_field) = (planner.meter.size, planner.heaviest_field())
+    fail TooLarge { path: "", item_count: 1, needed, limit, heaviest_field }
+  }
+
+  proof plans.root_is_in_focus(contents, root)
+  proof sizes.bare_members_are_within(contents, cap else 1, root, header_size, root.members.size)
+  planner.walk_record(root, header_size) catch Misfit(misfit) { misfit.refuse(limit, cap) }
+
+  proof plans.root_ends(contents, root, planner.part_start())
+  proof meter_has_the_size(planner, planner.part_start(), message.bytes.size)
+  planner.parts.push(PlannedPart { size: planner.meter.size, end: message.bytes.size })
+  planner.parts
 }
 
 type Planner {
@@ -188,6 +180,27 @@ type Planner {
   is_between_items: Bool = false,
   // The current part, as it would be if it ended at the last such place.
   last_opening: PlannedPart? = none,
+}
+
+// Starts the first part with the message's own fields, their divisible lists empty, and the entries
+// that they need.
+fn Planner.new(contents: Contents, root: RecordShape, limit: Int, cap: Int?) -> Planner {
+  spec bare = sizes.bare(contents)
+  proved require valid.is_valid_message(contents, root) and tables.has_valid_keys(contents, root)
+  claim result.is_loaded() and result.meter.part == 1
+  claim result.has_measured(bare.start, bare.end) and result.is_just_the_trail(bare.start, bare.end)
+  claim result.meter.size == bare.size(root) and needs.are_needed(bare, root, result.entries())
+  claim never panics except ["deep recursion"]
+
+  var meter = Meter(contents, root)
+  if root.has_tables {
+    meter.add_mentions(mentions_in_own_fields(contents, root).keys())
+  }
+
+  var planner = Planner { contents, root, limit, cap, meter, cargo: Cargo.of(contents, root) }
+  planner.add_first_entries(proof_only(bare))
+  proof meter_has_the_size(planner, bare.start, bare.end)
+  planner
 }
 
 fn Planner.walk_record(edit self, record: RecordShape, at: Size) {

@@ -20,6 +20,18 @@ pub spec fn passes(message: Message, limit: Int, cap: Int?) -> Bool {
   message.bytes.size <= limit and whole(message.contents()).is_within(message.schema.root, cap)
 }
 
+// Whether the parts cover the whole message, and each is right and full.
+internal spec fn is_right_split(
+  message: Message,
+  limit: Int,
+  cap: Int?,
+  parts: [PlannedPart],
+) -> Bool {
+  are_right(message.contents(), message.schema.root, limit, cap, parts)
+    and start_of(parts, parts.size) == message.bytes.size
+    and parts.size <= max_message_size
+}
+
 // Whether the parts follow each other from the start of the message, and each is right and full.
 internal spec fn are_right(
   message: Contents,
