@@ -4,6 +4,7 @@ pub module
 
 import ./core/caps
 import ./core/checker
+import ./core/decoder
 import ./core/encoder
 import ./core/joiner
 import ./core/message as messages
@@ -26,7 +27,7 @@ pub type Malformed = checker.Malformed
 pub type View = view.View
 pub type Items = view.Items
 pub type Misread = view.Misread
-pub type OverCopyLimit = view.OverCopyLimit
+pub type OverCopyLimit = decoder.OverCopyLimit
 pub type TooLarge = planner.TooLarge
 pub type AlreadySplit = planner.AlreadySplit
 pub type OverCap = caps.OverCap

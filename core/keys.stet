@@ -28,7 +28,7 @@ internal inline fn key_in(contents: Contents, shape: Shape, slot: Size) -> KeyVa
 
   match shape {
     :integer(integer, _) => KeyValue { number: integer.load(contents.bytes, slot) }
-    :text(_) | :bytes(_) => KeyValue { string: contents.string(contents.string_number_in(slot)) }
+    :text(_) | :bytes(_) => KeyValue { string: contents.string_in(slot) }
     :bool | :float | :record(_) | :list(_) => panic("a key is an integer, text or bytes")
   }
 }

@@ -2,13 +2,14 @@
 
 import ./checker { Malformed, check }
 import ./checksum { change_is_shown, checksum_size }
+import ./decoder { Allowance, OverCopyLimit, is_within_limit, record_value }
 import ./encoder { Value }
 import ./header { Header, header_size, id_of }
 import ./long_strings { LongStrings }
 import ./schema { RecordShape, Schema, Shape, Target }
 import ./tables
 import ./valid
-import ./view { Allowance, Misread, OverCopyLimit, View, field_of, is_within_limit, record_value }
+import ./view { Misread, View, field_of }
 
 // A whole message or a part, which is known to be valid.
 pub type Message {
@@ -111,6 +112,12 @@ internal fn Contents.string_count(self) -> Size {
 internal inline fn Contents.string(self, number: u32) -> [u8] {
   start_at = Int(@string_pool_at) + 4 * Int(number)
   @bytes[@bytes.load_le32(start_at)..@bytes.load_le32(start_at + 4)]
+}
+
+internal inline fn Contents.string_in(self, slot: Size) -> [u8] { @string(@string_number_in(slot)) }
+
+internal fn Contents.text_in(self, slot: Size) -> Str {
+  @string_in(slot).utf8() else panic("open checks that text is UTF-8")
 }
 
 // Returns the offset that follows a record or a list and everything inside it.

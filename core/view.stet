@@ -1,11 +1,12 @@
 // Reads a message in place.
 
+import ./decoder { Allowance, OverCopyLimit, is_within_limit, slot_value }
 import ./encoder { Value }
 import ./keys { find_entry, key_in }
 import ./layout { Count, Span }
 import ./links { link_in }
 import ./long_strings { is_long }
-import ./message { Contents, Message }
+import ./message { Message }
 import ./schema { ListShape, RecordShape, Shape }
 import ./tables
 import ./valid
@@ -24,15 +25,6 @@ Misread is Shown {
       :no_such_item(index) => "the list has no item {index}"
       :wrong_type(actual) => "the value is {actual}, and was read as something else"
     }
-  }
-}
-
-// A value has more bytes of text and bytes than `value` was allowed to copy.
-pub data OverCopyLimit { limit: Int }
-
-OverCopyLimit is Shown {
-  fn text(self) -> Text {
-    "the value's text and bytes are over the limit of {@limit} bytes to copy"
   }
 }
 
@@ -72,7 +64,7 @@ pub fn View.text(self) -> Str fails Misread {
 
   :text(_) = @shape else fail @wrong_type()
   contents = @message.contents()
-  if not is_long(string_at(contents, @slot)) { return text_at(contents, @slot) }
+  if not is_long(contents.string_in(@slot)) { return contents.text_in(@slot) }
   @message.long_strings.texts.get(contents.string_number_in(@slot))
     else panic("open keeps each long text")
 }
@@ -87,7 +79,7 @@ pub fn View.bytes(self) -> [u8] fails Misread {
   claim succeeds == (@shape is :bytes(_))
 
   :bytes(_) = @shape else fail @wrong_type()
-  string_at(@message.contents(), @slot)
+  @message.contents().string_in(@slot)
 }
 
 pub fn View.field(self, name: Str) -> View fails Misread {
@@ -212,94 +204,6 @@ internal inline fn field_of(message: Message, record: RecordShape, at: Size, nam
     record.members.first_where(each => each.name == name) else fail Misread.no_such_field(name)
 
   View { message, shape: member.shape, slot: at + member.offset }
-}
-
-// Whether a value has no more text and bytes than a caller's limit, or else the default for a
-// message of this size.
-pub spec fn is_within_limit(value: Value, limit: Int?, message_size: Int) -> Bool {
-  string_bytes(value) <= (limit else (64 * 1024 * 1024 + 16 * message_size))
-}
-
-spec fn string_bytes(value: Value) -> Int {
-  match value {
-    :text(text) => text.size
-    :bytes(bytes) => bytes.size
-    :record(values) | :list(values) => values.sum(each => string_bytes(each))
-    :bool(_) | :int(_) | :float(_) => 0
-  }
-}
-
-// How many bytes of strings one call of `value` may still copy.
-internal type Allowance { limit: Int, left: Int }
-  claim @left >= 0
-
-internal fn Allowance.new(contents: Contents, limit: Int?) -> Allowance fails OverCopyLimit {
-  bytes = limit else ((64 << 20) + 16 * contents.bytes.size)
-  if bytes < 0 { fail OverCopyLimit { limit: bytes } }
-  Allowance { limit: bytes, left: bytes }
-}
-
-// Each string is paid for before it's copied.
-fn Allowance.spend(edit self, size: Size) fails OverCopyLimit {
-  if size > @left { fail OverCopyLimit { limit: @limit } }
-  @left -= size
-}
-
-internal fn record_value(
-  contents: Contents,
-  record: RecordShape,
-  at: Size,
-  edit allowance: Allowance,
-) -> Value {
-  proved require valid.has_string_pool(contents) and valid.is_valid_record(contents, record, at)
-  claim if succeeds { allowance.left == old allowance.left - string_bytes(result) }
-
-  var values = List<Value>()
-  values.reserve_exact(record.members.size)
-  for member in record.members {
-    values.push(slot_value(contents, member.shape, at + member.offset, edit allowance))
-  }
-
-  :record(values)
-}
-
-fn list_value(contents: Contents, list: ListShape, at: Size, edit allowance: Allowance) -> Value {
-  proved require valid.has_string_pool(contents) and valid.is_valid_list(contents, list, at)
-  claim if succeeds { allowance.left == old allowance.left - string_bytes(result) }
-
-  count = list.span(contents.bytes, at).count
-  var values = List<Value>()
-  values.reserve_exact(count)
-  for index in 0..count {
-    prove valid.is_valid_item(contents, list, at, index)
-    values.push(slot_value(contents, list.item, list.slot(at, index), edit allowance))
-  }
-
-  :list(values)
-}
-
-fn slot_value(contents: Contents, shape: Shape, slot: Size, edit allowance: Allowance) -> Value {
-  proved require valid.has_string_pool(contents) and valid.is_valid_slot(contents, shape, slot)
-  claim if succeeds { allowance.left == old allowance.left - string_bytes(result) }
-
-  if shape is :text(_) | :bytes(_) { allowance.spend(string_at(contents, slot).size) }
-  match shape {
-    :bool => :bool(contents.bytes[slot] == 1)
-    :integer(integer, _) => :int(integer.load(contents.bytes, slot))
-    :float => :float(F64.from_bits(contents.bytes.load_le64(slot)))
-    :text(_) => :text(text_at(contents, slot))
-    :bytes(_) => :bytes(string_at(contents, slot))
-    :record(record) => record_value(contents, record, contents.offset_in(slot), edit allowance)
-    :list(list) => list_value(contents, list, contents.offset_in(slot), edit allowance)
-  }
-}
-
-fn string_at(contents: Contents, slot: Size) -> [u8] {
-  contents.string(contents.string_number_in(slot))
-}
-
-fn text_at(contents: Contents, slot: Size) -> Str {
-  string_at(contents, slot).utf8() else panic("open checks that text is UTF-8")
 }
 
 fn View.wrong_type(self) -> Misread { :wrong_type(@shape.description()) }
