@@ -1,6 +1,7 @@
 // Schemas: the types that a caller writes, and the shapes that they're compiled to.
 
-import xxh
+import ./cycles { check_for_cycles }
+import ./fingerprint { fingerprint_of }
 import ./layout { Count, Span, Width, list_header_size, load_unsigned, padded, indirect_width }
 import ./tables
 
@@ -69,12 +70,8 @@ pub type Schema { internal readonly root: RecordShape, internal readonly fingerp
 
 pub fn Schema.new(fields: [Field]) -> Schema fails BadSchema {
   root = Compiler(fields).compile_record(fields, is_root: true)
-  if root.has_tables {
-    var visits = List.filled(fields.size, Visit.not_begun)
-    for field in 0..fields.size { check_for_cycle(root, field, edit visits) }
-  }
-
-  Schema { root, fingerprint: xxh.xxh32(root.signature()) }
+  check_for_cycles(root)
+  Schema { root, fingerprint: fingerprint_of(root) }
 }
 
 // A type, with its layout worked out. A reference has the shape of its table's key, with a target.
@@ -426,58 +423,4 @@ fn list_of(take item: Shape, is_divisible: Bool) -> ListShape {
   can_be_cut = is_divisible or item.can_be_cut()
   has_references = item.has_references()
   ListShape { item, width, header_size, is_divisible, can_be_cut, has_references }
-}
-
-type Visit = not_begun | begun | finished
-
-// Follows the references in one of the message's own fields, and in each table that they lead to.
-fn check_for_cycle(root: RecordShape, field: Size, edit visits: [Visit]) fails BadSchema {
-  claim visits.count_of(:not_begun) <= (old visits).count_of(:not_begun)
-  claim terminates
-  decreases visits.count_of(:not_begun)
-
-  if visits[field] == :finished { return }
-  if visits[field] == :begun { fail :circular_table(root.members[field].name) }
-  visits[field] = :begun
-
-  // allow(deep-input): it goes no deeper than the schema has tables.
-  for target in root.members[field].shape.targets() { check_for_cycle(root, target, edit visits) }
-  visits[field] = :finished
-}
-
-fn Shape.targets(self) -> List<Target> {
-  match self {
-    :record(record) => record.members.flat_map(member => member.shape.targets())
-    :list(list) => list.item.targets()
-    else => if @target() is some(target) { [target] } else { [] }
-  }
-}
-
-// Spells out a shape, so that two shapes have the same signature only if they're the same.
-fn Shape.signature(self) -> Text {
-  layout: Text = match self {
-    :bool => "bool"
-    :integer(integer, _) => "{if integer.is_signed { "i" } else { "u" }}{8 * integer.width}"
-    :float => "f64"
-    :text(_) => "text"
-    :bytes(_) => "bytes"
-    :record(record) => record.signature()
-    :list(list) => list.signature()
-  }
-
-  if @target() is some(target) { "{layout} to {target}" } else { layout }
-}
-
-fn RecordShape.signature(self) -> Text {
-  fields = @members.map(member => "{member.name.size}:{member.name}={member.shape.signature()}")
-  "({fields.join(",")})"
-}
-
-fn ListShape.signature(self) -> Text {
-  if @table is not none and @key is some(position) {
-    return "table[{@item.signature()} by {position}]"
-  }
-
-  key = if @has_groups() { " by {@key_field().offset}" } else { "" }
-  "{if @is_divisible { "divisible" } else { "list" }}[{@item.signature()}{key}]"
 }
