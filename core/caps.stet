@@ -2,7 +2,7 @@
 
 import ./layout { Count }
 import ./message { Contents }
-import ./schema { ListShape, RecordShape, Shape }
+import ./shapes { ListShape, RecordShape, Shape }
 import ./sizes { Measure, whole }
 import ./valid
 

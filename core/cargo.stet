@@ -8,8 +8,8 @@ import ./entry_index { Entry, EntryIndex, index_entries, is_index_of }
 import ./links { Link, Mention, Mentions, all_mentions, mentions_between, mentions_in_entry }
 import ./message { Contents }
 import ./needs
-import ./schema { RecordShape, Target }
 import ./selections
+import ./shapes { RecordShape, Target }
 import ./sizes { Excerpt, Measure }
 import ./tables
 import ./valid

@@ -11,7 +11,8 @@ import ./layout { max_message_size }
 import ./links { all_mentions }
 import ./message { Contents }
 import ./needs
-import ./schema { ListShape, RecordShape, Schema, Shape }
+import ./schema { Schema }
+import ./shapes { ListShape, RecordShape, Shape }
 import ./strings { hash_of, possible_repeats }
 import ./tables
 import ./valid

@@ -5,7 +5,7 @@
 
 import ./layout { max_message_size }
 import ./message { Contents }
-import ./schema { Shape }
+import ./shapes { Shape }
 import ./sizes { Measure, as_tallied }
 import ./valid
 import ./writer { Writer }

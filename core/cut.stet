@@ -2,7 +2,7 @@
 
 import ./layout { Count, Span }
 import ./message { Contents }
-import ./schema { ListShape }
+import ./shapes { ListShape }
 import ./valid
 
 // A message is laid out in reading order, so a cut is just an offset: the start of the item that it

@@ -1,6 +1,7 @@
 // Refuses a schema in which a table leads back to itself.
 
-import ./schema { BadSchema, RecordShape, Shape, Target }
+import ./schema { BadSchema }
+import ./shapes { RecordShape, Shape, Target }
 
 internal fn check_for_cycles(root: RecordShape) fails BadSchema {
   if not root.has_tables { return }

@@ -2,7 +2,7 @@
 
 import ./encoder { Value }
 import ./message { Contents }
-import ./schema { ListShape, RecordShape, Shape }
+import ./shapes { ListShape, RecordShape, Shape }
 import ./valid
 
 // A value has more bytes of text and bytes than `value` was allowed to copy.

@@ -1,7 +1,8 @@
 // Builds a message from values.
 
 import ./layout { Count, Span }
-import ./schema { ListShape, RecordShape, Schema, Shape }
+import ./schema { Schema }
+import ./shapes { ListShape, RecordShape, Shape }
 import ./table_values { check_tables }
 import ./writer { Oversized, Writer }
 

@@ -4,7 +4,7 @@ import ./keys { key_of_item }
 import ./layout { Count }
 import ./links { Link, link_of_entry }
 import ./message { Contents }
-import ./schema { RecordShape, Target }
+import ./shapes { RecordShape, Target }
 import ./tables
 import ./valid
 

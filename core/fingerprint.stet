@@ -4,7 +4,7 @@
 // much as a space, `open` will refuse the messages that were written before.
 
 import xxh
-import ./schema { ListShape, RecordShape, Shape }
+import ./shapes { ListShape, RecordShape, Shape }
 
 internal fn fingerprint_of(root: RecordShape) -> u32 { xxh.xxh32(record_signature(root)) }
 

@@ -5,7 +5,7 @@ part proofs/groups
 import ./keys { key_bits, key_in, key_slot }
 import ./layout { Count }
 import ./message { Contents }
-import ./schema { ListShape, Shape }
+import ./shapes { ListShape, Shape }
 import ./tables { item_key }
 import ./valid { item_end, item_slot, item_start, number_at, word }
 

@@ -5,7 +5,8 @@ import ./header { Header, header_size }
 import ./keys { KeyValue, key_of_item }
 import ./layout { Span, load_unsigned, max_message_size }
 import ./message { Contents, Message, has_hash }
-import ./schema { ListShape, RecordShape, Schema, Shape }
+import ./schema { Schema }
+import ./shapes { ListShape, RecordShape, Shape }
 import ./strings { hash_of, possible_repeats }
 import ./valid
 import ./writer { Oversized, Writer }

@@ -2,7 +2,7 @@
 
 import ./layout { Count, load_unsigned }
 import ./message { Contents }
-import ./schema { ListShape, Shape }
+import ./shapes { ListShape, Shape }
 import ./tables { TrueKey }
 import ./valid
 

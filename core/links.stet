@@ -7,7 +7,7 @@ import ./layout { Count, Span }
 import ./message { Contents }
 import ./meter { form_of }
 import ./needs
-import ./schema { ListShape, RecordShape, Shape, Target }
+import ./shapes { ListShape, RecordShape, Shape, Target }
 import ./sizes { Excerpt, Measure }
 import ./tables
 import ./valid

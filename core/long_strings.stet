@@ -5,7 +5,7 @@
 
 import ./entry_index { EntryIndex, index_entries, is_index_of }
 import ./message { Contents }
-import ./schema { RecordShape }
+import ./shapes { RecordShape }
 import ./valid
 
 // Checking or comparing this many bytes takes about as long as a lookup in a Map.

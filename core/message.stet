@@ -6,7 +6,8 @@ import ./decoder { Allowance, OverCopyLimit, is_within_limit, record_value }
 import ./encoder { Value }
 import ./header { Header, header_size, id_of }
 import ./long_strings { LongStrings }
-import ./schema { RecordShape, Schema, Shape, Target }
+import ./schema { Schema }
+import ./shapes { RecordShape, Shape, Target }
 import ./tables
 import ./valid
 import ./view { Misread, View, field_of }

@@ -10,8 +10,8 @@ import ./layout { empty_string_pool_size, lone_field_size, max_message_size, poo
 import ./links { Mention }
 import ./message { Contents }
 import ./needs
-import ./schema { ListShape, RecordShape, Shape }
 import ./selections { entry_cost, in_table }
+import ./shapes { ListShape, RecordShape, Shape }
 import ./sizes { Excerpt, Measure, as_tallied }
 import ./tables
 import ./valid

@@ -4,8 +4,8 @@ part proofs/needs
 
 import ./links { Link, Mention }
 import ./message { Contents, Message }
-import ./schema { RecordShape }
 import ./selections
+import ./shapes { RecordShape }
 import ./sizes { Excerpt, Measure, whole }
 import ./tables { entry_count, link_of, table_at, table_of }
 import ./valid { item_slot }

@@ -20,11 +20,11 @@ import ./message { Contents, Message }
 import ./meter { Meter, cost, field_weights }
 import ./needs
 import ./plans
-import ./schema { ListShape, RecordShape, Shape }
 import ./selections
+import ./shapes { ListShape, RecordShape, Shape }
 import ./sizes { Excerpt, Measure }
-import ./valid
 import ./tables
+import ./valid
 
 // Something that can't be divided doesn't fit, even in a part with nothing else but its context.
 pub data TooLarge {

@@ -9,7 +9,7 @@ import ./layout { max_message_size }
 import ./message { Contents, Message }
 import ./meter { Meter, cost }
 import ./planner { Need, PlannedPart, TooLarge }
-import ./schema { ListShape, RecordShape, Shape }
+import ./shapes { ListShape, RecordShape, Shape }
 import ./sizes { Excerpt, Measure, bare, between, weight, whole }
 import ./valid { end_of, item_edge, item_end, item_slot, item_start, members_end, word }
 

@@ -6,7 +6,7 @@ part proofs/selections
 
 import ./header { header_size }
 import ./message { Contents }
-import ./schema { ListShape, RecordShape }
+import ./shapes { ListShape, RecordShape }
 import ./sizes { Excerpt, Measure, room, whole }
 import ./tables { table_at, table_of }
 import ./valid { item_slot, items_end, list_size, members_end, word }

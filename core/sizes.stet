@@ -11,8 +11,8 @@ import ./layout { lone_field_size }
 import ./links { Mention }
 import ./message { Contents }
 import ./needs
-import ./schema { ListShape, RecordShape, Shape }
 import ./selections
+import ./shapes { ListShape, RecordShape, Shape }
 import ./tables
 import ./valid { end_of, item_end, item_slot, item_start, list_size, word }
 

@@ -10,8 +10,8 @@ import ./message { Message }
 import ./needs
 import ./planner { AlreadySplit, PlannedPart, TooLarge, plan }
 import ./plans
-import ./schema { ListShape, RecordShape, Shape }
 import ./selections { in_table }
+import ./shapes { ListShape, RecordShape, Shape }
 import ./sizes { Excerpt, Measure }
 import ./tables
 import ./valid

@@ -3,7 +3,7 @@
 
 import ./encoder { Value, WrongValue }
 import ./keys { KeyValue }
-import ./schema { RecordShape, Shape }
+import ./shapes { RecordShape, Shape }
 
 internal fn check_tables(root: RecordShape, message: Value) fails WrongValue {
   fields = contents_of(message)

@@ -5,7 +5,7 @@ part proofs/tables
 import ./header { header_size }
 import ./links { Link }
 import ./message { Contents }
-import ./schema { Integer, ListShape, Member, RecordShape, Shape, Target }
+import ./shapes { Integer, ListShape, Member, RecordShape, Shape, Target }
 import ./valid { item_slot, number_at, word }
 
 // Keys

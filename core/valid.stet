@@ -8,7 +8,7 @@ part proofs/valid
 import ./header { header_size }
 import ./layout { max_message_size }
 import ./message { Contents }
-import ./schema { ListShape, RecordShape, Shape }
+import ./shapes { ListShape, RecordShape, Shape }
 
 internal spec fn is_valid_message(message: Contents, root: RecordShape) -> Bool {
   has_string_pool(message)

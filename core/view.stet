@@ -7,7 +7,7 @@ import ./layout { Count, Span }
 import ./links { link_in }
 import ./long_strings { is_long }
 import ./message { Message }
-import ./schema { ListShape, RecordShape, Shape }
+import ./shapes { ListShape, RecordShape, Shape }
 import ./tables
 import ./valid
 

@@ -3,7 +3,8 @@
 import ./checksum { add_checksum, checksum_size }
 import ./header { Header, header_size, id_of }
 import ./layout { Span, max_message_size }
-import ./schema { ListShape, Schema }
+import ./schema { Schema }
+import ./shapes { ListShape }
 import ./strings { Strings }
 
 // The message would be larger than its 32-bit offsets can reach.
