@@ -2,8 +2,7 @@
 
 part proofs/groups
 
-import ./keys { key_bits, key_in, key_slot }
-import ./layout { Count }
+import ./keys { key_slot, nonblank_key_bits }
 import ./message { Contents }
 import ./shapes { ListShape, Shape }
 import ./tables { item_key }
@@ -85,6 +84,7 @@ internal fn Groups.new(contents: Contents, list: ListShape, at: Size) -> Groups 
   claim never panics
 
   if not list.has_groups() { return Groups { last_members: [] } }
+  shape = list.key_field().shape
   var last_members = List.filled_by(list.span(contents.bytes, at).count, index => u32(index))
   var last_by_key = Map<u64, u32>()
   spec count = word(contents, at)
@@ -111,7 +111,7 @@ internal fn Groups.new(contents: Contents, list: ListShape, at: Size) -> Groups 
       codes_stand_for_keys(contents, list, at, index, other)
     }
 
-    key = group_of(contents, list, at, index) else continue
+    key = nonblank_key_bits(contents, shape, key_slot(contents, list, at, index)) else continue
     last_members[index] = last_by_key.get_or_insert(key, u32(index))
   }
 
@@ -156,17 +156,6 @@ spec fn Groups.crosses(self, start: Int, end: Int) -> Bool {
 }
 
 // Returns the bits that stand for an item's key, or none if that's 0 or empty.
-inline fn group_of(contents: Contents, list: ListShape, at: Size, index: Count) -> u64? {
-  proved require tables.is_keyed_list(contents, list, at) and index < word(contents, at)
-  claim result == key_code(contents, list, at, index)
-  claim never panics
-
-  shape = list.key_field().shape
-  slot = key_slot(contents, list, at, index)
-  if key_in(contents, shape, slot).is_blank() { none } else { key_bits(contents, shape, slot) }
-}
-
-// What `group_of` returns.
 spec fn key_code(message: Contents, list: ListShape, at: Int, index: Int) -> u64? {
   field = try tables.key_field(list)
   slot = item_start(message, list, at, index) + field.offset

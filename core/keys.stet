@@ -43,6 +43,24 @@ internal inline fn key_bits(contents: Contents, shape: Shape, slot: Size) -> u64
   load_unsigned(contents.bytes, slot, shape.width())
 }
 
+// Returns none if the key is blank. An integer's bits show that sooner than its value does.
+internal inline fn nonblank_key_bits(contents: Contents, shape: Shape, slot: Size) -> u64? {
+  proved require valid.has_string_pool(contents) and valid.is_valid_slot(contents, shape, slot)
+  proved require shape.can_be_key()
+  claim (result is none) == tables.key_at(contents, shape, slot).is_blank()
+  claim if result is some(bits) { bits == valid.number_at(contents, slot, shape.width()) }
+  claim never panics
+
+  bits = key_bits(contents, shape, slot)
+  is_blank = if shape is :integer(_, _) {
+    bits == 0
+  } else {
+    key_in(contents, shape, slot).is_blank()
+  }
+
+  if is_blank { none } else { bits }
+}
+
 // Returns the slot of an item's key field, in the list at `at`.
 internal inline fn key_slot(contents: Contents, list: ListShape, at: Size, index: Count) -> Size {
   proved require tables.is_keyed_list(contents, list, at) and index < valid.word(contents, at)
