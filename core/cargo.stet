@@ -4,7 +4,8 @@
 part proofs/cargo
 
 import ./cut { Cut }
-import ./entry_index { Entry, EntryIndex, index_entries, is_index_of }
+import ./entry_index { EntryIndex, index_entries, is_index_of }
+import ./layout { Count }
 import ./links { Link, Mention, Mentions, all_mentions, mentions_between, mentions_in_entry }
 import ./message { Contents }
 import ./needs
@@ -13,6 +14,12 @@ import ./shapes { RecordShape, Target }
 import ./sizes { Excerpt, Measure }
 import ./tables
 import ./valid
+
+internal data Entry { target: Target, index: Count }
+
+inline fn entry_for(entries: EntryIndex, link: Link) -> Entry? {
+  Entry { target: link.target, index: try entries.get(link) }
+}
 
 // The indexes of some entries, for each of the message's own fields.
 internal type Selection = List<List<Int>>
@@ -122,7 +129,7 @@ internal fn Cargo.load_next(edit self) -> Entry? {
 
     spec was_followed = @followed
     proof index_gives_the_entry(@contents, @root, @entries_by_link, link)
-    if @followed.add(link) and @entries_by_link.get(link) is some(entry) {
+    if @followed.add(link) and entry_for(@entries_by_link, link) is some(entry) {
       @loaded[entry.target].push(entry.index)
       @wanted.append(references_in(@contents, @root, entry))
       proof entry_is_loaded(

@@ -4,13 +4,12 @@ import ./keys { key_of_item }
 import ./layout { Count }
 import ./links { Link, link_of_entry }
 import ./message { Contents }
-import ./shapes { RecordShape, Target }
+import ./shapes { RecordShape }
 import ./tables
 import ./valid
 
-internal data Entry { target: Target, index: Count }
-
-internal type EntryIndex = Map<Link, Entry>
+// Where each entry is in its table.
+internal type EntryIndex = Map<Link, Count>
 
 // Indexes the entries whose keys have at least `min_size` bytes. An integer counts as having none,
 // so 0 gives all the entries.
@@ -19,7 +18,7 @@ internal fn index_entries(contents: Contents, root: RecordShape, min_size: Size)
   claim is_index_of(contents, root, min_size, result)
   claim never panics
 
-  var entries = Map<Link, Entry>()
+  var entries = Map<Link, Count>()
   if not root.has_tables { return entries }
   for target in 0..root.members.size {
     invariant has_indexed(contents, root, min_size, entries, target, 0)
@@ -31,7 +30,7 @@ internal fn index_entries(contents: Contents, root: RecordShape, min_size: Size)
       invariant has_indexed(contents, root, min_size, entries, target, index)
 
       if min_size == 0 or key_of_item(contents, list, at, index).string.size >= min_size {
-        entries[link_of_entry(contents, list, at, index)] = Entry { target, index }
+        entries[link_of_entry(contents, list, at, index)] = index
       }
     }
   }
@@ -58,9 +57,9 @@ spec fn has_indexed(
   target: Int,
   index: Int,
 ) -> Bool {
-  (every link, entry in entries {
-    tables.link_of(message, root, entry.target, entry.index) == link
-      and key_size(message, root, entry.target, entry.index) >= min_size
+  (every link, found in entries {
+    tables.link_of(message, root, link.target, found) == link
+      and key_size(message, root, link.target, found) >= min_size
   })
     and every field in 0..target + 1 {
       every done in 0..tables.entry_count(message, root, field) {

@@ -114,7 +114,7 @@ pub fn View.follow(self) -> View? fails Misread {
   at = contents.table_at(root, target)
   key = key_in(contents, @shape, @slot)
   index = try if is_long(key.string) {
-    @message.long_strings.entries.get(link_in(contents, target, @shape, @slot))?.index
+    @message.long_strings.entries.get(link_in(contents, target, @shape, @slot))
   } else {
     find_entry(contents, list, at, key)
   }

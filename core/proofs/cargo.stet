@@ -78,25 +78,25 @@ proof fn index_gives_the_entry(
   link: Link,
 ) {
   require is_index(message, root, entries)
-  claim if entries.get(link) is some(entry) {
+  claim if entry_for(entries, link) is some(entry) {
     tables.link_of(message, root, entry.target, entry.index) == link
   }
 
-  claim is_only_entry(message, root, link, entries.get(link))
+  claim is_only_entry(message, root, link, entry_for(entries, link))
   claim every next: Link {
     needs.leads_to(message, root, link, next)
-      == (entries.get(link) is some(entry)
+      == (entry_for(entries, link) is some(entry)
         and needs.refers_to(message, root, entry.target, entry.index, next))
   }
 
   prove every target in 0..root.members.size {
     every index in 0..tables.entry_count(message, root, target) {
       if tables.link_of(message, root, target, index) == link {
-        entries.get(link) is some(entry) and entry.target == target and entry.index == index
+        entry_for(entries, link) is some(entry) and entry.target == target and entry.index == index
       }
     }
   } by {
-    if entries.get(link) is some(entry) {
+    if entry_for(entries, link) is some(entry) {
       tables.links_are_distinct(message, root, target, index, entry.target, entry.index)
     }
   }
@@ -140,7 +140,9 @@ proof fn entry_is_loaded(
   now_loaded: [List<Int>],
   now_followed: Set<Link>,
 ) {
-  require is_index(message, root, entries), entries.get(link) == entry, not followed.has(link)
+  require is_index(message, root, entries),
+    entry_for(entries, link) == entry,
+    not followed.has(link)
   require selections.is_selection(message, root, loaded), selects(message, root, loaded, followed)
   require entry.target < loaded.size,
     now_loaded == loaded.with_item_at(entry.target, loaded[entry.target] + [entry.index])
