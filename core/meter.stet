@@ -124,7 +124,7 @@ internal spec fn cost(
 internal fn Meter.new(contents: Contents, root: RecordShape) -> Meter {
   proved require valid.has_string_pool(contents)
     and valid.is_valid_record(contents, root, header_size)
-  claim result.contents == contents and result.part == 1
+  claim result.contents == contents and result.part == 1 and result.trail.mentions.is_empty()
   claim every what: Measure {
     result.tally(what) == as_tallied(what, sizes.bare(contents).in_all(what, root))
       and result.trail_tally(what) == result.tally(what)
@@ -142,7 +142,7 @@ internal fn Meter.new(contents: Contents, root: RecordShape) -> Meter {
 fn Meter.empty(contents: Contents) -> Meter {
   proved require valid.has_string_pool(contents)
   claim result.contents == contents and result.part == 1
-  claim result.trail.size == empty_size and result.trail.strings.is_empty()
+  claim result.trail == Trail { size: empty_size, strings: [], mentions: [] }
   claim every what: Measure { result.tally(what) == 0 and result.trail_tally(what) == 0 }
   claim never panics
 

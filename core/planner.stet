@@ -187,6 +187,9 @@ type Planner {
 fn Planner.new(contents: Contents, root: RecordShape, limit: Int, cap: Int?) -> Planner {
   spec bare = sizes.bare(contents)
   proved require valid.is_valid_message(contents, root) and tables.has_valid_keys(contents, root)
+  claim result.contents == contents and result.root == root
+  claim result.limit == limit and result.cap == cap
+  claim result.parts.is_empty() and result.last_opening is none and not result.is_between_items
   claim result.is_loaded() and result.meter.part == 1
   claim result.has_measured(bare.start, bare.end) and result.is_just_the_trail(bare.start, bare.end)
   claim result.meter.size == bare.size(root) and needs.are_needed(bare, root, result.entries())
@@ -413,6 +416,7 @@ inline fn Planner.begin_run(
     @total(:over_cap(most), @part_start(), reach)
         == cost(@contents, :over_cap(most), list, at, start, end, present)
       and @total(:over_cap(most), cut, reach)
+        == @total(:over_cap(most), @last_cut(), reach)
         == cost(@contents, :over_cap(most), list, at, start, end, 0)
   }
 

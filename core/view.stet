@@ -113,6 +113,16 @@ pub fn View.follow(self) -> View? fails Misread {
   list = root.known_table(target)
   at = contents.table_at(root, target)
   key = key_in(contents, @shape, @slot)
+  prove every other in 0..valid.word(contents, at) {
+    other_key = tables.item_key(contents, list, at, other)
+    link = tables.link_at(contents, target, @shape, @slot)
+    if key.string.size > 0 and other_key.string.size > 0 {
+      (tables.link_of(contents, root, target, other) == link) == (other_key == key.exact())
+    }
+  } by {
+    tables.equal_strings_have_one_link(contents, root, target, other, @shape, @slot)
+  }
+
   index = try if is_long(key.string) {
     @message.long_strings.entries.get(link_in(contents, target, @shape, @slot))
   } else {

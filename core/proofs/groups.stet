@@ -24,4 +24,9 @@ proof fn codes_stand_for_keys(message: Contents, list: ListShape, at: Int, a: In
 
   tables.key_is_valid(message, list, at, a)
   tables.key_is_valid(message, list, at, b)
+  if tables.key_field(list) is some(field) {
+    slot_a = item_start(message, list, at, a) + field.offset
+    slot_b = item_start(message, list, at, b) + field.offset
+    tables.equal_keys_have_equal_bits(message, field.shape, slot_a, field.shape, slot_b)
+  }
 }

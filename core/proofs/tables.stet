@@ -20,6 +20,69 @@ internal proof fn key_is_valid(message: Contents, list: ListShape, at: Int, inde
     )
 }
 
+// This holds for two keys of one shape, and for any two strings that aren't empty.
+internal proof fn equal_keys_have_equal_bits(
+  message: Contents,
+  shape: Shape,
+  slot: Int,
+  other_shape: Shape,
+  other_slot: Int,
+) {
+  spec key = key_at(message, shape, slot)
+
+  require valid.has_string_pool(message), valid.has_distinct_strings(message)
+  require shape.can_be_key(), valid.is_valid_slot(message, shape, slot)
+  require other_shape.can_be_key(), valid.is_valid_slot(message, other_shape, other_slot)
+
+  claim if key == key_at(message, other_shape, other_slot)
+      and (identical(shape, other_shape) or key.string.size > 0) {
+    number_at(message, slot, shape.width()) == number_at(message, other_slot, other_shape.width())
+  }
+
+  if shape is :integer(integer, _) {
+    prove number_at(message, slot, integer.width) < 2 * (1 << (8 * integer.width - 1)) by {
+      cases integer.width
+    }
+
+    prove number_at(message, other_slot, integer.width) < 2 * (1 << (8 * integer.width - 1)) by {
+      cases integer.width
+    }
+  } else {
+    prove number_at(message, slot, 4) == word(message, slot)
+    prove number_at(message, other_slot, 4) == word(message, other_slot)
+  }
+}
+
+// A reference whose key is a string has the link of the entry with that key, and of no other.
+internal proof fn equal_strings_have_one_link(
+  message: Contents,
+  root: RecordShape,
+  target: Target,
+  index: Int,
+  shape: Shape,
+  slot: Int,
+) {
+  spec key = key_at(message, shape, slot)
+  spec at = table_at(message, root, target)
+
+  require valid.is_valid_message(message, root), 0 <= index < entry_count(message, root, target)
+  require shape.can_be_key(), valid.is_valid_slot(message, shape, slot)
+
+  claim if table_of(root, target) is some(list)
+      and item_key(message, list, at, index).string.size > 0
+      and key.string.size > 0 {
+    (link_of(message, root, target, index) == link_at(message, target, shape, slot))
+      == (item_key(message, list, at, index) == key)
+  }
+
+  table_is_valid(message, root, target)
+  if table_of(root, target) is some(list) and key_field(list) is some(field) {
+    key_is_valid(message, list, at, index)
+    key_slot = word(message, item_slot(list, at, index)) + field.offset
+    equal_keys_have_equal_bits(message, shape, slot, field.shape, key_slot)
+  }
+}
+
 internal proof fn links_are_distinct(
   message: Contents,
   root: RecordShape,
