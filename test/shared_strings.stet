@@ -1,27 +1,9 @@
 // Checks that a long string which many slots share doesn't slow each read of it in place.
 
 import splitter { Message, Schema, Type, Value, View }
-import xxh
+import ./helpers/messages { encode_with }
 
 const use_count = 500_000
-
-// Encodes a value, and then replaces some of its strings. A value with a copy of a long string for
-// each use wouldn't fit in memory.
-fn encode_with(schema: Schema, value: Value, replacements: [(Text, Text)]) -> List<u8> {
-  short = splitter.encode(schema, value)
-  pool_at = Int(short.load_le32(28))
-  pool_end = Int(short.load_le32(pool_at))
-  var bytes = copy short[..pool_end]
-  for end_at in pool_at + 4..pool_end by 4 {
-    string = short[short.load_le32(end_at - 4)..short.load_le32(end_at)]
-    bytes.extend(replacements.first_where(pair => pair.0.bytes == string)?.1.bytes else string)
-    bytes.store_le32(end_at, u32(bytes.size))
-  }
-
-  bytes.store_le32(4, u32(bytes.size))
-  bytes.store_le64(8, xxh.xxh64(bytes[32..]))
-  bytes
-}
 
 fn string_value(type_: Type, string: Str) -> Value {
   if type_ == :text { :text(string) } else { :bytes(string.bytes) }

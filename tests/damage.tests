@@ -2,7 +2,7 @@
 
 import random { Rng }
 import splitter { CantJoin, Malformed, Schema, TooLarge, Value, encode, join, open, split }
-import xxh
+import ../test/helpers/messages { rehashed }
 import ./parts { checksum_size, resealed }
 import ./samples { sample }
 import ./shops { shop, shop_parts, shop_schema }
@@ -80,7 +80,7 @@ test "an unusual NaN keeps its bits through a split and a join" {
   schema = Schema([("ratios", :divisible(:f64))])
   var bytes = encode(schema, :record([:list(List.filled(4, Value.float(1.0)))]))
   bytes.store_le64(56, 0xffff_ffff_8f81_5c99)
-  bytes.store_le64(8, xxh.xxh64(bytes[32..]))
+  bytes = rehashed(bytes)
   parts = split(open(schema, bytes), bytes.size - 1)
   expect parts.size == 2 and join(parts.map(part => open(schema, part))) == bytes
 }
@@ -91,8 +91,7 @@ test "a damaged message is refused, or else it's the one encoding of its value" 
   schema = Schema(example.fields)
   original = encode(schema, example.value)
   for _ in 0..200 {
-    var bytes = damaged(edit rng, original)
-    bytes.store_le64(8, xxh.xxh64(bytes[32..]))
+    bytes = rehashed(damaged(edit rng, original))
     message = open(schema, bytes) catch Malformed(_) { continue }
     expect_same_but_for_nans(encode(schema, message.value()), bytes)
 

@@ -1,15 +1,9 @@
 import splitter { Schema, Type, Value, WrongValue, encode }
 import xxh
+import ./cards { card_message }
 
 test "the format, worked by hand" {
-  card: Type = :record([("is_new", :bool), ("tag", :text), ("rank", :i16)])
-  schema = Schema([("title", :text), ("cards", :divisible(card)), ("scores", :list(:u8))])
-  cards: Value = :list([
-    :record([:bool(true), :text("b"), :int(-2)]),
-    :record([:bool(false), :text("Hi"), :int(3)]),
-  ])
-
-  bytes = encode(schema, :record([:text("Hi"), cards, :list([:int(7)])]))
+  bytes = card_message()
   expect bytes[..8] == ['S', 'P', 'L', '1', 111, 0, 0, 0]
   expect bytes.le64(8) == xxh.xxh64(bytes[32..])
   expect bytes[20..32] == [0, 0, 0, 0, 1, 0, 0, 0, 96, 0, 0, 0]

@@ -2,7 +2,7 @@
 
 import random
 import splitter { Schema, Type, Value, encode, open, split }
-import xxh
+import ../test/helpers/messages { rehashed }
 import ./galleries { keys_value }
 
 fn notes_schema() -> Schema { Schema([("blob", :bytes), ("notes", :divisible(:text))]) }
@@ -31,8 +31,7 @@ test "a long text that isn't UTF-8 is refused" {
   last = bytes.size - 2001
   expect bytes[last - 1..last + 1] == "é".bytes
   bytes[last] = 'A'
-  bytes.store_le64(8, xxh.xxh64(bytes[32..]))
-  expect open(notes_schema(), bytes) fails :damaged(52)
+  expect open(notes_schema(), rehashed(bytes)) fails :damaged(52)
 }
 
 test "the longest short key and the shortest long one each lead to their entry" {

@@ -1,28 +1,14 @@
-import splitter { Malformed, Schema, Type, Value, encode, open }
+import splitter { Malformed, Schema, encode, open }
 import xxh
-import ./parts { checksum_size, resealed }
-
-fn card_schema() -> Schema {
-  card: Type = :record([("is_new", :bool), ("tag", :text), ("rank", :i16)])
-  Schema([("title", :text), ("cards", :divisible(card)), ("scores", :list(:u8))])
-}
-
-// encode.tests lists these bytes.
-fn card_message() -> List<u8> {
-  cards: Value = :list([
-    :record([:bool(true), :text("b"), :int(-2)]),
-    :record([:bool(false), :text("Hi"), :int(3)]),
-  ])
-
-  encode(card_schema(), :record([:text("Hi"), cards, :list([:int(7)])]))
-}
+import ../test/helpers/messages { rehashed }
+import ./cards { card_message, card_schema }
+import ./parts { as_part, resealed }
 
 // Changes some bytes and mends the hash, as an attacker could.
 fn forged(changes: [(Int, u8)]) -> List<u8> {
   var bytes = card_message()
   for (at, byte) in changes { bytes[at] = byte }
-  bytes.store_le64(8, xxh.xxh64(bytes[32..]))
-  bytes
+  rehashed(bytes)
 }
 
 test "a whole message opens as part 0 of 1" {
@@ -79,12 +65,9 @@ test "each rule of the format is enforced" {
 
 test "in a part, an empty list's first position has to be 0" {
   schema = Schema([("numbers", :divisible(:i64))])
-  var part = encode(schema, :record([:list([])]))
 
-  // It becomes part 0 of 2, with none of the list's 5 items.
-  part.grow_by(checksum_size, 0)
-  part.store_le32(4, u32(part.size))
-  part.store_le32(24, 2)
+  // It has none of the list's 5 items.
+  var part = as_part(encode(schema, :record([:list([])])))
   part.store_le32(48, 5)
   expect open(schema, resealed(part)).field("numbers").list().original_size() == 5
 
@@ -97,8 +80,7 @@ test "nothing may come between the last record and the string pool" {
   original = encode(schema, :record([:int(1)]))
   var bytes = original[..40] + List.filled(12, u8(0))
   for (at, word) in [(4, 52), (28, 48), (48, 52)] { bytes.store_le32(at, u32(word)) }
-  bytes.store_le64(8, xxh.xxh64(bytes[32..]))
-  expect open(schema, bytes) fails :damaged(40)
+  expect open(schema, rehashed(bytes)) fails :damaged(40)
 }
 
 test "a string can't be stored twice" {

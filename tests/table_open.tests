@@ -1,7 +1,7 @@
 // Messages and parts with bad keys or references, and the right hash.
 
 import splitter { Malformed, Schema, Type, Value, encode, open }
-import xxh
+import ../test/helpers/messages { rehashed }
 import ./galleries {
   Gallery, ascending_keys, gallery_schema, images_field, keys_schema, keys_value,
 }
@@ -74,8 +74,7 @@ test "so does one inside an entry, and another table's entry won't do" {
   expect damage_in(schema, bytes) is none
 
   bytes.store_le32(60, 9)
-  bytes.store_le64(8, xxh.xxh64(bytes[32..]))
-  expect damage_in(schema, bytes) == 60
+  expect damage_in(schema, rehashed(bytes)) == 60
 }
 
 test "a table's first position has to be 0" {

@@ -2,7 +2,7 @@
 
 import random
 import splitter { OverCopyLimit, Schema, TooLarge, Value, encode, open, split }
-import xxh
+import ../test/helpers/messages { encode_with }
 import ./samples { sample }
 
 fn notes_schema() -> Schema { Schema([("notes", :divisible(:text))]) }
@@ -13,12 +13,7 @@ fn notes(uses: Int, size: Int) -> Value {
 
 // Returns what `notes` encodes to, without first making a copy of the text for each use.
 fn notes_message(uses: Int, size: Int) -> List<u8> {
-  var bytes = encode(notes_schema(), notes(uses, 0))
-  end_of_text_at = bytes.size - 4
-  bytes.grow_by(size, 'x')
-  for at in [4, end_of_text_at] { bytes.store_le32(at, u32(bytes.size)) }
-  bytes.store_le64(8, xxh.xxh64(bytes[32..]))
-  bytes
+  encode_with(notes_schema(), notes(uses, 0), [("", "x".repeat(size))])
 }
 
 fn string_bytes(value: Value) -> Int {
