@@ -3,9 +3,10 @@
 
 import splitter { Schema, Type, Value }
 import ../bench/tables as bench
+import ./helpers/timing { best_time }
 
 // Times 100,000 references to one entry, whose key has `size` bytes, and which has ten times as
-// many tags. It takes the best of three runs, in case the machine is busy.
+// many tags.
 fn time_with_entry(size: Int) -> Duration {
   entry: Type = :record([("code", :text), ("tags", :list(:text))])
   schema = Schema([("uses", :divisible(:reference("brands"))), ("brands", :table(entry, "code"))])
@@ -13,16 +14,11 @@ fn time_with_entry(size: Int) -> Duration {
   brand: Value = :record([code, :list(List.filled(10 * size, Value.text("tea")))])
   bytes = splitter.encode(schema, :record([:list(List.filled(100_000, code)), :list([brand])]))
 
-  var best = 1h
-  for _ in 0..3 {
-    start = Clock.monotonic()
+  best_time(() => {
     parts = splitter.split(splitter.open(schema, bytes), bytes.size - 1)
     joined = splitter.join(parts.map(part => splitter.open(schema, part)))
     if parts.size != 2 or joined != bytes { panic("the parts are wrong") }
-    best = min(best, Clock.monotonic() - start)
-  }
-
-  best
+  })
 }
 
 fn main() -> u8 {

@@ -2,6 +2,7 @@
 // no references. It tries each kind of large context, at each depth, with and without tables.
 
 import splitter { Message, Schema, Type, Value }
+import ./helpers/timing { best_time }
 
 const count = 50_000
 const checksum_size = 8
@@ -64,19 +65,6 @@ fn message_with(
   schema = Schema(types)
   bytes = splitter.encode(schema, :record(values))
   (schema, bytes)
-}
-
-// Takes the best of three runs, in case the machine is busy, unless one is far too slow for that.
-fn best_time<E>(run: fn() fails E) -> Duration {
-  var best = 1h
-  for _ in 0..3 {
-    start = Clock.monotonic()
-    run()
-    best = min(best, Clock.monotonic() - start)
-    if best > 5s { break }
-  }
-
-  best
 }
 
 fn time_to_plan(message: Message, limit: Int, part_count: Int) -> Duration {

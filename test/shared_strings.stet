@@ -2,24 +2,12 @@
 
 import splitter { Message, Schema, Type, Value, View }
 import ./helpers/messages { encode_with }
+import ./helpers/timing { best_time }
 
 const use_count = 500_000
 
 fn string_value(type_: Type, string: Str) -> Value {
   if type_ == :text { :text(string) } else { :bytes(string.bytes) }
-}
-
-// Takes the best of three runs, in case the machine is busy, unless one is far too slow for that.
-fn best_time<E>(run: fn() fails E) -> Duration {
-  var best = 1h
-  for _ in 0..3 {
-    start = Clock.monotonic()
-    run()
-    best = min(best, Clock.monotonic() - start)
-    if best > 5s { break }
-  }
-
-  best
 }
 
 fn expect_within<E>(most: Duration, name: Str, run: fn() fails E) {
