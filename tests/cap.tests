@@ -6,20 +6,7 @@ import splitter {
 }
 import ./galleries { Gallery, gallery_schema }
 import ./shops { cards_field }
-
-// Returns the parts. It expects that the three ways of asking agree, and that the parts join.
-fn checked_split(schema: Schema, bytes: [u8], cap: Int?, limit: Int = 4096) -> List<List<u8>> {
-  message = open(schema, bytes)
-  parts = split(message, limit, cap)
-  var sent = List<List<u8>>()
-  split_each(message, limit, (take part) => sent.push(part), cap)
-  expect sent == parts and part_sizes(message, limit, cap) == parts.map(part => part.size)
-  if message.part_count() == 1 {
-    expect join(parts.reversed().map(part => open(schema, part))) == bytes
-  }
-
-  parts
-}
+import ./splits { checked_split }
 
 // Returns the value and the size of each part.
 fn split_value(schema: Schema, value: Value, cap: Int, limit: Int = 4096) -> List<(Value, Int)> {

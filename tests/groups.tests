@@ -1,5 +1,6 @@
-import splitter { Schema, TooLarge, Type, Value, encode, join, open, split }
+import splitter { Schema, TooLarge, Type, Value, encode, open }
 import ./parts { checksum_size }
+import ./splits { checked_split }
 
 fn schema_with(key_type: Type) -> Schema {
   card: Type = :record([("group", key_type), ("notes", :divisible(:i64))])
@@ -15,11 +16,9 @@ fn numbers(keys: [Int]) -> List<Value> { keys.map(key => Value.int(key)) }
 
 // Splits with just enough room for the cards in `room`, and counts the cards in each part.
 fn card_counts(schema: Schema, value: Value, room: Value) -> List<Int> {
-  bytes = encode(schema, value)
-  parts = split(open(schema, bytes), encode(schema, room).size + checksum_size)
-  opened = parts.map(part => open(schema, part))
-  expect join(opened) == bytes
-  opened.map(part => part.field("cards").list().size())
+  limit = encode(schema, room).size + checksum_size
+  checked_split(schema, encode(schema, value), limit: limit)
+    .map(part => open(schema, part).field("cards").list().size())
 }
 
 fn counts_by_number(keys: [Int], room_for: Int) -> List<Int> {
@@ -45,7 +44,7 @@ test "keys are compared within one list" {
   schema = Schema([("sections", :divisible(section_type))])
   section: Value = :record([:list([:record([:int(7)]), :record([:int(7)])])])
   bytes = encode(schema, :record([:list([section, section])]))
-  parts = split(open(schema, bytes), 150)
+  parts = checked_split(schema, bytes, limit: 150)
   expect bytes.size == 164 and parts.map(part => part.size) == [116, 116]
   for part in parts {
     expect open(schema, part).value() == :record([:list([section])])

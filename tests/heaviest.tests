@@ -5,19 +5,17 @@ import splitter { Field, Schema, TooLarge, Value, encode, open, split }
 import ./model { model_heaviest }
 import ./samples { sample }
 import ./shops { cards, cards_field }
+import ./splits { too_large }
 
 // Puts the cards after some fields, and returns why that can't be split at 1,024 bytes.
-fn refusal(fields: List<Field>, values: List<Value>) -> TooLarge {
-  schema = Schema(fields + [cards_field()])
-  bytes = encode(schema, :record(values + [cards()]))
-  _ = split(open(schema, bytes), 1024) catch TooLarge(error) { return error }
-  panic("the message was split")
+fn error_with_cards(fields: List<Field>, values: List<Value>) -> TooLarge {
+  too_large(Schema(fields + [cards_field()]), :record(values + [cards()]), 1024)
 }
 
 fn logo(size: Int) -> Value { :bytes(List.filled(size, u8(7))) }
 
 test "an oversized logo is named" {
-  error = refusal([("shop", :text), ("logo", :bytes)], [:text("Teashop"), logo(5000)])
+  error = error_with_cards([("shop", :text), ("logo", :bytes)], [:text("Teashop"), logo(5000)])
   expect error
     == TooLarge { path: "", item_count: 1, needed: 5091, limit: 1024, heaviest_field: "logo" }
   expect "{error}"
@@ -27,21 +25,22 @@ test "an oversized logo is named" {
 
 test "a tie goes to the first field" {
   texts: List<Value> = [:text("a".repeat(600)), :text("b".repeat(600))]
-  expect refusal([("a", :text), ("b", :text)], texts).heaviest_field == "a"
+  expect error_with_cards([("a", :text), ("b", :text)], texts).heaviest_field == "a"
 }
 
 test "a string counts once in a field that repeats it" {
   fields: List<Field> = [("shop", :text), ("banners", :list(:text)), ("logo", :bytes)]
   for (letters, heaviest) in [(["a", "b", "c"], "banners"), (["a", "a", "a"], "logo")] {
     banners: Value = :list(letters.map(letter => Value.text(letter.repeat(400))))
-    expect refusal(fields, [:text("Teashop"), banners, logo(900)]).heaviest_field == heaviest
+    expect error_with_cards(fields, [:text("Teashop"), banners, logo(900)]).heaviest_field
+      == heaviest
   }
 }
 
 test "a string counts in each field that shares it" {
   motto: Value = :text("m".repeat(1000))
   fields: List<Field> = [("motto", :text), ("banners", :list(:text))]
-  expect refusal(fields, [motto, :list([motto])]).heaviest_field == "banners"
+  expect error_with_cards(fields, [motto, :list([motto])]).heaviest_field == "banners"
 }
 
 test "numbers all weigh the same, since a record is padded" {

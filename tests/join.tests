@@ -1,6 +1,7 @@
 import splitter { Schema, Value, encode, join, open, split }
 import ./catalogs { catalog, catalog_schema, section }
 import ./parts { checksum_size, resealed }
+import ./splits { join_forged }
 
 fn menu(last_name: Str = "fig") -> List<u8> {
   tea = section("Tea", ["green", "black", "white", "green", "mint"])
@@ -14,12 +15,6 @@ fn parts_of(bytes: [u8], limit: Int) -> List<List<u8>> {
 fn join_bytes(parts: [List<u8>]) -> List<u8> {
   schema = catalog_schema()
   join(parts.map(part => open(schema, part)))
-}
-
-// Joins parts that were changed, with their checksums mended so that they get past open.
-fn join_forged(schema: Schema, parts: [List<u8>]) -> List<u8> {
-  mended = parts.map(part => resealed(part))
-  join(mended.map(part => open(schema, part)))
 }
 
 fn four_numbers() -> Value { :list(List.filled_by(4, number => Value.int(number))) }

@@ -7,6 +7,7 @@ import splitter {
 }
 import ./model { group_keys, longest_list, model_size, model_split }
 import ./samples { Sample, sample }
+import ./splits { too_large }
 import ./table_model { entry_for, items_of, reference_to, references_in }
 
 // Most limits are too small or too large to be interesting, so this finds the smallest that works,
@@ -15,8 +16,8 @@ fn some_limit(edit rng: Rng, schema: Schema, bytes: [u8]) -> Int {
   message = open(schema, bytes)
   var smallest = 0
   loop {
-    _ = part_sizes(message, smallest) catch TooLarge(too_large) {
-      smallest = min(too_large.needed, bytes.size)
+    _ = part_sizes(message, smallest) catch TooLarge(error) {
+      smallest = min(error.needed, bytes.size)
       continue
     }
 
@@ -93,19 +94,14 @@ test "every refusal is the model's, from its lowest limit to its highest" (seed:
 
   var limit = 0
   while model_split(example.fields, example.value, limit) is :too_large(error) {
-    expect refusal(message, limit) == error
+    expect too_large(schema, example.value, limit) == error
 
     // The whole message has no checksum, so it may be smaller than the part that's needed.
     limit = min(error.needed, bytes.size)
-    expect refusal(message, limit - 1) == TooLarge { ..error, limit: limit - 1 }
+    expect too_large(schema, example.value, limit - 1) == TooLarge { ..error, limit: limit - 1 }
   }
 
   expect split(message, limit) succeeds
-}
-
-fn refusal(message: Message, limit: Int) -> TooLarge? {
-  _ = split(message, limit) catch TooLarge(error) { return error }
-  none
 }
 
 test "a message or a part that fits is its own only result, and a larger part is refused" (

@@ -1,6 +1,7 @@
 import splitter { Schema, TooLarge, Type, Value, encode, open, part_sizes }
 import ./catalogs { catalog, catalog_schema, section }
 import ./parts { checksum_size }
+import ./splits { too_large }
 
 fn sizes(schema: Schema, value: Value, limit: Int) -> List<Int> {
   bytes = encode(schema, value)
@@ -48,18 +49,18 @@ test "an item that can't fit is named, with the room that it needs" {
   value = catalog([section("Tea", ["green"]), section("Cake", ["lemon", "plum", long, "fig"])])
   needed = part_size([section("Cake", [long])])
   expect sizes(catalog_schema(), value, needed) succeeds
-  expect failure(catalog_schema(), value, needed - 1)
+  expect too_large(catalog_schema(), value, needed - 1)
     == TooLarge { path: "sections[1].products[2]", item_count: 1, needed, limit: needed - 1 }
 }
 
 test "context that can't fit is blamed, and not the first item inside it" {
   value = catalog([section("Tea", ["green"]), section("x".repeat(300), ["lemon"])])
   needed = part_size([section("x".repeat(300), [])])
-  expect failure(catalog_schema(), value, 300)
+  expect too_large(catalog_schema(), value, 300)
     == TooLarge { path: "sections[1]", item_count: 1, needed, limit: 300 }
 
   for limit in [part_size([]) - 1, 0, Int.min_value()] {
-    expect failure(catalog_schema(), value, limit) == TooLarge {
+    expect too_large(catalog_schema(), value, limit) == TooLarge {
       path: "",
       item_count: 1,
       needed: part_size([]),
@@ -76,9 +77,4 @@ test "a path goes through plain lists and records" {
     path: "tabs[1].page.cards[0]",
     ..,
   }
-}
-
-fn failure(schema: Schema, value: Value, limit: Int) -> TooLarge? {
-  _ = sizes(schema, value, limit) catch TooLarge(too_large) { return too_large }
-  none
 }

@@ -3,14 +3,10 @@
 import splitter { Schema, Value, encode, join, open, split }
 import ./galleries { Gallery, ascending_keys, gallery_schema, keys_schema, keys_value }
 import ./parts { as_part, checksum_size, resealed }
+import ./splits { join_forged }
 
 fn gallery_parts(shop: Gallery = Gallery {}) -> List<List<u8>> {
   split(open(gallery_schema(), shop.bytes()), 300)
-}
-
-fn join_forged(parts: [List<u8>]) -> List<u8> {
-  (schema, mended) = (gallery_schema(), parts.map(part => resealed(part)))
-  join(mended.map(part => open(schema, part)))
 }
 
 test "a part doesn't open with a reference to an entry that's only in another part" {
@@ -26,7 +22,7 @@ test "copies of an entry have to be the same" {
   last = part.size - checksum_size - 1
   expect part[last] == 3
   part[last] = 9
-  expect join_forged(parts) fails :mismatch
+  expect join_forged(gallery_schema(), parts) fails :mismatch
 }
 
 fn urls_schema() -> Schema {
@@ -69,7 +65,7 @@ test "each part has to give the table's true size" {
     part.store_le32(total_at, 1_000_000_000)
   }
 
-  expect join_forged(parts) fails :mismatch
+  expect join_forged(gallery_schema(), parts) fails :mismatch
 }
 
 test "an entry that nothing refers to can't be swapped for another" {
@@ -77,7 +73,7 @@ test "an entry that nothing refers to can't be swapped for another" {
   parts[4] = gallery_parts(Gallery { ids: [1, 2, 3, 5] })[4]
   id = parts[0].load_le64(8)
   parts[4].store_le64(8, id)
-  expect join_forged(parts) fails :mismatch
+  expect join_forged(gallery_schema(), parts) fails :mismatch
 }
 
 test "each kind of key is put back in order" {

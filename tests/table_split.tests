@@ -1,23 +1,17 @@
-import splitter {
-  Field, Schema, TooLarge, Type, Value, View, encode, join, open, part_sizes, split,
-}
+import splitter { Field, Schema, TooLarge, Type, Value, View, encode, open, part_sizes, split }
 import ./galleries {
   Gallery, gallery_schema, image, images_field, logo_field, product_type, products_field,
 }
+import ./splits { checked_split, too_large }
 
-// Gives each part as the first field of each item of these lists, and then its size. It also
-// expects that the parts join.
+// Gives each part as the first field of each item of these lists, and then its size.
 fn outlines(
   schema: Schema,
   value: Value,
   limit: Int,
   lists: List<Text> = ["products", "images"],
 ) -> List<Text> {
-  bytes = encode(schema, value)
-  parts = split(open(schema, bytes), limit)
-  expect part_sizes(open(schema, bytes), limit) == parts.map(part => part.size)
-  expect join(parts.map(part => open(schema, part)).reversed()) == bytes
-  parts.map(part => {
+  checked_split(schema, encode(schema, value), limit: limit).map(part => {
     message = open(schema, part)
     items = lists.map(name => message.field(name).list().map(item => label(item)).join(" "))
     "{items.join("; ")}; {part.size}"
@@ -30,11 +24,6 @@ fn label(item: View) -> Text {
     :record([:int(id), ..]) => "{id}"
     else => panic("an item starts with its name or its key")
   }
-}
-
-fn refusal(schema: Schema, value: Value, limit: Int) -> TooLarge? {
-  _ = outlines(schema, value, limit) catch TooLarge(error) { return error }
-  none
 }
 
 test "each part has the images of its products, and an unused image is sent once" {
@@ -71,9 +60,9 @@ test "an image that the context refers to is in every part" {
 
 test "a refusal counts the entries that would go with what it names" {
   schema = gallery_schema()
-  expect refusal(schema, Gallery { large_id: 1 }.value(), 400)
+  expect too_large(schema, Gallery { large_id: 1 }.value(), 400)
     == TooLarge { path: "products[1]", item_count: 1, needed: 1117, limit: 400 }
-  expect refusal(schema, Gallery { large_id: 4 }.value(), 400)
+  expect too_large(schema, Gallery { large_id: 4 }.value(), 400)
     == TooLarge { path: "images[3]", item_count: 1, needed: 1104, limit: 400 }
 }
 
@@ -82,12 +71,12 @@ test "an entry that only an unreferenced entry refers to isn't named, though it 
   schema = Schema([images_field(), ("brands", :table(brand, "id"))])
   value: Value = :record([:list([image(1, 1000)]), :list([:record([:int(5), :int(1)])])])
   expect encode(schema, value).size == 1096
-  expect refusal(schema, value, 400) is some(error)
-    and "{error}" == "brands[0] needs a part of 1104 bytes, and the limit is 400"
+  expect "{too_large(schema, value, 400)}"
+    == "brands[0] needs a part of 1104 bytes, and the limit is 400"
 }
 
 test "a table weighs with the entries that the message's own fields refer to, and no others" {
-  expect refusal(gallery_schema(), Gallery { logo: 4, large_id: 4 }.value(), 400)
+  expect too_large(gallery_schema(), Gallery { logo: 4, large_id: 4 }.value(), 400)
     == TooLarge { path: "", item_count: 1, needed: 1104, limit: 400, heaviest_field: "images" }
 
   // The table takes 16 bytes, and image 4 takes 8 and then 104 for its data.
@@ -95,7 +84,7 @@ test "a table weighs with the entries that the message's own fields refer to, an
   shop = Gallery { large_id: each(1, 5), ids: [1, 2, 3, 4, 5] }
   for (size, heaviest) in [(123, "images"), (124, "motto")] {
     value: Value = :record([:text("m".repeat(size)), :int(4), shop.products(), shop.images()])
-    expect refusal(schema, value, 200)?.heaviest_field == heaviest
+    expect too_large(schema, value, 200).heaviest_field == heaviest
   }
 }
 
@@ -103,7 +92,7 @@ test "a reference can be a group's key" {
   products: Field = ("products", :divisible_in_groups(product_type(), "image"))
   (schema, shop) = (Schema([logo_field(), products, images_field()]), Gallery {}.value())
   expect outlines(schema, shop, 400) == ["A B C D; 1 3; 392", "E; 2 4; 337"]
-  expect refusal(schema, shop, 300)
+  expect too_large(schema, shop, 300)
     == TooLarge { path: "products[0]", item_count: 3, needed: 371, limit: 300 }
 }
 
