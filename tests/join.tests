@@ -86,17 +86,6 @@ test "a huge count in a part doesn't make join allocate for it" {
   expect join_forged(schema, parts) fails :missing_part(2)
 }
 
-test "a part of another schema is refused, even if its message has the same id" {
-  (prices, weights) =
-    (Schema([("prices", :divisible(:i64))]), Schema([("grams", :divisible(:i64))]))
-  value: Value = :record([four_numbers()])
-  (price_parts, weight_parts) = (halves(prices, value), halves(weights, value))
-  mixed = [open(prices, price_parts[0]), open(weights, weight_parts[1])]
-  expect mixed[0].id() == mixed[1].id()
-  expect join(mixed) fails :different_messages
-  expect join(mixed.reversed()) fails :different_messages
-}
-
 test "the parts have to agree on the size of a plain list" {
   schema = Schema([("tabs", :list(:divisible(:i64)))])
   (empty, full) = (Value.list([]), four_numbers())
@@ -164,7 +153,10 @@ test "messages of different schemas can have one id, and their parts don't join"
 
   (first, second) = (split(open(add, added), 120), split(open(remove, removed), 120))
   expect first.size == 2 and second.size == 2
-  expect join([open(add, first[0]), open(remove, second[1])]) fails :different_messages
+  mixed = [open(add, first[0]), open(remove, second[1])]
+  expect mixed[0].id() == mixed[1].id()
+  expect join(mixed) fails :different_messages
+  expect join(mixed.reversed()) fails :different_messages
 }
 
 test "only a field's value tells two sendings of a message apart" {

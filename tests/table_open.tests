@@ -86,3 +86,25 @@ test "a table's first position has to be 0" {
   part.store_le32(60, 1)
   expect open(schema, resealed(part)) fails :damaged(56)
 }
+
+test "schemas that differ in a key or in a reference's table don't open each other's messages" {
+  entry: Type = :record([("id", :u32), ("rank", :u32)])
+  choices: List<(Type, Type)> = [
+    (:reference("a"), :table(entry, "id")),
+    (:reference("a"), :table(entry, "rank")),
+    (:reference("b"), :table(entry, "id")),
+    (:u32, :table(entry, "id")),
+    (:u32, :divisible(entry)),
+  ]
+
+  b: Type = :table(:record([("id", :u32)]), "id")
+  schemas = choices.map(((logo, a)) => Schema([("logo", logo), ("a", a), ("b", b)]))
+  value: Value = :record([:int(0), :list([]), :list([])])
+  (writer, reader) = (each(0..5), each(0..5))
+  bytes = encode(schemas[writer], value)
+  if writer == reader {
+    expect open(schemas[reader], bytes).value() == value
+  } else {
+    expect open(schemas[reader], bytes) fails :wrong_schema
+  }
+}
