@@ -36,11 +36,12 @@ internal inline fn key_in(contents: Contents, shape: Shape, slot: Size) -> KeyVa
 // Equal strings have equal numbers within one message, so there the bits of a key's slot can stand
 // for it, however long it is.
 internal inline fn key_bits(contents: Contents, shape: Shape, slot: Size) -> u64 {
-  proved require valid.is_valid_slot(contents, shape, slot)
+  proved require shape.can_be_key() and valid.is_valid_slot(contents, shape, slot)
   claim result == valid.number_at(contents, slot, shape.width())
   claim never panics
 
-  load_unsigned(contents.bytes, slot, shape.width())
+  :integer(integer, _) = shape else return contents.string_number_in(slot)
+  load_unsigned(contents.bytes, slot, integer.width)
 }
 
 // Returns none if the key is blank. An integer's bits show that sooner than its value does.

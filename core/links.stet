@@ -17,7 +17,7 @@ internal data Link { target: Target, bits: u64 }
 
 // Makes the link for an entry's key field, or for a reference.
 internal inline fn link_in(contents: Contents, target: Target, shape: Shape, slot: Size) -> Link {
-  proved require valid.is_valid_slot(contents, shape, slot)
+  proved require shape.can_be_key() and valid.is_valid_slot(contents, shape, slot)
   claim result == tables.link_at(contents, target, shape, slot)
   claim never panics
 
