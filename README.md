@@ -1,7 +1,10 @@
 # splitter
-Divides a nested binary message, such as a catalog or a list of cards, into parts that fit a size limit. Each part is a complete message that repeats the context of its items, so a receiver can read it alone and in place, or join all the parts to get the original back.
+Messaging platforms limit the size of what you send. This package divides a nested binary message, such as a catalog or a list of cards, into parts that fit such a limit. Each part is a complete message, so a receiver can read it alone and without copying, or join all the parts to get the original back.
 
 Add it to a program with `stet add DIR you/splitter`, where DIR is this folder.
+
+## Splitting and joining a message
+Describe your message with a schema, and mark each list that may be spread over several parts as `:divisible`. The sender encodes a value, opens the bytes, and splits them at a limit. The receiver opens each part with the same schema, and reads it or joins it with the others, in any order.
 
 ```stet
 import you/splitter { Schema, Type, Value }
@@ -25,7 +28,19 @@ fn main() {
 }
 ```
 
-demo/main.stet goes on to nested lists, groups and an item that can't fit.
+It prints:
+```text
+Teashop: 41 from Card 0
+Teashop: 41 from Card 41
+Teashop: 18 from Card 82
+restored: true
+```
+
+Every part has the shop's name, because that's the cards' *context*. An item's context is every record that encloses it, with everything in those records that isn't in a divisible list. In a catalog with sections, a product's context would have its section's title too.
+
+demo/main.stet goes on to nested lists, items that belong together and an item that can't fit. Run it with `stet run demo/main.stet`.
+
+Where a message is cut, and that each part fits, are proved. That the parts hold the right values, and join to the original, is only tested. The last section has the details.
 
 ## Calls
 | Call | What it does | It fails with |
@@ -38,19 +53,6 @@ demo/main.stet goes on to nested lists, groups and an item that can't fit.
 | `part_sizes(message, limit, cap)` | Returns the parts' exact sizes, without writing them. | The same |
 | `join(messages)` | Restores the original bytes, from parts in any order. Repeats do no harm. | `CantJoin` |
 
-A `Message` has `id()`, which all its parts share, `part_index()`, `part_count()`, `value()` and `field(name)`. That returns a `View`, which has `bool()`, `int()`, `float()`, `text()`, `bytes()`, `field(name)`, `list()`, `follow()` and `value()`. A list works with `for`, and has `size()`, `at(index)`, and `first_position()` and `original_size()` to say which of the original's items it holds. Asking for something that isn't there fails with `Misread`.
-
-The time to read a text in place, or to follow a reference, doesn't grow with a long string's length, however many uses share it. For that, a `Message` keeps a small index of its strings of more than 256 bytes. A view or a list borrows its `Message`, so keep that while you use them. What `text()` and `bytes()` return borrows only the bytes.
-
-`value()` is the only one of these that copies, and it copies a shared string for each of its uses. So it has a limit on the total bytes of the text and bytes values that it copies, which you can set, as in `value(limit: 1000)`. By default it's 64 MiB plus 16 times the size of the message or part. Exactly the limit is allowed. Over it, the call fails with `OverCopyLimit`, which gives the limit, and has copied no more than that.
-
-**That limit doesn't bound memory.** It doesn't count numbers, bools, records or lists, or the `Value` that holds each text or bytes, so even `value(limit: 0)` can succeed. Each of those takes 32 bytes, and as little as one in the message. So beyond what the limit counts, a copy can take 32 bytes for each byte of the message or part: 1.6 GB for a list of 50 million u8s. With the allocator's rounding, the most that was measured is just over 40, for many lists of 44 u8s. To bound memory, check the size of the bytes before you call `value()`, or read in place.
-
-An id is a hash of a message's contents, without its schema, so it doesn't identify a message by itself.
-- **Receivers: collect parts by schema and id together.** Messages of different schemas can have the same id, as the numbers 0 to 24 do under a field `add` and under a field `remove`. `join` refuses a mix of their parts.
-- **Senders: equal messages have one id.** To tell two sendings apart, add a field of your own, such as a sequence number, and give each a different value.
-- **A message that's sent again with another limit or cap** keeps its id, but the parts of the two attempts can't be mixed. A receiver has to drop those of the first attempt.
-
 ## Schemas and cuts
 The types are `:bool`, `:u8`, `:u16`, `:u32`, `:i8`, `:i16`, `:i32`, `:i64`, `:f64`, `:text`, `:bytes`, `:record(fields)`, three kinds of list, and the tables and references that have a section below. For a field that may be absent, use a list.
 
@@ -58,11 +60,13 @@ The types are `:bool`, `:u8`, `:u16`, `:u32`, `:i8`, `:i16`, `:i32`, `:i64`, `:f
 |-|-|
 | `:list(item)` | A part that has the list has all its items. Divisible lists inside them are still divided. |
 | `:divisible(item)` | It can be cut between items, and inside an item that has a divisible list of its own. |
-| `:divisible_in_groups(item, "key")` | The same, but records whose field `key` is equal stay whole and in one part, with any items between them. A key of 0 or an empty one means no group. |
+| `:divisible_in_groups(item, "key")` | It's divisible too, but records whose field `key` is equal stay whole and in one part, with any items between them. A key of 0 or an empty one means no group. |
 
-Number your groups from 1, since items with the key 0 may be separated with no error. Put a group's members side by side, since the items between them travel with them, and can make the run too large to fit.
+Number your groups from 1, since items with the key 0 may be separated with no error. Put a group's members side by side, since the items between them travel with them, and can make them too large to fit.
 
-Parts are filled in reading order, and there are as few as that order allows. An item's context is every record that encloses it, with all that isn't in a divisible list. That's repeated in each part, so if it nearly fills the limit there will be many parts, which `part_sizes` shows beforehand. `TooLarge` names what can't fit, as in `sections[2].products[17]`, and gives the size that it needs. If the message's own fields can't fit, its `path` is empty, and its text and its `heaviest_field` name the heaviest of them. A field weighs as much as a message with only that field, and its divisible lists empty. A tie goes to the first in the schema.
+Parts are filled in reading order, and there are as few as that order allows. Each part repeats its items' context, so if that nearly fills the limit there will be many parts. `part_sizes` shows this beforehand.
+
+If something can't fit even in a part of its own, nothing is sent. `TooLarge` names it, as in `sections[2].products[17]`, and gives the size that it needs. If the message's own fields can't fit, the error's `path` is empty, and its text and its `heaviest_field` name the heaviest of them. A field weighs as much as a message with only that field, and its divisible lists empty. A tie goes to the first in the schema.
 
 ## Capping the items in a part
 Platforms often limit a carousel's cards as well as its bytes. Give `split`, `split_each` or `part_sizes` a `cap`, which is the most items that any one divisible list may have in a part.
@@ -84,12 +88,19 @@ fn main() {
 }
 ```
 
-The message has only 632 bytes, but it goes as parts of 10, 10 and 5 cards. The cap isn't in the schema or the bytes, so receivers open and join them like any others.
+The message has only 632 bytes, but it goes as three parts. The program prints:
+```text
+10 cards in 299 bytes
+10 cards in 309 bytes
+5 cards in 190 bytes
+```
+
+The cap isn't in the schema or the bytes, so receivers open and join these parts like any others.
 
 - **Cuts.** Once a list has that many items in a part, its next item starts a new part, with its context and entries. The limit still cuts sooner where it must.
 - **Counting.** Each divisible list is counted by itself, at any depth: the sections are one list, and each section's products are another. An enclosing item counts in every part that has it. Plain lists and tables aren't capped.
 - **A message that's over the cap** is divided even if its bytes fit. A part has a checksum too, so that can fail with `TooLarge` at a limit that the whole message was within.
-- **Groups stay whole.** One that would cross the cap starts the next part. If a group is over the cap by itself, counting the items between its members, or one of those items has a divisible list that is, the split fails with `OverCap`. That has the `path` of the first item, the `item_count`, and the smallest cap that's `needed` for them.
+- **Groups stay whole.** One that would cross the cap starts the next part. If a group is over the cap by itself, counting the items between its members, or one of those items has a divisible list that is, the split fails with `OverCap`. That has the `path` of the first item, the `item_count`, and the smallest cap that's `needed` for them. So one group can stop a whole message: at a cap of 10, nothing is sent of 11 cards whose first and last are grouped.
 - **A cap below 1** fails with `BadCap`, whatever the message.
 
 ## Tables and references
@@ -123,7 +134,15 @@ fn main() {
 }
 ```
 
-That makes three parts: the two teas with image 2, the two cakes with image 1, and image 3 alone.
+That makes three parts: the two teas with image 2, the two cakes with image 1, and image 3 alone. It prints:
+```text
+Images: [2]
+  Assam: tea.png
+  Sencha: tea.png
+Images: [1]
+  Scone: cake.png
+Images: [3]
+```
 
 | Type | What it is |
 |-|-|
@@ -136,6 +155,45 @@ That makes three parts: the two teas with image 2, the two cakes with image 1, a
 - **An entry that nothing in the message refers to** is in exactly one part. It's placed like an item of a divisible list, where its table stands, and brings the entries that it refers to.
 - **A refusal** names the item, group or unreferenced entry that can't fit, and `needed` includes the entries that would go with it. So an oversized image is blamed on the first product that refers to it. For `heaviest_field`, a reference weighs as its key, and a table weighs with just the entries that the message's own fields need.
 - **Joining** restores each table whole, and fails with `:mismatch` if two copies of an entry differ.
+
+## Reading a message
+A `Message` has `id()`, which all its parts share, `part_index()`, `part_count()`, `value()` and `field(name)`. A field is a `View`, which has `bool()`, `int()`, `float()`, `text()`, `bytes()`, `field(name)`, `list()`, `follow()` and `value()`. A list works with `for`, and has `size()` and `at(index)`. Its `first_position()` and `original_size()` say which of the original's items it holds. Asking for something that isn't there fails with `Misread`.
+
+A view or a list borrows its `Message`, so keep that while you use them. What `text()` and `bytes()` return borrows only the bytes.
+
+`value()` is the only one of these that copies, and it copies a shared string for each of its uses. So it has a limit on the total bytes of the text and bytes values that it copies, which you can set, as in `value(limit: 1000)`. By default it's 64 MiB plus 16 times the size of the message or part. Exactly the limit is allowed. Over it, the call fails with `OverCopyLimit`, which gives the limit, and has copied no more than that.
+
+**The default limit refuses some honest messages.** One of 162 KB, whose 40,000 items share a text of 2,000 bytes, can't be copied until you give a higher limit.
+
+**The limit doesn't bound memory.** It doesn't count numbers, bools, records or lists, or the `Value` that holds each text or bytes, so even `value(limit: 0)` can succeed. Each of those takes 32 bytes, and as little as one in the message. So beyond what the limit counts, a copy can take 32 bytes for each byte of the message or part: 1.6 GB for a list of 50 million u8s. With the allocator's rounding, the most that was measured is just over 40 bytes for each, with many lists of 44 u8s. To bound memory, check the size of the bytes before you call `value()`, or read in place.
+
+## Sending and receiving safely
+An id is a hash of a message's contents, without its schema, so it doesn't identify a message by itself.
+- **Receivers: collect parts by schema and id together.** Messages of different schemas can have the same id, as the numbers 0 to 24 do under a field `add` and under a field `remove`. `join` refuses a mix of their parts.
+- **Senders: equal messages have one id.** To tell two sendings apart, add a field of your own, such as a sequence number, and give each a different value.
+- **A message that's sent again with another limit or cap** keeps its id, but the parts of the two attempts can't be mixed. A receiver has to drop those of the first attempt. The attempts can even have the same number of parts, as 25 items do at caps of 9 and 10. `join` refuses a mix that doesn't add up to the message, but if you read each part alone, only `first_position()` shows that items were lost or repeated.
+
+**A relay can't lower the limit or the cap.** A part that's over either fails with `AlreadySplit`. To divide it, encode its value as a message of its own. That has a new id and new positions, so its parts won't join with the original's others.
+
+**A forged part opens.** The id and a part's checksum catch accidents, and not forgery. If someone changes a value and mends the checksum, a receiver that reads that part alone gets the false value. `join` refuses it, unless the ids are forged too.
+
+**`open` can take another schema's message.** It tells schemas apart by a 32-bit fingerprint, and if two have the same one, it can give the wrong values with no error. By accident that's one pair of schemas in 4 billion, but a search has found such a pair in under 50,000 tries.
+
+## Speed
+These times are in seconds, on one core, with a limit of 64 KiB. Each range covers 15 runs on a machine whose speed varies, so yours may fall outside it. To measure your own, build a benchmark with `stet build`, since `stet run` doesn't optimize.
+
+| A million products | Message | Parts | `encode` | `open` | `split` | `join` |
+|-|-|-|-|-|-|-|
+| In a catalog (bench/main.stet) | 76 MB | 1,247, of 82 MB in all | 0.2–0.5 | 0.07–0.13 | 0.08–0.2 | 0.1–0.25 |
+| The same, with a cap of 10 | 76 MB | 98,001, of 112 MB | 0.2–0.5 | 0.06–0.12 | 0.12–0.25 | 0.25–0.6 |
+| Referring at random to 100,000 images (bench/tables.stet) | 41 MB | 2,227, of 146 MB | 0.19–0.35 | 0.09–0.18 | 0.5–1.1 | 0.35–0.7 |
+| The same, with text keys | 43 MB | 2,519, of 165 MB | 0.45–1.2 | 0.1–0.21 | 0.7–2.4 | 0.65–1.7 |
+
+On other days, splitting bench/tables.stet has taken up to 2.6 s. A catalog with ten times as many products takes about 10 to 20 times as long.
+
+Without tables, the time that `part_sizes` takes depends on the message, and not on how many parts it would make. With them, each part also takes time for the distinct references in its context, and for each entry that it has, in proportion to the entry's size. A field whose type has no reference in it is counted once, however many parts repeat it, whether it's the message's own or an enclosing item's.
+
+The time to read a text in place, or to follow a reference, doesn't grow with a long string's length, however many uses share it. For that, a `Message` keeps a small index of its strings of more than 256 bytes.
 
 ## The format
 The format is this package's own. Numbers are little-endian, offsets count from the start of the message, and a message has at most 2^32 − 1 bytes.
@@ -157,12 +215,7 @@ The format is this package's own. Numbers are little-endian, offsets count from 
 - The string pool comes next, and ends a whole message. It has a u32 offset for each string and one for the end, and then the bytes. Text and bytes share it. Each string is stored once, and they're numbered in order of first use.
 - A part ends with 8 more bytes: the CRC-64/XZ of all that comes before them, header included. They count in its size, against the limit, and in every size that's reported. A whole message has none.
 
-`open` refuses any other layout. It checks a whole message against its id, and a part against its checksum, so a part that's read alone is safe from damage too. `join` also compares every copy of the context, and checks its result against the id. The id and the checksum catch accidents, and not forgery.
-
-## Speed
-bench/main.stet times a catalog of a million products (76 MB), with a limit of 64 KiB. On one core, `split` takes about 0.15 s, `join` 0.2 s, `open` 0.1 s and `encode` 0.5 s. Ten times as many products take about ten times as long. With a cap of 10, which makes 98,000 parts, `split` and `join` take less than twice as long. Without tables, the time that `part_sizes` takes depends on the message, and not on how many parts it would make. With them, each part also takes time for the distinct references in its context, and for each entry that it has, in proportion to the entry's size. A field whose type has no reference in it is counted once, however many parts repeat it, whether it's the message's own or an enclosing item's.
-
-bench/tables.stet times a million products that refer at random to 100,000 images (41 MB, and 146 MB in parts of 64 KiB). `split` and `join` each take about half a second.
+`open` refuses any other layout. It checks a whole message against its id, and a part against its checksum, so a part that's read alone is safe from damage too. `join` also compares every copy of the context, and checks its result against the id.
 
 ## What's proved, checked and tested
 The proofs cover where a message is cut, what's chosen for each part, and each part's size. That the chosen values are copied into the part correctly, and that `join` restores them, is only tested. The proofs also take a `Schema` as it's built, so it's only tested that it has the lists, keys and tables that you named.
@@ -186,7 +239,7 @@ The proofs cover where a message is cut, what's chosen for each part, and each p
 - **A copied value is within its limit.** What `value()` returns has no more text and bytes than the limit that you set, or else the default.
 - **No bytes can cause a crash.** `open`, reading a message, `split`, `part_sizes` and `join` never panic, unless they run out of memory or stack. `split_each` runs the same code as `split`, but what your `visit` does is up to you. This doesn't cover `Schema` or `encode`.
 
-The claims are on the functions in splitter.stet, and in core/checker.stet, message.stet, caps.stet, planner.stet, cargo.stet, slicer.stet, joiner.stet, long_strings.stet and view.stet. core/valid.stet, tables.stet, needs.stet, selections.stet, sizes.stet and plans.stet define their terms, and core/proofs/ has the lemmas.
+The claims are on the functions in splitter.stet, and in core/checker.stet, message.stet, caps.stet, planner.stet, cargo.stet, slicer.stet, joiner.stet, entry_index.stet, long_strings.stet, view.stet and decoder.stet. core/valid.stet, tables.stet, groups.stet, needs.stet, selections.stet, sizes.stet and plans.stet define their terms, and core/proofs/ has the lemmas.
 
 **Checked on every call:** `join` fails unless its result has the hash of the message that was split. That test is all that its claim about the hash rests on.
 
