@@ -32,23 +32,19 @@
 - Group keys are compared within one list, so the same key in two sections makes two groups. An item
   whose key no other item of its list has isn't in a group, so it may be cut inside.
 - A part never ends with an enclosing item that has none of its items there, unless it has none at all.
-- If an enclosing item, or the message's own fields, can't fit, the error names that and not the
-  first item inside. Otherwise it names the first item in reading order that can't fit, whether
-  that's for the limit or the cap. A group that's over both is refused for the limit.
-- `heaviest_field` is always one of the message's own fields, even if it's a record, a table or an
-  empty divisible list. A refusal of an item has none.
-- The size that a refusal says is needed is a part's, with its checksum. So a message with nothing
-  to divide is said to need 8 bytes more than its own size, though it passes whole at that size.
+- If the message's own fields can't fit, the error names them and not an item. Among items, the
+  first in reading order is named, whether it's over the limit or the cap. A group that's over both
+  is refused for the limit.
+- `heaviest_field` never names a field inside a record or a table. A refusal of an item has none.
+- A message with nothing to divide is said to need 8 bytes more than its own size, for a part's
+  checksum, though it passes whole at its own size.
 - A part can't be larger than the format's 2^32 − 1 bytes, so a higher limit counts as that, and a
   refusal gives that as its limit. This only shows when a cap divides a message of nearly that size.
-- To divide a part that doesn't fit, encode its value as a message of its own.
-- `open` tells schemas apart by a 32-bit fingerprint. `join` compares the schemas themselves, so it
-  refuses a part of another schema even if the fingerprints are the same.
+- `join` compares the schemas themselves, so it refuses a part of another schema even if the
+  fingerprints are the same.
 - `value` fails with a negative limit, even if there's no text to copy.
 - `encode` writes every NaN the same way. `open` accepts any, and split and join keep its bits.
 - `encode` reports a value of the wrong type first, then a bad key, and then a missing entry, since
   each can cause the next. Of each kind, it reports the first in reading order.
 - A signed key may be negative, and those come before the positive ones.
-- An entry that only an unreferenced entry refers to still counts as referred to, so it travels with
-  that one, and is never named in a refusal.
 - `open` and `join` accept a part with an entry that it doesn't need, if that's a true copy.
