@@ -51,12 +51,10 @@ internal fn Cargo.of(contents: Contents, root: RecordShape) -> Cargo? {
   claim never panics except ["deep recursion"]
 
   if not root.has_tables { return none }
-  entries_by_link = index_entries(contents, root, min_size: 0)
-  proof index_is_complete(contents, root, entries_by_link)
   Cargo {
     contents,
     root,
-    entries_by_link,
+    entries_by_link: index_entries(contents, root, min_size: 0),
     in_message: all_mentions(contents, root),
     loaded: root.members.map(_ => List<Int>()),
   }

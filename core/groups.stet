@@ -132,8 +132,10 @@ internal inline fn Groups.run_end(self, start: Size) -> Size {
   while index < end {
     invariant start <= index <= end <= @last_members.size and start < end
 
-    // The groups of the items so far end within the run, and it could end no sooner.
+    // The groups of the items so far end within the run.
     invariant every item in start..index { @last_members[item] < end }
+
+    // It could end no sooner.
     invariant every middle in start + 1..end { @crosses(start, middle) }
 
     end = max(end, Int(@last_members[index]) + 1)

@@ -66,11 +66,6 @@ spec fn is_index(message: Contents, root: RecordShape, entries: EntryIndex) -> B
   tables.has_valid_keys(message, root) and is_index_of(message, root, 0, entries)
 }
 
-proof fn index_is_complete(message: Contents, root: RecordShape, entries: EntryIndex) {
-  require tables.has_valid_keys(message, root), is_index_of(message, root, 0, entries)
-  claim is_index(message, root, entries)
-}
-
 proof fn index_gives_the_entry(
   message: Contents,
   root: RecordShape,

@@ -39,15 +39,7 @@ internal proof fn equal_keys_have_equal_bits(
     number_at(message, slot, shape.width()) == number_at(message, other_slot, other_shape.width())
   }
 
-  if shape is :integer(integer, _) {
-    prove number_at(message, slot, integer.width) < 2 * (1 << (8 * integer.width - 1)) by {
-      cases integer.width
-    }
-
-    prove number_at(message, other_slot, integer.width) < 2 * (1 << (8 * integer.width - 1)) by {
-      cases integer.width
-    }
-  } else {
+  if shape is not :integer(_, _) {
     prove number_at(message, slot, 4) == word(message, slot)
     prove number_at(message, other_slot, 4) == word(message, other_slot)
   }
