@@ -5,6 +5,8 @@ import xxh
 
 // Mends a changed message's id, as a forger could, so that the checks behind it are reached.
 pub fn rehashed(whole: [u8]) -> List<u8> {
+  require whole.size >= 32
+
   concat([whole[..8], xxh.xxh64(whole[32..]).le_bytes(), whole[16..]])
 }
 
