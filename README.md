@@ -48,7 +48,7 @@ Where a message is cut, and that each part fits, are proved. That the parts hold
 | `Schema(fields)` | Describes a message. Both sides need the same schema. | `BadSchema` |
 | `encode(schema, value)` | Builds a message. A record's values go in the order of its fields. | `WrongValue`, `Oversized` |
 | `open(schema, bytes)` | Checks a message or a part, and returns a `Message` that borrows the bytes. | `Malformed` |
-| `split(message, limit, cap)` | Returns the parts, in order. The cap is optional. A message or a part that's within the limit and the cap is the only result, unchanged. A part that's over either is refused. | `TooLarge`, `AlreadySplit`, and with a cap `OverCap`, `BadCap` |
+| `split(message, limit, cap)` | Returns the parts, in order. The limit is in bytes. The cap is optional, and is the most items that a divisible list may have in a part. A message or a part that's within the limit and the cap is the only result, unchanged. A part that's over either is refused. | `TooLarge`, `AlreadySplit`, and with a cap `OverCap`, `BadCap` |
 | `split_each(message, limit, visit, cap)` | Hands over the parts one at a time. If it can't split, it fails before the first. | The same |
 | `part_sizes(message, limit, cap)` | Returns the parts' exact sizes, without writing them. | The same |
 | `join(messages)` | Restores the original bytes, from parts in any order. Repeats do no harm. | `CantJoin` |
@@ -100,7 +100,7 @@ The cap isn't in the schema or the bytes, so receivers open and join these parts
 - **Cuts.** Once a list has that many items in a part, its next item starts a new part, with its context and entries. The limit still cuts sooner where it must.
 - **Counting.** Each divisible list is counted by itself, at any depth: the sections are one list, and each section's products are another. An enclosing item counts in every part that has it. Plain lists and tables aren't capped.
 - **A message that's over the cap** is divided even if its bytes fit. A part has a checksum too, so that can fail with `TooLarge` at a limit that the whole message was within.
-- **Groups stay whole.** One that would cross the cap starts the next part. If a group is over the cap by itself, counting the items between its members, or one of those items has a divisible list that is, the split fails with `OverCap`. That has the `path` of the first item, the `item_count`, and the smallest cap that's `needed` for them. So one group can stop a whole message: at a cap of 10, nothing is sent of 11 cards whose first and last are grouped.
+- **Groups stay whole.** One that would cross the cap starts the next part. If a group is over the cap by itself, counting the items between its members, or one of those items has a divisible list that is, the split fails with `OverCap`. That has the `path` of the first item, the `item_count`, and the smallest cap that's `needed` for them. So one group can stop a whole message: if the first and the last of 11 cards are in one group, nothing is sent at a cap of 10.
 - **A cap below 1** fails with `BadCap`, whatever the message.
 
 ## Tables and references
@@ -165,7 +165,7 @@ A view or a list borrows its `Message`, so keep that while you use them. What `t
 
 **The default limit refuses some honest messages.** One of 162 KB, whose 40,000 items share a text of 2,000 bytes, can't be copied until you give a higher limit.
 
-**The limit doesn't bound memory.** It doesn't count numbers, bools, records or lists, or the `Value` that holds each text or bytes, so even `value(limit: 0)` can succeed. Each of those takes 32 bytes, and as little as one in the message. So beyond what the limit counts, a copy can take 32 bytes for each byte of the message or part: 1.6 GB for a list of 50 million u8s. With the allocator's rounding, the most that was measured is just over 40 bytes for each, with many lists of 44 u8s. To bound memory, check the size of the bytes before you call `value()`, or read in place.
+**The limit doesn't bound memory.** It doesn't count numbers, bools, records or lists, or the `Value` that holds each text or bytes, so even `value(limit: 0)` can succeed. Each of those takes 32 bytes, and as little as one in the message. So beyond what the limit counts, a copy can take 32 bytes for each byte of the message or part: 1.6 GB for a list of 50 million u8s. With the allocator's rounding, the most that was measured is just over 40 times the message's size, for many lists of 44 u8s. To bound memory, check the size of the bytes before you call `value()`, or read in place.
 
 ## Sending and receiving safely
 An id is a hash of a message's contents, without its schema, so it doesn't identify a message by itself.
